@@ -1,0 +1,29 @@
+# Notes
+
+## Open questions about the spec
+- **With two paths, which of two overlapping places gets the items that they share?** Neither of
+  "Mill Lane, any kind" and "Ashby, noise" is inside the other, and an item may be charged only once.
+  Decided: places take turns. The one with more steps in its two paths together goes first, and on a
+  tie, the one with the longer first path. Weight that an earlier place took counts as explained for
+  every later one, even one that doesn't contain that place.
+- **Is "everywhere", the empty path, a place?** Decided: yes. So weight that is spread thinly over
+  all regions is reported there if it reaches the threshold, and the remainder never reaches it.
+- **How far is the threshold raised?** With two paths, a higher threshold can give a longer report.
+  Decided: to the first one that fits, as if it were raised by 1 at a time.
+- **Is the remainder one of the lines?** Decided: no. A line is a reported place.
+- **May a weight be a fraction, or negative?** Decided: no. Floats wouldn't add up exactly, and a
+  negative weight could hide a heavy place. Callers count in their smallest unit, such as cents.
+
+## Rules that must always hold
+1. Each of my items is charged exactly once, to a reported place that it lies in or to the
+   remainder, so the own weights and the remainder add up to exactly what I put in.
+2. A place is reported only if the weight charged to it reaches the threshold, and so never merely
+   because a reported place inside it is heavy.
+3. Nothing heavy is missed: no place that's left out has unexplained weight reaching the threshold.
+4. A spot is reported at its most specific level, and its total is all the weight that lies in it.
+5. A report never has more lines than I asked for, and the threshold is raised no further than that
+   takes.
+6. The order of my items doesn't change the report.
+
+## Other rules
+- An item of weight 0 is charged like any other.
