@@ -1,0 +1,70 @@
+// Holds each item's path in one hierarchy, and finds the items that share the start of a path.
+
+// Each different step is stored once, and a path is a run of codes, which are positions in `steps`.
+pub type Paths<Step: Key + Copy + Owned> {
+  steps: Map<Step, ()>,
+  codes: List<Size>,
+  // The path of item i is codes[bounds[i]..bounds[i + 1]].
+  bounds: List<Size>,
+}
+
+// The items at start..end of a list, which are all those that share their first `depth` steps.
+pub data Branch { depth: Size, start: Size, end: Size, total: Int }
+
+// Where a branch that hasn't ended yet began.
+data Opening { start: Size, weight_before: Int }
+
+pub fn Paths.new() -> Paths<Step> { Paths { steps: Map(), codes: [], bounds: [0] } }
+
+// Adds the path of the next item. Items are numbered from 0.
+pub fn Paths.push(edit self, path: [Step]) {
+  for step in path { @codes.push(@steps.position_or_insert(step, ())) }
+  @bounds.push(@codes.size)
+}
+
+// Returns the first `depth` steps of an item's path.
+pub fn Paths.prefix(self, item: Size, depth: Size) -> List<Step> {
+  @coded(item)[..depth].map(code => copy @steps.key_at(code))
+}
+
+// Returns all the items, in an order where those that share the start of a path are side by side.
+pub fn Paths.sorted_items(self) -> List<Size> {
+  var items = List<Size>.filled_by(@bounds.size - 1, item => item)
+  items.sort_with((a, b) => @coded(a) < @coded(b))
+  items
+}
+
+// Returns the branches among `items` that weigh at least `threshold`. The items have to be in the
+// order that `sorted_items` gives.
+//
+// A branch that has just the same items as a deeper one is left out. By its turn, those items have
+// either been charged or been found too light, so it could never be reported.
+pub fn Paths.heavy_branches(self, items: [Size], weights: [Int], threshold: Int) -> List<Branch> {
+  // `open` has one entry for each depth of the previous item's path, counting 0.
+  var branches = List<Branch>(), open = List<Opening>(), weight_before = 0
+  for at, item in items {
+    open.grow_to(@coded(item).size + 1, Opening { start: at, weight_before })
+    weight_before += weights[item]
+
+    end = at + 1
+    staying_open = if end < items.size { @shared_depth(item, items[end]) + 1 } else { 0 }
+    var deeper_start = end
+    for depth in reverse staying_open..open.size {
+      start = open[depth].start
+      total = weight_before - open[depth].weight_before
+      if start < deeper_start and total >= threshold {
+        branches.push(Branch { depth, start, end, total })
+      }
+
+      deeper_start = start
+    }
+
+    open.truncate(staying_open)
+  }
+
+  branches
+}
+
+fn Paths.coded(self, item: Size) -> [Size] { @codes[@bounds[item]..@bounds[item + 1]] }
+
+fn Paths.shared_depth(self, a: Size, b: Size) -> Size { @coded(a).common_prefix(@coded(b)).size }
