@@ -1,0 +1,86 @@
+import hotspots { Report }
+
+// Each item is a path with / between its steps, and a weight.
+fn report_on(items: [(Str, Int)], threshold: Int) -> Report<List<Text>> {
+  hotspots.find(items, item => item.1, item => steps_of(item.0), threshold)
+}
+
+fn steps_of(path: Str) -> List<Text> {
+  if path.is_empty() { [] } else { path.split('/').map(step => copy step) }
+}
+
+fn lines_of(report: Report<List<Text>>) -> List<Text> {
+  report.spots.map(spot => "/{spot.place.join("/")} {spot.own} of {spot.total}")
+}
+
+test "a street, a town and a region are each found at their own level" {
+  report = report_on(
+    [
+      ("north/ashby/mill", 12),
+      ("north/ashby/high", 4),
+      ("north/ashby/church", 7),
+      ("south/dale/park", 5),
+      ("south/elm/park", 5),
+      ("west/ford/quay", 3),
+    ],
+    10,
+  )
+
+  expect lines_of(report)
+    == ["/north/ashby/mill 12 of 12", "/north/ashby 11 of 23", "/south 10 of 10"]
+  expect report.charged_to == [0, 1, 1, 2, 2, none]
+  expect report.remainder == 3
+}
+
+test "a parent isn't reported because its child is heavy" {
+  report = report_on([("a/b", 1000), ("a/c", 9)], 10)
+  expect lines_of(report) == ["/a/b 1000 of 1000"] and report.remainder == 9
+}
+
+test "weight that's spread over all regions is reported at the empty path" {
+  expect lines_of(report_on([("a", 5), ("b", 5)], 10)) == ["/ 10 of 10"]
+}
+
+test "a path may stop early, or be empty" {
+  report = report_on([("a", 6), ("a/b", 6), ("", 10), ("a/c/d", 10)], 10)
+  expect lines_of(report) == ["/a/c/d 10 of 10", "/a 12 of 22", "/ 10 of 32"]
+}
+
+test "an item of weight 0 is charged, and doesn't make a spot less specific" {
+  report = report_on([("a/b", 0), ("a/b/c", 1), ("a/b/c", 0)], 1)
+  expect lines_of(report) == ["/a/b/c 1 of 1"] and report.charged_to == [none, 0, 0]
+}
+
+test "no items make an empty report" {
+  report = report_on([], 1)
+  expect report.spots.is_empty() and report.remainder == 0 and report.charged_to.is_empty()
+}
+
+test "weights are exact up to the largest total" {
+  most = Int.max_value() - 1
+  report = report_on([("a", most - 1), ("b", 1)], 2)
+  expect report.spots[0].own == most - 1 and report.remainder == 1
+  expect report_on([("a", most), ("b", 1)], 2) fails :total_too_large
+  expect report_on([("a", most), ("b", most)], 2) fails :total_too_large
+}
+
+expect report_on([("a", 1), ("b", -1), ("c", -1)], 1) fails :negative_weight(1)
+expect report_on([("a", 1)], each(0, -1)) fails :threshold_below_one
+
+type Kind = noise | litter
+data Unreadable {}
+
+test "a step can be a case of a variant" {
+  report = hotspots.find([Kind.noise, Kind.litter, Kind.noise], _ => 1, kind => [kind], 2)
+  expect report.spots.map(spot => spot.place) == [[Kind.noise]]
+}
+
+test "a failure of the caller's function is passed on" {
+  texts: List<Text> = ["1", "x"]
+  expect hotspots.find(
+    texts,
+    text => text.to_int() else fail Unreadable {},
+    text => [text],
+    1,
+  ) fails Unreadable {}
+}
