@@ -5,6 +5,7 @@ pub module
 
 import ./search/charging
 import ./search/paths { Paths }
+import ./search/places { heavy_columns, heavy_places }
 
 // A place that's reported.
 pub data Spot<Place> {
@@ -46,21 +47,45 @@ pub fn find<Item, Step: Key + Copy + Owned, E>(
   path: fn(Item) -> List<Step> fails E,
   threshold: Int,
 ) -> Report<List<Step>> fails Problem | E {
+  // One hierarchy is two, where every item is at the top of the first.
+  Report { spots, remainder, charged_to } =
+    find_crossed(items, weight, _ => List<()>(), path, threshold)
+  Report {
+    spots: spots.map(spot => Spot { place: spot.place.1, own: spot.own, total: spot.total }),
+    remainder,
+    charged_to,
+  }
+}
+
+// Finds the heavy spots in two hierarchies at once, such as where and what. A place is a pair of
+// paths, each at any level, so it can be "this street, any kind" or "anywhere, loud music".
+//
+// Two places can overlap without one being inside the other. The one with more steps in its two
+// paths together gets its turn first, and on a tie, the one with the longer first path.
+pub fn find_crossed<Item, First: Key + Copy + Owned, Second: Key + Copy + Owned, E>(
+  items: [Item],
+  weight: fn(Item) -> Int fails E,
+  first_path: fn(Item) -> List<First> fails E,
+  second_path: fn(Item) -> List<Second> fails E,
+  threshold: Int,
+) -> Report<(List<First>, List<Second>)> fails Problem | E {
   if threshold < 1 { fail Problem.threshold_below_one }
   weights = items.map(weight)
   check_weights(weights)
-  var paths = Paths<Step>.new()
-  for item in items { paths.push(path(item)) }
+  var firsts = Paths<First>.new(), seconds = Paths<Second>.new()
+  for item in items {
+    firsts.push(first_path(item))
+    seconds.push(second_path(item))
+  }
 
-  sorted = paths.sorted_items()
-  var branches = paths.heavy_branches(sorted, weights, threshold)
-  branches.sort_by_int(branch => -branch.depth)
-  groups = branches.map(branch => sorted[branch.start..branch.end])
-  charges = charging.charge(weights, groups, threshold)
+  columns = heavy_columns(firsts, seconds, weights, threshold)
+  places = heavy_places(columns, seconds, weights, threshold)
+  charges = charging.charge(weights, places.map(place => place.members), threshold)
   spots = charges.lines.map(line => {
-    branch = branches[line.group]
-    place = paths.prefix(sorted[branch.start], branch.depth)
-    Spot { place, own: line.own, total: branch.total }
+    place = places[line.group]
+    first = firsts.prefix(place.members[0], place.first_depth)
+    second = seconds.prefix(place.members[0], place.second_depth)
+    Spot { place: (first, second), own: line.own, total: place.total }
   })
 
   Report { spots, remainder: charges.remainder, charged_to: charges.charged_to }

@@ -1,0 +1,50 @@
+import hotspots { Report }
+
+type Crossed = Report<(List<Char>, List<Char>)>
+
+// Each item has two paths, whose steps are letters, and a weight.
+fn report_on(items: [(Str, Str, Int)], threshold: Int) -> Crossed {
+  hotspots.find_crossed(
+    items,
+    item => item.2,
+    item => item.0.char_list(),
+    item => item.1.char_list(),
+    threshold,
+  )
+}
+
+fn lines_of(report: Crossed) -> List<Text> {
+  report.spots.map(
+    spot => "{word(spot.place.0)}*, {word(spot.place.1)}*: {spot.own} of {spot.total}"
+  )
+}
+
+fn word(letters: [Char]) -> Text { letters.map(letter => "{letter}").join("") }
+
+test "a spot can be specific in either hierarchy, or in both" {
+  report =
+    report_on([("a", "x", 10), ("b", "x", 5), ("b", "y", 5), ("c", "z", 5), ("d", "z", 5)], 10)
+  expect lines_of(report) == ["a*, x*: 10 of 10", "b*, *: 10 of 10", "*, z*: 10 of 10"]
+}
+
+test "an item in two overlapping spots is charged once, to the one with the longer first path" {
+  report = report_on([("a", "x", 4), ("a", "y", 6), ("b", "x", 5), ("c", "x", 5)], 10)
+  expect lines_of(report) == ["a*, *: 10 of 10", "*, x*: 10 of 14"]
+  expect report.charged_to == [0, 0, 1, 1]
+}
+
+test "a place isn't reported for weight that an overlapping spot explained" {
+  report = report_on([("a", "x", 4), ("a", "y", 6), ("b", "x", 6)], 10)
+  expect lines_of(report) == ["a*, *: 10 of 10"] and report.remainder == 6
+}
+
+test "the place with more steps in all goes first, even with a shorter first path" {
+  report = report_on([("a", "xy", 4), ("a", "z", 6), ("b", "xy", 6)], 10)
+  expect lines_of(report) == ["*, xy*: 10 of 10"] and report.charged_to == [0, none, 0]
+}
+
+test "the two hierarchies can have steps of different types" {
+  items: List<(Text, u16)> = [("alice", 443), ("bob", 443), ("bob", 22)]
+  report = hotspots.find_crossed(items, _ => 1, item => [item.1], item => [item.0], 2)
+  expect report.spots.map(spot => spot.place) == [([443], [])]
+}
