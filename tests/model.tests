@@ -1,0 +1,142 @@
+// Compares the package with a slow model, and checks the spec's promises on its reports. Nothing
+// here uses the package's own helpers.
+
+import hotspots { Report, Spot }
+import random
+
+type Path = List<Int>
+type Place = (Path, Path)
+data Item { first: Path, second: Path, weight: Int }
+
+fn report_on(items: [Item], threshold: Int) -> Report<Place> {
+  hotspots.find_crossed(
+    items,
+    item => item.weight,
+    item => item.first,
+    item => item.second,
+    threshold,
+  )
+}
+
+fn lies_in(item: Item, place: Place) -> Bool {
+  item.first.starts_with(place.0) and item.second.starts_with(place.1)
+}
+
+// Returns every place that has an item, in the order of their turns.
+fn all_places(items: [Item]) -> List<Place> {
+  var places = Set<Place>()
+  for item in items {
+    for a in 0..=item.first.size {
+      for b in 0..=item.second.size { places.add((copy item.first[..a], copy item.second[..b])) }
+    }
+  }
+
+  places.keys().sorted_by(place => (-place.0.size - place.1.size, -place.0.size))
+}
+
+// A report in a form that doesn't depend on the order of its spots.
+data Outcome { spots: Map<Place, (Int, Int)>, charged_to: List<Place?>, remainder: Int }
+
+fn outcome_of(report: Report<Place>) -> Outcome {
+  Outcome {
+    spots: Map.of(report.spots, spot => (spot.place, (spot.own, spot.total))),
+    charged_to: report.charged_to.map(line => line.map(at => report.spots[at].place)),
+    remainder: report.remainder,
+  }
+}
+
+fn model(items: [Item], threshold: Int) -> Outcome {
+  var spots = Map<Place, (Int, Int)>(), charged_to = List<Place?>.filled(items.size, none)
+  var remainder = items.sum(item => item.weight)
+  for place in all_places(items) {
+    inside = List.filled_by(items.size, i => i).filter(i => lies_in(items[i], place))
+    unexplained = inside.filter(i => charged_to[i] is none)
+    own = unexplained.sum(i => items[i].weight)
+    if own >= threshold {
+      spots[place] = (own, inside.sum(i => items[i].weight))
+      remainder -= own
+      for i in unexplained { charged_to[i] = place }
+    }
+  }
+
+  Outcome { spots, charged_to, remainder }
+}
+
+fn expect_promises(items: [Item], threshold: Int, report: Report<Place>) {
+  expect report.spots.sum(spot => spot.own) + report.remainder == items.sum(item => item.weight)
+  expect report.remainder < threshold
+
+  var own = List.filled(report.spots.size, 0)
+  for i, item in items {
+    line = report.charged_to[i] else continue
+    expect lies_in(item, report.spots[line].place)
+    own[line] += item.weight
+  }
+
+  expect own == report.spots.map(spot => spot.own) and own.all(weight => weight >= threshold)
+
+  // No place is left out whose weight went to the remainder or to something vaguer.
+  for place in all_places(items) {
+    var passed_over = 0
+    for i, item in items {
+      is_explained =
+        report.charged_to[i] is some(line) and steps_in(report.spots[line].place) >= steps_in(place)
+      if lies_in(item, place) and not is_explained { passed_over += item.weight }
+    }
+
+    expect passed_over < threshold
+  }
+
+  expect report.spots.is_sorted_by(spot => -steps_in(spot.place))
+}
+
+fn steps_in(place: Place) -> Int { place.0.size + place.1.size }
+
+// Paths are short and have few different steps, so that places often overlap and tie.
+fn random_items(edit rng: random.Rng) -> List<Item> {
+  heaviest = 1 + rng.below(12)
+  fan_out = 2 + rng.below(3)
+  List.filled_by(rng.below(30), _ => Item {
+    first: List.filled_by(rng.below(4), _ => rng.below(fan_out)),
+    second: List.filled_by(rng.below(4), _ => rng.below(fan_out)),
+    weight: rng.below(heaviest + 1),
+  })
+}
+
+test "two paths: the report is the model's, and keeps the spec's promises" (seed: u64) {
+  var rng = random.new(seed)
+  items = random_items(edit rng)
+  threshold = 1 + rng.below(20)
+  report = report_on(items, threshold)
+  expect outcome_of(report) == model(items, threshold)
+  expect_promises(items, threshold, report)
+}
+
+test "one path: the report is the model's" (seed: u64) {
+  var rng = random.new(seed)
+  items = random_items(edit rng).map(item => Item { ..item, second: [] })
+  threshold = 1 + rng.below(20)
+  report = hotspots.find(items, item => item.weight, item => item.first, threshold)
+  expect outcome_of(with_empty_second(report)) == model(items, threshold)
+}
+
+fn with_empty_second(report: Report<Path>) -> Report<Place> {
+  Report {
+    spots: report.spots.map(spot => Spot<Place> {
+      place: (spot.place, []),
+      own: spot.own,
+      total: spot.total,
+    }),
+    remainder: report.remainder,
+    charged_to: report.charged_to,
+  }
+}
+
+test "the order of the items changes no spot" (seed: u64) {
+  var rng = random.new(seed)
+  var items = random_items(edit rng)
+  threshold = 1 + rng.below(20)
+  before = outcome_of(report_on(items, threshold))
+  rng.shuffle(edit items)
+  expect outcome_of(report_on(items, threshold)).spots == before.spots
+}
