@@ -4,6 +4,7 @@
 pub module
 
 import ./search/charging
+import ./search/fitting
 import ./search/paths { Paths }
 import ./search/places { heavy_columns, heavy_places }
 
@@ -22,12 +23,18 @@ pub data Report<Place> {
   spots: List<Spot<Place>>,
   // The weight of the items that no spot explains.
   remainder: Int,
+  // The threshold that was used. It's the caller's, unless it had to be raised to fit `max_lines`.
+  threshold: Int,
   // For each item, the position of its spot in `spots`, or none if it's in the remainder.
   charged_to: List<Size?>,
 }
 
 // Why a call was refused. `negative_weight` has the position of the first such item.
-pub type Problem = negative_weight(Size) | total_too_large | threshold_below_one
+pub type Problem =
+  | negative_weight(Size)
+  | total_too_large
+  | threshold_below_one
+  | negative_max_lines
 
 Problem is Shown {
   fn text(self) -> Text {
@@ -35,25 +42,33 @@ Problem is Shown {
       :negative_weight(item) => "item {item} has a negative weight"
       :total_too_large => "the weights have to add up to less than {Int.max_value()}"
       :threshold_below_one => "the threshold has to be at least 1"
+      :negative_max_lines => "max_lines can't be negative"
     }
   }
 }
 
 // Finds the heavy spots in one hierarchy. `path` gives an item's steps from general to specific, as
 // in [region, town, street], and paths may differ in length. Each function is called once an item.
+//
+// With `max_lines`, the threshold is raised to the first one that gives at most that many spots.
 pub fn find<Item, Step: Key + Copy + Owned, E>(
   items: [Item],
   weight: fn(Item) -> Int fails E,
   path: fn(Item) -> List<Step> fails E,
   threshold: Int,
+  max_lines: Int? = none,
 ) -> Report<List<Step>> fails Problem | E {
   // One hierarchy is two, where every item is at the top of the first.
-  Report { spots, remainder, charged_to } =
-    find_crossed(items, weight, _ => List<()>(), path, threshold)
+  crossed = find_crossed(items, weight, _ => List<()>(), path, threshold, max_lines)
   Report {
-    spots: spots.map(spot => Spot { place: spot.place.1, own: spot.own, total: spot.total }),
-    remainder,
-    charged_to,
+    spots: crossed.spots.map(spot => Spot {
+      place: spot.place.1,
+      own: spot.own,
+      total: spot.total,
+    }),
+    remainder: crossed.remainder,
+    threshold: crossed.threshold,
+    charged_to: crossed.charged_to,
   }
 }
 
@@ -68,8 +83,10 @@ pub fn find_crossed<Item, First: Key + Copy + Owned, Second: Key + Copy + Owned,
   first_path: fn(Item) -> List<First> fails E,
   second_path: fn(Item) -> List<Second> fails E,
   threshold: Int,
+  max_lines: Int? = none,
 ) -> Report<(List<First>, List<Second>)> fails Problem | E {
   if threshold < 1 { fail Problem.threshold_below_one }
+  if max_lines is some(limit) and limit < 0 { fail Problem.negative_max_lines }
   weights = items.map(weight)
   check_weights(weights)
   var firsts = Paths<First>.new(), seconds = Paths<Second>.new()
@@ -80,7 +97,13 @@ pub fn find_crossed<Item, First: Key + Copy + Owned, Second: Key + Copy + Owned,
 
   columns = heavy_columns(firsts, seconds, weights, threshold)
   places = heavy_places(columns, seconds, weights, threshold)
-  charges = charging.charge(weights, places.map(place => place.members), threshold)
+  groups = places.map(place => place.members)
+  raised = match max_lines {
+    some(limit) => fitting.first_fit(weights, groups, threshold, limit)
+    none => threshold
+  }
+
+  charges = charging.charge(weights, groups, raised)
   spots = charges.lines.map(line => {
     place = places[line.group]
     first = firsts.prefix(place.members[0], place.first_depth)
@@ -88,7 +111,7 @@ pub fn find_crossed<Item, First: Key + Copy + Owned, Second: Key + Copy + Owned,
     Spot { place: (first, second), own: line.own, total: place.total }
   })
 
-  Report { spots, remainder: charges.remainder, charged_to: charges.charged_to }
+  Report { spots, remainder: charges.remainder, threshold: raised, charged_to: charges.charged_to }
 }
 
 // The total has to stay below the largest Int, so that some threshold is above it.

@@ -8,13 +8,14 @@ type Path = List<Int>
 type Place = (Path, Path)
 data Item { first: Path, second: Path, weight: Int }
 
-fn report_on(items: [Item], threshold: Int) -> Report<Place> {
+fn report_on(items: [Item], threshold: Int, max_lines: Int? = none) -> Report<Place> {
   hotspots.find_crossed(
     items,
     item => item.weight,
     item => item.first,
     item => item.second,
     threshold,
+    max_lines,
   )
 }
 
@@ -128,6 +129,7 @@ fn with_empty_second(report: Report<Path>) -> Report<Place> {
       total: spot.total,
     }),
     remainder: report.remainder,
+    threshold: report.threshold,
     charged_to: report.charged_to,
   }
 }
@@ -139,4 +141,23 @@ test "the order of the items changes no spot" (seed: u64) {
   before = outcome_of(report_on(items, threshold))
   rng.shuffle(edit items)
   expect outcome_of(report_on(items, threshold)).spots == before.spots
+}
+
+test "the threshold is raised as if by 1 at a time" (seed: u64) {
+  var rng = random.new(seed)
+  items = random_items(edit rng)
+  lowest = 1 + rng.below(8)
+
+  // It tries every limit that makes a difference, from the longest down.
+  var threshold = lowest, expected = model(items, threshold)
+  for max_lines in reverse 0..expected.spots.size + 1 {
+    while expected.spots.size > max_lines {
+      threshold += 1
+      expected = model(items, threshold)
+    }
+
+    report = report_on(items, lowest, max_lines)
+    expect report.threshold == threshold and outcome_of(report) == expected
+    expect_promises(items, threshold, report)
+  }
 }

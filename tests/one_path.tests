@@ -1,8 +1,8 @@
 import hotspots { Report }
 
 // Each item is a path with / between its steps, and a weight.
-fn report_on(items: [(Str, Int)], threshold: Int) -> Report<List<Text>> {
-  hotspots.find(items, item => item.1, item => steps_of(item.0), threshold)
+fn report_on(items: [(Str, Int)], threshold: Int, max_lines: Int? = none) -> Report<List<Text>> {
+  hotspots.find(items, item => item.1, item => steps_of(item.0), threshold, max_lines)
 }
 
 fn steps_of(path: Str) -> List<Text> {
@@ -66,6 +66,25 @@ test "weights are exact up to the largest total" {
 
 expect report_on([("a", 1), ("b", -1), ("c", -1)], 1) fails :negative_weight(1)
 expect report_on([("a", 1)], each(0, -1)) fails :threshold_below_one
+expect report_on([("a", 1)], 1, max_lines: -1) fails :negative_max_lines
+
+const streets: List<(Str, Int)> = [("a/x", 30), ("a/y", 8), ("a/z", 7), ("b/x", 4)]
+
+test "a report that fits keeps its threshold" {
+  expect report_on(streets, 2, max_lines: each(4, Int.max_value())) == report_on(streets, 2)
+  expect report_on(streets, 2).threshold == 2
+}
+
+test "a report that's too long moves up to where the weight is" {
+  report = report_on(streets, 1, max_lines: 2)
+  expect report.threshold == 9 and lines_of(report) == ["/a/x 30 of 30", "/a 15 of 45"]
+}
+
+test "with no lines, everything is in the remainder, even at the largest total" {
+  most = Int.max_value() - 1
+  report = report_on([("a", most - 1), ("b", 1)], 1, max_lines: 0)
+  expect report.spots.is_empty() and report.remainder == most and report.threshold == most + 1
+}
 
 type Kind = noise | litter
 data Unreadable {}

@@ -3,13 +3,14 @@ import hotspots { Report }
 type Crossed = Report<(List<Char>, List<Char>)>
 
 // Each item has two paths, whose steps are letters, and a weight.
-fn report_on(items: [(Str, Str, Int)], threshold: Int) -> Crossed {
+fn report_on(items: [(Str, Str, Int)], threshold: Int, max_lines: Int? = none) -> Crossed {
   hotspots.find_crossed(
     items,
     item => item.2,
     item => item.0.char_list(),
     item => item.1.char_list(),
     threshold,
+    max_lines,
   )
 }
 
@@ -47,4 +48,19 @@ test "the two hierarchies can have steps of different types" {
   items: List<(Text, u16)> = [("alice", 443), ("bob", 443), ("bob", 22)]
   report = hotspots.find_crossed(items, _ => 1, item => [item.1], item => [item.0], 2)
   expect report.spots.map(spot => spot.place) == [([443], [])]
+}
+
+test "the first threshold that fits is used, though the next one doesn't fit" {
+  items: List<(Str, Str, Int)> = [
+    ("a", "x", 2),
+    ("a", "y", 2),
+    ("a", "z", 2),
+    ("", "x", 5),
+    ("", "y", 5),
+    ("", "z", 5),
+  ]
+
+  expect [5, 6, 7, 8].map(threshold => report_on(items, threshold).spots.size) == [4, 2, 3, 1]
+  expect report_on(items, each(1..=6), max_lines: 2).threshold == 6
+  expect report_on(items, 7, max_lines: 2).threshold == 8
 }
