@@ -8,8 +8,9 @@
   every later one, even one that doesn't contain that place.
 - **Is "everywhere", the empty path, a place?** Decided: yes. So weight that is spread thinly over
   all regions is reported there if it reaches the threshold, and the remainder never reaches it.
-- **How far is the threshold raised?** With two paths, a higher threshold can give a longer report.
-  Decided: to the first one that fits, as if it were raised by 1 at a time.
+- **How far is the threshold raised?** Decided: to one that fits, where 1 less doesn't. With one path
+  that's the lowest that fits. With two, a higher threshold can give a longer report, so a lower one
+  may fit too. Ruling that out took four minutes for 20,000 items with two 32-step paths.
 - **Is the remainder one of the lines?** Decided: no. A line is a reported place.
 - **May a weight be a fraction, or negative?** Decided: no. Floats wouldn't add up exactly, and a
   negative weight could hide a heavy place. Callers count in their smallest unit, such as cents.
@@ -21,9 +22,11 @@
    because a reported place inside it is heavy.
 3. Nothing heavy is missed: no place that's left out has unexplained weight reaching the threshold.
 4. A spot is reported at its most specific level, and its total is all the weight that lies in it.
-5. A report never has more lines than I asked for, and the threshold is raised no further than that
-   takes.
-6. The order of my items doesn't change the report.
+5. A report never has more lines than I asked for, and my threshold is raised only if it has to be,
+   to one where 1 less wouldn't fit.
+6. The order of my items doesn't change which places are reported, or their weights.
 
 ## Other rules
 - An item of weight 0 is charged like any other.
+- Spots are listed in the order of their turns. Those at the same depths are listed by where their
+  steps first appear in the input, so that order does depend on the order of the items.

@@ -3,8 +3,7 @@
 
 pub module
 
-import ./search/charging
-import ./search/fitting
+import ./search/charging { Group }
 import ./search/paths { Paths }
 import ./search/places { heavy_columns, heavy_places }
 
@@ -50,7 +49,7 @@ Problem is Shown {
 // Finds the heavy spots in one hierarchy. `path` gives an item's steps from general to specific, as
 // in [region, town, street], and paths may differ in length. Each function is called once an item.
 //
-// With `max_lines`, the threshold is raised to the first one that gives at most that many spots.
+// With `max_lines`, the threshold is raised to the lowest one that gives at most that many spots.
 pub fn find<Item, Step: Key + Copy + Owned, E>(
   items: [Item],
   weight: fn(Item) -> Int fails E,
@@ -77,6 +76,9 @@ pub fn find<Item, Step: Key + Copy + Owned, E>(
 //
 // Two places can overlap without one being inside the other. The one with more steps in its two
 // paths together gets its turn first, and on a tie, the one with the longer first path.
+//
+// With `max_lines`, a threshold that gives more spots is raised to one that fits, where 1 less
+// doesn't. It may not be the lowest that fits, since here a higher threshold can give more spots.
 pub fn find_crossed<Item, First: Key + Copy + Owned, Second: Key + Copy + Owned, E>(
   items: [Item],
   weight: fn(Item) -> Int fails E,
@@ -97,15 +99,15 @@ pub fn find_crossed<Item, First: Key + Copy + Owned, Second: Key + Copy + Owned,
 
   columns = heavy_columns(firsts, seconds, weights, threshold)
   places = heavy_places(columns, seconds, weights, threshold)
-  groups = places.map(place => place.members)
+  groups = places.map(place => Group { members: place.members, total: place.total })
   raised = match max_lines {
-    some(limit) => fitting.first_fit(weights, groups, threshold, limit)
+    some(limit) => charging.fitting_threshold(weights, groups, threshold, limit)
     none => threshold
   }
 
   charges = charging.charge(weights, groups, raised)
   spots = charges.lines.map(line => {
-    place = places[line.group]
+    place = places[line.turn]
     first = firsts.prefix(place.members[0], place.first_depth)
     second = seconds.prefix(place.members[0], place.second_depth)
     Spot { place: (first, second), own: line.own, total: place.total }

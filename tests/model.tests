@@ -138,14 +138,15 @@ test "the order of the items changes no spot" (seed: u64) {
   var rng = random.new(seed)
   var items = random_items(edit rng)
   threshold = 1 + rng.below(20)
-  before = outcome_of(report_on(items, threshold))
+  max_lines = rng.below(12)
+  before = outcome_of(report_on(items, threshold, max_lines))
   rng.shuffle(edit items)
-  expect outcome_of(report_on(items, threshold)).spots == before.spots
+  expect outcome_of(report_on(items, threshold, max_lines)).spots == before.spots
 }
 
-test "the threshold is raised as if by 1 at a time" (seed: u64) {
+test "one path: the threshold is raised as if by 1 at a time" (seed: u64) {
   var rng = random.new(seed)
-  items = random_items(edit rng)
+  items = random_items(edit rng).map(item => Item { ..item, second: [] })
   lowest = 1 + rng.below(8)
 
   // It tries every limit that makes a difference, from the longest down.
@@ -156,8 +157,26 @@ test "the threshold is raised as if by 1 at a time" (seed: u64) {
       expected = model(items, threshold)
     }
 
+    report = hotspots.find(items, item => item.weight, item => item.first, lowest, max_lines)
+    expect report.threshold == threshold and outcome_of(with_empty_second(report)) == expected
+  }
+}
+
+test "two paths: a threshold is raised only if it must be, to one where 1 less doesn't fit" (
+  seed: u64,
+) {
+  var rng = random.new(seed)
+  items = random_items(edit rng)
+  lowest = 1 + rng.below(8)
+  unraised_lines = model(items, lowest).spots.size
+  for max_lines in 0..=unraised_lines {
     report = report_on(items, lowest, max_lines)
-    expect report.threshold == threshold and outcome_of(report) == expected
-    expect_promises(items, threshold, report)
+    expect report.spots.size <= max_lines and outcome_of(report) == model(items, report.threshold)
+    expect_promises(items, report.threshold, report)
+    if max_lines == unraised_lines {
+      expect report.threshold == lowest
+    } else {
+      expect report.threshold > lowest and model(items, report.threshold - 1).spots.size > max_lines
+    }
   }
 }

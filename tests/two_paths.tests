@@ -50,7 +50,7 @@ test "the two hierarchies can have steps of different types" {
   expect report.spots.map(spot => spot.place) == [([443], [])]
 }
 
-test "the first threshold that fits is used, though the next one doesn't fit" {
+test "a report is made to fit even where a higher threshold gives more lines" {
   items: List<(Str, Str, Int)> = [
     ("a", "x", 2),
     ("a", "y", 2),
@@ -61,6 +61,7 @@ test "the first threshold that fits is used, though the next one doesn't fit" {
   ]
 
   expect [5, 6, 7, 8].map(threshold => report_on(items, threshold).spots.size) == [4, 2, 3, 1]
-  expect report_on(items, each(1..=6), max_lines: 2).threshold == 6
+  expect report_on(items, 1, max_lines: 2).threshold == 6
+  expect report_on(items, 6, max_lines: 2).threshold == 6
   expect report_on(items, 7, max_lines: 2).threshold == 8
 }
