@@ -103,3 +103,16 @@ test "a failure of the caller's function is passed on" {
     1,
   ) fails Unreadable {}
 }
+
+test "a very deep path needs no recursion" {
+  depth = 100_000
+  report = hotspots.find([0, 1], _ => 1, last => List.filled(depth, 7) + [last], 2)
+  expect report.spots.map(spot => spot.place.size) == [depth]
+}
+
+test "a place with very many children is fitted to one line" {
+  count = 20_000
+  report = hotspots.find(List.filled_by(count, i => i), _ => 1, i => [0, i], 1, max_lines: 1)
+  expect report.threshold == 2
+    and report.spots.map(spot => (spot.place, spot.own)) == [([0], count)]
+}

@@ -1,0 +1,49 @@
+// Times the package on made-up items.
+import hotspots
+import random
+
+data Item { first: List<u8>, second: List<u8>, weight: Int }
+
+// Low steps are likelier than high ones, so that there are heavy spots at every level.
+fn skewed_path(edit rng: random.Rng, depth: Size, fan_out: Int) -> List<u8> {
+  List.filled_by(depth, _ => u8(rng.below(1 + rng.below(fan_out))))
+}
+
+fn time_shape(count: Size, first_depth: Size, second_depth: Size, fan_out: Int) {
+  var rng = random.new(1)
+  items = List.filled_by(count, _ => Item {
+    first: skewed_path(edit rng, first_depth, fan_out),
+    second: skewed_path(edit rng, second_depth, fan_out),
+    weight: rng.below(1_000_000),
+  })
+
+  Console.print(
+    "{count} items, paths of {first_depth} and {second_depth} steps, {fan_out} choices a step"
+  )
+  time_call(items, 1 + items.sum(item => item.weight) / 100, none)
+  for max_lines in [20, 1000] { time_call(items, 1, max_lines) }
+}
+
+fn time_call(items: [Item], threshold: Int, max_lines: Int?) {
+  start = Clock.monotonic()
+  report = hotspots.find_crossed(
+    items,
+    item => item.weight,
+    item => item.first,
+    item => item.second,
+    threshold,
+    max_lines,
+  )
+  elapsed = Clock.monotonic() - start
+  Console.print(
+    "  threshold {threshold} to {report.threshold}: {report.spots.size} spots in {elapsed.ms()} ms"
+  )
+}
+
+fn main() {
+  time_shape(1_000_000, 0, 4, 40)
+  time_shape(1_000_000, 3, 2, 40)
+  time_shape(1_000_000, 4, 4, 10)
+  time_shape(1_000_000, 0, 32, 2)
+  time_shape(100_000, 32, 32, 2)
+}
