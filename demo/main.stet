@@ -1,0 +1,60 @@
+// A program that uses the package. It looks for clusters in a month of complaints.
+import hotspots
+
+data Complaints { region: Text, town: Text, street: Text, kind: List<Text>, count: Int }
+
+fn row(region: Str, town: Str, street: Str, kind: List<Text>, count: Int) -> Complaints {
+  Complaints { region, town, street, kind, count }
+}
+
+fn this_month() -> List<Complaints> {
+  [
+    row("North", "Ashby", "Mill Lane", ["noise", "music"], 42),
+    row("North", "Ashby", "High Street", ["waste", "litter"], 9),
+    row("North", "Ashby", "Church Road", ["roads", "potholes"], 8),
+    row("North", "Ashby", "Park Row", ["noise", "dogs"], 6),
+    row("South", "Dale", "Station Road", ["roads", "potholes"], 7),
+    row("South", "Elm", "The Green", ["roads", "potholes"], 9),
+    row("South", "Fenwick", "Bridge Street", ["waste", "bins"], 5),
+    row("West", "Ford", "The Quay", ["roads", "potholes"], 4),
+  ]
+}
+
+fn address(complaints: Complaints) -> List<Text> {
+  [complaints.region, complaints.town, complaints.street]
+}
+
+fn name_of(path: [Text], whole: Str) -> Text {
+  if path.is_empty() { copy whole } else { path.join(" > ") }
+}
+
+fn print_by_address(title: Str, rows: [Complaints], max_lines: Int?) {
+  report = hotspots.find(rows, each => each.count, address, threshold: 20, max_lines: max_lines)
+  Console.print("{title}, at a threshold of {report.threshold}")
+  for spot in report.spots {
+    Console.print("  {name_of(spot.place, "anywhere")}: {spot.own} of {spot.total}")
+  }
+
+  Console.print("  remainder: {report.remainder}")
+}
+
+fn print_by_address_and_kind(rows: [Complaints]) {
+  report =
+    hotspots.find_crossed(rows, each => each.count, address, each => each.kind, threshold: 20)
+  Console.print("By address and kind, at a threshold of {report.threshold}")
+  for spot in report.spots {
+    (area, kind) = spot.place
+    Console.print(
+      "  {name_of(area, "anywhere")}, {name_of(kind, "any kind")}: {spot.own} of {spot.total}"
+    )
+  }
+
+  Console.print("  remainder: {report.remainder}")
+}
+
+fn main() {
+  rows = this_month()
+  print_by_address("By address", rows, none)
+  print_by_address("In two lines", rows, 2)
+  print_by_address_and_kind(rows)
+}
