@@ -92,7 +92,9 @@ pub fn find_crossed<Item, First: Key + Copy + Owned, Second: Key + Copy + Owned,
   weights = items.map(weight)
   check_weights(weights)
   var firsts = Paths<First>.new(), seconds = Paths<Second>.new()
-  for item in items {
+  for _at, item in items {
+    invariant firsts.item_count() == _at
+
     firsts.push(first_path(item))
     seconds.push(second_path(item))
   }
@@ -118,8 +120,12 @@ pub fn find_crossed<Item, First: Key + Copy + Owned, Second: Key + Copy + Owned,
 
 // The total has to stay below the largest Int, so that some threshold is above it.
 fn check_weights(weights: [Int]) fails Problem {
+  claim succeeds == (weights.all(weight => weight >= 0) and weights.sum() < Int.max_value())
+
   var total = 0
   for item, weight in weights {
+    invariant total == weights[..item].sum() and 0 <= total < Int.max_value()
+
     if weight < 0 { fail :negative_weight(item) }
     if weight >= Int.max_value() - total { fail :total_too_large }
     total += weight

@@ -3,6 +3,10 @@
 // It knows nothing of paths. A place is just a group of item numbers, and groups take their turns
 // in the order that they're given in.
 
+part charging_lemmas
+
+import ./items { are_different_items, weight_of }
+
 // `total` is the weight of all the members.
 pub data Group { members: [Size], total: Int }
 
@@ -15,24 +19,103 @@ pub data Charges { lines: List<Line>, charged_to: List<Size?>, remainder: Int }
 // Reports each group whose items that are still uncharged reach the threshold, and charges those
 // items to it.
 pub fn charge(weights: [Int], groups: [Group], threshold: Int) -> Charges {
-  var lines = List<Line>(), charged_to = List<Size?>.filled(weights.size, none)
+  proved require threshold >= 1 and are_groups_of(weights, groups)
+
+  // Each item is charged to a reported group that has it or to the remainder, and nothing is lost.
+  claim result.is_balanced(weights) and result.keeps_to_members(groups)
+  claim result.lines.sum(line => line.own) + result.remainder == weights.sum()
+
+  // No group is reported for weight that's charged elsewhere.
+  claim every line in result.lines { line.turn < groups.size and line.own >= threshold }
+  claim result.remainder >= 0 and result.lines.size * threshold <= weights.sum()
+
+  // No group lets weight that reaches the threshold go to later groups or to the remainder.
+  claim every turn, group in groups {
+    result.weight_passed_on(weights, group.members, turn) < threshold
+  }
+
+  var charges = Charges {
+    lines: [],
+    charged_to: List.filled(weights.size, none),
+    remainder: weights.sum(),
+  }
+
+  proof all_is_uncharged(weights, charges.charged_to)
   for turn, group in groups {
-    if group.total < threshold { continue }
-    own = group.members.sum(item => if charged_to[item] is none { weights[item] } else { 0 })
-    if own < threshold { continue }
-    for item in group.members {
-      if charged_to[item] is none { charged_to[item] = lines.size }
+    invariant charges.is_balanced(weights) and charges.keeps_to_members(groups)
+    invariant charges.lines.sum(line => line.own) + charges.remainder == weights.sum()
+    invariant every line in charges.lines { line.turn < turn and line.own >= threshold }
+    invariant every past in 0..turn {
+      charges.weight_passed_on(weights, groups[past].members, past) < threshold
     }
 
-    lines.push(Line { turn, own })
+    spec before = charges
+    if group.total >= threshold and charges.uncharged_weight(weights, group.members) >= threshold {
+      charges.add_line(weights, group.members, turn)
+      prove every past in 0..turn {
+        charges.weight_passed_on(weights, groups[past].members, past)
+          == before.weight_passed_on(weights, groups[past].members, past)
+      } by {
+        passes_on_the_same(weights, groups[past].members, past, before, charges)
+      }
+
+      prove charges.weight_passed_on(weights, group.members, turn) == 0
+    } else {
+      proof passes_on_the_uncharged(weights, group.members, turn, charges)
+    }
   }
 
-  var remainder = 0
-  for item, weight in weights {
-    if charged_to[item] is none { remainder += weight }
+  proof charges_are_not_negative(weights, charges.charged_to)
+  proof sum_le(charges.lines, _ => threshold, line => line.own)
+  charges
+}
+
+fn Charges.uncharged_weight(self, weights: [Int], members: [Size]) -> Int {
+  proved require @charged_to.size == weights.size and are_different_items(members, weights.size)
+  claim result == weight_left(weights, members, @charged_to)
+
+  members.sum(item => if @charged_to[item] is none { weights[item] } else { 0 })
+}
+
+// Adds a line, and charges it with those of `members` that are still uncharged.
+fn Charges.add_line(edit self, weights: [Int], members: [Size], turn: Size) {
+  proved require @is_balanced(weights) and are_different_items(members, weights.size)
+
+  spec before = old @charged_to
+  claim @is_balanced(weights)
+  claim @lines.size == old @lines.size + 1 and @lines[..old @lines.size] == old @lines
+  claim @lines[old @lines.size].turn == turn
+  claim @lines[old @lines.size].own == weight_left(weights, members, old @charged_to)
+  claim @remainder == old @remainder - @lines[old @lines.size].own
+  claim every item, line in old @charged_to {
+    @charged_to[item]
+      == if line is none and members.has(item) { some(old @lines.size) } else { line }
   }
 
-  Charges { lines, charged_to, remainder }
+  var own = 0
+  proof nothing_is_charged(weights, before, @lines.size)
+  for at, item in members {
+    invariant @charged_to.size == before.size and own == weight_left(weights, members[..at], before)
+    invariant every other, line in before {
+      @charged_to[other]
+        == if line is none and members[..at].has(other) { some(@lines.size) } else { line }
+    }
+
+    invariant weight_charged(weights, @charged_to, none) == @remainder - own
+    invariant weight_charged(weights, @charged_to, @lines.size) == own
+    invariant every other, line in @lines {
+      weight_charged(weights, @charged_to, other) == line.own
+    }
+
+    prove @charged_to[item] == before[item]
+    if @charged_to[item] is not none { continue }
+    proof one_item_moves(weights, @charged_to, item, @lines.size)
+    @charged_to[item] = @lines.size
+    own += weights[item]
+  }
+
+  @lines.push(Line { turn, own })
+  @remainder -= own
 }
 
 // Returns `lowest` if that threshold gives at most `max_lines`. Otherwise it returns a higher one
@@ -42,10 +125,21 @@ pub fn charge(weights: [Int], groups: [Group], threshold: Int) -> Charges {
 // threshold can give more lines, and a threshold below the result may fit too. Ruling that out took
 // tens of thousands of passes on deep paths, where this binary search takes at most 64.
 pub fn fitting_threshold(weights: [Int], groups: [Group], lowest: Int, max_lines: Int) -> Int {
+  proved require lowest >= 1 and max_lines >= 0 and are_groups_of(weights, groups)
+  claim result >= lowest
+  claim if charge(weights, groups, result) returns charges { charges.lines.size <= max_lines }
+  claim (result == lowest) == (charge(weights, groups, lowest).lines.size <= max_lines)
+  claim if result > lowest { charge(weights, groups, result - 1).lines.size > max_lines }
+
   if charge(weights, groups, lowest).lines.size <= max_lines { return lowest }
 
   var too_low = lowest, fitting = weights.sum() + 1
   while fitting - too_low > 1 {
+    invariant lowest <= too_low < fitting
+    invariant charge(weights, groups, too_low).lines.size > max_lines
+    invariant fitting > weights.sum() or charge(weights, groups, fitting).lines.size <= max_lines
+    decreases fitting - too_low
+
     middle = too_low + (fitting - too_low) / 2
     if charge(weights, groups, middle).lines.size <= max_lines {
       fitting = middle
@@ -55,4 +149,69 @@ pub fn fitting_threshold(weights: [Int], groups: [Group], lowest: Int, max_lines
   }
 
   fitting
+}
+
+// The claims above are written in these terms.
+
+// No weight is negative, and each group has different items and the right total.
+pub spec fn are_groups_of(weights: [Int], groups: [Group]) -> Bool {
+  (every weight in weights { weight >= 0 }) and every group in groups {
+    are_different_items(group.members, weights.size)
+      and group.total == weight_of(weights, group.members)
+  }
+}
+
+// The weight of those of `items` that aren't charged to any line.
+spec fn weight_left(weights: [Int], items: [Size], charged_to: [Size?]) -> Int {
+  items.sum(item => share(weights, charged_to, item, none))
+}
+
+// The weight of all the items that are charged to a line, or with none, to the remainder.
+pub spec fn weight_charged(weights: [Int], charged_to: [Size?], line: Int?) -> Int {
+  range_list(0, weights.size).sum(item => share(weights, charged_to, item, line))
+}
+
+// An item's weight if it's charged to this line, and otherwise 0.
+pub spec fn share(weights: [Int], charged_to: [Size?], item: Int, line: Int?) -> Int {
+  if 0 <= item < min(weights.size, charged_to.size) and charged_to[item] == line {
+    weights[item]
+  } else {
+    0
+  }
+}
+
+// Each item is charged to one line or to the remainder, which each weigh just what's charged to
+// them.
+pub spec fn Charges.is_balanced(self, weights: [Int]) -> Bool {
+  @charged_to.size == weights.size
+    and (every line in @charged_to {
+      if line is some(at) { at < @lines.size }
+    })
+    and (every at, line in @lines { line.own == weight_charged(weights, @charged_to, at) })
+    and @remainder == weight_charged(weights, @charged_to, none)
+}
+
+// No item is charged to a group that it isn't in.
+pub spec fn Charges.keeps_to_members(self, groups: [Group]) -> Bool {
+  every item in 0..@charged_to.size {
+    if @turn_of(item) is some(turn) { 0 <= turn < groups.size and groups[turn].members.has(item) }
+  }
+}
+
+// The weight of the members that go to a later turn than this one, or to the remainder.
+pub spec fn Charges.weight_passed_on(self, weights: [Int], members: [Size], turn: Int) -> Int {
+  members.sum(item => if @turn_of(item) is some(taken) and taken <= turn {
+    0
+  } else {
+    weights.get(item) else 0
+  })
+}
+
+// The turn of the group that an item is charged to.
+pub spec fn Charges.turn_of(self, item: Int) -> Int? {
+  if 0 <= item < @charged_to.size and @charged_to[item] is some(at) and at < @lines.size {
+    some(@lines[at].turn)
+  } else {
+    none
+  }
 }

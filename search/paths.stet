@@ -1,5 +1,7 @@
 // Holds each item's path in one hierarchy, and finds the items that share the start of a path.
 
+import ./items { are_different_items, weight_of }
+
 // Each different step is stored once, and a path is a run of codes, which are positions in `steps`.
 pub type Paths<Step: Key + Copy + Owned> {
   steps: Map<Step, ()>,
@@ -16,8 +18,12 @@ data Opening { start: Size, weight_before: Int }
 
 pub fn Paths.new() -> Paths<Step> { Paths { steps: Map(), codes: [], bounds: [0] } }
 
+pub fn Paths.item_count(self) -> Int { @bounds.size - 1 }
+
 // Adds the path of the next item. Items are numbered from 0.
 pub fn Paths.push(edit self, path: [Step]) {
+  claim @item_count() == (old self).item_count() + 1
+
   for step in path { @codes.push(@steps.position_or_insert(step, ())) }
   @bounds.push(@codes.size)
 }
@@ -29,7 +35,9 @@ pub fn Paths.prefix(self, item: Size, depth: Size) -> List<Step> {
 
 // Returns all the items, in an order where those that share the start of a path are side by side.
 pub fn Paths.sorted_items(self) -> List<Size> {
-  var items = List<Size>.filled_by(@bounds.size - 1, item => item)
+  claim are_different_items(result, @item_count())
+
+  var items = List<Size>.filled_by(@item_count(), item => item)
   items.sort_with((a, b) => @coded(a) < @coded(b))
   items
 }
@@ -40,9 +48,18 @@ pub fn Paths.sorted_items(self) -> List<Size> {
 // A branch that has just the same items as a deeper one is left out. By its turn, those items have
 // either been charged or been found too light, so it could never be reported.
 pub fn Paths.heavy_branches(self, items: [Size], weights: [Int], threshold: Int) -> List<Branch> {
+  claim every branch in result { branch.is_slice_of(items, weights) }
+
   // `open` has one entry for each depth of the previous item's path, counting 0.
   var branches = List<Branch>(), open = List<Opening>(), weight_before = 0
   for at, item in items {
+    invariant weight_before == weight_of(weights, items[..at])
+    invariant every opening in open {
+      opening.start <= at and opening.weight_before == weight_of(weights, items[..opening.start])
+    }
+
+    invariant every branch in branches { branch.is_slice_of(items, weights) }
+
     open.grow_to(@coded(item).size + 1, Opening { start: at, weight_before })
     weight_before += weights[item]
 
@@ -50,8 +67,11 @@ pub fn Paths.heavy_branches(self, items: [Size], weights: [Int], threshold: Int)
     staying_open = if end < items.size { @shared_depth(item, items[end]) + 1 } else { 0 }
     var deeper_start = end
     for depth in reverse staying_open..open.size {
+      invariant every branch in branches { branch.is_slice_of(items, weights) }
+
       start = open[depth].start
       total = weight_before - open[depth].weight_before
+      prove items[..end] == items[..start] + items[start..end]
       if start < deeper_start and total >= threshold {
         branches.push(Branch { depth, start, end, total })
       }
@@ -68,3 +88,7 @@ pub fn Paths.heavy_branches(self, items: [Size], weights: [Int], threshold: Int)
 fn Paths.coded(self, item: Size) -> [Size] { @codes[@bounds[item]..@bounds[item + 1]] }
 
 fn Paths.shared_depth(self, a: Size, b: Size) -> Size { @coded(a).common_prefix(@coded(b)).size }
+
+pub spec fn Branch.is_slice_of(self, items: [Size], weights: [Int]) -> Bool {
+  @start < @end <= items.size and @total == weight_of(weights, items[@start..@end])
+}
