@@ -3,7 +3,7 @@
 
 pub module
 
-import ./search/charging { Group }
+import ./search/charging { Group, weight_charged }
 import ./search/paths { Paths }
 import ./search/places { heavy_columns, heavy_places }
 
@@ -57,6 +57,10 @@ pub fn find<Item, Step: Key + Copy + Owned, E>(
   threshold: Int,
   max_lines: Int? = none,
 ) -> Report<List<Step>> fails Problem | E {
+  claim succeeds == is_acceptable(items.map(weight), threshold, max_lines)
+  claim if succeeds { result.accounts_for(items.map(weight)) }
+  claim if succeeds { result.keeps_to(threshold, max_lines) }
+
   // One hierarchy is two, where every item is at the top of the first.
   crossed = find_crossed(items, weight, _ => List<()>(), path, threshold, max_lines)
   Report {
@@ -87,6 +91,10 @@ pub fn find_crossed<Item, First: Key + Copy + Owned, Second: Key + Copy + Owned,
   threshold: Int,
   max_lines: Int? = none,
 ) -> Report<(List<First>, List<Second>)> fails Problem | E {
+  claim succeeds == is_acceptable(items.map(weight), threshold, max_lines)
+  claim if succeeds { result.accounts_for(items.map(weight)) }
+  claim if succeeds { result.keeps_to(threshold, max_lines) }
+
   if threshold < 1 { fail Problem.threshold_below_one }
   if max_lines is some(limit) and limit < 0 { fail Problem.negative_max_lines }
   weights = items.map(weight)
@@ -129,5 +137,34 @@ fn check_weights(weights: [Int]) fails Problem {
     if weight < 0 { fail :negative_weight(item) }
     if weight >= Int.max_value() - total { fail :total_too_large }
     total += weight
+  }
+}
+
+// The claims above are written in these terms.
+
+// What a call needs in order to succeed, unless one of the caller's functions fails.
+pub spec fn is_acceptable(weights: [Int], threshold: Int, max_lines: Int?) -> Bool {
+  (every weight in weights { weight >= 0 })
+    and weights.sum() < Int.max_value()
+    and threshold >= 1
+    and (max_lines else 0) >= 0
+}
+
+// Each item is charged to one spot or to the remainder, and the weights add up exactly.
+pub spec fn Report.accounts_for(self, weights: [Int]) -> Bool {
+  @charged_to.size == weights.size
+    and (every line in @charged_to {
+      if line is some(at) { at < @spots.size }
+    })
+    and (every at, spot in @spots { spot.own == weight_charged(weights, @charged_to, at) })
+    and @remainder == weight_charged(weights, @charged_to, none)
+    and @spots.sum(spot => spot.own) + @remainder == weights.sum()
+}
+
+// Each spot reaches the threshold by its own weight, and there are no more than were asked for.
+pub spec fn Report.keeps_to(self, lowest: Int, max_lines: Int?) -> Bool {
+  (every spot in @spots { spot.own >= @threshold }) and match max_lines {
+    some(limit) => @threshold >= lowest and @spots.size <= limit
+    none => @threshold == lowest
   }
 }

@@ -65,3 +65,26 @@ test "a report is made to fit even where a higher threshold gives more lines" {
   expect report_on(items, 6, max_lines: 2).threshold == 6
   expect report_on(items, 7, max_lines: 2).threshold == 8
 }
+
+test "each function is called once an item, even when the threshold is raised" {
+  var weighed = 0, firsts = 0, seconds = 0
+  _ = hotspots.find_crossed(
+    [1, 2, 3],
+    item => {
+      weighed += 1
+      item
+    },
+    item => {
+      firsts += 1
+      [item]
+    },
+    item => {
+      seconds += 1
+      [item]
+    },
+    1,
+    max_lines: 1,
+  )
+
+  expect (weighed, firsts, seconds) == (3, 3, 3)
+}
