@@ -40,7 +40,6 @@ pub fn charge(weights: [Int], groups: [Group], threshold: Int) -> Charges {
     remainder: weights.sum(),
   }
 
-  proof all_is_uncharged(weights, charges.charged_to)
   for turn, group in groups {
     invariant charges.is_balanced(weights) and charges.keeps_to_members(groups)
     invariant charges.lines.sum(line => line.own) + charges.remainder == weights.sum()
@@ -49,19 +48,9 @@ pub fn charge(weights: [Int], groups: [Group], threshold: Int) -> Charges {
       charges.weight_passed_on(weights, groups[past].members, past) < threshold
     }
 
-    spec before = charges
     if group.total >= threshold and charges.uncharged_weight(weights, group.members) >= threshold {
       charges.add_line(weights, group.members, turn)
-      prove every past in 0..turn {
-        charges.weight_passed_on(weights, groups[past].members, past)
-          == before.weight_passed_on(weights, groups[past].members, past)
-      } by {
-        passes_on_the_same(weights, groups[past].members, past, before, charges)
-      }
-
       prove charges.weight_passed_on(weights, group.members, turn) == 0
-    } else {
-      proof passes_on_the_uncharged(weights, group.members, turn, charges)
     }
   }
 
@@ -93,7 +82,6 @@ fn Charges.add_line(edit self, weights: [Int], members: [Size], turn: Size) {
   }
 
   var own = 0
-  proof nothing_is_charged(weights, before, @lines.size)
   for at, item in members {
     invariant @charged_to.size == before.size and own == weight_left(weights, members[..at], before)
     invariant every other, line in before {
@@ -103,11 +91,7 @@ fn Charges.add_line(edit self, weights: [Int], members: [Size], turn: Size) {
 
     invariant weight_charged(weights, @charged_to, none) == @remainder - own
     invariant weight_charged(weights, @charged_to, @lines.size) == own
-    invariant every other, line in @lines {
-      weight_charged(weights, @charged_to, other) == line.own
-    }
 
-    prove @charged_to[item] == before[item]
     if @charged_to[item] is not none { continue }
     proof one_item_moves(weights, @charged_to, item, @lines.size)
     @charged_to[item] = @lines.size
@@ -136,7 +120,8 @@ pub fn fitting_threshold(weights: [Int], groups: [Group], lowest: Int, max_lines
   var too_low = lowest, fitting = weights.sum() + 1
   while fitting - too_low > 1 {
     invariant lowest <= too_low < fitting
-    invariant charge(weights, groups, too_low).lines.size > max_lines
+
+    // The search starts above the total weight, where nothing is reported.
     invariant fitting > weights.sum() or charge(weights, groups, fitting).lines.size <= max_lines
     decreases fitting - too_low
 

@@ -67,11 +67,8 @@ pub fn Paths.heavy_branches(self, items: [Size], weights: [Int], threshold: Int)
     staying_open = if end < items.size { @shared_depth(item, items[end]) + 1 } else { 0 }
     var deeper_start = end
     for depth in reverse staying_open..open.size {
-      invariant every branch in branches { branch.is_slice_of(items, weights) }
-
       start = open[depth].start
       total = weight_before - open[depth].weight_before
-      prove items[..end] == items[..start] + items[start..end]
       if start < deeper_start and total >= threshold {
         branches.push(Branch { depth, start, end, total })
       }

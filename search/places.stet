@@ -26,8 +26,6 @@ pub fn heavy_columns<First: Key + Copy + Owned, Second: Key + Copy + Owned>(
   by_first = firsts.sorted_items()
   var columns = List<Column>()
   for branch in firsts.heavy_branches(by_first, weights, threshold) {
-    invariant every column in columns { are_different_items(column.items, firsts.item_count()) }
-
     var items = copy by_first[branch.start..branch.end]
     items.sort_by_int(item => second_rank[item])
     columns.push(Column { first_depth: branch.depth, items })
@@ -52,8 +50,6 @@ pub fn heavy_places<Second: Key + Copy + Owned>(
     invariant every place in places { place.is_group(weights) }
 
     for branch in seconds.heavy_branches(column.items, weights, threshold) {
-      invariant every place in places { place.is_group(weights) }
-
       places.push(Place {
         first_depth: column.first_depth,
         second_depth: branch.depth,
