@@ -107,7 +107,7 @@ fn Charges.add_line(edit self, weights: [Int], members: [Size], turn: Size) {
 //
 // Where groups overlap, one that drops out can hand its items to several others, so a higher
 // threshold can give more lines, and a threshold below the result may fit too. Ruling that out took
-// tens of thousands of passes on deep paths, where this binary search takes at most 64.
+// minutes on deep paths, where this binary search makes at most 64 passes.
 pub fn fitting_threshold(weights: [Int], groups: [Group], lowest: Int, max_lines: Int) -> Int {
   proved require lowest >= 1 and max_lines >= 0 and are_groups_of(weights, groups)
   claim result >= lowest
