@@ -180,3 +180,96 @@ test "two paths: a threshold is raised only if it must be, to one where 1 less d
     }
   }
 }
+
+// The tests below draw inputs that `random_items` never reaches. Each shape is large in one way, so
+// that the model stays quick.
+table Shape   | most_items: Int | first_depth: Int | second_depth: Int | fan_out: Int {
+  many_items  | 400             | 2                | 2                 | 3
+  many_steps  | 150             | 1                | 2                 | 1000
+  deep_first  | 12              | 70               | 1                 | 2
+  deep_second | 12              | 1                | 70                | 2
+  deep_both   | 12              | 10               | 10                | 2
+}
+
+// Follows an earlier path for a while, since long random paths would part after a few steps.
+fn forked_path(edit rng: random.Rng, earlier: Path, most_steps: Int, fan_out: Int) -> Path {
+  kept = rng.below(earlier.size + 1)
+  earlier[..kept] + List.filled_by(rng.below(most_steps - kept + 1), _ => rng.below(fan_out))
+}
+
+// The weights may be tiny, or add up to nearly the largest total, and light ones lie among heavy.
+fn items_shaped(edit rng: random.Rng, shape: Shape) -> List<Item> {
+  count = 1 + rng.below(shape.most_items)
+  heaviest = [2, 1000, 1 << 33, (Int.max_value() - 1) / count][rng.below(4)]
+  var items = List<Item>()
+  for _ in 0..count {
+    earlier = rng.choice(items) else Item { first: [], second: [], weight: 0 }
+    item = Item {
+      first: forked_path(edit rng, earlier.first, shape.first_depth, shape.fan_out),
+      second: forked_path(edit rng, earlier.second, shape.second_depth, shape.fan_out),
+      weight: if rng.below(4) == 0 { rng.below(2) } else { heaviest - rng.below(heaviest) },
+    }
+
+    items.push(item)
+  }
+
+  items
+}
+
+// Returns some spot's own weight, or 1 more or less. Large weights would never tie by chance.
+fn close_threshold(edit rng: random.Rng, items: [Item]) -> Int {
+  rough = 1 + items.sum(item => item.weight) / (2 + rng.below(items.size))
+  (own, _) = rng.choice(model(items, rough).spots.values()) else return rough
+  max(own - 1 + rng.below(3), 1)
+}
+
+test "long paths, many items and huge weights: the report is the model's" (seed: u64) {
+  set_time_limit(120s)
+  var rng = random.new(seed)
+  items = items_shaped(edit rng, each(Shape.all))
+  threshold = close_threshold(edit rng, items)
+  report = report_on(items, threshold)
+  expect outcome_of(report) == model(items, threshold)
+  expect_promises(items, threshold, report)
+
+  one_path = hotspots.find(items, item => item.weight, item => item.first, threshold)
+  expect outcome_of(with_empty_second(one_path))
+    == model(items.map(item => Item { ..item, second: [] }), threshold)
+}
+
+test "long paths, many items and huge weights: the report is fitted, in any order" (seed: u64) {
+  set_time_limit(120s)
+  var rng = random.new(seed)
+  var items = items_shaped(edit rng, each(Shape.all))
+  lowest = close_threshold(edit rng, items)
+  unraised_lines = model(items, lowest).spots.size
+  max_lines = rng.below(unraised_lines + 2)
+  report = report_on(items, lowest, max_lines)
+  expect report.spots.size <= max_lines and outcome_of(report) == model(items, report.threshold)
+  if unraised_lines <= max_lines {
+    expect report.threshold == lowest
+  } else {
+    expect report.threshold > lowest and model(items, report.threshold - 1).spots.size > max_lines
+  }
+
+  rng.shuffle(edit items)
+  shuffled = report_on(items, lowest, max_lines)
+  expect shuffled.threshold == report.threshold
+  expect outcome_of(shuffled).spots == outcome_of(report).spots
+}
+
+test "spots are listed by turn, and then by where their steps first appear" (seed: u64) {
+  var rng = random.new(seed)
+  items = random_items(edit rng)
+  first_steps = items.flat_map(item => item.first)
+  second_steps = items.flat_map(item => item.second)
+  places = report_on(items, 1 + rng.below(8)).spots.map(spot => spot.place)
+  expect places == places.sorted_by(
+    place => (
+      -steps_in(place),
+      -place.0.size,
+      place.0.map(step => first_steps.find(step) else panic("no item has this step")),
+      place.1.map(step => second_steps.find(step) else panic("no item has this step")),
+    )
+  )
+}
