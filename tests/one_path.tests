@@ -1,4 +1,4 @@
-import hotspots { Report }
+import hotspots { Problem, Report }
 
 // Each item is a path with / between its steps, and a weight.
 fn report_on(items: [(Str, Int)], threshold: Int, max_lines: Int? = none) -> Report<List<Text>> {
@@ -67,6 +67,14 @@ test "weights are exact up to the largest total" {
 expect report_on([("a", 1), ("b", -1), ("c", -1)], 1) fails :negative_weight(1)
 expect report_on([("a", 1)], each(0, -1)) fails :threshold_below_one
 expect report_on([("a", 1)], 1, max_lines: -1) fails :negative_max_lines
+
+test "each refusal says what to mend" {
+  expect "{Problem.negative_weight(7)}" == "item 7 has a negative weight"
+  expect "{Problem.total_too_large}"
+    == "the weights have to add up to less than 9223372036854775807"
+  expect "{Problem.threshold_below_one}" == "the threshold has to be at least 1"
+  expect "{Problem.negative_max_lines}" == "max_lines can't be negative"
+}
 
 const streets: List<(Str, Int)> = [("a/x", 30), ("a/y", 8), ("a/z", 7), ("b/x", 4)]
 
