@@ -1,5 +1,7 @@
 // Holds each item's path in one hierarchy, and finds the items that share the start of a path.
 
+part paths_lemmas
+
 import ./items { are_different_items, weight_of }
 
 // Each different step is stored once, and a path is a run of codes, which are positions in `steps`.
@@ -8,7 +10,18 @@ pub type Paths<Step: Key + Copy + Owned> {
   codes: List<Size>,
   // The path of item i is codes[bounds[i]..bounds[i + 1]].
   bounds: List<Size>,
+  // The paths as they were given, which only proofs can read.
+  pushed: ProofOnly<List<Pushed<Step>>>,
 }
+  claim @bounds.size == @pushed.size + 1 and @bounds[@pushed.size] == @codes.size
+  claim every code in @codes { code < @steps.size }
+  claim every item, path in @pushed {
+    @bounds[item] + path.steps.size == @bounds[item + 1] <= @codes.size
+      and every i, step in path.steps { @steps.key_at(@codes[@bounds[item] + i]) == step }
+  }
+
+// In a bare list, a proof wouldn't know that a step such as a Text is a valid one.
+data Pushed<Step: Owned> { steps: List<Step> }
 
 // The items at start..end of a list, which are all those that share their first `depth` steps.
 pub data Branch { depth: Size, start: Size, end: Size, total: Int }
@@ -16,28 +29,52 @@ pub data Branch { depth: Size, start: Size, end: Size, total: Int }
 // Where a branch that hasn't ended yet began.
 data Opening { start: Size, weight_before: Int }
 
-pub fn Paths.new() -> Paths<Step> { Paths { steps: Map(), codes: [], bounds: [0] } }
+pub fn Paths.new() -> Paths<Step> {
+  claim result.item_count() == 0
+
+  Paths { steps: Map(), codes: [], bounds: [0], pushed: proof_only([]) }
+}
 
 pub fn Paths.item_count(self) -> Int { @bounds.size - 1 }
 
 // Adds the path of the next item. Items are numbered from 0.
 pub fn Paths.push(edit self, path: [Step]) {
   claim @item_count() == (old self).item_count() + 1
+  claim @path((old self).item_count()) == path
+  claim every item in 0..(old self).item_count() { @path(item) == (old self).path(item) }
 
-  for step in path { @codes.push(@steps.position_or_insert(step, ())) }
+  spec before = old self
+  for at, step in path {
+    invariant @codes.size == before.codes.size + at and @codes[..before.codes.size] == before.codes
+    invariant every code in @codes { code < @steps.size }
+    invariant @steps.size >= before.steps.size
+    invariant every code in 0..before.steps.size {
+      @steps.key_at(code) == before.steps.key_at(code)
+    }
+
+    invariant every i in 0..at { @steps.key_at(@codes[before.codes.size + i]) == path[i] }
+
+    @codes.push(@steps.position_or_insert(step, ()))
+  }
+
   @bounds.push(@codes.size)
+  @pushed = proof_only(@pushed + [Pushed { steps: path }])
 }
 
 // Returns the first `depth` steps of an item's path.
 pub fn Paths.prefix(self, item: Size, depth: Size) -> List<Step> {
+  claim depth <= @path(item).size and result == @path(item)[..depth]
+
   @coded(item)[..depth].map(code => copy @steps.key_at(code))
 }
 
 // Returns all the items, in an order where those that share the start of a path are side by side.
 pub fn Paths.sorted_items(self) -> List<Size> {
-  claim are_different_items(result, @item_count())
+  claim are_different_items(result, @item_count()) and @is_sorted(result)
+  claim every item in 0..@item_count() { result.has(item) }
 
   var items = List<Size>.filled_by(@item_count(), item => item)
+  proof codes_are_ordered(self, items)
   items.sort_with((a, b) => @coded(a) < @coded(b))
   items
 }
@@ -84,7 +121,34 @@ pub fn Paths.heavy_branches(self, items: [Size], weights: [Int], threshold: Int)
 
 fn Paths.coded(self, item: Size) -> [Size] { @codes[@bounds[item]..@bounds[item + 1]] }
 
-fn Paths.shared_depth(self, a: Size, b: Size) -> Size { @coded(a).common_prefix(@coded(b)).size }
+fn Paths.shared_depth(self, a: Size, b: Size) -> Size {
+  claim result <= min(@path(a).size, @path(b).size) and @path(a)[..result] == @path(b)[..result]
+  claim result == min(@path(a).size, @path(b).size) or @path(a)[result] != @path(b)[result]
+
+  depth = @coded(a).common_prefix(@coded(b)).size
+  proof codes_match_steps(self, a, b)
+  depth
+}
+
+// The claims above are written in these terms.
+
+// The steps that were pushed for an item.
+pub spec fn Paths.path(self, item: Int) -> [Step] {
+  if 0 <= item < @pushed.size { @pushed[item].steps } else { [] }
+}
+
+pub spec fn Paths.lies_in(self, item: Int, prefix: [Step]) -> Bool {
+  prefix.is_prefix_of(@path(item))
+}
+
+// The items are in the order that `sorted_items` gives.
+pub spec fn Paths.is_sorted(self, items: [Size]) -> Bool {
+  (every item in items { item < @item_count() }) and items.sorted((a, b) => @sorts_before(a, b))
+}
+
+pub spec fn Paths.sorts_before(self, a: Size, b: Size) -> Bool {
+  a < @item_count() and b < @item_count() and @coded(a) < @coded(b)
+}
 
 pub spec fn Branch.is_slice_of(self, items: [Size], weights: [Int]) -> Bool {
   @start < @end <= items.size and @total == weight_of(weights, items[@start..@end])
