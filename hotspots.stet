@@ -101,7 +101,7 @@ pub fn find_crossed<Item, First: Key + Copy + Owned, Second: Key + Copy + Owned,
   check_weights(weights)
   var firsts = Paths<First>.new(), seconds = Paths<Second>.new()
   for _at, item in items {
-    invariant firsts.item_count() == _at
+    invariant firsts.item_count() == seconds.item_count() == _at
 
     firsts.push(first_path(item))
     seconds.push(second_path(item))

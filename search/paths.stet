@@ -85,35 +85,83 @@ pub fn Paths.sorted_items(self) -> List<Size> {
 // A branch that has just the same items as a deeper one is left out. By its turn, those items have
 // either been charged or been found too light, so it could never be reported.
 pub fn Paths.heavy_branches(self, items: [Size], weights: [Int], threshold: Int) -> List<Branch> {
-  claim every branch in result { branch.is_slice_of(items, weights) }
+  proved require threshold >= 1 and @is_sorted(items)
+  claim every branch in result {
+    branch.is_slice_of(items, weights) and @is_whole(items, branch)
+  }
+
+  // No heavy branch is missed.
+  claim every prefix: List<Step> {
+    if @weight_in(items, weights, prefix) >= threshold {
+      any branch in result { @stands_for(items, branch, prefix) }
+    }
+  } by {
+    heavy_prefix_is_listed(self, items, weights, threshold, result, prefix)
+  }
 
   // `open` has one entry for each depth of the previous item's path, counting 0.
   var branches = List<Branch>(), open = List<Opening>(), weight_before = 0
   for at, item in items {
-    invariant weight_before == weight_of(weights, items[..at])
-    invariant every opening in open {
-      opening.start <= at and opening.weight_before == weight_of(weights, items[..opening.start])
+    invariant weight_before == weight_of(weights, items[..at]) and open.size == @link(items, at) + 1
+    invariant every depth, opening in open { @is_open(items, weights, opening, depth, at) }
+    invariant every branch in branches {
+      branch.is_slice_of(items, weights) and @is_run(items, branch.run())
     }
 
-    invariant every branch in branches { branch.is_slice_of(items, weights) }
+    invariant every run: Run {
+      if @is_heavy(items, weights, threshold, run) and run.end <= at { is_listed(branches, run) }
+    }
 
     open.grow_to(@coded(item).size + 1, Opening { start: at, weight_before })
     weight_before += weights[item]
 
     end = at + 1
     staying_open = if end < items.size { @shared_depth(item, items[end]) + 1 } else { 0 }
+    prove open.size == @path(item).size + 1
+    prove staying_open == @link(items, end) + 1
+    prove every depth, opening in open { @is_open(items, weights, opening, depth, at) }
+    prove every run: Run {
+      if @is_run(items, run) and run.end == end {
+        staying_open <= run.depth < open.size and open[run.depth].start == run.start
+      }
+    }
+
     var deeper_start = end
     for depth in reverse staying_open..open.size {
+      invariant deeper_start == if depth < open.size { open[depth].start } else { end }
+      invariant every branch in branches {
+        branch.is_slice_of(items, weights) and @is_run(items, branch.run())
+      }
+
+      invariant every run: Run {
+        if @is_heavy(items, weights, threshold, run)
+            and (run.end < end or (run.end == end and run.depth >= depth)) {
+          is_listed(branches, run)
+        }
+      }
+
       start = open[depth].start
       total = weight_before - open[depth].weight_before
+      prove @is_run(items, Run { depth, start, end })
+      prove total == weight_of(weights, items[start..end])
+      prove start <= deeper_start
+      prove if start == deeper_start and total >= threshold {
+        @is_heavy(items, weights, threshold, Run { depth: depth + 1, start, end })
+      }
+
       if start < deeper_start and total >= threshold {
         branches.push(Branch { depth, start, end, total })
       }
 
+      prove if total >= threshold { is_listed(branches, Run { depth, start, end }) }
       deeper_start = start
     }
 
     open.truncate(staying_open)
+  }
+
+  prove every branch in branches { @is_whole(items, branch) } by {
+    run_is_whole(self, items, branch.run())
   }
 
   branches
@@ -122,8 +170,7 @@ pub fn Paths.heavy_branches(self, items: [Size], weights: [Int], threshold: Int)
 fn Paths.coded(self, item: Size) -> [Size] { @codes[@bounds[item]..@bounds[item + 1]] }
 
 fn Paths.shared_depth(self, a: Size, b: Size) -> Size {
-  claim result <= min(@path(a).size, @path(b).size) and @path(a)[..result] == @path(b)[..result]
-  claim result == min(@path(a).size, @path(b).size) or @path(a)[result] != @path(b)[result]
+  claim @part_at(a, b, result)
 
   depth = @coded(a).common_prefix(@coded(b)).size
   proof codes_match_steps(self, a, b)
@@ -141,6 +188,14 @@ pub spec fn Paths.lies_in(self, item: Int, prefix: [Step]) -> Bool {
   prefix.is_prefix_of(@path(item))
 }
 
+// Two items' paths share this many steps, and no more.
+spec fn Paths.part_at(self, a: Int, b: Int, depth: Int) -> Bool {
+  shorter = min(@path(a).size, @path(b).size)
+  0 <= depth <= shorter
+    and @path(a)[..depth] == @path(b)[..depth]
+    and (depth == shorter or @path(a)[depth] != @path(b)[depth])
+}
+
 // The items are in the order that `sorted_items` gives.
 pub spec fn Paths.is_sorted(self, items: [Size]) -> Bool {
   (every item in items { item < @item_count() }) and items.sorted((a, b) => @sorts_before(a, b))
@@ -152,4 +207,27 @@ pub spec fn Paths.sorts_before(self, a: Size, b: Size) -> Bool {
 
 pub spec fn Branch.is_slice_of(self, items: [Size], weights: [Int]) -> Bool {
   @start < @end <= items.size and @total == weight_of(weights, items[@start..@end])
+}
+
+// The start of a path that a branch's items share.
+pub spec fn Paths.prefix_of(self, items: [Size], branch: Branch) -> [Step] {
+  @path(items.get(branch.start) else 0).first_items(branch.depth)
+}
+
+// The branch has just those of `items` that lie in its prefix.
+pub spec fn Paths.is_whole(self, items: [Size], branch: Branch) -> Bool {
+  @prefix_of(items, branch).size == branch.depth and every at, item in items {
+    (branch.start <= at < branch.end) == @lies_in(item, @prefix_of(items, branch))
+  }
+}
+
+// The branch is at least as deep as the prefix, and has all of `items` that lie in it.
+pub spec fn Paths.stands_for(self, items: [Size], branch: Branch, prefix: [Step]) -> Bool {
+  branch.depth >= prefix.size and every at, item in items {
+    if @lies_in(item, prefix) { branch.start <= at < branch.end }
+  }
+}
+
+pub spec fn Paths.weight_in(self, items: [Size], weights: [Int], prefix: [Step]) -> Int {
+  items.sum(item => if @lies_in(item, prefix) { weights.get(item) else 0 } else { 0 })
 }

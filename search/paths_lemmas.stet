@@ -1,4 +1,5 @@
-// Why the paths that start alike are side by side once their codes are sorted.
+// Why the paths that start alike are side by side once their codes are sorted, and why
+// `heavy_branches` finds each such run by comparing only neighbors.
 
 part of paths
 
@@ -26,7 +27,7 @@ proof fn between_shares_start(a: [Size], b: [Size], c: [Size], depth: Int) {
   if depth > 0 { between_shares_start(a, b, c, depth - 1) }
 }
 
-pub proof fn between_lies_in<Step: Key + Copy + Owned>(
+proof fn between_lies_in<Step: Key + Copy + Owned>(
   paths: Paths<Step>,
   items: [Size],
   prefix: [Step],
@@ -42,4 +43,152 @@ pub proof fn between_lies_in<Step: Key + Copy + Owned>(
   codes_match_steps(paths, a, c)
   codes_match_steps(paths, a, b)
   between_shares_start(paths.coded(a), paths.coded(b), paths.coded(c), prefix.size)
+}
+
+// How many steps an item shares with the one before it, or -1 at either end of the list.
+spec fn Paths.link(self, items: [Size], at: Int) -> Int {
+  opaque
+
+  claim result >= -1 and (result >= 0) == (0 < at < items.size)
+  claim if result >= 0 { @part_at(items[at - 1], items[at], result) }
+
+  if 0 < at < items.size { @path(items[at - 1]).common_prefix(@path(items[at])).size } else { -1 }
+}
+
+// The items at start..end of a list, as a place of some depth.
+spec data Run { depth: Int, start: Int, end: Int }
+
+spec fn Branch.run(self) -> Run { Run { depth: @depth, start: @start, end: @end } }
+
+// The items at start..=last share `depth` steps, and the one before them doesn't.
+spec fn Paths.runs_from(self, items: [Size], depth: Int, start: Int, last: Int) -> Bool {
+  0 <= start <= last < items.size
+    and 0 <= depth <= @path(items[last]).size
+    and @link(items, start) < depth
+    and every at in start + 1..last + 1 { @link(items, at) >= depth }
+}
+
+spec fn Paths.is_open(
+  self,
+  items: [Size],
+  weights: [Int],
+  opening: Opening,
+  depth: Int,
+  at: Int,
+) -> Bool {
+  @runs_from(items, depth, opening.start, at)
+    and opening.weight_before == weight_of(weights, items[..opening.start])
+}
+
+spec fn Paths.is_run(self, items: [Size], run: Run) -> Bool {
+  @runs_from(items, run.depth, run.start, run.end - 1) and @link(items, run.end) < run.depth
+}
+
+spec fn Paths.is_heavy(self, items: [Size], weights: [Int], threshold: Int, run: Run) -> Bool {
+  @is_run(items, run) and weight_of(weights, items[run.start..run.end]) >= threshold
+}
+
+spec fn is_listed(branches: [Branch], run: Run) -> Bool {
+  any branch in branches {
+    branch.depth >= run.depth and branch.start == run.start and branch.end == run.end
+  }
+}
+
+// Beside an item that lies in a prefix, another does too just if they share that many steps.
+proof fn neighbors_lie_in<Step: Key + Copy + Owned>(
+  paths: Paths<Step>,
+  items: [Size],
+  prefix: [Step],
+  at: Int,
+) {
+  require 0 < at < items.size
+
+  spec before = paths.lies_in(items[at - 1], prefix)
+  spec after = paths.lies_in(items[at], prefix)
+  claim if paths.link(items, at) >= prefix.size { before == after } else { not (before and after) }
+}
+
+// If one item of a run lies in a prefix of its depth, they all do, and no others.
+proof fn run_has_prefix<Step: Key + Copy + Owned>(
+  paths: Paths<Step>,
+  items: [Size],
+  run: Run,
+  prefix: [Step],
+  member: Int,
+) {
+  require paths.is_sorted(items), paths.is_run(items, run), prefix.size == run.depth
+  require run.start <= member < run.end, paths.lies_in(items[member], prefix)
+  claim every at, item in items { (run.start <= at < run.end) == paths.lies_in(item, prefix) }
+
+  prove every at in run.start..run.end {
+    paths.lies_in(items[at], prefix) == paths.lies_in(items[run.start], prefix)
+  } by {
+    if at > run.start { neighbors_lie_in(paths, items, prefix, at) }
+  }
+
+  prove every at in 0..run.start { not paths.lies_in(items[at], prefix) } by {
+    neighbors_lie_in(paths, items, prefix, run.start)
+    between_lies_in(paths, items, prefix, at, run.start - 1, run.start)
+  }
+
+  prove every at in run.end..items.size { not paths.lies_in(items[at], prefix) } by {
+    neighbors_lie_in(paths, items, prefix, run.end)
+    between_lies_in(paths, items, prefix, member, run.end, at)
+  }
+}
+
+proof fn run_is_whole<Step: Key + Copy + Owned>(paths: Paths<Step>, items: [Size], run: Run) {
+  require paths.is_sorted(items), paths.is_run(items, run)
+  claim run.depth <= paths.path(items[run.start]).size
+  claim every at, item in items {
+    (run.start <= at < run.end) == paths.lies_in(item, paths.path(items[run.start])[..run.depth])
+  }
+
+  prove run.end == run.start + 1 or paths.link(items, run.start + 1) >= run.depth
+
+  run_has_prefix(paths, items, run, paths.path(items[run.start])[..run.depth], run.start)
+}
+
+proof fn heavy_prefix_is_listed<Step: Key + Copy + Owned>(
+  paths: Paths<Step>,
+  items: [Size],
+  weights: [Int],
+  threshold: Int,
+  branches: [Branch],
+  prefix: [Step],
+) {
+  require threshold >= 1, paths.is_sorted(items)
+  require every run: Run {
+    if paths.is_heavy(items, weights, threshold, run) { is_listed(branches, run) }
+  }
+
+  claim if paths.weight_in(items, weights, prefix) >= threshold {
+    any branch in branches { paths.stands_for(items, branch, prefix) }
+  }
+
+  if items.find_where(item => paths.lies_in(item, prefix)) is some(start)
+      and items.find_last_where(item => paths.lies_in(item, prefix)) is some(last) {
+    run = Run { depth: prefix.size, start, end: last + 1 }
+    prove every at in start..last + 1 { paths.lies_in(items[at], prefix) } by {
+      between_lies_in(paths, items, prefix, start, at, last)
+    }
+
+    prove every at in start + 1..last + 1 { paths.link(items, at) >= prefix.size } by {
+      neighbors_lie_in(paths, items, prefix, at)
+    }
+
+    if start > 0 { neighbors_lie_in(paths, items, prefix, start) }
+    if run.end < items.size { neighbors_lie_in(paths, items, prefix, run.end) }
+    prove paths.is_run(items, run)
+    prove paths.weight_in(items[..start], weights, prefix) == 0
+    prove paths.weight_in(items[run.end..], weights, prefix) == 0
+    prove paths.weight_in(items[start..run.end], weights, prefix)
+      == weight_of(weights, items[start..run.end])
+    prove paths.weight_in(items, weights, prefix) == weight_of(weights, items[start..run.end])
+    prove if paths.weight_in(items, weights, prefix) >= threshold {
+      paths.is_heavy(items, weights, threshold, run)
+    }
+  } else {
+    prove paths.weight_in(items, weights, prefix) == 0
+  }
 }

@@ -18,14 +18,27 @@ pub fn heavy_columns<First: Key + Copy + Owned, Second: Key + Copy + Owned>(
   weights: [Int],
   threshold: Int,
 ) -> List<Column> {
-  claim every column in result { are_different_items(column.items, firsts.item_count()) }
+  proved require threshold >= 1 and firsts.item_count() == seconds.item_count() == weights.size
+  claim every column in result { column.is_sorted(seconds) }
 
+  by_second = seconds.sorted_items()
   var second_rank = List<Size>.filled(weights.size, 0)
-  for rank, item in seconds.sorted_items() { second_rank[item] = rank }
+  for rank, item in by_second {
+    invariant second_rank.size == weights.size
+    invariant every earlier in 0..rank { second_rank[by_second[earlier]] == earlier }
+
+    second_rank[item] = rank
+  }
+
+  prove every item in 0..weights.size {
+    second_rank[item] < by_second.size and by_second[second_rank[item]] == item
+  }
 
   by_first = firsts.sorted_items()
   var columns = List<Column>()
   for branch in firsts.heavy_branches(by_first, weights, threshold) {
+    invariant every column in columns { column.is_sorted(seconds) }
+
     var items = copy by_first[branch.start..branch.end]
     items.sort_by_int(item => second_rank[item])
     columns.push(Column { first_depth: branch.depth, items })
@@ -42,7 +55,8 @@ pub fn heavy_places<Second: Key + Copy + Owned>(
   threshold: Int,
 ) -> List<Place> {
   from columns
-  proved require every column in columns { are_different_items(column.items, weights.size) }
+  proved require threshold >= 1 and seconds.item_count() == weights.size
+  proved require every column in columns { column.is_sorted(seconds) }
   claim every place in result { place.is_group(weights) }
 
   var places = List<Place>()
@@ -64,6 +78,12 @@ pub fn heavy_places<Second: Key + Copy + Owned>(
   places.sort_by_int(place => -place.first_depth)
   places.sort_by_int(place => -(place.first_depth + place.second_depth))
   places
+}
+
+// The claims above are written in these terms.
+
+pub spec fn Column.is_sorted<Second: Key + Copy + Owned>(self, seconds: Paths<Second>) -> Bool {
+  are_different_items(@items, seconds.item_count()) and seconds.is_sorted(@items)
 }
 
 pub spec fn Place.is_group(self, weights: [Int]) -> Bool {
