@@ -108,7 +108,7 @@ pub fn find_crossed<Item, First: Key + Copy + Owned, Second: Key + Copy + Owned,
   }
 
   columns = heavy_columns(firsts, seconds, weights, threshold)
-  places = heavy_places(columns, seconds, weights, threshold)
+  places = heavy_places(columns, firsts, seconds, weights, threshold)
   groups = places.map(place => Group { members: place.members, total: place.total })
   raised = match max_lines {
     some(limit) => charging.fitting_threshold(weights, groups, threshold, limit)

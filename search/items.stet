@@ -7,3 +7,29 @@ pub spec fn are_different_items(items: [Size], count: Int) -> Bool {
 pub spec fn weight_of(weights: [Int], items: [Size]) -> Int {
   items.sum(item => weights.get(item) else 0)
 }
+
+// The weight of all the items that pass a test.
+pub spec fn weight_where(weights: [Int], test: fn(Int) -> Bool) -> Int {
+  range_list(0, weights.size).sum(item => if test(item) { weights[item] } else { 0 })
+}
+
+// A sum over some of the items is a sum over all of them, in which the others count for nothing.
+pub proof fn sum_of_members(members: [Size], count: Size, term: fn(Int) -> Int) {
+  require are_different_items(members, count)
+  decreases members.size
+  claim members.sum(item => term(item))
+    == range_list(0, count).sum(item => if members.has(item) { term(item) } else { 0 })
+
+  if members.last() is some(last) {
+    rest = members[..members.size - 1]
+    sum_of_members(rest, count, term)
+    prove members == rest + [last] and not rest.has(last)
+    prove every item in 0..count { item == last or members.has(item) == rest.has(item) }
+    sum_differs_at(
+      range_list(0, count),
+      last,
+      item => if members.has(item) { term(item) } else { 0 },
+      item => if rest.has(item) { term(item) } else { 0 },
+    )
+  }
+}

@@ -1,8 +1,10 @@
 // Lists the places that could be reported, in the order of their turns. A place is a branch of the
 // first hierarchy crossed with a branch of the second.
 
-import ./items { are_different_items, weight_of }
-import ./paths { Paths }
+part places_lemmas
+
+import ./items { are_different_items, sum_of_members, weight_of, weight_where }
+import ./paths { Branch, Paths }
 
 // The items in one branch of the first hierarchy, sorted by their second paths. So each place in
 // that branch is a slice of them, and needs no list of its own.
@@ -19,7 +21,8 @@ pub fn heavy_columns<First: Key + Copy + Owned, Second: Key + Copy + Owned>(
   threshold: Int,
 ) -> List<Column> {
   proved require threshold >= 1 and firsts.item_count() == seconds.item_count() == weights.size
-  claim every column in result { column.is_sorted(seconds) }
+  claim every column in result { column.is_sorted(seconds) and column.is_whole(firsts) }
+  claim has_heavy_columns(result, firsts, weights, threshold)
 
   by_second = seconds.sorted_items()
   var second_rank = List<Size>.filled(weights.size, 0)
@@ -36,47 +39,92 @@ pub fn heavy_columns<First: Key + Copy + Owned, Second: Key + Copy + Owned>(
 
   by_first = firsts.sorted_items()
   var columns = List<Column>()
-  for branch in firsts.heavy_branches(by_first, weights, threshold) {
+  branches = firsts.heavy_branches(by_first, weights, threshold)
+  for _at, branch in branches {
+    invariant columns.size == _at
     invariant every column in columns { column.is_sorted(seconds) }
+    invariant every at, column in columns { column.is_copy_of(by_first, branches[at]) }
 
     var items = copy by_first[branch.start..branch.end]
     items.sort_by_int(item => second_rank[item])
     columns.push(Column { first_depth: branch.depth, items })
   }
 
+  prove every at, column in columns { column.is_whole(firsts) } by {
+    column_is_whole(firsts, by_first, branches[at], column)
+  }
+
+  prove every first: List<First> {
+    if weight_where(weights, item => firsts.lies_in(item, first)) >= threshold {
+      any column in columns { column.stands_for(firsts, first) }
+    }
+  } by {
+    heavy_column_is_listed(firsts, weights, by_first, branches, columns, first)
+  }
+
   columns
 }
 
 // Returns the places that weigh at least `threshold`, each one before all those that contain it.
-pub fn heavy_places<Second: Key + Copy + Owned>(
+// Only the claims read `_firsts`.
+pub fn heavy_places<First: Key + Copy + Owned, Second: Key + Copy + Owned>(
   columns: [Column],
+  _firsts: Paths<First>,
   seconds: Paths<Second>,
   weights: [Int],
   threshold: Int,
 ) -> List<Place> {
   from columns
-  proved require threshold >= 1 and seconds.item_count() == weights.size
-  proved require every column in columns { column.is_sorted(seconds) }
-  claim every place in result { place.is_group(weights) }
+  proved require threshold >= 1 and _firsts.item_count() == seconds.item_count() == weights.size
+  proved require every weight in weights { weight >= 0 }
+  proved require every column in columns { column.is_sorted(seconds) and column.is_whole(_firsts) }
+  proved require has_heavy_columns(columns, _firsts, weights, threshold)
+  claim every place in result { place.is_group(weights) and place.is_whole(_firsts, seconds) }
+  claim has_heavy_places(result, _firsts, seconds, weights, threshold)
+  claim result.sorted((a, b) => a.goes_before(b))
 
   var places = List<Place>()
-  for column in columns {
-    invariant every place in places { place.is_group(weights) }
+  for _at, column in columns {
+    invariant every place in places { place.is_group(weights) and place.is_whole(_firsts, seconds) }
+    invariant every done in columns[.._at] {
+      has_places_of(places, done, seconds, weights, threshold)
+    }
 
-    for branch in seconds.heavy_branches(column.items, weights, threshold) {
-      places.push(Place {
+    spec before = places
+    branches = seconds.heavy_branches(column.items, weights, threshold)
+    for _next, branch in branches {
+      invariant places.size == before.size + _next and places[..before.size] == before
+      invariant every place in places {
+        place.is_group(weights) and place.is_whole(_firsts, seconds)
+      }
+
+      invariant every at in 0.._next { places[before.size + at].is_cut(column, branches[at]) }
+
+      place = Place {
         first_depth: column.first_depth,
         second_depth: branch.depth,
         total: branch.total,
         members: column.items[branch.start..branch.end],
-      })
+      }
+
+      proof place_is_whole(_firsts, seconds, column, branch, place)
+      places.push(place)
     }
+
+    proof column_is_done(seconds, weights, threshold, column, branches, places[before.size..])
+    proof more_places(before, places, seconds, weights, threshold, columns[.._at])
+    proof more_places(places[before.size..], places, seconds, weights, threshold, [column])
   }
 
   // The place with more steps in all goes first, and on a tie, the one with the longer first path.
   // Places that tie on both share no items, so their order doesn't change what they're charged.
+  spec unsorted = places
   places.sort_by_int(place => -place.first_depth)
+  spec by_first = places
   places.sort_by_int(place => -(place.first_depth + place.second_depth))
+  proof sorted_twice(by_first, places)
+  proof more_places(unsorted, places, seconds, weights, threshold, columns)
+  proof heavy_places_are_listed(_firsts, seconds, weights, threshold, columns, places)
   places
 }
 
@@ -88,4 +136,101 @@ pub spec fn Column.is_sorted<Second: Key + Copy + Owned>(self, seconds: Paths<Se
 
 pub spec fn Place.is_group(self, weights: [Int]) -> Bool {
   are_different_items(@members, weights.size) and @total == weight_of(weights, @members)
+}
+
+// The start of the first path that a column's items share.
+pub spec fn Column.first<First: Key + Copy + Owned>(self, firsts: Paths<First>) -> [First] {
+  firsts.path(@items.first() else 0).first_items(@first_depth)
+}
+
+// The column has just the items that lie in its branch of the first hierarchy.
+pub spec fn Column.is_whole<First: Key + Copy + Owned>(self, firsts: Paths<First>) -> Bool {
+  @first(firsts).size == @first_depth and every item in 0..firsts.item_count() {
+    @items.has(item) == firsts.lies_in(item, @first(firsts))
+  }
+}
+
+// The column is at least as deep as `first`, and has every item that lies there.
+pub spec fn Column.stands_for<First: Key + Copy + Owned>(
+  self,
+  firsts: Paths<First>,
+  first: [First],
+) -> Bool {
+  @first_depth >= first.size and every item in 0..firsts.item_count() {
+    if firsts.lies_in(item, first) { @items.has(item) }
+  }
+}
+
+pub spec fn has_heavy_columns<First: Key + Copy + Owned>(
+  columns: [Column],
+  firsts: Paths<First>,
+  weights: [Int],
+  threshold: Int,
+) -> Bool {
+  every first: List<First> {
+    if weight_where(weights, item => firsts.lies_in(item, first)) >= threshold {
+      any column in columns { column.stands_for(firsts, first) }
+    }
+  }
+}
+
+pub spec fn Place.first<First: Key + Copy + Owned>(self, firsts: Paths<First>) -> [First] {
+  firsts.path(@members.first() else 0).first_items(@first_depth)
+}
+
+pub spec fn Place.second<Second: Key + Copy + Owned>(self, seconds: Paths<Second>) -> [Second] {
+  seconds.path(@members.first() else 0).first_items(@second_depth)
+}
+
+// The members are just the items that lie in both of the place's paths.
+pub spec fn Place.is_whole<First: Key + Copy + Owned, Second: Key + Copy + Owned>(
+  self,
+  firsts: Paths<First>,
+  seconds: Paths<Second>,
+) -> Bool {
+  @first(firsts).size == @first_depth
+    and @second(seconds).size == @second_depth
+    and every item in 0..firsts.item_count() {
+      @members.has(item)
+        == (firsts.lies_in(item, @first(firsts)) and seconds.lies_in(item, @second(seconds)))
+    }
+}
+
+// The place is at least as deep as `first` and `second`, and has every item that lies in both.
+pub spec fn Place.stands_for<First: Key + Copy + Owned, Second: Key + Copy + Owned>(
+  self,
+  firsts: Paths<First>,
+  seconds: Paths<Second>,
+  first: [First],
+  second: [Second],
+) -> Bool {
+  @first_depth >= first.size
+    and @second_depth >= second.size
+    and every item in 0..firsts.item_count() {
+      if firsts.lies_in(item, first) and seconds.lies_in(item, second) { @members.has(item) }
+    }
+}
+
+pub spec fn has_heavy_places<First: Key + Copy + Owned, Second: Key + Copy + Owned>(
+  places: [Place],
+  firsts: Paths<First>,
+  seconds: Paths<Second>,
+  weights: [Int],
+  threshold: Int,
+) -> Bool {
+  every first: List<First> {
+    every second: List<Second> {
+      if weight_where(
+        weights,
+        item => firsts.lies_in(item, first) and seconds.lies_in(item, second),
+      ) >= threshold {
+        any place in places { place.stands_for(firsts, seconds, first, second) }
+      }
+    }
+  }
+}
+
+pub spec fn Place.goes_before(self, other: Place) -> Bool {
+  (steps, other_steps) = (@first_depth + @second_depth, other.first_depth + other.second_depth)
+  steps > other_steps or (steps == other_steps and @first_depth > other.first_depth)
 }
