@@ -3,6 +3,8 @@
 
 pub module
 
+import ./rules { Pair, Row, are_charged_in_turn, are_the_spots, total_weight, unexplained_weight }
+import ./search/candidates { charges_are_right, places_are_candidates }
 import ./search/charging { Group, weight_charged }
 import ./search/paths { Paths }
 import ./search/places { heavy_columns, heavy_places }
@@ -57,9 +59,13 @@ pub fn find<Item, Step: Key + Copy + Owned, E>(
   threshold: Int,
   max_lines: Int? = none,
 ) -> Report<List<Step>> fails Problem | E {
+  spec rows = items.map(item => Row { weight: weight(item), place: (List<()>(), path(item)) })
   claim succeeds == is_acceptable(items.map(weight), threshold, max_lines)
   claim if succeeds { result.accounts_for(items.map(weight)) }
   claim if succeeds { result.keeps_to(threshold, max_lines) }
+  claim if succeeds {
+    result.is_right_for(rows, result.spots.map(spot => (List<()>(), spot.place)))
+  }
 
   // One hierarchy is two, where every item is at the top of the first.
   crossed = find_crossed(items, weight, _ => List<()>(), path, threshold, max_lines)
@@ -91,9 +97,14 @@ pub fn find_crossed<Item, First: Key + Copy + Owned, Second: Key + Copy + Owned,
   threshold: Int,
   max_lines: Int? = none,
 ) -> Report<(List<First>, List<Second>)> fails Problem | E {
+  spec rows =
+    items.map(item => Row { weight: weight(item), place: (first_path(item), second_path(item)) })
   claim succeeds == is_acceptable(items.map(weight), threshold, max_lines)
   claim if succeeds { result.accounts_for(items.map(weight)) }
   claim if succeeds { result.keeps_to(threshold, max_lines) }
+  claim if succeeds {
+    result.is_right_for(rows, result.spots.map(spot => spot.place))
+  }
 
   if threshold < 1 { fail Problem.threshold_below_one }
   if max_lines is some(limit) and limit < 0 { fail Problem.negative_max_lines }
@@ -102,6 +113,10 @@ pub fn find_crossed<Item, First: Key + Copy + Owned, Second: Key + Copy + Owned,
   var firsts = Paths<First>.new(), seconds = Paths<Second>.new()
   for _at, item in items {
     invariant firsts.item_count() == seconds.item_count() == _at
+    invariant every done in 0.._at {
+      firsts.path(done) == first_path(items[done])
+        and seconds.path(done) == second_path(items[done])
+    }
 
     firsts.push(first_path(item))
     seconds.push(second_path(item))
@@ -110,6 +125,9 @@ pub fn find_crossed<Item, First: Key + Copy + Owned, Second: Key + Copy + Owned,
   columns = heavy_columns(firsts, seconds, weights, threshold)
   places = heavy_places(columns, firsts, seconds, weights, threshold)
   groups = places.map(place => Group { members: place.members, total: place.total })
+  spec names = places.map(place => (place.first(firsts), place.second(seconds)))
+  proof places_are_candidates(rows, weights, threshold, firsts, seconds, places, groups, names)
+
   raised = match max_lines {
     some(limit) => charging.fitting_threshold(weights, groups, threshold, limit)
     none => threshold
@@ -123,6 +141,16 @@ pub fn find_crossed<Item, First: Key + Copy + Owned, Second: Key + Copy + Owned,
     Spot { place: (first, second), own: line.own, total: place.total }
   })
 
+  proof charges_are_right(
+    rows,
+    weights,
+    threshold,
+    groups,
+    names,
+    raised,
+    charges,
+    spots.map(spot => spot.place),
+  )
   Report { spots, remainder: charges.remainder, threshold: raised, charged_to: charges.charged_to }
 }
 
@@ -167,4 +195,20 @@ pub spec fn Report.keeps_to(self, lowest: Int, max_lines: Int?) -> Bool {
     some(limit) => @threshold >= lowest and @spots.size <= limit
     none => @threshold == lowest
   }
+}
+
+// The report is the one that rules.stet describes, at its threshold. `places` has the spots'
+// places.
+pub spec fn Report.is_right_for<Place, First: Key + Owned, Second: Key + Owned>(
+  self,
+  rows: [Row<First, Second>],
+  places: [Pair<First, Second>],
+) -> Bool {
+  places.size == @spots.size
+    and are_the_spots(rows, @threshold, places)
+    and are_charged_in_turn(rows, places, @charged_to)
+    and every at, spot in @spots {
+      spot.own == unexplained_weight(rows, places, places[at])
+        and spot.total == total_weight(rows, places[at])
+    }
 }

@@ -29,6 +29,9 @@ pub fn charge(weights: [Int], groups: [Group], threshold: Int) -> Charges {
   claim every line in result.lines { line.turn < groups.size and line.own >= threshold }
   claim result.remainder >= 0 and result.lines.size * threshold <= weights.sum()
 
+  // Lines are in the order of their turns, and each takes all that the earlier ones left.
+  claim result.takes_turns(groups)
+
   // No group lets weight that reaches the threshold go to later groups or to the remainder.
   claim every turn, group in groups {
     result.weight_passed_on(weights, group.members, turn) < threshold
@@ -44,6 +47,7 @@ pub fn charge(weights: [Int], groups: [Group], threshold: Int) -> Charges {
     invariant charges.is_balanced(weights) and charges.keeps_to_members(groups)
     invariant charges.lines.sum(line => line.own) + charges.remainder == weights.sum()
     invariant every line in charges.lines { line.turn < turn and line.own >= threshold }
+    invariant charges.takes_turns(groups)
     invariant every past in 0..turn {
       charges.weight_passed_on(weights, groups[past].members, past) < threshold
     }
@@ -180,6 +184,15 @@ pub spec fn Charges.is_balanced(self, weights: [Int]) -> Bool {
 pub spec fn Charges.keeps_to_members(self, groups: [Group]) -> Bool {
   every item in 0..@charged_to.size {
     if @turn_of(item) is some(turn) { 0 <= turn < groups.size and groups[turn].members.has(item) }
+  }
+}
+
+// Lines are in the order of their turns, and none leaves a member for a later one.
+pub spec fn Charges.takes_turns(self, groups: [Group]) -> Bool {
+  @lines.strictly_sorted((a, b) => a.turn < b.turn) and every at, line in @lines {
+    line.turn < groups.size and every item in groups[line.turn].members {
+      item < @charged_to.size and @charged_to[item] is some(taken) and taken <= at
+    }
   }
 }
 

@@ -1,0 +1,80 @@
+// Says what a right report is, in terms of the caller's own weights and paths. The claims in
+// hotspots.stet are written in these terms. Nothing here is compiled, or shared with the search.
+
+pub module
+
+// A place in two hierarchies. With only one, the first path is always empty.
+pub type Pair<First, Second> = (List<First>, List<Second>)
+
+// What the caller's functions say about an item.
+pub data Row<First: Owned, Second: Owned> { weight: Int, place: Pair<First, Second> }
+
+// `inner` is `outer`, or lies somewhere inside it.
+pub spec fn contains<First: Exact, Second: Exact>(
+  outer: Pair<First, Second>,
+  inner: Pair<First, Second>,
+) -> Bool {
+  outer.0.is_prefix_of(inner.0) and outer.1.is_prefix_of(inner.1)
+}
+
+// The place with more steps in all goes first, and on a tie, the one with the longer first path.
+pub spec fn goes_before<First: Exact, Second: Exact>(
+  a: Pair<First, Second>,
+  b: Pair<First, Second>,
+) -> Bool {
+  (a_steps, b_steps) = (a.0.size + a.1.size, b.0.size + b.1.size)
+  a_steps > b_steps or (a_steps == b_steps and a.0.size > b.0.size)
+}
+
+pub spec fn total_weight<First: Owned, Second: Owned>(
+  rows: [Row<First, Second>],
+  place: Pair<First, Second>,
+) -> Int {
+  rows.sum(row => if contains(place, row.place) { row.weight } else { 0 })
+}
+
+// The item lies in `place`, and in none of the `reported` places that go before it.
+pub spec fn Row.is_unexplained(
+  self,
+  reported: [Pair<First, Second>],
+  place: Pair<First, Second>,
+) -> Bool {
+  contains(place, @place)
+    and every other in reported { not (goes_before(other, place) and contains(other, @place)) }
+}
+
+pub spec fn unexplained_weight<First: Owned, Second: Owned>(
+  rows: [Row<First, Second>],
+  reported: [Pair<First, Second>],
+  place: Pair<First, Second>,
+) -> Int {
+  rows.sum(row => if row.is_unexplained(reported, place) { row.weight } else { 0 })
+}
+
+// Of all the places that there could be, `reported` has just those whose unexplained weight reaches
+// the threshold, once each.
+pub spec fn are_the_spots<First: Key + Owned, Second: Key + Owned>(
+  rows: [Row<First, Second>],
+  threshold: Int,
+  reported: [Pair<First, Second>],
+) -> Bool {
+  reported.all_distinct(place => place)
+    and (every place in reported { unexplained_weight(rows, reported, place) >= threshold })
+    and every place: Pair<First, Second> {
+      reported.has(place) or unexplained_weight(rows, reported, place) < threshold
+    }
+}
+
+// The places are listed by their turns, and each item is charged to the first that it lies in. If
+// there's no such place, it's in the remainder.
+pub spec fn are_charged_in_turn<First: Owned, Second: Owned>(
+  rows: [Row<First, Second>],
+  reported: [Pair<First, Second>],
+  charged_to: [Size?],
+) -> Bool {
+  reported.sorted((a, b) => goes_before(a, b))
+    and charged_to.size == rows.size
+    and every item, row in rows {
+      charged_to[item] == reported.find_where(place => contains(place, row.place))
+    }
+}

@@ -1,0 +1,301 @@
+// Why charging the candidate places in turn gives the report that rules.stet describes. This module
+// has only proofs.
+
+import ../rules {
+  Pair, Row, are_charged_in_turn, are_the_spots, contains, goes_before, total_weight,
+  unexplained_weight,
+}
+import ./charging { Charges, Group, are_groups_of, share, weight_charged }
+import ./items { sum_of_members, weight_where }
+import ./paths { Paths }
+import ./places { Place, has_heavy_places }
+
+// The groups have the items of the places in `names`, in the order of their turns. Each place that
+// weighs at least `lowest` is inside of one whose turn is no later.
+pub spec fn are_candidates<First: Key + Copy + Owned, Second: Key + Copy + Owned>(
+  rows: [Row<First, Second>],
+  weights: [Int],
+  lowest: Int,
+  groups: [Group],
+  names: [Pair<First, Second>],
+) -> Bool {
+  opaque
+  are_named(rows, weights, groups, names) and every place: Pair<First, Second> {
+    if total_weight(rows, place) >= lowest {
+      any name in names { stands_for(rows, name, place) }
+    }
+  }
+}
+
+spec fn are_named<First: Key + Copy + Owned, Second: Key + Copy + Owned>(
+  rows: [Row<First, Second>],
+  weights: [Int],
+  groups: [Group],
+  names: [Pair<First, Second>],
+) -> Bool {
+  weights == rows.map(row => row.weight)
+    and are_groups_of(weights, groups)
+    and names.size == groups.size
+    and names.sorted((a, b) => goes_before(a, b))
+    and every turn, name in names {
+      every item, row in rows { groups[turn].members.has(item) == contains(name, row.place) }
+    }
+}
+
+spec fn stands_for<First: Owned, Second: Owned>(
+  rows: [Row<First, Second>],
+  name: Pair<First, Second>,
+  place: Pair<First, Second>,
+) -> Bool {
+  not goes_before(place, name) and every row in rows {
+    if contains(place, row.place) { contains(name, row.place) }
+  }
+}
+
+proof fn sum_by_position<T: Exact>(values: [T], term: fn(T) -> Int) {
+  claim values.sum(term) == range_list(0, values.size).sum(at => term(values[at]))
+}
+
+pub proof fn places_are_candidates<First: Key + Copy + Owned, Second: Key + Copy + Owned>(
+  rows: [Row<First, Second>],
+  weights: [Int],
+  lowest: Int,
+  firsts: Paths<First>,
+  seconds: Paths<Second>,
+  places: [Place],
+  groups: [Group],
+  names: [Pair<First, Second>],
+) {
+  require weights == rows.map(row => row.weight), firsts.item_count() == rows.size
+  require every item, row in rows {
+    row.place.0 == firsts.path(item) and row.place.1 == seconds.path(item)
+  }
+
+  require has_heavy_places(places, firsts, seconds, weights, lowest)
+  require places.sorted((a, b) => a.goes_before(b))
+  require are_groups_of(weights, groups), groups.size == places.size, names.size == places.size
+  require every turn, place in places {
+    place.is_whole(firsts, seconds)
+      and groups[turn].members == place.members
+      and names[turn].0 == place.first(firsts)
+      and names[turn].1 == place.second(seconds)
+  }
+
+  claim are_candidates(rows, weights, lowest, groups, names)
+
+  prove are_named(rows, weights, groups, names)
+  prove every place: Pair<First, Second> {
+    if total_weight(rows, place) >= lowest {
+      any name in names { stands_for(rows, name, place) }
+    }
+  } by {
+    sum_by_position(rows, row => if contains(place, row.place) { row.weight } else { 0 })
+    prove total_weight(rows, place) == weight_where(
+      weights,
+      item => firsts.lies_in(item, place.0) and seconds.lies_in(item, place.1),
+    )
+    if places.find_where(found => found.stands_for(firsts, seconds, place.0, place.1))
+        is some(turn) {
+      prove stands_for(rows, names[turn], place)
+    }
+  }
+}
+
+// What `charge` claims, where `reported` has the names of the lines.
+pub spec fn is_charged<First: Key + Copy + Owned, Second: Key + Copy + Owned>(
+  weights: [Int],
+  groups: [Group],
+  names: [Pair<First, Second>],
+  threshold: Int,
+  charges: Charges,
+  reported: [Pair<First, Second>],
+) -> Bool {
+  charges.is_balanced(weights)
+    and charges.keeps_to_members(groups)
+    and charges.takes_turns(groups)
+    and (every turn, group in groups {
+      charges.weight_passed_on(weights, group.members, turn) < threshold
+    })
+    and reported.size == charges.lines.size
+    and every at, line in charges.lines {
+      line.own >= threshold and line.turn < names.size and reported[at] == names[line.turn]
+    }
+}
+
+pub proof fn charges_are_right<First: Key + Copy + Owned, Second: Key + Copy + Owned>(
+  rows: [Row<First, Second>],
+  weights: [Int],
+  lowest: Int,
+  groups: [Group],
+  names: [Pair<First, Second>],
+  threshold: Int,
+  charges: Charges,
+  reported: [Pair<First, Second>],
+) {
+  require 1 <= lowest <= threshold, are_candidates(rows, weights, lowest, groups, names)
+  require is_charged(weights, groups, names, threshold, charges, reported)
+  claim are_the_spots(rows, threshold, reported)
+  claim are_charged_in_turn(rows, reported, charges.charged_to)
+  claim every at, line in charges.lines {
+    line.own == unexplained_weight(rows, reported, reported[at])
+      and groups[line.turn].total == total_weight(rows, reported[at])
+  }
+
+  unfold are_candidates(rows, weights, lowest, groups, names)
+  items_go_to_the_first(rows, weights, groups, names, charges, reported)
+  own_is_unexplained(rows, weights, charges, reported)
+  prove every at, line in charges.lines {
+    groups[line.turn].total == total_weight(rows, reported[at])
+  } by {
+    group_has_total(rows, weights, groups[line.turn], reported[at])
+  }
+
+  prove every place: Pair<First, Second> {
+    reported.has(place) or unexplained_weight(rows, reported, place) < threshold
+  } by {
+    prove unexplained_weight(rows, reported, place) <= total_weight(rows, place)
+    if names.find_where(name => stands_for(rows, name, place)) is some(turn) {
+      unexplained_is_passed_on(rows, weights, groups, names, charges, reported, place, turn)
+    }
+  }
+}
+
+proof fn items_go_to_the_first<First: Key + Copy + Owned, Second: Key + Copy + Owned>(
+  rows: [Row<First, Second>],
+  weights: [Int],
+  groups: [Group],
+  names: [Pair<First, Second>],
+  charges: Charges,
+  reported: [Pair<First, Second>],
+) {
+  require are_named(rows, weights, groups, names), charges.is_balanced(weights)
+  require charges.keeps_to_members(groups), charges.takes_turns(groups)
+  require reported.size == charges.lines.size
+  require every at, line in charges.lines {
+    line.turn < names.size and reported[at] == names[line.turn]
+  }
+
+  claim are_charged_in_turn(rows, reported, charges.charged_to)
+
+  prove every item, row in rows {
+    if charges.charged_to[item] is some(at) { contains(reported[at], row.place) }
+  } by {
+    if charges.charged_to[item] is some(at) {
+      prove charges.turn_of(item) == charges.lines[at].turn
+    }
+  }
+
+  prove every item, row in rows {
+    every at, place in reported {
+      if contains(place, row.place) { charges.charged_to[item] is some(taken) and taken <= at }
+    }
+  } by {
+    prove groups[charges.lines[at].turn].members.has(item)
+  }
+}
+
+// Two places that tie for a turn and share an item are the same place.
+proof fn ties_are_apart<First: Exact, Second: Exact>(
+  a: Pair<First, Second>,
+  b: Pair<First, Second>,
+  inner: Pair<First, Second>,
+) {
+  claim if contains(a, inner) and contains(b, inner) {
+    goes_before(a, b) or goes_before(b, a) or identical(a, b)
+  }
+}
+
+proof fn own_is_unexplained<First: Key + Copy + Owned, Second: Key + Copy + Owned>(
+  rows: [Row<First, Second>],
+  weights: [Int],
+  charges: Charges,
+  reported: [Pair<First, Second>],
+) {
+  require weights == rows.map(row => row.weight), charges.is_balanced(weights)
+  require are_charged_in_turn(rows, reported, charges.charged_to)
+  require reported.size == charges.lines.size, every line in charges.lines { line.own >= 1 }
+  claim reported.all_distinct(place => place)
+  claim every at, line in charges.lines {
+    line.own == unexplained_weight(rows, reported, reported[at])
+  }
+
+  // A place's second turn would find nothing left.
+  prove every at in 0..reported.size {
+    every earlier in 0..at { reported[earlier] != reported[at] }
+  } by {
+    prove every item in 0..rows.size { share(weights, charges.charged_to, item, at) == 0 }
+    prove weight_charged(weights, charges.charged_to, at) == 0
+  }
+
+  prove every at, line in charges.lines {
+    line.own == unexplained_weight(rows, reported, reported[at])
+  } by {
+    prove every item, row in rows {
+      (charges.charged_to[item] == at) == row.is_unexplained(reported, reported[at])
+    } by {
+      if charges.charged_to[item] is some(taken) {
+        ties_are_apart(reported[taken], reported[at], row.place)
+      }
+    }
+
+    place = reported[at]
+    sum_by_position(rows, row => if row.is_unexplained(reported, place) { row.weight } else { 0 })
+  }
+}
+
+proof fn group_has_total<First: Key + Copy + Owned, Second: Key + Copy + Owned>(
+  rows: [Row<First, Second>],
+  weights: [Int],
+  group: Group,
+  name: Pair<First, Second>,
+) {
+  require weights == rows.map(row => row.weight), are_groups_of(weights, [group])
+  require every item, row in rows { group.members.has(item) == contains(name, row.place) }
+  claim group.total == total_weight(rows, name)
+
+  sum_of_members(group.members, weights.size, item => weights.get(item) else 0)
+  sum_by_position(rows, row => if contains(name, row.place) { row.weight } else { 0 })
+}
+
+// What's unexplained in a place that's left out was passed on by the group that stands for it.
+proof fn unexplained_is_passed_on<First: Key + Copy + Owned, Second: Key + Copy + Owned>(
+  rows: [Row<First, Second>],
+  weights: [Int],
+  groups: [Group],
+  names: [Pair<First, Second>],
+  charges: Charges,
+  reported: [Pair<First, Second>],
+  place: Pair<First, Second>,
+  turn: Int,
+) {
+  require are_named(rows, weights, groups, names),
+    are_charged_in_turn(rows, reported, charges.charged_to)
+  require reported.size == charges.lines.size
+  require every at, line in charges.lines {
+    line.turn < names.size and reported[at] == names[line.turn]
+  }
+
+  require 0 <= turn < names.size, stands_for(rows, names[turn], place), not reported.has(place)
+  claim unexplained_weight(rows, reported, place)
+    <= charges.weight_passed_on(weights, groups[turn].members, turn)
+
+  prove every item, row in rows {
+    if row.is_unexplained(reported, place) {
+      groups[turn].members.has(item)
+        and not (charges.turn_of(item) is some(taken) and taken <= turn)
+    }
+  } by {
+    if charges.charged_to[item] is some(at) { ties_are_apart(reported[at], place, row.place) }
+  }
+
+  sum_by_position(rows, row => if row.is_unexplained(reported, place) { row.weight } else { 0 })
+  sum_of_members(
+    groups[turn].members,
+    weights.size,
+    item => if charges.turn_of(item) is some(taken) and taken <= turn {
+      0
+    } else {
+      weights.get(item) else 0
+    },
+  )
+}
