@@ -3,8 +3,10 @@
 
 pub module
 
-import ./rules { Pair, Row, are_charged_in_turn, are_the_spots, total_weight, unexplained_weight }
-import ./search/candidates { charges_are_right, places_are_candidates }
+import ./rules {
+  Pair, Row, are_charged_in_turn, are_the_spots, is_too_long, total_weight, unexplained_weight,
+}
+import ./search/candidates { charges_are_right, charges_are_too_long, places_are_candidates }
 import ./search/charging { Group, weight_charged }
 import ./search/paths { Paths }
 import ./search/places { heavy_columns, heavy_places }
@@ -63,13 +65,26 @@ pub fn find<Item, Step: Key + Copy + Owned, E>(
   claim succeeds == is_acceptable(items.map(weight), threshold, max_lines)
   claim if succeeds { result.accounts_for(items.map(weight)) }
   claim if succeeds { result.keeps_to(threshold, max_lines) }
+  claim if succeeds and result.threshold > threshold and max_lines is some(limit) {
+    is_too_long(rows, threshold, limit) and is_too_long(rows, result.threshold - 1, limit)
+  }
+
   claim if succeeds {
     result.is_right_for(rows, result.spots.map(spot => (List<()>(), spot.place)))
   }
 
   // One hierarchy is two, where every item is at the top of the first.
   crossed = find_crossed(items, weight, _ => List<()>(), path, threshold, max_lines)
-  Report {
+  spec places = crossed.spots.map(spot => spot.place)
+  prove every place in places { place.0.size == 0 } by {
+    prove every row in rows {
+      if row.is_unexplained(places, place) { place.0.size == 0 }
+    }
+
+    prove unexplained_weight(rows, places, place) == 0
+  }
+
+  report = Report {
     spots: crossed.spots.map(spot => Spot {
       place: spot.place.1,
       own: spot.own,
@@ -79,6 +94,9 @@ pub fn find<Item, Step: Key + Copy + Owned, E>(
     threshold: crossed.threshold,
     charged_to: crossed.charged_to,
   }
+
+  prove report.spots.map(spot => (List<()>(), spot.place)) == places
+  report
 }
 
 // Finds the heavy spots in two hierarchies at once, such as where and what. A place is a pair of
@@ -102,6 +120,10 @@ pub fn find_crossed<Item, First: Key + Copy + Owned, Second: Key + Copy + Owned,
   claim succeeds == is_acceptable(items.map(weight), threshold, max_lines)
   claim if succeeds { result.accounts_for(items.map(weight)) }
   claim if succeeds { result.keeps_to(threshold, max_lines) }
+  claim if succeeds and result.threshold > threshold and max_lines is some(limit) {
+    is_too_long(rows, threshold, limit) and is_too_long(rows, result.threshold - 1, limit)
+  }
+
   claim if succeeds {
     result.is_right_for(rows, result.spots.map(spot => spot.place))
   }
@@ -131,6 +153,11 @@ pub fn find_crossed<Item, First: Key + Copy + Owned, Second: Key + Copy + Owned,
   raised = match max_lines {
     some(limit) => charging.fitting_threshold(weights, groups, threshold, limit)
     none => threshold
+  }
+
+  proof if raised > threshold and max_lines is some(limit) {
+    charges_are_too_long(rows, weights, threshold, groups, names, threshold, limit)
+    charges_are_too_long(rows, weights, threshold, groups, names, raised - 1, limit)
   }
 
   charges = charging.charge(weights, groups, raised)

@@ -78,3 +78,15 @@ pub spec fn are_charged_in_turn<First: Owned, Second: Owned>(
       charged_to[item] == reported.find_where(place => contains(place, row.place))
     }
 }
+
+// At this threshold, a right report has more than `max_lines` spots.
+pub spec fn is_too_long<First: Key + Owned, Second: Key + Owned>(
+  rows: [Row<First, Second>],
+  threshold: Int,
+  max_lines: Int,
+) -> Bool {
+  opaque
+  every reported: List<Pair<First, Second>> {
+    if are_the_spots(rows, threshold, reported) { reported.size > max_lines }
+  }
+}

@@ -1,0 +1,87 @@
+// How two right reports compare. This module has only proofs, and they're all about rules.stet.
+
+import ../rules { Pair, Row, are_the_spots, goes_before, is_too_long, unexplained_weight }
+
+// The position of a place that none of the others goes before.
+spec fn earliest<First: Exact, Second: Exact>(places: [Pair<First, Second>]) -> Int {
+  require places.size > 0
+  decreases places.size
+  claim 0 <= result < places.size
+    and every place in places { not goes_before(place, places[result]) }
+
+  last = places.size - 1
+  if last == 0 { return 0 }
+  best = earliest(places[..last])
+  if goes_before(places[last], places[best]) { last } else { best }
+}
+
+// The rules allow only one set of places, whatever order the items are in.
+pub proof fn spots_are_unique<First: Key + Owned, Second: Key + Owned>(
+  rows: [Row<First, Second>],
+  shuffled: [Row<First, Second>],
+  threshold: Int,
+  a: [Pair<First, Second>],
+  b: [Pair<First, Second>],
+) {
+  require is_permutation(rows, shuffled)
+  require are_the_spots(rows, threshold, a), are_the_spots(shuffled, threshold, b)
+  claim (every place in a { b.has(place) }) and (every place in b { a.has(place) })
+  claim a.size == b.size
+
+  // The first place that they differed on would have the same unexplained weight in both.
+  disputed = (a + b).filter(place => a.has(place) != b.has(place))
+  if disputed.size > 0 {
+    place = disputed[earliest(disputed)]
+    prove every other in a + b {
+      if goes_before(other, place) { a.has(other) and b.has(other) }
+    }
+
+    weights_agree(rows, shuffled, a, b, place)
+    prove a.has(place) == b.has(place)
+  }
+
+  prove (every place in a { b.has(place) }) and (every place in b { a.has(place) })
+  pigeonhole(a, place => place, b)
+  pigeonhole(b, place => place, a)
+}
+
+// A place's unexplained weight depends only on the reported places that go before it.
+pub proof fn weights_agree<First: Key + Owned, Second: Key + Owned>(
+  rows: [Row<First, Second>],
+  shuffled: [Row<First, Second>],
+  a: [Pair<First, Second>],
+  b: [Pair<First, Second>],
+  place: Pair<First, Second>,
+) {
+  require is_permutation(rows, shuffled)
+  require every other in a {
+    if goes_before(other, place) { b.has(other) }
+  }
+
+  require every other in b {
+    if goes_before(other, place) { a.has(other) }
+  }
+
+  claim unexplained_weight(rows, a, place) == unexplained_weight(shuffled, b, place)
+
+  prove every row in rows { row.is_unexplained(a, place) == row.is_unexplained(b, place) }
+  prove unexplained_weight(rows, a, place) == unexplained_weight(rows, b, place)
+
+  permutation_sum(rows, shuffled, row => if row.is_unexplained(b, place) { row.weight } else { 0 })
+}
+
+pub proof fn one_is_too_long<First: Key + Owned, Second: Key + Owned>(
+  rows: [Row<First, Second>],
+  threshold: Int,
+  max_lines: Int,
+  reported: [Pair<First, Second>],
+) {
+  require are_the_spots(rows, threshold, reported), reported.size > max_lines
+  claim is_too_long(rows, threshold, max_lines)
+
+  prove every other: List<Pair<First, Second>> {
+    if are_the_spots(rows, threshold, other) { other.size > max_lines }
+  } by {
+    spots_are_unique(rows, rows, threshold, reported, other)
+  }
+}
