@@ -4,7 +4,8 @@
 pub module
 
 import ./rules {
-  Pair, Row, are_charged_in_turn, are_the_spots, is_too_long, total_weight, unexplained_weight,
+  Pair, Row, are_charged_in_turn, are_the_spots, have_one_path, is_too_long, total_weight,
+  unexplained_weight,
 }
 import ./search/candidates { charges_are_right, charges_are_too_long, places_are_candidates }
 import ./search/charging { Group, weight_charged }
@@ -65,8 +66,8 @@ pub fn find<Item, Step: Key + Copy + Owned, E>(
   claim succeeds == is_acceptable(items.map(weight), threshold, max_lines)
   claim if succeeds { result.accounts_for(items.map(weight)) }
   claim if succeeds { result.keeps_to(threshold, max_lines) }
-  claim if succeeds and result.threshold > threshold and max_lines is some(limit) {
-    is_too_long(rows, threshold, limit) and is_too_long(rows, result.threshold - 1, limit)
+  claim if succeeds and max_lines is some(limit) {
+    every lower in threshold..result.threshold { is_too_long(rows, lower, limit) }
   }
 
   claim if succeeds {
@@ -122,6 +123,10 @@ pub fn find_crossed<Item, First: Key + Copy + Owned, Second: Key + Copy + Owned,
   claim if succeeds { result.keeps_to(threshold, max_lines) }
   claim if succeeds and result.threshold > threshold and max_lines is some(limit) {
     is_too_long(rows, threshold, limit) and is_too_long(rows, result.threshold - 1, limit)
+  }
+
+  claim if succeeds and have_one_path(rows) and max_lines is some(limit) {
+    every lower in threshold..result.threshold { is_too_long(rows, lower, limit) }
   }
 
   claim if succeeds {

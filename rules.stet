@@ -90,3 +90,7 @@ pub spec fn is_too_long<First: Key + Owned, Second: Key + Owned>(
     if are_the_spots(rows, threshold, reported) { reported.size > max_lines }
   }
 }
+
+pub spec fn have_one_path<First: Owned, Second: Owned>(rows: [Row<First, Second>]) -> Bool {
+  every row in rows { row.place.0.size == 0 }
+}

@@ -2,11 +2,11 @@
 // has only proofs.
 
 import ../rules {
-  Pair, Row, are_charged_in_turn, are_the_spots, contains, goes_before, is_too_long, total_weight,
-  unexplained_weight,
+  Pair, Row, are_charged_in_turn, are_the_spots, contains, goes_before, have_one_path, is_too_long,
+  total_weight, unexplained_weight,
 }
 import ./charging { Charges, Group, are_groups_of, charge, share, weight_charged }
-import ./comparing { one_is_too_long }
+import ./comparing { lower_is_too_long, one_is_too_long }
 import ./items { sum_of_members, weight_where }
 import ./paths { Paths }
 import ./places { Place, has_heavy_places }
@@ -312,12 +312,18 @@ pub proof fn charges_are_too_long<First: Key + Copy + Owned, Second: Key + Copy 
   max_lines: Int,
 ) {
   require 1 <= lowest <= threshold, are_candidates(rows, weights, lowest, groups, names)
-  require are_groups_of(weights, groups), names.size == groups.size
+  require weights == rows.map(row => row.weight),
+    are_groups_of(weights, groups),
+    names.size == groups.size
   require charge(weights, groups, threshold).lines.size > max_lines
   claim is_too_long(rows, threshold, max_lines)
+  claim if have_one_path(rows) {
+    every lower in 1..threshold + 1 { is_too_long(rows, lower, max_lines) }
+  }
 
   charges = charge(weights, groups, threshold)
   reported = charges.lines.map(line => names[line.turn])
   charges_are_right(rows, weights, lowest, groups, names, threshold, charges, reported)
   one_is_too_long(rows, threshold, max_lines, reported)
+  if have_one_path(rows) { lower_is_too_long(rows, threshold, max_lines, reported) }
 }

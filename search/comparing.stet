@@ -1,6 +1,8 @@
 // How two right reports compare. This module has only proofs, and they're all about rules.stet.
 
-import ../rules { Pair, Row, are_the_spots, goes_before, is_too_long, unexplained_weight }
+import ../rules {
+  Pair, Row, are_the_spots, contains, goes_before, have_one_path, is_too_long, unexplained_weight,
+}
 
 // The position of a place that none of the others goes before.
 spec fn earliest<First: Exact, Second: Exact>(places: [Pair<First, Second>]) -> Int {
@@ -83,5 +85,81 @@ pub proof fn one_is_too_long<First: Key + Owned, Second: Key + Owned>(
     if are_the_spots(rows, threshold, other) { other.size > max_lines }
   } by {
     spots_are_unique(rows, rows, threshold, reported, other)
+  }
+}
+
+// An item at `inner` would be charged to `place`.
+spec fn belongs_to<First: Exact, Second: Exact>(
+  inner: Pair<First, Second>,
+  reported: [Pair<First, Second>],
+  place: Pair<First, Second>,
+) -> Bool {
+  contains(place, inner)
+    and every other in reported { not (goes_before(other, place) and contains(other, inner)) }
+}
+
+// With one path, a higher threshold never gives more spots. Each of its spots has one of the lower
+// threshold's to itself, since otherwise all its weight would be unexplained there too.
+proof fn higher_is_shorter<First: Key + Owned, Second: Key + Owned>(
+  rows: [Row<First, Second>],
+  low: Int,
+  high: Int,
+  at_low: [Pair<First, Second>],
+  at_high: [Pair<First, Second>],
+) {
+  require have_one_path(rows), every row in rows { row.weight >= 0 }
+  require low <= high, are_the_spots(rows, low, at_low), are_the_spots(rows, high, at_high)
+  claim at_high.size <= at_low.size
+
+  prove every place in at_high {
+    any inner in at_low { belongs_to(inner, at_high, place) }
+  } by {
+    prove belongs_to(place, at_high, place)
+    prove every row in rows {
+      if row.is_unexplained(at_high, place) { row.is_unexplained(at_low, place) }
+    } by {
+      if at_low.first_where(inner => goes_before(inner, place) and contains(inner, row.place))
+          is some(inner) {
+        prove contains(place, inner)
+        prove every other in at_high {
+          if contains(other, inner) { contains(other, row.place) }
+        }
+
+        prove belongs_to(inner, at_high, place)
+      }
+    }
+
+    prove unexplained_weight(rows, at_high, place) <= unexplained_weight(rows, at_low, place)
+    prove at_low.has(place)
+  }
+
+  prove at_high.all_distinct(place => position_inside(at_low, at_high, place))
+
+  pigeonhole_in_range(at_high, place => position_inside(at_low, at_high, place), 0, at_low.size)
+}
+
+// The position of one of the lower threshold's spots that belongs to `place`.
+spec fn position_inside<First: Exact, Second: Exact>(
+  at_low: [Pair<First, Second>],
+  at_high: [Pair<First, Second>],
+  place: Pair<First, Second>,
+) -> Int {
+  at_low.find_where(inner => belongs_to(inner, at_high, place)) else -1
+}
+
+pub proof fn lower_is_too_long<First: Key + Owned, Second: Key + Owned>(
+  rows: [Row<First, Second>],
+  threshold: Int,
+  max_lines: Int,
+  reported: [Pair<First, Second>],
+) {
+  require have_one_path(rows), every row in rows { row.weight >= 0 }
+  require are_the_spots(rows, threshold, reported), reported.size > max_lines
+  claim every lower in 1..threshold + 1 { is_too_long(rows, lower, max_lines) } by {
+    prove every other: List<Pair<First, Second>> {
+      if are_the_spots(rows, lower, other) { other.size > max_lines }
+    } by {
+      higher_is_shorter(rows, lower, threshold, other, reported)
+    }
   }
 }
