@@ -7,7 +7,7 @@ import ../rules {
 }
 import ./charging { Charges, Group, are_groups_of, charge, share, weight_charged }
 import ./comparing { lower_is_too_long, one_is_too_long }
-import ./items { sum_of_members, weight_where }
+import ./items { sum_by_position, sum_of_members, weight_where }
 import ./paths { Paths }
 import ./places { Place, has_heavy_places }
 
@@ -51,10 +51,6 @@ spec fn stands_for<First: Owned, Second: Owned>(
   not goes_before(place, name) and every row in rows {
     if contains(place, row.place) { contains(name, row.place) }
   }
-}
-
-proof fn sum_by_position<T: Exact>(values: [T], term: fn(T) -> Int) {
-  claim values.sum(term) == range_list(0, values.size).sum(at => term(values[at]))
 }
 
 pub proof fn places_are_candidates<First: Key + Copy + Owned, Second: Key + Copy + Owned>(

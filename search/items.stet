@@ -33,3 +33,7 @@ pub proof fn sum_of_members(members: [Size], count: Size, term: fn(Int) -> Int) 
     )
   }
 }
+
+pub proof fn sum_by_position<T: Exact>(values: [T], term: fn(T) -> Int) {
+  claim values.sum(term) == range_list(0, values.size).sum(at => term(values[at]))
+}

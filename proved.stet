@@ -1,0 +1,135 @@
+// Laws about real calls of the package, with Text steps. Some compare two calls. The others rule
+// out harm in words of their own, so that a mistake in rules.stet can't hide it.
+
+import ./hotspots { Report, find_crossed }
+import ./rules { Pair, Row, contains, unexplained_weight }
+import ./search/comparing { spots_are_unique, weights_agree }
+import ./search/items { sum_by_position }
+
+pub type Item = Row<Text, Text>
+pub type Place = Pair<Text, Text>
+
+pub fn report_on(items: [Item], threshold: Int, max_lines: Int?) -> Report<Place> {
+  claim if succeeds { result.accounts_for(items.map(item => item.weight)) }
+  claim if succeeds {
+    result.is_right_for(items, result.spots.map(spot => spot.place))
+  }
+
+  prove items.map(item => Row { weight: item.weight, place: (item.place.0, item.place.1) }) == items
+  find_crossed(
+    items,
+    item => item.weight,
+    item => item.place.0,
+    item => item.place.1,
+    threshold,
+    max_lines,
+  )
+}
+
+spec fn lies_in(inner: Place, outer: Place) -> Bool {
+  inner.0.starts_with(outer.0) and inner.1.starts_with(outer.1)
+}
+
+spec fn is_inside(inner: Place, outer: Place) -> Bool { lies_in(inner, outer) and inner != outer }
+
+// A spot is never blamed for an item that's somewhere else, or in a reported place inside it.
+pub proof fn no_spot_is_blamed_wrongly(items: [Item], threshold: Int, max_lines: Int?) {
+  claim if report_on(items, threshold, max_lines) returns report {
+    every at, item in items {
+      if report.charged_to[at] is some(line) {
+        lies_in(item.place, report.spots[line].place) and every child in report.spots {
+          not (is_inside(child.place, report.spots[line].place)
+            and lies_in(item.place, child.place))
+        }
+      }
+    }
+  }
+}
+
+// The weight in a place that's charged to the remainder, or to a vaguer spot around it.
+spec fn weight_overlooked(items: [Item], report: Report<Place>, place: Place) -> Int {
+  range_list(0, items.size)
+    .sum(at => if is_overlooked(items, report, place, at) { items[at].weight } else { 0 })
+}
+
+spec fn is_overlooked(items: [Item], report: Report<Place>, place: Place, at: Int) -> Bool {
+  items.get(at) is some(item)
+    and lies_in(item.place, place)
+    and not (report.charged_to.get(at) is some(some(line))
+      and report.spots.get(line) is some(spot)
+      and not is_inside(place, spot.place))
+}
+
+// No heavy place is hidden in the remainder, or blurred into a vaguer spot.
+pub proof fn no_place_is_overlooked(items: [Item], threshold: Int, max_lines: Int?, place: Place) {
+  claim if report_on(items, threshold, max_lines) returns report {
+    weight_overlooked(items, report, place) < report.threshold
+  }
+
+  if report_on(items, threshold, max_lines) returns report {
+    places = report.spots.map(spot => spot.place)
+    prove every item in items { item.weight >= 0 }
+    prove every at, item in items {
+      if is_overlooked(items, report, place, at) {
+        item.is_unexplained(places, place) and not places.has(place)
+      }
+    }
+
+    if places.has(place) {
+      prove weight_overlooked(items, report, place) == 0
+    } else {
+      sum_by_position(items, item => if item.is_unexplained(places, place) {
+        item.weight
+      } else {
+        0
+      })
+
+      prove weight_overlooked(items, report, place) <= unexplained_weight(items, places, place)
+    }
+  }
+}
+
+// At the same threshold, the items give the same spots in any order. So do a call that was raised
+// to a threshold and one that started there.
+pub proof fn order_is_ignored(
+  items: [Item],
+  shuffled: [Item],
+  thresholds: (Int, Int),
+  limits: (Int?, Int?),
+) {
+  require is_permutation(items, shuffled)
+  claim if report_on(items, thresholds.0, limits.0) returns a
+      and report_on(shuffled, thresholds.1, limits.1) returns b
+      and a.threshold == b.threshold {
+    a.spots.size == b.spots.size and every spot in a.spots { b.spots.has(spot) }
+  }
+
+  if report_on(items, thresholds.0, limits.0) returns a
+      and report_on(shuffled, thresholds.1, limits.1) returns b
+      and a.threshold == b.threshold {
+    (in_a, in_b) = (a.spots.map(spot => spot.place), b.spots.map(spot => spot.place))
+    spots_are_unique(items, shuffled, a.threshold, in_a, in_b)
+    prove every at, spot in a.spots { b.spots.has(spot) } by {
+      place = spot.place
+      weights_agree(items, shuffled, in_a, in_b, place)
+      permutation_sum(items, shuffled, row => if contains(place, row.place) {
+        row.weight
+      } else {
+        0
+      })
+
+      prove in_a[at] == place and in_b.has(place)
+      if in_b.find(place) is some(line) { prove b.spots[line] == spot }
+    }
+  }
+}
+
+// `max_lines` raises the threshold just when the report without it would be too long.
+pub proof fn raised_only_to_fit(items: [Item], threshold: Int, max_lines: Int) {
+  claim if report_on(items, threshold, none) returns whole
+      and report_on(items, threshold, max_lines) returns fitted {
+    (fitted.threshold == threshold) == (whole.spots.size <= max_lines)
+  }
+
+  order_is_ignored(items, items, (threshold, threshold), (none, max_lines))
+}
