@@ -9,6 +9,7 @@ import ./rules {
 }
 import ./search/candidates { charges_are_right, charges_are_too_long, places_are_candidates }
 import ./search/charging { Group, weight_charged }
+import ./search/comparing { spots_have_one_path }
 import ./search/paths { Paths }
 import ./search/places { heavy_columns, heavy_places }
 
@@ -76,16 +77,8 @@ pub fn find<Item, Step: Key + Copy + Owned, E>(
 
   // One hierarchy is two, where every item is at the top of the first.
   crossed = find_crossed(items, weight, _ => List<()>(), path, threshold, max_lines)
-  spec places = crossed.spots.map(spot => spot.place)
-  prove every place in places { place.0.size == 0 } by {
-    prove every row in rows {
-      if row.is_unexplained(places, place) { place.0.size == 0 }
-    }
-
-    prove unexplained_weight(rows, places, place) == 0
-  }
-
-  report = Report {
+  proof spots_have_one_path(rows, crossed.threshold, crossed.spots.map(spot => spot.place))
+  Report {
     spots: crossed.spots.map(spot => Spot {
       place: spot.place.1,
       own: spot.own,
@@ -95,9 +88,6 @@ pub fn find<Item, Step: Key + Copy + Owned, E>(
     threshold: crossed.threshold,
     charged_to: crossed.charged_to,
   }
-
-  prove report.spots.map(spot => (List<()>(), spot.place)) == places
-  report
 }
 
 // Finds the heavy spots in two hierarchies at once, such as where and what. A place is a pair of

@@ -1,7 +1,7 @@
 // Laws about real calls of the package, with Text steps. Some compare two calls. The others rule
 // out harm in words of their own, so that a mistake in rules.stet can't hide it.
 
-import ./hotspots { Report, find_crossed }
+import ./hotspots { Report, find, find_crossed }
 import ./rules { Pair, Row, contains, unexplained_weight }
 import ./search/comparing { spots_are_unique, weights_agree }
 import ./search/items { sum_by_position }
@@ -132,4 +132,19 @@ pub proof fn raised_only_to_fit(items: [Item], threshold: Int, max_lines: Int) {
   }
 
   order_is_ignored(items, items, (threshold, threshold), (none, max_lines))
+}
+
+pub data Entry { weight: Int, path: List<Text> }
+
+pub fn one_path_report_on(entries: [Entry], threshold: Int, max_lines: Int?) -> Report<List<Text>> {
+  find(entries, entry => entry.weight, entry => entry.path, threshold, max_lines)
+}
+
+// With one path, each threshold that was passed over really gives too long a report.
+pub proof fn lowest_fit_is_found(entries: [Entry], threshold: Int, max_lines: Int, lower: Int) {
+  claim if one_path_report_on(entries, threshold, max_lines) returns fitted
+      and threshold <= lower < fitted.threshold
+      and one_path_report_on(entries, lower, none) returns whole {
+    whole.spots.size > max_lines
+  }
 }

@@ -163,3 +163,15 @@ pub proof fn lower_is_too_long<First: Key + Owned, Second: Key + Owned>(
     }
   }
 }
+
+pub proof fn spots_have_one_path<First: Key + Owned, Second: Key + Owned>(
+  rows: [Row<First, Second>],
+  threshold: Int,
+  reported: [Pair<First, Second>],
+) {
+  require have_one_path(rows), threshold >= 1, are_the_spots(rows, threshold, reported)
+  claim every place in reported { place.0.size == 0 } by {
+    prove every row in rows { not row.is_unexplained(reported, place) }
+    prove unexplained_weight(rows, reported, place) == 0
+  }
+}
