@@ -156,6 +156,14 @@ pub fn find_crossed<Item, First: Key + Copy + Owned, Second: Key + Copy + Owned,
   }
 
   charges = charging.charge(weights, groups, raised)
+  prove every line in charges.lines { line.turn < places.size }
+  prove every place in places {
+    place.members.size > 0
+      and place.members[0] < items.size
+      and place.first_depth <= firsts.path(place.members[0]).size
+      and place.second_depth <= seconds.path(place.members[0]).size
+  }
+
   spots = charges.lines.map(line => {
     place = places[line.turn]
     first = firsts.prefix(place.members[0], place.first_depth)

@@ -10,6 +10,8 @@ pub type Item = Row<Text, Text>
 pub type Place = Pair<Text, Text>
 
 pub fn report_on(items: [Item], threshold: Int, max_lines: Int?) -> Report<Place> {
+  claim never panics
+  claim terminates
   claim if succeeds { result.accounts_for(items.map(item => item.weight)) }
   claim if succeeds {
     result.is_right_for(items, result.spots.map(spot => spot.place))
@@ -137,6 +139,9 @@ pub proof fn raised_only_to_fit(items: [Item], threshold: Int, max_lines: Int) {
 pub data Entry { weight: Int, path: List<Text> }
 
 pub fn one_path_report_on(entries: [Entry], threshold: Int, max_lines: Int?) -> Report<List<Text>> {
+  claim never panics
+  claim terminates
+
   find(entries, entry => entry.weight, entry => entry.path, threshold, max_lines)
 }
 

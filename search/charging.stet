@@ -5,7 +5,7 @@
 
 part charging_lemmas
 
-import ./items { are_different_items, weight_of }
+import ./items { are_different_items, are_weights, members_weigh_less, weight_of }
 
 // `total` is the weight of all the members.
 pub data Group { members: [Size], total: Int }
@@ -20,6 +20,7 @@ pub data Charges { lines: List<Line>, charged_to: List<Size?>, remainder: Int }
 // items to it.
 pub fn charge(weights: [Int], groups: [Group], threshold: Int) -> Charges {
   proved require threshold >= 1 and are_groups_of(weights, groups)
+  claim never panics
 
   // Each item is charged to a reported group that has it or to the remainder, and nothing is lost.
   claim result.is_balanced(weights) and result.keeps_to_members(groups)
@@ -37,6 +38,7 @@ pub fn charge(weights: [Int], groups: [Group], threshold: Int) -> Charges {
     result.weight_passed_on(weights, group.members, turn) < threshold
   }
 
+  proof running_totals_fit(weights)
   var charges = Charges {
     lines: [],
     charged_to: List.filled(weights.size, none),
@@ -65,7 +67,17 @@ pub fn charge(weights: [Int], groups: [Group], threshold: Int) -> Charges {
 
 fn Charges.uncharged_weight(self, weights: [Int], members: [Size]) -> Int {
   proved require @charged_to.size == weights.size and are_different_items(members, weights.size)
+  proved require are_weights(weights)
+  claim never panics
   claim result == weight_left(weights, members, @charged_to)
+
+  prove every count in 0..members.size + 1 {
+    0 <= weight_left(weights, members[..count], @charged_to) <= weights.sum()
+  } by {
+    members_weigh_less(weights, members[..count])
+    prove weight_left(weights, members[..count], @charged_to)
+      <= weight_of(weights, members[..count])
+  }
 
   members.sum(item => if @charged_to[item] is none { weights[item] } else { 0 })
 }
@@ -73,8 +85,10 @@ fn Charges.uncharged_weight(self, weights: [Int], members: [Size]) -> Int {
 // Adds a line, and charges it with those of `members` that are still uncharged.
 fn Charges.add_line(edit self, weights: [Int], members: [Size], turn: Size) {
   proved require @is_balanced(weights) and are_different_items(members, weights.size)
+  proved require are_weights(weights)
 
   spec before = old @charged_to
+  claim never panics
   claim @is_balanced(weights)
   claim @lines.size == old @lines.size + 1 and @lines[..old @lines.size] == old @lines
   claim @lines[old @lines.size].turn == turn
@@ -85,6 +99,7 @@ fn Charges.add_line(edit self, weights: [Int], members: [Size], turn: Size) {
       == if line is none and members.has(item) { some(old @lines.size) } else { line }
   }
 
+  proof members_weigh_less(weights, members)
   var own = 0
   for at, item in members {
     invariant @charged_to.size == before.size and own == weight_left(weights, members[..at], before)
@@ -99,9 +114,12 @@ fn Charges.add_line(edit self, weights: [Int], members: [Size], turn: Size) {
     if @charged_to[item] is not none { continue }
     proof one_item_moves(weights, @charged_to, item, @lines.size)
     @charged_to[item] = @lines.size
+    proof members_weigh_less(weights, members[..at + 1])
+    prove weight_left(weights, members[..at + 1], before) <= weight_of(weights, members[..at + 1])
     own += weights[item]
   }
 
+  proof charges_are_not_negative(weights, @charged_to)
   @lines.push(Line { turn, own })
   @remainder -= own
 }
@@ -114,6 +132,8 @@ fn Charges.add_line(edit self, weights: [Int], members: [Size], turn: Size) {
 // minutes on deep paths, where this binary search makes at most 64 passes.
 pub fn fitting_threshold(weights: [Int], groups: [Group], lowest: Int, max_lines: Int) -> Int {
   proved require lowest >= 1 and max_lines >= 0 and are_groups_of(weights, groups)
+  claim never panics
+  claim terminates
   claim result >= lowest
   claim if charge(weights, groups, result) returns charges { charges.lines.size <= max_lines }
   claim (result == lowest) == (charge(weights, groups, lowest).lines.size <= max_lines)
@@ -121,6 +141,7 @@ pub fn fitting_threshold(weights: [Int], groups: [Group], lowest: Int, max_lines
 
   if charge(weights, groups, lowest).lines.size <= max_lines { return lowest }
 
+  proof running_totals_fit(weights)
   var too_low = lowest, fitting = weights.sum() + 1
   while fitting - too_low > 1 {
     invariant lowest <= too_low < fitting
@@ -142,9 +163,9 @@ pub fn fitting_threshold(weights: [Int], groups: [Group], lowest: Int, max_lines
 
 // The claims above are written in these terms.
 
-// No weight is negative, and each group has different items and the right total.
+// The weights are valid, and each group has different items and the right total.
 pub spec fn are_groups_of(weights: [Int], groups: [Group]) -> Bool {
-  (every weight in weights { weight >= 0 }) and every group in groups {
+  are_weights(weights) and every group in groups {
     are_different_items(group.members, weights.size)
       and group.total == weight_of(weights, group.members)
   }

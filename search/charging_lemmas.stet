@@ -24,3 +24,8 @@ proof fn charges_are_not_negative(weights: [Int], charged_to: [Size?]) {
   require every weight in weights { weight >= 0 }
   claim weight_charged(weights, charged_to, none) >= 0
 }
+
+proof fn running_totals_fit(weights: [Int]) {
+  require are_weights(weights)
+  claim every count in 0..weights.size + 1 { 0 <= weights[..count].sum() <= weights.sum() }
+}

@@ -37,3 +37,16 @@ pub proof fn sum_of_members(members: [Size], count: Size, term: fn(Int) -> Int) 
 pub proof fn sum_by_position<T: Exact>(values: [T], term: fn(T) -> Int) {
   claim values.sum(term) == range_list(0, values.size).sum(at => term(values[at]))
 }
+
+// No weight is negative, and no sum of them can overflow.
+pub spec fn are_weights(weights: [Int]) -> Bool {
+  (every weight in weights { weight >= 0 }) and weights.sum() < Int.max_value()
+}
+
+pub proof fn members_weigh_less(weights: [Int], members: [Size]) {
+  require are_weights(weights), are_different_items(members, weights.size)
+  claim 0 <= weight_of(weights, members) <= weights.sum()
+
+  sum_of_members(members, weights.size, item => weights.get(item) else 0)
+  sum_by_position(weights, weight => weight)
+}

@@ -2,7 +2,7 @@
 
 part paths_lemmas
 
-import ./items { are_different_items, weight_of }
+import ./items { are_different_items, are_weights, members_weigh_less, weight_of }
 
 // Each different step is stored once, and a path is a run of codes, which are positions in `steps`.
 pub type Paths<Step: Key + Copy + Owned> {
@@ -63,7 +63,9 @@ pub fn Paths.push(edit self, path: [Step]) {
 
 // Returns the first `depth` steps of an item's path.
 pub fn Paths.prefix(self, item: Size, depth: Size) -> List<Step> {
-  claim depth <= @path(item).size and result == @path(item)[..depth]
+  proved require item < @item_count() and depth <= @path(item).size
+  claim never panics
+  claim result == @path(item)[..depth]
 
   @coded(item)[..depth].map(code => copy @steps.key_at(code))
 }
@@ -86,6 +88,8 @@ pub fn Paths.sorted_items(self) -> List<Size> {
 // either been charged or been found too light, so it could never be reported.
 pub fn Paths.heavy_branches(self, items: [Size], weights: [Int], threshold: Int) -> List<Branch> {
   proved require threshold >= 1 and @is_sorted(items)
+  proved require are_weights(weights) and are_different_items(items, weights.size)
+  claim never panics
   claim every branch in result {
     branch.is_slice_of(items, weights) and @is_whole(items, branch)
   }
@@ -113,6 +117,7 @@ pub fn Paths.heavy_branches(self, items: [Size], weights: [Int], threshold: Int)
     }
 
     open.grow_to(@coded(item).size + 1, Opening { start: at, weight_before })
+    proof members_weigh_less(weights, items[..at + 1])
     weight_before += weights[item]
 
     end = at + 1

@@ -3,7 +3,7 @@
 
 part places_lemmas
 
-import ./items { are_different_items, sum_of_members, weight_of, weight_where }
+import ./items { are_different_items, are_weights, sum_of_members, weight_of, weight_where }
 import ./paths { Branch, Paths }
 
 // The items in one branch of the first hierarchy, sorted by their second paths. So each place in
@@ -21,6 +21,8 @@ pub fn heavy_columns<First: Key + Copy + Owned, Second: Key + Copy + Owned>(
   threshold: Int,
 ) -> List<Column> {
   proved require threshold >= 1 and firsts.item_count() == seconds.item_count() == weights.size
+  proved require are_weights(weights)
+  claim never panics
   claim every column in result { column.is_sorted(seconds) and column.is_whole(firsts) }
   claim has_heavy_columns(result, firsts, weights, threshold)
 
@@ -76,9 +78,10 @@ pub fn heavy_places<First: Key + Copy + Owned, Second: Key + Copy + Owned>(
 ) -> List<Place> {
   from columns
   proved require threshold >= 1 and _firsts.item_count() == seconds.item_count() == weights.size
-  proved require every weight in weights { weight >= 0 }
+  proved require are_weights(weights)
   proved require every column in columns { column.is_sorted(seconds) and column.is_whole(_firsts) }
   proved require has_heavy_columns(columns, _firsts, weights, threshold)
+  claim never panics
   claim every place in result { place.is_group(weights) and place.is_whole(_firsts, seconds) }
   claim has_heavy_places(result, _firsts, seconds, weights, threshold)
   claim result.sorted((a, b) => a.goes_before(b))
@@ -135,7 +138,9 @@ pub spec fn Column.is_sorted<Second: Key + Copy + Owned>(self, seconds: Paths<Se
 }
 
 pub spec fn Place.is_group(self, weights: [Int]) -> Bool {
-  are_different_items(@members, weights.size) and @total == weight_of(weights, @members)
+  @members.size > 0
+    and are_different_items(@members, weights.size)
+    and @total == weight_of(weights, @members)
 }
 
 // The start of the first path that a column's items share.
