@@ -2,7 +2,7 @@
 // out harm in words of their own, so that a mistake in rules.stet can't hide it.
 
 import ./hotspots { Report, find, find_crossed }
-import ./rules { Pair, Row, contains, unexplained_weight }
+import ./rules { Pair, Row, unexplained_weight }
 import ./search/comparing { spots_are_unique, weights_agree }
 import ./search/items { sum_by_position }
 
@@ -114,14 +114,8 @@ pub proof fn order_is_ignored(
     prove every at, spot in a.spots { b.spots.has(spot) } by {
       place = spot.place
       weights_agree(items, shuffled, in_a, in_b, place)
-      permutation_sum(items, shuffled, row => if contains(place, row.place) {
-        row.weight
-      } else {
-        0
-      })
 
       prove in_a[at] == place and in_b.has(place)
-      if in_b.find(place) is some(line) { prove b.spots[line] == spot }
     }
   }
 }

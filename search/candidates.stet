@@ -5,7 +5,7 @@ import ../rules {
   Pair, Row, are_charged_in_turn, are_the_spots, contains, goes_before, have_one_path, is_too_long,
   total_weight, unexplained_weight,
 }
-import ./charging { Charges, Group, are_groups_of, charge, share, weight_charged }
+import ./charging { Charges, Group, are_groups_of, charge, share }
 import ./comparing { lower_is_too_long, one_is_too_long }
 import ./items { sum_by_position, sum_of_members, weight_where }
 import ./paths { Paths }
@@ -138,7 +138,6 @@ pub proof fn charges_are_right<First: Key + Copy + Owned, Second: Key + Copy + O
       and groups[line.turn].total == total_weight(rows, reported[at])
   }
 
-  unfold are_candidates(rows, weights, lowest, groups, names)
   items_go_to_the_first(rows, weights, groups, names, charges, reported)
   own_is_unexplained(rows, weights, charges, reported)
   prove every at, line in charges.lines {
@@ -176,18 +175,6 @@ proof fn items_go_to_the_first<First: Key + Copy + Owned, Second: Key + Copy + O
 
   prove every item, row in rows {
     if charges.charged_to[item] is some(at) { contains(reported[at], row.place) }
-  } by {
-    if charges.charged_to[item] is some(at) {
-      prove charges.turn_of(item) == charges.lines[at].turn
-    }
-  }
-
-  prove every item, row in rows {
-    every at, place in reported {
-      if contains(place, row.place) { charges.charged_to[item] is some(taken) and taken <= at }
-    }
-  } by {
-    prove groups[charges.lines[at].turn].members.has(item)
   }
 }
 
@@ -221,7 +208,6 @@ proof fn own_is_unexplained<First: Key + Copy + Owned, Second: Key + Copy + Owne
     every earlier in 0..at { reported[earlier] != reported[at] }
   } by {
     prove every item in 0..rows.size { share(weights, charges.charged_to, item, at) == 0 }
-    prove weight_charged(weights, charges.charged_to, at) == 0
   }
 
   prove every at, line in charges.lines {
@@ -230,13 +216,11 @@ proof fn own_is_unexplained<First: Key + Copy + Owned, Second: Key + Copy + Owne
     prove every item, row in rows {
       (charges.charged_to[item] == at) == row.is_unexplained(reported, reported[at])
     } by {
+      // A line that took the item sooner had an earlier turn, and not just a tie.
       if charges.charged_to[item] is some(taken) {
         ties_are_apart(reported[taken], reported[at], row.place)
       }
     }
-
-    place = reported[at]
-    sum_by_position(rows, row => if row.is_unexplained(reported, place) { row.weight } else { 0 })
   }
 }
 
@@ -251,7 +235,6 @@ proof fn group_has_total<First: Key + Copy + Owned, Second: Key + Copy + Owned>(
   claim group.total == total_weight(rows, name)
 
   sum_of_members(group.members, weights.size, item => weights.get(item) else 0)
-  sum_by_position(rows, row => if contains(name, row.place) { row.weight } else { 0 })
 }
 
 // What's unexplained in a place that's left out was passed on by the group that stands for it.
@@ -281,11 +264,8 @@ proof fn unexplained_is_passed_on<First: Key + Copy + Owned, Second: Key + Copy 
       groups[turn].members.has(item)
         and not (charges.turn_of(item) is some(taken) and taken <= turn)
     }
-  } by {
-    if charges.charged_to[item] is some(at) { ties_are_apart(reported[at], place, row.place) }
   }
 
-  sum_by_position(rows, row => if row.is_unexplained(reported, place) { row.weight } else { 0 })
   sum_of_members(
     groups[turn].members,
     weights.size,

@@ -47,9 +47,7 @@ pub fn charge(weights: [Int], groups: [Group], threshold: Int) -> Charges {
 
   for turn, group in groups {
     invariant charges.is_balanced(weights) and charges.keeps_to_members(groups)
-    invariant charges.lines.sum(line => line.own) + charges.remainder == weights.sum()
     invariant every line in charges.lines { line.turn < turn and line.own >= threshold }
-    invariant charges.takes_turns(groups)
     invariant every past in 0..turn {
       charges.weight_passed_on(weights, groups[past].members, past) < threshold
     }
@@ -99,7 +97,6 @@ fn Charges.add_line(edit self, weights: [Int], members: [Size], turn: Size) {
       == if line is none and members.has(item) { some(old @lines.size) } else { line }
   }
 
-  proof members_weigh_less(weights, members)
   var own = 0
   for at, item in members {
     invariant @charged_to.size == before.size and own == weight_left(weights, members[..at], before)
@@ -141,7 +138,6 @@ pub fn fitting_threshold(weights: [Int], groups: [Group], lowest: Int, max_lines
 
   if charge(weights, groups, lowest).lines.size <= max_lines { return lowest }
 
-  proof running_totals_fit(weights)
   var too_low = lowest, fitting = weights.sum() + 1
   while fitting - too_low > 1 {
     invariant lowest <= too_low < fitting

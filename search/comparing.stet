@@ -34,15 +34,11 @@ pub proof fn spots_are_unique<First: Key + Owned, Second: Key + Owned>(
   disputed = (a + b).filter(place => a.has(place) != b.has(place))
   if disputed.size > 0 {
     place = disputed[earliest(disputed)]
-    prove every other in a + b {
-      if goes_before(other, place) { a.has(other) and b.has(other) }
-    }
 
     weights_agree(rows, shuffled, a, b, place)
     prove a.has(place) == b.has(place)
   }
 
-  prove (every place in a { b.has(place) }) and (every place in b { a.has(place) })
   pigeonhole(a, place => place, b)
   pigeonhole(b, place => place, a)
 }
@@ -67,9 +63,6 @@ pub proof fn weights_agree<First: Key + Owned, Second: Key + Owned>(
   claim unexplained_weight(rows, a, place) == unexplained_weight(shuffled, b, place)
 
   prove every row in rows { row.is_unexplained(a, place) == row.is_unexplained(b, place) }
-  prove unexplained_weight(rows, a, place) == unexplained_weight(rows, b, place)
-
-  permutation_sum(rows, shuffled, row => if row.is_unexplained(b, place) { row.weight } else { 0 })
 }
 
 pub proof fn one_is_too_long<First: Key + Owned, Second: Key + Owned>(
@@ -114,26 +107,10 @@ proof fn higher_is_shorter<First: Key + Owned, Second: Key + Owned>(
   prove every place in at_high {
     any inner in at_low { belongs_to(inner, at_high, place) }
   } by {
-    prove belongs_to(place, at_high, place)
     prove every row in rows {
       if row.is_unexplained(at_high, place) { row.is_unexplained(at_low, place) }
-    } by {
-      if at_low.first_where(inner => goes_before(inner, place) and contains(inner, row.place))
-          is some(inner) {
-        prove contains(place, inner)
-        prove every other in at_high {
-          if contains(other, inner) { contains(other, row.place) }
-        }
-
-        prove belongs_to(inner, at_high, place)
-      }
     }
-
-    prove unexplained_weight(rows, at_high, place) <= unexplained_weight(rows, at_low, place)
-    prove at_low.has(place)
   }
-
-  prove at_high.all_distinct(place => position_inside(at_low, at_high, place))
 
   pigeonhole_in_range(at_high, place => position_inside(at_low, at_high, place), 0, at_low.size)
 }
@@ -170,8 +147,5 @@ pub proof fn spots_have_one_path<First: Key + Owned, Second: Key + Owned>(
   reported: [Pair<First, Second>],
 ) {
   require have_one_path(rows), threshold >= 1, are_the_spots(rows, threshold, reported)
-  claim every place in reported { place.0.size == 0 } by {
-    prove every row in rows { not row.is_unexplained(reported, place) }
-    prove unexplained_weight(rows, reported, place) == 0
-  }
+  claim every place in reported { place.0.size == 0 }
 }

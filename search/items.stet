@@ -23,8 +23,6 @@ pub proof fn sum_of_members(members: [Size], count: Size, term: fn(Int) -> Int) 
   if members.last() is some(last) {
     rest = members[..members.size - 1]
     sum_of_members(rest, count, term)
-    prove members == rest + [last] and not rest.has(last)
-    prove every item in 0..count { item == last or members.has(item) == rest.has(item) }
     sum_differs_at(
       range_list(0, count),
       last,
@@ -48,5 +46,4 @@ pub proof fn members_weigh_less(weights: [Int], members: [Size]) {
   claim 0 <= weight_of(weights, members) <= weights.sum()
 
   sum_of_members(members, weights.size, item => weights.get(item) else 0)
-  sum_by_position(weights, weight => weight)
 }

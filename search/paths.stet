@@ -43,19 +43,7 @@ pub fn Paths.push(edit self, path: [Step]) {
   claim @path((old self).item_count()) == path
   claim every item in 0..(old self).item_count() { @path(item) == (old self).path(item) }
 
-  spec before = old self
-  for at, step in path {
-    invariant @codes.size == before.codes.size + at and @codes[..before.codes.size] == before.codes
-    invariant every code in @codes { code < @steps.size }
-    invariant @steps.size >= before.steps.size
-    invariant every code in 0..before.steps.size {
-      @steps.key_at(code) == before.steps.key_at(code)
-    }
-
-    invariant every i in 0..at { @steps.key_at(@codes[before.codes.size + i]) == path[i] }
-
-    @codes.push(@steps.position_or_insert(step, ()))
-  }
+  for step in path { @codes.push(@steps.position_or_insert(step, ())) }
 
   @bounds.push(@codes.size)
   @pushed = proof_only(@pushed + [Pushed { steps: path }])
@@ -124,19 +112,10 @@ pub fn Paths.heavy_branches(self, items: [Size], weights: [Int], threshold: Int)
     staying_open = if end < items.size { @shared_depth(item, items[end]) + 1 } else { 0 }
     prove open.size == @path(item).size + 1
     prove staying_open == @link(items, end) + 1
-    prove every depth, opening in open { @is_open(items, weights, opening, depth, at) }
-    prove every run: Run {
-      if @is_run(items, run) and run.end == end {
-        staying_open <= run.depth < open.size and open[run.depth].start == run.start
-      }
-    }
 
     var deeper_start = end
     for depth in reverse staying_open..open.size {
       invariant deeper_start == if depth < open.size { open[depth].start } else { end }
-      invariant every branch in branches {
-        branch.is_slice_of(items, weights) and @is_run(items, branch.run())
-      }
 
       invariant every run: Run {
         if @is_heavy(items, weights, threshold, run)
@@ -150,6 +129,8 @@ pub fn Paths.heavy_branches(self, items: [Size], weights: [Int], threshold: Int)
       prove @is_run(items, Run { depth, start, end })
       prove total == weight_of(weights, items[start..end])
       prove start <= deeper_start
+
+      // A run that's left out has the items of a deeper one, which stands for it.
       prove if start == deeper_start and total >= threshold {
         @is_heavy(items, weights, threshold, Run { depth: depth + 1, start, end })
       }

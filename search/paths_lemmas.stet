@@ -41,7 +41,6 @@ proof fn between_lies_in<Step: Key + Copy + Owned>(
 
   (a, b, c) = (items[low], items[middle], items[high])
   codes_match_steps(paths, a, c)
-  codes_match_steps(paths, a, b)
   between_shares_start(paths.coded(a), paths.coded(b), paths.coded(c), prefix.size)
 }
 
@@ -94,20 +93,6 @@ spec fn is_listed(branches: [Branch], run: Run) -> Bool {
   }
 }
 
-// Beside an item that lies in a prefix, another does too just if they share that many steps.
-proof fn neighbors_lie_in<Step: Key + Copy + Owned>(
-  paths: Paths<Step>,
-  items: [Size],
-  prefix: [Step],
-  at: Int,
-) {
-  require 0 < at < items.size
-
-  spec before = paths.lies_in(items[at - 1], prefix)
-  spec after = paths.lies_in(items[at], prefix)
-  claim if paths.link(items, at) >= prefix.size { before == after } else { not (before and after) }
-}
-
 // If one item of a run lies in a prefix of its depth, they all do, and no others.
 proof fn run_has_prefix<Step: Key + Copy + Owned>(
   paths: Paths<Step>,
@@ -122,17 +107,13 @@ proof fn run_has_prefix<Step: Key + Copy + Owned>(
 
   prove every at in run.start..run.end {
     paths.lies_in(items[at], prefix) == paths.lies_in(items[run.start], prefix)
-  } by {
-    if at > run.start { neighbors_lie_in(paths, items, prefix, at) }
   }
 
   prove every at in 0..run.start { not paths.lies_in(items[at], prefix) } by {
-    neighbors_lie_in(paths, items, prefix, run.start)
     between_lies_in(paths, items, prefix, at, run.start - 1, run.start)
   }
 
   prove every at in run.end..items.size { not paths.lies_in(items[at], prefix) } by {
-    neighbors_lie_in(paths, items, prefix, run.end)
     between_lies_in(paths, items, prefix, member, run.end, at)
   }
 }
@@ -143,8 +124,6 @@ proof fn run_is_whole<Step: Key + Copy + Owned>(paths: Paths<Step>, items: [Size
   claim every at, item in items {
     (run.start <= at < run.end) == paths.lies_in(item, paths.path(items[run.start])[..run.depth])
   }
-
-  prove run.end == run.start + 1 or paths.link(items, run.start + 1) >= run.depth
 
   run_has_prefix(paths, items, run, paths.path(items[run.start])[..run.depth], run.start)
 }
@@ -173,22 +152,10 @@ proof fn heavy_prefix_is_listed<Step: Key + Copy + Owned>(
       between_lies_in(paths, items, prefix, start, at, last)
     }
 
-    prove every at in start + 1..last + 1 { paths.link(items, at) >= prefix.size } by {
-      neighbors_lie_in(paths, items, prefix, at)
-    }
-
-    if start > 0 { neighbors_lie_in(paths, items, prefix, start) }
-    if run.end < items.size { neighbors_lie_in(paths, items, prefix, run.end) }
     prove paths.is_run(items, run)
     prove paths.weight_in(items[..start], weights, prefix) == 0
     prove paths.weight_in(items[run.end..], weights, prefix) == 0
     prove paths.weight_in(items[start..run.end], weights, prefix)
       == weight_of(weights, items[start..run.end])
-    prove paths.weight_in(items, weights, prefix) == weight_of(weights, items[start..run.end])
-    prove if paths.weight_in(items, weights, prefix) >= threshold {
-      paths.is_heavy(items, weights, threshold, run)
-    }
-  } else {
-    prove paths.weight_in(items, weights, prefix) == 0
   }
 }

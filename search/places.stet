@@ -97,11 +97,6 @@ pub fn heavy_places<First: Key + Copy + Owned, Second: Key + Copy + Owned>(
     branches = seconds.heavy_branches(column.items, weights, threshold)
     for _next, branch in branches {
       invariant places.size == before.size + _next and places[..before.size] == before
-      invariant every place in places {
-        place.is_group(weights) and place.is_whole(_firsts, seconds)
-      }
-
-      invariant every at in 0.._next { places[before.size + at].is_cut(column, branches[at]) }
 
       place = Place {
         first_depth: column.first_depth,
@@ -115,17 +110,13 @@ pub fn heavy_places<First: Key + Copy + Owned, Second: Key + Copy + Owned>(
     }
 
     proof column_is_done(seconds, weights, threshold, column, branches, places[before.size..])
-    proof more_places(before, places, seconds, weights, threshold, columns[.._at])
-    proof more_places(places[before.size..], places, seconds, weights, threshold, [column])
   }
 
   // The place with more steps in all goes first, and on a tie, the one with the longer first path.
   // Places that tie on both share no items, so their order doesn't change what they're charged.
   spec unsorted = places
   places.sort_by_int(place => -place.first_depth)
-  spec by_first = places
   places.sort_by_int(place => -(place.first_depth + place.second_depth))
-  proof sorted_twice(by_first, places)
   proof more_places(unsorted, places, seconds, weights, threshold, columns)
   proof heavy_places_are_listed(_firsts, seconds, weights, threshold, columns, places)
   places

@@ -22,11 +22,6 @@ proof fn column_is_whole<First: Key + Copy + Owned>(
   require are_all_items(by_first, firsts.item_count()), firsts.is_whole(by_first, branch)
   require column.is_copy_of(by_first, branch)
   claim column.is_whole(firsts)
-
-  permutation_has_same_items(column.items, by_first[branch.start..branch.end])
-  permutation_size(column.items, by_first[branch.start..branch.end])
-  prove firsts.lies_in(column.items[0], firsts.prefix_of(by_first, branch))
-  prove column.first(firsts) == firsts.prefix_of(by_first, branch)
 }
 
 proof fn heavy_column_is_listed<First: Key + Copy + Owned>(
@@ -75,10 +70,6 @@ proof fn place_is_whole<First: Key + Copy + Owned, Second: Key + Copy + Owned>(
   require are_different_items(column.items, firsts.item_count()), column.is_whole(firsts)
   require seconds.is_whole(column.items, branch), place.is_cut(column, branch)
   claim place.is_whole(firsts, seconds)
-
-  prove firsts.lies_in(place.members[0], column.first(firsts))
-  prove place.first(firsts) == column.first(firsts)
-  prove place.second(seconds) == seconds.prefix_of(column.items, branch)
 }
 
 // The place stands for the part of a column that lies in `second`.
@@ -127,16 +118,6 @@ proof fn column_is_done<Second: Key + Copy + Owned>(
   }
 
   claim has_places_of(places, column, seconds, weights, threshold)
-
-  prove every second: List<Second> {
-    if seconds.weight_in(column.items, weights, second) >= threshold {
-      any place in places { place.covers(column, seconds, second) }
-    }
-  } by {
-    if branches.find_where(branch => seconds.stands_for(column.items, branch, second)) is some(at) {
-      prove places[at].covers(column, seconds, second)
-    }
-  }
 }
 
 proof fn more_places<Second: Key + Copy + Owned>(
@@ -150,20 +131,6 @@ proof fn more_places<Second: Key + Copy + Owned>(
   require every place in fewer { more.has(place) }
   require every column in columns { has_places_of(fewer, column, seconds, weights, threshold) }
   claim every column in columns { has_places_of(more, column, seconds, weights, threshold) }
-}
-
-// The second sort is stable, so its ties stay in the order of the first.
-proof fn sorted_twice(by_first: [Place], places: [Place]) {
-  require by_first.sorted((a, b) => -a.first_depth < -b.first_depth)
-  require places.sorted(
-    (a, b) => -(a.first_depth + a.second_depth) < -(b.first_depth + b.second_depth)
-  )
-  require keeps_ties(
-    places,
-    by_first,
-    (a, b) => -(a.first_depth + a.second_depth) < -(b.first_depth + b.second_depth),
-  )
-  claim places.sorted((a, b) => a.goes_before(b))
 }
 
 proof fn heavy_places_are_listed<First: Key + Copy + Owned, Second: Key + Copy + Owned>(
