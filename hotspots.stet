@@ -7,11 +7,11 @@ import ./rules {
   Pair, Row, are_charged_in_turn, are_the_spots, have_one_path, is_too_long, total_weight,
   unexplained_weight,
 }
-import ./search/candidates { charges_are_right, charges_are_too_long, places_are_candidates }
-import ./search/charging { Group, weight_charged }
-import ./search/comparing { spots_have_one_path }
-import ./search/paths { Paths }
-import ./search/places { heavy_columns, heavy_places }
+import ./lemmas/candidates { charges_are_right, charges_are_too_long, places_are_candidates }
+import ./charging { Group, weight_charged }
+import ./lemmas/comparing { spots_have_one_path }
+import ./paths { Paths }
+import ./places { heavy_columns, heavy_places }
 
 // A place that's reported.
 pub data Spot<Place> {

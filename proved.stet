@@ -3,8 +3,8 @@
 
 import ./hotspots { Report, find, find_crossed }
 import ./rules { Pair, Row, unexplained_weight }
-import ./search/comparing { spots_are_unique, weights_agree }
-import ./search/items { sum_by_position }
+import ./lemmas/comparing { spots_are_unique, weights_agree }
+import ./items { sum_by_position }
 
 pub type Item = Row<Text, Text>
 pub type Place = Pair<Text, Text>

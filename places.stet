@@ -1,7 +1,7 @@
 // Lists the places that could be reported, in the order of their turns. A place is a branch of the
 // first hierarchy crossed with a branch of the second.
 
-part places_lemmas
+part lemmas/places
 
 import ./items { are_different_items, are_weights, sum_of_members, weight_of, weight_where }
 import ./paths { Branch, Paths }
@@ -14,7 +14,7 @@ pub data Column { first_depth: Size, items: List<Size> }
 pub data Place { first_depth: Size, second_depth: Size, total: Int, members: [Size] }
 
 // Returns a column for each branch of the first hierarchy that weighs at least `threshold`.
-pub fn heavy_columns<First: Key + Copy + Owned, Second: Key + Copy + Owned>(
+internal fn heavy_columns<First: Key + Copy + Owned, Second: Key + Copy + Owned>(
   firsts: Paths<First>,
   seconds: Paths<Second>,
   weights: [Int],
@@ -69,7 +69,7 @@ pub fn heavy_columns<First: Key + Copy + Owned, Second: Key + Copy + Owned>(
 
 // Returns the places that weigh at least `threshold`, each one before all those that contain it.
 // Only the claims read `_firsts`.
-pub fn heavy_places<First: Key + Copy + Owned, Second: Key + Copy + Owned>(
+internal fn heavy_places<First: Key + Copy + Owned, Second: Key + Copy + Owned>(
   columns: [Column],
   _firsts: Paths<First>,
   seconds: Paths<Second>,

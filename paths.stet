@@ -1,6 +1,6 @@
 // Holds each item's path in one hierarchy, and finds the items that share the start of a path.
 
-part paths_lemmas
+part lemmas/paths
 
 import ./items { are_different_items, are_weights, members_weigh_less, weight_of }
 
@@ -29,16 +29,16 @@ pub data Branch { depth: Size, start: Size, end: Size, total: Int }
 // Where a branch that hasn't ended yet began.
 data Opening { start: Size, weight_before: Int }
 
-pub fn Paths.new() -> Paths<Step> {
+internal fn Paths.new() -> Paths<Step> {
   claim result.item_count() == 0
 
   Paths { steps: Map(), codes: [], bounds: [0], pushed: proof_only([]) }
 }
 
-pub fn Paths.item_count(self) -> Int { @bounds.size - 1 }
+internal fn Paths.item_count(self) -> Int { @bounds.size - 1 }
 
 // Adds the path of the next item. Items are numbered from 0.
-pub fn Paths.push(edit self, path: [Step]) {
+internal fn Paths.push(edit self, path: [Step]) {
   claim @item_count() == (old self).item_count() + 1
   claim @path((old self).item_count()) == path
   claim every item in 0..(old self).item_count() { @path(item) == (old self).path(item) }
@@ -50,7 +50,7 @@ pub fn Paths.push(edit self, path: [Step]) {
 }
 
 // Returns the first `depth` steps of an item's path.
-pub fn Paths.prefix(self, item: Size, depth: Size) -> List<Step> {
+internal fn Paths.prefix(self, item: Size, depth: Size) -> List<Step> {
   proved require item < @item_count() and depth <= @path(item).size
   claim never panics
   claim result == @path(item)[..depth]
@@ -59,7 +59,7 @@ pub fn Paths.prefix(self, item: Size, depth: Size) -> List<Step> {
 }
 
 // Returns all the items, in an order where those that share the start of a path are side by side.
-pub fn Paths.sorted_items(self) -> List<Size> {
+internal fn Paths.sorted_items(self) -> List<Size> {
   claim are_different_items(result, @item_count()) and @is_sorted(result)
   claim every item in 0..@item_count() { result.has(item) }
 
@@ -74,7 +74,12 @@ pub fn Paths.sorted_items(self) -> List<Size> {
 //
 // A branch that has just the same items as a deeper one is left out. By its turn, those items have
 // either been charged or been found too light, so it could never be reported.
-pub fn Paths.heavy_branches(self, items: [Size], weights: [Int], threshold: Int) -> List<Branch> {
+internal fn Paths.heavy_branches(
+  self,
+  items: [Size],
+  weights: [Int],
+  threshold: Int,
+) -> List<Branch> {
   proved require threshold >= 1 and @is_sorted(items)
   proved require are_weights(weights) and are_different_items(items, weights.size)
   claim never panics

@@ -5,11 +5,11 @@ import ../rules {
   Pair, Row, are_charged_in_turn, are_the_spots, contains, goes_before, have_one_path, is_too_long,
   total_weight, unexplained_weight,
 }
-import ./charging { Charges, Group, are_groups_of, charge, share }
+import ../charging { Charges, Group, are_groups_of, charge, share }
 import ./comparing { lower_is_too_long, one_is_too_long }
-import ./items { sum_by_position, sum_of_members, weight_where }
-import ./paths { Paths }
-import ./places { Place, has_heavy_places }
+import ../items { sum_by_position, sum_of_members, weight_where }
+import ../paths { Paths }
+import ../places { Place, has_heavy_places }
 
 // The groups have the items of the places in `names`, in the order of their turns. Each place that
 // weighs at least `lowest` is inside of one whose turn is no later.

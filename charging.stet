@@ -3,7 +3,7 @@
 // It knows nothing of paths. A place is just a group of item numbers, and groups take their turns
 // in the order that they're given in.
 
-part charging_lemmas
+part lemmas/charging
 
 import ./items { are_different_items, are_weights, members_weigh_less, weight_of }
 
@@ -18,7 +18,7 @@ pub data Charges { lines: List<Line>, charged_to: List<Size?>, remainder: Int }
 
 // Reports each group whose items that are still uncharged reach the threshold, and charges those
 // items to it.
-pub fn charge(weights: [Int], groups: [Group], threshold: Int) -> Charges {
+internal fn charge(weights: [Int], groups: [Group], threshold: Int) -> Charges {
   proved require threshold >= 1 and are_groups_of(weights, groups)
   claim never panics
 
@@ -127,7 +127,7 @@ fn Charges.add_line(edit self, weights: [Int], members: [Size], turn: Size) {
 // Where groups overlap, one that drops out can hand its items to several others, so a higher
 // threshold can give more lines, and a threshold below the result may fit too. Ruling that out took
 // minutes on deep paths, where this binary search makes at most 64 passes.
-pub fn fitting_threshold(weights: [Int], groups: [Group], lowest: Int, max_lines: Int) -> Int {
+internal fn fitting_threshold(weights: [Int], groups: [Group], lowest: Int, max_lines: Int) -> Int {
   proved require lowest >= 1 and max_lines >= 0 and are_groups_of(weights, groups)
   claim never panics
   claim terminates
