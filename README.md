@@ -80,22 +80,41 @@ to be raised all the way from 1. With two paths, the work can grow with the prod
 bench/main.stet measures this.
 
 ## What's proved, and what's tested
-These are proved of `find` and `find_crossed`, for calls that return. The proofs are checked for Int
-items and steps, and for functions that don't fail.
-- Each item is charged to exactly one spot or to the remainder. Each of those weighs just what's
-  charged to it, and together they add up to the weight of all the items.
-- Each spot's own weight reaches the report's threshold, so no place is reported for weight that's
-  charged to another, such as its child.
-- There are no more spots than `max_lines`. The threshold is never lowered, and without `max_lines`
-  it's never raised.
+**Proved of `find` and `find_crossed`,** from your weights and paths to the report that you get.
+rules.stet defines the terms. A place's unexplained weight is that of the items which lie in it, and
+in no reported place whose turn comes before its own.
+- Of all the places that there could be, the report has just those whose unexplained weight reaches
+  its threshold, once each. So no heavy place is missed, and no parent is reported for its child.
+- Spots are listed in the order of their turns, most specific first. Each item is charged to the
+  first spot that it lies in, or to the remainder if there's none.
+- A spot's own weight is just what's charged to it, and its total is all the weight that lies in it.
+  The own weights and the remainder add up to the weight of all the items.
+- There are no more spots than `max_lines`. The threshold is never lowered. It's raised only if the
+  report would be too long at yours, and to one where 1 less would be too long. With one path, so
+  would every threshold in between.
 - A call is refused for just the reasons that are given above.
 
-The package lists the candidate places with their items, and then charges them in turn. Given that
-list, it's also proved that an item is only charged to a place that has it, that no place passes on
-weight that reaches the threshold, and that a threshold is raised only if it has to be, to one where
-1 less doesn't fit.
+**Also proved, in proved.stet.** The first two don't use the terms above, so a slip in those can't
+hide them. The first three are stated of `find_crossed`, which `find` calls.
+- No spot is charged with an item that lies outside it, or in a reported place inside it.
+- In no place does the weight that's left to the remainder, or to vaguer spots around that place,
+  reach the threshold.
+- At the same threshold, the items give the same spots and weights in any order.
+- A call always ends and never panics, unless memory runs out. Some indexes and sums are still
+  checked at run time.
 
-Making that list from the paths is only tested, against a slow model that tries every place. So these
-rest on tests: that no heavy place is missed, that each spot is as specific as it can be and has the
-right path and total, that the order of the items changes no spot, and that with one path the raised
-threshold is the lowest that fits. Indexes and sums that aren't proved safe are checked at run time.
+**Where the proofs stop.** They're checked for any items with Text steps, and functions that just
+read an item's fields. The first list is also checked for the Int and u8 steps of the test script and
+the benchmark, with two paths. They assume the claims of Stet's standard library, such as that its
+sorts sort. To have them proved for your own types and functions, put a claim on your function that
+calls the package.
+
+**Only tested:**
+- That a failure of your function is passed on, and that each function is called once an item.
+- Which `Problem` a refusal gives, and its text.
+- The order among spots at the same depths.
+- That a raised threshold is the same in any order of the items.
+- Steps of other types, such as a Char or a case of a variant.
+
+The tests also compare whole reports with slow models, on paths of up to 70 steps, on weights near the
+largest total, and in test/large.stet on 150,000 items. Speed is only measured by hand.
