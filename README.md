@@ -103,11 +103,10 @@ hide them. The first three are stated of `find_crossed`, which `find` calls.
 - A call always ends and never panics, unless memory runs out. Some indexes and sums are still
   checked at run time.
 
-**Where the proofs stop.** They're checked for any items with Text steps, and functions that just
-read an item's fields. The first list is also checked for the Int and u8 steps of the test script and
-the benchmark, with two paths. They assume the claims of Stet's standard library, such as that its
-sorts sort. To have them proved for your own types and functions, put a claim on your function that
-calls the package.
+**Where the proofs stop.** They're checked for any weights and any paths of Text steps, given by
+functions that just read an item's fields. With two paths, the first list is also checked for Int and
+u8 steps. They assume the claims of Stet's standard library, such as that its sorts sort. To have them
+proved for your own types and functions, put a claim on your function that calls the package.
 
 **Only tested:**
 - That a failure of your function is passed on, and that each function is called once an item.

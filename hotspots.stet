@@ -3,15 +3,15 @@
 
 pub module
 
+import ./charging { Group, weight_charged }
+import ./lemmas/candidates { charges_are_right, charges_are_too_long, places_are_candidates }
+import ./lemmas/comparing { spots_have_one_path }
+import ./paths { Paths }
+import ./places { heavy_columns, heavy_places }
 import ./rules {
   Pair, Row, are_charged_in_turn, are_the_spots, have_one_path, is_too_long, total_weight,
   unexplained_weight,
 }
-import ./lemmas/candidates { charges_are_right, charges_are_too_long, places_are_candidates }
-import ./charging { Group, weight_charged }
-import ./lemmas/comparing { spots_have_one_path }
-import ./paths { Paths }
-import ./places { heavy_columns, heavy_places }
 
 // A place that's reported.
 pub data Spot<Place> {
@@ -67,10 +67,13 @@ pub fn find<Item, Step: Key + Copy + Owned, E>(
   claim succeeds == is_acceptable(items.map(weight), threshold, max_lines)
   claim if succeeds { result.accounts_for(items.map(weight)) }
   claim if succeeds { result.keeps_to(threshold, max_lines) }
+
+  // No threshold that was passed over would have fitted.
   claim if succeeds and max_lines is some(limit) {
     every lower in threshold..result.threshold { is_too_long(rows, lower, limit) }
   }
 
+  // It has just the heavy places, each with its own items and the right weights.
   claim if succeeds {
     result.is_right_for(rows, result.spots.map(spot => (List<()>(), spot.place)))
   }
@@ -111,6 +114,8 @@ pub fn find_crossed<Item, First: Key + Copy + Owned, Second: Key + Copy + Owned,
   claim succeeds == is_acceptable(items.map(weight), threshold, max_lines)
   claim if succeeds { result.accounts_for(items.map(weight)) }
   claim if succeeds { result.keeps_to(threshold, max_lines) }
+
+  // The threshold is raised only if it has to be, and to one where 1 less wouldn't fit.
   claim if succeeds and result.threshold > threshold and max_lines is some(limit) {
     is_too_long(rows, threshold, limit) and is_too_long(rows, result.threshold - 1, limit)
   }
@@ -119,6 +124,7 @@ pub fn find_crossed<Item, First: Key + Copy + Owned, Second: Key + Copy + Owned,
     every lower in threshold..result.threshold { is_too_long(rows, lower, limit) }
   }
 
+  // It has just the heavy places, each with its own items and the right weights.
   claim if succeeds {
     result.is_right_for(rows, result.spots.map(spot => spot.place))
   }
