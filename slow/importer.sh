@@ -11,22 +11,75 @@ stet new . tool empty > /dev/null
 stet add "$package" local/hotspots > /dev/null
 
 cat > src/main.stet <<'END'
-import local/hotspots { Report }
-import local/hotspots/rules { Row }
+import local/hotspots { Report, is_acceptable }
+import local/hotspots/rules { Row, have_one_path, is_too_long }
 
-data Entry { weight: Int, path: List<Text> }
+type Kind = noise | litter
+type Area = named(Text) | numbered(u16)
+data Entry<Step: Owned> { weight: Int, path: List<Step> }
+data Crossing<First: Owned, Second: Owned> { weight: Int, first: List<First>, second: List<Second> }
 
-fn report_on(entries: [Entry]) -> Report<List<Text>> {
+// These two claim all that `find` and `find_crossed` do, and that a call ends without a panic.
+fn with_one_path<Step: Key + Copy + Owned>(
+  entries: [Entry<Step>],
+  threshold: Int,
+  max_lines: Int?,
+) -> Report<List<Step>> {
+  spec weights = entries.map(entry => entry.weight)
   spec rows = entries.map(entry => Row { weight: entry.weight, place: (List<()>(), entry.path) })
   claim never panics
+  claim terminates
+  claim succeeds == is_acceptable(weights, threshold, max_lines)
+  claim if succeeds { result.accounts_for(weights) and result.keeps_to(threshold, max_lines) }
+  claim if succeeds and max_lines is some(limit) {
+    every lower in threshold..result.threshold { is_too_long(rows, lower, limit) }
+  }
+
   claim if succeeds {
     result.is_right_for(rows, result.spots.map(spot => (List<()>(), spot.place)))
   }
 
-  hotspots.find(entries, entry => entry.weight, entry => entry.path, 2, 3)
+  hotspots.find(entries, entry => entry.weight, entry => entry.path, threshold, max_lines)
 }
 
-fn main() { _ = report_on([]) }
+fn with_two_paths<First: Key + Copy + Owned, Second: Key + Copy + Owned>(
+  items: [Crossing<First, Second>],
+  threshold: Int,
+  max_lines: Int?,
+) -> Report<(List<First>, List<Second>)> {
+  spec weights = items.map(item => item.weight)
+  spec rows = items.map(item => Row { weight: item.weight, place: (item.first, item.second) })
+  claim never panics
+  claim terminates
+  claim succeeds == is_acceptable(weights, threshold, max_lines)
+  claim if succeeds { result.accounts_for(weights) and result.keeps_to(threshold, max_lines) }
+  claim if succeeds and result.threshold > threshold and max_lines is some(limit) {
+    is_too_long(rows, threshold, limit) and is_too_long(rows, result.threshold - 1, limit)
+  }
+
+  claim if succeeds and have_one_path(rows) and max_lines is some(limit) {
+    every lower in threshold..result.threshold { is_too_long(rows, lower, limit) }
+  }
+
+  claim if succeeds { result.is_right_for(rows, result.spots.map(spot => spot.place)) }
+
+  hotspots.find_crossed(
+    items,
+    item => item.weight,
+    item => item.first,
+    item => item.second,
+    threshold,
+    max_lines,
+  )
+}
+
+// The claims are proved for each type of step that's named here.
+fn main() {
+  _ = with_one_path(List<Entry<Text>>(), 1, none)
+  _ = with_one_path(List<Entry<Area>>(), 1, none)
+  _ = with_two_paths(List<Crossing<Text, Kind>>(), 1, none)
+  _ = with_two_paths(List<Crossing<Char, u16>>(), 1, none)
+}
 END
 
 stet prove --thorough
