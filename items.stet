@@ -42,6 +42,8 @@ pub spec fn are_weights(weights: [Int]) -> Bool {
 }
 
 pub proof fn members_weigh_less(weights: [Int], members: [Size]) {
+  // No List is longer than this, but an importer's prover doesn't take that for granted in a lemma.
+  require weights.size <= 1 << 56
   require are_weights(weights), are_different_items(members, weights.size)
   claim 0 <= weight_of(weights, members) <= weights.sum()
 

@@ -17,6 +17,19 @@ spec fn earliest<First: Exact, Second: Exact>(places: [Pair<First, Second>]) -> 
   if goes_before(places[last], places[best]) { last } else { best }
 }
 
+// Each spot has an item. So its paths are no longer than a List can be, and it's one of the places
+// that `are_the_spots` ranges over. An importer's prover doesn't take that for granted.
+proof fn spots_have_items<First: Key + Owned, Second: Key + Owned>(
+  rows: [Row<First, Second>],
+  threshold: Int,
+  reported: [Pair<First, Second>],
+) {
+  require threshold >= 1, are_the_spots(rows, threshold, reported)
+  claim every place in reported {
+    any row in rows { contains(place, row.place) }
+  }
+}
+
 // The rules allow only one set of places, whatever order the items are in.
 pub proof fn spots_are_unique<First: Key + Owned, Second: Key + Owned>(
   rows: [Row<First, Second>],
@@ -25,10 +38,14 @@ pub proof fn spots_are_unique<First: Key + Owned, Second: Key + Owned>(
   a: [Pair<First, Second>],
   b: [Pair<First, Second>],
 ) {
-  require is_permutation(rows, shuffled)
+  require threshold >= 1, is_permutation(rows, shuffled)
   require are_the_spots(rows, threshold, a), are_the_spots(shuffled, threshold, b)
   claim (every place in a { b.has(place) }) and (every place in b { a.has(place) })
   claim a.size == b.size
+
+  // Both lists have only places that the rules speak of.
+  spots_have_items(rows, threshold, a)
+  spots_have_items(shuffled, threshold, b)
 
   // The first place that they differed on would have the same unexplained weight in both.
   disputed = (a + b).filter(place => a.has(place) != b.has(place))
@@ -71,7 +88,7 @@ pub proof fn one_is_too_long<First: Key + Owned, Second: Key + Owned>(
   max_lines: Int,
   reported: [Pair<First, Second>],
 ) {
-  require are_the_spots(rows, threshold, reported), reported.size > max_lines
+  require threshold >= 1, are_the_spots(rows, threshold, reported), reported.size > max_lines
   claim is_too_long(rows, threshold, max_lines)
 
   prove every other: List<Pair<First, Second>> {
@@ -101,8 +118,11 @@ proof fn higher_is_shorter<First: Key + Owned, Second: Key + Owned>(
   at_high: [Pair<First, Second>],
 ) {
   require have_one_path(rows), every row in rows { row.weight >= 0 }
-  require low <= high, are_the_spots(rows, low, at_low), are_the_spots(rows, high, at_high)
+  require 1 <= low <= high, are_the_spots(rows, low, at_low), are_the_spots(rows, high, at_high)
   claim at_high.size <= at_low.size
+
+  // The lower threshold's rules apply to each of these places.
+  spots_have_items(rows, high, at_high)
 
   prove every place in at_high {
     any inner in at_low { belongs_to(inner, at_high, place) }
@@ -131,7 +151,7 @@ pub proof fn lower_is_too_long<First: Key + Owned, Second: Key + Owned>(
   reported: [Pair<First, Second>],
 ) {
   require have_one_path(rows), every row in rows { row.weight >= 0 }
-  require are_the_spots(rows, threshold, reported), reported.size > max_lines
+  require threshold >= 1, are_the_spots(rows, threshold, reported), reported.size > max_lines
   claim every lower in 1..threshold + 1 { is_too_long(rows, lower, max_lines) } by {
     prove every other: List<Pair<First, Second>> {
       if are_the_spots(rows, lower, other) { other.size > max_lines }
