@@ -110,6 +110,12 @@ test "a failure of the caller's function is passed on" {
     text => [text],
     1,
   ) fails Unreadable {}
+  expect hotspots.find(
+    texts,
+    _ => 1,
+    text => [text.to_int() else fail Unreadable {}],
+    1,
+  ) fails Unreadable {}
 }
 
 test "a very deep path needs no recursion" {

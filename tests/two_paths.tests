@@ -88,3 +88,21 @@ test "each function is called once an item, even when the threshold is raised" {
 
   expect (weighed, firsts, seconds) == (3, 3, 3)
 }
+
+data Unreadable { item: Int }
+
+fn read_item(item: Int, is_strict: Bool) -> Int {
+  if is_strict and item >= 2 { fail Unreadable { item } }
+  item
+}
+
+test "the first failure of any of the caller's functions is passed on" {
+  strict = each("weight", "first", "second")
+  expect hotspots.find_crossed(
+    [1, 2, 3],
+    item => read_item(item, strict == "weight"),
+    item => [read_item(item, strict == "first")],
+    item => [read_item(item, strict == "second")],
+    1,
+  ) fails Unreadable { item: 2 }
+}
