@@ -1,7 +1,7 @@
 // Laws about real calls of the package, with Text steps. Some compare two calls. The others rule
 // out harm in words of their own, so that a mistake in rules.stet can't hide it.
 
-import ./hotspots { Report, find, find_crossed }
+import ./hotspots { Report, find, find_crossed, is_acceptable }
 import ./rules { Pair, Row, unexplained_weight }
 import ./lemmas/comparing { spots_are_unique, weights_agree }
 import ./items { sum_by_position }
@@ -12,6 +12,7 @@ pub type Place = Pair<Text, Text>
 pub fn report_on(items: [Item], threshold: Int, max_lines: Int?) -> Report<Place> {
   claim never panics
   claim terminates
+  claim succeeds == is_acceptable(items.map(item => item.weight), threshold, max_lines)
   claim if succeeds { result.accounts_for(items.map(item => item.weight)) }
   claim if succeeds {
     result.is_right_for(items, result.spots.map(spot => spot.place))
@@ -135,6 +136,7 @@ pub data Entry { weight: Int, path: List<Text> }
 pub fn one_path_report_on(entries: [Entry], threshold: Int, max_lines: Int?) -> Report<List<Text>> {
   claim never panics
   claim terminates
+  claim succeeds == is_acceptable(entries.map(entry => entry.weight), threshold, max_lines)
 
   find(entries, entry => entry.weight, entry => entry.path, threshold, max_lines)
 }
