@@ -1,6 +1,16 @@
 # Notes
 
 ## Open questions about the spec
+- **With two paths, must the threshold stop at the first one that fits?** Decided: no. It's raised to
+  one that fits, where 1 less doesn't. With one path that's the lowest that fits. With two, a higher
+  threshold can give a longer report, so a lower one may fit too.
+  - What that loses: say that two streets each have 7 complaints of each of four kinds, and 16 more
+    of each kind have no address. From a threshold of 16, three lines give just "everywhere: 120", at
+    31, though both streets fit at 17. On random data a fit was passed over in 0 to 7% of calls,
+    depending on its shape, and the threshold was at worst 34% too high.
+  - What the alternative costs: a search for the first fit took up to 6 times as long on a million
+    items with short paths, and four minutes for 20,000 items with two 32-step paths in 1,000 lines.
+    It could be a caller's option.
 - **With two paths, which of two overlapping places gets the items that they share?** Neither of
   "Mill Lane, any kind" and "Ashby, noise" is inside the other, and an item may be charged only once.
   Decided: places take turns. The one with more steps in its two paths together goes first, and on a
@@ -8,9 +18,8 @@
   every later one, even one that doesn't contain that place.
 - **Is "everywhere", the empty path, a place?** Decided: yes. So weight that is spread thinly over
   all regions is reported there if it reaches the threshold, and the remainder never reaches it.
-- **How far is the threshold raised?** Decided: to one that fits, where 1 less doesn't. With one path
-  that's the lowest that fits. With two, a higher threshold can give a longer report, so a lower one
-  may fit too. Ruling that out took four minutes for 20,000 items with two 32-step paths.
+  But it takes one of the lines. If one street has 45 of 100 and the rest is spread thinly, a report
+  in one line says just "everywhere: 100". The alternative is to leave that weight in the remainder.
 - **Is the remainder one of the lines?** Decided: no. A line is a reported place.
 - **May a weight be a fraction, or negative?** Decided: no. Floats wouldn't add up exactly, and a
   negative weight could hide a heavy place. Callers count in their smallest unit, such as cents.

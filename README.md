@@ -54,7 +54,8 @@ demo/main.stet is a longer example.
 - **`threshold`** is the unexplained weight at which a place is reported.
 - **`max_lines`** is optional. If the report would have more spots, the threshold is raised to one
   that fits, where 1 less doesn't. With one path, that's the lowest that fits. With two, a lower one
-  may fit as well, since there a higher threshold can give more spots.
+  may fit as well and show more detail, since there a higher threshold can give more spots. NOTES.md
+  has an example.
 
 A call fails with a `Problem` if a weight or `max_lines` is negative, the threshold is below 1, or the
 weights add up to 2^63 - 1 or more. A failure of one of your functions is passed on.

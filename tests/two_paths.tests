@@ -66,6 +66,18 @@ test "a report is made to fit even where a higher threshold gives more lines" {
   expect report_on(items, 7, max_lines: 2).threshold == 8
 }
 
+// NOTES.md asks the owner whether this should stay so.
+test "a raised threshold can pass over one that fits, and gives a better report" {
+  var items = List<(Str, Str, Int)>()
+  for kind in ["w", "x", "y", "z"] {
+    items.extend([("a", kind, 7), ("b", kind, 7), ("", kind, 16)])
+  }
+
+  raised = report_on(items, 16, max_lines: 3)
+  expect raised.threshold == 31 and lines_of(raised) == ["*, *: 120 of 120"]
+  expect lines_of(report_on(items, 17)) == ["a*, *: 28 of 28", "b*, *: 28 of 28", "*, *: 64 of 120"]
+}
+
 test "each function is called once an item, even when the threshold is raised" {
   var weighed = 0, firsts = 0, seconds = 0
   _ = hotspots.find_crossed(
