@@ -76,9 +76,12 @@ more steps in its two paths together gets the first chance at the items that the
 the one with the longer first path does, so pass the hierarchy that matters more first.
 
 ## Speed
-A million items with paths of up to four steps take 1 to 2 seconds, or 2 to 9 when the threshold has
-to be raised all the way from 1. With two paths, the work can grow with the product of their lengths.
-bench/main.stet measures this.
+A million items with paths of up to four steps take 1 to 3 seconds, or 2 to 9 when the threshold has
+to be raised all the way from 1. bench/main.stet measures this.
+
+With two paths, the work can grow with the product of their lengths. A million pairs of 32-step paths
+take 8 seconds at a threshold of 1% of their weight, but half a minute and 4 GB when it's raised from
+1. So start from the highest threshold that you can.
 
 ## What's proved, and what's tested
 **Proved of `find` and `find_crossed`,** from your weights and paths to the report that you get.
@@ -106,15 +109,17 @@ hide them. The first three are stated of `find_crossed`, which `find` calls.
 
 **Where the proofs stop.** They're checked for any weights and any paths of Text steps, given by
 functions that just read an item's fields. With two paths, the first list is also checked for Int and
-u8 steps. They assume the claims of Stet's standard library, such as that its sorts sort. To have them
-proved for your own types and functions, put a claim on your function that calls the package.
+u8 steps. They assume the claims of Stet's standard library, such as that its sorts sort.
+
+To have the first list proved for your own types and functions, claim it of your function that calls
+the package, which adds about a minute to your first `stet prove`. slow/importer.sh has claims to
+copy. It proves them, and that a call ends without a panic, for Text, Char, u16 and variant steps.
 
 **Only tested:**
 - That a failure of your function is passed on, and that each function is called once an item.
 - Which `Problem` a refusal gives, and its text.
 - The order among spots at the same depths.
 - That a raised threshold is the same in any order of the items.
-- Steps of other types, such as a Char or a case of a variant.
 
 The tests also compare whole reports with slow models, on paths of up to 70 steps, on weights near the
 largest total, and in test/large.stet on 150,000 items. Speed is only measured by hand.
