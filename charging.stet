@@ -73,8 +73,6 @@ fn Charges.uncharged_weight(self, weights: [Int], members: [Size]) -> Int {
     0 <= weight_left(weights, members[..count], @charged_to) <= weights.sum()
   } by {
     members_weigh_less(weights, members[..count])
-    prove weight_left(weights, members[..count], @charged_to)
-      <= weight_of(weights, members[..count])
   }
 
   members.sum(item => if @charged_to[item] is none { weights[item] } else { 0 })

@@ -133,7 +133,6 @@ internal fn Paths.heavy_branches(
       total = weight_before - open[depth].weight_before
       prove @is_run(items, Run { depth, start, end })
       prove total == weight_of(weights, items[start..end])
-      prove start <= deeper_start
 
       // A run that's left out has the items of a deeper one, which stands for it.
       prove if start == deeper_start and total >= threshold {

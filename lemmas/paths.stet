@@ -153,7 +153,11 @@ proof fn heavy_prefix_is_listed<Step: Key + Copy + Owned>(
     }
 
     prove paths.is_run(items, run)
+
+    // None of the prefix's weight comes before the run.
     prove paths.weight_in(items[..start], weights, prefix) == 0
+
+    // None comes after it.
     prove paths.weight_in(items[run.end..], weights, prefix) == 0
     prove paths.weight_in(items[start..run.end], weights, prefix)
       == weight_of(weights, items[start..run.end])
