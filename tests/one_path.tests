@@ -88,7 +88,6 @@ test "a report that's too long moves up to where the weight is" {
   expect report.threshold == 9 and lines_of(report) == ["/a/x 30 of 30", "/a 15 of 45"]
 }
 
-// NOTES.md asks the owner whether this should stay so.
 test "everywhere takes a line, so it can crowd out the one heavy place" {
   items: List<(Str, Int)> = [("a", 45), ("b", 19), ("c", 18), ("d", 18)]
   expect lines_of(report_on(items, 20)) == ["/a 45 of 45", "/ 55 of 100"]

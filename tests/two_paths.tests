@@ -66,7 +66,6 @@ test "a report is made to fit even where a higher threshold gives more lines" {
   expect report_on(items, 7, max_lines: 2).threshold == 8
 }
 
-// NOTES.md asks the owner whether this should stay so.
 test "a raised threshold can pass over one that fits, and gives a better report" {
   var items = List<(Str, Str, Int)>()
   for kind in ["w", "x", "y", "z"] {
