@@ -5,7 +5,9 @@
 
 part lemmas/charging
 
+import ./baseline { Baseline }
 import ./items { are_different_items, are_weights, members_weigh_less, weight_of }
+import ./rules { stands_out }
 
 // `total` is the weight of all the members.
 pub data Group { members: [Size], total: Int }
@@ -16,26 +18,30 @@ pub data Line { turn: Size, own: Int }
 // `charged_to` has each item's position in `lines`, or none if the item is in the remainder.
 pub data Charges { lines: List<Line>, charged_to: List<Size?>, remainder: Int }
 
-// Reports each group whose items that are still uncharged reach the threshold, and charges those
-// items to it.
-internal fn charge(weights: [Int], groups: [Group], threshold: Int) -> Charges {
-  proved require threshold >= 1 and are_groups_of(weights, groups)
+// How much of some weight went to each line, and to the remainder.
+pub data Tally { own: List<Int>, remainder: Int }
+
+// Reports each group whose items that are still uncharged stand out from the baseline, and charges
+// those items to it.
+internal fn charge(weights: [Int], baseline: Baseline, groups: [Group], threshold: Int) -> Charges {
+  proved require threshold >= 1 and are_groups_of(weights, groups) and baseline.is_for(weights)
   claim never panics
 
   // Each item is charged to a reported group that has it or to the remainder, and nothing is lost.
   claim result.is_balanced(weights) and result.keeps_to_members(groups)
   claim result.lines.sum(line => line.own) + result.remainder == weights.sum()
 
-  // No group is reported for weight that's charged elsewhere.
+  // No group is reported for weight that was expected, or that's charged elsewhere.
+  claim result.lines_stand_out(baseline, threshold)
   claim every line in result.lines { line.turn < groups.size and line.own >= threshold }
   claim result.remainder >= 0 and result.lines.size * threshold <= weights.sum()
 
   // Lines are in the order of their turns, and each takes all that the earlier ones left.
   claim result.takes_turns(groups)
 
-  // No group lets weight that reaches the threshold go to later groups or to the remainder.
+  // No group lets items that stand out go to later groups or to the remainder.
   claim every turn, group in groups {
-    result.weight_passed_on(weights, group.members, turn) < threshold
+    result.misses_nothing(weights, baseline, group.members, turn, threshold)
   }
 
   proof running_totals_fit(weights)
@@ -48,11 +54,12 @@ internal fn charge(weights: [Int], groups: [Group], threshold: Int) -> Charges {
   for turn, group in groups {
     invariant charges.is_balanced(weights) and charges.keeps_to_members(groups)
     invariant every line in charges.lines { line.turn < turn and line.own >= threshold }
+    invariant charges.lines_stand_out(baseline, threshold)
     invariant every past in 0..turn {
-      charges.weight_passed_on(weights, groups[past].members, past) < threshold
+      charges.misses_nothing(weights, baseline, groups[past].members, past, threshold)
     }
 
-    if group.total >= threshold and charges.uncharged_weight(weights, group.members) >= threshold {
+    if charges.should_report(weights, baseline, group, threshold) {
       charges.add_line(weights, group.members, turn)
       prove charges.weight_passed_on(weights, group.members, turn) == 0
     }
@@ -61,6 +68,32 @@ internal fn charge(weights: [Int], groups: [Group], threshold: Int) -> Charges {
   proof charges_are_not_negative(weights, charges.charged_to)
   proof sum_le(charges.lines, _ => threshold, line => line.own)
   charges
+}
+
+// Only the claims read `_weights`.
+fn Charges.should_report(
+  self,
+  _weights: [Int],
+  baseline: Baseline,
+  group: Group,
+  threshold: Int,
+) -> Bool {
+  proved require threshold >= 1 and @charged_to.size == _weights.size
+  proved require are_groups_of(_weights, [group]) and baseline.is_for(_weights)
+  claim never panics
+  claim result == stands_out(
+    weight_left(_weights, group.members, @charged_to),
+    weight_left(baseline.expected, group.members, @charged_to),
+    threshold,
+    baseline.least_rise,
+  )
+
+  // No part of a group has more excess than the whole group has weight.
+  if group.total < threshold { return false }
+  excess = @uncharged_weight(baseline.excesses, group.members)
+  if excess < threshold { return false }
+  baseline.least_rise == 0
+    or baseline.is_risen(excess, @uncharged_weight(baseline.expected, group.members))
 }
 
 fn Charges.uncharged_weight(self, weights: [Int], members: [Size]) -> Int {
@@ -119,33 +152,70 @@ fn Charges.add_line(edit self, weights: [Int], members: [Size], turn: Size) {
   @remainder -= own
 }
 
+// Adds up other weights of the same items, just as the items were charged. It's apart from
+// `charge`, which runs for each threshold that's tried.
+internal fn Charges.tally(self, weights: [Int]) -> Tally {
+  proved require @charged_to.size == weights.size and are_weights(weights)
+  proved require every line in @charged_to {
+    if line is some(at) { at < @lines.size }
+  }
+
+  claim never panics
+  claim result.own.size == @lines.size and result.own.sum() + result.remainder == weights.sum()
+  claim every at, own in result.own { own == weight_charged(weights, @charged_to, at) }
+  claim result.remainder == weight_charged(weights, @charged_to, none)
+
+  var own = List.filled(@lines.size, 0), remainder = 0
+  for item, weight in weights {
+    match @charged_to[item] {
+      some(at) => own[at] += weight
+      none => remainder += weight
+    }
+  }
+
+  Tally { own, remainder }
+}
+
 // Returns `lowest` if that threshold gives at most `max_lines`. Otherwise it returns a higher one
 // that does, where 1 less doesn't.
 //
-// Where groups overlap, one that drops out can hand its items to several others, so a higher
-// threshold can give more lines, and a threshold below the result may fit too. Ruling that out took
-// minutes on deep paths, where this binary search makes at most 64 passes.
-internal fn fitting_threshold(weights: [Int], groups: [Group], lowest: Int, max_lines: Int) -> Int {
+// Where groups overlap or there's a least rise, a higher threshold can give more lines, so one
+// below the result may fit too. Ruling that out took minutes on deep paths, where this binary
+// search makes at most 64 passes.
+internal fn fitting_threshold(
+  weights: [Int],
+  baseline: Baseline,
+  groups: [Group],
+  lowest: Int,
+  max_lines: Int,
+) -> Int {
   proved require lowest >= 1 and max_lines >= 0 and are_groups_of(weights, groups)
+  proved require baseline.is_for(weights)
   claim never panics
   claim terminates
   claim result >= lowest
-  claim if charge(weights, groups, result) returns charges { charges.lines.size <= max_lines }
-  claim (result == lowest) == (charge(weights, groups, lowest).lines.size <= max_lines)
-  claim if result > lowest { charge(weights, groups, result - 1).lines.size > max_lines }
+  claim if charge(weights, baseline, groups, result) returns charges {
+    charges.lines.size <= max_lines
+  }
 
-  if charge(weights, groups, lowest).lines.size <= max_lines { return lowest }
+  claim (result == lowest) == (charge(weights, baseline, groups, lowest).lines.size <= max_lines)
+  claim if result > lowest {
+    charge(weights, baseline, groups, result - 1).lines.size > max_lines
+  }
+
+  if charge(weights, baseline, groups, lowest).lines.size <= max_lines { return lowest }
 
   var too_low = lowest, fitting = weights.sum() + 1
   while fitting - too_low > 1 {
     invariant lowest <= too_low < fitting
 
     // The search starts above the total weight, where nothing is reported.
-    invariant fitting > weights.sum() or charge(weights, groups, fitting).lines.size <= max_lines
+    invariant fitting > weights.sum()
+      or charge(weights, baseline, groups, fitting).lines.size <= max_lines
     decreases fitting - too_low
 
     middle = too_low + (fitting - too_low) / 2
-    if charge(weights, groups, middle).lines.size <= max_lines {
+    if charge(weights, baseline, groups, middle).lines.size <= max_lines {
       fitting = middle
     } else {
       too_low = middle
@@ -195,6 +265,14 @@ pub spec fn Charges.is_balanced(self, weights: [Int]) -> Bool {
     and @remainder == weight_charged(weights, @charged_to, none)
 }
 
+// The items that are charged to each line stand out.
+pub spec fn Charges.lines_stand_out(self, baseline: Baseline, threshold: Int) -> Bool {
+  every at, line in @lines {
+    expected = weight_charged(baseline.expected, @charged_to, at)
+    stands_out(line.own, expected, threshold, baseline.least_rise)
+  }
+}
+
 // No item is charged to a group that it isn't in.
 pub spec fn Charges.keeps_to_members(self, groups: [Group]) -> Bool {
   every item in 0..@charged_to.size {
@@ -209,6 +287,23 @@ pub spec fn Charges.takes_turns(self, groups: [Group]) -> Bool {
       item < @charged_to.size and @charged_to[item] is some(taken) and taken <= at
     }
   }
+}
+
+// The members that go to a later turn than this one, or to the remainder, don't stand out.
+pub spec fn Charges.misses_nothing(
+  self,
+  weights: [Int],
+  baseline: Baseline,
+  members: [Size],
+  turn: Int,
+  threshold: Int,
+) -> Bool {
+  not stands_out(
+    @weight_passed_on(weights, members, turn),
+    @weight_passed_on(baseline.expected, members, turn),
+    threshold,
+    baseline.least_rise,
+  )
 }
 
 // The weight of the members that go to a later turn than this one, or to the remainder.

@@ -1,6 +1,18 @@
 fn charge_lists(weights: [Int], groups: [List<Size>], threshold: Int) -> Charges {
+  charge_against(weights, List.filled(weights.size, 0), groups, threshold)
+}
+
+fn charge_against(
+  weights: [Int],
+  expected: [Int],
+  groups: [List<Size>],
+  threshold: Int,
+  least_rise: Int = 0,
+) -> Charges {
+  excesses = List.filled_by(weights.size, item => weights[item] - expected[item])
   charge(
     weights,
+    Baseline { expected, excesses, least_rise },
     groups.map(members => Group { members, total: members.sum(item => weights[item]) }),
     threshold,
   )
@@ -21,4 +33,24 @@ test "an item in two heavy groups is charged to the first" {
 
 test "a light group leaves its items for a later one" {
   expect charge_lists([3, 3], [[0], [0, 1]], 5).lines == [Line { turn: 1, own: 6 }]
+}
+
+test "an item below expectation offsets one above, and is charged with it" {
+  expect charge_against([9, 0, 3], [1, 4, 2], [[0, 1]], 5).lines.is_empty()
+  charges = charge_against([9, 0, 3], [1, 4, 2], [[0, 1]], 4)
+  expect charges
+    == Charges { lines: [Line { turn: 0, own: 9 }], charged_to: [0, 0, none], remainder: 3 }
+  expect charges.tally([1, 4, 2]) == Tally { own: [5], remainder: 2 }
+}
+
+test "the rise is over the expected weight that's still uncharged" {
+  expect charge_against([200, 15], [100, 10], [[0], [0, 1]], 5, least_rise: 50).lines.size == 2
+  expect charge_against([200, 15], [100, 10], [[0], [0, 1]], 5, least_rise: 51).lines.size == 1
+}
+
+test "the largest rise and the largest weights don't overflow" {
+  most = Int.max_value() - 1
+  expect charge_against([most], [100], [[0]], 1, least_rise: most - 100).lines.size == 1
+  expect charge_against([most], [100], [[0]], 1, least_rise: most - 99).lines.is_empty()
+  expect charge_against([most], [most - 1], [[0]], 1, least_rise: most + 1).lines.is_empty()
 }

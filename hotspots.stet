@@ -3,6 +3,7 @@
 
 pub module
 
+import ./baseline { Baseline }
 import ./charging { Group, weight_charged }
 import ./lemmas/candidates { charges_are_right, charges_are_too_long, places_are_candidates }
 import ./lemmas/comparing { spots_have_one_path }
@@ -133,6 +134,8 @@ pub fn find_crossed<Item, First: Key + Copy + Owned, Second: Key + Copy + Owned,
   if max_lines is some(limit) and limit < 0 { fail Problem.negative_max_lines }
   weights = items.map(weight)
   check_weights(weights)
+  zeros = List.filled(items.size, 0)
+  baseline = Baseline { expected: zeros, excesses: weights, least_rise: 0 }
   var firsts = Paths<First>.new(), seconds = Paths<Second>.new()
   for _at, item in items {
     invariant firsts.item_count() == seconds.item_count() == _at
@@ -152,16 +155,16 @@ pub fn find_crossed<Item, First: Key + Copy + Owned, Second: Key + Copy + Owned,
   proof places_are_candidates(rows, weights, threshold, firsts, seconds, places, groups, names)
 
   raised = match max_lines {
-    some(limit) => charging.fitting_threshold(weights, groups, threshold, limit)
+    some(limit) => charging.fitting_threshold(weights, baseline, groups, threshold, limit)
     none => threshold
   }
 
   proof if raised > threshold and max_lines is some(limit) {
-    charges_are_too_long(rows, weights, threshold, groups, names, threshold, limit)
-    charges_are_too_long(rows, weights, threshold, groups, names, raised - 1, limit)
+    charges_are_too_long(rows, weights, baseline, threshold, groups, names, threshold, limit)
+    charges_are_too_long(rows, weights, baseline, threshold, groups, names, raised - 1, limit)
   }
 
-  charges = charging.charge(weights, groups, raised)
+  charges = charging.charge(weights, baseline, groups, raised)
   prove every line in charges.lines { line.turn < places.size }
   prove every place in places {
     place.members.size > 0

@@ -51,6 +51,12 @@ pub spec fn unexplained_weight<First: Owned, Second: Owned>(
   rows.sum(row => if row.is_unexplained(reported, place) { row.weight } else { 0 })
 }
 
+// The test that a place takes at its turn, on its unexplained items. If nothing is expected of
+// them, it's just that their weight reaches the threshold.
+pub spec fn stands_out(weight: Int, expected: Int, threshold: Int, least_rise: Int) -> Bool {
+  weight - expected >= threshold and 100 * (weight - expected) >= least_rise * expected
+}
+
 // Of all the places that there could be, `reported` has just those whose unexplained weight reaches
 // the threshold, once each.
 pub spec fn are_the_spots<First: Key + Owned, Second: Key + Owned>(

@@ -5,6 +5,7 @@ import ../rules {
   Pair, Row, are_charged_in_turn, are_the_spots, contains, goes_before, have_one_path, is_too_long,
   total_weight, unexplained_weight,
 }
+import ../baseline { Baseline }
 import ../charging { Charges, Group, are_groups_of, charge, share }
 import ./comparing { lower_is_too_long, one_is_too_long }
 import ../items { sum_by_position, sum_of_members, weight_where }
@@ -281,6 +282,7 @@ proof fn unexplained_is_passed_on<First: Key + Copy + Owned, Second: Key + Copy 
 pub proof fn charges_are_too_long<First: Key + Copy + Owned, Second: Key + Copy + Owned>(
   rows: [Row<First, Second>],
   weights: [Int],
+  baseline: Baseline,
   lowest: Int,
   groups: [Group],
   names: [Pair<First, Second>],
@@ -291,13 +293,13 @@ pub proof fn charges_are_too_long<First: Key + Copy + Owned, Second: Key + Copy 
   require weights == rows.map(row => row.weight),
     are_groups_of(weights, groups),
     names.size == groups.size
-  require charge(weights, groups, threshold).lines.size > max_lines
+  require charge(weights, baseline, groups, threshold).lines.size > max_lines
   claim is_too_long(rows, threshold, max_lines)
   claim if have_one_path(rows) {
     every lower in 1..threshold + 1 { is_too_long(rows, lower, max_lines) }
   }
 
-  charges = charge(weights, groups, threshold)
+  charges = charge(weights, baseline, groups, threshold)
   reported = charges.lines.map(line => names[line.turn])
   charges_are_right(rows, weights, lowest, groups, names, threshold, charges, reported)
   one_is_too_long(rows, threshold, max_lines, reported)

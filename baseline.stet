@@ -1,0 +1,23 @@
+// What the items' weights are judged against. A call with no baseline expects 0 of every item.
+
+import ./items { are_weights }
+
+// An item's excess is its weight less its expected weight. It's worked out once, so that judging a
+// place reads one number for each item. With no baseline the excesses are the weights themselves,
+// and not a copy, which would crowd them out of the processor's cache.
+pub data Baseline { expected: [Int], excesses: [Int], least_rise: Int }
+
+// The excess is at least the least rise, as a percentage of the expected weight.
+internal fn Baseline.is_risen(self, excess: Int, expected: Int) -> Bool {
+  claim never panics
+  claim result == (100 * excess >= @least_rise * expected)
+
+  100 * i128(excess) >= i128(@least_rise) * i128(expected)
+}
+
+pub spec fn Baseline.is_for(self, weights: [Int]) -> Bool {
+  @expected.size == @excesses.size == weights.size
+    and are_weights(@expected)
+    and @least_rise >= 0
+    and every item, weight in weights { @excesses[item] == weight - @expected[item] }
+}
