@@ -148,11 +148,11 @@ pub fn find_crossed<Item, First: Key + Copy + Owned, Second: Key + Copy + Owned,
     seconds.push(second_path(item))
   }
 
-  columns = heavy_columns(firsts, seconds, weights, threshold)
-  places = heavy_places(columns, firsts, seconds, weights, threshold)
+  columns = heavy_columns(firsts, seconds, weights, [], threshold)
+  places = heavy_places(columns, firsts, seconds, weights, [], threshold)
   groups = places.map(place => Group { members: place.members, total: place.total })
   spec names = places.map(place => (place.first(firsts), place.second(seconds)))
-  proof places_are_candidates(rows, weights, threshold, firsts, seconds, places, groups, names)
+  proof places_are_candidates(rows, weights, [], threshold, firsts, seconds, places, groups, names)
 
   raised = match max_lines {
     some(limit) => charging.fitting_threshold(weights, baseline, groups, threshold, limit)

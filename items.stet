@@ -8,6 +8,13 @@ pub spec fn weight_of(weights: [Int], items: [Size]) -> Int {
   items.sum(item => weights.get(item) else 0)
 }
 
+// The items all have the same label. With no labels, any items do.
+pub spec fn are_alike(labels: [Size], items: [Size]) -> Bool {
+  every a in items {
+    every b in items { labels.get(a) == labels.get(b) }
+  }
+}
+
 // The weight of all the items that pass a test.
 pub spec fn weight_where(weights: [Int], test: fn(Int) -> Bool) -> Int {
   range_list(0, weights.size).sum(item => if test(item) { weights[item] } else { 0 })

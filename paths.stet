@@ -2,7 +2,7 @@
 
 part lemmas/paths
 
-import ./items { are_different_items, are_weights, members_weigh_less, weight_of }
+import ./items { are_alike, are_different_items, are_weights, members_weigh_less, weight_of }
 
 // Each different step is stored once, and a path is a run of codes, which are positions in `steps`.
 pub type Paths<Step: Key + Copy + Owned> {
@@ -69,15 +69,33 @@ internal fn Paths.sorted_items(self) -> List<Size> {
   items
 }
 
+// Labels each item with the first item that has the same path, both here and in `others`.
+internal fn Paths.labels<Other: Key + Copy + Owned>(self, others: Paths<Other>) -> List<Size> {
+  proved require others.item_count() == @item_count()
+  claim never panics
+  claim result.size == @item_count()
+  claim every item, label in result {
+    @path(label) == @path(item) and others.path(label) == others.path(item)
+  }
+
+  var first_with = Map<([Size], [Size]), Size>(), labels = List<Size>()
+  for item in 0..@item_count() {
+    labels.push(first_with.get_or_insert((@coded(item), others.coded(item)), item))
+  }
+
+  labels
+}
+
 // Returns the branches among `items` that weigh at least `threshold`. The items have to be in the
 // order that `sorted_items` gives.
 //
-// A branch that has just the same items as a deeper one is left out. By its turn, those items have
-// either been charged or been found too light, so it could never be reported.
+// A branch that has just the same items as a deeper one is left out, unless they have different
+// labels. `labels` may be empty.
 internal fn Paths.heavy_branches(
   self,
   items: [Size],
   weights: [Int],
+  labels: [Size],
   threshold: Int,
 ) -> List<Branch> {
   proved require threshold >= 1 and @is_sorted(items)
@@ -90,10 +108,10 @@ internal fn Paths.heavy_branches(
   // No heavy branch is missed.
   claim every prefix: List<Step> {
     if @weight_in(items, weights, prefix) >= threshold {
-      any branch in result { @stands_for(items, branch, prefix) }
+      any branch in result { @stands_for(items, labels, branch, prefix) }
     }
   } by {
-    heavy_prefix_is_listed(self, items, weights, threshold, result, prefix)
+    heavy_prefix_is_listed(self, items, weights, labels, threshold, result, prefix)
   }
 
   // `open` has one entry for each depth of the previous item's path, counting 0.
@@ -106,7 +124,9 @@ internal fn Paths.heavy_branches(
     }
 
     invariant every run: Run {
-      if @is_heavy(items, weights, threshold, run) and run.end <= at { is_listed(branches, run) }
+      if @is_heavy(items, weights, threshold, run) and run.end <= at {
+        is_listed(items, labels, branches, run)
+      }
     }
 
     open.grow_to(@coded(item).size + 1, Opening { start: at, weight_before })
@@ -118,14 +138,14 @@ internal fn Paths.heavy_branches(
     prove open.size == @path(item).size + 1
     prove staying_open == @link(items, end) + 1
 
-    var deeper_start = end
+    var deeper_start = end, is_mixed = false
     for depth in reverse staying_open..open.size {
       invariant deeper_start == if depth < open.size { open[depth].start } else { end }
 
       invariant every run: Run {
         if @is_heavy(items, weights, threshold, run)
             and (run.end < end or (run.end == end and run.depth >= depth)) {
-          is_listed(branches, run)
+          is_listed(items, labels, branches, run)
         }
       }
 
@@ -139,11 +159,16 @@ internal fn Paths.heavy_branches(
         @is_heavy(items, weights, threshold, Run { depth: depth + 1, start, end })
       }
 
-      if start < deeper_start and total >= threshold {
-        branches.push(Branch { depth, start, end, total })
+      if total >= threshold {
+        is_new = start < deeper_start
+        if is_new { is_mixed = has_different_labels(items[start..end], labels) }
+        if is_new or is_mixed { branches.push(Branch { depth, start, end, total }) }
       }
 
-      prove if total >= threshold { is_listed(branches, Run { depth, start, end }) }
+      prove if total >= threshold {
+        is_listed(items, labels, branches, Run { depth, start, end })
+      }
+
       deeper_start = start
     }
 
@@ -155,6 +180,13 @@ internal fn Paths.heavy_branches(
   }
 
   branches
+}
+
+fn has_different_labels(items: [Size], labels: [Size]) -> Bool {
+  claim never panics
+  claim result == not are_alike(labels, items)
+
+  not labels.is_empty() and items.any(item => labels.get(item) != labels.get(items[0]))
 }
 
 fn Paths.coded(self, item: Size) -> [Size] { @codes[@bounds[item]..@bounds[item + 1]] }
@@ -211,11 +243,24 @@ pub spec fn Paths.is_whole(self, items: [Size], branch: Branch) -> Bool {
   }
 }
 
-// The branch is at least as deep as the prefix, and has all of `items` that lie in it.
-pub spec fn Paths.stands_for(self, items: [Size], branch: Branch, prefix: [Step]) -> Bool {
-  branch.depth >= prefix.size and every at, item in items {
-    if @lies_in(item, prefix) { branch.start <= at < branch.end }
-  }
+// The branch has all of `items` that lie in the prefix. It's as deep as the prefix, or is deeper
+// and has items that are all alike.
+pub spec fn Paths.stands_for(
+  self,
+  items: [Size],
+  labels: [Size],
+  branch: Branch,
+  prefix: [Step],
+) -> Bool {
+  branch.depth >= prefix.size
+    and (branch.depth == prefix.size or branch.is_alike(items, labels))
+    and every at, item in items {
+      if @lies_in(item, prefix) { branch.start <= at < branch.end }
+    }
+}
+
+pub spec fn Branch.is_alike(self, items: [Size], labels: [Size]) -> Bool {
+  @start <= @end <= items.size and are_alike(labels, items[@start..@end])
 }
 
 pub spec fn Paths.weight_in(self, items: [Size], weights: [Int], prefix: [Step]) -> Int {

@@ -1,9 +1,14 @@
 // Lists the places that could be reported, in the order of their turns. A place is a branch of the
 // first hierarchy crossed with a branch of the second.
+//
+// A place that has just the same items as a deeper one is left out, unless they have different
+// labels. The caller gives labels that tell items apart wherever such a place could be reported.
 
 part lemmas/places
 
-import ./items { are_different_items, are_weights, sum_of_members, weight_of, weight_where }
+import ./items {
+  are_alike, are_different_items, are_weights, sum_of_members, weight_of, weight_where,
+}
 import ./paths { Branch, Paths }
 
 // The items in one branch of the first hierarchy, sorted by their second paths. So each place in
@@ -18,13 +23,14 @@ internal fn heavy_columns<First: Key + Copy + Owned, Second: Key + Copy + Owned>
   firsts: Paths<First>,
   seconds: Paths<Second>,
   weights: [Int],
+  labels: [Size],
   threshold: Int,
 ) -> List<Column> {
   proved require threshold >= 1 and firsts.item_count() == seconds.item_count() == weights.size
   proved require are_weights(weights)
   claim never panics
   claim every column in result { column.is_sorted(seconds) and column.is_whole(firsts) }
-  claim has_heavy_columns(result, firsts, weights, threshold)
+  claim has_heavy_columns(result, firsts, weights, labels, threshold)
 
   by_second = seconds.sorted_items()
   var second_rank = List<Size>.filled(weights.size, 0)
@@ -41,7 +47,7 @@ internal fn heavy_columns<First: Key + Copy + Owned, Second: Key + Copy + Owned>
 
   by_first = firsts.sorted_items()
   var columns = List<Column>()
-  branches = firsts.heavy_branches(by_first, weights, threshold)
+  branches = firsts.heavy_branches(by_first, weights, labels, threshold)
   for _at, branch in branches {
     invariant columns.size == _at
     invariant every column in columns { column.is_sorted(seconds) }
@@ -58,10 +64,10 @@ internal fn heavy_columns<First: Key + Copy + Owned, Second: Key + Copy + Owned>
 
   prove every first: List<First> {
     if weight_where(weights, item => firsts.lies_in(item, first)) >= threshold {
-      any column in columns { column.stands_for(firsts, first) }
+      any column in columns { column.stands_for(firsts, labels, first) }
     }
   } by {
-    heavy_column_is_listed(firsts, weights, by_first, branches, columns, first)
+    heavy_column_is_listed(firsts, weights, labels, by_first, branches, columns, first)
   }
 
   columns
@@ -74,27 +80,28 @@ internal fn heavy_places<First: Key + Copy + Owned, Second: Key + Copy + Owned>(
   _firsts: Paths<First>,
   seconds: Paths<Second>,
   weights: [Int],
+  labels: [Size],
   threshold: Int,
 ) -> List<Place> {
   from columns
   proved require threshold >= 1 and _firsts.item_count() == seconds.item_count() == weights.size
   proved require are_weights(weights)
   proved require every column in columns { column.is_sorted(seconds) and column.is_whole(_firsts) }
-  proved require has_heavy_columns(columns, _firsts, weights, threshold)
+  proved require has_heavy_columns(columns, _firsts, weights, labels, threshold)
   claim never panics
   claim every place in result { place.is_group(weights) and place.is_whole(_firsts, seconds) }
-  claim has_heavy_places(result, _firsts, seconds, weights, threshold)
+  claim has_heavy_places(result, _firsts, seconds, weights, labels, threshold)
   claim result.sorted((a, b) => a.goes_before(b))
 
   var places = List<Place>()
   for _at, column in columns {
     invariant every place in places { place.is_group(weights) and place.is_whole(_firsts, seconds) }
     invariant every done in columns[.._at] {
-      has_places_of(places, done, seconds, weights, threshold)
+      has_places_of(places, done, seconds, weights, labels, threshold)
     }
 
     spec before = places
-    branches = seconds.heavy_branches(column.items, weights, threshold)
+    branches = seconds.heavy_branches(column.items, weights, labels, threshold)
     for _next, branch in branches {
       invariant places.size == before.size + _next and places[..before.size] == before
 
@@ -109,7 +116,15 @@ internal fn heavy_places<First: Key + Copy + Owned, Second: Key + Copy + Owned>(
       places.push(place)
     }
 
-    proof column_is_done(seconds, weights, threshold, column, branches, places[before.size..])
+    proof column_is_done(
+      seconds,
+      weights,
+      labels,
+      threshold,
+      column,
+      branches,
+      places[before.size..],
+    )
   }
 
   // The place with more steps in all goes first, and on a tie, the one with the longer first path.
@@ -117,8 +132,8 @@ internal fn heavy_places<First: Key + Copy + Owned, Second: Key + Copy + Owned>(
   spec unsorted = places
   places.sort_by_int(place => -place.first_depth)
   places.sort_by_int(place => -(place.first_depth + place.second_depth))
-  proof more_places(unsorted, places, seconds, weights, threshold, columns)
-  proof heavy_places_are_listed(_firsts, seconds, weights, threshold, columns, places)
+  proof more_places(unsorted, places, seconds, weights, labels, threshold, columns)
+  proof heavy_places_are_listed(_firsts, seconds, weights, labels, threshold, columns, places)
   places
 }
 
@@ -146,26 +161,31 @@ pub spec fn Column.is_whole<First: Key + Copy + Owned>(self, firsts: Paths<First
   }
 }
 
-// The column is at least as deep as `first`, and has every item that lies there.
+// The column has every item that lies in `first`. It's as deep as that, or is deeper and has items
+// that are all alike.
 pub spec fn Column.stands_for<First: Key + Copy + Owned>(
   self,
   firsts: Paths<First>,
+  labels: [Size],
   first: [First],
 ) -> Bool {
-  @first_depth >= first.size and every item in 0..firsts.item_count() {
-    if firsts.lies_in(item, first) { @items.has(item) }
-  }
+  @first_depth >= first.size
+    and (@first_depth == first.size or are_alike(labels, @items))
+    and every item in 0..firsts.item_count() {
+      if firsts.lies_in(item, first) { @items.has(item) }
+    }
 }
 
 pub spec fn has_heavy_columns<First: Key + Copy + Owned>(
   columns: [Column],
   firsts: Paths<First>,
   weights: [Int],
+  labels: [Size],
   threshold: Int,
 ) -> Bool {
   every first: List<First> {
     if weight_where(weights, item => firsts.lies_in(item, first)) >= threshold {
-      any column in columns { column.stands_for(firsts, first) }
+      any column in columns { column.stands_for(firsts, labels, first) }
     }
   }
 }
@@ -192,16 +212,19 @@ pub spec fn Place.is_whole<First: Key + Copy + Owned, Second: Key + Copy + Owned
     }
 }
 
-// The place is at least as deep as `first` and `second`, and has every item that lies in both.
+// The place has every item that lies in both `first` and `second`. It's as deep as they are, or is
+// deeper and has items that are all alike.
 pub spec fn Place.stands_for<First: Key + Copy + Owned, Second: Key + Copy + Owned>(
   self,
   firsts: Paths<First>,
   seconds: Paths<Second>,
+  labels: [Size],
   first: [First],
   second: [Second],
 ) -> Bool {
   @first_depth >= first.size
     and @second_depth >= second.size
+    and ((@first_depth, @second_depth) == (first.size, second.size) or are_alike(labels, @members))
     and every item in 0..firsts.item_count() {
       if firsts.lies_in(item, first) and seconds.lies_in(item, second) { @members.has(item) }
     }
@@ -212,6 +235,7 @@ pub spec fn has_heavy_places<First: Key + Copy + Owned, Second: Key + Copy + Own
   firsts: Paths<First>,
   seconds: Paths<Second>,
   weights: [Int],
+  labels: [Size],
   threshold: Int,
 ) -> Bool {
   every first: List<First> {
@@ -220,7 +244,7 @@ pub spec fn has_heavy_places<First: Key + Copy + Owned, Second: Key + Copy + Own
         weights,
         item => firsts.lies_in(item, first) and seconds.lies_in(item, second),
       ) >= threshold {
-        any place in places { place.stands_for(firsts, seconds, first, second) }
+        any place in places { place.stands_for(firsts, seconds, labels, first, second) }
       }
     }
   }

@@ -57,6 +57,7 @@ spec fn stands_for<First: Owned, Second: Owned>(
 pub proof fn places_are_candidates<First: Key + Copy + Owned, Second: Key + Copy + Owned>(
   rows: [Row<First, Second>],
   weights: [Int],
+  labels: [Size],
   lowest: Int,
   firsts: Paths<First>,
   seconds: Paths<Second>,
@@ -69,7 +70,7 @@ pub proof fn places_are_candidates<First: Key + Copy + Owned, Second: Key + Copy
     row.place.0 == firsts.path(item) and row.place.1 == seconds.path(item)
   }
 
-  require has_heavy_places(places, firsts, seconds, weights, lowest)
+  require has_heavy_places(places, firsts, seconds, weights, labels, lowest)
   require places.sorted((a, b) => a.goes_before(b))
   require are_groups_of(weights, groups), groups.size == places.size, names.size == places.size
   require every turn, place in places {
@@ -92,7 +93,7 @@ pub proof fn places_are_candidates<First: Key + Copy + Owned, Second: Key + Copy
       weights,
       item => firsts.lies_in(item, place.0) and seconds.lies_in(item, place.1),
     )
-    if places.find_where(found => found.stands_for(firsts, seconds, place.0, place.1))
+    if places.find_where(found => found.stands_for(firsts, seconds, labels, place.0, place.1))
         is some(turn) {
       prove stands_for(rows, names[turn], place)
     }

@@ -87,9 +87,12 @@ spec fn Paths.is_heavy(self, items: [Size], weights: [Int], threshold: Int, run:
   @is_run(items, run) and weight_of(weights, items[run.start..run.end]) >= threshold
 }
 
-spec fn is_listed(branches: [Branch], run: Run) -> Bool {
+spec fn is_listed(items: [Size], labels: [Size], branches: [Branch], run: Run) -> Bool {
   any branch in branches {
-    branch.depth >= run.depth and branch.start == run.start and branch.end == run.end
+    branch.depth >= run.depth
+      and branch.start == run.start
+      and branch.end == run.end
+      and (branch.depth == run.depth or branch.is_alike(items, labels))
   }
 }
 
@@ -132,17 +135,18 @@ proof fn heavy_prefix_is_listed<Step: Key + Copy + Owned>(
   paths: Paths<Step>,
   items: [Size],
   weights: [Int],
+  labels: [Size],
   threshold: Int,
   branches: [Branch],
   prefix: [Step],
 ) {
   require threshold >= 1, paths.is_sorted(items)
   require every run: Run {
-    if paths.is_heavy(items, weights, threshold, run) { is_listed(branches, run) }
+    if paths.is_heavy(items, weights, threshold, run) { is_listed(items, labels, branches, run) }
   }
 
   claim if paths.weight_in(items, weights, prefix) >= threshold {
-    any branch in branches { paths.stands_for(items, branch, prefix) }
+    any branch in branches { paths.stands_for(items, labels, branch, prefix) }
   }
 
   if items.find_where(item => paths.lies_in(item, prefix)) is some(start)

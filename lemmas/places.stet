@@ -27,6 +27,7 @@ proof fn column_is_whole<First: Key + Copy + Owned>(
 proof fn heavy_column_is_listed<First: Key + Copy + Owned>(
   firsts: Paths<First>,
   weights: [Int],
+  labels: [Size],
   by_first: [Size],
   branches: [Branch],
   columns: [Column],
@@ -37,8 +38,8 @@ proof fn heavy_column_is_listed<First: Key + Copy + Owned>(
   require every at, column in columns { column.is_copy_of(by_first, branches[at]) }
   claim weight_where(weights, item => firsts.lies_in(item, first))
     == firsts.weight_in(by_first, weights, first)
-  claim if any branch in branches { firsts.stands_for(by_first, branch, first) } {
-    any column in columns { column.stands_for(firsts, first) }
+  claim if any branch in branches { firsts.stands_for(by_first, labels, branch, first) } {
+    any column in columns { column.stands_for(firsts, labels, first) }
   }
 
   sum_of_members(by_first, weights.size, item => if firsts.lies_in(item, first) {
@@ -47,9 +48,9 @@ proof fn heavy_column_is_listed<First: Key + Copy + Owned>(
     0
   })
 
-  if branches.find_where(branch => firsts.stands_for(by_first, branch, first)) is some(at) {
+  if branches.find_where(branch => firsts.stands_for(by_first, labels, branch, first)) is some(at) {
     permutation_has_same_items(columns[at].items, by_first[branches[at].start..branches[at].end])
-    prove columns[at].stands_for(firsts, first)
+    prove columns[at].stands_for(firsts, labels, first)
   }
 }
 
@@ -77,10 +78,13 @@ spec fn Place.covers<Second: Key + Copy + Owned>(
   self,
   column: Column,
   seconds: Paths<Second>,
+  labels: [Size],
   second: [Second],
 ) -> Bool {
   @first_depth == column.first_depth
     and @second_depth >= second.size
+    and (@second_depth == second.size or are_alike(labels, @members))
+    and (every item in @members { column.items.has(item) })
     and every item in column.items {
       if seconds.lies_in(item, second) { @members.has(item) }
     }
@@ -91,12 +95,13 @@ spec fn has_places_of<Second: Key + Copy + Owned>(
   column: Column,
   seconds: Paths<Second>,
   weights: [Int],
+  labels: [Size],
   threshold: Int,
 ) -> Bool {
   opaque
   every second: List<Second> {
     if seconds.weight_in(column.items, weights, second) >= threshold {
-      any place in places { place.covers(column, seconds, second) }
+      any place in places { place.covers(column, seconds, labels, second) }
     }
   }
 }
@@ -104,6 +109,7 @@ spec fn has_places_of<Second: Key + Copy + Owned>(
 proof fn column_is_done<Second: Key + Copy + Owned>(
   seconds: Paths<Second>,
   weights: [Int],
+  labels: [Size],
   threshold: Int,
   column: Column,
   branches: [Branch],
@@ -113,11 +119,11 @@ proof fn column_is_done<Second: Key + Copy + Owned>(
     every at, place in places { place.is_cut(column, branches[at]) }
   require every second: List<Second> {
     if seconds.weight_in(column.items, weights, second) >= threshold {
-      any branch in branches { seconds.stands_for(column.items, branch, second) }
+      any branch in branches { seconds.stands_for(column.items, labels, branch, second) }
     }
   }
 
-  claim has_places_of(places, column, seconds, weights, threshold)
+  claim has_places_of(places, column, seconds, weights, labels, threshold)
 }
 
 proof fn more_places<Second: Key + Copy + Owned>(
@@ -125,30 +131,37 @@ proof fn more_places<Second: Key + Copy + Owned>(
   more: [Place],
   seconds: Paths<Second>,
   weights: [Int],
+  labels: [Size],
   threshold: Int,
   columns: [Column],
 ) {
   require every place in fewer { more.has(place) }
-  require every column in columns { has_places_of(fewer, column, seconds, weights, threshold) }
-  claim every column in columns { has_places_of(more, column, seconds, weights, threshold) }
+  require every column in columns {
+    has_places_of(fewer, column, seconds, weights, labels, threshold)
+  }
+
+  claim every column in columns {
+    has_places_of(more, column, seconds, weights, labels, threshold)
+  }
 }
 
 proof fn heavy_places_are_listed<First: Key + Copy + Owned, Second: Key + Copy + Owned>(
   firsts: Paths<First>,
   seconds: Paths<Second>,
   weights: [Int],
+  labels: [Size],
   threshold: Int,
   columns: [Column],
   places: [Place],
 ) {
   require firsts.item_count() == weights.size, every weight in weights { weight >= 0 }
-  require has_heavy_columns(columns, firsts, weights, threshold)
+  require has_heavy_columns(columns, firsts, weights, labels, threshold)
   require every column in columns {
     are_different_items(column.items, weights.size)
-      and has_places_of(places, column, seconds, weights, threshold)
+      and has_places_of(places, column, seconds, weights, labels, threshold)
   }
 
-  claim has_heavy_places(places, firsts, seconds, weights, threshold)
+  claim has_heavy_places(places, firsts, seconds, weights, labels, threshold)
 
   prove every first: List<First> {
     every second: List<Second> {
@@ -156,14 +169,14 @@ proof fn heavy_places_are_listed<First: Key + Copy + Owned, Second: Key + Copy +
         weights,
         item => firsts.lies_in(item, first) and seconds.lies_in(item, second),
       ) >= threshold {
-        any place in places { place.stands_for(firsts, seconds, first, second) }
+        any place in places { place.stands_for(firsts, seconds, labels, first, second) }
       }
     }
   } by {
     both =
       weight_where(weights, item => firsts.lies_in(item, first) and seconds.lies_in(item, second))
     prove both <= weight_where(weights, item => firsts.lies_in(item, first))
-    if columns.first_where(column => column.stands_for(firsts, first)) is some(column) {
+    if columns.first_where(column => column.stands_for(firsts, labels, first)) is some(column) {
       sum_of_members(column.items, weights.size, item => if seconds.lies_in(item, second) {
         weights.get(item) else 0
       } else {
@@ -171,9 +184,9 @@ proof fn heavy_places_are_listed<First: Key + Copy + Owned, Second: Key + Copy +
       })
 
       prove both <= seconds.weight_in(column.items, weights, second)
-      unfold has_places_of(places, column, seconds, weights, threshold)
-      if places.first_where(place => place.covers(column, seconds, second)) is some(place) {
-        prove place.stands_for(firsts, seconds, first, second)
+      unfold has_places_of(places, column, seconds, weights, labels, threshold)
+      if places.first_where(place => place.covers(column, seconds, labels, second)) is some(place) {
+        prove place.stands_for(firsts, seconds, labels, first, second)
       }
     }
   }
