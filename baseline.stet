@@ -1,6 +1,6 @@
 // What the items' weights are judged against. A call with no baseline expects 0 of every item.
 
-import ./items { are_weights }
+import ./items { are_different_items, are_weights, members_weigh_less, weight_of }
 
 // An item's excess is its weight less its expected weight. It's worked out once, so that judging a
 // place reads one number for each item. With no baseline the excesses are the weights themselves,
@@ -13,6 +13,20 @@ internal fn Baseline.is_risen(self, excess: Int, expected: Int) -> Bool {
   claim result == (100 * excess >= @least_rise * expected)
 
   100 * i128(excess) >= i128(@least_rise) * i128(expected)
+}
+
+internal fn Baseline.expected_of(self, members: [Size]) -> Int {
+  proved require are_weights(@expected) and are_different_items(members, @expected.size)
+  claim never panics
+  claim result == weight_of(@expected, members)
+
+  prove every count in 0..members.size + 1 {
+    0 <= weight_of(@expected, members[..count]) <= @expected.sum()
+  } by {
+    members_weigh_less(@expected, members[..count])
+  }
+
+  members.sum(item => @expected[item])
 }
 
 pub spec fn Baseline.is_for(self, weights: [Int]) -> Bool {

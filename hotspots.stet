@@ -3,16 +3,16 @@
 
 pub module
 
+part against
+
 import ./baseline { Baseline }
-import ./charging { Group, weight_charged }
-import ./lemmas/candidates { charges_are_right, charges_are_too_long, places_are_candidates }
+import ./charging { weight_charged }
 import ./lemmas/comparing { spots_have_one_path }
-import ./paths { Paths }
-import ./places { heavy_columns, heavy_places }
 import ./rules {
-  Pair, Row, are_charged_in_turn, are_the_spots, have_one_path, is_too_long, total_weight,
-  unexplained_weight,
+  Pair, Row, are_charged_in_turn, are_the_rises, are_the_spots, have_one_path, is_too_long,
+  stands_out, total_expected, total_weight, unexplained_expected, unexplained_weight,
 }
+import ./search { search }
 
 // A place that's reported.
 pub data Spot<Place> {
@@ -130,67 +130,32 @@ pub fn find_crossed<Item, First: Key + Copy + Owned, Second: Key + Copy + Owned,
     result.is_right_for(rows, result.spots.map(spot => spot.place))
   }
 
-  if threshold < 1 { fail Problem.threshold_below_one }
-  if max_lines is some(limit) and limit < 0 { fail Problem.negative_max_lines }
+  check_limits(threshold, max_lines)
   weights = items.map(weight)
   check_weights(weights)
   zeros = List.filled(items.size, 0)
   baseline = Baseline { expected: zeros, excesses: weights, least_rise: 0 }
-  var firsts = Paths<First>.new(), seconds = Paths<Second>.new()
-  for _at, item in items {
-    invariant firsts.item_count() == seconds.item_count() == _at
-    invariant every done in 0.._at {
-      firsts.path(done) == first_path(items[done])
-        and seconds.path(done) == second_path(items[done])
-    }
+  found = search(items, weights, baseline, first_path, second_path, threshold, max_lines)
+  without_baseline(found)
+}
 
-    firsts.push(first_path(item))
-    seconds.push(second_path(item))
+fn without_baseline<Place: Owned>(take report: BaselineReport<Place>) -> Report<Place> {
+  var spots = List<Spot<Place>>()
+  for spot in take report.spots {
+    spots.push(Spot { place: spot.place, own: spot.own, total: spot.total })
   }
 
-  columns = heavy_columns(firsts, seconds, weights, [], threshold)
-  places = heavy_places(columns, firsts, seconds, weights, [], threshold)
-  groups = places.map(place => Group { members: place.members, total: place.total })
-  spec names = places.map(place => (place.first(firsts), place.second(seconds)))
-  proof places_are_candidates(rows, weights, [], threshold, firsts, seconds, places, groups, names)
-
-  raised = match max_lines {
-    some(limit) => charging.fitting_threshold(weights, baseline, groups, threshold, limit)
-    none => threshold
+  Report {
+    spots,
+    remainder: report.remainder,
+    threshold: report.threshold,
+    charged_to: report.charged_to,
   }
+}
 
-  proof if raised > threshold and max_lines is some(limit) {
-    charges_are_too_long(rows, weights, baseline, threshold, groups, names, threshold, limit)
-    charges_are_too_long(rows, weights, baseline, threshold, groups, names, raised - 1, limit)
-  }
-
-  charges = charging.charge(weights, baseline, groups, raised)
-  prove every line in charges.lines { line.turn < places.size }
-  prove every place in places {
-    place.members.size > 0
-      and place.members[0] < items.size
-      and place.first_depth <= firsts.path(place.members[0]).size
-      and place.second_depth <= seconds.path(place.members[0]).size
-  }
-
-  spots = charges.lines.map(line => {
-    place = places[line.turn]
-    first = firsts.prefix(place.members[0], place.first_depth)
-    second = seconds.prefix(place.members[0], place.second_depth)
-    Spot { place: (first, second), own: line.own, total: place.total }
-  })
-
-  proof charges_are_right(
-    rows,
-    weights,
-    threshold,
-    groups,
-    names,
-    raised,
-    charges,
-    spots.map(spot => spot.place),
-  )
-  Report { spots, remainder: charges.remainder, threshold: raised, charged_to: charges.charged_to }
+fn check_limits(threshold: Int, max_lines: Int?) fails Problem {
+  if threshold < 1 { fail :threshold_below_one }
+  if max_lines is some(limit) and limit < 0 { fail :negative_max_lines }
 }
 
 // The total has to stay below the largest Int, so that some threshold is above it.

@@ -70,7 +70,10 @@ internal fn Paths.sorted_items(self) -> List<Size> {
 }
 
 // Labels each item with the first item that has the same path, both here and in `others`.
-internal fn Paths.labels<Other: Key + Copy + Owned>(self, others: Paths<Other>) -> List<Size> {
+internal fn Paths.labels<Step: Key + Copy + Owned, Other: Key + Copy + Owned>(
+  self,
+  others: Paths<Other>,
+) -> List<Size> {
   proved require others.item_count() == @item_count()
   claim never panics
   claim result.size == @item_count()

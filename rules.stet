@@ -6,8 +6,12 @@ pub module
 // A place in two hierarchies. With only one, the first path is always empty.
 pub type Pair<First, Second> = (List<First>, List<Second>)
 
-// What the caller's functions say about an item.
-pub data Row<First: Owned, Second: Owned> { weight: Int, place: Pair<First, Second> }
+// What the caller's functions say about an item. With no baseline, nothing is expected of it.
+pub data Row<First: Owned, Second: Owned> {
+  weight: Int,
+  place: Pair<First, Second>,
+  expected: Int = 0,
+}
 
 // `inner` is `outer`, or lies somewhere inside it.
 pub spec fn contains<First: Exact, Second: Exact>(
@@ -49,12 +53,6 @@ pub spec fn unexplained_weight<First: Owned, Second: Owned>(
   place: Pair<First, Second>,
 ) -> Int {
   rows.sum(row => if row.is_unexplained(reported, place) { row.weight } else { 0 })
-}
-
-// The test that a place takes at its turn, on its unexplained items. If nothing is expected of
-// them, it's just that their weight reaches the threshold.
-pub spec fn stands_out(weight: Int, expected: Int, threshold: Int, least_rise: Int) -> Bool {
-  weight - expected >= threshold and 100 * (weight - expected) >= least_rise * expected
 }
 
 // Of all the places that there could be, `reported` has just those whose unexplained weight reaches
@@ -99,4 +97,68 @@ pub spec fn is_too_long<First: Key + Owned, Second: Key + Owned>(
 
 pub spec fn have_one_path<First: Owned, Second: Owned>(rows: [Row<First, Second>]) -> Bool {
   every row in rows { row.place.0.size == 0 }
+}
+
+// The rest is for reports against a baseline.
+
+pub spec fn total_expected<First: Owned, Second: Owned>(
+  rows: [Row<First, Second>],
+  place: Pair<First, Second>,
+) -> Int {
+  rows.sum(row => if contains(place, row.place) { row.expected } else { 0 })
+}
+
+pub spec fn unexplained_expected<First: Owned, Second: Owned>(
+  rows: [Row<First, Second>],
+  reported: [Pair<First, Second>],
+  place: Pair<First, Second>,
+) -> Int {
+  rows.sum(row => if row.is_unexplained(reported, place) { row.expected } else { 0 })
+}
+
+// The test that a place takes at its turn, on its unexplained items. If nothing is expected of
+// them, it's just that their weight reaches the threshold.
+pub spec fn stands_out(weight: Int, expected: Int, threshold: Int, least_rise: Int) -> Bool {
+  weight - expected >= threshold and 100 * (weight - expected) >= least_rise * expected
+}
+
+pub spec fn passes_its_turn<First: Owned, Second: Owned>(
+  rows: [Row<First, Second>],
+  threshold: Int,
+  least_rise: Int,
+  reported: [Pair<First, Second>],
+  place: Pair<First, Second>,
+) -> Bool {
+  weight = unexplained_weight(rows, reported, place)
+  stands_out(weight, unexplained_expected(rows, reported, place), threshold, least_rise)
+}
+
+// Of all the places that there could be, `reported` has just those that pass their turns, once
+// each.
+pub spec fn are_the_rises<First: Key + Owned, Second: Key + Owned>(
+  rows: [Row<First, Second>],
+  threshold: Int,
+  least_rise: Int,
+  reported: [Pair<First, Second>],
+) -> Bool {
+  reported.all_distinct(place => place)
+    and (every place in reported {
+      passes_its_turn(rows, threshold, least_rise, reported, place)
+    })
+    and every place: Pair<First, Second> {
+      reported.has(place) or not passes_its_turn(rows, threshold, least_rise, reported, place)
+    }
+}
+
+// At this threshold, a right report has more than `max_lines` spots.
+pub spec fn has_too_many_rises<First: Key + Owned, Second: Key + Owned>(
+  rows: [Row<First, Second>],
+  threshold: Int,
+  least_rise: Int,
+  max_lines: Int,
+) -> Bool {
+  opaque
+  every reported: List<Pair<First, Second>> {
+    if are_the_rises(rows, threshold, least_rise, reported) { reported.size > max_lines }
+  }
 }

@@ -1,0 +1,120 @@
+// Runs the whole search, for a call that has been accepted.
+
+import ./baseline { Baseline }
+import ./charging { Group }
+import ./hotspots { BaselineReport, BaselineSpot }
+import ./items { are_weights }
+import ./lemmas/candidates { charges_are_right, charges_are_too_long, places_are_candidates }
+import ./paths { Paths }
+import ./places { heavy_columns, heavy_places }
+import ./rules { Row, has_too_many_rises, have_one_path }
+
+internal fn search<Item, First: Key + Copy + Owned, Second: Key + Copy + Owned, E>(
+  items: [Item],
+  weights: [Int],
+  baseline: Baseline,
+  first_path: fn(Item) -> List<First> fails E,
+  second_path: fn(Item) -> List<Second> fails E,
+  threshold: Int,
+  max_lines: Int?,
+) -> BaselineReport<(List<First>, List<Second>)> fails E {
+  proved require weights.size == items.size and are_weights(weights) and baseline.is_for(weights)
+  proved require threshold >= 1 and (max_lines else 0) >= 0
+
+  spec rise = baseline.least_rise
+  spec rows = range_list(0, items.size).map(at => Row {
+    weight: weights[at],
+    place: (first_path(items[at]), second_path(items[at])),
+    expected: baseline.expected[at],
+  })
+
+  claim if succeeds { result.accounts_for(weights, baseline.expected) }
+  claim if succeeds { result.keeps_to(threshold, max_lines, rise) }
+  claim if succeeds and result.threshold > threshold and max_lines is some(limit) {
+    has_too_many_rises(rows, threshold, rise, limit)
+      and has_too_many_rises(rows, result.threshold - 1, rise, limit)
+  }
+
+  claim if succeeds and have_one_path(rows) and rise == 0 and max_lines is some(limit) {
+    every lower in threshold..result.threshold { has_too_many_rises(rows, lower, 0, limit) }
+  }
+
+  claim if succeeds {
+    result.is_right_for(rows, result.spots.map(spot => spot.place), rise)
+  }
+
+  var firsts = Paths<First>.new(), seconds = Paths<Second>.new()
+  for _at, item in items {
+    invariant firsts.item_count() == seconds.item_count() == _at
+    invariant every done in 0.._at {
+      firsts.path(done) == first_path(items[done])
+        and seconds.path(done) == second_path(items[done])
+    }
+
+    firsts.push(first_path(item))
+    seconds.push(second_path(item))
+  }
+
+  // A place that has just the same items as a deeper one can only be reported if a spot in between
+  // took some of those items, and so raised the excess or the rise of the rest. That takes some
+  // expected weight, and items whose paths differ.
+  labels = if baseline.expected.any(expected => expected > 0) { firsts.labels(seconds) } else { [] }
+  columns = heavy_columns(firsts, seconds, weights, labels, threshold)
+  places = heavy_places(columns, firsts, seconds, weights, labels, threshold)
+  groups = places.map(place => Group { members: place.members, total: place.total })
+  spec names = places.map(place => (place.first(firsts), place.second(seconds)))
+  proof places_are_candidates(
+    rows, weights, labels, threshold, firsts, seconds, places, groups, names,
+  )
+
+  raised = match max_lines {
+    some(limit) => charging.fitting_threshold(weights, baseline, groups, threshold, limit)
+    none => threshold
+  }
+
+  proof if raised > threshold and max_lines is some(limit) {
+    charges_are_too_long(rows, weights, baseline, threshold, groups, names, threshold, limit)
+    charges_are_too_long(rows, weights, baseline, threshold, groups, names, raised - 1, limit)
+  }
+
+  charges = charging.charge(weights, baseline, groups, raised)
+  expected = charges.tally(baseline.expected)
+  prove every line in charges.lines { line.turn < places.size }
+  prove every place in places {
+    place.members.size > 0
+      and place.members[0] < items.size
+      and place.first_depth <= firsts.path(place.members[0]).size
+      and place.second_depth <= seconds.path(place.members[0]).size
+  }
+
+  spots = List.filled_by(charges.lines.size, at => {
+    place = places[charges.lines[at].turn]
+    first = firsts.prefix(place.members[0], place.first_depth)
+    second = seconds.prefix(place.members[0], place.second_depth)
+    BaselineSpot {
+      place: (first, second),
+      own: charges.lines[at].own,
+      expected_own: expected.own[at],
+      total: place.total,
+      expected_total: baseline.expected_of(place.members),
+    }
+  })
+
+  proof charges_are_right(
+    rows,
+    weights,
+    threshold,
+    groups,
+    names,
+    raised,
+    charges,
+    spots.map(spot => spot.place),
+  )
+  BaselineReport {
+    spots,
+    remainder: charges.remainder,
+    expected_remainder: expected.remainder,
+    threshold: raised,
+    charged_to: charges.charged_to,
+  }
+}
