@@ -28,7 +28,164 @@ pub data BaselineReport<Place> {
   charged_to: List<Size?>,
 }
 
+// Why a baseline was refused. `negative_expected_weight` has the position of the first such item.
+pub type BaselineProblem =
+  | negative_least_rise
+  | negative_expected_weight(Size)
+  | expected_total_too_large
+
+BaselineProblem is Shown {
+  fn text(self) -> Text {
+    match self {
+      :negative_least_rise => "least_rise can't be negative"
+      :negative_expected_weight(item) => "item {item} has a negative expected weight"
+      :expected_total_too_large =>
+        "the expected weights have to add up to less than {Int.max_value()}"
+    }
+  }
+}
+
+// Like `find`, but judges a place by its excess, which is the weight of its unexplained items less
+// their `expected` weight. It's reported if that reaches the threshold, and is at least
+// `least_rise` percent of what was expected. Each function is called once an item.
+//
+// With `max_lines`, a threshold that gives more spots is raised to one that fits, where 1 less
+// doesn't. With no least rise, that's the lowest that fits.
+pub fn find_against<Item, Step: Key + Copy + Owned, E>(
+  items: [Item],
+  weight: fn(Item) -> Int fails E,
+  expected: fn(Item) -> Int fails E,
+  path: fn(Item) -> List<Step> fails E,
+  threshold: Int,
+  max_lines: Int? = none,
+  least_rise: Int = 0,
+) -> BaselineReport<List<Step>> fails Problem | BaselineProblem | E {
+  spec rows = items.map(item => Row {
+    weight: weight(item),
+    place: (List<()>(), path(item)),
+    expected: expected(item),
+  })
+
+  claim succeeds
+    == (is_acceptable(items.map(weight), threshold, max_lines)
+      and is_acceptable_baseline(items.map(expected), least_rise))
+  claim if succeeds { result.accounts_for(items.map(weight), items.map(expected)) }
+  claim if succeeds { result.keeps_to(threshold, max_lines, least_rise) }
+
+  // The threshold is raised only if it has to be, and to one where 1 less wouldn't fit.
+  claim if succeeds and result.threshold > threshold and max_lines is some(limit) {
+    has_too_many_rises(rows, threshold, least_rise, limit)
+      and has_too_many_rises(rows, result.threshold - 1, least_rise, limit)
+  }
+
+  // With no least rise, no threshold that was passed over would have fitted.
+  claim if succeeds and least_rise == 0 and max_lines is some(limit) {
+    every lower in threshold..result.threshold { has_too_many_rises(rows, lower, 0, limit) }
+  }
+
+  // It has just the places that pass their turns, each with its own items and the right weights.
+  claim if succeeds {
+    result.is_right_for(rows, result.spots.map(spot => (List<()>(), spot.place)), least_rise)
+  }
+
+  // One hierarchy is two, where every item is at the top of the first.
+  crossed = find_crossed_against(
+    items,
+    weight,
+    expected,
+    _ => List<()>(),
+    path,
+    threshold,
+    max_lines,
+    least_rise,
+  )
+  BaselineReport {
+    spots: crossed.spots.map(spot => BaselineSpot {
+      place: spot.place.1,
+      own: spot.own,
+      expected_own: spot.expected_own,
+      total: spot.total,
+      expected_total: spot.expected_total,
+    }),
+    remainder: crossed.remainder,
+    expected_remainder: crossed.expected_remainder,
+    threshold: crossed.threshold,
+    charged_to: crossed.charged_to,
+  }
+}
+
+// Like `find_crossed`, but judges a place by its excess, as `find_against` does.
+//
+// Each place is judged once. If a later spot takes items out of it and leaves more excess than it
+// had at its turn, it stays unreported, and that excess counts toward the places that are still to
+// come.
+pub fn find_crossed_against<Item, First: Key + Copy + Owned, Second: Key + Copy + Owned, E>(
+  items: [Item],
+  weight: fn(Item) -> Int fails E,
+  expected: fn(Item) -> Int fails E,
+  first_path: fn(Item) -> List<First> fails E,
+  second_path: fn(Item) -> List<Second> fails E,
+  threshold: Int,
+  max_lines: Int? = none,
+  least_rise: Int = 0,
+) -> BaselineReport<(List<First>, List<Second>)> fails Problem | BaselineProblem | E {
+  spec rows = items.map(item => Row {
+    weight: weight(item),
+    place: (first_path(item), second_path(item)),
+    expected: expected(item),
+  })
+
+  claim succeeds
+    == (is_acceptable(items.map(weight), threshold, max_lines)
+      and is_acceptable_baseline(items.map(expected), least_rise))
+  claim if succeeds { result.accounts_for(items.map(weight), items.map(expected)) }
+  claim if succeeds { result.keeps_to(threshold, max_lines, least_rise) }
+
+  // The threshold is raised only if it has to be, and to one where 1 less wouldn't fit.
+  claim if succeeds and result.threshold > threshold and max_lines is some(limit) {
+    has_too_many_rises(rows, threshold, least_rise, limit)
+      and has_too_many_rises(rows, result.threshold - 1, least_rise, limit)
+  }
+
+  claim if succeeds and have_one_path(rows) and least_rise == 0 and max_lines is some(limit) {
+    every lower in threshold..result.threshold { has_too_many_rises(rows, lower, 0, limit) }
+  }
+
+  // It has just the places that pass their turns, each with its own items and the right weights.
+  claim if succeeds {
+    result.is_right_for(rows, result.spots.map(spot => spot.place), least_rise)
+  }
+
+  check_limits(threshold, max_lines)
+  weights = items.map(weight)
+  check_weights(weights)
+  if least_rise < 0 { fail BaselineProblem.negative_least_rise }
+  expected_weights = items.map(expected)
+  check_expected(expected_weights)
+  excesses = List.filled_by(items.size, item => weights[item] - expected_weights[item])
+  baseline = Baseline { expected: expected_weights, excesses, least_rise }
+  search(items, weights, baseline, first_path, second_path, threshold, max_lines)
+}
+
+// A negative weight is looked for first, since the total may only be too large without it.
+fn check_expected(expected: [Int]) fails BaselineProblem {
+  claim succeeds == (expected.all(weight => weight >= 0) and expected.sum() < Int.max_value())
+
+  if expected.find_where(weight => weight < 0) is some(item) {
+    fail :negative_expected_weight(item)
+  }
+
+  check_weights(expected) catch _ { fail :expected_total_too_large }
+}
+
 // The claims above are written in these terms.
+
+// What a baseline needs in order to be accepted.
+pub spec fn is_acceptable_baseline(expected: [Int], least_rise: Int) -> Bool {
+  (every weight in expected { weight >= 0 })
+    and expected.sum() < Int.max_value()
+    and least_rise >= 0
+}
 
 // Each item's two weights are charged together, to one spot or to the remainder, and both kinds add
 // up exactly.

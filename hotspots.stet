@@ -9,8 +9,8 @@ import ./baseline { Baseline }
 import ./charging { weight_charged }
 import ./lemmas/comparing { spots_have_one_path }
 import ./rules {
-  Pair, Row, are_charged_in_turn, are_the_rises, are_the_spots, have_one_path, is_too_long,
-  stands_out, total_expected, total_weight, unexplained_expected, unexplained_weight,
+  Pair, Row, are_charged_in_turn, are_the_rises, are_the_spots, has_too_many_rises, have_one_path,
+  is_too_long, stands_out, total_expected, total_weight, unexplained_expected, unexplained_weight,
 }
 import ./search { search }
 
