@@ -1,12 +1,12 @@
 // Compares the package with a slow model, and checks the spec's promises on its reports. Nothing
 // here uses the package's own helpers.
 
-import hotspots { Report, Spot }
+import hotspots { BaselineReport, Report, Spot }
 import random
 
 type Path = List<Int>
 type Place = (Path, Path)
-data Item { first: Path, second: Path, weight: Int }
+data Item { first: Path, second: Path, weight: Int, expected: Int = 0 }
 
 fn report_on(items: [Item], threshold: Int, max_lines: Int? = none) -> Report<Place> {
   hotspots.find_crossed(
@@ -261,9 +261,12 @@ test "long paths, many items and huge weights: the report is fitted, in any orde
 test "spots are listed by turn, and then by where their steps first appear" (seed: u64) {
   var rng = random.new(seed)
   items = random_items(edit rng)
+  expect_listed_in_order(items, report_on(items, 1 + rng.below(8)).spots.map(spot => spot.place))
+}
+
+fn expect_listed_in_order(items: [Item], places: [Place]) {
   first_steps = items.flat_map(item => item.first)
   second_steps = items.flat_map(item => item.second)
-  places = report_on(items, 1 + rng.below(8)).spots.map(spot => spot.place)
   expect places == places.sorted_by(
     place => (
       -steps_in(place),
@@ -272,4 +275,186 @@ test "spots are listed by turn, and then by where their steps first appear" (see
       place.1.map(step => second_steps.find(step) else panic("no item has this step")),
     )
   )
+}
+
+// The rest is about reports against a baseline.
+
+fn report_against(
+  items: [Item],
+  threshold: Int,
+  least_rise: Int,
+  max_lines: Int? = none,
+) -> BaselineReport<Place> {
+  hotspots.find_crossed_against(
+    items,
+    item => item.weight,
+    item => item.expected,
+    item => item.first,
+    item => item.second,
+    threshold,
+    max_lines,
+    least_rise,
+  )
+}
+
+// A weight, and the expected weight beside it.
+type Weights = (Int, Int)
+data Rises { spots: Map<Place, (Weights, Weights)>, charged_to: List<Place?>, remainder: Weights }
+
+// `place_of` gives a spot's place as a pair of paths.
+fn rises_of<Named>(report: BaselineReport<Named>, place_of: fn(Named) -> Place) -> Rises {
+  spots = Map.of(
+    report.spots,
+    spot => (
+      place_of(spot.place),
+      ((spot.own, spot.expected_own), (spot.total, spot.expected_total)),
+    ),
+  )
+  expect spots.size == report.spots.size
+  Rises {
+    spots,
+    charged_to: report.charged_to.map(line => line.map(at => place_of(report.spots[at].place))),
+    remainder: (report.remainder, report.expected_remainder),
+  }
+}
+
+fn weights_at(items: [Item], positions: [Int]) -> Weights {
+  (positions.sum(i => items[i].weight), positions.sum(i => items[i].expected))
+}
+
+fn model_against(items: [Item], threshold: Int, least_rise: Int) -> Rises {
+  positions = List.filled_by(items.size, i => i)
+  var spots = Map<Place, (Weights, Weights)>(), charged_to = List<Place?>.filled(items.size, none)
+  for place in all_places(items) {
+    inside = positions.filter(i => lies_in(items[i], place))
+    unexplained = inside.filter(i => charged_to[i] is none)
+    (weight, expected) = weights_at(items, unexplained)
+    excess = i128(weight) - expected
+    if excess >= threshold and 100 * excess >= i128(least_rise) * expected {
+      spots[place] = ((weight, expected), weights_at(items, inside))
+      for i in unexplained { charged_to[i] = place }
+    }
+  }
+
+  remainder = weights_at(items, positions.filter(i => charged_to[i] is none))
+  Rises { spots, charged_to, remainder }
+}
+
+// Each item expects nothing, its own weight, or another's. Or else last month's row comes after it.
+fn with_baseline(edit rng: random.Rng, items: [Item]) -> List<Item> {
+  var baselined = List<Item>()
+  for item in items {
+    other = items[rng.below(items.size)].weight
+    if rng.below(4) == 0 {
+      baselined.extend([item, Item { ..item, weight: 0, expected: other }])
+    } else {
+      baselined.push(Item { ..item, expected: [0, item.weight, other][rng.below(3)] })
+    }
+  }
+
+  baselined
+}
+
+fn random_rise(edit rng: random.Rng) -> Int {
+  [0, 0, 50, 100, rng.below(400), Int.max_value()][rng.below(6)]
+}
+
+test "against a baseline: the report is the model's, and is fitted in any order" (seed: u64) {
+  var rng = random.new(seed)
+  plain = random_items(edit rng)
+  var items = with_baseline(edit rng, plain)
+  lowest = 1 + rng.below(8)
+  rise = random_rise(edit rng)
+  unraised = model_against(items, lowest, rise)
+  expect rises_of(report_against(items, lowest, rise), place => place) == unraised
+
+  for max_lines in 0..=unraised.spots.size {
+    report = report_against(items, lowest, rise, max_lines)
+    rng.shuffle(edit items)
+    shuffled = report_against(items, lowest, rise, max_lines)
+    expect rises_of(shuffled, place => place) == model_against(items, report.threshold, rise)
+    expect shuffled.threshold == report.threshold and report.spots.size <= max_lines
+    expect rises_of(shuffled, place => place).spots == rises_of(report, place => place).spots
+    if max_lines == unraised.spots.size {
+      expect report.threshold == lowest
+    } else {
+      expect report.threshold > lowest
+      expect model_against(items, report.threshold - 1, rise).spots.size > max_lines
+    }
+  }
+}
+
+test "against a baseline, one path and no least rise: the threshold is the lowest that fits" (
+  seed: u64,
+) {
+  var rng = random.new(seed)
+  plain = random_items(edit rng).map(item => Item { ..item, second: [] })
+  items = with_baseline(edit rng, plain)
+  lowest = 1 + rng.below(4)
+  var threshold = lowest, rises = model_against(items, threshold, 0)
+  for max_lines in reverse 0..rises.spots.size + 1 {
+    while rises.spots.size > max_lines {
+      threshold += 1
+      rises = model_against(items, threshold, 0)
+    }
+
+    report = hotspots.find_against(
+      items,
+      item => item.weight,
+      item => item.expected,
+      item => item.first,
+      lowest,
+      max_lines,
+    )
+    expect report.threshold == threshold and rises_of(report, path => (path, [])) == rises
+  }
+}
+
+// Some steps are followed by one or two that never fork, so many places repeat a deeper one.
+fn stretched(path: Path) -> Path { path.flat_map(step => List.filled(1 + step % 3, step)) }
+
+test "against a baseline: a place that repeats a deeper one has its own turn" (seed: u64) {
+  set_time_limit(120s)
+  var rng = random.new(seed)
+  plain = random_items(edit rng)
+    .map(item => Item { ..item, first: stretched(item.first), second: stretched(item.second) })
+  items = with_baseline(edit rng, plain)
+  rise = random_rise(edit rng)
+  for threshold in [2, 5, 9, 14] {
+    report = report_against(items, threshold, rise)
+    expect rises_of(report, place => place) == model_against(items, threshold, rise)
+    expect_listed_in_order(items, report.spots.map(spot => spot.place))
+  }
+}
+
+test "against a baseline, long paths, many items and huge weights: the report is the model's" (
+  seed: u64,
+) {
+  set_time_limit(120s)
+  var rng = random.new(seed)
+  plain = items_shaped(edit rng, each(Shape.all))
+  items = with_baseline(edit rng, plain)
+  rise = random_rise(edit rng)
+
+  // Large weights would never tie by chance, so the threshold is some spot's excess, or 1 more.
+  rough = 1 + items.sum(item => item.weight) / (2 + rng.below(4 * items.size))
+  (own, _) = rng.choice(model_against(items, rough, rise).spots.values()) else ((rough, 0), (0, 0))
+  threshold = own.0 - own.1 + rng.below(2)
+  expect rises_of(report_against(items, threshold, rise), place => place)
+    == model_against(items, threshold, rise)
+}
+
+test "with nothing expected, the report is the one with no baseline" (seed: u64) {
+  var rng = random.new(seed)
+  items = random_items(edit rng)
+  threshold = 1 + rng.below(8)
+  max_lines = if rng.below(4) == 0 { none } else { some(rng.below(12)) }
+  plain = report_on(items, threshold, max_lines)
+  against = report_against(items, threshold, random_rise(edit rng), max_lines)
+  expect against.spots.map(spot => (spot.place, spot.own, spot.total))
+    == plain.spots.map(spot => (spot.place, spot.own, spot.total))
+  expect (against.remainder, against.threshold, against.charged_to)
+    == (plain.remainder, plain.threshold, plain.charged_to)
+  expect against.expected_remainder == 0
+  expect against.spots.all(spot => spot.expected_own == 0 and spot.expected_total == 0)
 }
