@@ -2,7 +2,7 @@
 import hotspots
 import random
 
-data Item { first: List<u8>, second: List<u8>, weight: Int }
+data Item { first: List<u8>, second: List<u8>, weight: Int, expected: Int = 0 }
 
 // Low steps are likelier than high ones, so that there are heavy spots at every level.
 fn skewed_path(edit rng: random.Rng, depth: Size, fan_out: Int) -> List<u8> {
@@ -22,6 +22,12 @@ fn time_shape(count: Size, first_depth: Size, second_depth: Size, fan_out: Int) 
   )
   time_call(items, 1 + items.sum(item => item.weight) / 100, none)
   for max_lines in [20, 1000] { time_call(items, 1, max_lines) }
+
+  // Each weight is expected to be another item's, so only chance makes a place stand out.
+  compared =
+    List.filled_by(count, at => Item { ..items[at], expected: items[count - 1 - at].weight })
+  time_against(compared, 1 + items.sum(item => item.weight) / 10_000, none, 0)
+  for least_rise in [0, 20] { time_against(compared, 1, 20, least_rise) }
 }
 
 fn time_call(items: [Item], threshold: Int, max_lines: Int?) {
@@ -38,6 +44,23 @@ fn time_call(items: [Item], threshold: Int, max_lines: Int?) {
   Console.print(
     "  threshold {threshold} to {report.threshold}: {report.spots.size} spots in {elapsed.ms()} ms"
   )
+}
+
+fn time_against(items: [Item], threshold: Int, max_lines: Int?, least_rise: Int) {
+  start = Clock.monotonic()
+  report = hotspots.find_crossed_against(
+    items,
+    item => item.weight,
+    item => item.expected,
+    item => item.first,
+    item => item.second,
+    threshold,
+    max_lines,
+    least_rise,
+  )
+  elapsed = Clock.monotonic() - start
+  call = "against a baseline, least rise {least_rise}, threshold {threshold} to {report.threshold}"
+  Console.print("  {call}: {report.spots.size} spots in {elapsed.ms()} ms")
 }
 
 fn main() {

@@ -1,14 +1,15 @@
 // Checks reports on far more items than the drawn tests have, against a model that adds up one pair
 // of depths at a time in a Map. There are over 65,536 items, different steps and spots.
 
-import hotspots { Report }
+import hotspots { BaselineReport, Report }
 import random
 
 type Place = (List<Int>, List<Int>)
-data Item { first: List<Int>, second: List<Int>, weight: Int }
+data Item { first: List<Int>, second: List<Int>, weight: Int, expected: Int = 0 }
 data Mismatch { what: Text, threshold: Int }
 
 const item_count = 150_000
+const least_rise = 5
 const fan_outs = [5, 40, 1_000_000]
 
 // Low steps are likelier than high ones, so that there are heavy spots at every level.
@@ -80,6 +81,90 @@ fn check(items: [Item], lowest: Int, max_lines: Int?) -> Report<Place> {
   report
 }
 
+// Each spot has its own and total weights, each with the expected weight beside it.
+data Sums { own: Int = 0, expected_own: Int = 0, total: Int = 0, expected_total: Int = 0 }
+data Rises { spots: Map<Place, Sums>, charged_to: List<Place?> }
+
+fn Rises.take_turn(edit self, items: [Item], depths: (Int, Int), threshold: Int) {
+  places = items.map(item => place_at(item, depths.0, depths.1))
+  var sums = Map<Place, Sums>()
+  for at, item in items {
+    place = places[at] else continue
+    edit sum = sums.get_or_insert(place, Sums {})
+    sum.total += item.weight
+    sum.expected_total += item.expected
+    if @charged_to[at] is none {
+      sum.own += item.weight
+      sum.expected_own += item.expected
+    }
+  }
+
+  for at in 0..items.size {
+    place = places[at] else continue
+    sum = sums[place]
+    excess = sum.own - sum.expected_own
+    if @charged_to[at] is none
+        and excess >= threshold
+        and 100 * excess >= least_rise * sum.expected_own {
+      @spots[place] = sum
+      @charged_to[at] = place
+    }
+  }
+}
+
+fn model_against(items: [Item], threshold: Int) -> Rises {
+  var rises = Rises { spots: Map(), charged_to: List.filled(items.size, none) }
+  for steps in reverse 0..=2 * fan_outs.size {
+    for first_depth in reverse 0..=min(steps, fan_outs.size) {
+      rises.take_turn(items, (first_depth, steps - first_depth), threshold)
+    }
+  }
+
+  rises
+}
+
+fn check_against(items: [Item], lowest: Int, max_lines: Int?) -> BaselineReport<Place> {
+  report = hotspots.find_crossed_against(
+    items,
+    item => item.weight,
+    item => item.expected,
+    item => item.first,
+    item => item.second,
+    lowest,
+    max_lines,
+    least_rise,
+  )
+  threshold = report.threshold
+  rises = model_against(items, threshold)
+  spots = Map.of(
+    report.spots,
+    spot => (
+      spot.place,
+      Sums {
+        own: spot.own,
+        expected_own: spot.expected_own,
+        total: spot.total,
+        expected_total: spot.expected_total,
+      },
+    ),
+  )
+  if spots != rises.spots or spots.size != report.spots.size {
+    fail Mismatch { what: "spots against a baseline", threshold }
+  }
+
+  if report.charged_to.map(line => line.map(at => report.spots[at].place)) != rises.charged_to {
+    fail Mismatch { what: "charged_to against a baseline", threshold }
+  }
+
+  if report.spots.sum(spot => spot.own) + report.remainder != items.sum(item => item.weight)
+      or report.spots.sum(spot => spot.expected_own) + report.expected_remainder
+        != items.sum(item => item.expected) {
+    fail Mismatch { what: "remainder against a baseline", threshold }
+  }
+
+  report
+}
+
 fn main() {
   var rng = random.new(1)
   items = List.filled_by(item_count, _ => Item {
@@ -95,5 +180,12 @@ fn main() {
   fitted = check(items, lowest, 100)
   if fitted.spots.size > 100 or model(items, fitted.threshold - 1).spots.size <= 100 {
     fail Mismatch { what: "fitting", threshold: fitted.threshold }
+  }
+
+  baselined = items.map(item => Item { ..item, expected: rng.below(1 << 40) })
+  _ = check_against(baselined, lowest, none)
+  raised = check_against(baselined, lowest, 100)
+  if raised.spots.size > 100 or model_against(baselined, raised.threshold - 1).spots.size <= 100 {
+    fail Mismatch { what: "fitting against a baseline", threshold: raised.threshold }
   }
 }
