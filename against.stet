@@ -99,6 +99,12 @@ pub fn find_against<Item, Step: Key + Copy + Owned, E>(
     max_lines,
     least_rise,
   )
+  proof spots_have_one_path(
+    rows,
+    crossed.threshold,
+    least_rise,
+    crossed.spots.map(spot => spot.place),
+  )
   BaselineReport {
     spots: crossed.spots.map(spot => BaselineSpot {
       place: spot.place.1,
@@ -164,7 +170,14 @@ pub fn find_crossed_against<Item, First: Key + Copy + Owned, Second: Key + Copy 
   check_expected(expected_weights)
   excesses = List.filled_by(items.size, item => weights[item] - expected_weights[item])
   baseline = Baseline { expected: expected_weights, excesses, least_rise }
-  search(items, weights, baseline, first_path, second_path, threshold, max_lines)
+  report = search(items, weights, baseline, first_path, second_path, threshold, max_lines)
+  prove rows == range_list(0, items.size).map(at => Row {
+    weight: weights[at],
+    place: (first_path(items[at]), second_path(items[at])),
+    expected: baseline.expected[at],
+  })
+
+  report
 }
 
 // A negative weight is looked for first, since the total may only be too large without it.

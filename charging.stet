@@ -6,7 +6,7 @@
 part lemmas/charging
 
 import ./baseline { Baseline }
-import ./items { are_different_items, are_weights, members_weigh_less, weight_of }
+import ./items { are_different_items, are_weights, members_weigh_less, sum_of_members, weight_of }
 import ./rules { stands_out }
 
 // `total` is the weight of all the members.
@@ -60,7 +60,16 @@ internal fn charge(weights: [Int], baseline: Baseline, groups: [Group], threshol
     }
 
     if charges.should_report(weights, baseline, group, threshold) {
+      spec before = charges.charged_to
       charges.add_line(weights, group.members, turn)
+      proof line_takes_what_is_left(
+        baseline.expected,
+        group.members,
+        before,
+        charges.charged_to,
+        charges.lines.size - 1,
+      )
+      prove charges.weight_passed_on(baseline.expected, group.members, turn) == 0
       prove charges.weight_passed_on(weights, group.members, turn) == 0
     }
   }
@@ -70,30 +79,54 @@ internal fn charge(weights: [Int], baseline: Baseline, groups: [Group], threshol
   charges
 }
 
-// Only the claims read `_weights`.
 fn Charges.should_report(
   self,
-  _weights: [Int],
+  weights: [Int],
   baseline: Baseline,
   group: Group,
   threshold: Int,
 ) -> Bool {
-  proved require threshold >= 1 and @charged_to.size == _weights.size
-  proved require are_groups_of(_weights, [group]) and baseline.is_for(_weights)
+  proved require threshold >= 1 and @charged_to.size == weights.size
+  proved require are_groups_of(weights, [group]) and baseline.is_for(weights)
   claim never panics
   claim result == stands_out(
-    weight_left(_weights, group.members, @charged_to),
+    weight_left(weights, group.members, @charged_to),
     weight_left(baseline.expected, group.members, @charged_to),
     threshold,
     baseline.least_rise,
   )
 
   // No part of a group has more excess than the whole group has weight.
+  proof weight_left_is_bounded(weights, group.members, @charged_to)
+  proof weight_left_is_bounded(baseline.expected, group.members, @charged_to)
   if group.total < threshold { return false }
-  excess = @uncharged_weight(baseline.excesses, group.members)
+  excess = @uncharged_excess(weights, baseline, group.members)
   if excess < threshold { return false }
   baseline.least_rise == 0
     or baseline.is_risen(excess, @uncharged_weight(baseline.expected, group.members))
+}
+
+// Only the proofs read `_weights`.
+fn Charges.uncharged_excess(self, _weights: [Int], baseline: Baseline, members: [Size]) -> Int {
+  proved require @charged_to.size == _weights.size and are_different_items(members, _weights.size)
+  proved require are_weights(_weights) and baseline.is_for(_weights)
+  claim never panics
+  claim result
+    == weight_left(_weights, members, @charged_to)
+      - weight_left(baseline.expected, members, @charged_to)
+
+  var excess = 0
+  for _at, item in members {
+    invariant excess
+      == weight_left(_weights, members[.._at], @charged_to)
+        - weight_left(baseline.expected, members[.._at], @charged_to)
+
+    proof weight_left_is_bounded(_weights, members[.._at + 1], @charged_to)
+    proof weight_left_is_bounded(baseline.expected, members[.._at + 1], @charged_to)
+    if @charged_to[item] is none { excess += baseline.excesses[item] }
+  }
+
+  excess
 }
 
 fn Charges.uncharged_weight(self, weights: [Int], members: [Size]) -> Int {
@@ -166,7 +199,17 @@ internal fn Charges.tally(self, weights: [Int]) -> Tally {
   claim result.remainder == weight_charged(weights, @charged_to, none)
 
   var own = List.filled(@lines.size, 0), remainder = 0
+  proof running_totals_fit(weights)
   for item, weight in weights {
+    invariant own.size == @lines.size and own.sum() + remainder == weights[..item].sum()
+    invariant every at, sum in own {
+      0 <= sum <= weights[..item].sum()
+        and sum == range_list(0, item).sum(done => share(weights, @charged_to, done, at))
+    }
+
+    invariant 0 <= remainder <= weights[..item].sum()
+      and remainder == range_list(0, item).sum(done => share(weights, @charged_to, done, none))
+
     match @charged_to[item] {
       some(at) => own[at] += weight
       none => remainder += weight

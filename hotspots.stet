@@ -7,7 +7,8 @@ part against
 
 import ./baseline { Baseline }
 import ./charging { weight_charged }
-import ./lemmas/comparing { spots_have_one_path }
+import ./lemmas/comparing { rises_are_spots, too_many_rises_are_too_long }
+import ./lemmas/one_path { spots_have_one_path }
 import ./rules {
   Pair, Row, are_charged_in_turn, are_the_rises, are_the_spots, has_too_many_rises, have_one_path,
   is_too_long, stands_out, total_expected, total_weight, unexplained_expected, unexplained_weight,
@@ -81,7 +82,8 @@ pub fn find<Item, Step: Key + Copy + Owned, E>(
 
   // One hierarchy is two, where every item is at the top of the first.
   crossed = find_crossed(items, weight, _ => List<()>(), path, threshold, max_lines)
-  proof spots_have_one_path(rows, crossed.threshold, crossed.spots.map(spot => spot.place))
+  proof rises_are_spots(rows, crossed.threshold, 0, crossed.spots.map(spot => spot.place))
+  proof spots_have_one_path(rows, crossed.threshold, 0, crossed.spots.map(spot => spot.place))
   Report {
     spots: crossed.spots.map(spot => Spot {
       place: spot.place.1,
@@ -136,6 +138,8 @@ pub fn find_crossed<Item, First: Key + Copy + Owned, Second: Key + Copy + Owned,
   zeros = List.filled(items.size, 0)
   baseline = Baseline { expected: zeros, excesses: weights, least_rise: 0 }
   found = search(items, weights, baseline, first_path, second_path, threshold, max_lines)
+  proof rises_are_spots(rows, found.threshold, 0, found.spots.map(spot => spot.place))
+  proof if max_lines is some(limit) { too_many_rises_are_too_long(rows, limit) }
   without_baseline(found)
 }
 

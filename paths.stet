@@ -83,7 +83,19 @@ internal fn Paths.labels<Step: Key + Copy + Owned, Other: Key + Copy + Owned>(
 
   var first_with = Map<([Size], [Size]), Size>(), labels = List<Size>()
   for item in 0..@item_count() {
-    labels.push(first_with.get_or_insert((@coded(item), others.coded(item)), item))
+    invariant labels.size == item
+    invariant every key, first in first_with {
+      first < item and key.0 == @coded(first) and key.1 == others.coded(first)
+    }
+
+    invariant every done, label in labels {
+      @path(label) == @path(done) and others.path(label) == others.path(done)
+    }
+
+    first: Size = first_with.get_or_insert((@coded(item), others.coded(item)), item)
+    proof codes_match_steps(self, first, item)
+    proof codes_match_steps(others, first, item)
+    labels.push(first)
   }
 
   labels
@@ -144,6 +156,9 @@ internal fn Paths.heavy_branches(
     var deeper_start = end, is_mixed = false
     for depth in reverse staying_open..open.size {
       invariant deeper_start == if depth < open.size { open[depth].start } else { end }
+      invariant if weight_of(weights, items[deeper_start..end]) >= threshold and not is_mixed {
+        are_alike(labels, items[deeper_start..end])
+      }
 
       invariant every run: Run {
         if @is_heavy(items, weights, threshold, run)

@@ -1,12 +1,17 @@
 // Laws about real calls of the package, with Text steps. Some compare two calls. The others rule
 // out harm in words of their own, so that a mistake in rules.stet can't hide it.
 
-import ./hotspots { Report, find, find_crossed, is_acceptable }
-import ./rules { Pair, Row, unexplained_weight }
-import ./lemmas/comparing { spots_are_unique, weights_agree }
+import ./hotspots {
+  BaselineReport, Report, find, find_against, find_crossed, find_crossed_against, is_acceptable,
+  is_acceptable_baseline,
+}
+import ./rules { Pair, Row, have_one_path, unexplained_expected, unexplained_weight }
+import ./lemmas/comparing { rises_are_spots, spots_are_unique, weights_agree }
+import ./lemmas/one_path { spots_have_one_path }
+import ./charging { share, weight_charged }
 import ./items { sum_by_position }
 
-pub type Item = Row<Text, Text>
+pub type Item = Row<Text, Text> where it.expected == 0
 pub type Place = Pair<Text, Text>
 
 pub fn report_on(items: [Item], threshold: Int, max_lines: Int?) -> Report<Place> {
@@ -111,7 +116,9 @@ pub proof fn order_is_ignored(
       and report_on(shuffled, thresholds.1, limits.1) returns b
       and a.threshold == b.threshold {
     (in_a, in_b) = (a.spots.map(spot => spot.place), b.spots.map(spot => spot.place))
-    spots_are_unique(items, shuffled, a.threshold, in_a, in_b)
+    rises_are_spots(items, a.threshold, 0, in_a)
+    rises_are_spots(shuffled, a.threshold, 0, in_b)
+    spots_are_unique(items, shuffled, a.threshold, 0, in_a, in_b)
     prove every at, spot in a.spots { b.spots.has(spot) } by {
       place = spot.place
       weights_agree(items, shuffled, in_a, in_b, place)
@@ -131,7 +138,7 @@ pub proof fn raised_only_to_fit(items: [Item], threshold: Int, max_lines: Int) {
   order_is_ignored(items, items, (threshold, threshold), (none, max_lines))
 }
 
-pub data Entry { weight: Int, path: List<Text> }
+pub data Entry { weight: Int, expected: Int, path: List<Text> }
 
 pub fn one_path_report_on(entries: [Entry], threshold: Int, max_lines: Int?) -> Report<List<Text>> {
   claim never panics
@@ -146,6 +153,260 @@ pub proof fn lowest_fit_is_found(entries: [Entry], threshold: Int, max_lines: In
   claim if one_path_report_on(entries, threshold, max_lines) returns fitted
       and threshold <= lower < fitted.threshold
       and one_path_report_on(entries, lower, none) returns whole {
+    whole.spots.size > max_lines
+  }
+}
+
+// The rest is about calls with a baseline.
+
+pub type Compared = Row<Text, Text>
+
+pub fn report_against(
+  items: [Compared],
+  threshold: Int,
+  max_lines: Int?,
+  rise: Int,
+) -> BaselineReport<Place> {
+  spec weights = items.map(item => item.weight)
+  spec expected = items.map(item => item.expected)
+  claim never panics
+  claim terminates
+  claim succeeds
+    == (is_acceptable(weights, threshold, max_lines) and is_acceptable_baseline(expected, rise))
+  claim if succeeds {
+    result.accounts_for(weights, expected) and result.keeps_to(threshold, max_lines, rise)
+  }
+
+  claim if succeeds {
+    result.is_right_for(items, result.spots.map(spot => spot.place), rise)
+  }
+
+  prove items.map(item => Row {
+    weight: item.weight,
+    place: (item.place.0, item.place.1),
+    expected: item.expected,
+  }) == items
+
+  find_crossed_against(
+    items,
+    item => item.weight,
+    item => item.expected,
+    item => item.place.0,
+    item => item.place.1,
+    threshold,
+    max_lines,
+    rise,
+  )
+}
+
+// The excess of the items that pass a test, which is given their positions.
+spec fn excess_where(items: [Compared], test: fn(Int) -> Bool) -> Int {
+  range_list(0, items.size)
+    .sum(at => if test(at) { items[at].weight - items[at].expected } else { 0 })
+}
+
+// A spot is never reported for weight that was expected there.
+pub proof fn no_spot_was_expected(
+  items: [Compared],
+  threshold: Int,
+  max_lines: Int?,
+  rise: Int,
+  line: Size,
+) {
+  claim if report_against(items, threshold, max_lines, rise) returns report
+      and line < report.spots.size {
+    excess_where(items, at => is_charged_to(report, at, line)) >= threshold
+  }
+
+  if report_against(items, threshold, max_lines, rise) returns report and line < report.spots.size {
+    spot = report.spots[line]
+    (weights, expected) = (items.map(item => item.weight), items.map(item => item.expected))
+    prove spot.own == weight_charged(weights, report.charged_to, line)
+    prove spot.expected_own == weight_charged(expected, report.charged_to, line)
+    prove excess_where(items, at => is_charged_to(report, at, line))
+      == range_list(0, items.size).sum(
+        at => share(weights, report.charged_to, at, line)
+          - share(expected, report.charged_to, at, line)
+      )
+    prove excess_where(items, at => is_charged_to(report, at, line)) == spot.own - spot.expected_own
+  }
+}
+
+spec fn is_charged_to(report: BaselineReport<Place>, at: Int, line: Int) -> Bool {
+  report.charged_to.get(at) is some(some(found)) and found == line
+}
+
+// Nor is it blamed for an item that's somewhere else, or in a reported place inside it.
+pub proof fn no_rise_is_blamed_wrongly(
+  items: [Compared],
+  threshold: Int,
+  max_lines: Int?,
+  rise: Int,
+) {
+  claim if report_against(items, threshold, max_lines, rise) returns report {
+    every at, item in items {
+      if report.charged_to[at] is some(line) {
+        lies_in(item.place, report.spots[line].place) and every child in report.spots {
+          not (is_inside(child.place, report.spots[line].place)
+            and lies_in(item.place, child.place))
+        }
+      }
+    }
+  }
+}
+
+spec fn is_left_to_vaguer(
+  items: [Compared],
+  report: BaselineReport<Place>,
+  place: Place,
+  at: Int,
+) -> Bool {
+  items.get(at) is some(item)
+    and lies_in(item.place, place)
+    and not (report.charged_to.get(at) is some(some(line))
+      and report.spots.get(line) is some(spot)
+      and not is_inside(place, spot.place))
+}
+
+// With one path and no least rise, no place's excess is hidden in the remainder, or blurred into a
+// vaguer spot. With two paths it can be, as README.md says.
+pub proof fn no_rise_is_overlooked(
+  items: [Compared],
+  threshold: Int,
+  max_lines: Int?,
+  place: Place,
+) {
+  require have_one_path(items)
+  claim if report_against(items, threshold, max_lines, 0) returns report {
+    excess_where(items, at => is_left_to_vaguer(items, report, place, at)) < report.threshold
+  }
+
+  if report_against(items, threshold, max_lines, 0) returns report {
+    places = report.spots.map(spot => spot.place)
+    spots_have_one_path(items, report.threshold, 0, places)
+    prove every at, item in items {
+      if is_left_to_vaguer(items, report, place, at) {
+        item.is_unexplained(places, place) and not places.has(place)
+      }
+    }
+
+    prove every at, item in items {
+      if item.is_unexplained(places, place) and not places.has(place) {
+        is_left_to_vaguer(items, report, place, at)
+      }
+    }
+
+    if places.has(place) {
+      prove excess_where(items, at => is_left_to_vaguer(items, report, place, at)) == 0
+    } else {
+      sum_by_position(items, item => if item.is_unexplained(places, place) {
+        item.weight - item.expected
+      } else {
+        0
+      })
+
+      prove excess_where(items, at => is_left_to_vaguer(items, report, place, at))
+        == unexplained_weight(items, places, place) - unexplained_expected(items, places, place)
+    }
+  }
+}
+
+// At the same threshold, the items give the same spots in any order.
+pub proof fn order_is_ignored_against(
+  items: [Compared],
+  shuffled: [Compared],
+  thresholds: (Int, Int),
+  limits: (Int?, Int?),
+  rise: Int,
+) {
+  require is_permutation(items, shuffled)
+  claim if report_against(items, thresholds.0, limits.0, rise) returns a
+      and report_against(shuffled, thresholds.1, limits.1, rise) returns b
+      and a.threshold == b.threshold {
+    a.spots.size == b.spots.size and every spot in a.spots { b.spots.has(spot) }
+  }
+
+  if report_against(items, thresholds.0, limits.0, rise) returns a
+      and report_against(shuffled, thresholds.1, limits.1, rise) returns b
+      and a.threshold == b.threshold {
+    (in_a, in_b) = (a.spots.map(spot => spot.place), b.spots.map(spot => spot.place))
+    spots_are_unique(items, shuffled, a.threshold, rise, in_a, in_b)
+    prove every at, spot in a.spots { b.spots.has(spot) } by {
+      place = spot.place
+      weights_agree(items, shuffled, in_a, in_b, place)
+
+      prove in_a[at] == place and in_b.has(place)
+    }
+  }
+}
+
+// If nothing is expected, a threshold gives the spots that it gives with no baseline, whatever the
+// least rise.
+pub proof fn zero_baseline_is_ignored(items: [Item], threshold: Int, max_lines: Int?, rise: Int) {
+  claim if report_on(items, threshold, max_lines) returns plain
+      and report_against(items, threshold, max_lines, rise) returns against
+      and plain.threshold == against.threshold {
+    plain.spots.size == against.spots.size and every spot in plain.spots {
+      any same in against.spots {
+        same.place == spot.place and same.own == spot.own and same.total == spot.total
+      }
+    }
+  }
+
+  if report_on(items, threshold, max_lines) returns plain
+      and report_against(items, threshold, max_lines, rise) returns against
+      and plain.threshold == against.threshold {
+    (in_plain, in_against) =
+      (plain.spots.map(spot => spot.place), against.spots.map(spot => spot.place))
+    rises_are_spots(items, plain.threshold, rise, in_plain)
+    spots_are_unique(items, items, plain.threshold, rise, in_plain, in_against)
+    prove every at, spot in plain.spots {
+      any same in against.spots {
+        same.place == spot.place and same.own == spot.own and same.total == spot.total
+      }
+    } by {
+      place = spot.place
+      weights_agree(items, items, in_plain, in_against, place)
+
+      prove in_plain[at] == place and in_against.has(place)
+    }
+  }
+}
+
+pub fn one_path_report_against(
+  entries: [Entry],
+  threshold: Int,
+  max_lines: Int?,
+  rise: Int,
+) -> BaselineReport<List<Text>> {
+  claim never panics
+  claim terminates
+  claim succeeds
+    == (is_acceptable(entries.map(entry => entry.weight), threshold, max_lines)
+      and is_acceptable_baseline(entries.map(entry => entry.expected), rise))
+
+  find_against(
+    entries,
+    entry => entry.weight,
+    entry => entry.expected,
+    entry => entry.path,
+    threshold,
+    max_lines,
+    rise,
+  )
+}
+
+// With one path and no least rise, each threshold that was passed over really gives too long a
+// report.
+pub proof fn lowest_fit_is_found_against(
+  entries: [Entry],
+  threshold: Int,
+  max_lines: Int,
+  lower: Int,
+) {
+  claim if one_path_report_against(entries, threshold, max_lines, 0) returns fitted
+      and threshold <= lower < fitted.threshold
+      and one_path_report_against(entries, lower, none, 0) returns whole {
     whole.spots.size > max_lines
   }
 }

@@ -103,6 +103,7 @@ internal fn search<Item, First: Key + Copy + Owned, Second: Key + Copy + Owned, 
   proof charges_are_right(
     rows,
     weights,
+    baseline,
     threshold,
     groups,
     names,

@@ -2,18 +2,20 @@
 // has only proofs.
 
 import ../rules {
-  Pair, Row, are_charged_in_turn, are_the_spots, contains, goes_before, have_one_path, is_too_long,
-  total_weight, unexplained_weight,
+  Pair, Row, are_charged_in_turn, are_the_rises, contains, goes_before, has_too_many_rises,
+  have_one_path, passes_its_turn, total_expected, unexplained_expected, total_weight,
+  unexplained_weight,
 }
 import ../baseline { Baseline }
-import ../charging { Charges, Group, are_groups_of, charge, share }
-import ./comparing { lower_is_too_long, one_is_too_long }
-import ../items { sum_by_position, sum_of_members, weight_where }
+import ../charging { Charges, Group, are_groups_of, charge, share, weight_charged }
+import ./comparing { one_is_too_long }
+import ./one_path { lower_is_too_long }
+import ../items { are_different_items, sum_by_position, sum_of_members, weight_of, weight_where }
 import ../paths { Paths }
 import ../places { Place, has_heavy_places }
 
 // The groups have the items of the places in `names`, in the order of their turns. Each place that
-// weighs at least `lowest` is inside of one whose turn is no later.
+// weighs at least `lowest` has one that stands for it.
 pub spec fn are_candidates<First: Key + Copy + Owned, Second: Key + Copy + Owned>(
   rows: [Row<First, Second>],
   weights: [Int],
@@ -44,13 +46,33 @@ spec fn are_named<First: Key + Copy + Owned, Second: Key + Copy + Owned>(
     }
 }
 
-spec fn stands_for<First: Owned, Second: Owned>(
+// `name` has all the items of `place`, and its turn is no later. If it's earlier, `place` can't do
+// better than `name` did, since nothing is expected, or since no spot can take just some of the
+// items.
+spec fn stands_for<First: Key + Owned, Second: Key + Owned>(
   rows: [Row<First, Second>],
   name: Pair<First, Second>,
   place: Pair<First, Second>,
 ) -> Bool {
-  not goes_before(place, name) and every row in rows {
-    if contains(place, row.place) { contains(name, row.place) }
+  not goes_before(place, name)
+    and (every row in rows {
+      if contains(place, row.place) { contains(name, row.place) }
+    })
+    and (not goes_before(name, place) or expect_nothing(rows) or is_indivisible(rows, name))
+}
+
+spec fn expect_nothing<First: Owned, Second: Owned>(rows: [Row<First, Second>]) -> Bool {
+  every row in rows { row.expected == 0 }
+}
+
+spec fn is_indivisible<First: Key + Owned, Second: Key + Owned>(
+  rows: [Row<First, Second>],
+  name: Pair<First, Second>,
+) -> Bool {
+  every a in rows {
+    every b in rows {
+      if contains(name, a.place) and contains(name, b.place) { a.place == b.place }
+    }
   }
 }
 
@@ -69,6 +91,11 @@ pub proof fn places_are_candidates<First: Key + Copy + Owned, Second: Key + Copy
   require every item, row in rows {
     row.place.0 == firsts.path(item) and row.place.1 == seconds.path(item)
   }
+
+  require expect_nothing(rows)
+    or (labels.size == rows.size and every item, label in labels {
+      firsts.path(label) == firsts.path(item) and seconds.path(label) == seconds.path(item)
+    })
 
   require has_heavy_places(places, firsts, seconds, weights, labels, lowest)
   require places.sorted((a, b) => a.goes_before(b))
@@ -103,6 +130,7 @@ pub proof fn places_are_candidates<First: Key + Copy + Owned, Second: Key + Copy
 // What `charge` claims, where `reported` has the names of the lines.
 pub spec fn is_charged<First: Key + Copy + Owned, Second: Key + Copy + Owned>(
   weights: [Int],
+  baseline: Baseline,
   groups: [Group],
   names: [Pair<First, Second>],
   threshold: Int,
@@ -113,8 +141,9 @@ pub spec fn is_charged<First: Key + Copy + Owned, Second: Key + Copy + Owned>(
     and charges.keeps_to_members(groups)
     and charges.takes_turns(groups)
     and (every turn, group in groups {
-      charges.weight_passed_on(weights, group.members, turn) < threshold
+      charges.misses_nothing(weights, baseline, group.members, turn, threshold)
     })
+    and charges.lines_stand_out(baseline, threshold)
     and reported.size == charges.lines.size
     and every at, line in charges.lines {
       line.own >= threshold and line.turn < names.size and reported[at] == names[line.turn]
@@ -124,6 +153,7 @@ pub spec fn is_charged<First: Key + Copy + Owned, Second: Key + Copy + Owned>(
 pub proof fn charges_are_right<First: Key + Copy + Owned, Second: Key + Copy + Owned>(
   rows: [Row<First, Second>],
   weights: [Int],
+  baseline: Baseline,
   lowest: Int,
   groups: [Group],
   names: [Pair<First, Second>],
@@ -132,28 +162,40 @@ pub proof fn charges_are_right<First: Key + Copy + Owned, Second: Key + Copy + O
   reported: [Pair<First, Second>],
 ) {
   require 1 <= lowest <= threshold, are_candidates(rows, weights, lowest, groups, names)
-  require is_charged(weights, groups, names, threshold, charges, reported)
-  claim are_the_spots(rows, threshold, reported)
+  require baseline.is_for(weights), baseline.expected == rows.map(row => row.expected)
+  require is_charged(weights, baseline, groups, names, threshold, charges, reported)
+
+  spec expected = baseline.expected
+  claim are_the_rises(rows, threshold, baseline.least_rise, reported)
   claim are_charged_in_turn(rows, reported, charges.charged_to)
   claim every at, line in charges.lines {
     line.own == unexplained_weight(rows, reported, reported[at])
+      and weight_charged(expected, charges.charged_to, at)
+        == unexplained_expected(rows, reported, reported[at])
       and groups[line.turn].total == total_weight(rows, reported[at])
+      and weight_of(expected, groups[line.turn].members) == total_expected(rows, reported[at])
   }
 
   items_go_to_the_first(rows, weights, groups, names, charges, reported)
-  own_is_unexplained(rows, weights, charges, reported)
+  own_is_unexplained(rows, weights, expected, charges, reported)
   prove every at, line in charges.lines {
     groups[line.turn].total == total_weight(rows, reported[at])
+      and weight_of(expected, groups[line.turn].members) == total_expected(rows, reported[at])
   } by {
-    group_has_total(rows, weights, groups[line.turn], reported[at])
+    group_has_total(rows, weights, expected, groups[line.turn], reported[at])
   }
 
   prove every place: Pair<First, Second> {
-    reported.has(place) or unexplained_weight(rows, reported, place) < threshold
+    reported.has(place)
+      or not passes_its_turn(rows, threshold, baseline.least_rise, reported, place)
   } by {
     prove unexplained_weight(rows, reported, place) <= total_weight(rows, place)
-    if names.find_where(name => stands_for(rows, name, place)) is some(turn) {
-      unexplained_is_passed_on(rows, weights, groups, names, charges, reported, place, turn)
+    prove unexplained_expected(rows, reported, place) >= 0
+    if not reported.has(place)
+        and names.find_where(name => stands_for(rows, name, place)) is some(turn) {
+      unexplained_is_passed_on(
+        rows, weights, expected, groups, names, charges, reported, place, turn,
+      )
     }
   }
 }
@@ -194,15 +236,19 @@ proof fn ties_are_apart<First: Exact, Second: Exact>(
 proof fn own_is_unexplained<First: Key + Copy + Owned, Second: Key + Copy + Owned>(
   rows: [Row<First, Second>],
   weights: [Int],
+  expected: [Int],
   charges: Charges,
   reported: [Pair<First, Second>],
 ) {
   require weights == rows.map(row => row.weight), charges.is_balanced(weights)
+  require expected == rows.map(row => row.expected)
   require are_charged_in_turn(rows, reported, charges.charged_to)
   require reported.size == charges.lines.size, every line in charges.lines { line.own >= 1 }
   claim reported.all_distinct(place => place)
   claim every at, line in charges.lines {
     line.own == unexplained_weight(rows, reported, reported[at])
+      and weight_charged(expected, charges.charged_to, at)
+        == unexplained_expected(rows, reported, reported[at])
   }
 
   // A place's second turn would find nothing left.
@@ -214,6 +260,8 @@ proof fn own_is_unexplained<First: Key + Copy + Owned, Second: Key + Copy + Owne
 
   prove every at, line in charges.lines {
     line.own == unexplained_weight(rows, reported, reported[at])
+      and weight_charged(expected, charges.charged_to, at)
+        == unexplained_expected(rows, reported, reported[at])
   } by {
     prove every item, row in rows {
       (charges.charged_to[item] == at) == row.is_unexplained(reported, reported[at])
@@ -229,20 +277,26 @@ proof fn own_is_unexplained<First: Key + Copy + Owned, Second: Key + Copy + Owne
 proof fn group_has_total<First: Key + Copy + Owned, Second: Key + Copy + Owned>(
   rows: [Row<First, Second>],
   weights: [Int],
+  expected: [Int],
   group: Group,
   name: Pair<First, Second>,
 ) {
   require weights == rows.map(row => row.weight), are_groups_of(weights, [group])
   require every item, row in rows { group.members.has(item) == contains(name, row.place) }
+  require expected == rows.map(row => row.expected)
   claim group.total == total_weight(rows, name)
+  claim weight_of(expected, group.members) == total_expected(rows, name)
 
+  sum_of_members(group.members, weights.size, item => expected.get(item) else 0)
   sum_of_members(group.members, weights.size, item => weights.get(item) else 0)
 }
 
 // What's unexplained in a place that's left out was passed on by the group that stands for it.
+// If any weight is expected, it's all that the group passed on, or none of it.
 proof fn unexplained_is_passed_on<First: Key + Copy + Owned, Second: Key + Copy + Owned>(
   rows: [Row<First, Second>],
   weights: [Int],
+  expected: [Int],
   groups: [Group],
   names: [Pair<First, Second>],
   charges: Charges,
@@ -258,18 +312,44 @@ proof fn unexplained_is_passed_on<First: Key + Copy + Owned, Second: Key + Copy 
   }
 
   require 0 <= turn < names.size, stands_for(rows, names[turn], place), not reported.has(place)
-  claim unexplained_weight(rows, reported, place)
-    <= charges.weight_passed_on(weights, groups[turn].members, turn)
+  require expected == rows.map(row => row.expected)
 
-  prove every item, row in rows {
-    if row.is_unexplained(reported, place) {
-      groups[turn].members.has(item)
-        and not (charges.turn_of(item) is some(taken) and taken <= turn)
-    }
+  spec members = groups[turn].members
+  spec weight = unexplained_weight(rows, reported, place)
+  claim weight <= charges.weight_passed_on(weights, members, turn)
+  claim if weight > 0 {
+    unexplained_expected(rows, reported, place) == charges.weight_passed_on(expected, members, turn)
+      and (weight == charges.weight_passed_on(weights, members, turn)
+        or unexplained_expected(rows, reported, place) == 0)
   }
 
+  prove every item, row in rows {
+    if row.is_unexplained(reported, place) { is_passed_on(charges, members, turn, item) }
+  }
+
+  passed_on_by_position(weights, charges, members, turn)
+  passed_on_by_position(expected, charges, members, turn)
+  if not expect_nothing(rows)
+      and rows.find_where(row => row.is_unexplained(reported, place)) is some(found) {
+    ties_are_apart(names[turn], place, rows[found].place)
+    prove every item, row in rows {
+      if is_passed_on(charges, members, turn, item) { row.is_unexplained(reported, place) }
+    }
+  }
+}
+
+spec fn is_passed_on(charges: Charges, members: [Size], turn: Int, item: Int) -> Bool {
+  members.has(item) and not (charges.turn_of(item) is some(taken) and taken <= turn)
+}
+
+proof fn passed_on_by_position(weights: [Int], charges: Charges, members: [Size], turn: Int) {
+  require weights.size <= 1 << 56, are_different_items(members, weights.size)
+  claim charges.weight_passed_on(weights, members, turn)
+    == range_list(0, weights.size)
+      .sum(item => if is_passed_on(charges, members, turn, item) { weights[item] } else { 0 })
+
   sum_of_members(
-    groups[turn].members,
+    members,
     weights.size,
     item => if charges.turn_of(item) is some(taken) and taken <= turn {
       0
@@ -294,15 +374,18 @@ pub proof fn charges_are_too_long<First: Key + Copy + Owned, Second: Key + Copy 
   require weights == rows.map(row => row.weight),
     are_groups_of(weights, groups),
     names.size == groups.size
+  require baseline.is_for(weights), baseline.expected == rows.map(row => row.expected)
   require charge(weights, baseline, groups, threshold).lines.size > max_lines
-  claim is_too_long(rows, threshold, max_lines)
-  claim if have_one_path(rows) {
-    every lower in 1..threshold + 1 { is_too_long(rows, lower, max_lines) }
+
+  spec rise = baseline.least_rise
+  claim has_too_many_rises(rows, threshold, rise, max_lines)
+  claim if have_one_path(rows) and rise == 0 {
+    every lower in 1..threshold + 1 { has_too_many_rises(rows, lower, 0, max_lines) }
   }
 
   charges = charge(weights, baseline, groups, threshold)
   reported = charges.lines.map(line => names[line.turn])
-  charges_are_right(rows, weights, lowest, groups, names, threshold, charges, reported)
-  one_is_too_long(rows, threshold, max_lines, reported)
-  if have_one_path(rows) { lower_is_too_long(rows, threshold, max_lines, reported) }
+  charges_are_right(rows, weights, baseline, lowest, groups, names, threshold, charges, reported)
+  one_is_too_long(rows, threshold, rise, max_lines, reported)
+  if have_one_path(rows) and rise == 0 { lower_is_too_long(rows, threshold, max_lines, reported) }
 }

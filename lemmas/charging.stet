@@ -29,3 +29,37 @@ proof fn running_totals_fit(weights: [Int]) {
   require are_weights(weights)
   claim every count in 0..weights.size + 1 { 0 <= weights[..count].sum() <= weights.sum() }
 }
+
+proof fn weight_left_is_bounded(weights: [Int], members: [Size], charged_to: [Size?]) {
+  require weights.size <= 1 << 56, are_weights(weights), are_different_items(members, weights.size)
+  claim 0
+    <= weight_left(weights, members, charged_to)
+    <= weight_of(weights, members)
+    <= weights.sum()
+
+  members_weigh_less(weights, members)
+}
+
+// Whatever the weights are, a new line has those of the members that were left, and no other line
+// changes.
+proof fn line_takes_what_is_left(
+  weights: [Int],
+  members: [Size],
+  before: [Size?],
+  after: [Size?],
+  line: Size,
+) {
+  require weights.size <= 1 << 56, are_different_items(members, weights.size)
+  require before.size == weights.size, after.size == weights.size
+  require every item, was in before {
+    was != some(line)
+      and after[item] == if was is none and members.has(item) { some(line) } else { was }
+  }
+
+  claim weight_charged(weights, after, line) == weight_left(weights, members, before)
+  claim every earlier in 0..line {
+    weight_charged(weights, after, earlier) == weight_charged(weights, before, earlier)
+  }
+
+  sum_of_members(members, weights.size, item => share(weights, before, item, none))
+}

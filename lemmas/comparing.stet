@@ -1,7 +1,8 @@
 // How two right reports compare. This module has only proofs, and they're all about rules.stet.
 
 import ../rules {
-  Pair, Row, are_the_spots, contains, goes_before, have_one_path, is_too_long, unexplained_weight,
+  Pair, Row, are_the_rises, are_the_spots, contains, goes_before, has_too_many_rises, is_too_long,
+  unexplained_expected, unexplained_weight,
 }
 
 // The position of a place that none of the others goes before.
@@ -18,13 +19,14 @@ spec fn earliest<First: Exact, Second: Exact>(places: [Pair<First, Second>]) -> 
 }
 
 // Each spot has an item. So its paths are no longer than a List can be, and it's one of the places
-// that `are_the_spots` ranges over. An importer's prover doesn't take that for granted.
-proof fn spots_have_items<First: Key + Owned, Second: Key + Owned>(
+// that `are_the_rises` ranges over. An importer's prover doesn't take that for granted.
+pub proof fn spots_have_items<First: Key + Owned, Second: Key + Owned>(
   rows: [Row<First, Second>],
   threshold: Int,
+  least_rise: Int,
   reported: [Pair<First, Second>],
 ) {
-  require threshold >= 1, are_the_spots(rows, threshold, reported)
+  require threshold >= 1, are_the_rises(rows, threshold, least_rise, reported)
   claim every place in reported {
     any row in rows { contains(place, row.place) }
   }
@@ -35,19 +37,21 @@ pub proof fn spots_are_unique<First: Key + Owned, Second: Key + Owned>(
   rows: [Row<First, Second>],
   shuffled: [Row<First, Second>],
   threshold: Int,
+  least_rise: Int,
   a: [Pair<First, Second>],
   b: [Pair<First, Second>],
 ) {
   require threshold >= 1, is_permutation(rows, shuffled)
-  require are_the_spots(rows, threshold, a), are_the_spots(shuffled, threshold, b)
+  require are_the_rises(rows, threshold, least_rise, a),
+    are_the_rises(shuffled, threshold, least_rise, b)
   claim (every place in a { b.has(place) }) and (every place in b { a.has(place) })
   claim a.size == b.size
 
   // Both lists have only places that the rules speak of.
-  spots_have_items(rows, threshold, a)
-  spots_have_items(shuffled, threshold, b)
+  spots_have_items(rows, threshold, least_rise, a)
+  spots_have_items(shuffled, threshold, least_rise, b)
 
-  // The first place that they differed on would have the same unexplained weight in both.
+  // The first place that they differed on would have the same unexplained weights in both.
   disputed = (a + b).filter(place => a.has(place) != b.has(place))
   if disputed.size > 0 {
     place = disputed[earliest(disputed)]
@@ -60,7 +64,7 @@ pub proof fn spots_are_unique<First: Key + Owned, Second: Key + Owned>(
   pigeonhole(b, place => place, a)
 }
 
-// A place's unexplained weight depends only on the reported places that go before it.
+// A place's unexplained weights depend only on the reported places that go before it.
 pub proof fn weights_agree<First: Key + Owned, Second: Key + Owned>(
   rows: [Row<First, Second>],
   shuffled: [Row<First, Second>],
@@ -78,6 +82,7 @@ pub proof fn weights_agree<First: Key + Owned, Second: Key + Owned>(
   }
 
   claim unexplained_weight(rows, a, place) == unexplained_weight(shuffled, b, place)
+  claim unexplained_expected(rows, a, place) == unexplained_expected(shuffled, b, place)
 
   prove every row in rows { row.is_unexplained(a, place) == row.is_unexplained(b, place) }
 }
@@ -85,87 +90,51 @@ pub proof fn weights_agree<First: Key + Owned, Second: Key + Owned>(
 pub proof fn one_is_too_long<First: Key + Owned, Second: Key + Owned>(
   rows: [Row<First, Second>],
   threshold: Int,
+  least_rise: Int,
   max_lines: Int,
   reported: [Pair<First, Second>],
 ) {
-  require threshold >= 1, are_the_spots(rows, threshold, reported), reported.size > max_lines
-  claim is_too_long(rows, threshold, max_lines)
+  require threshold >= 1,
+    are_the_rises(rows, threshold, least_rise, reported),
+    reported.size > max_lines
+  claim has_too_many_rises(rows, threshold, least_rise, max_lines)
 
   prove every other: List<Pair<First, Second>> {
-    if are_the_spots(rows, threshold, other) { other.size > max_lines }
+    if are_the_rises(rows, threshold, least_rise, other) { other.size > max_lines }
   } by {
-    spots_are_unique(rows, rows, threshold, reported, other)
+    spots_are_unique(rows, rows, threshold, least_rise, reported, other)
   }
 }
 
-// An item at `inner` would be charged to `place`.
-spec fn belongs_to<First: Exact, Second: Exact>(
-  inner: Pair<First, Second>,
-  reported: [Pair<First, Second>],
-  place: Pair<First, Second>,
-) -> Bool {
-  contains(place, inner)
-    and every other in reported { not (goes_before(other, place) and contains(other, inner)) }
-}
-
-// With one path, a higher threshold never gives more spots. Each of its spots has one of the lower
-// threshold's to itself, since otherwise all its weight would be unexplained there too.
-proof fn higher_is_shorter<First: Key + Owned, Second: Key + Owned>(
-  rows: [Row<First, Second>],
-  low: Int,
-  high: Int,
-  at_low: [Pair<First, Second>],
-  at_high: [Pair<First, Second>],
-) {
-  require have_one_path(rows), every row in rows { row.weight >= 0 }
-  require 1 <= low <= high, are_the_spots(rows, low, at_low), are_the_spots(rows, high, at_high)
-  claim at_high.size <= at_low.size
-
-  // The lower threshold's rules apply to each of these places.
-  spots_have_items(rows, high, at_high)
-
-  prove every place in at_high {
-    any inner in at_low { belongs_to(inner, at_high, place) }
-  } by {
-    prove every row in rows {
-      if row.is_unexplained(at_high, place) { row.is_unexplained(at_low, place) }
-    }
-  }
-
-  pigeonhole_in_range(at_high, place => position_inside(at_low, at_high, place), 0, at_low.size)
-}
-
-// The position of one of the lower threshold's spots that belongs to `place`.
-spec fn position_inside<First: Exact, Second: Exact>(
-  at_low: [Pair<First, Second>],
-  at_high: [Pair<First, Second>],
-  place: Pair<First, Second>,
-) -> Int {
-  at_low.find_where(inner => belongs_to(inner, at_high, place)) else -1
-}
-
-pub proof fn lower_is_too_long<First: Key + Owned, Second: Key + Owned>(
+// With nothing expected, the rules for a baseline are the rules for none, whatever the least rise.
+pub proof fn rises_are_spots<First: Key + Owned, Second: Key + Owned>(
   rows: [Row<First, Second>],
   threshold: Int,
+  least_rise: Int,
+  reported: [Pair<First, Second>],
+) {
+  require threshold >= 1, every row in rows { row.expected == 0 }
+  claim are_the_rises(rows, threshold, least_rise, reported)
+    == are_the_spots(rows, threshold, reported)
+
+  prove every place in reported { unexplained_expected(rows, reported, place) == 0 }
+  prove every place: Pair<First, Second> { unexplained_expected(rows, reported, place) == 0 }
+}
+
+pub proof fn too_many_rises_are_too_long<First: Key + Owned, Second: Key + Owned>(
+  rows: [Row<First, Second>],
   max_lines: Int,
-  reported: [Pair<First, Second>],
 ) {
-  require have_one_path(rows), every row in rows { row.weight >= 0 }
-  require threshold >= 1, are_the_spots(rows, threshold, reported), reported.size > max_lines
-  claim every lower in 1..threshold + 1 { is_too_long(rows, lower, max_lines) } by {
-    prove every other: List<Pair<First, Second>> {
-      if are_the_spots(rows, lower, other) { other.size > max_lines }
+  require every row in rows { row.expected == 0 }
+  claim every threshold: Int {
+    if threshold >= 1 and has_too_many_rises(rows, threshold, 0, max_lines) {
+      is_too_long(rows, threshold, max_lines)
+    }
+  } by {
+    prove every reported: List<Pair<First, Second>> {
+      if are_the_spots(rows, threshold, reported) { reported.size > max_lines }
     } by {
-      higher_is_shorter(rows, lower, threshold, other, reported)
+      rises_are_spots(rows, threshold, 0, reported)
     }
   }
-}
-
-pub proof fn spots_have_one_path<First: Key + Owned, Second: Key + Owned>(
-  rows: [Row<First, Second>],
-  threshold: Int,
-  reported: [Pair<First, Second>],
-) {
-  require have_one_path(rows), threshold >= 1, are_the_spots(rows, threshold, reported)
-  claim every place in reported { place.0.size == 0 }
 }
