@@ -98,7 +98,6 @@ fn Charges.should_report(
 
   // No part of a group has more excess than the whole group has weight.
   proof weight_left_is_bounded(weights, group.members, @charged_to)
-  proof weight_left_is_bounded(baseline.expected, group.members, @charged_to)
   if group.total < threshold { return false }
   excess = @uncharged_excess(weights, baseline, group.members)
   if excess < threshold { return false }
@@ -199,7 +198,6 @@ internal fn Charges.tally(self, weights: [Int]) -> Tally {
   claim result.remainder == weight_charged(weights, @charged_to, none)
 
   var own = List.filled(@lines.size, 0), remainder = 0
-  proof running_totals_fit(weights)
   for item, weight in weights {
     invariant own.size == @lines.size and own.sum() + remainder == weights[..item].sum()
     invariant every at, sum in own {

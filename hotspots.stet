@@ -138,6 +138,8 @@ pub fn find_crossed<Item, First: Key + Copy + Owned, Second: Key + Copy + Owned,
   zeros = List.filled(items.size, 0)
   baseline = Baseline { expected: zeros, excesses: weights, least_rise: 0 }
   found = search(items, weights, baseline, first_path, second_path, threshold, max_lines)
+
+  // With nothing expected, the rules that the search keeps to are the rules for no baseline.
   proof rises_are_spots(rows, found.threshold, 0, found.spots.map(spot => spot.place))
   proof if max_lines is some(limit) { too_many_rises_are_too_long(rows, limit) }
   without_baseline(found)

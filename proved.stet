@@ -23,7 +23,6 @@ pub fn report_on(items: [Item], threshold: Int, max_lines: Int?) -> Report<Place
     result.is_right_for(items, result.spots.map(spot => spot.place))
   }
 
-  prove items.map(item => Row { weight: item.weight, place: (item.place.0, item.place.1) }) == items
   find_crossed(
     items,
     item => item.weight,
@@ -76,22 +75,13 @@ pub proof fn no_place_is_overlooked(items: [Item], threshold: Int, max_lines: In
 
   if report_on(items, threshold, max_lines) returns report {
     places = report.spots.map(spot => spot.place)
-    prove every item in items { item.weight >= 0 }
     prove every at, item in items {
       if is_overlooked(items, report, place, at) {
         item.is_unexplained(places, place) and not places.has(place)
       }
     }
 
-    if places.has(place) {
-      prove weight_overlooked(items, report, place) == 0
-    } else {
-      sum_by_position(items, item => if item.is_unexplained(places, place) {
-        item.weight
-      } else {
-        0
-      })
-
+    if not places.has(place) {
       prove weight_overlooked(items, report, place) <= unexplained_weight(items, places, place)
     }
   }
@@ -117,7 +107,6 @@ pub proof fn order_is_ignored(
       and a.threshold == b.threshold {
     (in_a, in_b) = (a.spots.map(spot => spot.place), b.spots.map(spot => spot.place))
     rises_are_spots(items, a.threshold, 0, in_a)
-    rises_are_spots(shuffled, a.threshold, 0, in_b)
     spots_are_unique(items, shuffled, a.threshold, 0, in_a, in_b)
     prove every at, spot in a.spots { b.spots.has(spot) } by {
       place = spot.place
@@ -358,6 +347,8 @@ pub proof fn zero_baseline_is_ignored(items: [Item], threshold: Int, max_lines: 
       and plain.threshold == against.threshold {
     (in_plain, in_against) =
       (plain.spots.map(spot => spot.place), against.spots.map(spot => spot.place))
+
+    // Both reports keep to the same rules, which allow only one set of places.
     rises_are_spots(items, plain.threshold, rise, in_plain)
     spots_are_unique(items, items, plain.threshold, rise, in_plain, in_against)
     prove every at, spot in plain.spots {

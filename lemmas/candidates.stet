@@ -115,6 +115,7 @@ pub proof fn places_are_candidates<First: Key + Copy + Owned, Second: Key + Copy
       any name in names { stands_for(rows, name, place) }
     }
   } by {
+    // A sum over the rows is a sum over the items' numbers.
     sum_by_position(rows, row => if contains(place, row.place) { row.weight } else { 0 })
     prove total_weight(rows, place) == weight_where(
       weights,

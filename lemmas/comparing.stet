@@ -116,9 +116,6 @@ pub proof fn rises_are_spots<First: Key + Owned, Second: Key + Owned>(
   require threshold >= 1, every row in rows { row.expected == 0 }
   claim are_the_rises(rows, threshold, least_rise, reported)
     == are_the_spots(rows, threshold, reported)
-
-  prove every place in reported { unexplained_expected(rows, reported, place) == 0 }
-  prove every place: Pair<First, Second> { unexplained_expected(rows, reported, place) == 0 }
 }
 
 pub proof fn too_many_rises_are_too_long<First: Key + Owned, Second: Key + Owned>(
@@ -129,12 +126,6 @@ pub proof fn too_many_rises_are_too_long<First: Key + Owned, Second: Key + Owned
   claim every threshold: Int {
     if threshold >= 1 and has_too_many_rises(rows, threshold, 0, max_lines) {
       is_too_long(rows, threshold, max_lines)
-    }
-  } by {
-    prove every reported: List<Pair<First, Second>> {
-      if are_the_spots(rows, threshold, reported) { reported.size > max_lines }
-    } by {
-      rises_are_spots(rows, threshold, 0, reported)
     }
   }
 }

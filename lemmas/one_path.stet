@@ -20,8 +20,6 @@ pub proof fn spots_have_one_path<First: Key + Owned, Second: Key + Owned>(
 ) {
   require have_one_path(rows), threshold >= 1, are_the_rises(rows, threshold, least_rise, reported)
   claim every place in reported { place.0.size == 0 }
-
-  spots_have_items(rows, threshold, least_rise, reported)
 }
 
 // An item's place and its excess. A Row wouldn't do, since a lemma that takes Rows can't be given
@@ -244,7 +242,6 @@ proof fn lower_keeps_up<First: Exact + Equal, Second: Exact + Equal>(
       surplus(items, outside, at_low, at_high),
     )
   } else {
-    prove spots_in(region, at_low) == 0 and spots_in(region, at_high) == 0
     prove explained_in(items, region, at_low) == 0 and explained_in(items, region, at_high) == 0
   }
 }
@@ -256,12 +253,6 @@ proof fn excess_is_difference<First: Key + Owned, Second: Key + Owned>(
 ) {
   claim unexplained_excess(rows.map(row => (row.place, row.weight - row.expected)), reported, place)
     == unexplained_weight(rows, reported, place) - unexplained_expected(rows, reported, place)
-
-  sum_by_position(rows, row => if row.is_unexplained(reported, place) {
-    row.weight - row.expected
-  } else {
-    0
-  })
 }
 
 proof fn higher_is_shorter<First: Key + Owned, Second: Key + Owned>(
@@ -279,26 +270,16 @@ proof fn higher_is_shorter<First: Key + Owned, Second: Key + Owned>(
   spots_have_items(rows, low, 0, at_low)
   spots_have_items(rows, high, 0, at_high)
 
+  // With no least rise, a place is reported just when its excess reaches the threshold.
   items = rows.map(row => (row.place, row.weight - row.expected))
   prove every place in at_low {
     at_high.has(place) == (unexplained_excess(items, at_high, place) >= high)
       and unexplained_excess(items, at_low, place) >= low
   } by {
     excess_is_difference(rows, at_low, place)
-    excess_is_difference(rows, at_high, place)
-  }
-
-  prove every place in at_high {
-    at_low.has(place) == (unexplained_excess(items, at_low, place) >= low)
-      and unexplained_excess(items, at_high, place) >= high
-  } by {
-    excess_is_difference(rows, at_low, place)
-    excess_is_difference(rows, at_high, place)
   }
 
   region = at_low + at_high
-  prove every place in region { place.0.size == 0 }
-  prove is_closed(region, at_low) and is_closed(region, at_high)
   lower_keeps_up(items, low, high, at_low, at_high, region)
   prove spots_in(region, at_low) == at_low.size and spots_in(region, at_high) == at_high.size
 }

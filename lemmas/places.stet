@@ -175,7 +175,6 @@ proof fn heavy_places_are_listed<First: Key + Copy + Owned, Second: Key + Copy +
   } by {
     both =
       weight_where(weights, item => firsts.lies_in(item, first) and seconds.lies_in(item, second))
-    prove both <= weight_where(weights, item => firsts.lies_in(item, first))
     if columns.first_where(column => column.stands_for(firsts, labels, first)) is some(column) {
       sum_of_members(column.items, weights.size, item => if seconds.lies_in(item, second) {
         weights.get(item) else 0
@@ -184,7 +183,6 @@ proof fn heavy_places_are_listed<First: Key + Copy + Owned, Second: Key + Copy +
       })
 
       prove both <= seconds.weight_in(column.items, weights, second)
-      unfold has_places_of(places, column, seconds, weights, labels, threshold)
       if places.first_where(place => place.covers(column, seconds, labels, second)) is some(place) {
         prove place.stands_for(firsts, seconds, labels, first, second)
       }
