@@ -1,7 +1,8 @@
 # hotspots
 A Stet package that finds where weight concentrates among items with hierarchical keys. Complaints
 might cluster on one street, across a town or thinly over a region. Each spot is reported at its most
-specific level, and weight that one spot explains doesn't count toward another.
+specific level, and weight that one spot explains doesn't count toward another. It can also find where
+weight is above a baseline, such as last month or a budget.
 
 Add it to your program with `stet add DIR local/hotspots`, where DIR is this folder.
 
@@ -75,13 +76,82 @@ With two paths, places can overlap, as "Mill Lane, any kind" and "Ashby, noise" 
 more steps in its two paths together gets the first chance at the items that they share. On a tie,
 the one with the longer first path does, so pass the hierarchy that matters more first.
 
+## Against a baseline
+Big places win just for being big. To find what's unusual, give `find_against` or
+`find_crossed_against` each item's expected weight as well. An item may have both weights, or last
+month's rows may be added as items of weight 0, as here.
+
+```stet
+import local/hotspots
+
+data Complaints { address: List<Text>, this_month: Int = 0, last_month: Int = 0 }
+
+fn main() {
+  rows = [
+    Complaints { address: ["North", "Ashby", "Mill Lane"], this_month: 28 },
+    Complaints { address: ["North", "Ashby", "High Street"], this_month: 520 },
+    Complaints { address: ["South", "Dale", "The Green"], this_month: 30 },
+    Complaints { address: ["North", "Ashby", "Mill Lane"], last_month: 1 },
+    Complaints { address: ["North", "Ashby", "High Street"], last_month: 495 },
+    Complaints { address: ["South", "Dale", "The Green"], last_month: 60 },
+  ]
+
+  report = hotspots.find_against(
+    rows,
+    row => row.this_month,
+    row => row.last_month,
+    row => row.address,
+    threshold: 20,
+    least_rise: 10,
+  )
+
+  for spot in report.spots {
+    Console.print("{spot.place.join("/")}: {spot.own} against {spot.expected_own}")
+  }
+
+  Console.print("remainder: {report.remainder} against {report.expected_remainder}")
+}
+```
+```text
+North/Ashby/Mill Lane: 28 against 1
+remainder: 550 against 555
+```
+**To find falls, swap the two weights.** With `row => row.last_month` first, the spot is
+"South/Dale/The Green: 60 against 30". The least rise is then a percentage of this month's weight, so
+a fall by half counts as 100.
+
+- **An expected weight** is an Int of 0 or more.
+- **`least_rise`** is a whole percentage of 0 or more, and 0 if it's left out. It keeps out a big
+  place's small wobble, such as High Street's 25 above.
+- **What's reported.** Places take their turns in the same order as without a baseline. At its turn,
+  a place's *excess* is the weight less the expected weight of its items that no earlier spot was
+  charged with, so an item below expectation offsets one above. The place is reported just if the
+  excess reaches the threshold, and is at least `least_rise` percent of those items' expected weight,
+  with no rounding. It's then charged with all of them, with both their weights.
+- **What you get** is a `BaselineReport`. It has all that a `Report` has, and `own`, `total` and
+  `remainder` are still actual weights. Beside them are `expected_own`, `expected_total` and
+  `expected_remainder`.
+- **`max_lines`** raises the threshold as before, and never changes the least rise. With one path and
+  a least rise of 0, it finds the lowest that fits. Otherwise a lower one may fit too.
+- **Refusals.** Any `Problem` comes first. Then a call fails with a `BaselineProblem` if the least
+  rise or an expected weight is negative, or the expected weights add up to 2^63 - 1 or more.
+
+**A limit with two paths: each place is judged once.** A later spot may take items out of a place,
+and leave it with more excess than it had at its turn. It stays unreported, and what's left counts
+toward the places whose turns are still to come. Say that Mill Lane is up 16 in noise and dogs
+together, but down 10 in litter, so it misses a threshold of 10. If "anywhere, litter" is reported
+next, it takes Mill Lane's litter, and the 16 are then reported as "everywhere".
+
 ## Speed
 A million items with paths of up to four steps take 1 to 3 seconds, or 2 to 9 when the threshold has
-to be raised all the way from 1. bench/main.stet measures this.
+to be raised all the way from 1. Against a baseline, it's up to twice that. bench/main.stet measures
+this.
 
 With two paths, the work can grow with the product of their lengths. A million pairs of 32-step paths
 take 8 seconds at a threshold of 1% of their weight, but half a minute and 4 GB when it's raised from
-1. So start from the highest threshold that you can.
+1. So start from the highest threshold that you can. Against a baseline, raising it takes 80 seconds
+and 6 GB. There, steps at which no paths fork count too, so just two items whose paths both fork
+after 3,000 steps take a second and 600 MB.
 
 ## What's proved, and what's tested
 **Proved of `find` and `find_crossed`,** from your weights and paths to the report that you get.
@@ -107,9 +177,22 @@ hide them. The first three are stated of `find_crossed`, which `find` calls.
 - A call always ends and never panics, unless memory runs out. Some indexes and sums are still
   checked at run time.
 
+**Proved of `find_against` and `find_crossed_against`:**
+- The first list again, with each expected weight proved as its actual weight is. The report has just
+  the places whose unexplained items pass the test above, at their turns. That every threshold in
+  between would be too long is for one path and a least rise of 0.
+- In proved.stet, without the terms of rules.stet: the items that a spot is charged with weigh at
+  least your threshold more than was expected of them, and none lies outside it, or in a reported
+  place inside it. With one path and no least rise, in no place does the excess that's left to the
+  remainder, or to vaguer spots around that place, reach the threshold.
+- There too: at the same threshold, the items give the same spots and weights in any order, and if
+  nothing is expected they give those of a call with no baseline, whatever the least rise. These and
+  the last point's are stated of `find_crossed_against`, which `find_against` calls.
+- A call always ends and never panics, unless memory runs out.
+
 **Where the proofs stop.** They're checked for any weights and any paths of Text steps, given by
 functions that just read an item's fields. With two paths, the first list is also checked for Int and
-u8 steps. They assume the claims of Stet's standard library, such as that its sorts sort.
+u8 steps, with a baseline or without. They assume the claims of Stet's standard library, such as that its sorts sort.
 
 To have the first list proved for your own types and functions, claim it of your function that calls
 the package, which adds about a minute to your first `stet prove`. slow/importer.sh has claims to
@@ -117,9 +200,10 @@ copy. It proves them, and that a call ends without a panic, for Text, Char, u16 
 
 **Only tested:**
 - That a failure of your function is passed on, and that each function is called once an item.
-- Which `Problem` a refusal gives, and its text.
+- Which `Problem` or `BaselineProblem` a refusal gives, and its text.
 - The order among spots at the same depths.
-- That a raised threshold is the same in any order of the items.
+- That a raised threshold is the same in any order of the items, and with nothing expected, the same
+  as with no baseline.
 
 The tests also compare whole reports with slow models, on paths of up to 70 steps, on weights near the
 largest total, and in test/large.stet on 150,000 items. Speed is only measured by hand.

@@ -20,6 +20,14 @@ fn this_month() -> List<Complaints> {
   ]
 }
 
+fn last_month() -> List<Complaints> {
+  [
+    row("North", "Ashby", "Mill Lane", ["noise", "music"], 40),
+    row("North", "Ashby", "High Street", ["waste", "litter"], 24),
+    row("South", "Elm", "The Green", ["roads", "potholes"], 1),
+  ]
+}
+
 fn address(complaints: Complaints) -> List<Text> {
   [complaints.region, complaints.town, complaints.street]
 }
@@ -52,9 +60,31 @@ fn print_by_address_and_kind(rows: [Complaints]) {
   Console.print("  remainder: {report.remainder}")
 }
 
+// Swapping the months finds the falls.
+fn print_rises(title: Str, rows: [Complaints], baseline: [Complaints]) {
+  both = rows.map(each => (address(each), each.count, 0))
+    + baseline.map(each => (address(each), 0, each.count))
+  report = hotspots.find_against(
+    both,
+    each => each.1,
+    each => each.2,
+    each => each.0,
+    threshold: 10,
+    least_rise: 50,
+  )
+  Console.print("{title}, at a threshold of {report.threshold}")
+  for spot in report.spots {
+    Console.print("  {name_of(spot.place, "anywhere")}: {spot.own} against {spot.expected_own}")
+  }
+
+  Console.print("  remainder: {report.remainder} against {report.expected_remainder}")
+}
+
 fn main() {
   rows = this_month()
   print_by_address("By address", rows, none)
   print_by_address("In two lines", rows, 2)
   print_by_address_and_kind(rows)
+  print_rises("Up since last month", rows, last_month())
+  print_rises("Down since last month", last_month(), rows)
 }

@@ -1,6 +1,6 @@
 import system { FakeLog, FakeStdout }
 
-test "the demo finds a street, a town, a region and a kind" {
+test "the demo finds a street, a town, a region, a kind, a rise and a fall" {
   var stdout = FakeStdout.new()
   code = with Console = edit stdout, Log = FakeLog.new() { main() }
   expect code == 0
@@ -19,6 +19,12 @@ test "the demo finds a street, a town, a region and a kind" {
       North > Ashby, any kind: 23 of 65
       anywhere, roads > potholes: 20 of 28
       remainder: 5
+    Up since last month, at a threshold of 10
+      South: 21 against 1
+      remainder: 69 against 64
+    Down since last month, at a threshold of 10
+      North > Ashby > High Street: 24 against 9
+      remainder: 41 against 81
 
     """
 }
