@@ -191,8 +191,9 @@ hide them. The first three are stated of `find_crossed`, which `find` calls.
 - A call always ends and never panics, unless memory runs out.
 
 **Where the proofs stop.** They're checked for any weights and any paths of Text steps, given by
-functions that just read an item's fields. With two paths, the first list is also checked for Int and
-u8 steps, with a baseline or without. They assume the claims of Stet's standard library, such as that its sorts sort.
+functions that just read an item's fields. With two paths, the first list is also checked for Int
+and u8 steps, with a baseline or without. They assume the claims of Stet's standard library, such as
+that its sorts sort.
 
 To have the first list proved for your own types and functions, claim it of your function that calls
 the package, which adds about a minute to your first `stet prove`. slow/importer.sh has claims to
