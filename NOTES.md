@@ -1,7 +1,12 @@
 # Notes
 
 ## Open questions about the spec
-None.
+- **What is a share of, when every expected weight is 0?** The ticket on shares says that against a
+  baseline it's a share of the expected weight, which would then be 0. Rule 7 says that the report is
+  the one with no baseline, where it's a share of the weight. The ticket doesn't name rule 7, so the
+  rule is kept, and on just those inputs the share is of the weight. With a weight of 74 and a share
+  of 2,500, the threshold is then 19, where the ticket's words give 1. The cost is a jump: expect 1 of
+  any item, and it is 1. Should rule 7 hold only for calls with no share?
 
 ## Rules that must always hold
 1. Each of my items is charged exactly once, to a reported place that it lies in or to the
@@ -12,11 +17,18 @@ None.
    was expected there, or for excess that another spot explains.
 3. Nothing heavy is missed: no place that's left out has unexplained weight reaching the threshold.
 4. A spot is reported at its most specific level, and its total is all the weight that lies in it.
-5. A report never has more lines than I asked for, and my threshold is raised only if it has to be,
-   to one where 1 less wouldn't fit. My least rise is never changed.
+5. A report never has more lines than I asked for, and my starting threshold is raised only if it has
+   to be, to one where 1 less wouldn't fit. My least rise is never changed.
 6. The order of my items doesn't change which places are reported, or their weights.
 7. If every expected weight is 0, I get the report that I'd get with no baseline, whatever the least
    rise.
+8. With a share, I get just the report that I'd get by passing the starting threshold myself.
+9. The threshold that's used is never below the one that I passed, or below my share before it's
+   rounded.
+
+The starting threshold is the one that I passed or my share of the whole, whichever is larger. The
+share is in hundredths of a percent, and its amount is rounded up, exactly. The whole is the weight of
+all the items. Against a baseline it's their expected weight, unless that's 0, when rule 7 applies.
 
 With a baseline, rules 2 to 4 mean this test, which each place takes once, at its turn. Take its items
 that no earlier spot was charged with. Their excess is their weight less their expected weight. The
@@ -41,6 +53,8 @@ place is reported, and charged with all of them, if and only if the excess reach
 - A place has its own turn even if it has just the same items as a deeper one. So with a baseline and
   two paths, a town of one street can be reported where the street wasn't, if a spot in between took
   the items that were below expectation.
+- A share below 0 or above 10,000 is refused after a bad threshold or limit on lines, and before
+  anything else. A threshold below 1 is refused even if the share would lift it.
 - A call with a baseline is first refused for whatever a call without one would be. Then come a
   negative least rise, the first negative expected weight, and an expected total of 2^63 - 1 or more,
   in that order.
