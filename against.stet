@@ -162,9 +162,9 @@ pub fn find_crossed_against<Item, First: Key + Copy + Owned, Second: Key + Copy 
     result.is_right_for(rows, result.spots.map(spot => spot.place), least_rise)
   }
 
-  check_limits(threshold, max_lines)
+  check_limits(threshold, max_lines, 0)
   weights = items.map(weight)
-  check_weights(weights)
+  _ = checked_total(weights)
   if least_rise < 0 { fail BaselineProblem.negative_least_rise }
   expected_weights = items.map(expected)
   check_expected(expected_weights)
@@ -188,7 +188,7 @@ fn check_expected(expected: [Int]) fails BaselineProblem {
     fail :negative_expected_weight(item)
   }
 
-  check_weights(expected) catch _ { fail :expected_total_too_large }
+  _ = checked_total(expected) catch _ { fail :expected_total_too_large }
 }
 
 // The claims above are written in these terms.

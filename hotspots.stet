@@ -11,7 +11,8 @@ import ./lemmas/comparing { rises_are_spots, too_many_rises_are_too_long }
 import ./lemmas/one_path { spots_have_one_path }
 import ./rules {
   Pair, Row, are_charged_in_turn, are_the_rises, are_the_spots, has_too_many_rises, have_one_path,
-  is_too_long, stands_out, total_expected, total_weight, unexplained_expected, unexplained_weight,
+  is_too_long, stands_out, starting_threshold, total_expected, total_weight, unexplained_expected,
+  unexplained_weight,
 }
 import ./search { search }
 
@@ -30,7 +31,8 @@ pub data Report<Place> {
   spots: List<Spot<Place>>,
   // The weight of the items that no spot explains.
   remainder: Int,
-  // The threshold that was used. It's the caller's, unless it had to be raised to fit `max_lines`.
+  // The threshold that was used. It's the caller's, or their share's amount if that's larger,
+  // unless it had to be raised to fit `max_lines`.
   threshold: Int,
   // For each item, the position of its spot in `spots`, or none if it's in the remainder.
   charged_to: List<Size?>,
@@ -42,6 +44,7 @@ pub type Problem =
   | total_too_large
   | threshold_below_one
   | negative_max_lines
+  | share_out_of_range
 
 Problem is Shown {
   fn text(self) -> Text {
@@ -50,12 +53,18 @@ Problem is Shown {
       :total_too_large => "the weights have to add up to less than {Int.max_value()}"
       :threshold_below_one => "the threshold has to be at least 1"
       :negative_max_lines => "max_lines can't be negative"
+      :share_out_of_range => "least_share has to be from 0 to {whole_share}"
     }
   }
 }
 
+const whole_share = 10_000  // A share is in hundredths of a percent.
+
 // Finds the heavy spots in one hierarchy. `path` gives an item's steps from general to specific, as
 // in [region, town, street], and paths may differ in length. Each function is called once an item.
+//
+// `least_share` is in hundredths of a percent, so 500 is 5%. That share of all the items' weight,
+// rounded up, takes the threshold's place if it's larger.
 //
 // With `max_lines`, the threshold is raised to the lowest one that gives at most that many spots.
 pub fn find<Item, Step: Key + Copy + Owned, E>(
@@ -64,15 +73,18 @@ pub fn find<Item, Step: Key + Copy + Owned, E>(
   path: fn(Item) -> List<Step> fails E,
   threshold: Int,
   max_lines: Int? = none,
+  least_share: Int = 0,
 ) -> Report<List<Step>> fails Problem | E {
   spec rows = items.map(item => Row { weight: weight(item), place: (List<()>(), path(item)) })
-  claim succeeds == is_acceptable(items.map(weight), threshold, max_lines)
+  spec start = starting_threshold(threshold, least_share, items.map(weight).sum())
+  claim succeeds
+    == (is_acceptable(items.map(weight), threshold, max_lines) and is_acceptable_share(least_share))
   claim if succeeds { result.accounts_for(items.map(weight)) }
-  claim if succeeds { result.keeps_to(threshold, max_lines) }
+  claim if succeeds { result.keeps_to(start, max_lines) }
 
   // No threshold that was passed over would have fitted.
   claim if succeeds and max_lines is some(limit) {
-    every lower in threshold..result.threshold { is_too_long(rows, lower, limit) }
+    every lower in start..result.threshold { is_too_long(rows, lower, limit) }
   }
 
   // It has just the heavy places, each with its own items and the right weights.
@@ -81,7 +93,7 @@ pub fn find<Item, Step: Key + Copy + Owned, E>(
   }
 
   // One hierarchy is two, where every item is at the top of the first.
-  crossed = find_crossed(items, weight, _ => List<()>(), path, threshold, max_lines)
+  crossed = find_crossed(items, weight, _ => List<()>(), path, threshold, max_lines, least_share)
   proof rises_are_spots(rows, crossed.threshold, 0, crossed.spots.map(spot => spot.place))
   proof spots_have_one_path(rows, crossed.threshold, 0, crossed.spots.map(spot => spot.place))
   Report {
@@ -102,6 +114,8 @@ pub fn find<Item, Step: Key + Copy + Owned, E>(
 // Two places can overlap without one being inside the other. The one with more steps in its two
 // paths together gets its turn first, and on a tie, the one with the longer first path.
 //
+// `least_share` sets the threshold to start from, as in `find`.
+//
 // With `max_lines`, a threshold that gives more spots is raised to one that fits, where 1 less
 // doesn't. It may not be the lowest that fits, since here a higher threshold can give more spots.
 pub fn find_crossed<Item, First: Key + Copy + Owned, Second: Key + Copy + Owned, E>(
@@ -111,20 +125,23 @@ pub fn find_crossed<Item, First: Key + Copy + Owned, Second: Key + Copy + Owned,
   second_path: fn(Item) -> List<Second> fails E,
   threshold: Int,
   max_lines: Int? = none,
+  least_share: Int = 0,
 ) -> Report<(List<First>, List<Second>)> fails Problem | E {
   spec rows =
     items.map(item => Row { weight: weight(item), place: (first_path(item), second_path(item)) })
-  claim succeeds == is_acceptable(items.map(weight), threshold, max_lines)
+  spec start = starting_threshold(threshold, least_share, items.map(weight).sum())
+  claim succeeds
+    == (is_acceptable(items.map(weight), threshold, max_lines) and is_acceptable_share(least_share))
   claim if succeeds { result.accounts_for(items.map(weight)) }
-  claim if succeeds { result.keeps_to(threshold, max_lines) }
+  claim if succeeds { result.keeps_to(start, max_lines) }
 
   // The threshold is raised only if it has to be, and to one where 1 less wouldn't fit.
-  claim if succeeds and result.threshold > threshold and max_lines is some(limit) {
-    is_too_long(rows, threshold, limit) and is_too_long(rows, result.threshold - 1, limit)
+  claim if succeeds and result.threshold > start and max_lines is some(limit) {
+    is_too_long(rows, start, limit) and is_too_long(rows, result.threshold - 1, limit)
   }
 
   claim if succeeds and have_one_path(rows) and max_lines is some(limit) {
-    every lower in threshold..result.threshold { is_too_long(rows, lower, limit) }
+    every lower in start..result.threshold { is_too_long(rows, lower, limit) }
   }
 
   // It has just the heavy places, each with its own items and the right weights.
@@ -132,12 +149,13 @@ pub fn find_crossed<Item, First: Key + Copy + Owned, Second: Key + Copy + Owned,
     result.is_right_for(rows, result.spots.map(spot => spot.place))
   }
 
-  check_limits(threshold, max_lines)
+  check_limits(threshold, max_lines, least_share)
   weights = items.map(weight)
-  check_weights(weights)
+  total = checked_total(weights)
+  lowest = lifted_to_share(threshold, least_share, total)
   zeros = List.filled(items.size, 0)
   baseline = Baseline { expected: zeros, excesses: weights, least_rise: 0 }
-  found = search(items, weights, baseline, first_path, second_path, threshold, max_lines)
+  found = search(items, weights, baseline, first_path, second_path, lowest, max_lines)
 
   // With nothing expected, the rules that the search keeps to are the rules for no baseline.
   proof rises_are_spots(rows, found.threshold, 0, found.spots.map(spot => spot.place))
@@ -159,14 +177,16 @@ fn without_baseline<Place: Owned>(take report: BaselineReport<Place>) -> Report<
   }
 }
 
-fn check_limits(threshold: Int, max_lines: Int?) fails Problem {
+fn check_limits(threshold: Int, max_lines: Int?, least_share: Int) fails Problem {
   if threshold < 1 { fail :threshold_below_one }
   if max_lines is some(limit) and limit < 0 { fail :negative_max_lines }
+  if not (0 <= least_share <= whole_share) { fail :share_out_of_range }
 }
 
 // The total has to stay below the largest Int, so that some threshold is above it.
-fn check_weights(weights: [Int]) fails Problem {
+fn checked_total(weights: [Int]) -> Int fails Problem {
   claim succeeds == (weights.all(weight => weight >= 0) and weights.sum() < Int.max_value())
+  claim if succeeds { result == weights.sum() }
 
   var total = 0
   for item, weight in weights {
@@ -176,6 +196,15 @@ fn check_weights(weights: [Int]) fails Problem {
     if weight >= Int.max_value() - total { fail :total_too_large }
     total += weight
   }
+
+  total
+}
+
+fn lifted_to_share(threshold: Int, least_share: Int, whole: Int) -> Int {
+  require 0 <= least_share <= whole_share and whole >= 0
+  claim result == starting_threshold(threshold, least_share, whole)
+
+  max(threshold, whole.mul_div(least_share, whole_share, :ceiling) else never)
 }
 
 // The claims above are written in these terms.
@@ -187,6 +216,8 @@ pub spec fn is_acceptable(weights: [Int], threshold: Int, max_lines: Int?) -> Bo
     and threshold >= 1
     and (max_lines else 0) >= 0
 }
+
+pub spec fn is_acceptable_share(least_share: Int) -> Bool { 0 <= least_share <= 10_000 }
 
 // Each item is charged to one spot or to the remainder, and the weights add up exactly.
 pub spec fn Report.accounts_for(self, weights: [Int]) -> Bool {

@@ -99,6 +99,12 @@ pub spec fn have_one_path<First: Owned, Second: Owned>(rows: [Row<First, Second>
   every row in rows { row.place.0.size == 0 }
 }
 
+// The caller's threshold, or their share of the whole, rounded up, if that's larger. The share is
+// in hundredths of a percent.
+pub spec fn starting_threshold(threshold: Int, least_share: Int, whole: Int) -> Int {
+  max(threshold, (least_share * whole + 9_999) / 10_000)
+}
+
 // The rest is for reports against a baseline.
 
 pub spec fn total_expected<First: Owned, Second: Owned>(

@@ -1,0 +1,151 @@
+import hotspots { Problem, Report }
+
+// `address` has / between its steps.
+data Item { address: Text, weight: Int, kind: Text = "" }
+
+fn steps_of(path: Str) -> List<Text> { path.split('/').map(step => copy step) }
+
+fn by_address(items: [Item], share: Int, threshold: Int = 1, max_lines: Int? = none) -> List<Text> {
+  report = hotspots.find(
+    items,
+    item => item.weight,
+    item => steps_of(item.address),
+    threshold,
+    max_lines,
+    least_share: share,
+  )
+  lines_of(report, path => "/{path.join("/")}")
+}
+
+fn by_address_and_kind(
+  items: [Item],
+  share: Int,
+  threshold: Int = 1,
+  max_lines: Int? = none,
+) -> List<Text> {
+  report = hotspots.find_crossed(
+    items,
+    item => item.weight,
+    item => steps_of(item.address),
+    item => [item.kind],
+    threshold,
+    max_lines,
+    least_share: share,
+  )
+  lines_of(report, name_of)
+}
+
+fn name_of(place: (List<Text>, List<Text>)) -> Text { "/{place.0.join("/")}, /{place.1.join("/")}" }
+
+fn lines_of<Place>(report: Report<Place>, name: fn(Place) -> Text) -> List<Text> {
+  var lines: List<Text> = ["threshold: {report.threshold}"]
+  for spot in report.spots { lines.push("{name(spot.place)}: {spot.own} of {spot.total}") }
+  lines + ["remainder: {report.remainder}"]
+}
+
+// These weigh 74.
+const complaints: List<Item> = [
+  Item { address: "North/Ashby/Mill Lane", kind: "noise", weight: 42 },
+  Item { address: "North/Ashby/High Street", kind: "litter", weight: 12 },
+  Item { address: "North/Ashby/Park Row", kind: "dogs", weight: 11 },
+  Item { address: "South/Dale/The Green", kind: "litter", weight: 9 },
+]
+
+test "a share of all the weight is rounded up, and is the threshold" {
+  expect by_address(complaints, share: 2500) == [
+    "threshold: 19",
+    "/North/Ashby/Mill Lane: 42 of 42",
+    "/North/Ashby: 23 of 65",
+    "remainder: 9",
+  ]
+  expect by_address_and_kind(complaints, share: 2500) == [
+    "threshold: 19",
+    "/North/Ashby/Mill Lane, /noise: 42 of 42",
+    "/North/Ashby, /: 23 of 65",
+    "remainder: 9",
+  ]
+}
+
+test "a share that comes out whole isn't rounded" {
+  expect by_address(complaints, share: 5000)[0] == "threshold: 37"
+  expect by_address(complaints, share: 5001)[0] == "threshold: 38"
+}
+
+test "a share's threshold is raised to fit the lines" {
+  expect by_address(complaints, share: 1500) == [
+    "threshold: 12",
+    "/North/Ashby/Mill Lane: 42 of 42",
+    "/North/Ashby/High Street: 12 of 12",
+    "/: 20 of 74",
+    "remainder: 0",
+  ]
+  expect by_address(complaints, share: 1500, max_lines: 2) == [
+    "threshold: 13",
+    "/North/Ashby/Mill Lane: 42 of 42",
+    "/North/Ashby: 23 of 65",
+    "remainder: 9",
+  ]
+}
+
+test "a threshold above the share is kept" {
+  expect by_address(complaints, share: 2500, threshold: 24)
+    == ["threshold: 24", "/North/Ashby/Mill Lane: 42 of 42", "/: 32 of 74", "remainder: 0"]
+  expect by_address([], share: 10_000, threshold: 5) == ["threshold: 5", "remainder: 0"]
+}
+
+test "a share is exact for huge weights" {
+  items = [
+    Item { address: "Ashby", weight: 9_000_000_000_000_000_000 },
+    Item { address: "Dale", weight: 1 },
+  ]
+  expect by_address(items, share: 1) == [
+    "threshold: 900000000000001",
+    "/Ashby: 9000000000000000000 of 9000000000000000000",
+    "remainder: 1",
+  ]
+  expect by_address(items, share: 10_000) == [
+    "threshold: 9000000000000000001",
+    "/: 9000000000000000001 of 9000000000000000001",
+    "remainder: 0",
+  ]
+}
+
+test "all of the largest total can still be raised to fit no lines" {
+  most = Int.max_value() - 1
+  expect by_address([Item { address: "Ashby", weight: most }], share: 10_000, max_lines: 0)
+    == ["threshold: {most + 1}", "remainder: {most}"]
+}
+
+test "a share out of range is refused ahead of a bad weight" {
+  share = each(-1, 10_001, Int.min_value(), Int.max_value())
+  items = [Item { address: "Ashby", weight: each(1, -1, Int.max_value()) }]
+  expect by_address(items, share) fails :share_out_of_range
+  expect by_address_and_kind(items, share) fails :share_out_of_range
+}
+
+test "a bad threshold or limit on lines is refused first, whatever the share" {
+  share = each(-1, 500)
+  expect by_address(complaints, share, threshold: 0) fails :threshold_below_one
+  expect by_address(complaints, share, max_lines: -1) fails :negative_max_lines
+}
+
+expect "{Problem.share_out_of_range}" == "least_share has to be from 0 to 10000"
+
+test "each function is called once an item" {
+  var weighed = 0, placed = 0
+  report = hotspots.find(
+    [2, 3, 4],
+    item => {
+      weighed += 1
+      item
+    },
+    item => {
+      placed += 1
+      [item]
+    },
+    1,
+    least_share: 3000,
+  )
+
+  expect report.threshold == 3 and (weighed, placed) == (3, 3)
+}
