@@ -22,7 +22,8 @@ pub data BaselineReport<Place> {
   // The weight of the items that no spot explains, and what was expected of them.
   remainder: Int,
   expected_remainder: Int,
-  // The threshold that was used. It's the caller's, unless it had to be raised to fit `max_lines`.
+  // The threshold that was used. It's the caller's, or their share's amount if that's larger,
+  // unless it had to be raised to fit `max_lines`.
   threshold: Int,
   // For each item, the position of its spot in `spots`, or none if it's in the remainder.
   charged_to: List<Size?>,
@@ -49,6 +50,9 @@ BaselineProblem is Shown {
 // their `expected` weight. It's reported if that reaches the threshold, and is at least
 // `least_rise` percent of what was expected. Each function is called once an item.
 //
+// `least_share` is a share of all the items' expected weight, so that a bad month doesn't raise its
+// own bar. If nothing at all is expected, it's a share of their weight, as in `find`.
+//
 // With `max_lines`, a threshold that gives more spots is raised to one that fits, where 1 less
 // doesn't. With no least rise, that's the lowest that fits.
 pub fn find_against<Item, Step: Key + Copy + Owned, E>(
@@ -59,6 +63,7 @@ pub fn find_against<Item, Step: Key + Copy + Owned, E>(
   threshold: Int,
   max_lines: Int? = none,
   least_rise: Int = 0,
+  least_share: Int = 0,
 ) -> BaselineReport<List<Step>> fails Problem | BaselineProblem | E {
   spec rows = items.map(item => Row {
     weight: weight(item),
@@ -66,21 +71,24 @@ pub fn find_against<Item, Step: Key + Copy + Owned, E>(
     expected: expected(item),
   })
 
+  spec whole = whole_against(items.map(weight), items.map(expected))
+  spec start = starting_threshold(threshold, least_share, whole)
   claim succeeds
     == (is_acceptable(items.map(weight), threshold, max_lines)
+      and is_acceptable_share(least_share)
       and is_acceptable_baseline(items.map(expected), least_rise))
   claim if succeeds { result.accounts_for(items.map(weight), items.map(expected)) }
-  claim if succeeds { result.keeps_to(threshold, max_lines, least_rise) }
+  claim if succeeds { result.keeps_to(start, max_lines, least_rise) }
 
   // The threshold is raised only if it has to be, and to one where 1 less wouldn't fit.
-  claim if succeeds and result.threshold > threshold and max_lines is some(limit) {
-    has_too_many_rises(rows, threshold, least_rise, limit)
+  claim if succeeds and result.threshold > start and max_lines is some(limit) {
+    has_too_many_rises(rows, start, least_rise, limit)
       and has_too_many_rises(rows, result.threshold - 1, least_rise, limit)
   }
 
   // With no least rise, no threshold that was passed over would have fitted.
   claim if succeeds and least_rise == 0 and max_lines is some(limit) {
-    every lower in threshold..result.threshold { has_too_many_rises(rows, lower, 0, limit) }
+    every lower in start..result.threshold { has_too_many_rises(rows, lower, 0, limit) }
   }
 
   // It has just the places that pass their turns, each with its own items and the right weights.
@@ -98,6 +106,7 @@ pub fn find_against<Item, Step: Key + Copy + Owned, E>(
     threshold,
     max_lines,
     least_rise,
+    least_share,
   )
   proof spots_have_one_path(
     rows,
@@ -134,6 +143,7 @@ pub fn find_crossed_against<Item, First: Key + Copy + Owned, Second: Key + Copy 
   threshold: Int,
   max_lines: Int? = none,
   least_rise: Int = 0,
+  least_share: Int = 0,
 ) -> BaselineReport<(List<First>, List<Second>)> fails Problem | BaselineProblem | E {
   spec rows = items.map(item => Row {
     weight: weight(item),
@@ -141,20 +151,23 @@ pub fn find_crossed_against<Item, First: Key + Copy + Owned, Second: Key + Copy 
     expected: expected(item),
   })
 
+  spec whole = whole_against(items.map(weight), items.map(expected))
+  spec start = starting_threshold(threshold, least_share, whole)
   claim succeeds
     == (is_acceptable(items.map(weight), threshold, max_lines)
+      and is_acceptable_share(least_share)
       and is_acceptable_baseline(items.map(expected), least_rise))
   claim if succeeds { result.accounts_for(items.map(weight), items.map(expected)) }
-  claim if succeeds { result.keeps_to(threshold, max_lines, least_rise) }
+  claim if succeeds { result.keeps_to(start, max_lines, least_rise) }
 
   // The threshold is raised only if it has to be, and to one where 1 less wouldn't fit.
-  claim if succeeds and result.threshold > threshold and max_lines is some(limit) {
-    has_too_many_rises(rows, threshold, least_rise, limit)
+  claim if succeeds and result.threshold > start and max_lines is some(limit) {
+    has_too_many_rises(rows, start, least_rise, limit)
       and has_too_many_rises(rows, result.threshold - 1, least_rise, limit)
   }
 
   claim if succeeds and have_one_path(rows) and least_rise == 0 and max_lines is some(limit) {
-    every lower in threshold..result.threshold { has_too_many_rises(rows, lower, 0, limit) }
+    every lower in start..result.threshold { has_too_many_rises(rows, lower, 0, limit) }
   }
 
   // It has just the places that pass their turns, each with its own items and the right weights.
@@ -162,15 +175,19 @@ pub fn find_crossed_against<Item, First: Key + Copy + Owned, Second: Key + Copy 
     result.is_right_for(rows, result.spots.map(spot => spot.place), least_rise)
   }
 
-  check_limits(threshold, max_lines, 0)
+  check_limits(threshold, max_lines, least_share)
   weights = items.map(weight)
-  _ = checked_total(weights)
+  total = checked_total(weights)
   if least_rise < 0 { fail BaselineProblem.negative_least_rise }
   expected_weights = items.map(expected)
-  check_expected(expected_weights)
+  expected_total = checked_expected_total(expected_weights)
+
+  // With nothing expected, the report has to be the one with no baseline (NOTES.md, rule 7).
+  base = if expected_total == 0 { total } else { expected_total }
+  lowest = lifted_to_share(threshold, least_share, base)
   excesses = List.filled_by(items.size, item => weights[item] - expected_weights[item])
   baseline = Baseline { expected: expected_weights, excesses, least_rise }
-  report = search(items, weights, baseline, first_path, second_path, threshold, max_lines)
+  report = search(items, weights, baseline, first_path, second_path, lowest, max_lines)
   prove rows == range_list(0, items.size).map(at => Row {
     weight: weights[at],
     place: (first_path(items[at]), second_path(items[at])),
@@ -181,14 +198,15 @@ pub fn find_crossed_against<Item, First: Key + Copy + Owned, Second: Key + Copy 
 }
 
 // A negative weight is looked for first, since the total may only be too large without it.
-fn check_expected(expected: [Int]) fails BaselineProblem {
+fn checked_expected_total(expected: [Int]) -> Int fails BaselineProblem {
   claim succeeds == (expected.all(weight => weight >= 0) and expected.sum() < Int.max_value())
+  claim if succeeds { result == expected.sum() }
 
   if expected.find_where(weight => weight < 0) is some(item) {
     fail :negative_expected_weight(item)
   }
 
-  _ = checked_total(expected) catch _ { fail :expected_total_too_large }
+  checked_total(expected) catch _ { fail :expected_total_too_large }
 }
 
 // The claims above are written in these terms.

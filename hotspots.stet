@@ -12,7 +12,7 @@ import ./lemmas/one_path { spots_have_one_path }
 import ./rules {
   Pair, Row, are_charged_in_turn, are_the_rises, are_the_spots, has_too_many_rises, have_one_path,
   is_too_long, stands_out, starting_threshold, total_expected, total_weight, unexplained_expected,
-  unexplained_weight,
+  unexplained_weight, whole_against,
 }
 import ./search { search }
 

@@ -107,6 +107,11 @@ pub spec fn starting_threshold(threshold: Int, least_share: Int, whole: Int) -> 
 
 // The rest is for reports against a baseline.
 
+// What a share is taken of. If nothing is expected, it's what it would be with no baseline.
+pub spec fn whole_against(weights: [Int], expected: [Int]) -> Int {
+  if expected.sum() == 0 { weights.sum() } else { expected.sum() }
+}
+
 pub spec fn total_expected<First: Owned, Second: Owned>(
   rows: [Row<First, Second>],
   place: Pair<First, Second>,

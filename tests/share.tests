@@ -1,7 +1,7 @@
-import hotspots { Problem, Report }
+import hotspots { BaselineReport, Problem, Report }
 
 // `address` has / between its steps.
-data Item { address: Text, weight: Int, kind: Text = "" }
+data Item { address: Text, weight: Int, expected: Int = 0, kind: Text = "" }
 
 fn steps_of(path: Str) -> List<Text> { path.split('/').map(step => copy step) }
 
@@ -148,4 +148,148 @@ test "each function is called once an item" {
   )
 
   expect report.threshold == 3 and (weighed, placed) == (3, 3)
+}
+
+// The rest is about calls with a baseline.
+
+fn rises_by_address(
+  items: [Item],
+  share: Int,
+  threshold: Int = 1,
+  max_lines: Int? = none,
+  least_rise: Int = 0,
+) -> List<Text> {
+  report = hotspots.find_against(
+    items,
+    item => item.weight,
+    item => item.expected,
+    item => steps_of(item.address),
+    threshold,
+    max_lines,
+    least_rise,
+    least_share: share,
+  )
+  rises_of(report, path => "/{path.join("/")}")
+}
+
+fn rises_by_address_and_kind(items: [Item], share: Int) -> List<Text> {
+  report = hotspots.find_crossed_against(
+    items,
+    item => item.weight,
+    item => item.expected,
+    item => steps_of(item.address),
+    item => [item.kind],
+    threshold: 1,
+    least_share: share,
+  )
+  rises_of(report, name_of)
+}
+
+fn rises_of<Place>(report: BaselineReport<Place>, name: fn(Place) -> Text) -> List<Text> {
+  var lines: List<Text> = ["threshold: {report.threshold}"]
+  for spot in report.spots {
+    lines.push("{name(spot.place)}: {spot.own} against {spot.expected_own}")
+  }
+
+  lines + ["remainder: {report.remainder} against {report.expected_remainder}"]
+}
+
+// These weigh 578, and 556 was expected.
+const months: List<Item> = [
+  Item { address: "North/Ashby/Mill Lane", weight: 28, expected: 1 },
+  Item { address: "North/Ashby/High Street", weight: 520, expected: 495 },
+  Item { address: "South/Dale/The Green", weight: 30, expected: 60 },
+]
+
+test "against a baseline, the share is of the expected weight" {
+  expect rises_by_address(months, share: 480)
+    == ["threshold: 27", "/North/Ashby/Mill Lane: 28 against 1", "remainder: 550 against 555"]
+  expect rises_by_address(months, share: 500)
+    == ["threshold: 28", "/North/Ashby: 548 against 496", "remainder: 30 against 60"]
+}
+
+test "the least rise works beside a share, and doesn't change its threshold" {
+  expect rises_by_address(months, share: 400) == [
+    "threshold: 23",
+    "/North/Ashby/Mill Lane: 28 against 1",
+    "/North/Ashby/High Street: 520 against 495",
+    "remainder: 30 against 60",
+  ]
+  expect rises_by_address(months, share: 400, least_rise: 10)
+    == ["threshold: 23", "/North/Ashby/Mill Lane: 28 against 1", "remainder: 550 against 555"]
+}
+
+test "two paths take a share of the expected weight too" {
+  items = [
+    Item { address: "Mill Lane", kind: "noise", weight: 9, expected: 1 },
+    Item { address: "Mill Lane", kind: "dogs", weight: 9, expected: 1 },
+    Item { address: "Mill Lane", kind: "litter", weight: 0, expected: 10 },
+    Item { address: "High Street", kind: "litter", weight: 9 },
+    Item { address: "Park Row", kind: "litter", weight: 9 },
+    Item { address: "Quay", kind: "litter", weight: 9 },
+  ]
+
+  expect rises_by_address_and_kind(items, share: 8000) == [
+    "threshold: 10",
+    "/, /litter: 27 against 10",
+    "/, /: 18 against 2",
+    "remainder: 0 against 0",
+  ]
+}
+
+test "a share is exact for a huge expected weight" {
+  most = Int.max_value() - 1
+  items = [Item { address: "Ashby", weight: 0, expected: most }]
+  expect rises_by_address(items, share: 9999)[0] == "threshold: 9222449699651090329"
+  expect rises_by_address(items, share: 10_000)[0] == "threshold: {most}"
+}
+
+test "with nothing expected, a share gives the report that it gives with no baseline" {
+  expect rises_by_address(complaints, share: 2500, least_rise: each(0, 300)) == [
+    "threshold: 19",
+    "/North/Ashby/Mill Lane: 42 against 0",
+    "/North/Ashby: 23 against 0",
+    "remainder: 9 against 0",
+  ]
+}
+
+test "with anything at all expected, the share is of that" {
+  items = complaints + [Item { address: "South", weight: 0, expected: 1 }]
+  expect rises_by_address(items, share: 2500)[0] == "threshold: 1"
+}
+
+test "a share out of range is refused ahead of a bad weight, least rise or expected weight" {
+  share = each(-1, 10_001)
+  items = [Item { address: "Ashby", weight: each(1, -1), expected: each(1, -1, Int.max_value()) }]
+  expect rises_by_address(items, share, least_rise: each(0, -1)) fails :share_out_of_range
+  expect rises_by_address_and_kind(items, share) fails :share_out_of_range
+}
+
+test "against a baseline too, a bad threshold or limit on lines is refused first" {
+  share = each(-1, 500)
+  expect rises_by_address(months, share, threshold: 0) fails :threshold_below_one
+  expect rises_by_address(months, share, max_lines: -1) fails :negative_max_lines
+}
+
+test "against a baseline too, each function is called once an item" {
+  var weighed = 0, expected = 0, placed = 0
+  report = hotspots.find_against(
+    [2, 3, 4],
+    item => {
+      weighed += 1
+      item
+    },
+    _ => {
+      expected += 1
+      1
+    },
+    item => {
+      placed += 1
+      [item]
+    },
+    1,
+    least_share: 10_000,
+  )
+
+  expect report.threshold == 3 and (weighed, expected, placed) == (3, 3, 3)
 }
