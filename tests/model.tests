@@ -8,7 +8,12 @@ type Path = List<Int>
 type Place = (Path, Path)
 data Item { first: Path, second: Path, weight: Int, expected: Int = 0 }
 
-fn report_on(items: [Item], threshold: Int, max_lines: Int? = none) -> Report<Place> {
+fn report_on(
+  items: [Item],
+  threshold: Int,
+  max_lines: Int? = none,
+  share: Int = 0,
+) -> Report<Place> {
   hotspots.find_crossed(
     items,
     item => item.weight,
@@ -16,6 +21,7 @@ fn report_on(items: [Item], threshold: Int, max_lines: Int? = none) -> Report<Pl
     item => item.second,
     threshold,
     max_lines,
+    share,
   )
 }
 
@@ -284,6 +290,7 @@ fn report_against(
   threshold: Int,
   least_rise: Int,
   max_lines: Int? = none,
+  share: Int = 0,
 ) -> BaselineReport<Place> {
   hotspots.find_crossed_against(
     items,
@@ -294,6 +301,7 @@ fn report_against(
     threshold,
     max_lines,
     least_rise,
+    share,
   )
 }
 
@@ -449,12 +457,95 @@ test "with nothing expected, the report is the one with no baseline" (seed: u64)
   items = random_items(edit rng)
   threshold = 1 + rng.below(8)
   max_lines = if rng.below(4) == 0 { none } else { some(rng.below(12)) }
-  plain = report_on(items, threshold, max_lines)
-  against = report_against(items, threshold, random_rise(edit rng), max_lines)
+  share = if each(false, true) { random_share(edit rng) } else { 0 }
+  plain = report_on(items, threshold, max_lines, share)
+  against = report_against(items, threshold, random_rise(edit rng), max_lines, share)
   expect against.spots.map(spot => (spot.place, spot.own, spot.total))
     == plain.spots.map(spot => (spot.place, spot.own, spot.total))
   expect (against.remainder, against.threshold, against.charged_to)
     == (plain.remainder, plain.threshold, plain.charged_to)
   expect against.expected_remainder == 0
   expect against.spots.all(spot => spot.expected_own == 0 and spot.expected_total == 0)
+}
+
+// The rest is about shares.
+
+// Most are small, since a large share leaves few spots.
+fn random_share(edit rng: random.Rng) -> Int {
+  [1, 10_000, rng.below(10_001), rng.below(2000), 100 * rng.below(20)][rng.below(5)]
+}
+
+fn model_start(threshold: Int, share: Int, whole: Int) -> Int {
+  exact = i128(share) * whole
+  amount = exact / 10_000 + if exact % 10_000 == 0 { 0 } else { 1 }
+  max(threshold, Int(amount))
+}
+
+// The items are light ones that often tie, or else may weigh nearly the largest total.
+fn light_or_heavy_items(edit rng: random.Rng) -> List<Item> {
+  if rng.below(2) == 0 { random_items(edit rng) } else { items_shaped(edit rng, :deep_both) }
+}
+
+test "a share gives the report that its starting threshold does" (seed: u64) {
+  set_time_limit(120s)
+  var rng = random.new(seed)
+  items = light_or_heavy_items(edit rng)
+  (threshold, share) = (1 + rng.below(12), random_share(edit rng))
+  whole = items.sum(item => item.weight)
+  start = model_start(threshold, share, whole)
+  expect outcome_of(report_on(items, threshold, none, share)) == model(items, start)
+
+  for max_lines in [none, some(rng.below(8))] {
+    report = report_on(items, threshold, max_lines, share)
+    expect report == report_on(items, start, max_lines)
+    expect report.threshold >= threshold and 10_000 * i128(report.threshold) >= i128(share) * whole
+    expect hotspots.find(
+      items,
+      item => item.weight,
+      item => item.first,
+      threshold,
+      max_lines,
+      share,
+    ) == hotspots.find(items, item => item.weight, item => item.first, start, max_lines)
+  }
+}
+
+fn one_path_against(
+  items: [Item],
+  threshold: Int,
+  least_rise: Int,
+  max_lines: Int?,
+  share: Int = 0,
+) -> BaselineReport<Path> {
+  hotspots.find_against(
+    items,
+    item => item.weight,
+    item => item.expected,
+    item => item.first,
+    threshold,
+    max_lines,
+    least_rise,
+    share,
+  )
+}
+
+test "against a baseline: a share gives the report that its starting threshold does" (seed: u64) {
+  set_time_limit(120s)
+  var rng = random.new(seed)
+  plain = light_or_heavy_items(edit rng)
+  items = with_baseline(edit rng, plain)
+  (threshold, share, rise) = (1 + rng.below(6), random_share(edit rng), random_rise(edit rng))
+  is_anything_expected = items.any(item => item.expected > 0)
+  whole = items.sum(item => if is_anything_expected { item.expected } else { item.weight })
+  start = model_start(threshold, share, whole)
+  expect rises_of(report_against(items, threshold, rise, none, share), place => place)
+    == model_against(items, start, rise)
+
+  for max_lines in [none, some(rng.below(4))] {
+    report = report_against(items, threshold, rise, max_lines, share)
+    expect report == report_against(items, start, rise, max_lines)
+    expect report.threshold >= threshold and 10_000 * i128(report.threshold) >= i128(share) * whole
+    expect one_path_against(items, threshold, rise, max_lines, share)
+      == one_path_against(items, start, rise, max_lines)
+  }
 }

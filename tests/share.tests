@@ -87,6 +87,23 @@ test "a share's threshold is raised to fit the lines" {
   ]
 }
 
+// Thresholds of 6, 7 and 8 give two lines, three and one. 30% of the weight rounds up to 7.
+test "the lines are fitted after the share is taken, since a higher threshold can give more" {
+  var items = List<(List<Text>, Text, Int)>()
+  for kind in ["x", "y", "z"] { items.extend([(["a"], kind, 2), ([], kind, 5)]) }
+
+  report = hotspots.find_crossed(
+    items,
+    item => item.2,
+    item => item.0,
+    item => [item.1],
+    threshold: 1,
+    max_lines: 2,
+    least_share: 3000,
+  )
+  expect report.threshold == 8 and report.spots.size == 1
+}
+
 test "a threshold above the share is kept" {
   expect by_address(complaints, share: 2500, threshold: 24)
     == ["threshold: 24", "/North/Ashby/Mill Lane: 42 of 42", "/: 32 of 74", "remainder: 0"]
