@@ -3,9 +3,12 @@
 
 import ./hotspots {
   BaselineReport, Report, find, find_against, find_crossed, find_crossed_against, is_acceptable,
-  is_acceptable_baseline,
+  is_acceptable_baseline, is_acceptable_share,
 }
-import ./rules { Pair, Row, have_one_path, unexplained_expected, unexplained_weight }
+import ./rules {
+  Pair, Row, have_one_path, starting_threshold, unexplained_expected, unexplained_weight,
+  whole_against,
+}
 import ./lemmas/comparing { rises_are_spots, spots_are_unique, weights_agree }
 import ./lemmas/one_path { spots_have_one_path }
 import ./charging { share, weight_charged }
@@ -14,10 +17,17 @@ import ./items { sum_by_position }
 pub type Item = Row<Text, Text> where it.expected == 0
 pub type Place = Pair<Text, Text>
 
-pub fn report_on(items: [Item], threshold: Int, max_lines: Int?) -> Report<Place> {
+pub fn report_on(
+  items: [Item],
+  threshold: Int,
+  max_lines: Int?,
+  least_share: Int,
+) -> Report<Place> {
   claim never panics
   claim terminates
-  claim succeeds == is_acceptable(items.map(item => item.weight), threshold, max_lines)
+  claim succeeds
+    == (is_acceptable(items.map(item => item.weight), threshold, max_lines)
+      and is_acceptable_share(least_share))
   claim if succeeds { result.accounts_for(items.map(item => item.weight)) }
   claim if succeeds {
     result.is_right_for(items, result.spots.map(spot => spot.place))
@@ -30,6 +40,7 @@ pub fn report_on(items: [Item], threshold: Int, max_lines: Int?) -> Report<Place
     item => item.place.1,
     threshold,
     max_lines,
+    least_share,
   )
 }
 
@@ -40,8 +51,13 @@ spec fn lies_in(inner: Place, outer: Place) -> Bool {
 spec fn is_inside(inner: Place, outer: Place) -> Bool { lies_in(inner, outer) and inner != outer }
 
 // A spot is never blamed for an item that's somewhere else, or in a reported place inside it.
-pub proof fn no_spot_is_blamed_wrongly(items: [Item], threshold: Int, max_lines: Int?) {
-  claim if report_on(items, threshold, max_lines) returns report {
+pub proof fn no_spot_is_blamed_wrongly(
+  items: [Item],
+  threshold: Int,
+  max_lines: Int?,
+  least_share: Int,
+) {
+  claim if report_on(items, threshold, max_lines, least_share) returns report {
     every at, item in items {
       if report.charged_to[at] is some(line) {
         lies_in(item.place, report.spots[line].place) and every child in report.spots {
@@ -68,12 +84,18 @@ spec fn is_overlooked(items: [Item], report: Report<Place>, place: Place, at: In
 }
 
 // No heavy place is hidden in the remainder, or blurred into a vaguer spot.
-pub proof fn no_place_is_overlooked(items: [Item], threshold: Int, max_lines: Int?, place: Place) {
-  claim if report_on(items, threshold, max_lines) returns report {
+pub proof fn no_place_is_overlooked(
+  items: [Item],
+  threshold: Int,
+  max_lines: Int?,
+  least_share: Int,
+  place: Place,
+) {
+  claim if report_on(items, threshold, max_lines, least_share) returns report {
     weight_overlooked(items, report, place) < report.threshold
   }
 
-  if report_on(items, threshold, max_lines) returns report {
+  if report_on(items, threshold, max_lines, least_share) returns report {
     places = report.spots.map(spot => spot.place)
     prove every at, item in items {
       if is_overlooked(items, report, place, at) {
@@ -94,16 +116,17 @@ pub proof fn order_is_ignored(
   shuffled: [Item],
   thresholds: (Int, Int),
   limits: (Int?, Int?),
+  shares: (Int, Int),
 ) {
   require is_permutation(items, shuffled)
-  claim if report_on(items, thresholds.0, limits.0) returns a
-      and report_on(shuffled, thresholds.1, limits.1) returns b
+  claim if report_on(items, thresholds.0, limits.0, shares.0) returns a
+      and report_on(shuffled, thresholds.1, limits.1, shares.1) returns b
       and a.threshold == b.threshold {
     a.spots.size == b.spots.size and every spot in a.spots { b.spots.has(spot) }
   }
 
-  if report_on(items, thresholds.0, limits.0) returns a
-      and report_on(shuffled, thresholds.1, limits.1) returns b
+  if report_on(items, thresholds.0, limits.0, shares.0) returns a
+      and report_on(shuffled, thresholds.1, limits.1, shares.1) returns b
       and a.threshold == b.threshold {
     (in_a, in_b) = (a.spots.map(spot => spot.place), b.spots.map(spot => spot.place))
     rises_are_spots(items, a.threshold, 0, in_a)
@@ -118,30 +141,51 @@ pub proof fn order_is_ignored(
 }
 
 // `max_lines` raises the threshold just when the report without it would be too long.
-pub proof fn raised_only_to_fit(items: [Item], threshold: Int, max_lines: Int) {
-  claim if report_on(items, threshold, none) returns whole
-      and report_on(items, threshold, max_lines) returns fitted {
-    (fitted.threshold == threshold) == (whole.spots.size <= max_lines)
+pub proof fn raised_only_to_fit(items: [Item], threshold: Int, max_lines: Int, least_share: Int) {
+  spec start = starting_threshold(threshold, least_share, items.sum(item => item.weight))
+  claim if report_on(items, threshold, none, least_share) returns whole
+      and report_on(items, threshold, max_lines, least_share) returns fitted {
+    (fitted.threshold == start) == (whole.spots.size <= max_lines)
   }
 
-  order_is_ignored(items, items, (threshold, threshold), (none, max_lines))
+  order_is_ignored(
+    items,
+    items,
+    (threshold, threshold),
+    (none, max_lines),
+    (least_share, least_share),
+  )
 }
 
 pub data Entry { weight: Int, expected: Int, path: List<Text> }
 
-pub fn one_path_report_on(entries: [Entry], threshold: Int, max_lines: Int?) -> Report<List<Text>> {
+pub fn one_path_report_on(
+  entries: [Entry],
+  threshold: Int,
+  max_lines: Int?,
+  least_share: Int,
+) -> Report<List<Text>> {
   claim never panics
   claim terminates
-  claim succeeds == is_acceptable(entries.map(entry => entry.weight), threshold, max_lines)
+  claim succeeds
+    == (is_acceptable(entries.map(entry => entry.weight), threshold, max_lines)
+      and is_acceptable_share(least_share))
 
-  find(entries, entry => entry.weight, entry => entry.path, threshold, max_lines)
+  find(entries, entry => entry.weight, entry => entry.path, threshold, max_lines, least_share)
 }
 
 // With one path, each threshold that was passed over really gives too long a report.
-pub proof fn lowest_fit_is_found(entries: [Entry], threshold: Int, max_lines: Int, lower: Int) {
-  claim if one_path_report_on(entries, threshold, max_lines) returns fitted
-      and threshold <= lower < fitted.threshold
-      and one_path_report_on(entries, lower, none) returns whole {
+pub proof fn lowest_fit_is_found(
+  entries: [Entry],
+  threshold: Int,
+  max_lines: Int,
+  least_share: Int,
+  lower: Int,
+) {
+  spec start = starting_threshold(threshold, least_share, entries.sum(entry => entry.weight))
+  claim if one_path_report_on(entries, threshold, max_lines, least_share) returns fitted
+      and start <= lower < fitted.threshold
+      and one_path_report_on(entries, lower, none, 0) returns whole {
     whole.spots.size > max_lines
   }
 }
@@ -155,15 +199,19 @@ pub fn report_against(
   threshold: Int,
   max_lines: Int?,
   rise: Int,
+  least_share: Int,
 ) -> BaselineReport<Place> {
   spec weights = items.map(item => item.weight)
   spec expected = items.map(item => item.expected)
+  spec start = starting_threshold(threshold, least_share, whole_against(weights, expected))
   claim never panics
   claim terminates
   claim succeeds
-    == (is_acceptable(weights, threshold, max_lines) and is_acceptable_baseline(expected, rise))
+    == (is_acceptable(weights, threshold, max_lines)
+      and is_acceptable_share(least_share)
+      and is_acceptable_baseline(expected, rise))
   claim if succeeds {
-    result.accounts_for(weights, expected) and result.keeps_to(threshold, max_lines, rise)
+    result.accounts_for(weights, expected) and result.keeps_to(start, max_lines, rise)
   }
 
   claim if succeeds {
@@ -185,6 +233,7 @@ pub fn report_against(
     threshold,
     max_lines,
     rise,
+    least_share,
   )
 }
 
@@ -200,14 +249,16 @@ pub proof fn no_spot_was_expected(
   threshold: Int,
   max_lines: Int?,
   rise: Int,
+  least_share: Int,
   line: Size,
 ) {
-  claim if report_against(items, threshold, max_lines, rise) returns report
+  claim if report_against(items, threshold, max_lines, rise, least_share) returns report
       and line < report.spots.size {
     excess_where(items, at => is_charged_to(report, at, line)) >= threshold
   }
 
-  if report_against(items, threshold, max_lines, rise) returns report and line < report.spots.size {
+  if report_against(items, threshold, max_lines, rise, least_share) returns report
+      and line < report.spots.size {
     spot = report.spots[line]
     (weights, expected) = (items.map(item => item.weight), items.map(item => item.expected))
     prove spot.own == weight_charged(weights, report.charged_to, line)
@@ -231,8 +282,9 @@ pub proof fn no_rise_is_blamed_wrongly(
   threshold: Int,
   max_lines: Int?,
   rise: Int,
+  least_share: Int,
 ) {
-  claim if report_against(items, threshold, max_lines, rise) returns report {
+  claim if report_against(items, threshold, max_lines, rise, least_share) returns report {
     every at, item in items {
       if report.charged_to[at] is some(line) {
         lies_in(item.place, report.spots[line].place) and every child in report.spots {
@@ -263,14 +315,15 @@ pub proof fn no_rise_is_overlooked(
   items: [Compared],
   threshold: Int,
   max_lines: Int?,
+  least_share: Int,
   place: Place,
 ) {
   require have_one_path(items)
-  claim if report_against(items, threshold, max_lines, 0) returns report {
+  claim if report_against(items, threshold, max_lines, 0, least_share) returns report {
     excess_where(items, at => is_left_to_vaguer(items, report, place, at)) < report.threshold
   }
 
-  if report_against(items, threshold, max_lines, 0) returns report {
+  if report_against(items, threshold, max_lines, 0, least_share) returns report {
     places = report.spots.map(spot => spot.place)
     spots_have_one_path(items, report.threshold, 0, places)
     prove every at, item in items {
@@ -307,16 +360,17 @@ pub proof fn order_is_ignored_against(
   thresholds: (Int, Int),
   limits: (Int?, Int?),
   rise: Int,
+  shares: (Int, Int),
 ) {
   require is_permutation(items, shuffled)
-  claim if report_against(items, thresholds.0, limits.0, rise) returns a
-      and report_against(shuffled, thresholds.1, limits.1, rise) returns b
+  claim if report_against(items, thresholds.0, limits.0, rise, shares.0) returns a
+      and report_against(shuffled, thresholds.1, limits.1, rise, shares.1) returns b
       and a.threshold == b.threshold {
     a.spots.size == b.spots.size and every spot in a.spots { b.spots.has(spot) }
   }
 
-  if report_against(items, thresholds.0, limits.0, rise) returns a
-      and report_against(shuffled, thresholds.1, limits.1, rise) returns b
+  if report_against(items, thresholds.0, limits.0, rise, shares.0) returns a
+      and report_against(shuffled, thresholds.1, limits.1, rise, shares.1) returns b
       and a.threshold == b.threshold {
     (in_a, in_b) = (a.spots.map(spot => spot.place), b.spots.map(spot => spot.place))
     spots_are_unique(items, shuffled, a.threshold, rise, in_a, in_b)
@@ -331,9 +385,15 @@ pub proof fn order_is_ignored_against(
 
 // If nothing is expected, a threshold gives the spots that it gives with no baseline, whatever the
 // least rise.
-pub proof fn zero_baseline_is_ignored(items: [Item], threshold: Int, max_lines: Int?, rise: Int) {
-  claim if report_on(items, threshold, max_lines) returns plain
-      and report_against(items, threshold, max_lines, rise) returns against
+pub proof fn zero_baseline_is_ignored(
+  items: [Item],
+  threshold: Int,
+  max_lines: Int?,
+  rise: Int,
+  least_share: Int,
+) {
+  claim if report_on(items, threshold, max_lines, least_share) returns plain
+      and report_against(items, threshold, max_lines, rise, least_share) returns against
       and plain.threshold == against.threshold {
     plain.spots.size == against.spots.size and every spot in plain.spots {
       any same in against.spots {
@@ -342,8 +402,8 @@ pub proof fn zero_baseline_is_ignored(items: [Item], threshold: Int, max_lines: 
     }
   }
 
-  if report_on(items, threshold, max_lines) returns plain
-      and report_against(items, threshold, max_lines, rise) returns against
+  if report_on(items, threshold, max_lines, least_share) returns plain
+      and report_against(items, threshold, max_lines, rise, least_share) returns against
       and plain.threshold == against.threshold {
     (in_plain, in_against) =
       (plain.spots.map(spot => spot.place), against.spots.map(spot => spot.place))
@@ -369,11 +429,13 @@ pub fn one_path_report_against(
   threshold: Int,
   max_lines: Int?,
   rise: Int,
+  least_share: Int,
 ) -> BaselineReport<List<Text>> {
   claim never panics
   claim terminates
   claim succeeds
     == (is_acceptable(entries.map(entry => entry.weight), threshold, max_lines)
+      and is_acceptable_share(least_share)
       and is_acceptable_baseline(entries.map(entry => entry.expected), rise))
 
   find_against(
@@ -384,6 +446,7 @@ pub fn one_path_report_against(
     threshold,
     max_lines,
     rise,
+    least_share,
   )
 }
 
@@ -393,11 +456,92 @@ pub proof fn lowest_fit_is_found_against(
   entries: [Entry],
   threshold: Int,
   max_lines: Int,
+  least_share: Int,
   lower: Int,
 ) {
-  claim if one_path_report_against(entries, threshold, max_lines, 0) returns fitted
-      and threshold <= lower < fitted.threshold
-      and one_path_report_against(entries, lower, none, 0) returns whole {
+  spec base =
+    whole_against(entries.map(entry => entry.weight), entries.map(entry => entry.expected))
+  spec start = starting_threshold(threshold, least_share, base)
+  claim if one_path_report_against(entries, threshold, max_lines, 0, least_share) returns fitted
+      and start <= lower < fitted.threshold
+      and one_path_report_against(entries, lower, none, 0, 0) returns whole {
     whole.spots.size > max_lines
+  }
+}
+
+// The rest is about shares.
+
+// `bar` is at least the caller's threshold, and at least their share of the whole, unrounded.
+spec fn is_high_enough(bar: Int, threshold: Int, least_share: Int, whole: Int) -> Bool {
+  bar >= threshold and 10_000 * bar >= least_share * whole
+}
+
+// The threshold that's used is high enough. With no limit on lines, 1 less wouldn't be.
+pub proof fn share_is_kept(items: [Item], threshold: Int, max_lines: Int?, least_share: Int) {
+  spec whole = items.sum(item => item.weight)
+  claim if report_on(items, threshold, max_lines, least_share) returns report {
+    is_high_enough(report.threshold, threshold, least_share, whole)
+      and if max_lines is none {
+        not is_high_enough(report.threshold - 1, threshold, least_share, whole)
+      }
+  }
+}
+
+// So it is against a baseline. If anything is expected, the weights don't move the bar.
+pub proof fn share_is_kept_against(
+  items: [Compared],
+  threshold: Int,
+  max_lines: Int?,
+  rise: Int,
+  least_share: Int,
+) {
+  spec whole = items.sum(item => item.expected)
+  claim if report_against(items, threshold, max_lines, rise, least_share) returns report {
+    is_high_enough(report.threshold, threshold, least_share, whole)
+      and if max_lines is none and whole > 0 {
+        not is_high_enough(report.threshold - 1, threshold, least_share, whole)
+      }
+  }
+}
+
+// If nothing is expected, a share starts from the threshold that it does with no baseline.
+pub proof fn zero_baseline_keeps_the_share(
+  items: [Item],
+  threshold: Int,
+  rise: Int,
+  least_share: Int,
+) {
+  claim if report_on(items, threshold, none, least_share) returns plain
+      and report_against(items, threshold, none, rise, least_share) returns against {
+    plain.threshold == against.threshold
+  }
+}
+
+// A share gives just the report that passing its starting threshold does.
+pub proof fn share_only_sets_the_start(
+  items: [Item],
+  threshold: Int,
+  max_lines: Int?,
+  least_share: Int,
+) {
+  spec start = starting_threshold(threshold, least_share, items.sum(item => item.weight))
+  claim if report_on(items, threshold, max_lines, least_share) returns by_share
+      and report_on(items, start, max_lines, 0) returns by_hand {
+    by_share == by_hand
+  }
+}
+
+pub proof fn share_only_sets_the_start_against(
+  items: [Compared],
+  threshold: Int,
+  max_lines: Int?,
+  rise: Int,
+  least_share: Int,
+) {
+  spec whole = whole_against(items.map(item => item.weight), items.map(item => item.expected))
+  spec start = starting_threshold(threshold, least_share, whole)
+  claim if report_against(items, threshold, max_lines, rise, least_share) returns by_share
+      and report_against(items, start, max_lines, rise, 0) returns by_hand {
+    by_share == by_hand
   }
 }
