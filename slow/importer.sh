@@ -11,8 +11,12 @@ stet new . tool empty > /dev/null
 stet add "$package" local/hotspots > /dev/null
 
 cat > src/main.stet <<'END'
-import local/hotspots { BaselineReport, Report, is_acceptable, is_acceptable_baseline }
-import local/hotspots/rules { Row, has_too_many_rises, have_one_path, is_too_long }
+import local/hotspots {
+  BaselineReport, Report, is_acceptable, is_acceptable_baseline, is_acceptable_share,
+}
+import local/hotspots/rules {
+  Row, has_too_many_rises, have_one_path, is_too_long, starting_threshold, whole_against,
+}
 
 type Kind = noise | litter
 type Area = named(Text) | numbered(u16)
@@ -29,41 +33,45 @@ fn with_one_path<Step: Key + Copy + Owned>(
   entries: [Entry<Step>],
   threshold: Int,
   max_lines: Int?,
+  share: Int,
 ) -> Report<List<Step>> {
   spec weights = entries.map(entry => entry.weight)
   spec rows = entries.map(entry => Row { weight: entry.weight, place: (List<()>(), entry.path) })
+  spec start = starting_threshold(threshold, share, weights.sum())
   claim never panics
   claim terminates
-  claim succeeds == is_acceptable(weights, threshold, max_lines)
-  claim if succeeds { result.accounts_for(weights) and result.keeps_to(threshold, max_lines) }
+  claim succeeds == (is_acceptable(weights, threshold, max_lines) and is_acceptable_share(share))
+  claim if succeeds { result.accounts_for(weights) and result.keeps_to(start, max_lines) }
   claim if succeeds and max_lines is some(limit) {
-    every lower in threshold..result.threshold { is_too_long(rows, lower, limit) }
+    every lower in start..result.threshold { is_too_long(rows, lower, limit) }
   }
 
   claim if succeeds {
     result.is_right_for(rows, result.spots.map(spot => (List<()>(), spot.place)))
   }
 
-  hotspots.find(entries, entry => entry.weight, entry => entry.path, threshold, max_lines)
+  hotspots.find(entries, entry => entry.weight, entry => entry.path, threshold, max_lines, share)
 }
 
 fn with_two_paths<First: Key + Copy + Owned, Second: Key + Copy + Owned>(
   items: [Crossing<First, Second>],
   threshold: Int,
   max_lines: Int?,
+  share: Int,
 ) -> Report<(List<First>, List<Second>)> {
   spec weights = items.map(item => item.weight)
   spec rows = items.map(item => Row { weight: item.weight, place: (item.first, item.second) })
+  spec start = starting_threshold(threshold, share, weights.sum())
   claim never panics
   claim terminates
-  claim succeeds == is_acceptable(weights, threshold, max_lines)
-  claim if succeeds { result.accounts_for(weights) and result.keeps_to(threshold, max_lines) }
-  claim if succeeds and result.threshold > threshold and max_lines is some(limit) {
-    is_too_long(rows, threshold, limit) and is_too_long(rows, result.threshold - 1, limit)
+  claim succeeds == (is_acceptable(weights, threshold, max_lines) and is_acceptable_share(share))
+  claim if succeeds { result.accounts_for(weights) and result.keeps_to(start, max_lines) }
+  claim if succeeds and result.threshold > start and max_lines is some(limit) {
+    is_too_long(rows, start, limit) and is_too_long(rows, result.threshold - 1, limit)
   }
 
   claim if succeeds and have_one_path(rows) and max_lines is some(limit) {
-    every lower in threshold..result.threshold { is_too_long(rows, lower, limit) }
+    every lower in start..result.threshold { is_too_long(rows, lower, limit) }
   }
 
   claim if succeeds { result.is_right_for(rows, result.spots.map(spot => spot.place)) }
@@ -75,6 +83,7 @@ fn with_two_paths<First: Key + Copy + Owned, Second: Key + Copy + Owned>(
     item => item.second,
     threshold,
     max_lines,
+    share,
   )
 }
 
@@ -84,6 +93,7 @@ fn against_with_one_path<Step: Key + Copy + Owned>(
   threshold: Int,
   max_lines: Int?,
   rise: Int,
+  share: Int,
 ) -> BaselineReport<List<Step>> {
   spec weights = entries.map(entry => entry.weight)
   spec expected = entries.map(entry => entry.expected)
@@ -93,21 +103,24 @@ fn against_with_one_path<Step: Key + Copy + Owned>(
     expected: entry.expected,
   })
 
+  spec start = starting_threshold(threshold, share, whole_against(weights, expected))
   claim never panics
   claim terminates
   claim succeeds
-    == (is_acceptable(weights, threshold, max_lines) and is_acceptable_baseline(expected, rise))
+    == (is_acceptable(weights, threshold, max_lines)
+      and is_acceptable_share(share)
+      and is_acceptable_baseline(expected, rise))
   claim if succeeds {
-    result.accounts_for(weights, expected) and result.keeps_to(threshold, max_lines, rise)
+    result.accounts_for(weights, expected) and result.keeps_to(start, max_lines, rise)
   }
 
-  claim if succeeds and result.threshold > threshold and max_lines is some(limit) {
-    has_too_many_rises(rows, threshold, rise, limit)
+  claim if succeeds and result.threshold > start and max_lines is some(limit) {
+    has_too_many_rises(rows, start, rise, limit)
       and has_too_many_rises(rows, result.threshold - 1, rise, limit)
   }
 
   claim if succeeds and rise == 0 and max_lines is some(limit) {
-    every lower in threshold..result.threshold { has_too_many_rises(rows, lower, 0, limit) }
+    every lower in start..result.threshold { has_too_many_rises(rows, lower, 0, limit) }
   }
 
   claim if succeeds {
@@ -122,6 +135,7 @@ fn against_with_one_path<Step: Key + Copy + Owned>(
     threshold,
     max_lines,
     rise,
+    share,
   )
 }
 
@@ -130,6 +144,7 @@ fn against_with_two_paths<First: Key + Copy + Owned, Second: Key + Copy + Owned>
   threshold: Int,
   max_lines: Int?,
   rise: Int,
+  share: Int,
 ) -> BaselineReport<(List<First>, List<Second>)> {
   spec weights = items.map(item => item.weight)
   spec expected = items.map(item => item.expected)
@@ -139,21 +154,24 @@ fn against_with_two_paths<First: Key + Copy + Owned, Second: Key + Copy + Owned>
     expected: item.expected,
   })
 
+  spec start = starting_threshold(threshold, share, whole_against(weights, expected))
   claim never panics
   claim terminates
   claim succeeds
-    == (is_acceptable(weights, threshold, max_lines) and is_acceptable_baseline(expected, rise))
+    == (is_acceptable(weights, threshold, max_lines)
+      and is_acceptable_share(share)
+      and is_acceptable_baseline(expected, rise))
   claim if succeeds {
-    result.accounts_for(weights, expected) and result.keeps_to(threshold, max_lines, rise)
+    result.accounts_for(weights, expected) and result.keeps_to(start, max_lines, rise)
   }
 
-  claim if succeeds and result.threshold > threshold and max_lines is some(limit) {
-    has_too_many_rises(rows, threshold, rise, limit)
+  claim if succeeds and result.threshold > start and max_lines is some(limit) {
+    has_too_many_rises(rows, start, rise, limit)
       and has_too_many_rises(rows, result.threshold - 1, rise, limit)
   }
 
   claim if succeeds and have_one_path(rows) and rise == 0 and max_lines is some(limit) {
-    every lower in threshold..result.threshold { has_too_many_rises(rows, lower, 0, limit) }
+    every lower in start..result.threshold { has_too_many_rises(rows, lower, 0, limit) }
   }
 
   claim if succeeds { result.is_right_for(rows, result.spots.map(spot => spot.place), rise) }
@@ -167,19 +185,20 @@ fn against_with_two_paths<First: Key + Copy + Owned, Second: Key + Copy + Owned>
     threshold,
     max_lines,
     rise,
+    share,
   )
 }
 
 // The claims are proved for each type of step that's named here.
 fn main() {
-  _ = with_one_path(List<Entry<Text>>(), 1, none)
-  _ = with_one_path(List<Entry<Area>>(), 1, none)
-  _ = with_two_paths(List<Crossing<Text, Kind>>(), 1, none)
-  _ = with_two_paths(List<Crossing<Char, u16>>(), 1, none)
-  _ = against_with_one_path(List<Entry<Text>>(), 1, none, 0)
-  _ = against_with_one_path(List<Entry<Area>>(), 1, none, 0)
-  _ = against_with_two_paths(List<Crossing<Text, Kind>>(), 1, none, 0)
-  _ = against_with_two_paths(List<Crossing<Char, u16>>(), 1, none, 0)
+  _ = with_one_path(List<Entry<Text>>(), 1, none, 500)
+  _ = with_one_path(List<Entry<Area>>(), 1, none, 500)
+  _ = with_two_paths(List<Crossing<Text, Kind>>(), 1, none, 500)
+  _ = with_two_paths(List<Crossing<Char, u16>>(), 1, none, 500)
+  _ = against_with_one_path(List<Entry<Text>>(), 1, none, 0, 500)
+  _ = against_with_one_path(List<Entry<Area>>(), 1, none, 0, 500)
+  _ = against_with_two_paths(List<Crossing<Text, Kind>>(), 1, none, 0, 500)
+  _ = against_with_two_paths(List<Crossing<Char, u16>>(), 1, none, 0, 500)
 }
 END
 
