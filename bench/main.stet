@@ -21,16 +21,18 @@ fn time_shape(count: Size, first_depth: Size, second_depth: Size, fan_out: Int) 
     "{count} items, paths of {first_depth} and {second_depth} steps, {fan_out} choices a step"
   )
   time_call(items, 1 + items.sum(item => item.weight) / 100, none)
+  time_call(items, 1, none, share: 100)
   for max_lines in [20, 1000] { time_call(items, 1, max_lines) }
 
   // Each weight is expected to be another item's, so only chance makes a place stand out.
   compared =
     List.filled_by(count, at => Item { ..items[at], expected: items[count - 1 - at].weight })
   time_against(compared, 1 + items.sum(item => item.weight) / 10_000, none, 0)
+  time_against(compared, 1, none, 0, share: 1)
   for least_rise in [0, 20] { time_against(compared, 1, 20, least_rise) }
 }
 
-fn time_call(items: [Item], threshold: Int, max_lines: Int?) {
+fn time_call(items: [Item], threshold: Int, max_lines: Int?, share: Int = 0) {
   start = Clock.monotonic()
   report = hotspots.find_crossed(
     items,
@@ -39,14 +41,14 @@ fn time_call(items: [Item], threshold: Int, max_lines: Int?) {
     item => item.second,
     threshold,
     max_lines,
+    share,
   )
   elapsed = Clock.monotonic() - start
-  Console.print(
-    "  threshold {threshold} to {report.threshold}: {report.spots.size} spots in {elapsed.ms()} ms"
-  )
+  call = "share {share}, threshold {threshold} to {report.threshold}"
+  Console.print("  {call}: {report.spots.size} spots in {elapsed.ms()} ms")
 }
 
-fn time_against(items: [Item], threshold: Int, max_lines: Int?, least_rise: Int) {
+fn time_against(items: [Item], threshold: Int, max_lines: Int?, least_rise: Int, share: Int = 0) {
   start = Clock.monotonic()
   report = hotspots.find_crossed_against(
     items,
@@ -57,10 +59,11 @@ fn time_against(items: [Item], threshold: Int, max_lines: Int?, least_rise: Int)
     threshold,
     max_lines,
     least_rise,
+    share,
   )
   elapsed = Clock.monotonic() - start
-  call = "against a baseline, least rise {least_rise}, threshold {threshold} to {report.threshold}"
-  Console.print("  {call}: {report.spots.size} spots in {elapsed.ms()} ms")
+  call = "least rise {least_rise}, share {share}, threshold {threshold} to {report.threshold}"
+  Console.print("  against a baseline, {call}: {report.spots.size} spots in {elapsed.ms()} ms")
 }
 
 fn main() {

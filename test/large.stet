@@ -53,7 +53,7 @@ fn model(items: [Item], threshold: Int) -> Outcome {
   outcome
 }
 
-fn check(items: [Item], lowest: Int, max_lines: Int?) -> Report<Place> {
+fn check(items: [Item], lowest: Int, max_lines: Int?, share: Int = 0) -> Report<Place> {
   report = hotspots.find_crossed(
     items,
     item => item.weight,
@@ -61,6 +61,7 @@ fn check(items: [Item], lowest: Int, max_lines: Int?) -> Report<Place> {
     item => item.second,
     lowest,
     max_lines,
+    share,
   )
 
   threshold = report.threshold
@@ -123,7 +124,12 @@ fn model_against(items: [Item], threshold: Int) -> Rises {
   rises
 }
 
-fn check_against(items: [Item], lowest: Int, max_lines: Int?) -> BaselineReport<Place> {
+fn check_against(
+  items: [Item],
+  lowest: Int,
+  max_lines: Int?,
+  share: Int = 0,
+) -> BaselineReport<Place> {
   report = hotspots.find_crossed_against(
     items,
     item => item.weight,
@@ -133,6 +139,7 @@ fn check_against(items: [Item], lowest: Int, max_lines: Int?) -> BaselineReport<
     lowest,
     max_lines,
     least_rise,
+    share,
   )
   threshold = report.threshold
   rises = model_against(items, threshold)
@@ -182,10 +189,21 @@ fn main() {
     fail Mismatch { what: "fitting", threshold: fitted.threshold }
   }
 
+  // A share of 125 is one part in 80. The weight times 125 wouldn't fit in an Int.
+  by_share = check(items, lowest, none, share: 125)
+  if by_share.threshold != items.sum(item => item.weight).ceil_div(80) {
+    fail Mismatch { what: "share", threshold: by_share.threshold }
+  }
+
   baselined = items.map(item => Item { ..item, expected: rng.below(1 << 40) })
   _ = check_against(baselined, lowest, none)
   raised = check_against(baselined, lowest, 100)
   if raised.spots.size > 100 or model_against(baselined, raised.threshold - 1).spots.size <= 100 {
     fail Mismatch { what: "fitting against a baseline", threshold: raised.threshold }
+  }
+
+  over_by_share = check_against(baselined, lowest, none, share: 1)
+  if over_by_share.threshold != baselined.sum(item => item.expected).ceil_div(10_000) {
+    fail Mismatch { what: "share against a baseline", threshold: over_by_share.threshold }
   }
 }
