@@ -37,6 +37,11 @@ fn main() {
     (address, kind) = spot.place
     Console.print("{address} {kind}: {spot.own} reaches {crossed.threshold}")
   }
+
+  // Anything with 25% or more, however many complaints there are.
+  by_share =
+    hotspots.find(rows, row => row.count, row => row.address, threshold: 1, least_share: 2500)
+  Console.print("25% is {by_share.threshold}, which {by_share.spots.size} places reach")
 }
 ```
 ```text
@@ -45,6 +50,7 @@ North/Ashby: 23 of 65
 remainder: 9
 ["North", "Ashby", "Mill Lane"] ["noise"]: 42 reaches 13
 ["North", "Ashby"] []: 23 reaches 13
+25% is 19, which 2 places reach
 ```
 demo/main.stet is a longer example.
 
@@ -57,9 +63,15 @@ demo/main.stet is a longer example.
   that fits, where 1 less doesn't. With one path, that's the lowest that fits. With two, a lower one
   may fit as well and show more detail, since there a higher threshold can give more spots. NOTES.md
   has an example.
+- **`least_share`** is optional, and gives the threshold as a share of all the items' weight. It's in
+  hundredths of a percent, from 0 to 10,000, so 500 is 5%. That amount is rounded up, and the
+  *starting threshold* is that or `threshold`, whichever is larger. You get just the report that you'd
+  get by passing it yourself, so `max_lines` may still raise it. To go by the share alone, pass a
+  threshold of 1.
 
-A call fails with a `Problem` if a weight or `max_lines` is negative, the threshold is below 1, or the
-weights add up to 2^63 - 1 or more. A failure of one of your functions is passed on.
+A call fails with a `Problem` if a weight or `max_lines` is negative, the threshold is below 1, the
+share is below 0 or above 10,000, or the weights add up to 2^63 - 1 or more. A failure of one of your
+functions is passed on.
 
 ## What you get
 | Field | What it holds |
@@ -123,6 +135,9 @@ a fall by half counts as 100.
 - **An expected weight** is an Int of 0 or more.
 - **`least_rise`** is a whole percentage of 0 or more, and 0 if it's left out. It keeps out a big
   place's small wobble, such as High Street's 25 above.
+- **`least_share`** is here a share of all the items' *expected* weight, so that a bad month doesn't
+  raise its own bar. "Over by 5% of the whole budget" is `least_share: 500`. If every expected weight
+  is 0, you get the report that you'd get with no baseline, so the share is then of the actual weight.
 - **What's reported.** Places take their turns in the same order as without a baseline. At its turn,
   a place's *excess* is the weight less the expected weight of its items that no earlier spot was
   charged with, so an item below expectation offsets one above. The place is reported just if the
@@ -149,9 +164,9 @@ this.
 
 With two paths, the work can grow with the product of their lengths. A million pairs of 32-step paths
 take 8 seconds at a threshold of 1% of their weight, but half a minute and 4 GB when it's raised from
-1. So start from the highest threshold that you can. Against a baseline, raising it takes 80 seconds
-and 6 GB. There, steps at which no paths fork count too, so just two items whose paths both fork
-after 3,000 steps take a second and 600 MB.
+1. So start from the highest threshold or share that you can. Against a baseline, raising it takes 80
+seconds and 6 GB. There, steps at which no paths fork count too, so just two items whose paths both
+fork after 3,000 steps take a second and 600 MB.
 
 ## What's proved, and what's tested
 **Proved of `find` and `find_crossed`,** from your weights and paths to the report that you get.
@@ -163,9 +178,9 @@ in no reported place whose turn comes before its own.
   first spot that it lies in, or to the remainder if there's none.
 - A spot's own weight is just what's charged to it, and its total is all the weight that lies in it.
   The own weights and the remainder add up to the weight of all the items.
-- There are no more spots than `max_lines`. The threshold is never lowered. It's raised only if the
-  report would be too long at yours, and to one where 1 less would be too long. With one path, so
-  would every threshold in between.
+- There are no more spots than `max_lines`. The starting threshold is exact, and is never lowered.
+  It's raised only if the report would be too long at it, and to one where 1 less would be too long.
+  With one path, so would every threshold in between.
 - A call is refused for just the reasons that are given above.
 
 **Also proved, in proved.stet.** The first two don't use the terms above, so a slip in those can't
@@ -189,6 +204,13 @@ hide them. The first three are stated of `find_crossed`, which `find` calls.
   nothing is expected they give those of a call with no baseline, whatever the least rise. These and
   the last point's are stated of `find_crossed_against`, which `find_against` calls.
 - A call always ends and never panics, unless memory runs out.
+
+**Proved of shares,** in proved.stet, with a baseline or without. These are stated of `find_crossed`
+and `find_crossed_against`, and what's above holds with any share.
+- A share gives just the report that you'd get by passing the starting threshold yourself.
+- The threshold that's used is never below the one that you passed, or below your share before it's
+  rounded. With no `max_lines`, it's the lowest such threshold.
+- If nothing is expected, the starting threshold is the one that you'd get with no baseline.
 
 **Where the proofs stop.** They're checked for any weights and any paths of Text steps, given by
 functions that just read an item's fields. With two paths, the first list is also checked for Int

@@ -36,8 +36,15 @@ fn name_of(path: [Text], whole: Str) -> Text {
   if path.is_empty() { copy whole } else { path.join(" > ") }
 }
 
-fn print_by_address(title: Str, rows: [Complaints], max_lines: Int?) {
-  report = hotspots.find(rows, each => each.count, address, threshold: 20, max_lines: max_lines)
+fn print_by_address(title: Str, rows: [Complaints], max_lines: Int?, least_share: Int = 0) {
+  report = hotspots.find(
+    rows,
+    each => each.count,
+    address,
+    threshold: 20,
+    max_lines: max_lines,
+    least_share: least_share,
+  )
   Console.print("{title}, at a threshold of {report.threshold}")
   for spot in report.spots {
     Console.print("  {name_of(spot.place, "anywhere")}: {spot.own} of {spot.total}")
@@ -84,6 +91,7 @@ fn main() {
   rows = this_month()
   print_by_address("By address", rows, none)
   print_by_address("In two lines", rows, 2)
+  print_by_address("With 25% or more", rows, none, least_share: 2500)
   print_by_address_and_kind(rows)
   print_rises("Up since last month", rows, last_month())
   print_rises("Down since last month", last_month(), rows)

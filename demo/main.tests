@@ -14,6 +14,11 @@ test "the demo finds a street, a town, a region, a kind, a rise and a fall" {
       North > Ashby > Mill Lane: 42 of 42
       anywhere: 48 of 90
       remainder: 0
+    With 25% or more, at a threshold of 23
+      North > Ashby > Mill Lane: 42 of 42
+      North > Ashby: 23 of 65
+      anywhere: 25 of 90
+      remainder: 0
     By address and kind, at a threshold of 20
       North > Ashby > Mill Lane, noise > music: 42 of 42
       North > Ashby, any kind: 23 of 65
