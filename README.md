@@ -169,57 +169,47 @@ seconds and 6 GB. There, steps at which no paths fork count too, so just two ite
 fork after 3,000 steps take a second and 600 MB.
 
 ## What's proved, and what's tested
-**Proved of `find` and `find_crossed`,** from your weights and paths to the report that you get.
-rules.stet defines the terms. A place's unexplained weight is that of the items which lie in it, and
-in no reported place whose turn comes before its own.
-- Of all the places that there could be, the report has just those whose unexplained weight reaches
-  its threshold, once each. So no heavy place is missed, and no parent is reported for its child.
+The proofs cover any weights and any paths of Text steps, given by functions that just read an item's
+fields. They assume the claims of Stet's standard library, such as that its sorts sort. For other
+types and functions, see "Proofs for your own types" below.
+
+**Proved of each report,** from all four calls. A place's *unexplained* items are those that lie in
+it, and in no reported place whose turn comes before its own. rules.stet defines the terms.
+- With no baseline, the report has just the places whose unexplained weight reaches its threshold,
+  once each. So no heavy place is missed, and no parent is reported for its child.
+- With a baseline, it has just the places whose unexplained items reach both the threshold, by their
+  excess, and the least rise. That's judged at each place's turn, so with two paths a rise that shows
+  only after that turn can end up in a vaguer spot, or in the remainder.
 - Spots are listed in the order of their turns, most specific first. Each item is charged to the
   first spot that it lies in, or to the remainder if there's none.
 - A spot's own weight is just what's charged to it, and its total is all the weight that lies in it.
-  The own weights and the remainder add up to the weight of all the items.
-- There are no more spots than `max_lines`. The starting threshold is exact, and is never lowered.
-  It's raised only if the report would be too long at it, and to one where 1 less would be too long.
-  With one path, so would every threshold in between.
+  The own weights and the remainder add up to the weight of all the items. The same goes for expected
+  weights.
+- The starting threshold is worked out exactly, and is never lowered.
+- There are no more spots than `max_lines`. The threshold is raised only if the report would be too
+  long, and to one where 1 less would be too long. With one path and no least rise, that's the lowest
+  that fits. Otherwise a lower one may fit too, and show spots where your report has none.
 - A call is refused for just the reasons that are given above.
 
-**Also proved, in proved.stet.** The first two don't use the terms above, so a slip in those can't
-hide them. The first three are stated of `find_crossed`, which `find` calls.
+**Also proved,** in proved.stet. A call always ends and never panics, unless memory runs out. The
+rules below are stated of the two-path calls, which the one-path calls use. The first four are put in
+terms of their own, so that a slip in rules.stet can't hide a breach of them.
 - No spot is charged with an item that lies outside it, or in a reported place inside it.
-- In no place does the weight that's left to the remainder, or to vaguer spots around that place,
-  reach the threshold.
-- At the same threshold, the items give the same spots and weights in any order.
-- A call always ends and never panics, unless memory runs out. Some indexes and sums are still
-  checked at run time.
-
-**Proved of `find_against` and `find_crossed_against`:**
-- The first list again, with each expected weight proved as its actual weight is. The report has just
-  the places whose unexplained items pass the test above, at their turns. That every threshold in
-  between would be too long is for one path and a least rise of 0.
-- In proved.stet, without the terms of rules.stet: the items that a spot is charged with weigh at
-  least your threshold more than was expected of them, and none lies outside it, or in a reported
-  place inside it. With one path and no least rise, in no place does the excess that's left to the
-  remainder, or to vaguer spots around that place, reach the threshold.
-- There too: at the same threshold, the items give the same spots and weights in any order, and if
-  nothing is expected they give those of a call with no baseline, whatever the least rise. These and
-  the last point's are stated of `find_crossed_against`, which `find_against` calls.
-- A call always ends and never panics, unless memory runs out.
-
-**Proved of shares,** in proved.stet, with a baseline or without. These are stated of `find_crossed`
-and `find_crossed_against`, and what's above holds with any share.
-- A share gives just the report that you'd get by passing the starting threshold yourself.
+- No heavy place is hidden: the weight that a place leaves to the remainder, or to vaguer spots around
+  it, is below the threshold. With a baseline that's proved of its excess, but only for one path and
+  no least rise.
+- With a baseline, a spot's items weigh at least your threshold more than was expected of them.
 - The threshold that's used is never below the one that you passed, or below your share before it's
   rounded. With no `max_lines`, it's the lowest such threshold.
-- If nothing is expected, the starting threshold is the one that you'd get with no baseline.
+- A share gives just the report that you'd get by passing the starting threshold yourself.
+- At the same threshold, the items give the same spots and weights in any order.
+- If nothing is expected, you get the same starting threshold as with no baseline. At the same
+  threshold you get the same spots and weights too, whatever the least rise.
 
-**Where the proofs stop.** They're checked for any weights and any paths of Text steps, given by
-functions that just read an item's fields. With two paths, the first list is also checked for Int
-and u8 steps, with a baseline or without. They assume the claims of Stet's standard library, such as
-that its sorts sort.
-
-To have the first list proved for your own types and functions, claim it of your function that calls
-the package, which adds about a minute to your first `stet prove`. slow/importer.sh has claims to
-copy. It proves them, and that a call ends without a panic, for Text, Char, u16 and variant steps.
+**Proofs for your own types.** With two paths, the first list is also proved for Int and u8 steps. To
+have it proved for your own types and functions, claim it of your function that calls the package,
+which adds about a minute to your first `stet prove`. slow/importer.sh has claims to copy. It proves
+them, and that a call ends without a panic, for Text, Char, u16 and variant steps.
 
 **Only tested:**
 - That a failure of your function is passed on, and that each function is called once an item.
