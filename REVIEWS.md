@@ -39,3 +39,43 @@ README.md or NOTES.md names each of these gaps, but they could hurt a user. The 
    README's first four rows, against 0 with a share of 2,500, give threshold 19 and two spots. The
    ticket's words give threshold 1 and all four streets, and so does expecting 1 of one row. So with
    no budget yet, a bad month does raise its own bar.
+
+## 2027-01-09, a second review, at 16fb1a6
+**No bug found.** The code is the same as above, so I looked elsewhere. From separate programs, I
+tried:
+- Optimized calls of `find_crossed_against` on 300 to 400,000 items with uneven paths and many ties,
+  fitted to 20 and to 3,000 lines, against a model of my own. The spots, their weights and each item's
+  charge all agreed.
+- Three rises planted at different levels in a million rows. Just those were found, also by four tasks
+  at once.
+- Items that borrow or are `unique`, steps that are records, tuples, recursive variants and `Frozen`,
+  and two functions with different types of failure.
+- Times for a million items that are sorted, reversed or near the largest total, and for 100,000 with
+  one path of up to 1,000 steps (each under 6 s). README's times for a million pairs of 32-step paths
+  hold.
+- `stet release` of the package and of README's first example, and an importer's `stet prove deps`.
+  All pass.
+
+### For the owner to decide
+The four gaps above are still open. These are new, and the worst is first.
+
+5. **Fitting two deep paths takes a minute with no baseline, even from a share of 1%.** Take 90,000
+   items. Item i weighs `i * 7919 % 1000003`. Its first path is the first `i % 300` steps of 0, 1,
+   2, …, and its second is the first `i / 300` of them, as in a pair of recursive call stacks. With a
+   share of 100, `find_crossed` gives 99 spots in 3 s. With `max_lines: 20` as well, it takes 57 s, or
+   29 s if each item weighs 1. From a share of 500, which already fits, it takes 4.5 s. README warns of
+   the product of the lengths, but its advice to start high helps little here unless the start fits.
+   Should fitting cost 19 times the report?
+6. **A program that says `must not panic` can't be released with this package,** though README says
+   that a call never panics. Put that line above a call of `find`. `stet release` refuses it, for an
+   unproved guard at baseline.stet:29 "and 33 other places". It does so even if the caller's function
+   says `claim never panics`, and that claim is proved. I saw no panic, and `must only panic
+   explicitly` and `must terminate` both pass. Should such programs be able to use the package, or
+   should README say that they can't?
+7. **With one path and a least rise, where the threshold starts can change which place is named.**
+   README allows this. In Ashby, Mill Lane is 5 against 0, and High Street 115 against 100. Dale and
+   Elm are each 18 against 15. Ask `find_against` for one line, with a least rise of 20. From threshold
+   1 or 3, the spot is Mill Lane, at 4. From 2, it's all of Ashby, at 7. It seems rare: in 900 calls on
+   random months of 2,000 complaints, I found no fit passed over with one path. With two paths I found
+   one in 3 of 900 calls against a baseline, and in 6 of 90 with nothing expected. Those thresholds
+   were at most 23% too high, and none of those reports was empty, as gap 2's is.
