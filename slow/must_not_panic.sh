@@ -1,5 +1,6 @@
 #!/bin/sh
-# Releases a program that says `must not panic`, and calls the package. Run it from the project's top.
+# Releases programs that say `must not panic`, and call the package. The gate can't see whether they
+# would be refused. Run it from the project's top.
 set -eu
 package=$PWD
 program=$(mktemp -d)
@@ -24,3 +25,42 @@ END
 
 stet release
 test "$(out/main)" = 0
+
+# All four calls, with several types of step, functions that can fail, and numbers from outside.
+cat > src/main.stet <<'END'
+must not panic
+
+import local/hotspots
+
+type Kind = noise | litter
+data Complaints { address: Text, kind: List<Kind>, ports: List<u16>, count: Int, usual: Text }
+data Unreadable { text: Text }
+
+fn steps_of(row: Complaints) -> List<Text> { row.address.split('/').map(step => copy step) }
+
+fn usual(row: Complaints) -> Int { row.usual.to_int() else fail Unreadable { text: row.usual } }
+
+fn number(at: Int, otherwise: Int) -> Int { Env.args().get(at)?.to_int() else otherwise }
+
+fn main() {
+  rows = Env.args().map(arg => Complaints {
+    address: "North/{arg}",
+    kind: [:noise],
+    ports: [443],
+    count: arg.to_int() else 0,
+    usual: "1",
+  })
+
+  (threshold, lines, rise, share) = (number(0, 1), number(1, Int.max_value()), number(2, 0), number(3, 0))
+  a = hotspots.find(rows, row => row.count, steps_of, threshold, lines, share)
+  b = hotspots.find_crossed(rows, row => row.count, steps_of, row => row.kind, threshold, lines, share)
+  c = hotspots.find_against(rows, row => row.count, usual, row => row.ports, threshold, lines, rise, share)
+  d = hotspots.find_crossed_against(
+    rows, row => row.count, usual, row => row.address.char_list(), row => row.kind, threshold, lines, rise, share,
+  )
+  Console.print("{[a.spots.size, b.spots.size, c.spots.size, d.spots.size]}")
+}
+END
+
+stet release
+test "$(out/main 20)" = "[1, 1, 0, 0]"
