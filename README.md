@@ -191,9 +191,11 @@ it, and in no reported place whose turn comes before its own. rules.stet defines
   that fits. Otherwise a lower one may fit too, and show spots where your report has none.
 - A call is refused for just the reasons that are given above.
 
-**Also proved,** in proved.stet. A call always ends and never panics, unless memory runs out. The
-rules below are stated of the two-path calls, which the one-path calls use. The first four are put in
-terms of their own, so that a slip in rules.stet can't hide a breach of them.
+**Also proved,** in proved.stet. A call always ends and never panics, unless memory runs out. A
+program that says `must not panic` can call the package. Its release proves that again for its own
+types and functions, which takes about a minute the first time. The rules below are stated of the
+two-path calls, which the one-path calls use. The first four are put in terms of their own, so that a
+slip in rules.stet can't hide a breach of them.
 - No spot is charged with an item that lies outside it, or in a reported place inside it.
 - No heavy place is hidden: the weight that a place leaves to the remainder, or to vaguer spots around
   it, is below the threshold. With a baseline that's proved of its excess, but only for one path and

@@ -40,8 +40,7 @@ BaselineProblem is Shown {
     match self {
       :negative_least_rise => "least_rise can't be negative"
       :negative_expected_weight(item) => "item {item} has a negative expected weight"
-      :expected_total_too_large =>
-        "the expected weights have to add up to less than {Int.max_value()}"
+      :expected_total_too_large => "the expected weights have to add up to less than {total_limit}"
     }
   }
 }
@@ -199,7 +198,7 @@ pub fn find_crossed_against<Item, First: Key + Copy + Owned, Second: Key + Copy 
 
 // A negative weight is looked for first, since the total may only be too large without it.
 fn checked_expected_total(expected: [Int]) -> Int fails BaselineProblem {
-  claim succeeds == (expected.all(weight => weight >= 0) and expected.sum() < Int.max_value())
+  claim succeeds == (expected.all(weight => weight >= 0) and expected.sum() < total_limit)
   claim if succeeds { result == expected.sum() }
 
   if expected.find_where(weight => weight < 0) is some(item) {
@@ -213,9 +212,7 @@ fn checked_expected_total(expected: [Int]) -> Int fails BaselineProblem {
 
 // What a baseline needs in order to be accepted.
 pub spec fn is_acceptable_baseline(expected: [Int], least_rise: Int) -> Bool {
-  (every weight in expected { weight >= 0 })
-    and expected.sum() < Int.max_value()
-    and least_rise >= 0
+  (every weight in expected { weight >= 0 }) and expected.sum() < (1 << 63) - 1 and least_rise >= 0
 }
 
 // Each item's two weights are charged together, to one spot or to the remainder, and both kinds add

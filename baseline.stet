@@ -20,13 +20,15 @@ internal fn Baseline.expected_of(self, members: [Size]) -> Int {
   claim never panics
   claim result == weight_of(@expected, members)
 
-  prove every count in 0..members.size + 1 {
-    0 <= weight_of(@expected, members[..count]) <= @expected.sum()
-  } by {
-    members_weigh_less(@expected, members[..count])
+  var sum = 0
+  for _at, item in members {
+    invariant sum == weight_of(@expected, members[.._at])
+
+    proof members_weigh_less(@expected, members[.._at + 1])
+    sum += @expected[item]
   }
 
-  members.sum(item => @expected[item])
+  sum
 }
 
 pub spec fn Baseline.is_for(self, weights: [Int]) -> Bool {

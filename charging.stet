@@ -134,13 +134,15 @@ fn Charges.uncharged_weight(self, weights: [Int], members: [Size]) -> Int {
   claim never panics
   claim result == weight_left(weights, members, @charged_to)
 
-  prove every count in 0..members.size + 1 {
-    0 <= weight_left(weights, members[..count], @charged_to) <= weights.sum()
-  } by {
-    members_weigh_less(weights, members[..count])
+  var sum = 0
+  for _at, item in members {
+    invariant sum == weight_left(weights, members[.._at], @charged_to)
+
+    proof weight_left_is_bounded(weights, members[.._at + 1], @charged_to)
+    if @charged_to[item] is none { sum += weights[item] }
   }
 
-  members.sum(item => if @charged_to[item] is none { weights[item] } else { 0 })
+  sum
 }
 
 // Adds a line, and charges it with those of `members` that are still uncharged.

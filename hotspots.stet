@@ -7,6 +7,7 @@ part against
 
 import ./baseline { Baseline }
 import ./charging { weight_charged }
+import ./items { total_limit }
 import ./lemmas/comparing { rises_are_spots, too_many_rises_are_too_long }
 import ./lemmas/one_path { spots_have_one_path }
 import ./rules {
@@ -50,7 +51,7 @@ Problem is Shown {
   fn text(self) -> Text {
     match self {
       :negative_weight(item) => "item {item} has a negative weight"
-      :total_too_large => "the weights have to add up to less than {Int.max_value()}"
+      :total_too_large => "the weights have to add up to less than {total_limit}"
       :threshold_below_one => "the threshold has to be at least 1"
       :negative_max_lines => "max_lines can't be negative"
       :share_out_of_range => "least_share has to be from 0 to {whole_share}"
@@ -183,17 +184,16 @@ fn check_limits(threshold: Int, max_lines: Int?, least_share: Int) fails Problem
   if not (0 <= least_share <= whole_share) { fail :share_out_of_range }
 }
 
-// The total has to stay below the largest Int, so that some threshold is above it.
 fn checked_total(weights: [Int]) -> Int fails Problem {
-  claim succeeds == (weights.all(weight => weight >= 0) and weights.sum() < Int.max_value())
+  claim succeeds == (weights.all(weight => weight >= 0) and weights.sum() < total_limit)
   claim if succeeds { result == weights.sum() }
 
   var total = 0
   for item, weight in weights {
-    invariant total == weights[..item].sum() and 0 <= total < Int.max_value()
+    invariant total == weights[..item].sum() and 0 <= total < total_limit
 
     if weight < 0 { fail :negative_weight(item) }
-    if weight >= Int.max_value() - total { fail :total_too_large }
+    if weight >= total_limit - total { fail :total_too_large }
     total += weight
   }
 
@@ -212,7 +212,7 @@ fn lifted_to_share(threshold: Int, least_share: Int, whole: Int) -> Int {
 // What a call needs in order to succeed, unless one of the caller's functions fails.
 pub spec fn is_acceptable(weights: [Int], threshold: Int, max_lines: Int?) -> Bool {
   (every weight in weights { weight >= 0 })
-    and weights.sum() < Int.max_value()
+    and weights.sum() < (1 << 63) - 1
     and threshold >= 1
     and (max_lines else 0) >= 0
 }

@@ -1,4 +1,7 @@
-// Terms for claims about lists of item numbers.
+// The limit on weights, and terms for claims about lists of item numbers.
+
+// Weights have to add up to less than this, so that some threshold is above their total.
+pub const total_limit = Int.max_value()
 
 pub spec fn are_different_items(items: [Size], count: Int) -> Bool {
   items.all_distinct(item => item) and every item in items { item < count }
@@ -45,7 +48,7 @@ pub proof fn sum_by_position<T: Exact>(values: [T], term: fn(T) -> Int) {
 
 // No weight is negative, and no sum of them can overflow.
 pub spec fn are_weights(weights: [Int]) -> Bool {
-  (every weight in weights { weight >= 0 }) and weights.sum() < Int.max_value()
+  (every weight in weights { weight >= 0 }) and weights.sum() < total_limit
 }
 
 pub proof fn members_weigh_less(weights: [Int], members: [Size]) {

@@ -29,13 +29,14 @@ pub data Branch { depth: Size, start: Size, end: Size, total: Int }
 // Where a branch that hasn't ended yet began.
 data Opening { start: Size, weight_before: Int }
 
+// An item with its path's codes, to be sorted by them.
+data Keyed { item: Size, codes: [Size] }
+
 internal fn Paths.new() -> Paths<Step> {
   claim result.item_count() == 0
 
   Paths { steps: Map(), codes: [], bounds: [0], pushed: proof_only([]) }
 }
-
-internal fn Paths.item_count(self) -> Int { @bounds.size - 1 }
 
 // Adds the path of the next item. Items are numbered from 0.
 internal fn Paths.push(edit self, path: [Step]) {
@@ -63,10 +64,19 @@ internal fn Paths.sorted_items(self) -> List<Size> {
   claim are_different_items(result, @item_count()) and @is_sorted(result)
   claim every item in 0..@item_count() { result.has(item) }
 
-  var items = List<Size>.filled_by(@item_count(), item => item)
-  proof codes_are_ordered(self, items)
-  items.sort_with((a, b) => @coded(a) < @coded(b))
-  items
+  var keyed = List<Keyed>()
+  for item in 0..@bounds.size - 1 {
+    invariant keyed.size == item
+    invariant every at, each in keyed { each.item == at and each.codes == @codes_of(at) }
+
+    keyed.push(Keyed { item, codes: @coded(item) })
+  }
+
+  spec unsorted = keyed
+  proof codes_are_ordered(keyed)
+  keyed.sort_with((a, b) => a.codes < b.codes)
+  prove every item in 0..@item_count() { keyed.has(unsorted[item]) }
+  keyed.map(each => each.item)
 }
 
 // Labels each item with the first item that has the same path, both here and in `others`.
@@ -82,10 +92,10 @@ internal fn Paths.labels<Step: Key + Copy + Owned, Other: Key + Copy + Owned>(
   }
 
   var first_with = Map<([Size], [Size]), Size>(), labels = List<Size>()
-  for item in 0..@item_count() {
+  for item in 0..@bounds.size - 1 {
     invariant labels.size == item
     invariant every key, first in first_with {
-      first < item and key.0 == @coded(first) and key.1 == others.coded(first)
+      first < item and key.0 == @codes_of(first) and key.1 == others.codes_of(first)
     }
 
     invariant every done, label in labels {
@@ -207,9 +217,15 @@ fn has_different_labels(items: [Size], labels: [Size]) -> Bool {
   not labels.is_empty() and items.any(item => labels.get(item) != labels.get(items[0]))
 }
 
-fn Paths.coded(self, item: Size) -> [Size] { @codes[@bounds[item]..@bounds[item + 1]] }
+fn Paths.coded(self, item: Size) -> [Size] {
+  proved require item < @item_count()
+  claim result == @codes_of(item)
+
+  @codes[@bounds[item]..@bounds[item + 1]]
+}
 
 fn Paths.shared_depth(self, a: Size, b: Size) -> Size {
+  proved require a < @item_count() and b < @item_count()
   claim @part_at(a, b, result)
 
   depth = @coded(a).common_prefix(@coded(b)).size
@@ -219,9 +235,15 @@ fn Paths.shared_depth(self, a: Size, b: Size) -> Size {
 
 // The claims above are written in these terms.
 
+pub spec fn Paths.item_count(self) -> Int { @pushed.size }
+
 // The steps that were pushed for an item.
 pub spec fn Paths.path(self, item: Int) -> [Step] {
   if 0 <= item < @pushed.size { @pushed[item].steps } else { [] }
+}
+
+spec fn Paths.codes_of(self, item: Int) -> [Size] {
+  if 0 <= item < @pushed.size { @codes[@bounds[item]..@bounds[item + 1]] } else { [] }
 }
 
 pub spec fn Paths.lies_in(self, item: Int, prefix: [Step]) -> Bool {
@@ -242,7 +264,7 @@ pub spec fn Paths.is_sorted(self, items: [Size]) -> Bool {
 }
 
 pub spec fn Paths.sorts_before(self, a: Size, b: Size) -> Bool {
-  a < @item_count() and b < @item_count() and @coded(a) < @coded(b)
+  a < @item_count() and b < @item_count() and precedes(@codes_of(a), @codes_of(b))
 }
 
 pub spec fn Branch.is_slice_of(self, items: [Size], weights: [Int]) -> Bool {
@@ -283,4 +305,21 @@ pub spec fn Branch.is_alike(self, items: [Size], labels: [Size]) -> Bool {
 
 pub spec fn Paths.weight_in(self, items: [Size], weights: [Int], prefix: [Step]) -> Int {
   items.sum(item => if @lies_in(item, prefix) { weights.get(item) else 0 } else { 0 })
+}
+
+// How many steps two paths start with in common.
+spec fn shared_size<T: Exact + Equal>(a: [T], b: [T]) -> Int {
+  opaque
+
+  claim 0 <= result <= min(a.size, b.size) and a[..result] == b[..result]
+  claim result == min(a.size, b.size) or a[result] != b[result]
+
+  shorter = min(a.size, b.size)
+  range_list(0, shorter).find_where(at => a[at] != b[at]) else shorter
+}
+
+// What `a < b` says.
+spec fn precedes(a: [Size], b: [Size]) -> Bool {
+  at = shared_size(a, b)
+  at < b.size and (at == a.size or a[at] < b[at])
 }

@@ -5,21 +5,20 @@ part of paths
 
 proof fn codes_match_steps<Step: Key + Copy + Owned>(paths: Paths<Step>, a: Size, b: Size) {
   require a < paths.item_count(), b < paths.item_count()
-  claim paths.coded(a).size == paths.path(a).size and paths.coded(b).size == paths.path(b).size
+  claim paths.codes_of(a).size == paths.path(a).size
+    and paths.codes_of(b).size == paths.path(b).size
   claim every i in 0..min(paths.path(a).size, paths.path(b).size) {
-    (paths.coded(a)[i] == paths.coded(b)[i]) == (paths.path(a)[i] == paths.path(b)[i])
+    (paths.codes_of(a)[i] == paths.codes_of(b)[i]) == (paths.path(a)[i] == paths.path(b)[i])
   }
 }
 
-proof fn codes_are_ordered<Step: Key + Copy + Owned>(paths: Paths<Step>, items: [Size]) {
-  require every item in items { item < paths.item_count() }
-  claim is_strict_weak_order(items, (a, b) => paths.coded(a) < paths.coded(b))
+proof fn codes_are_ordered(keyed: [Keyed]) {
+  claim is_strict_weak_order(keyed, (a, b) => precedes(a.codes, b.codes))
 }
 
 // A list that sorts between two others starts as they both do.
 proof fn between_shares_start(a: [Size], b: [Size], c: [Size], depth: Int) {
-  require a.size <= 1 << 48, b.size <= 1 << 48, c.size <= 1 << 48
-  require not (b < a), not (c < b)
+  require not precedes(b, a), not precedes(c, b)
   require 0 <= depth <= min(a.size, c.size), a[..depth] == c[..depth]
   decreases depth
   claim depth <= b.size and a[..depth] == b[..depth]
@@ -41,7 +40,7 @@ proof fn between_lies_in<Step: Key + Copy + Owned>(
 
   (a, b, c) = (items[low], items[middle], items[high])
   codes_match_steps(paths, a, c)
-  between_shares_start(paths.coded(a), paths.coded(b), paths.coded(c), prefix.size)
+  between_shares_start(paths.codes_of(a), paths.codes_of(b), paths.codes_of(c), prefix.size)
 }
 
 // How many steps an item shares with the one before it, or -1 at either end of the list.
@@ -51,7 +50,7 @@ spec fn Paths.link(self, items: [Size], at: Int) -> Int {
   claim result >= -1 and (result >= 0) == (0 < at < items.size)
   claim if result >= 0 { @part_at(items[at - 1], items[at], result) }
 
-  if 0 < at < items.size { @path(items[at - 1]).common_prefix(@path(items[at])).size } else { -1 }
+  if 0 < at < items.size { shared_size(@path(items[at - 1]), @path(items[at])) } else { -1 }
 }
 
 // The items at start..end of a list, as a place of some depth.
