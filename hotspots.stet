@@ -37,6 +37,8 @@ pub data Report<Place> {
   threshold: Int,
   // For each item, the position of its spot in `spots`, or none if it's in the remainder.
   charged_to: List<Size?>,
+  // Whether the threshold was raised to fit `max_lines`. A share that lifts it doesn't count.
+  was_raised: Bool = false,
 }
 
 // Why a call was refused. `negative_weight` has the position of the first such item.

@@ -270,3 +270,11 @@ test "the first failure of any of the caller's functions is passed on" {
     1,
   ) fails Unreadable { item: 2 }
 }
+
+test "an empty report says whether it was cut to fit" {
+  items: List<Item> = [("Ashby", 5, 0), ("Dale", 5, 0), ("Elm", 0, 20)]
+  cut = report_on(items, 1, max_lines: 1)
+  expect cut.spots.is_empty() and cut.threshold == 6 and cut.was_raised
+  quiet = report_on(items, 6, max_lines: 1)
+  expect quiet.spots.is_empty() and quiet.threshold == 6 and not quiet.was_raised
+}

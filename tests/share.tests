@@ -51,6 +51,20 @@ const complaints: List<Item> = [
   Item { address: "South/Dale/The Green", kind: "litter", weight: 9 },
 ]
 
+test "a share doesn't count as raising the threshold, but fitting the lines after it does" {
+  (max_lines, threshold, was_raised) =
+    each<(Int?, Int, Bool)>((none, 12, false), (some(2), 13, true))
+  report = hotspots.find(
+    complaints,
+    item => item.weight,
+    item => steps_of(item.address),
+    1,
+    max_lines,
+    1500,
+  )
+  expect report.threshold == threshold and report.was_raised == was_raised
+}
+
 test "a share of all the weight is rounded up, and is the threshold" {
   expect by_address(complaints, share: 2500) == [
     "threshold: 19",
