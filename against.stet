@@ -234,11 +234,13 @@ pub spec fn BaselineReport.accounts_for(self, weights: [Int], expected: [Int]) -
     and @spots.sum(spot => spot.expected_own) + @expected_remainder == expected.sum()
 }
 
-// Each spot stands out by its own weights, and there are no more than were asked for.
+// Each spot stands out by its own weights, and there are no more than were asked for. The report
+// says whether its threshold is above `lowest`.
 pub spec fn BaselineReport.keeps_to(self, lowest: Int, max_lines: Int?, least_rise: Int) -> Bool {
   (every spot in @spots {
     stands_out(spot.own, spot.expected_own, @threshold, least_rise)
   })
+    and @was_raised == (@threshold > lowest)
     and match max_lines {
       some(limit) => @threshold >= lowest and @spots.size <= limit
       none => @threshold == lowest

@@ -232,12 +232,15 @@ pub spec fn Report.accounts_for(self, weights: [Int]) -> Bool {
     and @spots.sum(spot => spot.own) + @remainder == weights.sum()
 }
 
-// Each spot reaches the threshold by its own weight, and there are no more than were asked for.
+// Each spot reaches the threshold by its own weight, and there are no more than were asked for. The
+// report says whether its threshold is above `lowest`.
 pub spec fn Report.keeps_to(self, lowest: Int, max_lines: Int?) -> Bool {
-  (every spot in @spots { spot.own >= @threshold }) and match max_lines {
-    some(limit) => @threshold >= lowest and @spots.size <= limit
-    none => @threshold == lowest
-  }
+  (every spot in @spots { spot.own >= @threshold })
+    and @was_raised == (@threshold > lowest)
+    and match max_lines {
+      some(limit) => @threshold >= lowest and @spots.size <= limit
+      none => @threshold == lowest
+    }
 }
 
 // The report is the one that rules.stet describes, at its threshold. `places` has the spots'

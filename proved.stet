@@ -140,12 +140,15 @@ pub proof fn order_is_ignored(
   }
 }
 
-// `max_lines` raises the threshold just when the report without it would be too long.
+// `max_lines` raises the threshold just when the report without it would be too long, and just then
+// does the report say so.
 pub proof fn raised_only_to_fit(items: [Item], threshold: Int, max_lines: Int, least_share: Int) {
   spec start = starting_threshold(threshold, least_share, items.sum(item => item.weight))
   claim if report_on(items, threshold, none, least_share) returns whole
       and report_on(items, threshold, max_lines, least_share) returns fitted {
     (fitted.threshold == start) == (whole.spots.size <= max_lines)
+      and fitted.was_raised == (whole.spots.size > max_lines)
+      and not whole.was_raised
   }
 
   order_is_ignored(
@@ -381,6 +384,30 @@ pub proof fn order_is_ignored_against(
       prove in_a[at] == place and in_b.has(place)
     }
   }
+}
+
+// A report that leaves out spots in order to fit says so, and no other does. So an empty one can't
+// be mistaken for a sign that nothing rose.
+pub proof fn no_cut_is_silent(
+  items: [Compared],
+  threshold: Int,
+  max_lines: Int,
+  rise: Int,
+  least_share: Int,
+) {
+  claim if report_against(items, threshold, none, rise, least_share) returns whole
+      and report_against(items, threshold, max_lines, rise, least_share) returns fitted {
+    fitted.was_raised == (fitted.spots.size < whole.spots.size) and not whole.was_raised
+  }
+
+  order_is_ignored_against(
+    items,
+    items,
+    (threshold, threshold),
+    (none, max_lines),
+    rise,
+    (least_share, least_share),
+  )
 }
 
 // If nothing is expected, a threshold gives the spots that it gives with no baseline, whatever the

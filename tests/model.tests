@@ -137,6 +137,7 @@ fn with_empty_second(report: Report<Path>) -> Report<Place> {
     remainder: report.remainder,
     threshold: report.threshold,
     charged_to: report.charged_to,
+    was_raised: report.was_raised,
   }
 }
 
@@ -462,8 +463,8 @@ test "with nothing expected, the report is the one with no baseline" (seed: u64)
   against = report_against(items, threshold, random_rise(edit rng), max_lines, share)
   expect against.spots.map(spot => (spot.place, spot.own, spot.total))
     == plain.spots.map(spot => (spot.place, spot.own, spot.total))
-  expect (against.remainder, against.threshold, against.charged_to)
-    == (plain.remainder, plain.threshold, plain.charged_to)
+  expect (against.remainder, against.threshold, against.charged_to, against.was_raised)
+    == (plain.remainder, plain.threshold, plain.charged_to, plain.was_raised)
   expect against.expected_remainder == 0
   expect against.spots.all(spot => spot.expected_own == 0 and spot.expected_total == 0)
 }
@@ -548,4 +549,25 @@ test "against a baseline: a share gives the report that its starting threshold d
     expect one_path_against(items, threshold, rise, max_lines, share)
       == one_path_against(items, start, rise, max_lines)
   }
+}
+
+test "each call says that it was raised just if it's above its starting threshold" (seed: u64) {
+  var rng = random.new(seed)
+  plain = random_items(edit rng)
+  items = with_baseline(edit rng, plain)
+  (threshold, share, rise) =
+    (1 + rng.below(6), rng.below(2) * random_share(edit rng), random_rise(edit rng))
+  max_lines = if rng.below(4) == 0 { none } else { some(rng.below(6)) }
+
+  start = model_start(threshold, share, items.sum(item => item.weight))
+  one = hotspots.find(items, item => item.weight, item => item.first, threshold, max_lines, share)
+  two = report_on(items, threshold, max_lines, share)
+  expect one.was_raised == (one.threshold > start) and two.was_raised == (two.threshold > start)
+
+  expected = items.sum(item => item.expected)
+  start_against = if expected == 0 { start } else { model_start(threshold, share, expected) }
+  one_against = one_path_against(items, threshold, rise, max_lines, share)
+  two_against = report_against(items, threshold, rise, max_lines, share)
+  expect one_against.was_raised == (one_against.threshold > start_against)
+  expect two_against.was_raised == (two_against.threshold > start_against)
 }
