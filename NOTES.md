@@ -25,6 +25,7 @@
 8. With a share, I get just the report that I'd get by passing the starting threshold myself.
 9. The threshold that's used is never below the one that I passed, or below my share before it's
    rounded.
+10. A report says that its threshold was raised if, and only if, it's above my starting threshold.
 
 The starting threshold is the one that I passed or my share of the whole, whichever is larger. The
 share is in hundredths of a percent, and its amount is rounded up, exactly. The whole is the weight of

@@ -62,7 +62,9 @@ demo/main.stet is a longer example.
 - **`max_lines`** is optional. If the report would have more spots, the threshold is raised to one
   that fits, where 1 less doesn't. With one path, that's the lowest that fits. With two, a lower one
   may fit as well and show more detail, since there a higher threshold can give more spots. NOTES.md
-  has an example.
+  has an example. A report that was cut to fit may be empty, as when two towns tie for one line. So
+  check `was_raised` before you read an empty report as "nothing stands out". If it's true, there are
+  more spots at your own threshold than you had room for.
 - **`least_share`** is optional, and gives the threshold as a share of all the items' weight. It's in
   hundredths of a percent, from 0 to 10,000, so 500 is 5%. That amount is rounded up, and the
   *starting threshold* is that or `threshold`, whichever is larger. You get just the report that you'd
@@ -82,6 +84,7 @@ functions is passed on.
 | `spot.total` | All the weight that lies in it, whatever that's charged to |
 | `remainder` | The weight that's charged to no spot |
 | `threshold` | The threshold that was used |
+| `was_raised` | Whether that was raised to fit `max_lines`. A share that lifts it doesn't count |
 | `charged_to` | For each item, its spot's position in `spots`, or none for the remainder |
 
 With two paths, places can overlap, as "Mill Lane, any kind" and "Ashby, noise" do. The place with
@@ -189,6 +192,7 @@ it, and in no reported place whose turn comes before its own. rules.stet defines
 - There are no more spots than `max_lines`. The threshold is raised only if the report would be too
   long, and to one where 1 less would be too long. With one path and no least rise, that's the lowest
   that fits. Otherwise a lower one may fit too, and show spots where your report has none.
+- `was_raised` is true just if the threshold is above the starting threshold.
 - A call is refused for just the reasons that are given above.
 
 **Also proved,** in proved.stet. A call always ends and never panics, unless memory runs out. A

@@ -127,6 +127,7 @@ pub fn find_against<Item, Step: Key + Copy + Owned, E>(
     expected_remainder: crossed.expected_remainder,
     threshold: crossed.threshold,
     charged_to: crossed.charged_to,
+    was_raised: crossed.was_raised,
   }
 }
 

@@ -108,6 +108,7 @@ pub fn find<Item, Step: Key + Copy + Owned, E>(
     remainder: crossed.remainder,
     threshold: crossed.threshold,
     charged_to: crossed.charged_to,
+    was_raised: crossed.was_raised,
   }
 }
 
@@ -177,6 +178,7 @@ fn without_baseline<Place: Owned>(take report: BaselineReport<Place>) -> Report<
     remainder: report.remainder,
     threshold: report.threshold,
     charged_to: report.charged_to,
+    was_raised: report.was_raised,
   }
 }
 

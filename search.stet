@@ -117,5 +117,6 @@ internal fn search<Item, First: Key + Copy + Owned, Second: Key + Copy + Owned, 
     expected_remainder: expected.remainder,
     threshold: raised,
     charged_to: charges.charged_to,
+    was_raised: raised > threshold,
   }
 }
