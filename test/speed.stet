@@ -37,6 +37,17 @@ fn grid(first: fn(Int) -> List<Int>, second: fn(Int) -> List<Int>) -> List<Item>
 }
 
 fn main() {
+  // Steps that never fork can be anywhere in either path.
   shared = List.filled_by(100, step => step)
-  _ = timed("shared steps first", grid(step => shared + [step], step => shared + [step]), 1, 20)
+  for before in [100, 50, 0] {
+    items = grid(
+      step => shared[..before] + [step] + shared[before..],
+      step => shared[..before] + [step] + shared[before..],
+    )
+    for max_lines in [some(20), none] {
+      _ = timed("{before} of 100 shared steps first", items, 1, max_lines)
+    }
+  }
+
+  _ = timed("shared steps in one path", grid(_ => [], step => shared + [step]), 1, 20)
 }

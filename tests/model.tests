@@ -436,6 +436,23 @@ test "against a baseline: a place that repeats a deeper one has its own turn" (s
   }
 }
 
+// Each place has enough items that its sums are worth remembering from one turn to the next.
+test "against a baseline: large places with shared steps each have their own turn" (seed: u64) {
+  set_time_limit(120s)
+  var rng = random.new(seed)
+  (first, second) = (List.filled(rng.below(3), 9), List.filled(rng.below(3), 9))
+  plain = random_items(edit rng).map(item => Item {
+    ..item,
+    first: first + stretched(item.first.first_items(1)),
+    second: second + stretched(item.second.first_items(1)),
+  })
+
+  items = with_baseline(edit rng, plain) + plain.map(item => Item { ..item, weight: 0 }).repeat(16)
+  (threshold, rise) = (1 + rng.below(14), random_rise(edit rng))
+  expect rises_of(report_against(items, threshold, rise), place => place)
+    == model_against(items, threshold, rise)
+}
+
 test "against a baseline, long paths, many items and huge weights: the report is the model's" (
   seed: u64,
 ) {
