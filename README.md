@@ -168,8 +168,8 @@ this.
 With two paths, the work can grow with the product of their lengths. A million pairs of 32-step paths
 take 8 seconds at a threshold of 1% of their weight, but half a minute and 4 GB when it's raised from
 1. So start from the highest threshold or share that you can. Against a baseline, raising it takes 80
-seconds and 6 GB. There, steps at which no paths fork count too, so just two items whose paths both
-fork after 3,000 steps take a second and 600 MB.
+seconds and 6 GB. There, each pair of steps at which no paths fork has a turn too, but its items aren't
+added up again, so 100,000 pairs of call stacks that share 100 steps take under a second.
 
 ## What's proved, and what's tested
 The proofs cover any weights and any paths of Text steps, given by functions that just read an item's

@@ -9,8 +9,9 @@ import ./baseline { Baseline }
 import ./items { are_different_items, are_weights, members_weigh_less, sum_of_members, weight_of }
 import ./rules { stands_out }
 
-// `total` is the weight of all the members.
-pub data Group { members: [Size], total: Int }
+// `total` is the weight of all the members. Groups with the same `members_id` have the same
+// members.
+pub data Group { members: [Size], total: Int, members_id: Size }
 
 // A group that's reported, by its position among the groups, and the weight that was charged to it.
 pub data Line { turn: Size, own: Int }
@@ -25,7 +26,9 @@ pub data Tally { own: List<Int>, remainder: Int }
 // those items to it.
 internal fn charge(weights: [Int], baseline: Baseline, groups: [Group], threshold: Int) -> Charges {
   proved require threshold >= 1 and are_groups_of(weights, groups) and baseline.is_for(weights)
+  proved require are_ids_right(groups)
   claim never panics
+  claim terminates
 
   // Each item is charged to a reported group that has it or to the remainder, and nothing is lost.
   claim result.is_balanced(weights) and result.keeps_to_members(groups)
@@ -51,32 +54,94 @@ internal fn charge(weights: [Int], baseline: Baseline, groups: [Group], threshol
     remainder: weights.sum(),
   }
 
-  for turn, group in groups {
+  var start = 0
+  loop {
+    invariant 0 <= start <= groups.size
     invariant charges.is_balanced(weights) and charges.keeps_to_members(groups)
-    invariant every line in charges.lines { line.turn < turn and line.own >= threshold }
-    invariant charges.lines_stand_out(baseline, threshold)
-    invariant every past in 0..turn {
+    invariant every line in charges.lines { line.turn < start and line.own >= threshold }
+    invariant charges.lines_stand_out(baseline, threshold) and charges.takes_turns(groups)
+    invariant every past in 0..start {
       charges.misses_nothing(weights, baseline, groups[past].members, past, threshold)
     }
 
-    if charges.should_report(weights, baseline, group, threshold) {
-      spec before = charges.charged_to
-      charges.add_line(weights, group.members, turn)
-      proof line_takes_what_is_left(
-        baseline.expected,
-        group.members,
-        before,
-        charges.charged_to,
-        charges.lines.size - 1,
-      )
-      prove charges.weight_passed_on(baseline.expected, group.members, turn) == 0
-      prove charges.weight_passed_on(weights, group.members, turn) == 0
+    decreases groups.size - start
+
+    next = charges.next_to_report(weights, baseline, groups, threshold, start)
+    prove every past in 0..(next else groups.size) {
+      charges.misses_nothing(weights, baseline, groups[past].members, past, threshold)
+    } by {
+      if past >= start {
+        the_rest_is_passed_on(charges, weights, groups[past].members, past)
+        the_rest_is_passed_on(charges, baseline.expected, groups[past].members, past)
+      }
     }
+
+    turn = next else break
+    group = groups[turn]
+    spec before = charges.charged_to
+    charges.add_line(weights, group.members, turn)
+    proof line_takes_what_is_left(
+      baseline.expected,
+      group.members,
+      before,
+      charges.charged_to,
+      charges.lines.size - 1,
+    )
+    prove charges.weight_passed_on(baseline.expected, group.members, turn) == 0
+    prove charges.weight_passed_on(weights, group.members, turn) == 0
+    start = turn + 1
   }
 
   proof charges_are_not_negative(weights, charges.charged_to)
   proof sum_le(charges.lines, _ => threshold, line => line.own)
   charges
+}
+
+// A group with no more members than this is as quick to add up again as to look up.
+const most_to_recount = 64
+
+// Returns the first turn from `start` whose group's uncharged items stand out. Nothing is charged
+// meanwhile, so members that have failed once needn't be added up again.
+fn Charges.next_to_report(
+  self,
+  weights: [Int],
+  baseline: Baseline,
+  groups: [Group],
+  threshold: Int,
+  start: Size,
+) -> Size? {
+  proved require threshold >= 1 and @charged_to.size == weights.size and start <= groups.size
+  proved require are_groups_of(weights, groups) and are_ids_right(groups)
+  proved require baseline.is_for(weights)
+  claim never panics
+  claim is_first(
+    result,
+    start,
+    groups.size,
+    turn => @leaves_a_rise(weights, baseline, groups[turn], threshold),
+  )
+
+  var failed = Set<Size>()
+  for turn in start..groups.size {
+    invariant every past in start..turn {
+      not @leaves_a_rise(weights, baseline, groups[past], threshold)
+    }
+
+    invariant every group in groups {
+      if failed.has(group.members_id) { not @leaves_a_rise(weights, baseline, group, threshold) }
+    }
+
+    group = groups[turn]
+
+    // No part of a group has more excess than the whole group has weight.
+    proof weight_left_is_bounded(weights, group.members, @charged_to)
+    proof weight_left_is_bounded(baseline.expected, group.members, @charged_to)
+    if group.total < threshold { continue }
+    if group.members.size > most_to_recount and not failed.add(group.members_id) { continue }
+    if @should_report(weights, baseline, group, threshold) { return turn }
+  }
+
+  none
 }
 
 fn Charges.should_report(
@@ -89,16 +154,8 @@ fn Charges.should_report(
   proved require threshold >= 1 and @charged_to.size == weights.size
   proved require are_groups_of(weights, [group]) and baseline.is_for(weights)
   claim never panics
-  claim result == stands_out(
-    weight_left(weights, group.members, @charged_to),
-    weight_left(baseline.expected, group.members, @charged_to),
-    threshold,
-    baseline.least_rise,
-  )
+  claim result == @leaves_a_rise(weights, baseline, group, threshold)
 
-  // No part of a group has more excess than the whole group has weight.
-  proof weight_left_is_bounded(weights, group.members, @charged_to)
-  if group.total < threshold { return false }
   excess = @uncharged_excess(weights, baseline, group.members)
   if excess < threshold { return false }
   baseline.least_rise == 0
@@ -233,7 +290,7 @@ internal fn fitting_threshold(
   max_lines: Int,
 ) -> Int {
   proved require lowest >= 1 and max_lines >= 0 and are_groups_of(weights, groups)
-  proved require baseline.is_for(weights)
+  proved require are_ids_right(groups) and baseline.is_for(weights)
   claim never panics
   claim terminates
   claim result >= lowest
@@ -276,6 +333,37 @@ pub spec fn are_groups_of(weights: [Int], groups: [Group]) -> Bool {
     are_different_items(group.members, weights.size)
       and group.total == weight_of(weights, group.members)
   }
+}
+
+pub spec fn are_ids_right(groups: [Group]) -> Bool {
+  opaque
+  every a in groups {
+    a.members_id < groups.size and every b in groups {
+      if a.members_id == b.members_id { a.members == b.members }
+    }
+  }
+}
+
+// `found` is the first of start..end that passes the test, or none if none does.
+spec fn is_first(found: Size?, start: Int, end: Int, test: fn(Int) -> Bool) -> Bool {
+  (if found is some(at) { start <= at < end and test(at) })
+    and every at in start..(found else end) { not test(at) }
+}
+
+// The group's members that are still uncharged stand out.
+spec fn Charges.leaves_a_rise(
+  self,
+  weights: [Int],
+  baseline: Baseline,
+  group: Group,
+  threshold: Int,
+) -> Bool {
+  stands_out(
+    weight_left(weights, group.members, @charged_to),
+    weight_left(baseline.expected, group.members, @charged_to),
+    threshold,
+    baseline.least_rise,
+  )
 }
 
 // The weight of those of `items` that aren't charged to any line.

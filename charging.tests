@@ -13,7 +13,11 @@ fn charge_against(
   charge(
     weights,
     Baseline { expected, excesses, least_rise },
-    groups.map(members => Group { members, total: members.sum(item => weights[item]) }),
+    List.filled_by(groups.size, at => Group {
+      members: groups[at],
+      total: groups[at].sum(item => weights[item]),
+      members_id: at,
+    }),
     threshold,
   )
 }

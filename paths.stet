@@ -126,18 +126,7 @@ internal fn Paths.heavy_branches(
   proved require threshold >= 1 and @is_sorted(items)
   proved require are_weights(weights) and are_different_items(items, weights.size)
   claim never panics
-  claim every branch in result {
-    branch.is_slice_of(items, weights) and @is_whole(items, branch)
-  }
-
-  // No heavy branch is missed.
-  claim every prefix: List<Step> {
-    if @weight_in(items, weights, prefix) >= threshold {
-      any branch in result { @stands_for(items, labels, branch, prefix) }
-    }
-  } by {
-    heavy_prefix_is_listed(self, items, weights, labels, threshold, result, prefix)
-  }
+  claim @are_heavy_branches(result, items, weights, labels, threshold)
 
   // `open` has one entry for each depth of the previous item's path, counting 0.
   var branches = List<Branch>(), open = List<Opening>(), weight_before = 0
@@ -207,6 +196,14 @@ internal fn Paths.heavy_branches(
     run_is_whole(self, items, branch.run())
   }
 
+  prove every prefix: List<Step> {
+    if @weight_in(items, weights, prefix) >= threshold {
+      any branch in branches { @stands_for(items, labels, branch, prefix) }
+    }
+  } by {
+    heavy_prefix_is_listed(self, items, weights, labels, threshold, branches, prefix)
+  }
+
   branches
 }
 
@@ -265,6 +262,25 @@ pub spec fn Paths.is_sorted(self, items: [Size]) -> Bool {
 
 pub spec fn Paths.sorts_before(self, a: Size, b: Size) -> Bool {
   a < @item_count() and b < @item_count() and precedes(@codes_of(a), @codes_of(b))
+}
+
+// Each branch is whole, and no heavy one is missed.
+pub spec fn Paths.are_heavy_branches(
+  self,
+  branches: [Branch],
+  items: [Size],
+  weights: [Int],
+  labels: [Size],
+  threshold: Int,
+) -> Bool {
+  (every branch in branches {
+    branch.is_slice_of(items, weights) and @is_whole(items, branch)
+  })
+    and every prefix: List<Step> {
+      if @weight_in(items, weights, prefix) >= threshold {
+        any branch in branches { @stands_for(items, labels, branch, prefix) }
+      }
+    }
 }
 
 pub spec fn Branch.is_slice_of(self, items: [Size], weights: [Int]) -> Bool {

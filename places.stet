@@ -12,11 +12,19 @@ import ./items {
 import ./paths { Branch, Paths }
 
 // The items in one branch of the first hierarchy, sorted by their second paths. So each place in
-// that branch is a slice of them, and needs no list of its own.
-pub data Column { first_depth: Size, items: List<Size> }
+// that branch is a slice of them, and needs no list of its own. A column that `is_repeat` shares
+// the list of the one before it.
+pub data Column { first_depth: Size, items: Frozen<List<Size>>, is_repeat: Bool }
 
-// `members` are the items that lie in the place. There's at least one.
-pub data Place { first_depth: Size, second_depth: Size, total: Int, members: [Size] }
+// `members` are the items that lie in the place. There's at least one. Places that differ only by
+// steps at which no paths fork have the same `members_id`.
+pub data Place {
+  first_depth: Size,
+  second_depth: Size,
+  total: Int,
+  members: [Size],
+  members_id: Size,
+}
 
 // Returns a column for each branch of the first hierarchy that weighs at least `threshold`.
 internal fn heavy_columns<First: Key + Copy + Owned, Second: Key + Copy + Owned>(
@@ -31,6 +39,7 @@ internal fn heavy_columns<First: Key + Copy + Owned, Second: Key + Copy + Owned>
   claim never panics
   claim every column in result { column.is_sorted(seconds) and column.is_whole(firsts) }
   claim has_heavy_columns(result, firsts, weights, labels, threshold)
+  claim are_repeats_right(result)
 
   by_second = seconds.sorted_items()
   var second_rank = List<Size>.filled(weights.size, 0)
@@ -48,14 +57,18 @@ internal fn heavy_columns<First: Key + Copy + Owned, Second: Key + Copy + Owned>
   by_first = firsts.sorted_items()
   var columns = List<Column>()
   branches = firsts.heavy_branches(by_first, weights, labels, threshold)
-  for _at, branch in branches {
-    invariant columns.size == _at
+  for at, branch in branches {
+    invariant columns.size == at and are_repeats_right(columns)
     invariant every column in columns { column.is_sorted(seconds) }
-    invariant every at, column in columns { column.is_copy_of(by_first, branches[at]) }
+    invariant every done, column in columns { column.is_copy_of(by_first, branches[done]) }
 
-    var items = copy by_first[branch.start..branch.end]
-    items.sort_by_int(item => second_rank[item])
-    columns.push(Column { first_depth: branch.depth, items })
+    if is_repeat_at(branches, at) {
+      columns.push(Column { ..columns[at - 1], first_depth: branch.depth, is_repeat: true })
+    } else {
+      var items = copy by_first[branch.start..branch.end]
+      items.sort_by_int(item => second_rank[item])
+      columns.push(Column { first_depth: branch.depth, items: Frozen.of(items), is_repeat: false })
+    }
   }
 
   prove every at, column in columns { column.is_whole(firsts) } by {
@@ -73,6 +86,15 @@ internal fn heavy_columns<First: Key + Copy + Owned, Second: Key + Copy + Owned>
   columns
 }
 
+// The branch has just the items of the one before it.
+fn is_repeat_at(branches: [Branch], at: Size) -> Bool {
+  proved require at < branches.size
+
+  at > 0
+    and branches[at].start == branches[at - 1].start
+    and branches[at].end == branches[at - 1].end
+}
+
 // Returns the places that weigh at least `threshold`, each one before all those that contain it.
 // Only the claims read `_firsts`.
 internal fn heavy_places<First: Key + Copy + Owned, Second: Key + Copy + Owned>(
@@ -88,28 +110,50 @@ internal fn heavy_places<First: Key + Copy + Owned, Second: Key + Copy + Owned>(
   proved require are_weights(weights)
   proved require every column in columns { column.is_sorted(seconds) and column.is_whole(_firsts) }
   proved require has_heavy_columns(columns, _firsts, weights, labels, threshold)
+  proved require are_repeats_right(columns)
   claim never panics
   claim every place in result { place.is_group(weights) and place.is_whole(_firsts, seconds) }
   claim has_heavy_places(result, _firsts, seconds, weights, labels, threshold)
   claim result.sorted((a, b) => a.goes_before(b))
+  claim have_right_ids(result)
 
-  var places = List<Place>()
+  var places = List<Place>(), branches = List<Branch>()
   for _at, column in columns {
     invariant every place in places { place.is_group(weights) and place.is_whole(_firsts, seconds) }
     invariant every done in columns[.._at] {
       has_places_of(places, done, seconds, weights, labels, threshold)
     }
 
+    invariant are_ids_positions(places) and branches.size <= places.size
+    invariant if _at > 0 {
+      seconds.are_heavy_branches(branches, columns[_at - 1].items, weights, labels, threshold)
+        and are_cuts(places[places.size - branches.size..], columns[_at - 1], branches)
+    }
+
     spec before = places
-    branches = seconds.heavy_branches(column.items, weights, labels, threshold)
-    for _next, branch in branches {
-      invariant places.size == before.size + _next and places[..before.size] == before
+    if not column.is_repeat {
+      branches = seconds.heavy_branches(column.items, weights, labels, threshold)
+    }
+
+    for next, branch in branches {
+      invariant places.size == before.size + next and places[..before.size] == before
+      invariant are_ids_positions(places)
+      invariant every done in 0..next { places[before.size + done].is_cut(column, branches[done]) }
+
+      members_id = if column.is_repeat {
+        places[places.size - branches.size].members_id
+      } else if is_repeat_at(branches, next) {
+        places[places.size - 1].members_id
+      } else {
+        places.size
+      }
 
       place = Place {
         first_depth: column.first_depth,
         second_depth: branch.depth,
         total: branch.total,
         members: column.items[branch.start..branch.end],
+        members_id,
       }
 
       proof place_is_whole(_firsts, seconds, column, branch, place)
@@ -132,6 +176,7 @@ internal fn heavy_places<First: Key + Copy + Owned, Second: Key + Copy + Owned>(
   spec unsorted = places
   places.sort_by_int(place => -place.first_depth)
   places.sort_by_int(place => -(place.first_depth + place.second_depth))
+  proof ids_stay_right(unsorted, places)
   proof more_places(unsorted, places, seconds, weights, labels, threshold, columns)
   proof heavy_places_are_listed(_firsts, seconds, weights, labels, threshold, columns, places)
   places
@@ -139,8 +184,23 @@ internal fn heavy_places<First: Key + Copy + Owned, Second: Key + Copy + Owned>(
 
 // The claims above are written in these terms.
 
+pub spec fn are_repeats_right(columns: [Column]) -> Bool {
+  every at, column in columns {
+    if column.is_repeat { at > 0 and column.items[..] == columns[at - 1].items[..] }
+  }
+}
+
 pub spec fn Column.is_sorted<Second: Key + Copy + Owned>(self, seconds: Paths<Second>) -> Bool {
   are_different_items(@items, seconds.item_count()) and seconds.is_sorted(@items)
+}
+
+pub spec fn have_right_ids(places: [Place]) -> Bool {
+  opaque
+  every a in places {
+    a.members_id < places.size and every b in places {
+      if a.members_id == b.members_id { a.members == b.members }
+    }
+  }
 }
 
 pub spec fn Place.is_group(self, weights: [Int]) -> Bool {

@@ -1,7 +1,7 @@
 // Runs the whole search, for a call that has been accepted.
 
 import ./baseline { Baseline }
-import ./charging { Group }
+import ./charging { Group, are_ids_right }
 import ./hotspots { BaselineReport, BaselineSpot }
 import ./items { are_weights }
 import ./lemmas/candidates { charges_are_right, charges_are_too_long, places_are_candidates }
@@ -61,7 +61,13 @@ internal fn search<Item, First: Key + Copy + Owned, Second: Key + Copy + Owned, 
   labels = if baseline.expected.any(expected => expected > 0) { firsts.labels(seconds) } else { [] }
   columns = heavy_columns(firsts, seconds, weights, labels, threshold)
   places = heavy_places(columns, firsts, seconds, weights, labels, threshold)
-  groups = places.map(place => Group { members: place.members, total: place.total })
+  groups = places.map(place => Group {
+    members: place.members,
+    total: place.total,
+    members_id: place.members_id,
+  })
+
+  prove are_ids_right(groups)
   spec names = places.map(place => (place.first(firsts), place.second(seconds)))
   proof places_are_candidates(
     rows, weights, labels, threshold, firsts, seconds, places, groups, names,

@@ -7,7 +7,7 @@ import ../rules {
   unexplained_weight,
 }
 import ../baseline { Baseline }
-import ../charging { Charges, Group, are_groups_of, charge, share, weight_charged }
+import ../charging { Charges, Group, are_groups_of, are_ids_right, charge, share, weight_charged }
 import ./comparing { one_is_too_long }
 import ./one_path { lower_is_too_long }
 import ../items { are_different_items, sum_by_position, sum_of_members, weight_of, weight_where }
@@ -374,6 +374,7 @@ pub proof fn charges_are_too_long<First: Key + Copy + Owned, Second: Key + Copy 
   require 1 <= lowest <= threshold, are_candidates(rows, weights, lowest, groups, names)
   require weights == rows.map(row => row.weight),
     are_groups_of(weights, groups),
+    are_ids_right(groups),
     names.size == groups.size
   require baseline.is_for(weights), baseline.expected == rows.map(row => row.expected)
   require charge(weights, baseline, groups, threshold).lines.size > max_lines

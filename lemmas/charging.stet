@@ -63,3 +63,14 @@ proof fn line_takes_what_is_left(
 
   sum_of_members(members, weights.size, item => share(weights, before, item, none))
 }
+
+// At a turn after the last line's, a group passes on just the members that are uncharged.
+proof fn the_rest_is_passed_on(charges: Charges, weights: [Int], members: [Size], turn: Int) {
+  require charges.charged_to.size == weights.size, every line in charges.lines { line.turn < turn }
+  require every line in charges.charged_to {
+    if line is some(at) { at < charges.lines.size }
+  }
+
+  claim charges.weight_passed_on(weights, members, turn)
+    == weight_left(weights, members, charges.charged_to)
+}

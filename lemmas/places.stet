@@ -61,6 +61,23 @@ spec fn Place.is_cut(self, column: Column, branch: Branch) -> Bool {
     and @members == column.items[branch.start..branch.end]
 }
 
+spec fn are_cuts(places: [Place], column: Column, branches: [Branch]) -> Bool {
+  places.size == branches.size and every at, place in places { place.is_cut(column, branches[at]) }
+}
+
+// Until the places are sorted, an id is the position of a place with the same members.
+spec fn are_ids_positions(places: [Place]) -> Bool {
+  every place in places {
+    place.members_id < places.size and places[place.members_id].members == place.members
+  }
+}
+
+proof fn ids_stay_right(unsorted: [Place], places: [Place]) {
+  require are_ids_positions(unsorted), places.size == unsorted.size
+  require every place in places { unsorted.has(place) }
+  claim have_right_ids(places)
+}
+
 proof fn place_is_whole<First: Key + Copy + Owned, Second: Key + Copy + Owned>(
   firsts: Paths<First>,
   seconds: Paths<Second>,
