@@ -356,6 +356,34 @@ pub proof fn no_rise_is_overlooked(
   }
 }
 
+spec fn is_in_remainder(
+  items: [Compared],
+  report: BaselineReport<Place>,
+  place: Place,
+  at: Int,
+) -> Bool {
+  items.get(at) is some(item)
+    and lies_in(item.place, place)
+    and report.charged_to.get(at) is some(none)
+}
+
+// No place's items in the remainder reach both the threshold, by their excess, and the least rise.
+pub proof fn no_rise_is_left_in_the_remainder(
+  items: [Compared],
+  threshold: Int,
+  max_lines: Int?,
+  rise: Int,
+  least_share: Int,
+  place: Place,
+) {
+  claim if report_against(items, threshold, max_lines, rise, least_share) returns report {
+    excess = excess_where(items, at => is_in_remainder(items, report, place, at))
+    expected = range_list(0, items.size)
+      .sum(at => if is_in_remainder(items, report, place, at) { items[at].expected } else { 0 })
+    excess < report.threshold or 100 * excess < rise * expected
+  }
+}
+
 // At the same threshold, the items give the same spots in any order.
 pub proof fn order_is_ignored_against(
   items: [Compared],

@@ -470,6 +470,53 @@ test "against a baseline, long paths, many items and huge weights: the report is
     == model_against(items, threshold, rise)
 }
 
+// Streets and kinds that each rose, where a fall that two of them share hides both until one is
+// reported. Most share one with the one before, so that they come out over many rounds.
+fn tangled_items(edit rng: random.Rng) -> List<Item> {
+  count = 2 + rng.below(24)
+  var cells: List<(Int, Int, Int, Int)> = [(-1, -1, 0, rng.below(30 * count))]
+  for at in 0..count {
+    for lone in [100 + 2 * at, 101 + 2 * at] {
+      (street, kind) = if at % 2 == 0 { (at, lone) } else { (lone, at) }
+      cells.push((street, kind, 9, rng.below(8) / 7))
+    }
+
+    // Streets have even numbers, and kinds odd.
+    other = if rng.below(12) == 0 { 2 * rng.below(count) + 1 - at % 2 } else { at + 1 }
+    (street, kind) = if at % 2 == 0 { (at, other) } else { (other, at) }
+    usual = rng.below(3)
+    cells.push((street, kind, usual, usual + 5))
+  }
+
+  // A street may be in a town, and paths may have steps that never fork.
+  town_size = [1, 1, 3, 1000][rng.below(4)]
+  (first, second) = (List.filled(rng.below(4) / 3, 0), List.filled(rng.below(4) / 3, 0))
+  has_towns = rng.below(3) == 0
+  rng.shuffle(edit cells)
+  cells.map(((street, kind, weight, expected)) => Item {
+    first: first + if has_towns and street < 100 { [street / town_size, street] } else { [street] },
+    second: second + [kind],
+    weight,
+    expected,
+  })
+}
+
+test "against a baseline: no place's items in the remainder stand out" (seed: u64) {
+  set_time_limit(120s)
+  var rng = random.new(seed)
+  plain = random_items(edit rng)
+  items = if each(false, true) { tangled_items(edit rng) } else { with_baseline(edit rng, plain) }
+  rise = random_rise(edit rng)
+  max_lines = if rng.below(2) == 0 { none } else { some(rng.below(12)) }
+  report = report_against(items, 7 + rng.below(6), rise, max_lines)
+  remainder = List.filled_by(items.size, i => i).filter(i => report.charged_to[i] is none)
+  for place in all_places(items) {
+    (weight, expected) = weights_at(items, remainder.filter(i => lies_in(items[i], place)))
+    excess = weight - expected
+    expect excess < report.threshold or 100 * i128(excess) < i128(rise) * expected
+  }
+}
+
 test "with nothing expected, the report is the one with no baseline" (seed: u64) {
   var rng = random.new(seed)
   items = random_items(edit rng)
