@@ -1,12 +1,7 @@
 # Notes
 
 ## Open questions about the spec
-- **What is a share of, when every expected weight is 0?** The ticket on shares says that against a
-  baseline it's a share of the expected weight, which would then be 0. Rule 7 says that the report is
-  the one with no baseline, where it's a share of the weight. The ticket doesn't name rule 7, so the
-  rule is kept, and on just those inputs the share is of the weight. With a weight of 74 and a share
-  of 2,500, the threshold is then 19, where the ticket's words give 1. The cost is a jump: expect 1 of
-  any item, and it is 1. Should rule 7 hold only for calls with no share?
+None.
 
 ## Rules that must always hold
 1. Each of my items is charged exactly once, to a reported place that it lies in or to the
@@ -16,6 +11,8 @@
    because a reported place inside it is heavy. With a baseline, it's never reported for weight that
    was expected there, or for excess that another spot explains.
 3. Nothing heavy is missed: no place that's left out has unexplained weight reaching the threshold.
+   With a baseline, no place's items in the remainder reach both the threshold, by their excess, and
+   the least rise.
 4. A spot is reported at its most specific level, and its total is all the weight that lies in it.
 5. A report never has more lines than I asked for, and my starting threshold is raised only if it has
    to be, to one where 1 less wouldn't fit. My least rise is never changed.
@@ -31,10 +28,12 @@ The starting threshold is the one that I passed or my share of the whole, whiche
 share is in hundredths of a percent, and its amount is rounded up, exactly. The whole is the weight of
 all the items. Against a baseline it's their expected weight, unless that's 0, when rule 7 applies.
 
-With a baseline, rules 2 to 4 mean this test, which each place takes once, at its turn. Take its items
-that no earlier spot was charged with. Their excess is their weight less their expected weight. The
-place is reported, and charged with all of them, if and only if the excess reaches the threshold, and
-100 times the excess is at least the least rise times their expected weight, with no rounding.
+With a baseline, rules 2 to 4 mean this test, which a place takes at each of its turns. Take its
+items that no earlier spot was charged with. Their excess is their weight less their expected weight.
+The place is reported, and charged with all of them, if and only if the excess reaches the threshold,
+and 100 times the excess is at least the least rise times their expected weight, with no rounding.
+After the last turn, all places take their turns again in the same order, until a round reports
+nothing. No item is taken back from a spot, and the limit on lines counts the spots of all rounds.
 
 ## Other rules
 - Places take turns. The one with more steps in its two paths together goes first, and on a tie, the
@@ -49,8 +48,9 @@ place is reported, and charged with all of them, if and only if the excess reach
 - The remainder isn't one of the lines.
 - A weight is a whole number of 0 or more, and so is an expected weight.
 - An item of weight 0 is charged like any other.
-- Spots are listed in the order of their turns. Those at the same depths are listed by where their
-  steps first appear in the input, so that order does depend on the order of the items.
+- Spots are listed round by round, in the order of their turns. Those of one round at the same depths
+  are listed by where their steps first appear in the input, so that order does depend on the order
+  of the items.
 - A place has its own turn even if it has just the same items as a deeper one. So with a baseline and
   two paths, a town of one street can be reported where the street wasn't, if a spot in between took
   the items that were below expectation.

@@ -64,7 +64,7 @@ demo/main.stet is a longer example.
   may fit as well and show more detail, since there a higher threshold can give more spots. NOTES.md
   has an example. A report that was cut to fit may be empty, as when two towns tie for one line. So
   check `was_raised` before you read an empty report as "nothing stands out". If it's true, there are
-  more spots at your own threshold than you had room for.
+  more spots at your starting threshold than you had room for.
 - **`least_share`** is optional, and gives the threshold as a share of all the items' weight. It's in
   hundredths of a percent, from 0 to 10,000, so 500 is 5%. That amount is rounded up, and the
   *starting threshold* is that or `threshold`, whichever is larger. You get just the report that you'd
@@ -146,19 +146,24 @@ a fall by half counts as 100.
   charged with, so an item below expectation offsets one above. The place is reported just if the
   excess reaches the threshold, and is at least `least_rise` percent of those items' expected weight,
   with no rounding. It's then charged with all of them, with both their weights.
+- **Rounds.** With two paths, a spot may take items out of a place whose turn is over, and leave it
+  with a rise. So after the last turn, all places take their turns again, on the items that are still
+  in the remainder, until a round reports nothing. Spots are listed round by round, so a specific one
+  may follow a vaguer one.
 - **What you get** is a `BaselineReport`. It has all that a `Report` has, and `own`, `total` and
   `remainder` are still actual weights. Beside them are `expected_own`, `expected_total` and
   `expected_remainder`.
-- **`max_lines`** raises the threshold as before, and never changes the least rise. With one path and
-  a least rise of 0, it finds the lowest that fits. Otherwise a lower one may fit too.
+- **`max_lines`** raises the threshold as before, and never changes the least rise. It counts the
+  spots of all rounds. With one path and a least rise of 0, it finds the lowest that fits. Otherwise a
+  lower one may fit too.
 - **Refusals.** Any `Problem` comes first. Then a call fails with a `BaselineProblem` if the least
   rise or an expected weight is negative, or the expected weights add up to 2^63 - 1 or more.
 
-**A limit with two paths: each place is judged once.** A later spot may take items out of a place,
-and leave it with more excess than it had at its turn. It stays unreported, and what's left counts
-toward the places whose turns are still to come. Say that Mill Lane is up 16 in noise and dogs
-together, but down 10 in litter, so it misses a threshold of 10. If "anywhere, litter" is reported
-next, it takes Mill Lane's litter, and the 16 are then reported as "everywhere".
+**A limit with two paths: a vaguer spot can take a rise first.** No item is taken back from a spot.
+Say that Mill Lane is up 16 in noise and dogs together, but down 10 in litter, so it misses a
+threshold of 10. If "anywhere, litter" is reported next, it takes Mill Lane's litter. The 16 then count
+toward the places whose turns are still to come in that round, and may be reported as "everywhere".
+Only if none of those takes them is Mill Lane reported, in the next round.
 
 ## Speed
 A million items with paths of up to four steps take 1 to 3 seconds, or 2 to 9 when the threshold has
@@ -176,15 +181,14 @@ The proofs cover any weights and any paths of Text steps, given by functions tha
 fields. They assume the claims of Stet's standard library, such as that its sorts sort. For other
 types and functions, see "Proofs for your own types" below.
 
-**Proved of each report,** from all four calls. A place's *unexplained* items are those that lie in
-it, and in no reported place whose turn comes before its own. rules.stet defines the terms.
+**Proved of each report,** from all four calls. At its turn, a place's *unexplained* items are those
+that lie in it, and in no place that was reported at an earlier turn. rules.stet defines the terms.
 - With no baseline, the report has just the places whose unexplained weight reaches its threshold,
   once each. So no heavy place is missed, and no parent is reported for its child.
-- With a baseline, it has just the places whose unexplained items reach both the threshold, by their
-  excess, and the least rise. That's judged at each place's turn, so with two paths a rise that shows
-  only after that turn can end up in a vaguer spot, or in the remainder.
-- Spots are listed in the order of their turns, most specific first. Each item is charged to the
-  first spot that it lies in, or to the remainder if there's none.
+- With a baseline, it has just the places whose unexplained items, at their turn in some round, reach
+  both the threshold, by their excess, and the least rise.
+- Spots are listed round by round in the order of their turns, most specific first. Each item is
+  charged to the first spot that it lies in, or to the remainder if there's none.
 - A spot's own weight is just what's charged to it, and its total is all the weight that lies in it.
   The own weights and the remainder add up to the weight of all the items. The same goes for expected
   weights.
@@ -198,12 +202,15 @@ it, and in no reported place whose turn comes before its own. rules.stet defines
 **Also proved,** in proved.stet. A call always ends and never panics, unless memory runs out. A
 program that says `must not panic` can call the package. Its release proves that again for its own
 types and functions, which takes about a minute the first time. The rules below are stated of the
-two-path calls, which the one-path calls use. The first four are put in terms of their own, so that a
+two-path calls, which the one-path calls use. The first six are put in terms of their own, so that a
 slip in rules.stet can't hide a breach of them.
 - No spot is charged with an item that lies outside it, or in a reported place inside it.
 - No heavy place is hidden: the weight that a place leaves to the remainder, or to vaguer spots around
   it, is below the threshold. With a baseline that's proved of its excess, but only for one path and
   no least rise.
+- With a baseline, no place's items in the remainder reach both the threshold, by their excess, and
+  the least rise.
+- `was_raised` is true just if the report has fewer spots than it would with no `max_lines`.
 - With a baseline, a spot's items weigh at least your threshold more than was expected of them.
 - The threshold that's used is never below the one that you passed, or below your share before it's
   rounded. With no `max_lines`, it's the lowest such threshold.
@@ -220,7 +227,7 @@ them, and that a call ends without a panic, for Text, Char, u16 and variant step
 **Only tested:**
 - That a failure of your function is passed on, and that each function is called once an item.
 - Which `Problem` or `BaselineProblem` a refusal gives, and its text.
-- The order among spots at the same depths.
+- The order among one round's spots at the same depths.
 - That a raised threshold is the same in any order of the items, and with nothing expected, the same
   as with no baseline.
 

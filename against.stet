@@ -17,7 +17,7 @@ pub data BaselineSpot<Place> {
 }
 
 pub data BaselineReport<Place> {
-  // The most specific spots come first.
+  // The spots are listed round by round, and in each round the most specific come first.
   spots: List<BaselineSpot<Place>>,
   // The weight of the items that no spot explains, and what was expected of them.
   remainder: Int,
@@ -109,6 +109,12 @@ pub fn find_against<Item, Step: Key + Copy + Owned, E>(
     least_rise,
     least_share,
   )
+  proof rises_come_in_one_round(
+    rows,
+    crossed.threshold,
+    least_rise,
+    crossed.spots.map(spot => spot.place),
+  )
   proof spots_have_one_path(
     rows,
     crossed.threshold,
@@ -133,9 +139,9 @@ pub fn find_against<Item, Step: Key + Copy + Owned, E>(
 
 // Like `find_crossed`, but judges a place by its excess, as `find_against` does.
 //
-// Each place is judged once. If a later spot takes items out of it and leaves more excess than it
-// had at its turn, it stays unreported, and that excess counts toward the places that are still to
-// come.
+// A spot may take items out of a place whose turn is over, and leave it with a rise. So the places
+// take their turns again, on the items that are still in the remainder, until a round reports
+// nothing. Spots are listed round by round.
 pub fn find_crossed_against<Item, First: Key + Copy + Owned, Second: Key + Copy + Owned, E>(
   items: [Item],
   weight: fn(Item) -> Int fails E,
@@ -257,11 +263,11 @@ pub spec fn BaselineReport.is_right_for<Place, First: Key + Owned, Second: Key +
   least_rise: Int,
 ) -> Bool {
   places.size == @spots.size
-    and are_the_rises(rows, @threshold, least_rise, places)
-    and are_charged_in_turn(rows, places, @charged_to)
+    and are_the_rises_of_all_rounds(rows, @threshold, least_rise, places)
+    and are_charged_to_the_first(rows, places, @charged_to)
     and every at, spot in @spots {
-      spot.own == unexplained_weight(rows, places, places[at])
-        and spot.expected_own == unexplained_expected(rows, places, places[at])
+      spot.own == own_weight(rows, places, places[at])
+        and spot.expected_own == own_expected(rows, places, places[at])
         and spot.total == total_weight(rows, places[at])
         and spot.expected_total == total_expected(rows, places[at])
     }

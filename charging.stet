@@ -1,7 +1,7 @@
 // Decides which places are reported, and which of them each item is charged to.
 //
 // It knows nothing of paths. A place is just a group of item numbers, and groups take their turns
-// in the order that they're given in.
+// in the order that they're given in, round after round.
 
 part lemmas/charging
 
@@ -13,8 +13,9 @@ import ./rules { stands_out }
 // members.
 pub data Group { members: [Size], total: Int, members_id: Size }
 
-// A group that's reported, by its position among the groups, and the weight that was charged to it.
-pub data Line { turn: Size, own: Int }
+// A group that's reported, by its round and its position among the groups, and the weight that was
+// charged to it.
+pub data Line { round: Size, turn: Size, own: Int }
 
 // `charged_to` has each item's position in `lines`, or none if the item is in the remainder.
 pub data Charges { lines: List<Line>, charged_to: List<Size?>, remainder: Int }
@@ -23,8 +24,14 @@ pub data Charges { lines: List<Line>, charged_to: List<Size?>, remainder: Int }
 pub data Tally { own: List<Int>, remainder: Int }
 
 // Reports each group whose items that are still uncharged stand out from the baseline, and charges
-// those items to it.
-internal fn charge(weights: [Int], baseline: Baseline, groups: [Group], threshold: Int) -> Charges {
+// those items to it. If it `has_rounds`, the groups take their turns again until none is reported.
+internal fn charge(
+  weights: [Int],
+  baseline: Baseline,
+  groups: [Group],
+  has_rounds: Bool,
+  threshold: Int,
+) -> Charges {
   proved require threshold >= 1 and are_groups_of(weights, groups) and baseline.is_for(weights)
   proved require are_ids_right(groups)
   claim never panics
@@ -42,10 +49,8 @@ internal fn charge(weights: [Int], baseline: Baseline, groups: [Group], threshol
   // Lines are in the order of their turns, and each takes all that the earlier ones left.
   claim result.takes_turns(groups)
 
-  // No group lets items that stand out go to later groups or to the remainder.
-  claim every turn, group in groups {
-    result.misses_nothing(weights, baseline, group.members, turn, threshold)
-  }
+  // No group lets items that stand out go to later turns or to the remainder.
+  claim result.keeps_to_rounds(weights, baseline, groups, has_rounds, threshold)
 
   proof running_totals_fit(weights)
   var charges = Charges {
@@ -54,42 +59,48 @@ internal fn charge(weights: [Int], baseline: Baseline, groups: [Group], threshol
     remainder: weights.sum(),
   }
 
-  var start = 0
+  var round: Size = 0, start: Size = 0
   loop {
-    invariant 0 <= start <= groups.size
+    invariant start <= groups.size and round + min(start, 1) <= charges.lines.size
     invariant charges.is_balanced(weights) and charges.keeps_to_members(groups)
-    invariant every line in charges.lines { line.turn < start and line.own >= threshold }
-    invariant charges.lines_stand_out(baseline, threshold) and charges.takes_turns(groups)
-    invariant every past in 0..start {
-      charges.misses_nothing(weights, baseline, groups[past].members, past, threshold)
+    invariant every at, line in charges.lines {
+      line.is_before(round, start) and line.round <= at and line.own >= threshold
     }
 
-    decreases groups.size - start
+    invariant charges.lines_stand_out(baseline, threshold) and charges.takes_turns(groups)
+    invariant charges.missed_nothing_before(weights, baseline, groups, threshold, round, start)
+    invariant has_rounds or round == 0
+    decreases (charges.remainder, start)
 
     next = charges.next_to_report(weights, baseline, groups, threshold, start)
-    prove every past in 0..(next else groups.size) {
-      charges.misses_nothing(weights, baseline, groups[past].members, past, threshold)
-    } by {
-      if past >= start {
-        the_rest_is_passed_on(charges, weights, groups[past].members, past)
-        the_rest_is_passed_on(charges, baseline.expected, groups[past].members, past)
-      }
-    }
-
-    turn = next else break
-    group = groups[turn]
-    spec before = charges.charged_to
-    charges.add_line(weights, group.members, turn)
-    proof line_takes_what_is_left(
-      baseline.expected,
-      group.members,
-      before,
-      charges.charged_to,
-      charges.lines.size - 1,
+    proof failed_turns_miss_nothing(
+      charges,
+      weights,
+      baseline,
+      groups,
+      threshold,
+      round,
+      start,
+      next else groups.size,
     )
-    prove charges.weight_passed_on(baseline.expected, group.members, turn) == 0
-    prove charges.weight_passed_on(weights, group.members, turn) == 0
-    start = turn + 1
+    proof charges_are_not_negative(weights, charges.charged_to)
+    if next is some(turn) {
+      spec before = charges
+      members = groups[turn].members
+      charges.add_line(weights, members, round, turn)
+      proof line_takes_what_is_left(
+        baseline.expected, members, before.charged_to, charges.charged_to, before.lines.size,
+      )
+      proof line_misses_nothing(before, charges, weights, baseline, groups, threshold, round, turn)
+      start = turn + 1
+    } else if has_rounds and start > 0 {
+      proof round_is_over(charges, weights, baseline, groups, threshold, round)
+      round += 1
+      start = 0
+    } else {
+      proof last_round_is_over(charges, weights, baseline, groups, has_rounds, threshold, round)
+      break
+    }
   }
 
   proof charges_are_not_negative(weights, charges.charged_to)
@@ -203,7 +214,7 @@ fn Charges.uncharged_weight(self, weights: [Int], members: [Size]) -> Int {
 }
 
 // Adds a line, and charges it with those of `members` that are still uncharged.
-fn Charges.add_line(edit self, weights: [Int], members: [Size], turn: Size) {
+fn Charges.add_line(edit self, weights: [Int], members: [Size], round: Size, turn: Size) {
   proved require @is_balanced(weights) and are_different_items(members, weights.size)
   proved require are_weights(weights)
 
@@ -211,7 +222,7 @@ fn Charges.add_line(edit self, weights: [Int], members: [Size], turn: Size) {
   claim never panics
   claim @is_balanced(weights)
   claim @lines.size == old @lines.size + 1 and @lines[..old @lines.size] == old @lines
-  claim @lines[old @lines.size].turn == turn
+  claim @lines[old @lines.size].round == round and @lines[old @lines.size].turn == turn
   claim @lines[old @lines.size].own == weight_left(weights, members, old @charged_to)
   claim @remainder == old @remainder - @lines[old @lines.size].own
   claim every item, line in old @charged_to {
@@ -239,7 +250,7 @@ fn Charges.add_line(edit self, weights: [Int], members: [Size], turn: Size) {
   }
 
   proof charges_are_not_negative(weights, @charged_to)
-  @lines.push(Line { turn, own })
+  @lines.push(Line { round, turn, own })
   @remainder -= own
 }
 
@@ -286,6 +297,7 @@ internal fn fitting_threshold(
   weights: [Int],
   baseline: Baseline,
   groups: [Group],
+  has_rounds: Bool,
   lowest: Int,
   max_lines: Int,
 ) -> Int {
@@ -294,16 +306,17 @@ internal fn fitting_threshold(
   claim never panics
   claim terminates
   claim result >= lowest
-  claim if charge(weights, baseline, groups, result) returns charges {
+  claim if charge(weights, baseline, groups, has_rounds, result) returns charges {
     charges.lines.size <= max_lines
   }
 
-  claim (result == lowest) == (charge(weights, baseline, groups, lowest).lines.size <= max_lines)
+  claim (result == lowest)
+    == (charge(weights, baseline, groups, has_rounds, lowest).lines.size <= max_lines)
   claim if result > lowest {
-    charge(weights, baseline, groups, result - 1).lines.size > max_lines
+    charge(weights, baseline, groups, has_rounds, result - 1).lines.size > max_lines
   }
 
-  if charge(weights, baseline, groups, lowest).lines.size <= max_lines { return lowest }
+  if charge(weights, baseline, groups, has_rounds, lowest).lines.size <= max_lines { return lowest }
 
   var too_low = lowest, fitting = weights.sum() + 1
   while fitting - too_low > 1 {
@@ -311,11 +324,11 @@ internal fn fitting_threshold(
 
     // The search starts above the total weight, where nothing is reported.
     invariant fitting > weights.sum()
-      or charge(weights, baseline, groups, fitting).lines.size <= max_lines
+      or charge(weights, baseline, groups, has_rounds, fitting).lines.size <= max_lines
     decreases fitting - too_low
 
     middle = too_low + (fitting - too_low) / 2
-    if charge(weights, baseline, groups, middle).lines.size <= max_lines {
+    if charge(weights, baseline, groups, has_rounds, middle).lines.size <= max_lines {
       fitting = middle
     } else {
       too_low = middle
@@ -407,15 +420,39 @@ pub spec fn Charges.lines_stand_out(self, baseline: Baseline, threshold: Int) ->
 // No item is charged to a group that it isn't in.
 pub spec fn Charges.keeps_to_members(self, groups: [Group]) -> Bool {
   every item in 0..@charged_to.size {
-    if @turn_of(item) is some(turn) { 0 <= turn < groups.size and groups[turn].members.has(item) }
+    if @line_of(item) is some(line) {
+      line.turn < groups.size and groups[line.turn].members.has(item)
+    }
   }
 }
 
 // Lines are in the order of their turns, and none leaves a member for a later one.
 pub spec fn Charges.takes_turns(self, groups: [Group]) -> Bool {
-  @lines.strictly_sorted((a, b) => a.turn < b.turn) and every at, line in @lines {
-    line.turn < groups.size and every item in groups[line.turn].members {
+  @lines.strictly_sorted((a, b) => a.is_before(b.round, b.turn)) and every at, line in @lines {
+    line.round <= at and line.turn < groups.size and every item in groups[line.turn].members {
       item < @charged_to.size and @charged_to[item] is some(taken) and taken <= at
+    }
+  }
+}
+
+pub spec fn Line.is_before(self, round: Int, turn: Int) -> Bool {
+  @round < round or (@round == round and @turn < turn)
+}
+
+// Nothing was missed in any round, or else there was only one, and nothing was missed in that.
+pub spec fn Charges.keeps_to_rounds(
+  self,
+  weights: [Int],
+  baseline: Baseline,
+  groups: [Group],
+  has_rounds: Bool,
+  threshold: Int,
+) -> Bool {
+  (has_rounds or every line in @lines { line.round == 0 }) and every round: Int {
+    if round == 0 or (has_rounds and round > 0) {
+      every turn, group in groups {
+        @misses_nothing(weights, baseline, group.members, round, turn, threshold)
+      }
     }
   }
 }
@@ -426,30 +463,38 @@ pub spec fn Charges.misses_nothing(
   weights: [Int],
   baseline: Baseline,
   members: [Size],
+  round: Int,
   turn: Int,
   threshold: Int,
 ) -> Bool {
   not stands_out(
-    @weight_passed_on(weights, members, turn),
-    @weight_passed_on(baseline.expected, members, turn),
+    @weight_passed_on(weights, members, round, turn),
+    @weight_passed_on(baseline.expected, members, round, turn),
     threshold,
     baseline.least_rise,
   )
 }
 
 // The weight of the members that go to a later turn than this one, or to the remainder.
-pub spec fn Charges.weight_passed_on(self, weights: [Int], members: [Size], turn: Int) -> Int {
-  members.sum(item => if @turn_of(item) is some(taken) and taken <= turn {
-    0
-  } else {
-    weights.get(item) else 0
-  })
+pub spec fn Charges.weight_passed_on(
+  self,
+  weights: [Int],
+  members: [Size],
+  round: Int,
+  turn: Int,
+) -> Int {
+  members.sum(item => if @is_charged_by(item, round, turn) { 0 } else { weights.get(item) else 0 })
 }
 
-// The turn of the group that an item is charged to.
-pub spec fn Charges.turn_of(self, item: Int) -> Int? {
+// The item is charged at this turn, or at an earlier one.
+pub spec fn Charges.is_charged_by(self, item: Int, round: Int, turn: Int) -> Bool {
+  @line_of(item) is some(line) and line.is_before(round, turn + 1)
+}
+
+// The line that an item is charged to.
+pub spec fn Charges.line_of(self, item: Int) -> Line? {
   if 0 <= item < @charged_to.size and @charged_to[item] is some(at) and at < @lines.size {
-    some(@lines[at].turn)
+    some(@lines[at])
   } else {
     none
   }

@@ -8,12 +8,12 @@ part against
 import ./baseline { Baseline }
 import ./charging { weight_charged }
 import ./items { total_limit }
-import ./lemmas/comparing { rises_are_spots, too_many_rises_are_too_long }
+import ./lemmas/one_round { rises_are_spots, rises_come_in_one_round, too_many_rises_are_too_long }
 import ./lemmas/one_path { spots_have_one_path }
 import ./rules {
-  Pair, Row, are_charged_in_turn, are_the_rises, are_the_spots, has_too_many_rises, have_one_path,
-  is_too_long, stands_out, starting_threshold, total_expected, total_weight, unexplained_expected,
-  unexplained_weight, whole_against,
+  Pair, Row, are_charged_in_turn, are_charged_to_the_first, are_the_rises_of_all_rounds,
+  own_expected, own_weight, are_the_spots, has_too_many_rises, have_one_path, is_too_long,
+  stands_out, starting_threshold, total_expected, total_weight, unexplained_weight, whole_against,
 }
 import ./search { search }
 
@@ -162,6 +162,7 @@ pub fn find_crossed<Item, First: Key + Copy + Owned, Second: Key + Copy + Owned,
   found = search(items, weights, baseline, first_path, second_path, lowest, max_lines)
 
   // With nothing expected, the rules that the search keeps to are the rules for no baseline.
+  proof rises_come_in_one_round(rows, found.threshold, 0, found.spots.map(spot => spot.place))
   proof rises_are_spots(rows, found.threshold, 0, found.spots.map(spot => spot.place))
   proof if max_lines is some(limit) { too_many_rises_are_too_long(rows, limit) }
   without_baseline(found)

@@ -50,6 +50,14 @@ internal fn Paths.push(edit self, path: [Step]) {
   @pushed = proof_only(@pushed + [Pushed { steps: path }])
 }
 
+internal fn Paths.are_all_empty(self) -> Bool {
+  claim if result {
+    every item in 0..@item_count() { @path(item).size == 0 }
+  }
+
+  @codes.is_empty()
+}
+
 // Returns the first `depth` steps of an item's path.
 internal fn Paths.prefix(self, item: Size, depth: Size) -> List<Step> {
   proved require item < @item_count() and depth <= @path(item).size

@@ -9,7 +9,12 @@ import ./rules {
   Pair, Row, have_one_path, starting_threshold, unexplained_expected, unexplained_weight,
   whole_against,
 }
-import ./lemmas/comparing { rises_are_spots, spots_are_unique, weights_agree }
+import ./lemmas/comparing {
+  inner_spots_come_first, remainder_has_no_rise, remains_in, rises_are_unique,
+}
+import ./lemmas/one_round {
+  rises_are_spots, rises_come_in_one_round, spots_are_unique, weights_agree,
+}
 import ./lemmas/one_path { spots_have_one_path }
 import ./charging { share, weight_charged }
 import ./items { sum_by_position }
@@ -297,6 +302,10 @@ pub proof fn no_rise_is_blamed_wrongly(
       }
     }
   }
+
+  if report_against(items, threshold, max_lines, rise, least_share) returns report {
+    inner_spots_come_first(items, report.threshold, rise, report.spots.map(spot => spot.place))
+  }
 }
 
 spec fn is_left_to_vaguer(
@@ -313,7 +322,7 @@ spec fn is_left_to_vaguer(
 }
 
 // With one path and no least rise, no place's excess is hidden in the remainder, or blurred into a
-// vaguer spot. With two paths it can be, as README.md says.
+// vaguer spot. With two paths a vaguer spot can take it first, as README.md says.
 pub proof fn no_rise_is_overlooked(
   items: [Compared],
   threshold: Int,
@@ -328,6 +337,7 @@ pub proof fn no_rise_is_overlooked(
 
   if report_against(items, threshold, max_lines, 0, least_share) returns report {
     places = report.spots.map(spot => spot.place)
+    rises_come_in_one_round(items, report.threshold, 0, places)
     spots_have_one_path(items, report.threshold, 0, places)
     prove every at, item in items {
       if is_left_to_vaguer(items, report, place, at) {
@@ -382,6 +392,28 @@ pub proof fn no_rise_is_left_in_the_remainder(
       .sum(at => if is_in_remainder(items, report, place, at) { items[at].expected } else { 0 })
     excess < report.threshold or 100 * excess < rise * expected
   }
+
+  if report_against(items, threshold, max_lines, rise, least_share) returns report {
+    places = report.spots.map(spot => spot.place)
+    remainder_has_no_rise(items, report.threshold, rise, places, place)
+    prove every at, item in items {
+      is_in_remainder(items, report, place, at) == remains_in(item, places, place)
+    }
+
+    weight = items.sum(item => if remains_in(item, places, place) { item.weight } else { 0 })
+    expected = items.sum(item => if remains_in(item, places, place) { item.expected } else { 0 })
+    sum_by_position(items, item => if remains_in(item, places, place) {
+      item.weight - item.expected
+    } else {
+      0
+    })
+
+    sum_by_position(items, item => if remains_in(item, places, place) { item.expected } else { 0 })
+    prove excess_where(items, at => is_in_remainder(items, report, place, at)) == weight - expected
+    prove range_list(0, items.size)
+        .sum(at => if is_in_remainder(items, report, place, at) { items[at].expected } else { 0 })
+      == expected
+  }
 }
 
 // At the same threshold, the items give the same spots in any order.
@@ -404,11 +436,9 @@ pub proof fn order_is_ignored_against(
       and report_against(shuffled, thresholds.1, limits.1, rise, shares.1) returns b
       and a.threshold == b.threshold {
     (in_a, in_b) = (a.spots.map(spot => spot.place), b.spots.map(spot => spot.place))
-    spots_are_unique(items, shuffled, a.threshold, rise, in_a, in_b)
+    rises_are_unique(items, shuffled, a.threshold, rise, in_a, in_b)
     prove every at, spot in a.spots { b.spots.has(spot) } by {
       place = spot.place
-      weights_agree(items, shuffled, in_a, in_b, place)
-
       prove in_a[at] == place and in_b.has(place)
     }
   }
@@ -465,6 +495,7 @@ pub proof fn zero_baseline_is_ignored(
 
     // Both reports keep to the same rules, which allow only one set of places.
     rises_are_spots(items, plain.threshold, rise, in_plain)
+    rises_come_in_one_round(items, plain.threshold, rise, in_against)
     spots_are_unique(items, items, plain.threshold, rise, in_plain, in_against)
     prove every at, spot in plain.spots {
       any same in against.spots {

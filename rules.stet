@@ -69,18 +69,26 @@ pub spec fn are_the_spots<First: Key + Owned, Second: Key + Owned>(
     }
 }
 
-// The places are listed by their turns, and each item is charged to the first that it lies in. If
-// there's no such place, it's in the remainder.
+// Each item is charged to the first listed place that it lies in. If there's no such place, it's in
+// the remainder.
+pub spec fn are_charged_to_the_first<First: Owned, Second: Owned>(
+  rows: [Row<First, Second>],
+  reported: [Pair<First, Second>],
+  charged_to: [Size?],
+) -> Bool {
+  charged_to.size == rows.size and every item, row in rows {
+    charged_to[item] == reported.find_where(place => contains(place, row.place))
+  }
+}
+
+// The places are listed by their turns too.
 pub spec fn are_charged_in_turn<First: Owned, Second: Owned>(
   rows: [Row<First, Second>],
   reported: [Pair<First, Second>],
   charged_to: [Size?],
 ) -> Bool {
   reported.sorted((a, b) => goes_before(a, b))
-    and charged_to.size == rows.size
-    and every item, row in rows {
-      charged_to[item] == reported.find_where(place => contains(place, row.place))
-    }
+    and are_charged_to_the_first(rows, reported, charged_to)
 }
 
 // At this threshold, a right report has more than `max_lines` spots.
@@ -144,8 +152,8 @@ pub spec fn passes_its_turn<First: Owned, Second: Owned>(
   stands_out(weight, unexplained_expected(rows, reported, place), threshold, least_rise)
 }
 
-// Of all the places that there could be, `reported` has just those that pass their turns, once
-// each.
+// Of all the places that there could be, `reported` has just those that pass their turns in the
+// first round, once each. With one path, or with nothing expected, no later round reports any.
 pub spec fn are_the_rises<First: Key + Owned, Second: Key + Owned>(
   rows: [Row<First, Second>],
   threshold: Int,
@@ -161,7 +169,117 @@ pub spec fn are_the_rises<First: Key + Owned, Second: Key + Owned>(
     }
 }
 
-// At this threshold, a right report has more than `max_lines` spots.
+// A place's turn in one of the rounds, which are numbered from 0.
+pub type Turn<First, Second> = (Int, Pair<First, Second>)
+
+pub spec fn comes_before<First: Exact, Second: Exact>(
+  a: Turn<First, Second>,
+  b: Turn<First, Second>,
+) -> Bool {
+  a.0 < b.0 or (a.0 == b.0 and goes_before(a.1, b.1))
+}
+
+// The item lies in the turn's place, and is still in the remainder when that turn comes. `passed`
+// has the turns at which places were reported.
+pub spec fn Row.is_left(self, passed: [Turn<First, Second>], turn: Turn<First, Second>) -> Bool {
+  contains(turn.1, @place) and every other in passed {
+    not (comes_before(other, turn) and contains(other.1, @place))
+  }
+}
+
+pub spec fn weight_at<First: Owned, Second: Owned>(
+  rows: [Row<First, Second>],
+  passed: [Turn<First, Second>],
+  turn: Turn<First, Second>,
+) -> Int {
+  rows.sum(row => if row.is_left(passed, turn) { row.weight } else { 0 })
+}
+
+pub spec fn expected_at<First: Owned, Second: Owned>(
+  rows: [Row<First, Second>],
+  passed: [Turn<First, Second>],
+  turn: Turn<First, Second>,
+) -> Int {
+  rows.sum(row => if row.is_left(passed, turn) { row.expected } else { 0 })
+}
+
+pub spec fn stands_out_at<First: Owned, Second: Owned>(
+  rows: [Row<First, Second>],
+  threshold: Int,
+  least_rise: Int,
+  passed: [Turn<First, Second>],
+  turn: Turn<First, Second>,
+) -> Bool {
+  stands_out(weight_at(rows, passed, turn), expected_at(rows, passed, turn), threshold, least_rise)
+}
+
+// Of all the turns in all rounds, `passed` has just those at which a place stands out, and no place
+// twice. Once a round reports nothing, so do all the rest.
+pub spec fn are_the_passed_turns<First: Key + Owned, Second: Key + Owned>(
+  rows: [Row<First, Second>],
+  threshold: Int,
+  least_rise: Int,
+  passed: [Turn<First, Second>],
+) -> Bool {
+  passed.all_distinct(turn => turn.1)
+    and (every turn in passed {
+      turn.0 >= 0 and stands_out_at(rows, threshold, least_rise, passed, turn)
+    })
+    and every turn: Turn<First, Second> {
+      turn.0 < 0 or passed.has(turn) or not stands_out_at(rows, threshold, least_rise, passed, turn)
+    }
+}
+
+// `reported` has the turns' places, round by round, and each round in its order.
+pub spec fn are_listed_by_turn<First: Key + Owned, Second: Key + Owned>(
+  reported: [Pair<First, Second>],
+  passed: [Turn<First, Second>],
+) -> Bool {
+  passed.size == reported.size
+    and passed.sorted((a, b) => comes_before(a, b))
+    and every at, turn in passed { turn.0 <= at and turn.1 == reported[at] }
+}
+
+// `reported` has just the places that stand out in some round, in the order of those turns.
+pub spec fn are_the_rises_of_all_rounds<First: Key + Owned, Second: Key + Owned>(
+  rows: [Row<First, Second>],
+  threshold: Int,
+  least_rise: Int,
+  reported: [Pair<First, Second>],
+) -> Bool {
+  opaque
+  any passed: List<Turn<First, Second>> {
+    are_the_passed_turns(rows, threshold, least_rise, passed)
+      and are_listed_by_turn(reported, passed)
+  }
+}
+
+// `place` is the first of the `reported` places that the item lies in.
+pub spec fn Row.goes_to<First: Key + Owned, Second: Key + Owned>(
+  self,
+  reported: [Pair<First, Second>],
+  place: Pair<First, Second>,
+) -> Bool {
+  reported.find_where(other => contains(other, @place)) is some(at) and reported[at] == place
+}
+
+pub spec fn own_weight<First: Key + Owned, Second: Key + Owned>(
+  rows: [Row<First, Second>],
+  reported: [Pair<First, Second>],
+  place: Pair<First, Second>,
+) -> Int {
+  rows.sum(row => if row.goes_to(reported, place) { row.weight } else { 0 })
+}
+
+pub spec fn own_expected<First: Key + Owned, Second: Key + Owned>(
+  rows: [Row<First, Second>],
+  reported: [Pair<First, Second>],
+  place: Pair<First, Second>,
+) -> Int {
+  rows.sum(row => if row.goes_to(reported, place) { row.expected } else { 0 })
+}
+
+// At this threshold, a right report has more than `max_lines` spots, in all its rounds together.
 pub spec fn has_too_many_rises<First: Key + Owned, Second: Key + Owned>(
   rows: [Row<First, Second>],
   threshold: Int,
@@ -169,7 +287,7 @@ pub spec fn has_too_many_rises<First: Key + Owned, Second: Key + Owned>(
   max_lines: Int,
 ) -> Bool {
   opaque
-  every reported: List<Pair<First, Second>> {
-    if are_the_rises(rows, threshold, least_rise, reported) { reported.size > max_lines }
+  every passed: List<Turn<First, Second>> {
+    if are_the_passed_turns(rows, threshold, least_rise, passed) { passed.size > max_lines }
   }
 }

@@ -5,6 +5,7 @@ import ./charging { Group, are_ids_right }
 import ./hotspots { BaselineReport, BaselineSpot }
 import ./items { are_weights }
 import ./lemmas/candidates { charges_are_right, charges_are_too_long, places_are_candidates }
+import ./lemmas/one_round { needs_one_round }
 import ./paths { Paths }
 import ./places { heavy_columns, heavy_places }
 import ./rules { Row, has_too_many_rises, have_one_path }
@@ -58,7 +59,8 @@ internal fn search<Item, First: Key + Copy + Owned, Second: Key + Copy + Owned, 
   // A place that has just the same items as a deeper one can only be reported if a spot in between
   // took some of those items, and so raised the excess or the rise of the rest. That takes some
   // expected weight, and items whose paths differ.
-  labels = if baseline.expected.any(expected => expected > 0) { firsts.labels(seconds) } else { [] }
+  is_anything_expected = baseline.expected.any(expected => expected > 0)
+  labels = if is_anything_expected { firsts.labels(seconds) } else { [] }
   columns = heavy_columns(firsts, seconds, weights, labels, threshold)
   places = heavy_places(columns, firsts, seconds, weights, labels, threshold)
   groups = places.map(place => Group {
@@ -73,17 +75,34 @@ internal fn search<Item, First: Key + Copy + Owned, Second: Key + Copy + Owned, 
     rows, weights, labels, threshold, firsts, seconds, places, groups, names,
   )
 
+  // A spot can only uncover a rise by taking expected weight from a place that it doesn't contain.
+  has_rounds = is_anything_expected and not firsts.are_all_empty()
+  prove has_rounds or needs_one_round(rows)
+
   raised = match max_lines {
-    some(limit) => charging.fitting_threshold(weights, baseline, groups, threshold, limit)
+    some(limit) =>
+      charging.fitting_threshold(weights, baseline, groups, has_rounds, threshold, limit)
     none => threshold
   }
 
   proof if raised > threshold and max_lines is some(limit) {
-    charges_are_too_long(rows, weights, baseline, threshold, groups, names, threshold, limit)
-    charges_are_too_long(rows, weights, baseline, threshold, groups, names, raised - 1, limit)
+    charges_are_too_long(
+      rows, weights, baseline, threshold, groups, names, has_rounds, threshold, limit,
+    )
+    charges_are_too_long(
+      rows,
+      weights,
+      baseline,
+      threshold,
+      groups,
+      names,
+      has_rounds,
+      raised - 1,
+      limit,
+    )
   }
 
-  charges = charging.charge(weights, baseline, groups, raised)
+  charges = charging.charge(weights, baseline, groups, has_rounds, raised)
   expected = charges.tally(baseline.expected)
   prove every line in charges.lines { line.turn < places.size }
   prove every place in places {
@@ -113,6 +132,7 @@ internal fn search<Item, First: Key + Copy + Owned, Second: Key + Copy + Owned, 
     threshold,
     groups,
     names,
+    has_rounds,
     raised,
     charges,
     spots.map(spot => spot.place),

@@ -2,13 +2,14 @@
 // has only proofs.
 
 import ../rules {
-  Pair, Row, are_charged_in_turn, are_the_rises, contains, goes_before, has_too_many_rises,
-  have_one_path, passes_its_turn, total_expected, unexplained_expected, total_weight,
-  unexplained_weight,
+  Pair, Row, Turn, are_charged_to_the_first, are_listed_by_turn, are_the_passed_turns,
+  are_the_rises_of_all_rounds, comes_before, contains, expected_at, goes_before, has_too_many_rises,
+  have_one_path, own_expected, own_weight, stands_out_at, total_expected, total_weight, weight_at,
 }
 import ../baseline { Baseline }
 import ../charging { Charges, Group, are_groups_of, are_ids_right, charge, share, weight_charged }
-import ./comparing { one_is_too_long }
+import ./comparing { one_is_too_long, own_was_left, ties_are_apart }
+import ./one_round { needs_one_round, second_turn_fails }
 import ./one_path { lower_is_too_long }
 import ../items { are_different_items, sum_by_position, sum_of_members, weight_of, weight_where }
 import ../paths { Paths }
@@ -134,6 +135,7 @@ pub spec fn is_charged<First: Key + Copy + Owned, Second: Key + Copy + Owned>(
   baseline: Baseline,
   groups: [Group],
   names: [Pair<First, Second>],
+  has_rounds: Bool,
   threshold: Int,
   charges: Charges,
   reported: [Pair<First, Second>],
@@ -141,14 +143,23 @@ pub spec fn is_charged<First: Key + Copy + Owned, Second: Key + Copy + Owned>(
   charges.is_balanced(weights)
     and charges.keeps_to_members(groups)
     and charges.takes_turns(groups)
-    and (every turn, group in groups {
-      charges.misses_nothing(weights, baseline, group.members, turn, threshold)
-    })
+    and charges.keeps_to_rounds(weights, baseline, groups, has_rounds, threshold)
     and charges.lines_stand_out(baseline, threshold)
     and reported.size == charges.lines.size
     and every at, line in charges.lines {
       line.own >= threshold and line.turn < names.size and reported[at] == names[line.turn]
     }
+}
+
+// `passed` has the lines' rounds and names.
+spec fn are_turns_of<First: Key + Copy + Owned, Second: Key + Copy + Owned>(
+  charges: Charges,
+  names: [Pair<First, Second>],
+  passed: [Turn<First, Second>],
+) -> Bool {
+  passed.size == charges.lines.size and every at, line in charges.lines {
+    line.turn < names.size and passed[at].0 == line.round and passed[at].1 == names[line.turn]
+  }
 }
 
 pub proof fn charges_are_right<First: Key + Copy + Owned, Second: Key + Copy + Owned>(
@@ -158,46 +169,141 @@ pub proof fn charges_are_right<First: Key + Copy + Owned, Second: Key + Copy + O
   lowest: Int,
   groups: [Group],
   names: [Pair<First, Second>],
+  has_rounds: Bool,
   threshold: Int,
   charges: Charges,
   reported: [Pair<First, Second>],
 ) {
   require 1 <= lowest <= threshold, are_candidates(rows, weights, lowest, groups, names)
   require baseline.is_for(weights), baseline.expected == rows.map(row => row.expected)
-  require is_charged(weights, baseline, groups, names, threshold, charges, reported)
+  require is_charged(weights, baseline, groups, names, has_rounds, threshold, charges, reported)
+  require has_rounds or needs_one_round(rows)
 
   spec expected = baseline.expected
-  claim are_the_rises(rows, threshold, baseline.least_rise, reported)
-  claim are_charged_in_turn(rows, reported, charges.charged_to)
+  claim are_the_rises_of_all_rounds(rows, threshold, baseline.least_rise, reported)
+  claim are_charged_to_the_first(rows, reported, charges.charged_to)
   claim every at, line in charges.lines {
-    line.own == unexplained_weight(rows, reported, reported[at])
+    line.own == own_weight(rows, reported, reported[at])
       and weight_charged(expected, charges.charged_to, at)
-        == unexplained_expected(rows, reported, reported[at])
+        == own_expected(rows, reported, reported[at])
       and groups[line.turn].total == total_weight(rows, reported[at])
       and weight_of(expected, groups[line.turn].members) == total_expected(rows, reported[at])
   }
 
+  passed = charges.lines.map(line => (Int(line.round), names[line.turn]))
+  lines_are_the_passed_turns(
+    rows, weights, baseline, lowest, groups, names, has_rounds, threshold, charges, reported,
+    passed,
+  )
+  turns_give_the_rises(rows, threshold, baseline.least_rise, reported, passed)
   items_go_to_the_first(rows, weights, groups, names, charges, reported)
-  own_is_unexplained(rows, weights, expected, charges, reported)
+  own_is_charged(rows, weights, expected, charges, reported)
   prove every at, line in charges.lines {
     groups[line.turn].total == total_weight(rows, reported[at])
       and weight_of(expected, groups[line.turn].members) == total_expected(rows, reported[at])
   } by {
     group_has_total(rows, weights, expected, groups[line.turn], reported[at])
   }
+}
 
-  prove every place: Pair<First, Second> {
-    reported.has(place)
-      or not passes_its_turn(rows, threshold, baseline.least_rise, reported, place)
+proof fn turns_give_the_rises<First: Key + Copy + Owned, Second: Key + Copy + Owned>(
+  rows: [Row<First, Second>],
+  threshold: Int,
+  least_rise: Int,
+  reported: [Pair<First, Second>],
+  passed: List<Turn<First, Second>>,
+) {
+  require are_the_passed_turns(rows, threshold, least_rise, passed),
+    are_listed_by_turn(reported, passed)
+  claim are_the_rises_of_all_rounds(rows, threshold, least_rise, reported)
+}
+
+proof fn lines_are_the_passed_turns<First: Key + Copy + Owned, Second: Key + Copy + Owned>(
+  rows: [Row<First, Second>],
+  weights: [Int],
+  baseline: Baseline,
+  lowest: Int,
+  groups: [Group],
+  names: [Pair<First, Second>],
+  has_rounds: Bool,
+  threshold: Int,
+  charges: Charges,
+  reported: [Pair<First, Second>],
+  passed: [Turn<First, Second>],
+) {
+  require 1 <= lowest <= threshold, are_candidates(rows, weights, lowest, groups, names)
+  require baseline.is_for(weights), baseline.expected == rows.map(row => row.expected)
+  require is_charged(weights, baseline, groups, names, has_rounds, threshold, charges, reported)
+  require has_rounds or needs_one_round(rows), are_turns_of(charges, names, passed)
+
+  spec (expected, rise) = (baseline.expected, baseline.least_rise)
+  claim are_the_passed_turns(rows, threshold, rise, passed) and are_listed_by_turn(reported, passed)
+
+  items_go_to_the_first(rows, weights, groups, names, charges, reported)
+  own_is_charged(rows, weights, expected, charges, reported)
+  prove are_listed_by_turn(reported, passed)
+  prove passed.all_distinct(turn => turn.1)
+  prove every at, turn in passed { stands_out_at(rows, threshold, rise, passed, turn) } by {
+    own_was_left(rows, reported, passed, at)
+    prove charges.lines[at].own == weight_at(rows, passed, turn)
+  }
+
+  prove every turn: Turn<First, Second> {
+    turn.0 < 0 or passed.has(turn) or not stands_out_at(rows, threshold, rise, passed, turn)
   } by {
-    prove unexplained_weight(rows, reported, place) <= total_weight(rows, place)
-    prove unexplained_expected(rows, reported, place) >= 0
-    if not reported.has(place)
-        and names.find_where(name => stands_for(rows, name, place)) is some(turn) {
-      unexplained_is_passed_on(
-        rows, weights, expected, groups, names, charges, reported, place, turn,
+    if turn.0 == 0 or (turn.0 > 0 and has_rounds) {
+      no_turn_is_missed(
+        rows, weights, baseline, lowest, groups, names, threshold, charges, reported, passed, turn,
       )
+    } else if turn.0 > 0 {
+      no_turn_is_missed(
+        rows,
+        weights,
+        baseline,
+        lowest,
+        groups,
+        names,
+        threshold,
+        charges,
+        reported,
+        passed,
+        (0, turn.1),
+      )
+      second_turn_fails(rows, threshold, rise, passed, turn)
     }
+  }
+}
+
+proof fn no_turn_is_missed<First: Key + Copy + Owned, Second: Key + Copy + Owned>(
+  rows: [Row<First, Second>],
+  weights: [Int],
+  baseline: Baseline,
+  lowest: Int,
+  groups: [Group],
+  names: [Pair<First, Second>],
+  threshold: Int,
+  charges: Charges,
+  reported: [Pair<First, Second>],
+  passed: [Turn<First, Second>],
+  turn: Turn<First, Second>,
+) {
+  require 1 <= lowest <= threshold, are_candidates(rows, weights, lowest, groups, names)
+  require baseline.is_for(weights), baseline.expected == rows.map(row => row.expected)
+  require are_charged_to_the_first(rows, reported, charges.charged_to)
+  require are_turns_of(charges, names, passed), are_listed_by_turn(reported, passed)
+  require every at, group in groups {
+    charges.misses_nothing(weights, baseline, group.members, turn.0, at, threshold)
+  }
+
+  claim passed.has(turn) or not stands_out_at(rows, threshold, baseline.least_rise, passed, turn)
+
+  prove weight_at(rows, passed, turn) <= total_weight(rows, turn.1)
+  prove expected_at(rows, passed, turn) >= 0
+
+  if not passed.has(turn) and names.find_where(name => stands_for(rows, name, turn.1)) is some(at) {
+    left_is_passed_on(
+      rows, weights, baseline.expected, groups, names, charges, reported, passed, turn, at,
+    )
   }
 }
 
@@ -216,25 +322,14 @@ proof fn items_go_to_the_first<First: Key + Copy + Owned, Second: Key + Copy + O
     line.turn < names.size and reported[at] == names[line.turn]
   }
 
-  claim are_charged_in_turn(rows, reported, charges.charged_to)
+  claim are_charged_to_the_first(rows, reported, charges.charged_to)
 
   prove every item, row in rows {
     if charges.charged_to[item] is some(at) { contains(reported[at], row.place) }
   }
 }
 
-// Two places that tie for a turn and share an item are the same place.
-proof fn ties_are_apart<First: Exact, Second: Exact>(
-  a: Pair<First, Second>,
-  b: Pair<First, Second>,
-  inner: Pair<First, Second>,
-) {
-  claim if contains(a, inner) and contains(b, inner) {
-    goes_before(a, b) or goes_before(b, a) or identical(a, b)
-  }
-}
-
-proof fn own_is_unexplained<First: Key + Copy + Owned, Second: Key + Copy + Owned>(
+proof fn own_is_charged<First: Key + Copy + Owned, Second: Key + Copy + Owned>(
   rows: [Row<First, Second>],
   weights: [Int],
   expected: [Int],
@@ -243,16 +338,16 @@ proof fn own_is_unexplained<First: Key + Copy + Owned, Second: Key + Copy + Owne
 ) {
   require weights == rows.map(row => row.weight), charges.is_balanced(weights)
   require expected == rows.map(row => row.expected)
-  require are_charged_in_turn(rows, reported, charges.charged_to)
+  require are_charged_to_the_first(rows, reported, charges.charged_to)
   require reported.size == charges.lines.size, every line in charges.lines { line.own >= 1 }
   claim reported.all_distinct(place => place)
   claim every at, line in charges.lines {
-    line.own == unexplained_weight(rows, reported, reported[at])
+    line.own == own_weight(rows, reported, reported[at])
       and weight_charged(expected, charges.charged_to, at)
-        == unexplained_expected(rows, reported, reported[at])
+        == own_expected(rows, reported, reported[at])
   }
 
-  // A place's second turn would find nothing left.
+  // Once a place is reported, its later turns find nothing left.
   prove every at in 0..reported.size {
     every earlier in 0..at { reported[earlier] != reported[at] }
   } by {
@@ -260,17 +355,12 @@ proof fn own_is_unexplained<First: Key + Copy + Owned, Second: Key + Copy + Owne
   }
 
   prove every at, line in charges.lines {
-    line.own == unexplained_weight(rows, reported, reported[at])
+    line.own == own_weight(rows, reported, reported[at])
       and weight_charged(expected, charges.charged_to, at)
-        == unexplained_expected(rows, reported, reported[at])
+        == own_expected(rows, reported, reported[at])
   } by {
     prove every item, row in rows {
-      (charges.charged_to[item] == at) == row.is_unexplained(reported, reported[at])
-    } by {
-      // A line that took the item sooner had an earlier turn, and not just a tie.
-      if charges.charged_to[item] is some(taken) {
-        ties_are_apart(reported[taken], reported[at], row.place)
-      }
+      (charges.charged_to[item] == at) == row.goes_to(reported, reported[at])
     }
   }
 }
@@ -292,9 +382,9 @@ proof fn group_has_total<First: Key + Copy + Owned, Second: Key + Copy + Owned>(
   sum_of_members(group.members, weights.size, item => weights.get(item) else 0)
 }
 
-// What's unexplained in a place that's left out was passed on by the group that stands for it.
-// If any weight is expected, it's all that the group passed on, or none of it.
-proof fn unexplained_is_passed_on<First: Key + Copy + Owned, Second: Key + Copy + Owned>(
+// What's left at a turn that isn't passed was passed on by the group that stands for its place, in
+// the same round. If any weight is expected, it's all that the group passed on, or none of it.
+proof fn left_is_passed_on<First: Key + Copy + Owned, Second: Key + Copy + Owned>(
   rows: [Row<First, Second>],
   weights: [Int],
   expected: [Int],
@@ -302,62 +392,83 @@ proof fn unexplained_is_passed_on<First: Key + Copy + Owned, Second: Key + Copy 
   names: [Pair<First, Second>],
   charges: Charges,
   reported: [Pair<First, Second>],
-  place: Pair<First, Second>,
-  turn: Int,
+  passed: [Turn<First, Second>],
+  turn: Turn<First, Second>,
+  at: Int,
 ) {
   require are_named(rows, weights, groups, names),
-    are_charged_in_turn(rows, reported, charges.charged_to)
-  require reported.size == charges.lines.size
-  require every at, line in charges.lines {
-    line.turn < names.size and reported[at] == names[line.turn]
-  }
-
-  require 0 <= turn < names.size, stands_for(rows, names[turn], place), not reported.has(place)
+    are_charged_to_the_first(rows, reported, charges.charged_to)
+  require are_turns_of(charges, names, passed), are_listed_by_turn(reported, passed)
+  require 0 <= at < names.size, stands_for(rows, names[at], turn.1), not passed.has(turn)
   require expected == rows.map(row => row.expected)
 
-  spec members = groups[turn].members
-  spec weight = unexplained_weight(rows, reported, place)
-  claim weight <= charges.weight_passed_on(weights, members, turn)
+  spec members = groups[at].members
+  spec weight = weight_at(rows, passed, turn)
+  claim weight <= charges.weight_passed_on(weights, members, turn.0, at)
   claim if weight > 0 {
-    unexplained_expected(rows, reported, place) == charges.weight_passed_on(expected, members, turn)
-      and (weight == charges.weight_passed_on(weights, members, turn)
-        or unexplained_expected(rows, reported, place) == 0)
+    expected_at(rows, passed, turn) == charges.weight_passed_on(expected, members, turn.0, at)
+      and (weight == charges.weight_passed_on(weights, members, turn.0, at)
+        or expected_at(rows, passed, turn) == 0)
   }
 
   prove every item, row in rows {
-    if row.is_unexplained(reported, place) { is_passed_on(charges, members, turn, item) }
-  }
-
-  passed_on_by_position(weights, charges, members, turn)
-  passed_on_by_position(expected, charges, members, turn)
-  if not expect_nothing(rows)
-      and rows.find_where(row => row.is_unexplained(reported, place)) is some(found) {
-    ties_are_apart(names[turn], place, rows[found].place)
-    prove every item, row in rows {
-      if is_passed_on(charges, members, turn, item) { row.is_unexplained(reported, place) }
+    if row.is_left(passed, turn) { is_passed_on(charges, members, turn.0, at, item) }
+  } by {
+    if charges.charged_to[item] is some(taken) {
+      ties_are_apart(reported[taken], turn.1, row.place)
+      prove comes_before(turn, passed[taken])
     }
   }
+
+  passed_on_by_position(weights, charges, members, turn.0, at)
+  passed_on_by_position(expected, charges, members, turn.0, at)
+  if expect_nothing(rows) {
+    prove expected_at(rows, passed, turn) == 0
+      and charges.weight_passed_on(expected, members, turn.0, at) == 0
+  } else if rows.find_where(row => row.is_left(passed, turn)) is some(found) {
+    ties_are_apart(names[at], turn.1, rows[found].place)
+    prove every item, row in rows {
+      if is_passed_on(charges, members, turn.0, at, item) { row.is_left(passed, turn) }
+    } by {
+      if goes_before(names[at], turn.1) {
+        prove row.place == rows[found].place
+      } else if charges.charged_to[item] is some(taken) {
+        prove not comes_before(passed[taken], turn)
+      }
+    }
+
+    prove weight == charges.weight_passed_on(weights, members, turn.0, at)
+    prove expected_at(rows, passed, turn) == charges.weight_passed_on(expected, members, turn.0, at)
+  } else {
+    prove weight == 0
+  }
 }
 
-spec fn is_passed_on(charges: Charges, members: [Size], turn: Int, item: Int) -> Bool {
-  members.has(item) and not (charges.turn_of(item) is some(taken) and taken <= turn)
+spec fn is_passed_on(charges: Charges, members: [Size], round: Int, turn: Int, item: Int) -> Bool {
+  members.has(item) and not charges.is_charged_by(item, round, turn)
 }
 
-proof fn passed_on_by_position(weights: [Int], charges: Charges, members: [Size], turn: Int) {
+proof fn passed_on_by_position(
+  weights: [Int],
+  charges: Charges,
+  members: [Size],
+  round: Int,
+  turn: Int,
+) {
   require weights.size <= 1 << 56, are_different_items(members, weights.size)
-  claim charges.weight_passed_on(weights, members, turn)
+  claim charges.weight_passed_on(weights, members, round, turn)
     == range_list(0, weights.size)
-      .sum(item => if is_passed_on(charges, members, turn, item) { weights[item] } else { 0 })
+      .sum(item => if is_passed_on(charges, members, round, turn, item) {
+        weights[item]
+      } else {
+        0
+      })
 
-  sum_of_members(
-    members,
-    weights.size,
-    item => if charges.turn_of(item) is some(taken) and taken <= turn {
-      0
-    } else {
-      weights.get(item) else 0
-    },
-  )
+  sum_of_members(members, weights.size, item => if charges.is_charged_by(item, round, turn) {
+    0
+  } else {
+    weights.get(item) else 0
+  })
 }
 
 // If charging the candidates gives too many lines, so would any right report.
@@ -368,6 +479,7 @@ pub proof fn charges_are_too_long<First: Key + Copy + Owned, Second: Key + Copy 
   lowest: Int,
   groups: [Group],
   names: [Pair<First, Second>],
+  has_rounds: Bool,
   threshold: Int,
   max_lines: Int,
 ) {
@@ -377,7 +489,8 @@ pub proof fn charges_are_too_long<First: Key + Copy + Owned, Second: Key + Copy 
     are_ids_right(groups),
     names.size == groups.size
   require baseline.is_for(weights), baseline.expected == rows.map(row => row.expected)
-  require charge(weights, baseline, groups, threshold).lines.size > max_lines
+  require has_rounds or needs_one_round(rows)
+  require charge(weights, baseline, groups, has_rounds, threshold).lines.size > max_lines
 
   spec rise = baseline.least_rise
   claim has_too_many_rises(rows, threshold, rise, max_lines)
@@ -385,9 +498,13 @@ pub proof fn charges_are_too_long<First: Key + Copy + Owned, Second: Key + Copy 
     every lower in 1..threshold + 1 { has_too_many_rises(rows, lower, 0, max_lines) }
   }
 
-  charges = charge(weights, baseline, groups, threshold)
+  charges = charge(weights, baseline, groups, has_rounds, threshold)
   reported = charges.lines.map(line => names[line.turn])
-  charges_are_right(rows, weights, baseline, lowest, groups, names, threshold, charges, reported)
-  one_is_too_long(rows, threshold, rise, max_lines, reported)
-  if have_one_path(rows) and rise == 0 { lower_is_too_long(rows, threshold, max_lines, reported) }
+  passed = charges.lines.map(line => (Int(line.round), names[line.turn]))
+  lines_are_the_passed_turns(
+    rows, weights, baseline, lowest, groups, names, has_rounds, threshold, charges, reported,
+    passed,
+  )
+  one_is_too_long(rows, threshold, rise, max_lines, passed)
+  if have_one_path(rows) and rise == 0 { lower_is_too_long(rows, threshold, max_lines, passed) }
 }

@@ -1,4 +1,4 @@
-// Facts about sums that the proofs in charging.stet use.
+// Facts about sums and turns that the proofs in charging.stet use.
 
 part of charging
 
@@ -65,12 +65,164 @@ proof fn line_takes_what_is_left(
 }
 
 // At a turn after the last line's, a group passes on just the members that are uncharged.
-proof fn the_rest_is_passed_on(charges: Charges, weights: [Int], members: [Size], turn: Int) {
-  require charges.charged_to.size == weights.size, every line in charges.lines { line.turn < turn }
+proof fn the_rest_is_passed_on(
+  charges: Charges,
+  weights: [Int],
+  members: [Size],
+  round: Int,
+  turn: Int,
+) {
+  require charges.charged_to.size == weights.size
+  require every line in charges.lines { line.is_before(round, turn + 1) }
   require every line in charges.charged_to {
     if line is some(at) { at < charges.lines.size }
   }
 
-  claim charges.weight_passed_on(weights, members, turn)
+  claim charges.weight_passed_on(weights, members, round, turn)
     == weight_left(weights, members, charges.charged_to)
+}
+
+// Nothing was missed in the earlier rounds, or at this round's turns before `end`.
+spec fn Charges.missed_nothing_before(
+  self,
+  weights: [Int],
+  baseline: Baseline,
+  groups: [Group],
+  threshold: Int,
+  round: Int,
+  end: Int,
+) -> Bool {
+  opaque
+  every past in 0..round + 1 {
+    every turn, group in groups {
+      if past < round or turn < end {
+        @misses_nothing(weights, baseline, group.members, past, turn, threshold)
+      }
+    }
+  }
+}
+
+proof fn failed_turns_miss_nothing(
+  charges: Charges,
+  weights: [Int],
+  baseline: Baseline,
+  groups: [Group],
+  threshold: Int,
+  round: Int,
+  start: Int,
+  end: Int,
+) {
+  require charges.is_balanced(weights), baseline.expected.size == weights.size
+  require 0 <= start <= end <= groups.size,
+    every line in charges.lines { line.is_before(round, start) }
+  require charges.missed_nothing_before(weights, baseline, groups, threshold, round, start)
+  require every turn in start..end {
+    not charges.leaves_a_rise(weights, baseline, groups[turn], threshold)
+  }
+
+  claim charges.missed_nothing_before(weights, baseline, groups, threshold, round, end)
+
+  prove every turn in start..end {
+    charges.misses_nothing(weights, baseline, groups[turn].members, round, turn, threshold)
+  } by {
+    the_rest_is_passed_on(charges, weights, groups[turn].members, round, turn)
+    the_rest_is_passed_on(charges, baseline.expected, groups[turn].members, round, turn)
+  }
+}
+
+// A new line leaves nothing at its own turn, and changes nothing about the earlier ones.
+proof fn line_misses_nothing(
+  before: Charges,
+  after: Charges,
+  weights: [Int],
+  baseline: Baseline,
+  groups: [Group],
+  threshold: Int,
+  round: Int,
+  turn: Int,
+) {
+  require threshold >= 1, 0 <= turn < groups.size, before.is_balanced(weights)
+  require before.missed_nothing_before(weights, baseline, groups, threshold, round, turn)
+  require every line in before.lines { line.is_before(round, turn) }
+  require after.lines.size == before.lines.size + 1,
+    after.lines[..before.lines.size] == before.lines
+  require after.lines[before.lines.size].round == round, after.lines[before.lines.size].turn == turn
+  require after.charged_to.size == weights.size,
+    every item in groups[turn].members { item < weights.size }
+  require every item, line in before.charged_to {
+    after.charged_to[item]
+      == if line is none and groups[turn].members.has(item) {
+        some(before.lines.size)
+      } else {
+        line
+      }
+  }
+
+  claim after.missed_nothing_before(weights, baseline, groups, threshold, round, turn + 1)
+
+  prove every item in groups[turn].members { after.is_charged_by(item, round, turn) }
+  prove after.weight_passed_on(weights, groups[turn].members, round, turn) == 0
+  prove after.weight_passed_on(baseline.expected, groups[turn].members, round, turn) == 0
+  prove every past in 0..round + 1 {
+    every at, group in groups {
+      if past < round or at < turn {
+        after.misses_nothing(weights, baseline, group.members, past, at, threshold)
+      }
+    }
+  } by {
+    prove before.misses_nothing(weights, baseline, group.members, past, at, threshold)
+    prove every item in group.members {
+      after.is_charged_by(item, past, at) == before.is_charged_by(item, past, at)
+    }
+
+    prove after.weight_passed_on(weights, group.members, past, at)
+      == before.weight_passed_on(weights, group.members, past, at)
+    prove after.weight_passed_on(baseline.expected, group.members, past, at)
+      == before.weight_passed_on(baseline.expected, group.members, past, at)
+  }
+}
+
+proof fn round_is_over(
+  charges: Charges,
+  weights: [Int],
+  baseline: Baseline,
+  groups: [Group],
+  threshold: Int,
+  round: Int,
+) {
+  require charges.missed_nothing_before(weights, baseline, groups, threshold, round, groups.size)
+  claim charges.missed_nothing_before(weights, baseline, groups, threshold, round + 1, 0)
+}
+
+// After a round that reports nothing, each later one would find just what that did.
+proof fn last_round_is_over(
+  charges: Charges,
+  weights: [Int],
+  baseline: Baseline,
+  groups: [Group],
+  has_rounds: Bool,
+  threshold: Int,
+  round: Int,
+) {
+  require charges.is_balanced(weights), baseline.expected.size == weights.size, round >= 0
+  require charges.missed_nothing_before(weights, baseline, groups, threshold, round, groups.size)
+  require every line in charges.lines {
+    if has_rounds { line.round < round } else { line.round == 0 }
+  }
+
+  claim charges.keeps_to_rounds(weights, baseline, groups, has_rounds, threshold)
+
+  prove every later: Int {
+    every turn, group in groups {
+      if has_rounds and later > round {
+        charges.misses_nothing(weights, baseline, group.members, later, turn, threshold)
+      }
+    }
+  } by {
+    prove charges.misses_nothing(weights, baseline, group.members, round, turn, threshold)
+    the_rest_is_passed_on(charges, weights, group.members, round, turn)
+    the_rest_is_passed_on(charges, weights, group.members, later, turn)
+    the_rest_is_passed_on(charges, baseline.expected, group.members, round, turn)
+    the_rest_is_passed_on(charges, baseline.expected, group.members, later, turn)
+  }
 }

@@ -6,11 +6,11 @@
 // threshold has at least as many spots, and each extra one explains at most `high` more excess.
 
 import ../rules {
-  Pair, Row, are_the_rises, contains, goes_before, has_too_many_rises, have_one_path,
-  unexplained_expected, unexplained_weight,
+  Pair, Row, Turn, are_the_passed_turns, are_the_rises, contains, goes_before, has_too_many_rises,
+  have_one_path, unexplained_expected, unexplained_weight,
 }
 import ../items { sum_by_position }
-import ./comparing { spots_have_items }
+import ./one_round { passed_turns_are_first, spots_have_items }
 
 pub proof fn spots_have_one_path<First: Key + Owned, Second: Key + Owned>(
   rows: [Row<First, Second>],
@@ -288,15 +288,18 @@ pub proof fn lower_is_too_long<First: Key + Owned, Second: Key + Owned>(
   rows: [Row<First, Second>],
   threshold: Int,
   max_lines: Int,
-  reported: [Pair<First, Second>],
+  passed: [Turn<First, Second>],
 ) {
   require have_one_path(rows)
-  require threshold >= 1, are_the_rises(rows, threshold, 0, reported), reported.size > max_lines
+  require threshold >= 1, are_the_passed_turns(rows, threshold, 0, passed), passed.size > max_lines
   claim every lower in 1..threshold + 1 { has_too_many_rises(rows, lower, 0, max_lines) } by {
-    prove every other: List<Pair<First, Second>> {
-      if are_the_rises(rows, lower, 0, other) { other.size > max_lines }
+    prove every other: List<Turn<First, Second>> {
+      if are_the_passed_turns(rows, lower, 0, other) { other.size > max_lines }
     } by {
-      higher_is_shorter(rows, lower, threshold, other, reported)
+      (at_low, at_high) = (other.map(turn => turn.1), passed.map(turn => turn.1))
+      passed_turns_are_first(rows, lower, 0, other, at_low)
+      passed_turns_are_first(rows, threshold, 0, passed, at_high)
+      higher_is_shorter(rows, lower, threshold, at_low, at_high)
     }
   }
 }

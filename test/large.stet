@@ -115,13 +115,16 @@ fn Rises.take_turn(edit self, items: [Item], depths: (Int, Int), threshold: Int)
 
 fn model_against(items: [Item], threshold: Int) -> Rises {
   var rises = Rises { spots: Map(), charged_to: List.filled(items.size, none) }
-  for steps in reverse 0..=2 * fan_outs.size {
-    for first_depth in reverse 0..=min(steps, fan_outs.size) {
-      rises.take_turn(items, (first_depth, steps - first_depth), threshold)
+  loop {
+    earlier = rises.spots.size
+    for steps in reverse 0..=2 * fan_outs.size {
+      for first_depth in reverse 0..=min(steps, fan_outs.size) {
+        rises.take_turn(items, (first_depth, steps - first_depth), threshold)
+      }
     }
-  }
 
-  rises
+    if rises.spots.size == earlier { return rises }
+  }
 }
 
 fn check_against(

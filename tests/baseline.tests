@@ -139,7 +139,7 @@ fn crossed_lines(items: [(Str, Str, Int, Int)], threshold: Int, least_rise: Int 
   ) + [remainder_of(report)]
 }
 
-test "a place is judged once, even if a later spot leaves it with more excess" {
+test "a rise that a vaguer spot takes before the next round stays with that spot" {
   items: List<(Str, Str, Int, Int)> = [
     ("Mill Lane", "noise", 9, 1),
     ("Mill Lane", "dogs", 9, 1),

@@ -332,21 +332,44 @@ fn weights_at(items: [Item], positions: [Int]) -> Weights {
 }
 
 fn model_against(items: [Item], threshold: Int, least_rise: Int) -> Rises {
+  model_in_rounds(items, threshold, least_rise).0
+}
+
+// Also returns how many spots each round reported, up to the first that reported none.
+fn model_in_rounds(items: [Item], threshold: Int, least_rise: Int) -> (Rises, List<Int>) {
   positions = List.filled_by(items.size, i => i)
+  places = all_places(items).map(place => (place, positions.filter(i => lies_in(items[i], place))))
   var spots = Map<Place, (Weights, Weights)>(), charged_to = List<Place?>.filled(items.size, none)
-  for place in all_places(items) {
-    inside = positions.filter(i => lies_in(items[i], place))
-    unexplained = inside.filter(i => charged_to[i] is none)
-    (weight, expected) = weights_at(items, unexplained)
-    excess = i128(weight) - expected
-    if excess >= threshold and 100 * excess >= i128(least_rise) * expected {
-      spots[place] = ((weight, expected), weights_at(items, inside))
-      for i in unexplained { charged_to[i] = place }
+  var counts = List<Int>()
+  while counts.last() is not some(0) {
+    for (place, inside) in places {
+      unexplained = inside.filter(i => charged_to[i] is none)
+      (weight, expected) = weights_at(items, unexplained)
+      excess = i128(weight) - expected
+      if excess >= threshold and 100 * excess >= i128(least_rise) * expected {
+        spots[place] = ((weight, expected), weights_at(items, inside))
+        for i in unexplained { charged_to[i] = place }
+      }
     }
+
+    counts.push(spots.size - counts.sum())
   }
 
   remainder = weights_at(items, positions.filter(i => charged_to[i] is none))
-  Rises { spots, charged_to, remainder }
+  (Rises { spots, charged_to, remainder }, counts)
+}
+
+// The report has the model's spots, listed round by round.
+fn expect_the_models_rounds(items: [Item], least_rise: Int, report: BaselineReport<Place>) {
+  (rises, counts) = model_in_rounds(items, report.threshold, least_rise)
+  expect rises_of(report, place => place) == rises
+  var start = 0
+  for count in counts {
+    round = report.spots[start..start + count].map(spot => spot.place)
+    expect Set.of(round) == Set.of(rises.spots.keys()[start..start + count])
+    expect_listed_in_order(items, round)
+    start += count
+  }
 }
 
 // Each item expects nothing, its own weight, or another's. Or else last month's row comes after it.
@@ -431,8 +454,8 @@ test "against a baseline: a place that repeats a deeper one has its own turn" (s
   rise = random_rise(edit rng)
   for threshold in [2, 5, 9, 14] {
     report = report_against(items, threshold, rise)
-    expect rises_of(report, place => place) == model_against(items, threshold, rise)
-    expect_listed_in_order(items, report.spots.map(spot => spot.place))
+    expect report.threshold == threshold
+    expect_the_models_rounds(items, rise, report)
   }
 }
 
@@ -499,6 +522,28 @@ fn tangled_items(edit rng: random.Rng) -> List<Item> {
     weight,
     expected,
   })
+}
+
+test "against a baseline, over many rounds: the report is the model's, and is fitted in any order" (
+  seed: u64,
+) {
+  set_time_limit(120s)
+  var rng = random.new(seed)
+  var items = tangled_items(edit rng)
+  (lowest, rise) = (9 + rng.below(4), [0, 0, 100, rng.below(300)][rng.below(4)])
+  unraised = report_against(items, lowest, rise)
+  expect_the_models_rounds(items, rise, unraised)
+
+  max_lines = rng.below(unraised.spots.size + 2)
+  rng.shuffle(edit items)
+  fitted = report_against(items, lowest, rise, max_lines)
+  expect_the_models_rounds(items, rise, fitted)
+  expect fitted.spots.size <= max_lines and fitted.was_raised == (unraised.spots.size > max_lines)
+  if fitted.was_raised {
+    expect model_against(items, fitted.threshold - 1, rise).spots.size > max_lines
+  } else {
+    expect rises_of(fitted, place => place).spots == rises_of(unraised, place => place).spots
+  }
 }
 
 test "against a baseline: no place's items in the remainder stand out" (seed: u64) {
