@@ -4,6 +4,7 @@ import hotspots { BaselineReport }
 
 type Place = (List<Int>, List<Int>)
 data Item { first: List<Int>, second: List<Int>, weight: Int, expected: Int }
+data WrongReport { what: Text }
 data TooSlow { what: Text, ms: Int }
 
 const time_limit = 10s
@@ -36,6 +37,40 @@ fn grid(first: fn(Int) -> List<Int>, second: fn(Int) -> List<Int>) -> List<Item>
   })
 }
 
+// Streets and kinds take turns in a chain. Each is 18 up, but shares a fall of 5 with each
+// neighbor, so it stands out only once one of them is reported. That takes a round for every four
+// spots.
+fn chain(links: Int, shared: [Int], unit: Int) -> List<Item> {
+  var items = [
+    Item { first: shared + [-1], second: shared + [-1], weight: 0, expected: 20 * links * unit },
+  ].list()
+  for at in 0..links {
+    for (other, weight, expected) in [
+      (links + 1 + 2 * at, 9, 0),
+      (links + 2 + 2 * at, 9, 0),
+      (at + 1, 0, 5),
+    ] {
+      (street, kind) = if at % 2 == 0 { (at, other) } else { (other, at) }
+      items.push(Item {
+        first: shared + [street],
+        second: shared + [kind],
+        weight: weight * unit,
+        expected: expected * unit,
+      })
+    }
+  }
+
+  items
+}
+
+fn check_chain(what: Str, links: Int, shared: [Int], unit: Int) {
+  items = chain(links, shared, unit)
+  whole = timed(what, items, 10 * unit, none)
+  if whole.spots.size != links or whole.remainder != 0 { fail WrongReport { what } }
+  fitted = timed("{what}, in 20 lines", items, 10 * unit, 20)
+  if fitted.threshold != 13 * unit + 1 or not fitted.spots.is_empty() { fail WrongReport { what } }
+}
+
 fn main() {
   // Steps that never fork can be anywhere in either path.
   shared = List.filled_by(100, step => step)
@@ -50,4 +85,8 @@ fn main() {
   }
 
   _ = timed("shared steps in one path", grid(_ => [], step => shared + [step]), 1, 20)
+
+  check_chain("a million items in a chain", 333_333, [], 1)
+  check_chain("a chain of large weights", 333_333, [], 1_000_000_000)
+  check_chain("a chain with shared steps", 33_333, shared, 1)
 }
