@@ -33,6 +33,11 @@ pub proof fn turns_have_items<First: Key + Owned, Second: Key + Owned>(
   }
 }
 
+// Nor does it take for granted that a lemma's rounds fit in an Int.
+pub spec fn have_int_rounds<First: Exact, Second: Exact>(turns: [Turn<First, Second>]) -> Bool {
+  every turn in turns { turn.0 < 1 << 63 }
+}
+
 // The rules allow only one set of turns, whatever order the items are in.
 pub proof fn turns_are_unique<First: Key + Owned, Second: Key + Owned>(
   rows: [Row<First, Second>],
@@ -42,27 +47,56 @@ pub proof fn turns_are_unique<First: Key + Owned, Second: Key + Owned>(
   a: [Turn<First, Second>],
   b: [Turn<First, Second>],
 ) {
-  require threshold >= 1, is_permutation(rows, shuffled)
+  require threshold >= 1, is_permutation(rows, shuffled), have_int_rounds(a), have_int_rounds(b)
   require are_the_passed_turns(rows, threshold, least_rise, a),
     are_the_passed_turns(shuffled, threshold, least_rise, b)
   claim (every turn in a { b.has(turn) }) and (every turn in b { a.has(turn) })
   claim a.size == b.size
 
-  // Both lists have only turns that the rules speak of.
-  turns_have_items(rows, threshold, least_rise, a)
-  turns_have_items(shuffled, threshold, least_rise, b)
-
   // The first turn that they differed on would have the same weights left in both.
   disputed = (a + b).filter(turn => a.has(turn) != b.has(turn))
   if disputed.size > 0 {
     turn = disputed[earliest(disputed)]
+    if a.find_where(other => other == turn) is some(at) {
+      turn_is_shared(rows, shuffled, threshold, least_rise, a, b, at)
+    } else if b.find_where(other => other == turn) is some(at) {
+      turn_is_shared(shuffled, rows, threshold, least_rise, b, a, at)
+    }
 
-    turns_agree(rows, shuffled, a, b, turn)
     prove a.has(turn) == b.has(turn)
   }
 
   pigeonhole(a, turn => turn, b)
   pigeonhole(b, turn => turn, a)
+}
+
+proof fn turn_is_shared<First: Key + Owned, Second: Key + Owned>(
+  rows: [Row<First, Second>],
+  shuffled: [Row<First, Second>],
+  threshold: Int,
+  least_rise: Int,
+  a: [Turn<First, Second>],
+  b: [Turn<First, Second>],
+  at: Int,
+) {
+  require threshold >= 1, is_permutation(rows, shuffled), 0 <= at < a.size, have_int_rounds(a)
+  require are_the_passed_turns(rows, threshold, least_rise, a),
+    are_the_passed_turns(shuffled, threshold, least_rise, b)
+  require every other in a {
+    if comes_before(other, a[at]) { b.has(other) }
+  }
+
+  require every other in b {
+    if comes_before(other, a[at]) { a.has(other) }
+  }
+
+  claim b.has(a[at])
+
+  turns_agree(rows, shuffled, a, b, a[at])
+  prove a[at].0 >= 0 and stands_out_at(shuffled, threshold, least_rise, b, a[at])
+
+  // It's one of the turns that the rules speak of.
+  turns_have_items(rows, threshold, least_rise, a)
 }
 
 // What's left at a turn depends only on the passed turns that come before it.
@@ -256,6 +290,7 @@ pub proof fn one_is_too_long<First: Key + Owned, Second: Key + Owned>(
   require threshold >= 1,
     are_the_passed_turns(rows, threshold, least_rise, passed),
     passed.size > max_lines
+  require have_int_rounds(passed)
   claim has_too_many_rises(rows, threshold, least_rise, max_lines)
 
   prove every other: List<Turn<First, Second>> {
