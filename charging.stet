@@ -8,6 +8,7 @@ part lemmas/charging
 import ./baseline { Baseline }
 import ./items { are_different_items, are_weights, members_weigh_less, sum_of_members, weight_of }
 import ./rules { stands_out }
+import ./watch { Watch, is_worth_watching }
 
 // `total` is the weight of all the members. Groups with the same `members_id` have the same
 // members.
@@ -59,7 +60,7 @@ internal fn charge(
     remainder: weights.sum(),
   }
 
-  var round: Size = 0, start: Size = 0
+  var round: Size = 0, start: Size = 0, watch: Watch? = none
   loop {
     invariant start <= groups.size and round + min(start, 1) <= charges.lines.size
     invariant charges.is_balanced(weights) and charges.keeps_to_members(groups)
@@ -70,9 +71,18 @@ internal fn charge(
     invariant charges.lines_stand_out(baseline, threshold) and charges.takes_turns(groups)
     invariant charges.missed_nothing_before(weights, baseline, groups, threshold, round, start)
     invariant has_rounds or round == 0
+    invariant if watch is some(kept) {
+      kept.is_right(weights, baseline, groups, threshold, charges.charged_to)
+    }
+
     decreases (charges.remainder, start)
 
-    next = charges.next_to_report(weights, baseline, groups, threshold, start)
+    next = if edit watch is some(kept) {
+      kept.next_to_report(weights, baseline, groups, threshold, charges.charged_to, start)
+    } else {
+      charges.next_to_report(weights, baseline, groups, threshold, start)
+    }
+
     proof failed_turns_miss_nothing(
       charges,
       weights,
@@ -92,11 +102,18 @@ internal fn charge(
         baseline.expected, members, before.charged_to, charges.charged_to, before.lines.size,
       )
       proof line_misses_nothing(before, charges, weights, baseline, groups, threshold, round, turn)
+      if edit watch is some(kept) {
+        kept.remove_all(weights, baseline, groups, threshold, members)
+      }
+
       start = turn + 1
     } else if has_rounds and start > 0 {
       proof round_is_over(charges, weights, baseline, groups, threshold, round)
       round += 1
       start = 0
+      if watch is none and is_worth_watching(groups, weights.size, threshold, round) {
+        watch = Watch.new(weights, baseline, groups, threshold, charges.charged_to)
+      }
     } else {
       proof last_round_is_over(charges, weights, baseline, groups, has_rounds, threshold, round)
       break
@@ -129,17 +146,19 @@ fn Charges.next_to_report(
     result,
     start,
     groups.size,
-    turn => @leaves_a_rise(weights, baseline, groups[turn], threshold),
+    turn => leaves_a_rise(weights, baseline, groups[turn], threshold, @charged_to),
   )
 
   var failed = Set<Size>()
   for turn in start..groups.size {
     invariant every past in start..turn {
-      not @leaves_a_rise(weights, baseline, groups[past], threshold)
+      not leaves_a_rise(weights, baseline, groups[past], threshold, @charged_to)
     }
 
     invariant every group in groups {
-      if failed.has(group.members_id) { not @leaves_a_rise(weights, baseline, group, threshold) }
+      if failed.has(group.members_id) {
+        not leaves_a_rise(weights, baseline, group, threshold, @charged_to)
+      }
     }
 
     group = groups[turn]
@@ -165,7 +184,7 @@ fn Charges.should_report(
   proved require threshold >= 1 and @charged_to.size == weights.size
   proved require are_groups_of(weights, [group]) and baseline.is_for(weights)
   claim never panics
-  claim result == @leaves_a_rise(weights, baseline, group, threshold)
+  claim result == leaves_a_rise(weights, baseline, group, threshold, @charged_to)
 
   excess = @uncharged_excess(weights, baseline, group.members)
   if excess < threshold { return false }
@@ -358,29 +377,29 @@ pub spec fn are_ids_right(groups: [Group]) -> Bool {
 }
 
 // `found` is the first of start..end that passes the test, or none if none does.
-spec fn is_first(found: Size?, start: Int, end: Int, test: fn(Int) -> Bool) -> Bool {
+pub spec fn is_first(found: Size?, start: Int, end: Int, test: fn(Int) -> Bool) -> Bool {
   (if found is some(at) { start <= at < end and test(at) })
     and every at in start..(found else end) { not test(at) }
 }
 
 // The group's members that are still uncharged stand out.
-spec fn Charges.leaves_a_rise(
-  self,
+pub spec fn leaves_a_rise(
   weights: [Int],
   baseline: Baseline,
   group: Group,
   threshold: Int,
+  charged_to: [Size?],
 ) -> Bool {
   stands_out(
-    weight_left(weights, group.members, @charged_to),
-    weight_left(baseline.expected, group.members, @charged_to),
+    weight_left(weights, group.members, charged_to),
+    weight_left(baseline.expected, group.members, charged_to),
     threshold,
     baseline.least_rise,
   )
 }
 
 // The weight of those of `items` that aren't charged to any line.
-spec fn weight_left(weights: [Int], items: [Size], charged_to: [Size?]) -> Int {
+pub spec fn weight_left(weights: [Int], items: [Size], charged_to: [Size?]) -> Int {
   items.sum(item => share(weights, charged_to, item, none))
 }
 

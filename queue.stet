@@ -17,6 +17,12 @@ internal fn Queue.add(edit self, turn: Size) {
   @ahead.push(turn, (a, b) => a < b)
 }
 
+internal fn Queue.add_all(edit self, turns: [Size]) {
+  claim every other: Size { @has(other) == (turns.has(other) or (old self).has(other)) }
+
+  for turn in turns { @add(turn) }
+}
+
 // Takes out the first turn that's no earlier than `start`. A turn that was added twice comes twice.
 internal fn Queue.pop_from(edit self, start: Size) -> Size? {
   claim terminates

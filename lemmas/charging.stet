@@ -117,7 +117,7 @@ proof fn failed_turns_miss_nothing(
     every line in charges.lines { line.is_before(round, start) }
   require charges.missed_nothing_before(weights, baseline, groups, threshold, round, start)
   require every turn in start..end {
-    not charges.leaves_a_rise(weights, baseline, groups[turn], threshold)
+    not leaves_a_rise(weights, baseline, groups[turn], threshold, charges.charged_to)
   }
 
   claim charges.missed_nothing_before(weights, baseline, groups, threshold, round, end)

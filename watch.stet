@@ -1,0 +1,396 @@
+// Finds the next group to report without adding up any. Each spot may uncover just one more, so
+// there can be nearly as many rounds as spots, and a round that looked at every group would be too
+// slow.
+
+part lemmas/watch
+
+import ./baseline { Baseline }
+import ./charging {
+  Group, are_groups_of, are_ids_right, is_first, leaves_a_rise, share, weight_left,
+}
+import ./items { are_different_items, are_weights, members_weigh_less, sum_of_members }
+import ./queue { Queue }
+import ./rules
+
+// Groups with the same `members_id` share their sums. One that weighs less than the threshold has
+// none.
+pub type Watch {
+  sums: Sums,
+  // For each id, the turns of the groups that have it.
+  turns_of: List<List<Size>>,
+  // The turns of all the groups that stand out, and of some that no longer do.
+  due: Queue,
+}
+
+// `ids_of` has each item's ids, and `weight` and `expected` have a sum for each id, over its items.
+data Sums { ids_of: List<List<Size>>, weight: List<Int>, expected: List<Int> }
+
+// A watch takes memory for each group that each item is in. So it's put off until there have been
+// as many rounds as the average item has groups, which few calls with deep paths ever reach.
+internal fn is_worth_watching(
+  groups: [Group],
+  item_count: Size,
+  threshold: Int,
+  rounds: Size,
+) -> Bool {
+  proved require are_ids_right(groups)
+  claim never panics
+
+  var is_counted = List.filled(groups.size, false), room = i128(rounds) * i128(item_count)
+  for group in groups {
+    invariant is_counted.size == groups.size and room >= 0
+
+    if group.total < threshold or is_counted[group.members_id] { continue }
+    is_counted[group.members_id] = true
+    if group.members.size > room { return false }
+    room -= group.members.size
+  }
+
+  true
+}
+
+internal fn Watch.new(
+  weights: [Int],
+  baseline: Baseline,
+  groups: [Group],
+  threshold: Int,
+  charged_to: [Size?],
+) -> Watch {
+  proved require are_groups_of(weights, groups) and are_ids_right(groups)
+  proved require baseline.is_for(weights) and charged_to.size == weights.size
+  claim never panics
+  claim result.is_right(weights, baseline, groups, threshold, charged_to)
+
+  var sums = Sums {
+    ids_of: List.filled(weights.size, List<Size>()),
+    weight: List.filled(groups.size, 0),
+    expected: List.filled(groups.size, 0),
+  }
+
+  proof nothing_is_under(weights, sums.ids_of)
+  proof nothing_is_under(baseline.expected, sums.ids_of)
+  var turns_of = List.filled(groups.size, List<Size>()), due = Queue.new()
+  for turn, group in groups {
+    invariant sums.is_right(weights, baseline) and sums.weight.size == groups.size
+    invariant are_turns_of(turns_of, groups, threshold, turn)
+    invariant are_due(due, sums, baseline, groups, threshold, turn)
+    invariant every id, turns in turns_of {
+      if turns.size == 0 {
+        every ids in sums.ids_of { not ids.has(id) }
+      } else {
+        turns[0] < turn
+          and groups[turns[0]].members_id == id
+          and groups[turns[0]].total >= threshold
+      }
+    }
+
+    invariant every done in groups[..turn] {
+      if done.total >= threshold { sums.follows(done, charged_to) }
+    }
+
+    if group.total < threshold { continue }
+    id = group.members_id
+    if turns_of[id].is_empty() { sums.add_group(weights, baseline, group, charged_to) }
+    turns_of[id].push(turn)
+    if sums.stands_out(baseline, id, threshold) { due.add(turn) }
+  }
+
+  Watch { sums, turns_of, due }
+}
+
+// Returns the first turn from `start` whose group's uncharged items stand out. Only the proofs read
+// `_weights` and `_charged_to`.
+internal fn Watch.next_to_report(
+  edit self,
+  _weights: [Int],
+  baseline: Baseline,
+  groups: [Group],
+  threshold: Int,
+  _charged_to: [Size?],
+  start: Size,
+) -> Size? {
+  proved require are_groups_of(_weights, groups)
+    and are_ids_right(groups)
+    and baseline.is_for(_weights)
+  proved require @is_right(_weights, baseline, groups, threshold, _charged_to)
+  claim never panics
+  claim terminates
+  claim @is_right(_weights, baseline, groups, threshold, _charged_to)
+  claim is_first(
+    result,
+    start,
+    groups.size,
+    turn => leaves_a_rise(_weights, baseline, groups[turn], threshold, _charged_to),
+  )
+
+  prove every group in groups {
+    @sums.shows_a_rise(baseline, group, threshold)
+      == leaves_a_rise(_weights, baseline, group, threshold, _charged_to)
+  } by {
+    sums_are_left(@sums, _weights, baseline, group, threshold, _charged_to)
+  }
+
+  loop {
+    invariant are_due(@due, @sums, baseline, groups, threshold, groups.size)
+    decreases @due.size()
+
+    turn = @due.pop_from(start) else return none
+    group = groups[turn]
+    if group.total >= threshold and @sums.stands_out(baseline, group.members_id, threshold) {
+      @due.add(turn)
+      return turn
+    }
+  }
+}
+
+// Takes the items that a line has been charged with out of the sums.
+internal fn Watch.remove_all(
+  edit self,
+  weights: [Int],
+  baseline: Baseline,
+  groups: [Group],
+  threshold: Int,
+  members: [Size],
+) {
+  proved require are_weights(weights)
+    and baseline.is_for(weights)
+    and every item in members { item < weights.size }
+  proved require @is_sound(weights, baseline, groups, threshold)
+  claim never panics
+  claim terminates
+  claim @is_sound(weights, baseline, groups, threshold)
+  claim @has_removed(old self, members)
+
+  spec before = self
+  for _at, item in members {
+    invariant @is_sound(weights, baseline, groups, threshold)
+      and @has_removed(before, members[.._at])
+
+    @remove(weights, baseline, groups, threshold, item)
+  }
+}
+
+// Takes an item out of the sums of all its groups. Any that then stand out become due.
+fn Watch.remove(
+  edit self,
+  weights: [Int],
+  baseline: Baseline,
+  _groups: [Group],
+  threshold: Int,
+  item: Size,
+) {
+  proved require are_weights(weights) and baseline.is_for(weights) and item < weights.size
+  proved require @is_sound(weights, baseline, _groups, threshold)
+  claim never panics
+  claim terminates
+  claim @is_sound(weights, baseline, _groups, threshold)
+  claim @sums.ids_of[item].size == 0
+  claim every other, ids in old @sums.ids_of { other == item or @sums.ids_of[other] == ids }
+
+  spec before = @sums.ids_of
+  while @sums.ids_of[item].last() is some(id) {
+    invariant @is_sound(weights, baseline, _groups, threshold)
+    invariant every other, ids in before { other == item or @sums.ids_of[other] == ids }
+    decreases @sums.ids_of[item].size
+
+    was_due = @sums.stands_out(baseline, id, threshold)
+    @sums.remove_last(weights, baseline, item)
+    if not was_due and @sums.stands_out(baseline, id, threshold) { @due.add_all(@turns_of[id]) }
+  }
+}
+
+fn Sums.stands_out(self, baseline: Baseline, id: Size, threshold: Int) -> Bool {
+  proved require id < @weight.size
+    and @expected.size == @weight.size
+    and @weight[id] >= 0
+    and @expected[id] >= 0
+  claim never panics
+  claim result == rules.stands_out(@weight[id], @expected[id], threshold, baseline.least_rise)
+
+  excess = @weight[id] - @expected[id]
+  excess >= threshold and baseline.is_risen(excess, @expected[id])
+}
+
+// Counts a group's uncharged items under its id, which has none yet.
+fn Sums.add_group(
+  edit self,
+  weights: [Int],
+  baseline: Baseline,
+  group: Group,
+  charged_to: [Size?],
+) {
+  spec id = group.members_id
+  proved require are_groups_of(weights, [group])
+    and baseline.is_for(weights)
+    and charged_to.size == weights.size
+  proved require @is_right(weights, baseline) and group.members_id < @weight.size
+  proved require every ids in @ids_of { not ids.has(id) }
+  claim never panics
+  claim @is_right(weights, baseline) and @weight.size == old @weight.size
+  claim @follows(group, charged_to) and @differs_only_at(old self, id)
+
+  spec before = self
+  for _at, item in group.members {
+    invariant @is_right(weights, baseline)
+      and @weight.size == before.weight.size
+      and @differs_only_at(before, id)
+    invariant every other, ids in @ids_of {
+      ids.has(id) == (group.members[.._at].has(other) and charged_to[other] is none)
+    }
+
+    if charged_to[item] is none { @add(weights, baseline, item, group.members_id) }
+  }
+}
+
+fn Sums.add(edit self, weights: [Int], baseline: Baseline, item: Size, id: Size) {
+  proved require are_weights(weights) and baseline.is_for(weights) and @is_right(weights, baseline)
+  proved require item < weights.size and id < @weight.size and not @ids_of[item].has(id)
+  claim never panics
+  claim @is_right(weights, baseline) and @differs_only_at(old self, id)
+  claim every other, ids in old @ids_of { @ids_of[other].has(id) == (other == item or ids.has(id)) }
+
+  spec before = @ids_of
+  @ids_of[item].push(id)
+  proof one_id_moves(weights, before, @ids_of, item, id)
+  proof one_id_moves(baseline.expected, before, @ids_of, item, id)
+  @weight[id] += weights[item]
+  @expected[id] += baseline.expected[item]
+}
+
+// Stops counting an item under the last of its ids.
+fn Sums.remove_last(edit self, weights: [Int], baseline: Baseline, item: Size) {
+  proved require are_weights(weights) and baseline.is_for(weights) and @is_right(weights, baseline)
+  proved require item < weights.size and @ids_of[item].size > 0
+  claim never panics
+  claim @is_right(weights, baseline)
+  claim @differs_only_at(old self, (old @ids_of)[item][(old @ids_of)[item].size - 1])
+  claim @ids_of[item].size < (old @ids_of)[item].size
+  claim every other, ids in old @ids_of { other == item or @ids_of[other] == ids }
+
+  spec before = @ids_of
+  id = @ids_of[item].pop() else never
+  proof one_id_moves(weights, @ids_of, before, item, id)
+  proof one_id_moves(baseline.expected, @ids_of, before, item, id)
+  @weight[id] -= weights[item]
+  @expected[id] -= baseline.expected[item]
+}
+
+// The claims above are written in these terms.
+
+// The watch is sound, and its sums are over just the items that are uncharged.
+pub spec fn Watch.is_right(
+  self,
+  weights: [Int],
+  baseline: Baseline,
+  groups: [Group],
+  threshold: Int,
+  charged_to: [Size?],
+) -> Bool {
+  @is_sound(weights, baseline, groups, threshold) and every group in groups {
+    if group.total >= threshold { @sums.follows(group, charged_to) }
+  }
+}
+
+// The sums are right for the items that they're over, and each group that they show a rise in is
+// due.
+pub spec fn Watch.is_sound(
+  self,
+  weights: [Int],
+  baseline: Baseline,
+  groups: [Group],
+  threshold: Int,
+) -> Bool {
+  @sums.is_right(weights, baseline)
+    and @sums.weight.size == groups.size
+    and are_turns_of(@turns_of, groups, threshold, groups.size)
+    and are_due(@due, @sums, baseline, groups, threshold, groups.size)
+}
+
+pub spec fn Watch.has_removed(self, before: Watch, members: [Size]) -> Bool {
+  @sums.ids_of.size == before.sums.ids_of.size and every item, ids in @sums.ids_of {
+    if members.has(item) { ids.size == 0 } else { ids == before.sums.ids_of[item] }
+  }
+}
+
+// Of the first `count` turns, each that has sums is listed under its id.
+spec fn are_turns_of(turns_of: [List<Size>], groups: [Group], threshold: Int, count: Int) -> Bool {
+  turns_of.size == groups.size
+    and (every turns in turns_of {
+      every turn in turns { turn < groups.size }
+    })
+    and every turn, group in groups {
+      group.members_id < groups.size
+        and if turn < count and group.total >= threshold { turns_of[group.members_id].has(turn) }
+    }
+}
+
+// Of the first `count` turns, each whose sums show a rise is due.
+spec fn are_due(
+  due: Queue,
+  sums: Sums,
+  baseline: Baseline,
+  groups: [Group],
+  threshold: Int,
+  count: Int,
+) -> Bool {
+  (every turn: Size {
+    if due.has(turn) { turn < groups.size }
+  })
+    and every turn, group in groups {
+      if turn < count and sums.shows_a_rise(baseline, group, threshold) { due.has(turn) }
+    }
+}
+
+spec fn Sums.shows_a_rise(self, baseline: Baseline, group: Group, threshold: Int) -> Bool {
+  (weight, expected) =
+    (@weight.get(group.members_id) else 0, @expected.get(group.members_id) else 0)
+  group.total >= threshold and rules.stands_out(weight, expected, threshold, baseline.least_rise)
+}
+
+spec fn Sums.is_right(self, weights: [Int], baseline: Baseline) -> Bool {
+  @ids_of.size == weights.size
+    and @expected.size == @weight.size
+    and (every ids in @ids_of { are_different_items(ids, @weight.size) })
+    and every id in 0..@weight.size {
+      @weight[id] == weight_under(weights, @ids_of, id)
+        and @expected[id] == weight_under(baseline.expected, @ids_of, id)
+        and @weight[id] >= 0
+        and @expected[id] >= 0
+    }
+}
+
+// The weight of the items that have an id.
+spec fn weight_under(weights: [Int], ids_of: [List<Size>], id: Int) -> Int {
+  opaque
+  range_list(0, weights.size).sum(item => share_under(weights, ids_of, id, item))
+}
+
+spec fn share_under(weights: [Int], ids_of: [List<Size>], id: Int, item: Int) -> Int {
+  if 0 <= item < min(weights.size, ids_of.size) and (any each in ids_of[item] { each == id }) {
+    weights[item]
+  } else {
+    0
+  }
+}
+
+// The items that have the group's id are its uncharged members.
+spec fn Sums.follows(self, group: Group, charged_to: [Size?]) -> Bool {
+  charged_to.size == @ids_of.size and every item, ids in @ids_of {
+    ids.has(group.members_id) == (group.members.has(item) and charged_to[item] is none)
+  }
+}
+
+spec fn Sums.differs_only_at(self, before: Sums, id: Size) -> Bool {
+  @ids_of.size == before.ids_of.size
+    and @weight.size == before.weight.size
+    and (every other in 0..@weight.size {
+      other == id
+        or (@weight.get(other) == before.weight.get(other)
+          and @expected.get(other) == before.expected.get(other))
+    })
+    and every item, ids in @ids_of {
+      every other: Size {
+        other == id or ids.has(other) == before.ids_of[item].has(other)
+      }
+    }
+}
