@@ -2,9 +2,8 @@
 
 import ./items { are_different_items, are_weights, members_weigh_less, weight_of }
 
-// An item's excess is its weight less its expected weight. It's worked out once, so that judging a
-// place reads one number for each item. With no baseline the excesses are the weights themselves,
-// and not a copy, which would crowd them out of the processor's cache.
+// An item's excess is its weight less its expected weight. It's worked out once, for all the
+// thresholds that are tried.
 pub data Baseline { expected: [Int], excesses: [Int], least_rise: Int }
 
 // The excess is at least the least rise, as a percentage of the expected weight.

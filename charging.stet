@@ -60,6 +60,8 @@ internal fn charge(
     remainder: weights.sum(),
   }
 
+  // A charged item's excess is set to 0, so that judging a group reads one number for each member.
+  var excesses = copy baseline.excesses
   var round: Size = 0, start: Size = 0, watch: Watch? = none
   loop {
     invariant start <= groups.size and round + min(start, 1) <= charges.lines.size
@@ -71,6 +73,7 @@ internal fn charge(
     invariant charges.lines_stand_out(baseline, threshold) and charges.takes_turns(groups)
     invariant charges.missed_nothing_before(weights, baseline, groups, threshold, round, start)
     invariant has_rounds or round == 0
+    invariant are_excesses_left(excesses, baseline, charges.charged_to)
     invariant if watch is some(kept) {
       kept.is_right(weights, baseline, groups, threshold, charges.charged_to)
     }
@@ -80,7 +83,7 @@ internal fn charge(
     next = if edit watch is some(kept) {
       kept.next_to_report(weights, baseline, groups, threshold, charges.charged_to, start)
     } else {
-      charges.next_to_report(weights, baseline, groups, threshold, start)
+      charges.next_to_report(weights, baseline, excesses, groups, threshold, start)
     }
 
     proof failed_turns_miss_nothing(
@@ -102,6 +105,7 @@ internal fn charge(
         baseline.expected, members, before.charged_to, charges.charged_to, before.lines.size,
       )
       proof line_misses_nothing(before, charges, weights, baseline, groups, threshold, round, turn)
+      set_to_zero(edit excesses, members)
       if edit watch is some(kept) {
         kept.remove_all(weights, baseline, groups, threshold, members)
       }
@@ -125,6 +129,16 @@ internal fn charge(
   charges
 }
 
+fn set_to_zero(edit excesses: [Int], members: [Size]) {
+  proved require every item in members { item < excesses.size }
+  claim never panics
+  claim every item, was in old excesses {
+    excesses[item] == if members.has(item) { 0 } else { was }
+  }
+
+  for item in members { excesses[item] = 0 }
+}
+
 // A group with no more members than this is as quick to add up again as to look up.
 const most_to_recount = 64
 
@@ -134,13 +148,14 @@ fn Charges.next_to_report(
   self,
   weights: [Int],
   baseline: Baseline,
+  excesses: [Int],
   groups: [Group],
   threshold: Int,
   start: Size,
 ) -> Size? {
   proved require threshold >= 1 and @charged_to.size == weights.size and start <= groups.size
   proved require are_groups_of(weights, groups) and are_ids_right(groups)
-  proved require baseline.is_for(weights)
+  proved require baseline.is_for(weights) and are_excesses_left(excesses, baseline, @charged_to)
   claim never panics
   claim is_first(
     result,
@@ -168,39 +183,27 @@ fn Charges.next_to_report(
     proof weight_left_is_bounded(baseline.expected, group.members, @charged_to)
     if group.total < threshold { continue }
     if group.members.size > most_to_recount and not failed.add(group.members_id) { continue }
-    if @should_report(weights, baseline, group, threshold) { return turn }
+    if @should_report(weights, baseline, excesses, group, threshold) { return turn }
   }
 
   none
 }
 
+// Only the proofs read `_weights`.
 fn Charges.should_report(
   self,
-  weights: [Int],
+  _weights: [Int],
   baseline: Baseline,
+  excesses: [Int],
   group: Group,
   threshold: Int,
 ) -> Bool {
-  proved require threshold >= 1 and @charged_to.size == weights.size
-  proved require are_groups_of(weights, [group]) and baseline.is_for(weights)
+  proved require threshold >= 1 and are_excesses_left(excesses, baseline, @charged_to)
+  proved require are_groups_of(_weights, [group]) and baseline.is_for(_weights)
   claim never panics
-  claim result == leaves_a_rise(weights, baseline, group, threshold, @charged_to)
+  claim result == leaves_a_rise(_weights, baseline, group, threshold, @charged_to)
 
-  excess = @uncharged_excess(weights, baseline, group.members)
-  if excess < threshold { return false }
-  baseline.least_rise == 0
-    or baseline.is_risen(excess, @uncharged_weight(baseline.expected, group.members))
-}
-
-// Only the proofs read `_weights`.
-fn Charges.uncharged_excess(self, _weights: [Int], baseline: Baseline, members: [Size]) -> Int {
-  proved require @charged_to.size == _weights.size and are_different_items(members, _weights.size)
-  proved require are_weights(_weights) and baseline.is_for(_weights)
-  claim never panics
-  claim result
-    == weight_left(_weights, members, @charged_to)
-      - weight_left(baseline.expected, members, @charged_to)
-
+  members = group.members
   var excess = 0
   for _at, item in members {
     invariant excess
@@ -209,10 +212,12 @@ fn Charges.uncharged_excess(self, _weights: [Int], baseline: Baseline, members: 
 
     proof weight_left_is_bounded(_weights, members[.._at + 1], @charged_to)
     proof weight_left_is_bounded(baseline.expected, members[.._at + 1], @charged_to)
-    if @charged_to[item] is none { excess += baseline.excesses[item] }
+    excess += excesses[item]
   }
 
-  excess
+  if excess < threshold { return false }
+  baseline.least_rise == 0
+    or baseline.is_risen(excess, @uncharged_weight(baseline.expected, members))
 }
 
 fn Charges.uncharged_weight(self, weights: [Int], members: [Size]) -> Int {
@@ -373,6 +378,12 @@ pub spec fn are_ids_right(groups: [Group]) -> Bool {
     a.members_id < groups.size and every b in groups {
       if a.members_id == b.members_id { a.members == b.members }
     }
+  }
+}
+
+spec fn are_excesses_left(excesses: [Int], baseline: Baseline, charged_to: [Size?]) -> Bool {
+  excesses.size == charged_to.size == baseline.excesses.size and every item, line in charged_to {
+    excesses[item] == if line is none { baseline.excesses[item] } else { 0 }
   }
 }
 
