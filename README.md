@@ -166,15 +166,23 @@ toward the places whose turns are still to come in that round, and may be report
 Only if none of those takes them is Mill Lane reported, in the next round.
 
 ## Speed
-A million items with paths of up to four steps take 1 to 3 seconds, or 2 to 9 when the threshold has
-to be raised all the way from 1. Against a baseline, it's up to twice that. bench/main.stet measures
-this.
+A million items with paths of up to four steps take about a second, or 1 to 3 when the threshold has
+to be raised all the way from 1. Against a baseline, raising it takes up to 8. bench/main.stet
+measures this.
 
 With two paths, the work can grow with the product of their lengths. A million pairs of 32-step paths
-take 8 seconds at a threshold of 1% of their weight, but half a minute and 4 GB when it's raised from
-1. So start from the highest threshold or share that you can. Against a baseline, raising it takes 80
-seconds and 6 GB. There, each pair of steps at which no paths fork has a turn too, but its items aren't
-added up again, so 100,000 pairs of call stacks that share 100 steps take under a second.
+take 4 seconds at a threshold of 1% of their weight, but 16 seconds and 5 GB when it's raised from 1.
+Against a baseline, raising it takes 35 seconds and 7 GB.
+
+**Fitting can cost many times as much as one report, even from a high start.** If the starting
+threshold doesn't fit `max_lines`, the items are charged again for each threshold that's tried, which
+can be over 60. A higher start saves memory, and saves those tries only if it fits. Take 90,000 items
+whose two paths each have up to 300 steps, as pairs of recursive call stacks may. With a share of 1%,
+the report takes 3 seconds, but 45 in 20 lines. From 5%, which already fits, it takes 4.
+
+Against a baseline, each pair of steps at which no paths fork has a turn too, but its items aren't
+added up again. So 100,000 pairs of call stacks that share 100 steps take under a second, though just
+two items whose paths both fork after 3,000 steps take 700 MB.
 
 ## What's proved, and what's tested
 The proofs cover any weights and any paths of Text steps, given by functions that just read an item's
@@ -232,4 +240,5 @@ them, and that a call ends without a panic, for Text, Char, u16 and variant step
   as with no baseline.
 
 The tests also compare whole reports with slow models, on paths of up to 70 steps, on weights near the
-largest total, and in test/large.stet on 150,000 items. Speed is only measured by hand.
+largest total, and in test/large.stet on 150,000 items. test/speed.stet checks that shared steps, and a
+million items that take 80,000 rounds, take under 10 seconds. Other speeds are only measured by hand.

@@ -66,10 +66,24 @@ fn time_against(items: [Item], threshold: Int, max_lines: Int?, least_rise: Int,
   Console.print("  against a baseline, {call}: {report.spots.size} spots in {elapsed.ms()} ms")
 }
 
+// Paths of every pair of lengths up to 300, where fitting is slow even from a high start.
+fn time_recursion() {
+  items = List.filled_by(90_000, i => Item {
+    first: List.filled_by(i % 300, step => u8(step % 256)),
+    second: List.filled_by(i / 300, step => u8(step % 256)),
+    weight: i * 7919 % 1_000_003,
+  })
+
+  Console.print("{items.size} items, paths of up to 300 steps that never fork")
+  time_call(items, 1, none, share: 100)
+  for share in [100, 500] { time_call(items, 1, 20, share) }
+}
+
 fn main() {
   time_shape(1_000_000, 0, 4, 40)
   time_shape(1_000_000, 3, 2, 40)
   time_shape(1_000_000, 4, 4, 10)
   time_shape(1_000_000, 0, 32, 2)
   time_shape(100_000, 32, 32, 2)
+  time_recursion()
 }
