@@ -78,6 +78,8 @@ internal fn charge(
       kept.is_right(weights, baseline, groups, threshold, charges.charged_to)
     }
 
+    // Each line takes some weight, and a new round only follows one that had a line.
+    invariant charges.remainder >= 0
     decreases (charges.remainder, start)
 
     next = if edit watch is some(kept) {
@@ -105,6 +107,9 @@ internal fn charge(
         baseline.expected, members, before.charged_to, charges.charged_to, before.lines.size,
       )
       proof line_misses_nothing(before, charges, weights, baseline, groups, threshold, round, turn)
+
+      // An importer needs this to see that the loop ends.
+      prove charges.remainder < before.remainder
       set_to_zero(edit excesses, members)
       if edit watch is some(kept) {
         kept.remove_all(weights, baseline, groups, threshold, members)
@@ -180,7 +185,6 @@ fn Charges.next_to_report(
 
     // No part of a group has more excess than the whole group has weight.
     proof weight_left_is_bounded(weights, group.members, @charged_to)
-    proof weight_left_is_bounded(baseline.expected, group.members, @charged_to)
     if group.total < threshold { continue }
     if group.members.size > most_to_recount and not failed.add(group.members_id) { continue }
     if @should_report(weights, baseline, excesses, group, threshold) { return turn }

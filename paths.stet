@@ -80,10 +80,8 @@ internal fn Paths.sorted_items(self) -> List<Size> {
     keyed.push(Keyed { item, codes: @coded(item) })
   }
 
-  spec unsorted = keyed
   proof codes_are_ordered(keyed)
   keyed.sort_with((a, b) => a.codes < b.codes)
-  prove every item in 0..@item_count() { keyed.has(unsorted[item]) }
   keyed.map(each => each.item)
 }
 
@@ -106,13 +104,8 @@ internal fn Paths.labels<Step: Key + Copy + Owned, Other: Key + Copy + Owned>(
       first < item and key.0 == @codes_of(first) and key.1 == others.codes_of(first)
     }
 
-    invariant every done, label in labels {
-      @path(label) == @path(done) and others.path(label) == others.path(done)
-    }
-
     first: Size = first_with.get_or_insert((@coded(item), others.coded(item)), item)
     proof codes_match_steps(self, first, item)
-    proof codes_match_steps(others, first, item)
     labels.push(first)
   }
 

@@ -44,7 +44,6 @@ internal fn heavy_columns<First: Key + Copy + Owned, Second: Key + Copy + Owned>
   by_second = seconds.sorted_items()
   var second_rank = List<Size>.filled(weights.size, 0)
   for rank, item in by_second {
-    invariant second_rank.size == weights.size
     invariant every earlier in 0..rank { second_rank[by_second[earlier]] == earlier }
 
     second_rank[item] = rank
@@ -60,7 +59,6 @@ internal fn heavy_columns<First: Key + Copy + Owned, Second: Key + Copy + Owned>
   for at, branch in branches {
     invariant columns.size == at and are_repeats_right(columns)
     invariant every column in columns { column.is_sorted(seconds) }
-    invariant every done, column in columns { column.is_copy_of(by_first, branches[done]) }
 
     if is_repeat_at(branches, at) {
       columns.push(Column { ..columns[at - 1], first_depth: branch.depth, is_repeat: true })
@@ -124,6 +122,7 @@ internal fn heavy_places<First: Key + Copy + Owned, Second: Key + Copy + Owned>(
       has_places_of(places, done, seconds, weights, labels, threshold)
     }
 
+    // A repeated column takes its branches and its ids from the one before it.
     invariant are_ids_positions(places) and branches.size <= places.size
     invariant if _at > 0 {
       seconds.are_heavy_branches(branches, columns[_at - 1].items, weights, labels, threshold)
@@ -137,7 +136,6 @@ internal fn heavy_places<First: Key + Copy + Owned, Second: Key + Copy + Owned>(
 
     for next, branch in branches {
       invariant places.size == before.size + next and places[..before.size] == before
-      invariant are_ids_positions(places)
       invariant every done in 0..next { places[before.size + done].is_cut(column, branches[done]) }
 
       members_id = if column.is_repeat {

@@ -6,8 +6,8 @@ import ./hotspots {
   is_acceptable_baseline, is_acceptable_share,
 }
 import ./rules {
-  Pair, Row, have_one_path, starting_threshold, unexplained_expected, unexplained_weight,
-  whole_against,
+  Pair, Row, are_the_spots, have_one_path, is_too_long, starting_threshold, unexplained_expected,
+  unexplained_weight, whole_against,
 }
 import ./lemmas/comparing {
   inner_spots_come_first, remainder_has_no_rise, remains_in, rises_are_unique,
@@ -153,6 +153,7 @@ pub proof fn raised_only_to_fit(items: [Item], threshold: Int, max_lines: Int, l
       and report_on(items, threshold, max_lines, least_share) returns fitted {
     (fitted.threshold == start) == (whole.spots.size <= max_lines)
       and fitted.was_raised == (whole.spots.size > max_lines)
+      and fitted.was_raised == (fitted.spots.size < whole.spots.size)
       and not whole.was_raised
   }
 
@@ -195,6 +196,16 @@ pub proof fn lowest_fit_is_found(
       and start <= lower < fitted.threshold
       and one_path_report_on(entries, lower, none, 0) returns whole {
     whole.spots.size > max_lines
+  }
+
+  // The report at `lower` is a right one, and no right one fits.
+  if one_path_report_on(entries, threshold, max_lines, least_share) returns fitted
+      and start <= lower < fitted.threshold
+      and one_path_report_on(entries, lower, none, 0) returns whole {
+    rows = entries.map(entry => Row { weight: entry.weight, place: (List<()>(), entry.path) })
+    prove whole.threshold == lower
+    prove are_the_spots(rows, lower, whole.spots.map(spot => (List<()>(), spot.place)))
+    prove is_too_long(rows, lower, max_lines)
   }
 }
 

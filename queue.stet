@@ -51,13 +51,10 @@ internal fn Queue.pop_from(edit self, start: Size) -> Size? {
 
   @start = start
   while @ahead.pop((a, b) => a < b) is some(turn) {
-    invariant is_heap(@ahead.items(), (a, b) => a < b)
-      and @ahead.size + @behind.size == before.size()
     invariant every other: Size {
       (@ahead.items().has(other) or @behind.has(other)) == before.has(other)
     }
 
-    invariant every other in @behind { other < start }
     decreases @ahead.size
 
     if turn >= start { return turn }

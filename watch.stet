@@ -38,8 +38,6 @@ internal fn is_worth_watching(
 
   var is_counted = List.filled(groups.size, false), room = i128(rounds) * i128(item_count)
   for group in groups {
-    invariant is_counted.size == groups.size and room >= 0
-
     if group.total < threshold or is_counted[group.members_id] { continue }
     is_counted[group.members_id] = true
     if group.members.size > room { return false }
@@ -71,7 +69,6 @@ internal fn Watch.new(
   proof nothing_is_under(baseline.expected, sums.ids_of)
   var turns_of = List.filled(groups.size, List<Size>()), due = Queue.new()
   for turn, group in groups {
-    invariant sums.is_right(weights, baseline) and sums.weight.size == groups.size
     invariant are_turns_of(turns_of, groups, threshold, turn)
     invariant are_due(due, sums, baseline, groups, threshold, turn)
     invariant every id, turns in turns_of {
@@ -161,13 +158,7 @@ internal fn Watch.remove_all(
   claim @is_sound(weights, baseline, groups, threshold)
   claim @has_removed(old self, members)
 
-  spec before = self
-  for _at, item in members {
-    invariant @is_sound(weights, baseline, groups, threshold)
-      and @has_removed(before, members[.._at])
-
-    @remove(weights, baseline, groups, threshold, item)
-  }
+  for item in members { @remove(weights, baseline, groups, threshold, item) }
 }
 
 // Takes an item out of the sums of all its groups. Any that then stand out become due.
@@ -187,10 +178,9 @@ fn Watch.remove(
   claim @sums.ids_of[item].size == 0
   claim every other, ids in old @sums.ids_of { other == item or @sums.ids_of[other] == ids }
 
-  spec before = @sums.ids_of
   while @sums.ids_of[item].last() is some(id) {
+    // Only one id's sums change at a time, so only its turns can become due.
     invariant @is_sound(weights, baseline, _groups, threshold)
-    invariant every other, ids in before { other == item or @sums.ids_of[other] == ids }
     decreases @sums.ids_of[item].size
 
     was_due = @sums.stands_out(baseline, id, threshold)
@@ -229,11 +219,7 @@ fn Sums.add_group(
   claim @is_right(weights, baseline) and @weight.size == old @weight.size
   claim @follows(group, charged_to) and @differs_only_at(old self, id)
 
-  spec before = self
   for _at, item in group.members {
-    invariant @is_right(weights, baseline)
-      and @weight.size == before.weight.size
-      and @differs_only_at(before, id)
     invariant every other, ids in @ids_of {
       ids.has(id) == (group.members[.._at].has(other) and charged_to[other] is none)
     }

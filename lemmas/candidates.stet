@@ -242,10 +242,8 @@ proof fn lines_are_the_passed_turns<First: Key + Copy + Owned, Second: Key + Cop
   items_go_to_the_first(rows, weights, groups, names, charges, reported)
   own_is_charged(rows, weights, expected, charges, reported)
   prove are_listed_by_turn(reported, passed)
-  prove passed.all_distinct(turn => turn.1)
   prove every at, turn in passed { stands_out_at(rows, threshold, rise, passed, turn) } by {
     own_was_left(rows, reported, passed, at)
-    prove charges.lines[at].own == weight_at(rows, passed, turn)
   }
 
   prove every turn: Turn<First, Second> {
@@ -296,9 +294,6 @@ proof fn no_turn_is_missed<First: Key + Copy + Owned, Second: Key + Copy + Owned
   }
 
   claim passed.has(turn) or not stands_out_at(rows, threshold, baseline.least_rise, passed, turn)
-
-  prove weight_at(rows, passed, turn) <= total_weight(rows, turn.1)
-  prove expected_at(rows, passed, turn) >= 0
 
   if not passed.has(turn) and names.find_where(name => stands_for(rows, name, turn.1)) is some(at) {
     left_is_passed_on(

@@ -126,7 +126,6 @@ proof fn failed_turns_miss_nothing(
     charges.misses_nothing(weights, baseline, groups[turn].members, round, turn, threshold)
   } by {
     the_rest_is_passed_on(charges, weights, groups[turn].members, round, turn)
-    the_rest_is_passed_on(charges, baseline.expected, groups[turn].members, round, turn)
   }
 }
 
@@ -161,8 +160,6 @@ proof fn line_misses_nothing(
   claim after.missed_nothing_before(weights, baseline, groups, threshold, round, turn + 1)
 
   prove every item in groups[turn].members { after.is_charged_by(item, round, turn) }
-  prove after.weight_passed_on(weights, groups[turn].members, round, turn) == 0
-  prove after.weight_passed_on(baseline.expected, groups[turn].members, round, turn) == 0
   prove every past in 0..round + 1 {
     every at, group in groups {
       if past < round or at < turn {
@@ -170,15 +167,9 @@ proof fn line_misses_nothing(
       }
     }
   } by {
-    prove before.misses_nothing(weights, baseline, group.members, past, at, threshold)
     prove every item in group.members {
       after.is_charged_by(item, past, at) == before.is_charged_by(item, past, at)
     }
-
-    prove after.weight_passed_on(weights, group.members, past, at)
-      == before.weight_passed_on(weights, group.members, past, at)
-    prove after.weight_passed_on(baseline.expected, group.members, past, at)
-      == before.weight_passed_on(baseline.expected, group.members, past, at)
   }
 }
 
@@ -221,8 +212,5 @@ proof fn last_round_is_over(
   } by {
     prove charges.misses_nothing(weights, baseline, group.members, round, turn, threshold)
     the_rest_is_passed_on(charges, weights, group.members, round, turn)
-    the_rest_is_passed_on(charges, weights, group.members, later, turn)
-    the_rest_is_passed_on(charges, baseline.expected, group.members, round, turn)
-    the_rest_is_passed_on(charges, baseline.expected, group.members, later, turn)
   }
 }

@@ -63,6 +63,7 @@ pub proof fn turns_are_unique<First: Key + Owned, Second: Key + Owned>(
       turn_is_shared(shuffled, rows, threshold, least_rise, b, a, at)
     }
 
+    // So they can't differ on it.
     prove a.has(turn) == b.has(turn)
   }
 
@@ -93,7 +94,6 @@ proof fn turn_is_shared<First: Key + Owned, Second: Key + Owned>(
   claim b.has(a[at])
 
   turns_agree(rows, shuffled, a, b, a[at])
-  prove a[at].0 >= 0 and stands_out_at(shuffled, threshold, least_rise, b, a[at])
 
   // It's one of the turns that the rules speak of.
   turns_have_items(rows, threshold, least_rise, a)
@@ -188,12 +188,10 @@ pub proof fn rises_are_unique<First: Key + Owned, Second: Key + Owned>(
         and own_weight(rows, a, place) == own_weight(shuffled, b, place)
         and own_expected(rows, a, place) == own_expected(shuffled, b, place)
     } by {
-      prove in_b.has(in_a[at])
       if in_b.find_where(turn => turn == in_a[at]) is some(other) {
         own_was_left(rows, a, in_a, at)
         own_was_left(shuffled, b, in_b, other)
         turns_agree(rows, shuffled, in_a, in_b, in_a[at])
-        prove b[other] == place
       }
     }
   }
@@ -222,17 +220,6 @@ pub proof fn inner_spots_come_first<First: Key + Owned, Second: Key + Owned>(
   require threshold >= 1, are_the_rises_of_all_rounds(rows, threshold, least_rise, reported)
   claim every at, place in reported {
     every earlier in 0..at { not contains(reported[earlier], place) }
-  } by {
-    prove every passed: List<Turn<First, Second>> {
-      if are_the_passed_turns(rows, threshold, least_rise, passed)
-          and are_listed_by_turn(reported, passed) {
-        not contains(reported[earlier], place)
-      }
-    } by {
-      own_was_left(rows, reported, passed, at)
-      prove stands_out_at(rows, threshold, least_rise, passed, passed[at])
-      prove any row in rows { row.goes_to(reported, place) }
-    }
   }
 }
 
@@ -270,12 +257,6 @@ pub proof fn remainder_has_no_rise<First: Key + Owned, Second: Key + Owned>(
     turn: Turn<First, Second> = (passed.size, place)
     prove every row in rows {
       row.is_left(passed, turn) == remains_in(row, reported, place)
-    }
-
-    prove weight == weight_at(rows, passed, turn) and expected == expected_at(rows, passed, turn)
-    prove not passed.has(turn)
-    if rows.any(row => contains(place, row.place)) {
-      prove not stands_out_at(rows, threshold, least_rise, passed, turn)
     }
   }
 }

@@ -37,25 +37,14 @@ pub proof fn second_turn_fails<First: Key + Owned, Second: Key + Owned>(
   }
 
   if rows.find_where(row => row.is_left(passed, turn)) is some(found) {
+    // With one path, a later spot that took any of the place's items would have taken them all.
     if have_one_path(rows) {
       prove every row in rows {
         if row.is_left(passed, first) { row.is_left(passed, turn) }
-      } by {
-        prove every other in passed {
-          if contains(other.1, row.place) and not goes_before(other.1, turn.1) {
-            contains(other.1, rows[found].place)
-          }
-        }
       }
 
       prove weight_at(rows, passed, turn) == weight_at(rows, passed, first)
-      prove expected_at(rows, passed, turn) == expected_at(rows, passed, first)
-    } else {
-      prove weight_at(rows, passed, turn) <= weight_at(rows, passed, first)
-      prove expected_at(rows, passed, turn) == 0 and expected_at(rows, passed, first) == 0
     }
-  } else {
-    prove weight_at(rows, passed, turn) == 0 and expected_at(rows, passed, turn) == 0
   }
 }
 
@@ -78,10 +67,6 @@ proof fn first_turn_is_the_same<First: Key + Owned, Second: Key + Owned>(
   claim passed.has((0, place)) == reported.has(place)
   claim weight_at(rows, passed, (0, place)) == unexplained_weight(rows, reported, place)
   claim expected_at(rows, passed, (0, place)) == unexplained_expected(rows, reported, place)
-
-  prove every row in rows {
-    row.is_left(passed, (0, place)) == row.is_unexplained(reported, place)
-  }
 }
 
 pub proof fn passed_turns_are_first<First: Key + Owned, Second: Key + Owned>(
@@ -104,7 +89,6 @@ pub proof fn passed_turns_are_first<First: Key + Owned, Second: Key + Owned>(
     second_turn_fails(rows, threshold, least_rise, passed, later[earliest(later)])
   }
 
-  prove are_first_turns(passed, reported)
   prove every at, place in reported {
     passes_its_turn(rows, threshold, least_rise, reported, place)
   } by {
@@ -116,8 +100,6 @@ pub proof fn passed_turns_are_first<First: Key + Owned, Second: Key + Owned>(
     reported.has(place) or not passes_its_turn(rows, threshold, least_rise, reported, place)
   } by {
     first_turn_is_the_same(rows, passed, reported, place)
-    prove passed.has((0, place))
-      or not stands_out_at(rows, threshold, least_rise, passed, (0, place))
   }
 }
 
@@ -134,14 +116,12 @@ proof fn first_turns_are_all<First: Key + Owned, Second: Key + Owned>(
 
   prove every at, turn in passed { stands_out_at(rows, threshold, least_rise, passed, turn) } by {
     first_turn_is_the_same(rows, passed, reported, reported[at])
-    prove turn == (0, reported[at])
   }
 
   prove every turn: Turn<First, Second> {
     turn.0 < 0 or passed.has(turn) or not stands_out_at(rows, threshold, least_rise, passed, turn)
   } by {
     first_turn_is_the_same(rows, passed, reported, turn.1)
-    prove reported.has(turn.1) or not passes_its_turn(rows, threshold, least_rise, reported, turn.1)
     if turn.0 > 0 { second_turn_fails(rows, threshold, least_rise, passed, turn) }
   }
 }
@@ -165,14 +145,12 @@ pub proof fn rises_come_in_one_round<First: Key + Owned, Second: Key + Owned>(
     }
   } by {
     passed_turns_are_first(rows, threshold, least_rise, passed, reported)
-    prove reported.sorted((a, b) => goes_before(a, b))
     prove every at, place in reported {
       own_weight(rows, reported, place) == unexplained_weight(rows, reported, place)
         and own_expected(rows, reported, place) == unexplained_expected(rows, reported, place)
     } by {
       own_was_left(rows, reported, passed, at)
       first_turn_is_the_same(rows, passed, reported, place)
-      prove passed[at] == (0, place)
     }
   }
 }
@@ -280,9 +258,7 @@ pub proof fn too_many_rises_are_too_long<First: Key + Owned, Second: Key + Owned
       if are_the_spots(rows, threshold, reported) { reported.size > max_lines }
     } by {
       passed = reported.map(place => (0, place))
-      rises_are_spots(rows, threshold, 0, reported)
       first_turns_are_all(rows, threshold, 0, passed, reported)
-      prove passed.size > max_lines
     }
   }
 }

@@ -16,16 +16,6 @@ proof fn codes_are_ordered(keyed: [Keyed]) {
   claim is_strict_weak_order(keyed, (a, b) => precedes(a.codes, b.codes))
 }
 
-// A list that sorts between two others starts as they both do.
-proof fn between_shares_start(a: [Size], b: [Size], c: [Size], depth: Int) {
-  require not precedes(b, a), not precedes(c, b)
-  require 0 <= depth <= min(a.size, c.size), a[..depth] == c[..depth]
-  decreases depth
-  claim depth <= b.size and a[..depth] == b[..depth]
-
-  if depth > 0 { between_shares_start(a, b, c, depth - 1) }
-}
-
 proof fn between_lies_in<Step: Key + Copy + Owned>(
   paths: Paths<Step>,
   items: [Size],
@@ -40,7 +30,6 @@ proof fn between_lies_in<Step: Key + Copy + Owned>(
 
   (a, b, c) = (items[low], items[middle], items[high])
   codes_match_steps(paths, a, c)
-  between_shares_start(paths.codes_of(a), paths.codes_of(b), paths.codes_of(c), prefix.size)
 }
 
 // How many steps an item shares with the one before it, or -1 at either end of the list.
