@@ -53,43 +53,92 @@ internal fn charge(
   // No group lets items that stand out go to later turns or to the remainder.
   claim result.keeps_to_rounds(weights, baseline, groups, has_rounds, threshold)
 
-  proof running_totals_fit(weights)
   var charges = Charges {
     lines: [],
     charged_to: List.filled(weights.size, none),
-    remainder: weights.sum(),
+    remainder: total_of(weights),
   }
 
   // A charged item's excess is set to 0, so that judging a group reads one number for each member.
   var excesses = copy baseline.excesses
-  var round: Size = 0, start: Size = 0, watch: Watch? = none
+  var watch: Watch? = none, round: Size = 0
   loop {
-    invariant start <= groups.size and round + min(start, 1) <= charges.lines.size
-    invariant charges.is_balanced(weights) and charges.keeps_to_members(groups)
-    invariant every at, line in charges.lines {
-      line.is_before(round, start) and line.round <= at and line.own >= threshold
-    }
-
-    invariant charges.lines_stand_out(baseline, threshold) and charges.takes_turns(groups)
-    invariant charges.missed_nothing_before(weights, baseline, groups, threshold, round, start)
-    invariant has_rounds or round == 0
+    invariant charges.is_right_until(weights, baseline, groups, threshold, round, 0)
     invariant are_excesses_left(excesses, baseline, charges.charged_to)
-    invariant if watch is some(kept) {
-      kept.is_right(weights, baseline, groups, threshold, charges.charged_to)
+    invariant is_kept_up(watch, weights, baseline, groups, threshold, charges.charged_to)
+    invariant round <= charges.lines.size and (has_rounds or round == 0)
+
+    // Each round but the last takes some weight.
+    decreases charges.remainder
+
+    unexplained = charges.remainder
+    charges.take_round(edit excesses, edit watch, weights, baseline, groups, threshold, round)
+    if not has_rounds or charges.remainder >= unexplained { break }
+
+    proof round_is_over(charges, weights, baseline, groups, threshold, round)
+    round += 1
+    if watch is none and is_worth_watching(groups, weights.size, threshold, round) {
+      watch = Watch.new(weights, baseline, groups, threshold, charges.charged_to)
+    }
+  }
+
+  proof last_round_is_over(charges, weights, baseline, groups, has_rounds, threshold, round)
+  proof charges_are_not_negative(weights, charges.charged_to)
+  proof sum_le(charges.lines, _ => threshold, line => line.own)
+  charges
+}
+
+// Gives each group its turn, and keeps `excesses` and any watch up to date.
+fn Charges.take_round(
+  edit self,
+  edit excesses: [Int],
+  edit watch: Watch?,
+  weights: [Int],
+  baseline: Baseline,
+  groups: [Group],
+  threshold: Int,
+  round: Size,
+) {
+  proved require threshold >= 1 and are_groups_of(weights, groups) and are_ids_right(groups)
+  proved require baseline.is_for(weights) and round <= @lines.size
+  proved require @is_right_until(weights, baseline, groups, threshold, round, 0)
+  proved require are_excesses_left(excesses, baseline, @charged_to)
+  proved require is_kept_up(watch, weights, baseline, groups, threshold, @charged_to)
+  claim never panics
+  claim terminates
+  claim @is_right_until(weights, baseline, groups, threshold, round, groups.size)
+  claim are_excesses_left(excesses, baseline, @charged_to)
+  claim is_kept_up(watch, weights, baseline, groups, threshold, @charged_to)
+  claim @remainder >= 0
+  claim if @remainder < old @remainder {
+    @lines.size > old @lines.size
+  } else {
+    @lines == old @lines
+  }
+
+  spec earlier = self
+  var start: Size = 0
+  loop {
+    invariant start <= groups.size
+      and @is_right_until(weights, baseline, groups, threshold, round, start)
+    invariant are_excesses_left(excesses, baseline, @charged_to)
+    invariant is_kept_up(watch, weights, baseline, groups, threshold, @charged_to)
+    invariant if start > 0 {
+      @remainder < earlier.remainder and @lines.size > earlier.lines.size
+    } else {
+      @remainder == earlier.remainder and @lines == earlier.lines
     }
 
-    // Each line takes some weight, and a new round only follows one that had a line.
-    invariant charges.remainder >= 0
-    decreases (charges.remainder, start)
+    decreases groups.size - start
 
     next = if edit watch is some(kept) {
-      kept.next_to_report(weights, baseline, groups, threshold, charges.charged_to, start)
+      kept.next_to_report(weights, baseline, groups, threshold, @charged_to, start)
     } else {
-      charges.next_to_report(weights, baseline, excesses, groups, threshold, start)
+      @next_to_report(weights, baseline, excesses, groups, threshold, start)
     }
 
     proof failed_turns_miss_nothing(
-      charges,
+      self,
       weights,
       baseline,
       groups,
@@ -98,40 +147,43 @@ internal fn charge(
       start,
       next else groups.size,
     )
-    proof charges_are_not_negative(weights, charges.charged_to)
-    if next is some(turn) {
-      spec before = charges
-      members = groups[turn].members
-      charges.add_line(weights, members, round, turn)
-      proof line_takes_what_is_left(
-        baseline.expected, members, before.charged_to, charges.charged_to, before.lines.size,
-      )
-      proof line_misses_nothing(before, charges, weights, baseline, groups, threshold, round, turn)
+    turn = next else break
 
-      // An importer needs this to see that the loop ends.
-      prove charges.remainder < before.remainder
-      set_to_zero(edit excesses, members)
-      if edit watch is some(kept) {
-        kept.remove_all(weights, baseline, groups, threshold, members)
-      }
-
-      start = turn + 1
-    } else if has_rounds and start > 0 {
-      proof round_is_over(charges, weights, baseline, groups, threshold, round)
-      round += 1
-      start = 0
-      if watch is none and is_worth_watching(groups, weights.size, threshold, round) {
-        watch = Watch.new(weights, baseline, groups, threshold, charges.charged_to)
-      }
-    } else {
-      proof last_round_is_over(charges, weights, baseline, groups, has_rounds, threshold, round)
-      break
+    spec before = self
+    members = groups[turn].members
+    @add_line(weights, members, round, turn)
+    proof line_takes_what_is_left(
+      baseline.expected, members, before.charged_to, @charged_to, before.lines.size,
+    )
+    proof line_misses_nothing(before, self, weights, baseline, groups, threshold, round, turn)
+    set_to_zero(edit excesses, members)
+    if edit watch is some(kept) {
+      kept.remove_all(weights, baseline, groups, threshold, members)
     }
+
+    start = turn + 1
   }
 
-  proof charges_are_not_negative(weights, charges.charged_to)
-  proof sum_le(charges.lines, _ => threshold, line => line.own)
-  charges
+  proof charges_are_not_negative(weights, @charged_to)
+}
+
+// An importer that says `must not panic` can't always rule out an overflow inside `sum`.
+fn total_of(weights: [Int]) -> Int {
+  proved require are_weights(weights)
+  claim never panics
+  claim result == weights.sum()
+
+  proof running_totals_fit(weights)
+  var total = 0
+  for _at, weight in weights {
+    invariant total == weights[.._at].sum()
+
+    // The next total is in range too.
+    prove 0 <= weights[.._at + 1].sum() <= weights.sum()
+    total += weight
+  }
+
+  total
 }
 
 fn set_to_zero(edit excesses: [Int], members: [Size]) {
@@ -253,6 +305,8 @@ fn Charges.add_line(edit self, weights: [Int], members: [Size], round: Size, tur
   claim @lines[old @lines.size].round == round and @lines[old @lines.size].turn == turn
   claim @lines[old @lines.size].own == weight_left(weights, members, old @charged_to)
   claim @remainder == old @remainder - @lines[old @lines.size].own
+  claim @lines.sum(line => line.own) + @remainder
+    == (old @lines).sum(line => line.own) + old @remainder
   claim every item, line in old @charged_to {
     @charged_to[item]
       == if line is none and members.has(item) { some(old @lines.size) } else { line }
@@ -346,7 +400,7 @@ internal fn fitting_threshold(
 
   if charge(weights, baseline, groups, has_rounds, lowest).lines.size <= max_lines { return lowest }
 
-  var too_low = lowest, fitting = weights.sum() + 1
+  var too_low = lowest, fitting = total_of(weights) + 1
   while fitting - too_low > 1 {
     invariant lowest <= too_low < fitting
 
@@ -382,6 +436,38 @@ pub spec fn are_ids_right(groups: [Group]) -> Bool {
     a.members_id < groups.size and every b in groups {
       if a.members_id == b.members_id { a.members == b.members }
     }
+  }
+}
+
+// The charges are right for the earlier rounds, and for this round's turns before `end`.
+spec fn Charges.is_right_until(
+  self,
+  weights: [Int],
+  baseline: Baseline,
+  groups: [Group],
+  threshold: Int,
+  round: Int,
+  end: Int,
+) -> Bool {
+  @is_balanced(weights)
+    and @lines.sum(line => line.own) + @remainder == weights.sum()
+    and @keeps_to_members(groups)
+    and @takes_turns(groups)
+    and @lines_stand_out(baseline, threshold)
+    and (every line in @lines { line.is_before(round, end) and line.own >= threshold })
+    and @missed_nothing_before(weights, baseline, groups, threshold, round, end)
+}
+
+spec fn is_kept_up(
+  watch: Watch?,
+  weights: [Int],
+  baseline: Baseline,
+  groups: [Group],
+  threshold: Int,
+  charged_to: [Size?],
+) -> Bool {
+  if watch is some(kept) {
+    kept.is_right(weights, baseline, groups, threshold, charged_to)
   }
 }
 

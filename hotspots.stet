@@ -162,13 +162,37 @@ pub fn find_crossed<Item, First: Key + Copy + Owned, Second: Key + Copy + Owned,
   found = search(items, weights, baseline, first_path, second_path, lowest, max_lines)
 
   // With nothing expected, the rules that the search keeps to are the rules for no baseline.
+  prove rows == range_list(0, items.size).map(at => Row {
+    weight: weights[at],
+    place: (first_path(items[at]), second_path(items[at])),
+    expected: baseline.expected[at],
+  })
+
   proof rises_come_in_one_round(rows, found.threshold, 0, found.spots.map(spot => spot.place))
   proof rises_are_spots(rows, found.threshold, 0, found.spots.map(spot => spot.place))
   proof if max_lines is some(limit) { too_many_rises_are_too_long(rows, limit) }
-  without_baseline(found)
+  prove if found.threshold > lowest and max_lines is some(limit) {
+    is_too_long(rows, lowest, limit) and is_too_long(rows, found.threshold - 1, limit)
+  }
+
+  spec places = found.spots.map(spot => spot.place)
+  report = without_baseline(found)
+
+  // The report has the same places, so it keeps to the same rules.
+  prove report.spots.map(spot => spot.place) == places
+  report
 }
 
 fn without_baseline<Place: Owned>(take report: BaselineReport<Place>) -> Report<Place> {
+  claim result.spots.size == old report.spots.size and every at, spot in old report.spots {
+    identical(result.spots[at].place, spot.place)
+      and result.spots[at].own == spot.own
+      and result.spots[at].total == spot.total
+  }
+
+  claim result.remainder == old report.remainder and result.charged_to == old report.charged_to
+  claim result.threshold == old report.threshold and result.was_raised == old report.was_raised
+
   var spots = List<Spot<Place>>()
   for spot in take report.spots {
     spots.push(Spot { place: spot.place, own: spot.own, total: spot.total })

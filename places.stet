@@ -180,6 +180,19 @@ internal fn heavy_places<First: Key + Copy + Owned, Second: Key + Copy + Owned>(
   places
 }
 
+internal fn Place.paths<First: Key + Copy + Owned, Second: Key + Copy + Owned>(
+  self,
+  firsts: Paths<First>,
+  seconds: Paths<Second>,
+) -> (List<First>, List<Second>) {
+  proved require @members.size > 0 and @members[0] < firsts.item_count() == seconds.item_count()
+  proved require @is_whole(firsts, seconds)
+  claim never panics
+  claim result.0 == @first(firsts) and result.1 == @second(seconds)
+
+  (firsts.prefix(@members[0], @first_depth), seconds.prefix(@members[0], @second_depth))
+}
+
 // The claims above are written in these terms.
 
 pub spec fn are_repeats_right(columns: [Column]) -> Bool {

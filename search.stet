@@ -3,7 +3,7 @@
 import ./baseline { Baseline }
 import ./charging { Group, are_ids_right }
 import ./hotspots { BaselineReport, BaselineSpot }
-import ./items { are_weights }
+import ./items { are_weights, weight_of }
 import ./lemmas/candidates { charges_are_right, charges_are_too_long, places_are_candidates }
 import ./lemmas/one_round { needs_one_round }
 import ./paths { Paths }
@@ -104,27 +104,30 @@ internal fn search<Item, First: Key + Copy + Owned, Second: Key + Copy + Owned, 
 
   charges = charging.charge(weights, baseline, groups, has_rounds, raised)
   expected = charges.tally(baseline.expected)
-  prove every line in charges.lines { line.turn < places.size }
-  prove every place in places {
-    place.members.size > 0
-      and place.members[0] < items.size
-      and place.first_depth <= firsts.path(place.members[0]).size
-      and place.second_depth <= seconds.path(place.members[0]).size
-  }
+  var spots = List<BaselineSpot<(List<First>, List<Second>)>>()
+  for at, line in charges.lines {
+    invariant spots.size == at and every done, spot in spots {
+      turn = charges.lines[done].turn
+      spot.place == names[turn]
+        and spot.own == charges.lines[done].own
+        and spot.expected_own == expected.own[done]
+        and spot.total == groups[turn].total
+        and spot.expected_total == weight_of(baseline.expected, groups[turn].members)
+    }
 
-  spots = List.filled_by(charges.lines.size, at => {
-    place = places[charges.lines[at].turn]
-    first = firsts.prefix(place.members[0], place.first_depth)
-    second = seconds.prefix(place.members[0], place.second_depth)
-    BaselineSpot {
-      place: (first, second),
-      own: charges.lines[at].own,
+    place = places[line.turn]
+    spots.push(BaselineSpot {
+      place: place.paths(firsts, seconds),
+      own: line.own,
       expected_own: expected.own[at],
       total: place.total,
       expected_total: baseline.expected_of(place.members),
-    }
-  })
+    })
+  }
 
+  // The spots' own weights are the lines'.
+  prove spots.map(spot => spot.own) == charges.lines.map(line => line.own)
+  prove spots.map(spot => spot.expected_own) == expected.own
   proof charges_are_right(
     rows,
     weights,
