@@ -209,7 +209,7 @@ that lie in it, and in no place that was reported at an earlier turn. rules.stet
 
 **Also proved,** in proved.stet. A call always ends and never panics, unless memory runs out. A
 program that says `must not panic` can call the package. Its release proves that again for its own
-types and functions, which takes about a minute the first time. The rules below are stated of the
+types and functions, which takes up to a minute the first time. The rules below are stated of the
 two-path calls, which the one-path calls use. The first six are put in terms of their own, so that a
 slip in rules.stet can't hide a breach of them.
 - No spot is charged with an item that lies outside it, or in a reported place inside it.

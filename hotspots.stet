@@ -168,9 +168,12 @@ pub fn find_crossed<Item, First: Key + Copy + Owned, Second: Key + Copy + Owned,
     expected: baseline.expected[at],
   })
 
+  // So its one round is the whole report.
   proof rises_come_in_one_round(rows, found.threshold, 0, found.spots.map(spot => spot.place))
   proof rises_are_spots(rows, found.threshold, 0, found.spots.map(spot => spot.place))
   proof if max_lines is some(limit) { too_many_rises_are_too_long(rows, limit) }
+
+  // An importer needs this spelled out.
   prove if found.threshold > lowest and max_lines is some(limit) {
     is_too_long(rows, lowest, limit) and is_too_long(rows, found.threshold - 1, limit)
   }

@@ -1,6 +1,6 @@
 #!/bin/sh
-# Releases programs that say `must not panic`, and call the package. The gate can't see whether they
-# would be refused. Run it from the project's top.
+# Like test/must_not_panic.sh, but with all four calls, several types of step, functions that can
+# fail, and numbers from outside. Run it from the project's top.
 set -eu
 package=$PWD
 program=$(mktemp -d)
@@ -9,24 +9,6 @@ cd "$program"
 stet new . tool empty > /dev/null
 stet add "$package" local/hotspots > /dev/null
 
-cat > src/main.stet <<'END'
-must not panic
-
-import local/hotspots
-
-data Complaints { address: List<Text>, count: Int }
-
-fn main() {
-  rows = [Complaints { address: ["North", "Ashby"], count: 42 }]
-  report = hotspots.find(rows, row => row.count, row => row.address, threshold: 20)
-  Console.print("{report.remainder}")
-}
-END
-
-stet release
-test "$(out/main)" = 0
-
-# All four calls, with several types of step, functions that can fail, and numbers from outside.
 cat > src/main.stet <<'END'
 must not panic
 

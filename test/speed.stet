@@ -71,6 +71,20 @@ fn check_chain(what: Str, links: Int, shared: [Int], unit: Int) {
   if fitted.threshold != 13 * unit + 1 or not fitted.spots.is_empty() { fail WrongReport { what } }
 }
 
+fn check_without_baseline(what: Str, items: [Item]) {
+  start = Clock.monotonic()
+  _ = hotspots.find_crossed(
+    items,
+    item => item.weight,
+    item => item.first,
+    item => item.second,
+    1,
+    20,
+  )
+  elapsed = Clock.monotonic() - start
+  if elapsed > time_limit { fail TooSlow { what, ms: elapsed.ms() } }
+}
+
 fn main() {
   // Steps that never fork can be anywhere in either path.
   shared = List.filled_by(100, step => step)
@@ -79,6 +93,7 @@ fn main() {
       step => shared[..before] + [step] + shared[before..],
       step => shared[..before] + [step] + shared[before..],
     )
+    check_without_baseline("{before} of 100 shared steps first, with no baseline", items)
     for max_lines in [some(20), none] {
       _ = timed("{before} of 100 shared steps first", items, 1, max_lines)
     }
