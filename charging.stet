@@ -63,6 +63,7 @@ internal fn charge(
   var excesses = copy baseline.excesses
   var watch: Watch? = none, round: Size = 0
   loop {
+    // The gate can work these out, but an importer's prover can't be relied on to.
     invariant charges.is_right_until(weights, baseline, groups, threshold, round, 0)
     invariant are_excesses_left(excesses, baseline, charges.charged_to)
     invariant is_kept_up(watch, weights, baseline, groups, threshold, charges.charged_to)
@@ -123,6 +124,8 @@ fn Charges.take_round(
       and @is_right_until(weights, baseline, groups, threshold, round, start)
     invariant are_excesses_left(excesses, baseline, @charged_to)
     invariant is_kept_up(watch, weights, baseline, groups, threshold, @charged_to)
+
+    // The round has had a line just if `start` has moved.
     invariant if start > 0 {
       @remainder < earlier.remainder and @lines.size > earlier.lines.size
     } else {

@@ -195,6 +195,8 @@ pub proof fn charges_are_right<First: Key + Copy + Owned, Second: Key + Copy + O
     rows, weights, baseline, lowest, groups, names, has_rounds, threshold, charges, reported,
     passed,
   )
+
+  // These are the turns that the rules say there have to be.
   turns_give_the_rises(rows, threshold, baseline.least_rise, reported, passed)
   items_go_to_the_first(rows, weights, groups, names, charges, reported)
   own_is_charged(rows, weights, expected, charges, reported)
