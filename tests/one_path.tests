@@ -1,20 +1,8 @@
-import hotspots { Problem, Report }
-
-// Each item is a path with / between its steps, and a weight.
-fn report_on(items: [(Str, Int)], threshold: Int, max_lines: Int? = none) -> Report<List<Text>> {
-  hotspots.find(items, item => item.1, item => steps_of(item.0), threshold, max_lines)
-}
-
-fn steps_of(path: Str) -> List<Text> {
-  if path.is_empty() { [] } else { path.split('/').map(step => copy step) }
-}
-
-fn lines_of(report: Report<List<Text>>) -> List<Text> {
-  report.spots.map(spot => "/{spot.place.join("/")} {spot.own} of {spot.total}")
-}
+import hotspots { Problem }
+import ./examples { one_path }
 
 test "a street, a town and a region are each found at their own level" {
-  report = report_on(
+  report = one_path(
     [
       ("north/ashby/mill", 12),
       ("north/ashby/high", 4),
@@ -26,47 +14,46 @@ test "a street, a town and a region are each found at their own level" {
     10,
   )
 
-  expect lines_of(report)
-    == ["/north/ashby/mill 12 of 12", "/north/ashby 11 of 23", "/south 10 of 10"]
+  expect report.lines
+    == ["north/ashby/mill: 12 of 12", "north/ashby: 11 of 23", "south: 10 of 10", "remainder: 3"]
   expect report.charged_to == [0, 1, 1, 2, 2, none]
-  expect report.remainder == 3
 }
 
 test "a parent isn't reported because its child is heavy" {
-  report = report_on([("a/b", 1000), ("a/c", 9)], 10)
-  expect lines_of(report) == ["/a/b 1000 of 1000"] and report.remainder == 9
+  report = one_path([("a/b", 1000), ("a/c", 9)], 10)
+  expect report.lines == ["a/b: 1000 of 1000", "remainder: 9"]
 }
 
 test "weight that's spread over all regions is reported at the empty path" {
-  expect lines_of(report_on([("a", 5), ("b", 5)], 10)) == ["/ 10 of 10"]
+  expect one_path([("a", 5), ("b", 5)], 10).lines == ["*: 10 of 10", "remainder: 0"]
 }
 
 test "a path may stop early, or be empty" {
-  report = report_on([("a", 6), ("a/b", 6), ("", 10), ("a/c/d", 10)], 10)
-  expect lines_of(report) == ["/a/c/d 10 of 10", "/a 12 of 22", "/ 10 of 32"]
+  report = one_path([("a", 6), ("a/b", 6), ("", 10), ("a/c/d", 10)], 10)
+  expect report.lines == ["a/c/d: 10 of 10", "a: 12 of 22", "*: 10 of 32", "remainder: 0"]
 }
 
 test "an item of weight 0 is charged, and doesn't make a spot less specific" {
-  report = report_on([("a/b", 0), ("a/b/c", 1), ("a/b/c", 0)], 1)
-  expect lines_of(report) == ["/a/b/c 1 of 1"] and report.charged_to == [none, 0, 0]
+  report = one_path([("a/b", 0), ("a/b/c", 1), ("a/b/c", 0)], 1)
+  expect report.lines == ["a/b/c: 1 of 1", "remainder: 0"] and report.charged_to == [none, 0, 0]
 }
 
 test "no items make an empty report" {
-  report = report_on([], 1)
-  expect report.spots.is_empty() and report.remainder == 0 and report.charged_to.is_empty()
+  report = one_path([], 1)
+  expect report.lines == ["remainder: 0"] and report.charged_to.is_empty()
 }
 
 test "weights are exact up to the largest total" {
   most = Int.max_value() - 1
-  report = report_on([("a", most - 1), ("b", 1)], 2)
-  expect report.spots[0].own == most - 1 and report.remainder == 1
-  expect report_on([("a", most), ("b", 1)], 2) fails :total_too_large
-  expect report_on([("a", most), ("b", most)], 2) fails :total_too_large
+  report = one_path([("a", most - 1), ("b", 1)], 2)
+  expect report.lines == ["a: {most - 1} of {most - 1}", "remainder: 1"]
+  expect one_path([("a", most), ("b", 1)], 2) fails :total_too_large
+  expect one_path([("a", most), ("b", most)], 2) fails :total_too_large
 }
 
-expect report_on([("a", 1), ("b", -1), ("c", -1)], 1) fails :negative_weight(1)
-expect report_on([("a", 1)], each(0, -1)) fails :threshold_below_one
-expect report_on([("a", 1)], 1, max_lines: -1) fails :negative_max_lines
+expect one_path([("a", 1), ("b", -1), ("c", -1)], 1) fails :negative_weight(1)
+expect one_path([("a", 1)], each(0, -1)) fails :threshold_below_one
+expect one_path([("a", 1)], 1, max_lines: -1) fails :negative_max_lines
 
 test "each refusal says what to mend" {
   expect "{Problem.negative_weight(7)}" == "item 7 has a negative weight"
@@ -79,25 +66,25 @@ test "each refusal says what to mend" {
 const streets: List<(Str, Int)> = [("a/x", 30), ("a/y", 8), ("a/z", 7), ("b/x", 4)]
 
 test "a report that fits keeps its threshold" {
-  expect report_on(streets, 2, max_lines: each(4, Int.max_value())) == report_on(streets, 2)
-  expect report_on(streets, 2).threshold == 2
+  expect one_path(streets, 2, max_lines: each(4, Int.max_value())) == one_path(streets, 2)
+  expect one_path(streets, 2).threshold == 2
 }
 
 test "a report that's too long moves up to where the weight is" {
-  report = report_on(streets, 1, max_lines: 2)
-  expect report.threshold == 9 and lines_of(report) == ["/a/x 30 of 30", "/a 15 of 45"]
+  report = one_path(streets, 1, max_lines: 2)
+  expect report.threshold == 9 and report.lines == ["a/x: 30 of 30", "a: 15 of 45", "remainder: 4"]
 }
 
 test "everywhere takes a line, so it can crowd out the one heavy place" {
   items: List<(Str, Int)> = [("a", 45), ("b", 19), ("c", 18), ("d", 18)]
-  expect lines_of(report_on(items, 20)) == ["/a 45 of 45", "/ 55 of 100"]
-  expect lines_of(report_on(items, 20, max_lines: 1)) == ["/ 100 of 100"]
+  expect one_path(items, 20).lines == ["a: 45 of 45", "*: 55 of 100", "remainder: 0"]
+  expect one_path(items, 20, max_lines: 1).lines == ["*: 100 of 100", "remainder: 0"]
 }
 
 test "with no lines, everything is in the remainder, even at the largest total" {
   most = Int.max_value() - 1
-  report = report_on([("a", most - 1), ("b", 1)], 1, max_lines: 0)
-  expect report.spots.is_empty() and report.remainder == most and report.threshold == most + 1
+  report = one_path([("a", most - 1), ("b", 1)], 1, max_lines: 0)
+  expect report.lines == ["remainder: {most}"] and report.threshold == most + 1
 }
 
 type Kind = noise | litter

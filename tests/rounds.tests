@@ -1,31 +1,6 @@
-import hotspots { BaselineReport }
+import ./examples { two_paths_against }
 
-// Each item is a street, a kind, a weight and an expected weight.
-type Item = (Text, Text, Int, Int)
-type Crossed = BaselineReport<(List<Text>, List<Text>)>
-
-fn report_on(items: [Item], max_lines: Int? = none, least_rise: Int = 0) -> Crossed {
-  hotspots.find_crossed_against(
-    items,
-    item => item.2,
-    item => item.3,
-    item => [item.0],
-    item => [item.1],
-    10,
-    max_lines,
-    least_rise,
-  )
-}
-
-fn lines_of(report: Crossed) -> List<Text> {
-  report.spots.map(spot => {
-    (street, kind) = (spot.place.0.first() else "anywhere", spot.place.1.first() else "any kind")
-    own = "{spot.own} against {spot.expected_own}"
-    "{street}, {kind}: {own}, of {spot.total} against {spot.expected_total}"
-  }) + ["remainder: {report.remainder} against {report.expected_remainder}"]
-}
-
-const hidden_by_litter: List<Item> = [
+const hidden_by_litter: List<(Str, Str, Int, Int)> = [
   ("Mill Lane", "noise", 9, 1),
   ("Mill Lane", "dogs", 9, 1),
   ("Mill Lane", "litter", 0, 10),
@@ -36,26 +11,27 @@ const hidden_by_litter: List<Item> = [
 ]
 
 test "a rise that a later spot uncovers is reported in the next round" {
-  report = report_on(hidden_by_litter)
-  expect lines_of(report) == [
-    "anywhere, litter: 27 against 10, of 27 against 10",
-    "Mill Lane, any kind: 18 against 2, of 18 against 12",
+  report = two_paths_against(hidden_by_litter, 10)
+  expect report.lines == [
+    "*, litter: 27 against 10, of 27 against 10",
+    "Mill Lane, *: 18 against 2, of 18 against 12",
     "remainder: 0 against 7",
   ]
   expect report.charged_to == [1, 1, 0, 0, 0, 0, none]
 }
 
 test "the limit on lines counts the spots of all rounds" {
-  one = report_on(hidden_by_litter, max_lines: 1)
+  one = two_paths_against(hidden_by_litter, 10, max_lines: 1)
   expect one.threshold == 17 and one.was_raised
-  expect lines_of(one)
-    == ["anywhere, litter: 27 against 10, of 27 against 10", "remainder: 18 against 9"]
-  two = report_on(hidden_by_litter, max_lines: 2)
-  expect two == report_on(hidden_by_litter) and two.threshold == 10 and not two.was_raised
+  expect one.lines == ["*, litter: 27 against 10, of 27 against 10", "remainder: 18 against 9"]
+  two = two_paths_against(hidden_by_litter, 10, max_lines: 2)
+  expect two == two_paths_against(hidden_by_litter, 10)
+    and two.threshold == 10
+    and not two.was_raised
 }
 
 test "rounds go on until one reports nothing, and are listed in order" {
-  items: List<Item> = [
+  items: List<(Str, Str, Int, Int)> = [
     ("High Street", "litter", 9, 0),
     ("Park Row", "litter", 9, 0),
     ("Mill Lane", "noise", 9, 0),
@@ -70,17 +46,17 @@ test "rounds go on until one reports nothing, and are listed in order" {
     ("The Green", "drains", 0, 50),
   ]
 
-  expect lines_of(report_on(items)) == [
-    "anywhere, litter: 18 against 5, of 18 against 5",
-    "Mill Lane, any kind: 18 against 5, of 18 against 10",
-    "anywhere, dogs: 18 against 5, of 18 against 10",
-    "Quay, any kind: 14 against 0, of 14 against 5",
+  expect two_paths_against(items, 10).lines == [
+    "*, litter: 18 against 5, of 18 against 5",
+    "Mill Lane, *: 18 against 5, of 18 against 10",
+    "*, dogs: 18 against 5, of 18 against 10",
+    "Quay, *: 14 against 0, of 14 against 5",
     "remainder: 0 against 50",
   ]
 }
 
 test "a later round finds a rise that only the least rise had kept out" {
-  items: List<Item> = [
+  items: List<(Str, Str, Int, Int)> = [
     ("Mill Lane", "noise", 9, 1),
     ("Mill Lane", "dogs", 9, 1),
     ("Mill Lane", "litter", 40, 40),
@@ -90,9 +66,9 @@ test "a later round finds a rise that only the least rise had kept out" {
     ("The Green", "smoke", 40, 40),
   ]
 
-  expect lines_of(report_on(items, least_rise: 50)) == [
-    "anywhere, litter: 67 against 40, of 67 against 40",
-    "Mill Lane, any kind: 18 against 2, of 58 against 42",
+  expect two_paths_against(items, 10, least_rise: 50).lines == [
+    "*, litter: 67 against 40, of 67 against 40",
+    "Mill Lane, *: 18 against 2, of 58 against 42",
     "remainder: 40 against 40",
   ]
 }

@@ -1,53 +1,34 @@
-import hotspots { Report }
-
-type Crossed = Report<(List<Char>, List<Char>)>
-
-// Each item has two paths, whose steps are letters, and a weight.
-fn report_on(items: [(Str, Str, Int)], threshold: Int, max_lines: Int? = none) -> Crossed {
-  hotspots.find_crossed(
-    items,
-    item => item.2,
-    item => item.0.char_list(),
-    item => item.1.char_list(),
-    threshold,
-    max_lines,
-  )
-}
-
-fn lines_of(report: Crossed) -> List<Text> {
-  report.spots.map(
-    spot => "{word(spot.place.0)}*, {word(spot.place.1)}*: {spot.own} of {spot.total}"
-  )
-}
-
-fn word(letters: [Char]) -> Text { letters.map(letter => "{letter}").join("") }
+import hotspots
+import ./examples { two_paths }
 
 test "a spot can be specific in either hierarchy, or in both" {
   report =
-    report_on([("a", "x", 10), ("b", "x", 5), ("b", "y", 5), ("c", "z", 5), ("d", "z", 5)], 10)
-  expect lines_of(report) == ["a*, x*: 10 of 10", "b*, *: 10 of 10", "*, z*: 10 of 10"]
+    two_paths([("a", "x", 10), ("b", "x", 5), ("b", "y", 5), ("c", "z", 5), ("d", "z", 5)], 10)
+  expect report.lines == ["a, x: 10 of 10", "b, *: 10 of 10", "*, z: 10 of 10", "remainder: 0"]
 }
 
 test "an item in two overlapping spots is charged once, to the one with the longer first path" {
-  report = report_on([("a", "x", 4), ("a", "y", 6), ("b", "x", 5), ("c", "x", 5)], 10)
-  expect lines_of(report) == ["a*, *: 10 of 10", "*, x*: 10 of 14"]
+  report = two_paths([("a", "x", 4), ("a", "y", 6), ("b", "x", 5), ("c", "x", 5)], 10)
+  expect report.lines == ["a, *: 10 of 10", "*, x: 10 of 14", "remainder: 0"]
   expect report.charged_to == [0, 0, 1, 1]
 }
 
 test "a place isn't reported for weight that an overlapping spot explained" {
-  report = report_on([("a", "x", 4), ("a", "y", 6), ("b", "x", 6)], 10)
-  expect lines_of(report) == ["a*, *: 10 of 10"] and report.remainder == 6
+  report = two_paths([("a", "x", 4), ("a", "y", 6), ("b", "x", 6)], 10)
+  expect report.lines == ["a, *: 10 of 10", "remainder: 6"]
 }
 
 test "the place with more steps in all goes first, even with a shorter first path" {
-  report = report_on([("a", "xy", 4), ("a", "z", 6), ("b", "xy", 6)], 10)
-  expect lines_of(report) == ["*, xy*: 10 of 10"] and report.charged_to == [0, none, 0]
+  report = two_paths([("a", "x/y", 4), ("a", "z", 6), ("b", "x/y", 6)], 10)
+  expect report.lines == ["*, x/y: 10 of 10", "remainder: 6"] and report.charged_to == [0, none, 0]
 }
 
 test "the two hierarchies can have steps of different types" {
   items: List<(Text, u16)> = [("alice", 443), ("bob", 443), ("bob", 22)]
   report = hotspots.find_crossed(items, _ => 1, item => [item.1], item => [item.0], 2)
   expect report.spots.map(spot => spot.place) == [([443], [])]
+  by_letter = hotspots.find_crossed(items, _ => 1, item => item.0.char_list(), item => [item.1], 2)
+  expect by_letter.spots.map(spot => spot.place) == [(['b', 'o', 'b'], [])]
 }
 
 test "a report is made to fit even where a higher threshold gives more lines" {
@@ -60,10 +41,10 @@ test "a report is made to fit even where a higher threshold gives more lines" {
     ("", "z", 5),
   ]
 
-  expect [5, 6, 7, 8].map(threshold => report_on(items, threshold).spots.size) == [4, 2, 3, 1]
-  expect report_on(items, 1, max_lines: 2).threshold == 6
-  expect report_on(items, 6, max_lines: 2).threshold == 6
-  expect report_on(items, 7, max_lines: 2).threshold == 8
+  expect [5, 6, 7, 8].map(threshold => two_paths(items, threshold).spot_count()) == [4, 2, 3, 1]
+  expect two_paths(items, 1, max_lines: 2).threshold == 6
+  expect two_paths(items, 6, max_lines: 2).threshold == 6
+  expect two_paths(items, 7, max_lines: 2).threshold == 8
 }
 
 test "a raised threshold can pass over one that fits, and gives a better report" {
@@ -72,9 +53,10 @@ test "a raised threshold can pass over one that fits, and gives a better report"
     items.extend([("a", kind, 7), ("b", kind, 7), ("", kind, 16)])
   }
 
-  raised = report_on(items, 16, max_lines: 3)
-  expect raised.threshold == 31 and lines_of(raised) == ["*, *: 120 of 120"]
-  expect lines_of(report_on(items, 17)) == ["a*, *: 28 of 28", "b*, *: 28 of 28", "*, *: 64 of 120"]
+  raised = two_paths(items, 16, max_lines: 3)
+  expect raised.threshold == 31 and raised.lines == ["*, *: 120 of 120", "remainder: 0"]
+  expect two_paths(items, 17).lines
+    == ["a, *: 28 of 28", "b, *: 28 of 28", "*, *: 64 of 120", "remainder: 0"]
 }
 
 test "each function is called once an item, even when the threshold is raised" {
