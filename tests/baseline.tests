@@ -1,5 +1,11 @@
 import hotspots { BaselineProblem }
+import random
+import ./drawn {
+  Shape, items_shaped, random_items, random_rise, random_share, report_against, report_on,
+  stretched, with_baseline,
+}
 import ./examples { one_path_against, two_paths_against }
+import ./model { Item, expect_the_models_rounds, model_against, rises_of }
 
 test "a street that rose is reported, and a big one that didn't isn't" {
   report = one_path_against(
@@ -243,4 +249,68 @@ test "an empty report says whether it was cut to fit" {
   expect cut.spot_count() == 0 and cut.threshold == 6 and cut.was_raised
   quiet = one_path_against(items, 6, max_lines: 1)
   expect quiet.spot_count() == 0 and quiet.threshold == 6 and not quiet.was_raised
+}
+
+test "against a baseline: a place that repeats a deeper one has its own turn" (seed: u64) {
+  set_time_limit(120s)
+  var rng = random.new(seed)
+  plain = random_items(edit rng)
+    .map(item => Item { ..item, first: stretched(item.first), second: stretched(item.second) })
+  items = with_baseline(edit rng, plain)
+  rise = random_rise(edit rng)
+  for threshold in [2, 5, 9, 14] {
+    report = report_against(items, threshold, rise)
+    expect report.threshold == threshold
+    expect_the_models_rounds(items, rise, report)
+  }
+}
+
+// Each place has enough items that its sums are worth remembering from one turn to the next.
+test "against a baseline: large places with shared steps each have their own turn" (seed: u64) {
+  set_time_limit(120s)
+  var rng = random.new(seed)
+  (first, second) = (List.filled(rng.below(3), 9), List.filled(rng.below(3), 9))
+  plain = random_items(edit rng).map(item => Item {
+    ..item,
+    first: first + stretched(item.first.first_items(1)),
+    second: second + stretched(item.second.first_items(1)),
+  })
+
+  items = with_baseline(edit rng, plain) + plain.map(item => Item { ..item, weight: 0 }).repeat(16)
+  (threshold, rise) = (1 + rng.below(14), random_rise(edit rng))
+  expect rises_of(report_against(items, threshold, rise), place => place)
+    == model_against(items, threshold, rise)
+}
+
+test "against a baseline, long paths, many items and huge weights: the report is the model's" (
+  seed: u64,
+) {
+  set_time_limit(120s)
+  var rng = random.new(seed)
+  plain = items_shaped(edit rng, each(Shape.all))
+  items = with_baseline(edit rng, plain)
+  rise = random_rise(edit rng)
+
+  // Large weights would never tie by chance, so the threshold is some spot's excess, or 1 more.
+  rough = 1 + items.sum(item => item.weight) / (2 + rng.below(4 * items.size))
+  (own, _) = rng.choice(model_against(items, rough, rise).spots.values()) else ((rough, 0), (0, 0))
+  threshold = own.0 - own.1 + rng.below(2)
+  expect rises_of(report_against(items, threshold, rise), place => place)
+    == model_against(items, threshold, rise)
+}
+
+test "with nothing expected, the report is the one with no baseline" (seed: u64) {
+  var rng = random.new(seed)
+  items = random_items(edit rng)
+  threshold = 1 + rng.below(8)
+  max_lines = if rng.below(4) == 0 { none } else { some(rng.below(12)) }
+  share = if each(false, true) { random_share(edit rng) } else { 0 }
+  plain = report_on(items, threshold, max_lines, share)
+  against = report_against(items, threshold, random_rise(edit rng), max_lines, share)
+  expect against.spots.map(spot => (spot.place, spot.own, spot.total))
+    == plain.spots.map(spot => (spot.place, spot.own, spot.total))
+  expect (against.remainder, against.threshold, against.charged_to, against.was_raised)
+    == (plain.remainder, plain.threshold, plain.charged_to, plain.was_raised)
+  expect against.expected_remainder == 0
+  expect against.spots.all(spot => spot.expected_own == 0 and spot.expected_total == 0)
 }

@@ -1,5 +1,8 @@
 import hotspots { Problem }
+import random
+import ./drawn { random_items, with_empty_second }
 import ./examples { one_path }
+import ./model { Item, model, outcome_of }
 
 test "a street, a town and a region are each found at their own level" {
   report = one_path(
@@ -122,4 +125,12 @@ test "a place with very many children is fitted to one line" {
   report = hotspots.find(List.filled_by(count, i => i), _ => 1, i => [0, i], 1, max_lines: 1)
   expect report.threshold == 2
     and report.spots.map(spot => (spot.place, spot.own)) == [([0], count)]
+}
+
+test "one path: the report is the model's" (seed: u64) {
+  var rng = random.new(seed)
+  items = random_items(edit rng).map(item => Item { ..item, second: [] })
+  threshold = 1 + rng.below(20)
+  report = hotspots.find(items, item => item.weight, item => item.first, threshold)
+  expect outcome_of(with_empty_second(report)) == model(items, threshold)
 }

@@ -1,4 +1,9 @@
+import random
+import ./drawn { random_items, random_rise, report_against, tangled_items, with_baseline }
 import ./examples { two_paths_against }
+import ./model {
+  all_places, expect_the_models_rounds, lies_in, model_against, rises_of, weights_at,
+}
 
 const hidden_by_litter: List<(Str, Str, Int, Int)> = [
   ("Mill Lane", "noise", 9, 1),
@@ -71,4 +76,42 @@ test "a later round finds a rise that only the least rise had kept out" {
     "Mill Lane, *: 18 against 2, of 58 against 42",
     "remainder: 40 against 40",
   ]
+}
+
+test "against a baseline, over many rounds: the report is the model's, and is fitted in any order" (
+  seed: u64,
+) {
+  set_time_limit(120s)
+  var rng = random.new(seed)
+  var items = tangled_items(edit rng)
+  (lowest, rise) = (9 + rng.below(4), [0, 0, 100, rng.below(300)][rng.below(4)])
+  unraised = report_against(items, lowest, rise)
+  expect_the_models_rounds(items, rise, unraised)
+
+  max_lines = rng.below(unraised.spots.size + 2)
+  rng.shuffle(edit items)
+  fitted = report_against(items, lowest, rise, max_lines)
+  expect_the_models_rounds(items, rise, fitted)
+  expect fitted.spots.size <= max_lines and fitted.was_raised == (unraised.spots.size > max_lines)
+  if fitted.was_raised {
+    expect model_against(items, fitted.threshold - 1, rise).spots.size > max_lines
+  } else {
+    expect rises_of(fitted, place => place).spots == rises_of(unraised, place => place).spots
+  }
+}
+
+test "against a baseline: no place's items in the remainder stand out" (seed: u64) {
+  set_time_limit(120s)
+  var rng = random.new(seed)
+  plain = random_items(edit rng)
+  items = if each(false, true) { tangled_items(edit rng) } else { with_baseline(edit rng, plain) }
+  rise = random_rise(edit rng)
+  max_lines = if rng.below(2) == 0 { none } else { some(rng.below(12)) }
+  report = report_against(items, 7 + rng.below(6), rise, max_lines)
+  remainder = List.filled_by(items.size, i => i).filter(i => report.charged_to[i] is none)
+  for place in all_places(items) {
+    (weight, expected) = weights_at(items, remainder.filter(i => lies_in(items[i], place)))
+    excess = weight - expected
+    expect excess < report.threshold or 100 * i128(excess) < i128(rise) * expected
+  }
 }

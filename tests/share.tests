@@ -1,5 +1,11 @@
 import hotspots { Problem }
+import random
+import ./drawn {
+  light_or_heavy_items, one_path_report_against, random_rise, random_share, report_against,
+  report_on, with_baseline,
+}
 import ./examples { one_path, one_path_against, two_paths, two_paths_against }
+import ./model { model, model_against, model_start, outcome_of, rises_of }
 
 // These weigh 74.
 const complaints: List<(Str, Str, Int)> = [
@@ -242,4 +248,49 @@ test "against a baseline too, each function is called once an item" {
   )
 
   expect report.threshold == 3 and (weighed, expected, placed) == (3, 3, 3)
+}
+
+test "a share gives the report that its starting threshold does" (seed: u64) {
+  set_time_limit(120s)
+  var rng = random.new(seed)
+  items = light_or_heavy_items(edit rng)
+  (threshold, share) = (1 + rng.below(12), random_share(edit rng))
+  whole = items.sum(item => item.weight)
+  start = model_start(threshold, share, whole)
+  expect outcome_of(report_on(items, threshold, none, share)) == model(items, start)
+
+  for max_lines in [none, some(rng.below(8))] {
+    report = report_on(items, threshold, max_lines, share)
+    expect report == report_on(items, start, max_lines)
+    expect report.threshold >= threshold and 10_000 * i128(report.threshold) >= i128(share) * whole
+    expect hotspots.find(
+      items,
+      item => item.weight,
+      item => item.first,
+      threshold,
+      max_lines,
+      share,
+    ) == hotspots.find(items, item => item.weight, item => item.first, start, max_lines)
+  }
+}
+
+test "against a baseline: a share gives the report that its starting threshold does" (seed: u64) {
+  set_time_limit(120s)
+  var rng = random.new(seed)
+  plain = light_or_heavy_items(edit rng)
+  items = with_baseline(edit rng, plain)
+  (threshold, share, rise) = (1 + rng.below(6), random_share(edit rng), random_rise(edit rng))
+  is_anything_expected = items.any(item => item.expected > 0)
+  whole = items.sum(item => if is_anything_expected { item.expected } else { item.weight })
+  start = model_start(threshold, share, whole)
+  expect rises_of(report_against(items, threshold, rise, none, share), place => place)
+    == model_against(items, start, rise)
+
+  for max_lines in [none, some(rng.below(4))] {
+    report = report_against(items, threshold, rise, max_lines, share)
+    expect report == report_against(items, start, rise, max_lines)
+    expect report.threshold >= threshold and 10_000 * i128(report.threshold) >= i128(share) * whole
+    expect one_path_report_against(items, threshold, rise, max_lines, share)
+      == one_path_report_against(items, start, rise, max_lines)
+  }
 }
