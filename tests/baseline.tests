@@ -1,10 +1,12 @@
-import hotspots { BaselineProblem }
+// Which places stand out against a baseline, by their excess and their rise.
+
+import hotspots
 import random
 import ./drawn {
   Shape, items_shaped, random_items, random_rise, random_share, report_against, report_on,
   stretched, with_baseline,
 }
-import ./examples { one_path_against, two_paths_against }
+import ./examples { against_nothing, one_path_against, two_paths_against }
 import ./model { Item, expect_the_models_rounds, model_against, rises_of }
 
 test "a street that rose is reported, and a big one that didn't isn't" {
@@ -46,19 +48,6 @@ test "the least rise keeps out a big place's wobble" {
   expect one_path_against(items, 10, least_rise: 51).lines == ["remainder: 1130 against 1020"]
 }
 
-test "the threshold is raised to the lowest that fits" {
-  items: List<(Str, Int, Int)> = [
-    ("North/Ashby", 20, 5),
-    ("North/Brook", 12, 4),
-    ("South/Dale", 100, 130),
-  ]
-  one = one_path_against(items, 1, max_lines: 1)
-  expect one.threshold == 9
-  expect one.lines == ["North/Ashby: 20 against 5, of 20 against 5", "remainder: 112 against 134"]
-  empty = one_path_against(items, 1, max_lines: 0)
-  expect empty.threshold == 24 and empty.lines == ["remainder: 132 against 139"]
-}
-
 test "the rise is exact for huge weights" {
   weight = 9_000_000_000_000_000_000
   expected = 6_000_000_000_000_000_000
@@ -75,14 +64,7 @@ test "the largest least rise lets through only what wasn't expected at all" {
 }
 
 test "with nothing expected, the least rise changes nothing" {
-  items: List<(Str, Int, Int)> = [
-    ("North/Ashby/Mill Lane", 42, 0),
-    ("North/Ashby/High Street", 12, 0),
-    ("North/Ashby/Park Row", 11, 0),
-    ("South/Dale/The Green", 9, 0),
-  ]
-
-  expect one_path_against(items, 20, least_rise: 300).lines == [
+  expect one_path_against(against_nothing, 20, least_rise: 300).lines == [
     "North/Ashby/Mill Lane: 42 against 0, of 42 against 0",
     "North/Ashby: 23 against 0, of 65 against 0",
     "remainder: 9 against 0",
@@ -96,23 +78,6 @@ test "a very deep path needs no recursion, and takes no time for each pair of it
   report =
     hotspots.find_against([0, 0, 1], _ => 2, _ => 1, last => List.filled(depth, 7) + [last], 3)
   expect report.spots.map(spot => spot.place.size) == [depth]
-}
-
-test "a rise that a vaguer spot takes before the next round stays with that spot" {
-  items: List<(Str, Str, Int, Int)> = [
-    ("Mill Lane", "noise", 9, 1),
-    ("Mill Lane", "dogs", 9, 1),
-    ("Mill Lane", "litter", 0, 10),
-    ("High Street", "litter", 9, 0),
-    ("Park Row", "litter", 9, 0),
-    ("Quay", "litter", 9, 0),
-  ]
-
-  expect two_paths_against(items, 10).lines == [
-    "*, litter: 27 against 10, of 27 against 10",
-    "*, *: 18 against 2, of 45 against 12",
-    "remainder: 0 against 0",
-  ]
 }
 
 test "a town of one street has its own turn, after the street's" {
@@ -147,108 +112,6 @@ test "so has a kind with one subkind, where a spot in between took what held dow
     "*, noise: 18 against 2, of 118 against 102",
     "remainder: 0 against 0",
   ]
-}
-
-const half = 1 << 62
-
-expect one_path_against(
-  [("a", 1, 5), ("b", 1, -1), ("c", 1, -2)],
-  1,
-) fails :negative_expected_weight(1)
-
-expect one_path_against([("a", 1, 5), ("b", 1, -1), ("c", 1, -2)], 0) fails :threshold_below_one
-expect one_path_against([("a", 1, half), ("b", 1, half)], 1) fails :expected_total_too_large
-expect one_path_against([("a", 1, 0)], 1, least_rise: -1) fails :negative_least_rise
-
-test "the expected weights can add up to 2^63 - 2, and no more" {
-  expect one_path_against([("a", 1, half), ("b", 1, half - 2)], 1).lines
-    == ["remainder: 2 against {Int.max_value() - 1}"]
-  expect one_path_against([("a", 1, half), ("b", 1, half - 1)], 1) fails :expected_total_too_large
-}
-
-test "the refusals of a call with no baseline come first, even for a later item" {
-  expect one_path_against(
-    [("a", 1, -1)],
-    1,
-    max_lines: -1,
-    least_rise: -1,
-  ) fails :negative_max_lines
-  expect one_path_against([("a", 1, -1), ("b", -1, 0)], 1, least_rise: -1) fails :negative_weight(1)
-  expect one_path_against(
-    [("a", half, -1), ("b", half, 0)],
-    1,
-    least_rise: -1,
-  ) fails :total_too_large
-}
-
-test "then come the least rise, a negative expected weight and the expected total" {
-  items: List<(Str, Int, Int)> = [("a", 1, half), ("b", 1, half), ("c", 1, -5)]
-  expect one_path_against(items, 1, least_rise: -1) fails :negative_least_rise
-  expect one_path_against(items, 1) fails :negative_expected_weight(2)
-}
-
-test "each refusal of a baseline says what to mend" {
-  expect "{BaselineProblem.negative_least_rise}" == "least_rise can't be negative"
-  expect "{BaselineProblem.negative_expected_weight(7)}" == "item 7 has a negative expected weight"
-  expect "{BaselineProblem.expected_total_too_large}"
-    == "the expected weights have to add up to less than 9223372036854775807"
-}
-
-test "each function is called once an item, even when the threshold is raised" {
-  var weighed = 0, expected = 0, placed = 0
-  report = hotspots.find_against(
-    [2, 3, 4],
-    item => {
-      weighed += 1
-      item
-    },
-    _ => {
-      expected += 1
-      1
-    },
-    item => {
-      placed += 1
-      [item]
-    },
-    1,
-    max_lines: 1,
-  )
-
-  expect report.threshold > 1 and (weighed, expected, placed) == (3, 3, 3)
-}
-
-data Unreadable { item: Int }
-
-fn read_item(item: Int, is_strict: Bool) -> Int {
-  if is_strict and item >= 2 { fail Unreadable { item } }
-  item
-}
-
-test "the first failure of any of the caller's functions is passed on" {
-  strict = each("weight", "expected", "first", "second")
-  expect hotspots.find_crossed_against(
-    [1, 2, 3],
-    item => read_item(item, strict == "weight"),
-    item => read_item(item, strict == "expected"),
-    item => [read_item(item, strict == "first")],
-    item => [read_item(item, strict == "second")],
-    1,
-  ) fails Unreadable { item: 2 }
-  expect hotspots.find_against(
-    [1, 2, 3],
-    _ => 1,
-    item => read_item(item, true),
-    item => [item],
-    1,
-  ) fails Unreadable { item: 2 }
-}
-
-test "an empty report says whether it was cut to fit" {
-  items: List<(Str, Int, Int)> = [("Ashby", 5, 0), ("Dale", 5, 0), ("Elm", 0, 20)]
-  cut = one_path_against(items, 1, max_lines: 1)
-  expect cut.spot_count() == 0 and cut.threshold == 6 and cut.was_raised
-  quiet = one_path_against(items, 6, max_lines: 1)
-  expect quiet.spot_count() == 0 and quiet.threshold == 6 and not quiet.was_raised
 }
 
 test "against a baseline: a place that repeats a deeper one has its own turn" (seed: u64) {

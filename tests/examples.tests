@@ -1,5 +1,5 @@
 // Makes the four calls on rows that a test writes out. A row has its paths and then its weights,
-// and a path has / between its steps.
+// and a path has / between its steps. There are no tests here.
 
 import hotspots { BaselineReport, Report }
 
@@ -110,3 +110,35 @@ fn summary_against<Place>(report: BaselineReport<Place>, name: fn(Place) -> Text
     charged_to: report.charged_to,
   }
 }
+
+// Rows that tests in several files use.
+
+// These weigh 74.
+pub const complaints: List<(Str, Str, Int)> = [
+  ("North/Ashby/Mill Lane", "noise", 42),
+  ("North/Ashby/High Street", "litter", 12),
+  ("North/Ashby/Park Row", "dogs", 11),
+  ("South/Dale/The Green", "litter", 9),
+]
+
+pub const by_address: List<(Str, Int)> = complaints.map(row => (row.0, row.2))
+
+pub const against_nothing: List<(Str, Int, Int)> = complaints.map(row => (row.0, row.2, 0))
+
+// These weigh 578, and 556 was expected.
+pub const months: List<(Str, Int, Int)> = [
+  ("North/Ashby/Mill Lane", 28, 1),
+  ("North/Ashby/High Street", 520, 495),
+  ("South/Dale/The Green", 30, 60),
+]
+
+// Mill Lane rose, but its fall in litter hides that until a spot takes all the litter.
+pub const hidden_by_litter: List<(Str, Str, Int, Int)> = [
+  ("Mill Lane", "noise", 9, 1),
+  ("Mill Lane", "dogs", 9, 1),
+  ("Mill Lane", "litter", 0, 10),
+  ("High Street", "litter", 9, 0),
+  ("Park Row", "litter", 9, 0),
+  ("Quay", "litter", 9, 0),
+  ("The Green", "smoke", 0, 7),
+]

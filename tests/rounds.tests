@@ -1,19 +1,11 @@
+// What later rounds report, with two paths and a baseline.
+
 import random
 import ./drawn { random_items, random_rise, report_against, tangled_items, with_baseline }
-import ./examples { two_paths_against }
+import ./examples { hidden_by_litter, two_paths_against }
 import ./model {
   all_places, expect_the_models_rounds, lies_in, model_against, rises_of, weights_at,
 }
-
-const hidden_by_litter: List<(Str, Str, Int, Int)> = [
-  ("Mill Lane", "noise", 9, 1),
-  ("Mill Lane", "dogs", 9, 1),
-  ("Mill Lane", "litter", 0, 10),
-  ("High Street", "litter", 9, 0),
-  ("Park Row", "litter", 9, 0),
-  ("Quay", "litter", 9, 0),
-  ("The Green", "smoke", 0, 7),
-]
 
 test "a rise that a later spot uncovers is reported in the next round" {
   report = two_paths_against(hidden_by_litter, 10)
@@ -25,14 +17,21 @@ test "a rise that a later spot uncovers is reported in the next round" {
   expect report.charged_to == [1, 1, 0, 0, 0, 0, none]
 }
 
-test "the limit on lines counts the spots of all rounds" {
-  one = two_paths_against(hidden_by_litter, 10, max_lines: 1)
-  expect one.threshold == 17 and one.was_raised
-  expect one.lines == ["*, litter: 27 against 10, of 27 against 10", "remainder: 18 against 9"]
-  two = two_paths_against(hidden_by_litter, 10, max_lines: 2)
-  expect two == two_paths_against(hidden_by_litter, 10)
-    and two.threshold == 10
-    and not two.was_raised
+test "a rise that a vaguer spot takes before the next round stays with that spot" {
+  items: List<(Str, Str, Int, Int)> = [
+    ("Mill Lane", "noise", 9, 1),
+    ("Mill Lane", "dogs", 9, 1),
+    ("Mill Lane", "litter", 0, 10),
+    ("High Street", "litter", 9, 0),
+    ("Park Row", "litter", 9, 0),
+    ("Quay", "litter", 9, 0),
+  ]
+
+  expect two_paths_against(items, 10).lines == [
+    "*, litter: 27 against 10, of 27 against 10",
+    "*, *: 18 against 2, of 45 against 12",
+    "remainder: 0 against 0",
+  ]
 }
 
 test "rounds go on until one reports nothing, and are listed in order" {

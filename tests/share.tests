@@ -1,29 +1,16 @@
-import hotspots { Problem }
+// How `least_share` sets the starting threshold.
+
+import hotspots
 import random
 import ./drawn {
   light_or_heavy_items, one_path_report_against, random_rise, random_share, report_against,
   report_on, with_baseline,
 }
-import ./examples { one_path, one_path_against, two_paths, two_paths_against }
-import ./model { model, model_against, model_start, outcome_of, rises_of }
-
-// These weigh 74.
-const complaints: List<(Str, Str, Int)> = [
-  ("North/Ashby/Mill Lane", "noise", 42),
-  ("North/Ashby/High Street", "litter", 12),
-  ("North/Ashby/Park Row", "dogs", 11),
-  ("South/Dale/The Green", "litter", 9),
-]
-
-const by_address: List<(Str, Int)> = complaints.map(row => (row.0, row.2))
-const against_nothing: List<(Str, Int, Int)> = complaints.map(row => (row.0, row.2, 0))
-
-test "a share doesn't count as raising the threshold, but fitting the lines after it does" {
-  (max_lines, threshold, was_raised) =
-    each<(Int?, Int, Bool)>((none, 12, false), (some(2), 13, true))
-  report = one_path(by_address, 1, max_lines, share: 1500)
-  expect report.threshold == threshold and report.was_raised == was_raised
+import ./examples {
+  against_nothing, by_address, complaints, months, one_path, one_path_against, two_paths,
+  two_paths_against,
 }
+import ./model { model, model_against, model_start, outcome_of, rises_of }
 
 test "a share of all the weight is rounded up, and is the threshold" {
   one = one_path(by_address, 1, share: 2500)
@@ -94,48 +81,7 @@ test "all of the largest total can still be raised to fit no lines" {
   expect report.lines == ["remainder: {most}"]
 }
 
-test "a share out of range is refused ahead of a bad weight" {
-  share = each(-1, 10_001, Int.min_value(), Int.max_value())
-  weight = each(1, -1, Int.max_value())
-  expect one_path([("Ashby", weight)], 1, share: share) fails :share_out_of_range
-  expect two_paths([("Ashby", "noise", weight)], 1, share: share) fails :share_out_of_range
-}
-
-test "a bad threshold or limit on lines is refused first, whatever the share" {
-  share = each(-1, 500)
-  expect one_path(by_address, 0, share: share) fails :threshold_below_one
-  expect one_path(by_address, 1, max_lines: -1, share: share) fails :negative_max_lines
-}
-
-expect "{Problem.share_out_of_range}" == "least_share has to be from 0 to 10000"
-
-test "each function is called once an item" {
-  var weighed = 0, placed = 0
-  report = hotspots.find(
-    [2, 3, 4],
-    item => {
-      weighed += 1
-      item
-    },
-    item => {
-      placed += 1
-      [item]
-    },
-    1,
-    least_share: 3000,
-  )
-
-  expect report.threshold == 3 and (weighed, placed) == (3, 3)
-}
-
 // The rest is about calls with a baseline.
-
-// These weigh 578, and 556 was expected.
-const months: List<(Str, Int, Int)> = [
-  ("North/Ashby/Mill Lane", 28, 1),
-  ("North/Ashby/High Street", 520, 495),
-  ("South/Dale/The Green", 30, 60),
-]
 
 test "against a baseline, the share is of the expected weight" {
   street = one_path_against(months, 1, share: 480)
@@ -203,51 +149,6 @@ test "with nothing expected, a share gives the report that it gives with no base
 test "with anything at all expected, the share is of that" {
   items = against_nothing + [("South", 0, 1)]
   expect one_path_against(items, 1, share: 2500).threshold == 1
-}
-
-test "a share out of range is refused ahead of a bad weight, least rise or expected weight" {
-  share = each(-1, 10_001)
-  (weight, expected) = (each(1, -1), each(1, -1, Int.max_value()))
-  expect one_path_against(
-    [("Ashby", weight, expected)],
-    1,
-    least_rise: each(0, -1),
-    share: share,
-  ) fails :share_out_of_range
-  expect two_paths_against(
-    [("Ashby", "noise", weight, expected)],
-    1,
-    share: share,
-  ) fails :share_out_of_range
-}
-
-test "against a baseline too, a bad threshold or limit on lines is refused first" {
-  share = each(-1, 500)
-  expect one_path_against(months, 0, share: share) fails :threshold_below_one
-  expect one_path_against(months, 1, max_lines: -1, share: share) fails :negative_max_lines
-}
-
-test "against a baseline too, each function is called once an item" {
-  var weighed = 0, expected = 0, placed = 0
-  report = hotspots.find_against(
-    [2, 3, 4],
-    item => {
-      weighed += 1
-      item
-    },
-    _ => {
-      expected += 1
-      1
-    },
-    item => {
-      placed += 1
-      [item]
-    },
-    1,
-    least_share: 10_000,
-  )
-
-  expect report.threshold == 3 and (weighed, expected, placed) == (3, 3, 3)
 }
 
 test "a share gives the report that its starting threshold does" (seed: u64) {

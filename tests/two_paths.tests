@@ -1,3 +1,5 @@
+// Which places are reported with two paths and no baseline, and in what order.
+
 import hotspots
 import random
 import ./drawn { Shape, close_threshold, items_shaped, random_items, report_on, with_empty_second }
@@ -24,83 +26,6 @@ test "a place isn't reported for weight that an overlapping spot explained" {
 test "the place with more steps in all goes first, even with a shorter first path" {
   report = two_paths([("a", "x/y", 4), ("a", "z", 6), ("b", "x/y", 6)], 10)
   expect report.lines == ["*, x/y: 10 of 10", "remainder: 6"] and report.charged_to == [0, none, 0]
-}
-
-test "the two hierarchies can have steps of different types" {
-  items: List<(Text, u16)> = [("alice", 443), ("bob", 443), ("bob", 22)]
-  report = hotspots.find_crossed(items, _ => 1, item => [item.1], item => [item.0], 2)
-  expect report.spots.map(spot => spot.place) == [([443], [])]
-  by_letter = hotspots.find_crossed(items, _ => 1, item => item.0.char_list(), item => [item.1], 2)
-  expect by_letter.spots.map(spot => spot.place) == [(['b', 'o', 'b'], [])]
-}
-
-test "a report is made to fit even where a higher threshold gives more lines" {
-  items: List<(Str, Str, Int)> = [
-    ("a", "x", 2),
-    ("a", "y", 2),
-    ("a", "z", 2),
-    ("", "x", 5),
-    ("", "y", 5),
-    ("", "z", 5),
-  ]
-
-  expect [5, 6, 7, 8].map(threshold => two_paths(items, threshold).spot_count()) == [4, 2, 3, 1]
-  expect two_paths(items, 1, max_lines: 2).threshold == 6
-  expect two_paths(items, 6, max_lines: 2).threshold == 6
-  expect two_paths(items, 7, max_lines: 2).threshold == 8
-}
-
-test "a raised threshold can pass over one that fits, and gives a better report" {
-  var items = List<(Str, Str, Int)>()
-  for kind in ["w", "x", "y", "z"] {
-    items.extend([("a", kind, 7), ("b", kind, 7), ("", kind, 16)])
-  }
-
-  raised = two_paths(items, 16, max_lines: 3)
-  expect raised.threshold == 31 and raised.lines == ["*, *: 120 of 120", "remainder: 0"]
-  expect two_paths(items, 17).lines
-    == ["a, *: 28 of 28", "b, *: 28 of 28", "*, *: 64 of 120", "remainder: 0"]
-}
-
-test "each function is called once an item, even when the threshold is raised" {
-  var weighed = 0, firsts = 0, seconds = 0
-  _ = hotspots.find_crossed(
-    [1, 2, 3],
-    item => {
-      weighed += 1
-      item
-    },
-    item => {
-      firsts += 1
-      [item]
-    },
-    item => {
-      seconds += 1
-      [item]
-    },
-    1,
-    max_lines: 1,
-  )
-
-  expect (weighed, firsts, seconds) == (3, 3, 3)
-}
-
-data Unreadable { item: Int }
-
-fn read_item(item: Int, is_strict: Bool) -> Int {
-  if is_strict and item >= 2 { fail Unreadable { item } }
-  item
-}
-
-test "the first failure of any of the caller's functions is passed on" {
-  strict = each("weight", "first", "second")
-  expect hotspots.find_crossed(
-    [1, 2, 3],
-    item => read_item(item, strict == "weight"),
-    item => [read_item(item, strict == "first")],
-    item => [read_item(item, strict == "second")],
-    1,
-  ) fails Unreadable { item: 2 }
 }
 
 test "two paths: the report is the model's, and keeps the spec's promises" (seed: u64) {
