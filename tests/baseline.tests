@@ -6,7 +6,7 @@ import ./drawn {
   Shape, items_shaped, random_items, random_rise, random_share, report_against, report_on,
   stretched, with_baseline,
 }
-import ./examples { against_nothing, one_path_against, two_paths_against }
+import ./examples { against_nothing, hidden_in_a_town, months, one_path_against, two_paths_against }
 import ./model { Item, expect_the_models_rounds, model_against, rises_of }
 
 test "a street that rose is reported, and a big one that didn't isn't" {
@@ -78,6 +78,25 @@ test "a very deep path needs no recursion, and takes no time for each pair of it
   report =
     hotspots.find_against([0, 0, 1], _ => 2, _ => 1, last => List.filled(depth, 7) + [last], 3)
   expect report.spots.map(spot => spot.place.size) == [depth]
+}
+
+test "with the two weights swapped, the spots are falls" {
+  swapped = hidden_in_a_town.map(row => (row.0, row.1, row.3, row.2))
+  expect two_paths_against(swapped, 5).lines == [
+    "Ashby/Mill Lane, litter: 10 against 0, of 10 against 0",
+    "Ford, smoke: 7 against 0, of 7 against 0",
+    "remainder: 2 against 45",
+  ]
+}
+
+test "either of two paths may be empty for every item" {
+  address_first = months.map(row => (row.0, ""[..], row.1, row.2))
+  expect two_paths_against(address_first, 20, least_rise: 10).lines
+    == ["North/Ashby/Mill Lane, *: 28 against 1, of 28 against 1", "remainder: 550 against 555"]
+
+  address_second = address_first.map(row => (row.1, row.0, row.2, row.3))
+  expect two_paths_against(address_second, 20, least_rise: 10).lines
+    == ["*, North/Ashby/Mill Lane: 28 against 1, of 28 against 1", "remainder: 550 against 555"]
 }
 
 test "a town of one street has its own turn, after the street's" {

@@ -142,3 +142,14 @@ pub const hidden_by_litter: List<(Str, Str, Int, Int)> = [
   ("Quay", "litter", 9, 0),
   ("The Green", "smoke", 0, 7),
 ]
+
+// The same, where Mill Lane is in a town, and so has more steps than the spot that uncovers it.
+pub const hidden_in_a_town: List<(Str, Str, Int, Int)> = [
+  ("Ashby/Mill Lane", "noise", 9, 1),
+  ("Ashby/Mill Lane", "dogs", 9, 1),
+  ("Ashby/Mill Lane", "litter", 0, 10),
+  ("Brook", "litter", 9, 0),
+  ("Dale", "litter", 9, 0),
+  ("Elm", "litter", 9, 0),
+  ("Ford", "smoke", 0, 7),
+]

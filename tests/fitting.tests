@@ -7,7 +7,8 @@ import ./drawn {
   random_share, report_against, report_on, with_baseline, with_empty_second,
 }
 import ./examples {
-  by_address, hidden_by_litter, one_path, one_path_against, two_paths, two_paths_against,
+  Summary, by_address, hidden_by_litter, hidden_in_a_town, one_path, one_path_against, two_paths,
+  two_paths_against,
 }
 import ./model { Item, expect_promises, model, model_against, model_start, outcome_of, rises_of }
 
@@ -91,6 +92,34 @@ test "the limit on lines counts the spots of all rounds" {
   expect two == two_paths_against(hidden_by_litter, 10)
     and two.threshold == 10
     and not two.was_raised
+}
+
+test "a share's threshold is raised only if the spots of all rounds don't fit" {
+  two = two_paths_against(hidden_in_a_town, 1, max_lines: 2, share: 5000)
+  expect two == two_paths_against(hidden_in_a_town, 10)
+  expect two.threshold == 10 and not two.was_raised
+
+  one = two_paths_against(hidden_in_a_town, 1, max_lines: 1, share: 5000)
+  expect one.threshold == 17 and one.was_raised
+  expect one.lines == ["*, litter: 27 against 10, of 27 against 10", "remainder: 18 against 9"]
+}
+
+test "in no lines, each call ends just above the weight, and says whether it was raised to there" {
+  (count, threshold, was_raised) = each((1, 2, true), (1, 3, false), (0, 3, false))
+  plain = Summary {
+    lines: ["remainder: {2 * count}"],
+    threshold: 3,
+    was_raised,
+    charged_to: List.filled(count, none),
+  }
+
+  against = Summary { ..plain, lines: ["remainder: {2 * count} against 0"] }
+  rows = List<(Str, Str, Int, Int)>.filled(count, ("Ashby", "noise", 2, 0))
+  expect one_path(rows.map(row => (row.0, row.2)), threshold, max_lines: 0) == plain
+  expect two_paths(rows.map(row => (row.0, row.1, row.2)), threshold, max_lines: 0) == plain
+  expect one_path_against(rows.map(row => (row.0, row.2, row.3)), threshold, max_lines: 0)
+    == against
+  expect two_paths_against(rows, threshold, max_lines: 0) == against
 }
 
 test "an empty report says whether it was cut to fit" {

@@ -43,6 +43,22 @@ test "an item of weight 0 is charged, and doesn't make a spot less specific" {
   expect report.lines == ["a/b/c: 1 of 1", "remainder: 0"] and report.charged_to == [none, 0, 0]
 }
 
+test "spots at one depth are listed by where their steps first appear, under any parent" {
+  rows: List<(Str, Int)> = [
+    ("North/Brook", 3),
+    ("South/Dale", 10),
+    ("North/Ashby", 10),
+    ("North/Dale", 10),
+  ]
+  expect one_path(rows, 10).lines
+    == ["North/Dale: 10 of 10", "North/Ashby: 10 of 10", "South/Dale: 10 of 10", "remainder: 3"]
+}
+
+test "the empty text is a step like any other" {
+  expect one_path([("North/", 10), ("North", 10)], 10).lines
+    == ["North/: 10 of 10", "North: 10 of 20", "remainder: 0"]
+}
+
 test "no items make an empty report" {
   report = one_path([], 1)
   expect report.lines == ["remainder: 0"] and report.charged_to.is_empty()

@@ -17,6 +17,11 @@ test "the weights can add up to 2^63 - 2, and no more" {
   expect one_path([("a", most), ("b", most)], 2) fails :total_too_large
 }
 
+test "of a negative weight and too large a total, the one that's met first is given" {
+  expect one_path([("a", half), ("b", half), ("c", -1)], 1) fails :total_too_large
+  expect one_path([("a", -1), ("b", half), ("c", half)], 1) fails :negative_weight(0)
+}
+
 test "a share out of range is refused ahead of a bad weight" {
   share = each(-1, 10_001, Int.min_value(), Int.max_value())
   weight = each(1, -1, Int.max_value())

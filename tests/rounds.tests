@@ -2,7 +2,7 @@
 
 import random
 import ./drawn { random_items, random_rise, report_against, tangled_items, with_baseline }
-import ./examples { hidden_by_litter, two_paths_against }
+import ./examples { hidden_by_litter, hidden_in_a_town, two_paths_against }
 import ./model {
   all_places, expect_the_models_rounds, lies_in, model_against, rises_of, weights_at,
 }
@@ -15,6 +15,14 @@ test "a rise that a later spot uncovers is reported in the next round" {
     "remainder: 0 against 7",
   ]
   expect report.charged_to == [1, 1, 0, 0, 0, 0, none]
+}
+
+test "a later round's spot is listed later, though it has more steps" {
+  expect two_paths_against(hidden_in_a_town, 10).lines == [
+    "*, litter: 27 against 10, of 27 against 10",
+    "Ashby/Mill Lane, *: 18 against 2, of 18 against 12",
+    "remainder: 0 against 7",
+  ]
 }
 
 test "a rise that a vaguer spot takes before the next round stays with that spot" {
