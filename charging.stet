@@ -1,7 +1,8 @@
 // Decides which places are reported, and which of them each item is charged to.
 //
 // It knows nothing of paths. A place is just a group of item numbers, and groups take their turns
-// in the order that they're given in, round after round.
+// in the order that they're given in, round after round. So a turn is a round and a position among
+// the groups, as in rules.stet it's a round and a place.
 
 part lemmas/charging
 
@@ -16,7 +17,7 @@ pub data Group { members: [Size], total: Int, members_id: Size }
 
 // A group that's reported, by its round and its position among the groups, and the weight that was
 // charged to it.
-pub data Line { round: Size, turn: Size, own: Int }
+pub data Line { round: Size, position: Size, own: Int }
 
 // `charged_to` has each item's position in `lines`, or none if the item is in the remainder.
 pub data Charges { lines: List<Line>, charged_to: List<Size?>, remainder: Int }
@@ -44,7 +45,7 @@ internal fn charge(
 
   // No group is reported for weight that was expected, or that's charged elsewhere.
   claim result.lines_stand_out(baseline, threshold)
-  claim every line in result.lines { line.turn < groups.size and line.own >= threshold }
+  claim every line in result.lines { line.position < groups.size and line.own >= threshold }
   claim result.remainder >= 0 and result.lines.size * threshold <= weights.sum()
 
   // Lines are in the order of their turns, and each takes all that the earlier ones left.
@@ -150,21 +151,21 @@ fn Charges.take_round(
       start,
       next else groups.size,
     )
-    turn = next else break
+    position = next else break
 
     spec before = self
-    members = groups[turn].members
-    @add_line(weights, members, round, turn)
+    members = groups[position].members
+    @add_line(weights, members, round, position)
     proof line_takes_what_is_left(
       baseline.expected, members, before.charged_to, @charged_to, before.lines.size,
     )
-    proof line_misses_nothing(before, self, weights, baseline, groups, threshold, round, turn)
+    proof line_misses_nothing(before, self, weights, baseline, groups, threshold, round, position)
     set_to_zero(edit excesses, members)
     if edit watch is some(kept) {
       kept.remove_all(weights, baseline, groups, threshold, members)
     }
 
-    start = turn + 1
+    start = position + 1
   }
 
   proof charges_are_not_negative(weights, @charged_to)
@@ -202,8 +203,8 @@ fn set_to_zero(edit excesses: [Int], members: [Size]) {
 // A group with no more members than this is as quick to add up again as to look up.
 const most_to_recount = 64
 
-// Returns the first turn from `start` whose group's uncharged items stand out. Nothing is charged
-// meanwhile, so members that have failed once needn't be added up again.
+// Returns the first position from `start` whose group's uncharged items stand out. Nothing is
+// charged meanwhile, so members that have failed once needn't be added up again.
 fn Charges.next_to_report(
   self,
   weights: [Int],
@@ -221,12 +222,12 @@ fn Charges.next_to_report(
     result,
     start,
     groups.size,
-    turn => leaves_a_rise(weights, baseline, groups[turn], threshold, @charged_to),
+    position => leaves_a_rise(weights, baseline, groups[position], threshold, @charged_to),
   )
 
   var failed = Set<Size>()
-  for turn in start..groups.size {
-    invariant every past in start..turn {
+  for position in start..groups.size {
+    invariant every past in start..position {
       not leaves_a_rise(weights, baseline, groups[past], threshold, @charged_to)
     }
 
@@ -236,13 +237,13 @@ fn Charges.next_to_report(
       }
     }
 
-    group = groups[turn]
+    group = groups[position]
 
     // No part of a group has more excess than the whole group has weight.
     proof weight_left_is_bounded(weights, group.members, @charged_to)
     if group.total < threshold { continue }
     if group.members.size > most_to_recount and not failed.add(group.members_id) { continue }
-    if @should_report(weights, baseline, excesses, group, threshold) { return turn }
+    if @should_report(weights, baseline, excesses, group, threshold) { return position }
   }
 
   none
@@ -297,7 +298,7 @@ fn Charges.uncharged_weight(self, weights: [Int], members: [Size]) -> Int {
 }
 
 // Adds a line, and charges it with those of `members` that are still uncharged.
-fn Charges.add_line(edit self, weights: [Int], members: [Size], round: Size, turn: Size) {
+fn Charges.add_line(edit self, weights: [Int], members: [Size], round: Size, position: Size) {
   proved require @is_balanced(weights) and are_different_items(members, weights.size)
   proved require are_weights(weights)
 
@@ -305,7 +306,7 @@ fn Charges.add_line(edit self, weights: [Int], members: [Size], round: Size, tur
   claim never panics
   claim @is_balanced(weights)
   claim @lines.size == old @lines.size + 1 and @lines[..old @lines.size] == old @lines
-  claim @lines[old @lines.size].round == round and @lines[old @lines.size].turn == turn
+  claim @lines[old @lines.size].round == round and @lines[old @lines.size].position == position
   claim @lines[old @lines.size].own == weight_left(weights, members, old @charged_to)
   claim @remainder == old @remainder - @lines[old @lines.size].own
   claim @lines.sum(line => line.own) + @remainder
@@ -335,7 +336,7 @@ fn Charges.add_line(edit self, weights: [Int], members: [Size], round: Size, tur
   }
 
   proof charges_are_not_negative(weights, @charged_to)
-  @lines.push(Line { round, turn, own })
+  @lines.push(Line { round, position, own })
   @remainder -= own
 }
 
@@ -357,11 +358,13 @@ internal fn Charges.tally(self, weights: [Int]) -> Tally {
     invariant own.size == @lines.size and own.sum() + remainder == weights[..item].sum()
     invariant every at, sum in own {
       0 <= sum <= weights[..item].sum()
-        and sum == range_list(0, item).sum(done => share(weights, @charged_to, done, at))
+        and sum
+          == range_list(0, item).sum(done => weight_if_charged(weights, @charged_to, done, at))
     }
 
     invariant 0 <= remainder <= weights[..item].sum()
-      and remainder == range_list(0, item).sum(done => share(weights, @charged_to, done, none))
+      and remainder
+        == range_list(0, item).sum(done => weight_if_charged(weights, @charged_to, done, none))
 
     match @charged_to[item] {
       some(at) => own[at] += weight
@@ -442,7 +445,7 @@ pub spec fn are_ids_right(groups: [Group]) -> Bool {
   }
 }
 
-// The charges are right for the earlier rounds, and for this round's turns before `end`.
+// The charges are right for the earlier rounds, and for this round's positions before `end`.
 spec fn Charges.is_right_until(
   self,
   weights: [Int],
@@ -504,16 +507,16 @@ pub spec fn leaves_a_rise(
 
 // The weight of those of `items` that aren't charged to any line.
 pub spec fn weight_left(weights: [Int], items: [Size], charged_to: [Size?]) -> Int {
-  items.sum(item => share(weights, charged_to, item, none))
+  items.sum(item => weight_if_charged(weights, charged_to, item, none))
 }
 
 // The weight of all the items that are charged to a line, or with none, to the remainder.
 pub spec fn weight_charged(weights: [Int], charged_to: [Size?], line: Int?) -> Int {
-  range_list(0, weights.size).sum(item => share(weights, charged_to, item, line))
+  range_list(0, weights.size).sum(item => weight_if_charged(weights, charged_to, item, line))
 }
 
 // An item's weight if it's charged to this line, and otherwise 0.
-pub spec fn share(weights: [Int], charged_to: [Size?], item: Int, line: Int?) -> Int {
+pub spec fn weight_if_charged(weights: [Int], charged_to: [Size?], item: Int, line: Int?) -> Int {
   if 0 <= item < min(weights.size, charged_to.size) and charged_to[item] == line {
     weights[item]
   } else {
@@ -544,22 +547,24 @@ pub spec fn Charges.lines_stand_out(self, baseline: Baseline, threshold: Int) ->
 pub spec fn Charges.keeps_to_members(self, groups: [Group]) -> Bool {
   every item in 0..@charged_to.size {
     if @line_of(item) is some(line) {
-      line.turn < groups.size and groups[line.turn].members.has(item)
+      line.position < groups.size and groups[line.position].members.has(item)
     }
   }
 }
 
 // Lines are in the order of their turns, and none leaves a member for a later one.
 pub spec fn Charges.takes_turns(self, groups: [Group]) -> Bool {
-  @lines.strictly_sorted((a, b) => a.is_before(b.round, b.turn)) and every at, line in @lines {
-    line.round <= at and line.turn < groups.size and every item in groups[line.turn].members {
-      item < @charged_to.size and @charged_to[item] is some(taken) and taken <= at
-    }
+  @lines.strictly_sorted((a, b) => a.is_before(b.round, b.position)) and every at, line in @lines {
+    line.round <= at
+      and line.position < groups.size
+      and every item in groups[line.position].members {
+        item < @charged_to.size and @charged_to[item] is some(taken) and taken <= at
+      }
   }
 }
 
-pub spec fn Line.is_before(self, round: Int, turn: Int) -> Bool {
-  @round < round or (@round == round and @turn < turn)
+pub spec fn Line.is_before(self, round: Int, position: Int) -> Bool {
+  @round < round or (@round == round and @position < position)
 }
 
 // Nothing was missed in any round, or else there was only one, and nothing was missed in that.
@@ -573,8 +578,8 @@ pub spec fn Charges.keeps_to_rounds(
 ) -> Bool {
   (has_rounds or every line in @lines { line.round == 0 }) and every round: Int {
     if round == 0 or (has_rounds and round > 0) {
-      every turn, group in groups {
-        @misses_nothing(weights, baseline, group.members, round, turn, threshold)
+      every position, group in groups {
+        @misses_nothing(weights, baseline, group.members, round, position, threshold)
       }
     }
   }
@@ -587,31 +592,35 @@ pub spec fn Charges.misses_nothing(
   baseline: Baseline,
   members: [Size],
   round: Int,
-  turn: Int,
+  position: Int,
   threshold: Int,
 ) -> Bool {
   not stands_out(
-    @weight_passed_on(weights, members, round, turn),
-    @weight_passed_on(baseline.expected, members, round, turn),
+    @weight_left_after(weights, members, round, position),
+    @weight_left_after(baseline.expected, members, round, position),
     threshold,
     baseline.least_rise,
   )
 }
 
 // The weight of the members that go to a later turn than this one, or to the remainder.
-pub spec fn Charges.weight_passed_on(
+pub spec fn Charges.weight_left_after(
   self,
   weights: [Int],
   members: [Size],
   round: Int,
-  turn: Int,
+  position: Int,
 ) -> Int {
-  members.sum(item => if @is_charged_by(item, round, turn) { 0 } else { weights.get(item) else 0 })
+  members.sum(item => if @is_charged_by(item, round, position) {
+    0
+  } else {
+    weights.get(item) else 0
+  })
 }
 
 // The item is charged at this turn, or at an earlier one.
-pub spec fn Charges.is_charged_by(self, item: Int, round: Int, turn: Int) -> Bool {
-  @line_of(item) is some(line) and line.is_before(round, turn + 1)
+pub spec fn Charges.is_charged_by(self, item: Int, round: Int, position: Int) -> Bool {
+  @line_of(item) is some(line) and line.is_before(round, position + 1)
 }
 
 // The line that an item is charged to.

@@ -24,27 +24,27 @@ fn charge_against(
 }
 
 test "a group is reported when it just reaches the threshold" {
-  expect charge_lists([2, 3], [[0, 1]], 5).lines == [Line { round: 0, turn: 0, own: 5 }]
+  expect charge_lists([2, 3], [[0, 1]], 5).lines == [Line { round: 0, position: 0, own: 5 }]
   expect charge_lists([2, 3], [[0, 1]], 6).lines.is_empty()
 }
 
 test "an item in two heavy groups is charged to the first" {
   expect charge_lists([5, 1, 5, 2], [[0, 1], [1, 2]], 5) == Charges {
-    lines: [Line { round: 0, turn: 0, own: 6 }, Line { round: 0, turn: 1, own: 5 }],
+    lines: [Line { round: 0, position: 0, own: 6 }, Line { round: 0, position: 1, own: 5 }],
     charged_to: [0, 0, 1, none],
     remainder: 2,
   }
 }
 
 test "a light group leaves its items for a later one" {
-  expect charge_lists([3, 3], [[0], [0, 1]], 5).lines == [Line { round: 0, turn: 1, own: 6 }]
+  expect charge_lists([3, 3], [[0], [0, 1]], 5).lines == [Line { round: 0, position: 1, own: 6 }]
 }
 
 test "an item below expectation offsets one above, and is charged with it" {
   expect charge_against([9, 0, 3], [1, 4, 2], [[0, 1]], 5).lines.is_empty()
   charges = charge_against([9, 0, 3], [1, 4, 2], [[0, 1]], 4)
   expect charges == Charges {
-    lines: [Line { round: 0, turn: 0, own: 9 }],
+    lines: [Line { round: 0, position: 0, own: 9 }],
     charged_to: [0, 0, none],
     remainder: 3,
   }

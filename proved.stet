@@ -16,7 +16,7 @@ import ./lemmas/one_round {
   rises_are_spots, rises_come_in_one_round, spots_are_unique, weights_agree,
 }
 import ./lemmas/one_path { spots_have_one_path }
-import ./charging { share, weight_charged }
+import ./charging { weight_charged, weight_if_charged }
 import ./items { sum_by_position }
 
 pub type Item = Row<Text, Text> where it.expected == 0
@@ -284,8 +284,8 @@ pub proof fn no_spot_was_expected(
     prove spot.expected_own == weight_charged(expected, report.charged_to, line)
     prove excess_where(items, at => is_charged_to(report, at, line))
       == range_list(0, items.size).sum(
-        at => share(weights, report.charged_to, at, line)
-          - share(expected, report.charged_to, at, line)
+        at => weight_if_charged(weights, report.charged_to, at, line)
+          - weight_if_charged(expected, report.charged_to, at, line)
       )
     prove excess_where(items, at => is_charged_to(report, at, line)) == spot.own - spot.expected_own
   }

@@ -1,15 +1,15 @@
-test "a queue gives the first turn from any start, as a sorted list would" (
+test "a queue gives the first position from any start, as a sorted list would" (
   steps: List<(Bool, u8)>,
 ) {
-  var queue = Queue.new(), turns = List<Size>()
+  var queue = Queue.new(), positions = List<Size>()
   for (is_added, number) in steps {
-    turn = Size(number % 16)
+    position = Size(number % 16)
     if is_added {
-      queue.add(turn)
-      turns = (turns + [turn]).sorted()
+      queue.add(position)
+      positions = (positions + [position]).sorted()
     } else {
-      first = turns.find_where(each => each >= turn).map(at => turns.remove(at))
-      expect queue.pop_from(turn) == first
+      first = positions.find_where(each => each >= position).map(at => positions.remove(at))
+      expect queue.pop_from(position) == first
     }
   }
 }

@@ -5,7 +5,7 @@ import ./charging { Group, are_ids_right }
 import ./hotspots { BaselineReport, BaselineSpot }
 import ./items { are_weights, weight_of }
 import ./lemmas/candidates { charges_are_right, charges_are_too_long, places_are_candidates }
-import ./lemmas/one_round { needs_one_round }
+import ./lemmas/one_round { is_one_round_enough }
 import ./paths { Paths }
 import ./places { heavy_columns, heavy_places }
 import ./rules { Row, has_too_many_rises, have_one_path }
@@ -77,7 +77,7 @@ internal fn search<Item, First: Key + Copy + Owned, Second: Key + Copy + Owned, 
 
   // A spot can only uncover a rise by taking expected weight from a place that it doesn't contain.
   has_rounds = is_anything_expected and not firsts.are_all_empty()
-  prove has_rounds or needs_one_round(rows)
+  prove has_rounds or is_one_round_enough(rows)
 
   raised = match max_lines {
     some(limit) =>
@@ -107,15 +107,15 @@ internal fn search<Item, First: Key + Copy + Owned, Second: Key + Copy + Owned, 
   var spots = List<BaselineSpot<(List<First>, List<Second>)>>()
   for at, line in charges.lines {
     invariant spots.size == at and every done, spot in spots {
-      turn = charges.lines[done].turn
-      spot.place == names[turn]
+      position = charges.lines[done].position
+      spot.place == names[position]
         and spot.own == charges.lines[done].own
         and spot.expected_own == expected.own[done]
-        and spot.total == groups[turn].total
-        and spot.expected_total == weight_of(baseline.expected, groups[turn].members)
+        and spot.total == groups[position].total
+        and spot.expected_total == weight_of(baseline.expected, groups[position].members)
     }
 
-    place = places[line.turn]
+    place = places[line.position]
     spots.push(BaselineSpot {
       place: place.paths(firsts, seconds),
       own: line.own,

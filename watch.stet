@@ -6,7 +6,7 @@ part lemmas/watch
 
 import ./baseline { Baseline }
 import ./charging {
-  Group, are_groups_of, are_ids_right, is_first, leaves_a_rise, share, weight_left,
+  Group, are_groups_of, are_ids_right, is_first, leaves_a_rise, weight_if_charged, weight_left,
 }
 import ./items { are_different_items, are_weights, members_weigh_less, sum_of_members }
 import ./queue { Queue }
@@ -16,9 +16,9 @@ import ./rules
 // none.
 pub type Watch {
   sums: Sums,
-  // For each id, the turns of the groups that have it.
-  turns_of: List<List<Size>>,
-  // The turns of all the groups that stand out, and of some that no longer do.
+  // For each id, the positions of the groups that have it.
+  positions_of: List<List<Size>>,
+  // The positions of all the groups that stand out, and of some that no longer do.
   due: Queue,
 }
 
@@ -67,36 +67,36 @@ internal fn Watch.new(
 
   proof nothing_is_under(weights, sums.ids_of)
   proof nothing_is_under(baseline.expected, sums.ids_of)
-  var turns_of = List.filled(groups.size, List<Size>()), due = Queue.new()
-  for turn, group in groups {
-    invariant are_turns_of(turns_of, groups, threshold, turn)
-    invariant are_due(due, sums, baseline, groups, threshold, turn)
-    invariant every id, turns in turns_of {
-      if turns.size == 0 {
+  var positions_of = List.filled(groups.size, List<Size>()), due = Queue.new()
+  for position, group in groups {
+    invariant are_positions_of(positions_of, groups, threshold, position)
+    invariant are_due(due, sums, baseline, groups, threshold, position)
+    invariant every id, positions in positions_of {
+      if positions.size == 0 {
         every ids in sums.ids_of { not ids.has(id) }
       } else {
-        turns[0] < turn
-          and groups[turns[0]].members_id == id
-          and groups[turns[0]].total >= threshold
+        positions[0] < position
+          and groups[positions[0]].members_id == id
+          and groups[positions[0]].total >= threshold
       }
     }
 
-    invariant every done in groups[..turn] {
+    invariant every done in groups[..position] {
       if done.total >= threshold { sums.follows(done, charged_to) }
     }
 
     if group.total < threshold { continue }
     id = group.members_id
-    if turns_of[id].is_empty() { sums.add_group(weights, baseline, group, charged_to) }
-    turns_of[id].push(turn)
-    if sums.stands_out(baseline, id, threshold) { due.add(turn) }
+    if positions_of[id].is_empty() { sums.add_group(weights, baseline, group, charged_to) }
+    positions_of[id].push(position)
+    if sums.stands_out(baseline, id, threshold) { due.add(position) }
   }
 
-  Watch { sums, turns_of, due }
+  Watch { sums, positions_of, due }
 }
 
-// Returns the first turn from `start` whose group's uncharged items stand out. Only the proofs read
-// `_weights` and `_charged_to`.
+// Returns the first position from `start` whose group's uncharged items stand out. Only the proofs
+// read `_weights` and `_charged_to`.
 internal fn Watch.next_to_report(
   edit self,
   _weights: [Int],
@@ -117,7 +117,7 @@ internal fn Watch.next_to_report(
     result,
     start,
     groups.size,
-    turn => leaves_a_rise(_weights, baseline, groups[turn], threshold, _charged_to),
+    position => leaves_a_rise(_weights, baseline, groups[position], threshold, _charged_to),
   )
 
   prove every group in groups {
@@ -131,11 +131,11 @@ internal fn Watch.next_to_report(
     invariant are_due(@due, @sums, baseline, groups, threshold, groups.size)
     decreases @due.size()
 
-    turn = @due.pop_from(start) else return none
-    group = groups[turn]
+    position = @due.pop_from(start) else return none
+    group = groups[position]
     if group.total >= threshold and @sums.stands_out(baseline, group.members_id, threshold) {
-      @due.add(turn)
-      return turn
+      @due.add(position)
+      return position
     }
   }
 }
@@ -179,13 +179,13 @@ fn Watch.remove(
   claim every other, ids in old @sums.ids_of { other == item or @sums.ids_of[other] == ids }
 
   while @sums.ids_of[item].last() is some(id) {
-    // Only one id's sums change at a time, so only its turns can become due.
+    // Only one id's sums change at a time, so only its positions can become due.
     invariant @is_sound(weights, baseline, _groups, threshold)
     decreases @sums.ids_of[item].size
 
     was_due = @sums.stands_out(baseline, id, threshold)
     @sums.remove_last(weights, baseline, item)
-    if not was_due and @sums.stands_out(baseline, id, threshold) { @due.add_all(@turns_of[id]) }
+    if not was_due and @sums.stands_out(baseline, id, threshold) { @due.add_all(@positions_of[id]) }
   }
 }
 
@@ -288,7 +288,7 @@ pub spec fn Watch.is_sound(
 ) -> Bool {
   @sums.is_right(weights, baseline)
     and @sums.weight.size == groups.size
-    and are_turns_of(@turns_of, groups, threshold, groups.size)
+    and are_positions_of(@positions_of, groups, threshold, groups.size)
     and are_due(@due, @sums, baseline, groups, threshold, groups.size)
 }
 
@@ -298,19 +298,26 @@ pub spec fn Watch.has_removed(self, before: Watch, members: [Size]) -> Bool {
   }
 }
 
-// Of the first `count` turns, each that has sums is listed under its id.
-spec fn are_turns_of(turns_of: [List<Size>], groups: [Group], threshold: Int, count: Int) -> Bool {
-  turns_of.size == groups.size
-    and (every turns in turns_of {
-      every turn in turns { turn < groups.size }
+// Of the first `count` positions, each that has sums is listed under its id.
+spec fn are_positions_of(
+  positions_of: [List<Size>],
+  groups: [Group],
+  threshold: Int,
+  count: Int,
+) -> Bool {
+  positions_of.size == groups.size
+    and (every positions in positions_of {
+      every position in positions { position < groups.size }
     })
-    and every turn, group in groups {
+    and every position, group in groups {
       group.members_id < groups.size
-        and if turn < count and group.total >= threshold { turns_of[group.members_id].has(turn) }
+        and if position < count and group.total >= threshold {
+          positions_of[group.members_id].has(position)
+        }
     }
 }
 
-// Of the first `count` turns, each whose sums show a rise is due.
+// Of the first `count` positions, each whose sums show a rise is due.
 spec fn are_due(
   due: Queue,
   sums: Sums,
@@ -319,11 +326,11 @@ spec fn are_due(
   threshold: Int,
   count: Int,
 ) -> Bool {
-  (every turn: Size {
-    if due.has(turn) { turn < groups.size }
+  (every position: Size {
+    if due.has(position) { position < groups.size }
   })
-    and every turn, group in groups {
-      if turn < count and sums.shows_a_rise(baseline, group, threshold) { due.has(turn) }
+    and every position, group in groups {
+      if position < count and sums.shows_a_rise(baseline, group, threshold) { due.has(position) }
     }
 }
 
@@ -348,10 +355,10 @@ spec fn Sums.is_right(self, weights: [Int], baseline: Baseline) -> Bool {
 // The weight of the items that have an id.
 spec fn weight_under(weights: [Int], ids_of: [List<Size>], id: Int) -> Int {
   opaque
-  range_list(0, weights.size).sum(item => share_under(weights, ids_of, id, item))
+  range_list(0, weights.size).sum(item => weight_if_under(weights, ids_of, id, item))
 }
 
-spec fn share_under(weights: [Int], ids_of: [List<Size>], id: Int, item: Int) -> Int {
+spec fn weight_if_under(weights: [Int], ids_of: [List<Size>], id: Int, item: Int) -> Int {
   if 0 <= item < min(weights.size, ids_of.size) and (any each in ids_of[item] { each == id }) {
     weights[item]
   } else {

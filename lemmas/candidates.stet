@@ -7,9 +7,11 @@ import ../rules {
   have_one_path, own_expected, own_weight, stands_out_at, total_expected, total_weight, weight_at,
 }
 import ../baseline { Baseline }
-import ../charging { Charges, Group, are_groups_of, are_ids_right, charge, share, weight_charged }
+import ../charging {
+  Charges, Group, are_groups_of, are_ids_right, charge, weight_if_charged, weight_charged,
+}
 import ./comparing { one_is_too_long, own_was_left, ties_are_apart }
-import ./one_round { needs_one_round, second_turn_fails }
+import ./one_round { is_one_round_enough, second_turn_fails }
 import ./one_path { lower_is_too_long }
 import ../items { are_different_items, sum_by_position, sum_of_members, weight_of, weight_where }
 import ../paths { Paths }
@@ -42,8 +44,10 @@ spec fn are_named<First: Key + Copy + Owned, Second: Key + Copy + Owned>(
     and are_groups_of(weights, groups)
     and names.size == groups.size
     and names.sorted((a, b) => goes_before(a, b))
-    and every turn, name in names {
-      every item, row in rows { groups[turn].members.has(item) == contains(name, row.place) }
+    and every position, name in names {
+      every item, row in rows {
+        groups[position].members.has(item) == contains(name, row.place)
+      }
     }
 }
 
@@ -101,11 +105,11 @@ pub proof fn places_are_candidates<First: Key + Copy + Owned, Second: Key + Copy
   require has_heavy_places(places, firsts, seconds, weights, labels, lowest)
   require places.sorted((a, b) => a.goes_before(b))
   require are_groups_of(weights, groups), groups.size == places.size, names.size == places.size
-  require every turn, place in places {
+  require every position, place in places {
     place.is_whole(firsts, seconds)
-      and groups[turn].members == place.members
-      and names[turn].0 == place.first(firsts)
-      and names[turn].1 == place.second(seconds)
+      and groups[position].members == place.members
+      and names[position].0 == place.first(firsts)
+      and names[position].1 == place.second(seconds)
   }
 
   claim are_candidates(rows, weights, lowest, groups, names)
@@ -123,8 +127,8 @@ pub proof fn places_are_candidates<First: Key + Copy + Owned, Second: Key + Copy
       item => firsts.lies_in(item, place.0) and seconds.lies_in(item, place.1),
     )
     if places.find_where(found => found.stands_for(firsts, seconds, labels, place.0, place.1))
-        is some(turn) {
-      prove stands_for(rows, names[turn], place)
+        is some(position) {
+      prove stands_for(rows, names[position], place)
     }
   }
 }
@@ -147,18 +151,20 @@ pub spec fn is_charged<First: Key + Copy + Owned, Second: Key + Copy + Owned>(
     and charges.lines_stand_out(baseline, threshold)
     and reported.size == charges.lines.size
     and every at, line in charges.lines {
-      line.own >= threshold and line.turn < names.size and reported[at] == names[line.turn]
+      line.own >= threshold and line.position < names.size and reported[at] == names[line.position]
     }
 }
 
 // `passed` has the lines' rounds and names.
-spec fn are_turns_of<First: Key + Copy + Owned, Second: Key + Copy + Owned>(
+spec fn are_turns_of_lines<First: Key + Copy + Owned, Second: Key + Copy + Owned>(
   charges: Charges,
   names: [Pair<First, Second>],
   passed: [Turn<First, Second>],
 ) -> Bool {
   passed.size == charges.lines.size and every at, line in charges.lines {
-    line.turn < names.size and passed[at].0 == line.round and passed[at].1 == names[line.turn]
+    line.position < names.size
+      and passed[at].0 == line.round
+      and passed[at].1 == names[line.position]
   }
 }
 
@@ -177,7 +183,7 @@ pub proof fn charges_are_right<First: Key + Copy + Owned, Second: Key + Copy + O
   require 1 <= lowest <= threshold, are_candidates(rows, weights, lowest, groups, names)
   require baseline.is_for(weights), baseline.expected == rows.map(row => row.expected)
   require is_charged(weights, baseline, groups, names, has_rounds, threshold, charges, reported)
-  require has_rounds or needs_one_round(rows)
+  require has_rounds or is_one_round_enough(rows)
 
   spec expected = baseline.expected
   claim are_the_rises_of_all_rounds(rows, threshold, baseline.least_rise, reported)
@@ -186,11 +192,11 @@ pub proof fn charges_are_right<First: Key + Copy + Owned, Second: Key + Copy + O
     line.own == own_weight(rows, reported, reported[at])
       and weight_charged(expected, charges.charged_to, at)
         == own_expected(rows, reported, reported[at])
-      and groups[line.turn].total == total_weight(rows, reported[at])
-      and weight_of(expected, groups[line.turn].members) == total_expected(rows, reported[at])
+      and groups[line.position].total == total_weight(rows, reported[at])
+      and weight_of(expected, groups[line.position].members) == total_expected(rows, reported[at])
   }
 
-  passed = charges.lines.map(line => (Int(line.round), names[line.turn]))
+  passed = charges.lines.map(line => (Int(line.round), names[line.position]))
   lines_are_the_passed_turns(
     rows, weights, baseline, lowest, groups, names, has_rounds, threshold, charges, reported,
     passed,
@@ -201,10 +207,10 @@ pub proof fn charges_are_right<First: Key + Copy + Owned, Second: Key + Copy + O
   items_go_to_the_first(rows, weights, groups, names, charges, reported)
   own_is_charged(rows, weights, expected, charges, reported)
   prove every at, line in charges.lines {
-    groups[line.turn].total == total_weight(rows, reported[at])
-      and weight_of(expected, groups[line.turn].members) == total_expected(rows, reported[at])
+    groups[line.position].total == total_weight(rows, reported[at])
+      and weight_of(expected, groups[line.position].members) == total_expected(rows, reported[at])
   } by {
-    group_has_total(rows, weights, expected, groups[line.turn], reported[at])
+    group_has_total(rows, weights, expected, groups[line.position], reported[at])
   }
 }
 
@@ -236,7 +242,7 @@ proof fn lines_are_the_passed_turns<First: Key + Copy + Owned, Second: Key + Cop
   require 1 <= lowest <= threshold, are_candidates(rows, weights, lowest, groups, names)
   require baseline.is_for(weights), baseline.expected == rows.map(row => row.expected)
   require is_charged(weights, baseline, groups, names, has_rounds, threshold, charges, reported)
-  require has_rounds or needs_one_round(rows), are_turns_of(charges, names, passed)
+  require has_rounds or is_one_round_enough(rows), are_turns_of_lines(charges, names, passed)
 
   spec (expected, rise) = (baseline.expected, baseline.least_rise)
   claim are_the_passed_turns(rows, threshold, rise, passed) and are_listed_by_turn(reported, passed)
@@ -290,7 +296,7 @@ proof fn no_turn_is_missed<First: Key + Copy + Owned, Second: Key + Copy + Owned
   require 1 <= lowest <= threshold, are_candidates(rows, weights, lowest, groups, names)
   require baseline.is_for(weights), baseline.expected == rows.map(row => row.expected)
   require are_charged_to_the_first(rows, reported, charges.charged_to)
-  require are_turns_of(charges, names, passed), are_listed_by_turn(reported, passed)
+  require are_turns_of_lines(charges, names, passed), are_listed_by_turn(reported, passed)
   require every at, group in groups {
     charges.misses_nothing(weights, baseline, group.members, turn.0, at, threshold)
   }
@@ -298,7 +304,7 @@ proof fn no_turn_is_missed<First: Key + Copy + Owned, Second: Key + Copy + Owned
   claim passed.has(turn) or not stands_out_at(rows, threshold, baseline.least_rise, passed, turn)
 
   if not passed.has(turn) and names.find_where(name => stands_for(rows, name, turn.1)) is some(at) {
-    left_is_passed_on(
+    left_was_left_by_group(
       rows, weights, baseline.expected, groups, names, charges, reported, passed, turn, at,
     )
   }
@@ -316,7 +322,7 @@ proof fn items_go_to_the_first<First: Key + Copy + Owned, Second: Key + Copy + O
   require charges.keeps_to_members(groups), charges.takes_turns(groups)
   require reported.size == charges.lines.size
   require every at, line in charges.lines {
-    line.turn < names.size and reported[at] == names[line.turn]
+    line.position < names.size and reported[at] == names[line.position]
   }
 
   claim are_charged_to_the_first(rows, reported, charges.charged_to)
@@ -348,7 +354,9 @@ proof fn own_is_charged<First: Key + Copy + Owned, Second: Key + Copy + Owned>(
   prove every at in 0..reported.size {
     every earlier in 0..at { reported[earlier] != reported[at] }
   } by {
-    prove every item in 0..rows.size { share(weights, charges.charged_to, item, at) == 0 }
+    prove every item in 0..rows.size {
+      weight_if_charged(weights, charges.charged_to, item, at) == 0
+    }
   }
 
   prove every at, line in charges.lines {
@@ -379,9 +387,9 @@ proof fn group_has_total<First: Key + Copy + Owned, Second: Key + Copy + Owned>(
   sum_of_members(group.members, weights.size, item => weights.get(item) else 0)
 }
 
-// What's left at a turn that isn't passed was passed on by the group that stands for its place, in
-// the same round. If any weight is expected, it's all that the group passed on, or none of it.
-proof fn left_is_passed_on<First: Key + Copy + Owned, Second: Key + Copy + Owned>(
+// What's left at a turn that isn't passed was also left after the turn of the group that stands for
+// its place, in that round. If any weight is expected, it's all that the group left, or none of it.
+proof fn left_was_left_by_group<First: Key + Copy + Owned, Second: Key + Copy + Owned>(
   rows: [Row<First, Second>],
   weights: [Int],
   expected: [Int],
@@ -395,21 +403,21 @@ proof fn left_is_passed_on<First: Key + Copy + Owned, Second: Key + Copy + Owned
 ) {
   require are_named(rows, weights, groups, names),
     are_charged_to_the_first(rows, reported, charges.charged_to)
-  require are_turns_of(charges, names, passed), are_listed_by_turn(reported, passed)
+  require are_turns_of_lines(charges, names, passed), are_listed_by_turn(reported, passed)
   require 0 <= at < names.size, stands_for(rows, names[at], turn.1), not passed.has(turn)
   require expected == rows.map(row => row.expected)
 
   spec members = groups[at].members
   spec weight = weight_at(rows, passed, turn)
-  claim weight <= charges.weight_passed_on(weights, members, turn.0, at)
+  claim weight <= charges.weight_left_after(weights, members, turn.0, at)
   claim if weight > 0 {
-    expected_at(rows, passed, turn) == charges.weight_passed_on(expected, members, turn.0, at)
-      and (weight == charges.weight_passed_on(weights, members, turn.0, at)
+    expected_at(rows, passed, turn) == charges.weight_left_after(expected, members, turn.0, at)
+      and (weight == charges.weight_left_after(weights, members, turn.0, at)
         or expected_at(rows, passed, turn) == 0)
   }
 
   prove every item, row in rows {
-    if row.is_left(passed, turn) { is_passed_on(charges, members, turn.0, at, item) }
+    if row.is_left(passed, turn) { is_left_after(charges, members, turn.0, at, item) }
   } by {
     if charges.charged_to[item] is some(taken) {
       ties_are_apart(reported[taken], turn.1, row.place)
@@ -417,15 +425,15 @@ proof fn left_is_passed_on<First: Key + Copy + Owned, Second: Key + Copy + Owned
     }
   }
 
-  passed_on_by_position(weights, charges, members, turn.0, at)
-  passed_on_by_position(expected, charges, members, turn.0, at)
+  left_after_by_item(weights, charges, members, turn.0, at)
+  left_after_by_item(expected, charges, members, turn.0, at)
   if expect_nothing(rows) {
     prove expected_at(rows, passed, turn) == 0
-      and charges.weight_passed_on(expected, members, turn.0, at) == 0
+      and charges.weight_left_after(expected, members, turn.0, at) == 0
   } else if rows.find_where(row => row.is_left(passed, turn)) is some(found) {
     ties_are_apart(names[at], turn.1, rows[found].place)
     prove every item, row in rows {
-      if is_passed_on(charges, members, turn.0, at, item) { row.is_left(passed, turn) }
+      if is_left_after(charges, members, turn.0, at, item) { row.is_left(passed, turn) }
     } by {
       if goes_before(names[at], turn.1) {
         prove row.place == rows[found].place
@@ -434,34 +442,41 @@ proof fn left_is_passed_on<First: Key + Copy + Owned, Second: Key + Copy + Owned
       }
     }
 
-    prove weight == charges.weight_passed_on(weights, members, turn.0, at)
-    prove expected_at(rows, passed, turn) == charges.weight_passed_on(expected, members, turn.0, at)
+    prove weight == charges.weight_left_after(weights, members, turn.0, at)
+    prove expected_at(rows, passed, turn)
+      == charges.weight_left_after(expected, members, turn.0, at)
   } else {
     prove weight == 0
   }
 }
 
-spec fn is_passed_on(charges: Charges, members: [Size], round: Int, turn: Int, item: Int) -> Bool {
-  members.has(item) and not charges.is_charged_by(item, round, turn)
+spec fn is_left_after(
+  charges: Charges,
+  members: [Size],
+  round: Int,
+  position: Int,
+  item: Int,
+) -> Bool {
+  members.has(item) and not charges.is_charged_by(item, round, position)
 }
 
-proof fn passed_on_by_position(
+proof fn left_after_by_item(
   weights: [Int],
   charges: Charges,
   members: [Size],
   round: Int,
-  turn: Int,
+  position: Int,
 ) {
   require weights.size <= 1 << 56, are_different_items(members, weights.size)
-  claim charges.weight_passed_on(weights, members, round, turn)
+  claim charges.weight_left_after(weights, members, round, position)
     == range_list(0, weights.size)
-      .sum(item => if is_passed_on(charges, members, round, turn, item) {
+      .sum(item => if is_left_after(charges, members, round, position, item) {
         weights[item]
       } else {
         0
       })
 
-  sum_of_members(members, weights.size, item => if charges.is_charged_by(item, round, turn) {
+  sum_of_members(members, weights.size, item => if charges.is_charged_by(item, round, position) {
     0
   } else {
     weights.get(item) else 0
@@ -486,7 +501,7 @@ pub proof fn charges_are_too_long<First: Key + Copy + Owned, Second: Key + Copy 
     are_ids_right(groups),
     names.size == groups.size
   require baseline.is_for(weights), baseline.expected == rows.map(row => row.expected)
-  require has_rounds or needs_one_round(rows)
+  require has_rounds or is_one_round_enough(rows)
   require charge(weights, baseline, groups, has_rounds, threshold).lines.size > max_lines
 
   spec rise = baseline.least_rise
@@ -496,8 +511,8 @@ pub proof fn charges_are_too_long<First: Key + Copy + Owned, Second: Key + Copy 
   }
 
   charges = charge(weights, baseline, groups, has_rounds, threshold)
-  reported = charges.lines.map(line => names[line.turn])
-  passed = charges.lines.map(line => (Int(line.round), names[line.turn]))
+  reported = charges.lines.map(line => names[line.position])
+  passed = charges.lines.map(line => (Int(line.round), names[line.position]))
   lines_are_the_passed_turns(
     rows, weights, baseline, lowest, groups, names, has_rounds, threshold, charges, reported,
     passed,

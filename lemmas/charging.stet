@@ -9,13 +9,14 @@ proof fn one_item_moves(weights: [Int], before: [Size?], item: Size, line: Size)
   spec after = before.with_item_at(item, some(line))
   claim every other: Int? {
     weight_charged(weights, after, other) - weight_charged(weights, before, other)
-      == share(weights, after, item, other) - share(weights, before, item, other)
+      == weight_if_charged(weights, after, item, other)
+        - weight_if_charged(weights, before, item, other)
   } by {
     sum_differs_at(
       range_list(0, weights.size),
       item,
-      i => share(weights, after, i, other),
-      i => share(weights, before, i, other),
+      i => weight_if_charged(weights, after, i, other),
+      i => weight_if_charged(weights, before, i, other),
     )
   }
 }
@@ -61,28 +62,28 @@ proof fn line_takes_what_is_left(
     weight_charged(weights, after, earlier) == weight_charged(weights, before, earlier)
   }
 
-  sum_of_members(members, weights.size, item => share(weights, before, item, none))
+  sum_of_members(members, weights.size, item => weight_if_charged(weights, before, item, none))
 }
 
-// At a turn after the last line's, a group passes on just the members that are uncharged.
-proof fn the_rest_is_passed_on(
+// At a turn after the last line's, a group leaves just the members that are uncharged.
+proof fn the_rest_is_left_after(
   charges: Charges,
   weights: [Int],
   members: [Size],
   round: Int,
-  turn: Int,
+  position: Int,
 ) {
   require charges.charged_to.size == weights.size
-  require every line in charges.lines { line.is_before(round, turn + 1) }
+  require every line in charges.lines { line.is_before(round, position + 1) }
   require every line in charges.charged_to {
     if line is some(at) { at < charges.lines.size }
   }
 
-  claim charges.weight_passed_on(weights, members, round, turn)
+  claim charges.weight_left_after(weights, members, round, position)
     == weight_left(weights, members, charges.charged_to)
 }
 
-// Nothing was missed in the earlier rounds, or at this round's turns before `end`.
+// Nothing was missed in the earlier rounds, or at this round's positions before `end`.
 spec fn Charges.missed_nothing_before(
   self,
   weights: [Int],
@@ -94,9 +95,9 @@ spec fn Charges.missed_nothing_before(
 ) -> Bool {
   opaque
   every past in 0..round + 1 {
-    every turn, group in groups {
-      if past < round or turn < end {
-        @misses_nothing(weights, baseline, group.members, past, turn, threshold)
+    every position, group in groups {
+      if past < round or position < end {
+        @misses_nothing(weights, baseline, group.members, past, position, threshold)
       }
     }
   }
@@ -116,16 +117,16 @@ proof fn failed_turns_miss_nothing(
   require 0 <= start <= end <= groups.size,
     every line in charges.lines { line.is_before(round, start) }
   require charges.missed_nothing_before(weights, baseline, groups, threshold, round, start)
-  require every turn in start..end {
-    not leaves_a_rise(weights, baseline, groups[turn], threshold, charges.charged_to)
+  require every position in start..end {
+    not leaves_a_rise(weights, baseline, groups[position], threshold, charges.charged_to)
   }
 
   claim charges.missed_nothing_before(weights, baseline, groups, threshold, round, end)
 
-  prove every turn in start..end {
-    charges.misses_nothing(weights, baseline, groups[turn].members, round, turn, threshold)
+  prove every position in start..end {
+    charges.misses_nothing(weights, baseline, groups[position].members, round, position, threshold)
   } by {
-    the_rest_is_passed_on(charges, weights, groups[turn].members, round, turn)
+    the_rest_is_left_after(charges, weights, groups[position].members, round, position)
   }
 }
 
@@ -138,31 +139,32 @@ proof fn line_misses_nothing(
   groups: [Group],
   threshold: Int,
   round: Int,
-  turn: Int,
+  position: Int,
 ) {
-  require threshold >= 1, 0 <= turn < groups.size, before.is_balanced(weights)
-  require before.missed_nothing_before(weights, baseline, groups, threshold, round, turn)
-  require every line in before.lines { line.is_before(round, turn) }
+  require threshold >= 1, 0 <= position < groups.size, before.is_balanced(weights)
+  require before.missed_nothing_before(weights, baseline, groups, threshold, round, position)
+  require every line in before.lines { line.is_before(round, position) }
   require after.lines.size == before.lines.size + 1,
     after.lines[..before.lines.size] == before.lines
-  require after.lines[before.lines.size].round == round, after.lines[before.lines.size].turn == turn
+  require after.lines[before.lines.size].round == round,
+    after.lines[before.lines.size].position == position
   require after.charged_to.size == weights.size,
-    every item in groups[turn].members { item < weights.size }
+    every item in groups[position].members { item < weights.size }
   require every item, line in before.charged_to {
     after.charged_to[item]
-      == if line is none and groups[turn].members.has(item) {
+      == if line is none and groups[position].members.has(item) {
         some(before.lines.size)
       } else {
         line
       }
   }
 
-  claim after.missed_nothing_before(weights, baseline, groups, threshold, round, turn + 1)
+  claim after.missed_nothing_before(weights, baseline, groups, threshold, round, position + 1)
 
-  prove every item in groups[turn].members { after.is_charged_by(item, round, turn) }
+  prove every item in groups[position].members { after.is_charged_by(item, round, position) }
   prove every past in 0..round + 1 {
     every at, group in groups {
-      if past < round or at < turn {
+      if past < round or at < position {
         after.misses_nothing(weights, baseline, group.members, past, at, threshold)
       }
     }
@@ -204,13 +206,13 @@ proof fn last_round_is_over(
   claim charges.keeps_to_rounds(weights, baseline, groups, has_rounds, threshold)
 
   prove every later: Int {
-    every turn, group in groups {
+    every position, group in groups {
       if has_rounds and later > round {
-        charges.misses_nothing(weights, baseline, group.members, later, turn, threshold)
+        charges.misses_nothing(weights, baseline, group.members, later, position, threshold)
       }
     }
   } by {
-    prove charges.misses_nothing(weights, baseline, group.members, round, turn, threshold)
-    the_rest_is_passed_on(charges, weights, group.members, round, turn)
+    prove charges.misses_nothing(weights, baseline, group.members, round, position, threshold)
+    the_rest_is_left_after(charges, weights, group.members, round, position)
   }
 }

@@ -9,7 +9,7 @@ import ../rules {
 }
 import ./comparing { earliest, own_was_left, turns_are_unique, turns_have_items }
 
-pub spec fn needs_one_round<First: Owned, Second: Owned>(rows: [Row<First, Second>]) -> Bool {
+pub spec fn is_one_round_enough<First: Owned, Second: Owned>(rows: [Row<First, Second>]) -> Bool {
   have_one_path(rows) or every row in rows { row.expected == 0 and row.weight >= 0 }
 }
 
@@ -22,7 +22,7 @@ pub proof fn second_turn_fails<First: Key + Owned, Second: Key + Owned>(
   passed: [Turn<First, Second>],
   turn: Turn<First, Second>,
 ) {
-  require threshold >= 1, needs_one_round(rows), turn.0 > 0
+  require threshold >= 1, is_one_round_enough(rows), turn.0 > 0
   require every other in passed {
     other.0 == 0 or (other.0 > 0 and not comes_before(other, turn))
   }
@@ -77,7 +77,7 @@ pub proof fn passed_turns_are_first<First: Key + Owned, Second: Key + Owned>(
   reported: [Pair<First, Second>],
 ) {
   require threshold >= 1,
-    needs_one_round(rows),
+    is_one_round_enough(rows),
     are_the_passed_turns(rows, threshold, least_rise, passed)
   require passed.size == reported.size, every at, turn in passed { turn.1 == reported[at] }
   claim every turn in passed { turn.0 == 0 }
@@ -110,7 +110,7 @@ proof fn first_turns_are_all<First: Key + Owned, Second: Key + Owned>(
   passed: [Turn<First, Second>],
   reported: [Pair<First, Second>],
 ) {
-  require threshold >= 1, needs_one_round(rows), are_first_turns(passed, reported)
+  require threshold >= 1, is_one_round_enough(rows), are_first_turns(passed, reported)
   require are_the_rises(rows, threshold, least_rise, reported)
   claim are_the_passed_turns(rows, threshold, least_rise, passed)
 
@@ -134,7 +134,7 @@ pub proof fn rises_come_in_one_round<First: Key + Owned, Second: Key + Owned>(
   reported: [Pair<First, Second>],
 ) {
   require threshold >= 1,
-    needs_one_round(rows),
+    is_one_round_enough(rows),
     are_the_rises_of_all_rounds(rows, threshold, least_rise, reported)
   claim is_one_round(rows, threshold, least_rise, reported)
 
@@ -194,8 +194,8 @@ pub proof fn spots_are_unique<First: Key + Owned, Second: Key + Owned>(
 ) {
   require threshold >= 1,
     is_permutation(rows, shuffled),
-    needs_one_round(rows),
-    needs_one_round(shuffled)
+    is_one_round_enough(rows),
+    is_one_round_enough(shuffled)
   require are_the_rises(rows, threshold, least_rise, a),
     are_the_rises(shuffled, threshold, least_rise, b)
   claim (every place in a { b.has(place) }) and (every place in b { a.has(place) })

@@ -29,8 +29,8 @@ proof fn one_id_moves(
     sum_differs_at(
       range_list(0, weights.size),
       item,
-      at => share_under(weights, more, other, at),
-      at => share_under(weights, fewer, other, at),
+      at => weight_if_under(weights, more, other, at),
+      at => weight_if_under(weights, fewer, other, at),
     )
   }
 
@@ -56,11 +56,15 @@ proof fn sums_are_left(
     prove weight_left(weights, group.members, charged_to) <= group.total
     prove weight_left(baseline.expected, group.members, charged_to) >= 0
   } else {
-    sum_of_members(group.members, weights.size, item => share(weights, charged_to, item, none))
     sum_of_members(
       group.members,
       weights.size,
-      item => share(baseline.expected, charged_to, item, none),
+      item => weight_if_charged(weights, charged_to, item, none),
+    )
+    sum_of_members(
+      group.members,
+      weights.size,
+      item => weight_if_charged(baseline.expected, charged_to, item, none),
     )
     prove weight_under(weights, sums.ids_of, group.members_id)
       == weight_left(weights, group.members, charged_to)
