@@ -7,13 +7,11 @@
 part lemmas/charging
 
 import ./baseline { Baseline }
+import ./groups { Group, are_groups_of }
 import ./items { are_different_items, are_weights, members_weigh_less, sum_of_members, weight_of }
 import ./rules { stands_out }
+import ./trial { Trial }
 import ./watch { Watch, is_worth_watching }
-
-// `total` is the weight of all the members. Groups with the same `members_id` have the same
-// members.
-pub data Group { members: [Size], total: Int, members_id: Size }
 
 // A group that's reported, by its round and its position among the groups, and the weight that was
 // charged to it.
@@ -26,67 +24,63 @@ pub data Charges { lines: List<Line>, charged_to: List<Size?>, remainder: Int }
 pub data Tally { own: List<Int>, remainder: Int }
 
 // Reports each group whose items that are still uncharged stand out from the baseline, and charges
-// those items to it. If it `has_rounds`, the groups take their turns again until none is reported.
-internal fn charge(
-  weights: [Int],
-  baseline: Baseline,
-  groups: [Group],
-  has_rounds: Bool,
-  threshold: Int,
-) -> Charges {
-  proved require threshold >= 1 and are_groups_of(weights, groups) and baseline.is_for(weights)
-  proved require are_ids_right(groups)
+// those items to it.
+internal fn charge(trial: Trial) -> Charges {
+  proved require trial.is_valid()
   claim never panics
   claim terminates
 
   // Each item is charged to a reported group that has it or to the remainder, and nothing is lost.
-  claim result.is_balanced(weights) and result.keeps_to_members(groups)
-  claim result.lines.sum(line => line.own) + result.remainder == weights.sum()
+  claim result.is_balanced(trial.weights) and result.keeps_to_members(trial.groups)
+  claim result.lines.sum(line => line.own) + result.remainder == trial.weights.sum()
 
   // No group is reported for weight that was expected, or that's charged elsewhere.
-  claim result.lines_stand_out(baseline, threshold)
-  claim every line in result.lines { line.position < groups.size and line.own >= threshold }
-  claim result.remainder >= 0 and result.lines.size * threshold <= weights.sum()
+  claim result.lines_stand_out(trial)
+  claim every line in result.lines {
+    line.position < trial.groups.size and line.own >= trial.threshold
+  }
+
+  claim result.remainder >= 0 and result.lines.size * trial.threshold <= trial.weights.sum()
 
   // Lines are in the order of their turns, and each takes all that the earlier ones left.
-  claim result.takes_turns(groups)
+  claim result.takes_turns(trial.groups)
 
   // No group lets items that stand out go to later turns or to the remainder.
-  claim result.keeps_to_rounds(weights, baseline, groups, has_rounds, threshold)
+  claim result.keeps_to_rounds(trial)
 
   var charges = Charges {
     lines: [],
-    charged_to: List.filled(weights.size, none),
-    remainder: total_of(weights),
+    charged_to: List.filled(trial.weights.size, none),
+    remainder: total_of(trial.weights),
   }
 
   // A charged item's excess is set to 0, so that judging a group reads one number for each member.
-  var excesses = copy baseline.excesses
+  var excesses = copy trial.baseline.excesses
   var watch: Watch? = none, round: Size = 0
   loop {
     // The gate can work these out, but an importer's prover can't be relied on to.
-    invariant charges.is_right_until(weights, baseline, groups, threshold, round, 0)
-    invariant are_excesses_left(excesses, baseline, charges.charged_to)
-    invariant is_kept_up(watch, weights, baseline, groups, threshold, charges.charged_to)
-    invariant round <= charges.lines.size and (has_rounds or round == 0)
+    invariant charges.is_right_until(trial, round, 0)
+    invariant are_excesses_left(excesses, trial.baseline, charges.charged_to)
+    invariant is_kept_up(watch, trial, charges.charged_to)
+    invariant round <= charges.lines.size and (trial.has_rounds or round == 0)
 
     // Each round but the last takes some weight.
     decreases charges.remainder
 
     unexplained = charges.remainder
-    charges.take_round(edit excesses, edit watch, weights, baseline, groups, threshold, round)
-    if not has_rounds or charges.remainder >= unexplained { break }
+    charges.take_round(edit excesses, edit watch, trial, round)
+    if not trial.has_rounds or charges.remainder >= unexplained { break }
 
-    proof round_is_over(charges, weights, baseline, groups, threshold, round)
+    proof round_is_over(charges, trial, round)
     round += 1
-    if watch is none and is_worth_watching(groups, weights.size, threshold, round) {
-      watch = Watch.new(weights, baseline, groups, threshold, charges.charged_to)
+    if watch is none and is_worth_watching(trial, round) {
+      watch = Watch.new(trial, charges.charged_to)
     }
   }
 
-  proof last_round_is_over(charges, weights, baseline, groups, has_rounds, threshold, round)
-  proof charges_are_not_negative(weights, charges.charged_to)
-  proof sum_le(charges.lines, _ => threshold, line => line.own)
+  proof last_round_is_over(charges, trial, round)
+  proof charges_are_not_negative(trial.weights, charges.charged_to)
+  proof sum_le(charges.lines, _ => trial.threshold, line => line.own)
   charges
 }
 
@@ -95,22 +89,18 @@ fn Charges.take_round(
   edit self,
   edit excesses: [Int],
   edit watch: Watch?,
-  weights: [Int],
-  baseline: Baseline,
-  groups: [Group],
-  threshold: Int,
+  trial: Trial,
   round: Size,
 ) {
-  proved require threshold >= 1 and are_groups_of(weights, groups) and are_ids_right(groups)
-  proved require baseline.is_for(weights) and round <= @lines.size
-  proved require @is_right_until(weights, baseline, groups, threshold, round, 0)
-  proved require are_excesses_left(excesses, baseline, @charged_to)
-  proved require is_kept_up(watch, weights, baseline, groups, threshold, @charged_to)
+  proved require trial.is_valid() and round <= @lines.size
+  proved require @is_right_until(trial, round, 0)
+  proved require are_excesses_left(excesses, trial.baseline, @charged_to)
+  proved require is_kept_up(watch, trial, @charged_to)
   claim never panics
   claim terminates
-  claim @is_right_until(weights, baseline, groups, threshold, round, groups.size)
-  claim are_excesses_left(excesses, baseline, @charged_to)
-  claim is_kept_up(watch, weights, baseline, groups, threshold, @charged_to)
+  claim @is_right_until(trial, round, trial.groups.size)
+  claim are_excesses_left(excesses, trial.baseline, @charged_to)
+  claim is_kept_up(watch, trial, @charged_to)
   claim @remainder >= 0
   claim if @remainder < old @remainder {
     @lines.size > old @lines.size
@@ -121,10 +111,9 @@ fn Charges.take_round(
   spec earlier = self
   var start: Size = 0
   loop {
-    invariant start <= groups.size
-      and @is_right_until(weights, baseline, groups, threshold, round, start)
-    invariant are_excesses_left(excesses, baseline, @charged_to)
-    invariant is_kept_up(watch, weights, baseline, groups, threshold, @charged_to)
+    invariant start <= trial.groups.size and @is_right_until(trial, round, start)
+    invariant are_excesses_left(excesses, trial.baseline, @charged_to)
+    invariant is_kept_up(watch, trial, @charged_to)
 
     // The round has had a line just if `start` has moved.
     invariant if start > 0 {
@@ -133,42 +122,31 @@ fn Charges.take_round(
       @remainder == earlier.remainder and @lines == earlier.lines
     }
 
-    decreases groups.size - start
+    decreases trial.groups.size - start
 
     next = if edit watch is some(kept) {
-      kept.next_to_report(weights, baseline, groups, threshold, @charged_to, start)
+      kept.next_to_report(trial, @charged_to, start)
     } else {
-      @next_to_report(weights, baseline, excesses, groups, threshold, start)
+      @next_to_report(trial, excesses, start)
     }
 
-    proof failed_turns_miss_nothing(
-      self,
-      weights,
-      baseline,
-      groups,
-      threshold,
-      round,
-      start,
-      next else groups.size,
-    )
+    proof failed_turns_miss_nothing(self, trial, round, start, next else trial.groups.size)
     position = next else break
 
     spec before = self
-    members = groups[position].members
-    @add_line(weights, members, round, position)
+    members = trial.groups[position].members
+    @add_line(trial.weights, members, round, position)
     proof line_takes_what_is_left(
-      baseline.expected, members, before.charged_to, @charged_to, before.lines.size,
+      trial.baseline.expected, members, before.charged_to, @charged_to, before.lines.size,
     )
-    proof line_misses_nothing(before, self, weights, baseline, groups, threshold, round, position)
+    proof line_misses_nothing(before, self, trial, round, position)
     set_to_zero(edit excesses, members)
-    if edit watch is some(kept) {
-      kept.remove_all(weights, baseline, groups, threshold, members)
-    }
+    if edit watch is some(kept) { kept.remove_all(trial, members) }
 
     start = position + 1
   }
 
-  proof charges_are_not_negative(weights, @charged_to)
+  proof charges_are_not_negative(trial.weights, @charged_to)
 }
 
 // An importer that says `must not panic` can't always rule out an overflow inside `sum`.
@@ -205,79 +183,62 @@ const most_to_recount = 64
 
 // Returns the first position from `start` whose group's uncharged items stand out. Nothing is
 // charged meanwhile, so members that have failed once needn't be added up again.
-fn Charges.next_to_report(
-  self,
-  weights: [Int],
-  baseline: Baseline,
-  excesses: [Int],
-  groups: [Group],
-  threshold: Int,
-  start: Size,
-) -> Size? {
-  proved require threshold >= 1 and @charged_to.size == weights.size and start <= groups.size
-  proved require are_groups_of(weights, groups) and are_ids_right(groups)
-  proved require baseline.is_for(weights) and are_excesses_left(excesses, baseline, @charged_to)
+fn Charges.next_to_report(self, trial: Trial, excesses: [Int], start: Size) -> Size? {
+  proved require trial.is_valid()
+    and @charged_to.size == trial.weights.size
+    and start <= trial.groups.size
+  proved require are_excesses_left(excesses, trial.baseline, @charged_to)
   claim never panics
   claim is_first(
     result,
     start,
-    groups.size,
-    position => leaves_a_rise(weights, baseline, groups[position], threshold, @charged_to),
+    trial.groups.size,
+    position => leaves_a_rise(trial, trial.groups[position], @charged_to),
   )
 
   var failed = Set<Size>()
-  for position in start..groups.size {
+  for position in start..trial.groups.size {
     invariant every past in start..position {
-      not leaves_a_rise(weights, baseline, groups[past], threshold, @charged_to)
+      not leaves_a_rise(trial, trial.groups[past], @charged_to)
     }
 
-    invariant every group in groups {
-      if failed.has(group.members_id) {
-        not leaves_a_rise(weights, baseline, group, threshold, @charged_to)
-      }
+    invariant every group in trial.groups {
+      if failed.has(group.members_id) { not leaves_a_rise(trial, group, @charged_to) }
     }
 
-    group = groups[position]
+    group = trial.groups[position]
 
     // No part of a group has more excess than the whole group has weight.
-    proof weight_left_is_bounded(weights, group.members, @charged_to)
-    if group.total < threshold { continue }
+    proof weight_left_is_bounded(trial.weights, group.members, @charged_to)
+    if group.total < trial.threshold { continue }
     if group.members.size > most_to_recount and not failed.add(group.members_id) { continue }
-    if @should_report(weights, baseline, excesses, group, threshold) { return position }
+    if @should_report(trial, excesses, group) { return position }
   }
 
   none
 }
 
-// Only the proofs read `_weights`.
-fn Charges.should_report(
-  self,
-  _weights: [Int],
-  baseline: Baseline,
-  excesses: [Int],
-  group: Group,
-  threshold: Int,
-) -> Bool {
-  proved require threshold >= 1 and are_excesses_left(excesses, baseline, @charged_to)
-  proved require are_groups_of(_weights, [group]) and baseline.is_for(_weights)
+fn Charges.should_report(self, trial: Trial, excesses: [Int], group: Group) -> Bool {
+  proved require trial.is_valid() and are_excesses_left(excesses, trial.baseline, @charged_to)
+  proved require are_groups_of(trial.weights, [group])
   claim never panics
-  claim result == leaves_a_rise(_weights, baseline, group, threshold, @charged_to)
+  claim result == leaves_a_rise(trial, group, @charged_to)
 
   members = group.members
   var excess = 0
   for _at, item in members {
     invariant excess
-      == weight_left(_weights, members[.._at], @charged_to)
-        - weight_left(baseline.expected, members[.._at], @charged_to)
+      == weight_left(trial.weights, members[.._at], @charged_to)
+        - weight_left(trial.baseline.expected, members[.._at], @charged_to)
 
-    proof weight_left_is_bounded(_weights, members[.._at + 1], @charged_to)
-    proof weight_left_is_bounded(baseline.expected, members[.._at + 1], @charged_to)
+    proof weight_left_is_bounded(trial.weights, members[.._at + 1], @charged_to)
+    proof weight_left_is_bounded(trial.baseline.expected, members[.._at + 1], @charged_to)
     excess += excesses[item]
   }
 
-  if excess < threshold { return false }
-  baseline.least_rise == 0
-    or baseline.is_risen(excess, @uncharged_weight(baseline.expected, members))
+  if excess < trial.threshold { return false }
+  trial.baseline.least_rise == 0
+    or trial.baseline.is_risen(excess, @uncharged_weight(trial.baseline.expected, members))
 }
 
 fn Charges.uncharged_weight(self, weights: [Int], members: [Size]) -> Int {
@@ -375,48 +336,42 @@ internal fn Charges.tally(self, weights: [Int]) -> Tally {
   Tally { own, remainder }
 }
 
-// Returns `lowest` if that threshold gives at most `max_lines`. Otherwise it returns a higher one
-// that does, where 1 less doesn't.
+// Returns the trial's threshold if that gives at most `max_lines`. Otherwise it returns a higher
+// one that does, where 1 less doesn't.
 //
 // Where groups overlap or there's a least rise, a higher threshold can give more lines, so one
 // below the result may fit too. Ruling that out took minutes on deep paths, where this binary
 // search makes at most 64 passes.
-internal fn fitting_threshold(
-  weights: [Int],
-  baseline: Baseline,
-  groups: [Group],
-  has_rounds: Bool,
-  lowest: Int,
-  max_lines: Int,
-) -> Int {
-  proved require lowest >= 1 and max_lines >= 0 and are_groups_of(weights, groups)
-  proved require are_ids_right(groups) and baseline.is_for(weights)
+internal fn fitting_threshold(trial: Trial, max_lines: Int) -> Int {
+  proved require trial.is_valid() and max_lines >= 0
   claim never panics
   claim terminates
-  claim result >= lowest
-  claim if charge(weights, baseline, groups, has_rounds, result) returns charges {
+  claim result >= trial.threshold
+  claim if charge(Trial { ..trial, threshold: result }) returns charges {
     charges.lines.size <= max_lines
   }
 
-  claim (result == lowest)
-    == (charge(weights, baseline, groups, has_rounds, lowest).lines.size <= max_lines)
-  claim if result > lowest {
-    charge(weights, baseline, groups, has_rounds, result - 1).lines.size > max_lines
+  claim charge(trial) returns _
+  claim (result == trial.threshold) == (charge(trial).lines.size <= max_lines)
+  claim if result > trial.threshold {
+    charge(Trial { ..trial, threshold: result - 1 }) returns _
+      and charge(Trial { ..trial, threshold: result - 1 }).lines.size > max_lines
   }
 
-  if charge(weights, baseline, groups, has_rounds, lowest).lines.size <= max_lines { return lowest }
+  if charge(trial).lines.size <= max_lines { return trial.threshold }
 
-  var too_low = lowest, fitting = total_of(weights) + 1
+  var too_low = trial.threshold, fitting = total_of(trial.weights) + 1
   while fitting - too_low > 1 {
-    invariant lowest <= too_low < fitting
+    invariant trial.threshold <= too_low < fitting
+    invariant charge(Trial { ..trial, threshold: too_low }) returns _
 
     // The search starts above the total weight, where nothing is reported.
-    invariant fitting > weights.sum()
-      or charge(weights, baseline, groups, has_rounds, fitting).lines.size <= max_lines
+    invariant fitting > trial.weights.sum()
+      or charge(Trial { ..trial, threshold: fitting }).lines.size <= max_lines
     decreases fitting - too_low
 
     middle = too_low + (fitting - too_low) / 2
-    if charge(weights, baseline, groups, has_rounds, middle).lines.size <= max_lines {
+    if charge(Trial { ..trial, threshold: middle }).lines.size <= max_lines {
       fitting = middle
     } else {
       too_low = middle
@@ -428,53 +383,19 @@ internal fn fitting_threshold(
 
 // The claims above are written in these terms.
 
-// The weights are valid, and each group has different items and the right total.
-pub spec fn are_groups_of(weights: [Int], groups: [Group]) -> Bool {
-  are_weights(weights) and every group in groups {
-    are_different_items(group.members, weights.size)
-      and group.total == weight_of(weights, group.members)
-  }
-}
-
-pub spec fn are_ids_right(groups: [Group]) -> Bool {
-  opaque
-  every a in groups {
-    a.members_id < groups.size and every b in groups {
-      if a.members_id == b.members_id { a.members == b.members }
-    }
-  }
-}
-
 // The charges are right for the earlier rounds, and for this round's positions before `end`.
-spec fn Charges.is_right_until(
-  self,
-  weights: [Int],
-  baseline: Baseline,
-  groups: [Group],
-  threshold: Int,
-  round: Int,
-  end: Int,
-) -> Bool {
-  @is_balanced(weights)
-    and @lines.sum(line => line.own) + @remainder == weights.sum()
-    and @keeps_to_members(groups)
-    and @takes_turns(groups)
-    and @lines_stand_out(baseline, threshold)
-    and (every line in @lines { line.is_before(round, end) and line.own >= threshold })
-    and @missed_nothing_before(weights, baseline, groups, threshold, round, end)
+spec fn Charges.is_right_until(self, trial: Trial, round: Int, end: Int) -> Bool {
+  @is_balanced(trial.weights)
+    and @lines.sum(line => line.own) + @remainder == trial.weights.sum()
+    and @keeps_to_members(trial.groups)
+    and @takes_turns(trial.groups)
+    and @lines_stand_out(trial)
+    and (every line in @lines { line.is_before(round, end) and line.own >= trial.threshold })
+    and @missed_nothing_before(trial, round, end)
 }
 
-spec fn is_kept_up(
-  watch: Watch?,
-  weights: [Int],
-  baseline: Baseline,
-  groups: [Group],
-  threshold: Int,
-  charged_to: [Size?],
-) -> Bool {
-  if watch is some(kept) {
-    kept.is_right(weights, baseline, groups, threshold, charged_to)
-  }
+spec fn is_kept_up(watch: Watch?, trial: Trial, charged_to: [Size?]) -> Bool {
+  if watch is some(kept) { kept.is_right(trial, charged_to) }
 }
 
 spec fn are_excesses_left(excesses: [Int], baseline: Baseline, charged_to: [Size?]) -> Bool {
@@ -490,18 +411,12 @@ pub spec fn is_first(found: Size?, start: Int, end: Int, test: fn(Int) -> Bool) 
 }
 
 // The group's members that are still uncharged stand out.
-pub spec fn leaves_a_rise(
-  weights: [Int],
-  baseline: Baseline,
-  group: Group,
-  threshold: Int,
-  charged_to: [Size?],
-) -> Bool {
+pub spec fn leaves_a_rise(trial: Trial, group: Group, charged_to: [Size?]) -> Bool {
   stands_out(
-    weight_left(weights, group.members, charged_to),
-    weight_left(baseline.expected, group.members, charged_to),
-    threshold,
-    baseline.least_rise,
+    weight_left(trial.weights, group.members, charged_to),
+    weight_left(trial.baseline.expected, group.members, charged_to),
+    trial.threshold,
+    trial.baseline.least_rise,
   )
 }
 
@@ -536,10 +451,10 @@ pub spec fn Charges.is_balanced(self, weights: [Int]) -> Bool {
 }
 
 // The items that are charged to each line stand out.
-pub spec fn Charges.lines_stand_out(self, baseline: Baseline, threshold: Int) -> Bool {
+pub spec fn Charges.lines_stand_out(self, trial: Trial) -> Bool {
   every at, line in @lines {
-    expected = weight_charged(baseline.expected, @charged_to, at)
-    stands_out(line.own, expected, threshold, baseline.least_rise)
+    expected = weight_charged(trial.baseline.expected, @charged_to, at)
+    stands_out(line.own, expected, trial.threshold, trial.baseline.least_rise)
   }
 }
 
@@ -568,18 +483,11 @@ pub spec fn Line.is_before(self, round: Int, position: Int) -> Bool {
 }
 
 // Nothing was missed in any round, or else there was only one, and nothing was missed in that.
-pub spec fn Charges.keeps_to_rounds(
-  self,
-  weights: [Int],
-  baseline: Baseline,
-  groups: [Group],
-  has_rounds: Bool,
-  threshold: Int,
-) -> Bool {
-  (has_rounds or every line in @lines { line.round == 0 }) and every round: Int {
-    if round == 0 or (has_rounds and round > 0) {
-      every position, group in groups {
-        @misses_nothing(weights, baseline, group.members, round, position, threshold)
+pub spec fn Charges.keeps_to_rounds(self, trial: Trial) -> Bool {
+  (trial.has_rounds or every line in @lines { line.round == 0 }) and every round: Int {
+    if round == 0 or (trial.has_rounds and round > 0) {
+      every position, group in trial.groups {
+        @misses_nothing(trial, group.members, round, position)
       }
     }
   }
@@ -588,18 +496,16 @@ pub spec fn Charges.keeps_to_rounds(
 // The members that go to a later turn than this one, or to the remainder, don't stand out.
 pub spec fn Charges.misses_nothing(
   self,
-  weights: [Int],
-  baseline: Baseline,
+  trial: Trial,
   members: [Size],
   round: Int,
   position: Int,
-  threshold: Int,
 ) -> Bool {
   not stands_out(
-    @weight_left_after(weights, members, round, position),
-    @weight_left_after(baseline.expected, members, round, position),
-    threshold,
-    baseline.least_rise,
+    @weight_left_after(trial.weights, members, round, position),
+    @weight_left_after(trial.baseline.expected, members, round, position),
+    trial.threshold,
+    trial.baseline.least_rise,
   )
 }
 

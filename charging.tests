@@ -10,17 +10,17 @@ fn charge_against(
   least_rise: Int = 0,
 ) -> Charges {
   excesses = List.filled_by(weights.size, item => weights[item] - expected[item])
-  charge(
+  charge(Trial {
     weights,
-    Baseline { expected, excesses, least_rise },
-    List.filled_by(groups.size, at => Group {
+    baseline: Baseline { expected, excesses, least_rise },
+    groups: List.filled_by(groups.size, at => Group {
       members: groups[at],
       total: groups[at].sum(item => weights[item]),
       members_id: at,
     }),
-    true,
+    has_rounds: true,
     threshold,
-  )
+  })
 }
 
 test "a group is reported when it just reaches the threshold" {

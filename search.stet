@@ -1,7 +1,8 @@
 // Runs the whole search, for a call that has been accepted.
 
 import ./baseline { Baseline }
-import ./charging { Group, are_ids_right }
+import ./charging
+import ./groups { Group, are_ids_right }
 import ./hotspots { BaselineReport, BaselineSpot }
 import ./items { are_weights, weight_of }
 import ./lemmas/candidates { charges_are_right, charges_are_too_long, places_are_candidates }
@@ -9,6 +10,7 @@ import ./lemmas/one_round { is_one_round_enough }
 import ./paths { Paths }
 import ./places { heavy_columns, heavy_places }
 import ./rules { Row, has_too_many_rises, have_one_path }
+import ./trial { Trial }
 
 internal fn search<Item, First: Key + Copy + Owned, Second: Key + Copy + Owned, E>(
   items: [Item],
@@ -79,30 +81,19 @@ internal fn search<Item, First: Key + Copy + Owned, Second: Key + Copy + Owned, 
   has_rounds = is_anything_expected and not firsts.are_all_empty()
   prove has_rounds or is_one_round_enough(rows)
 
+  lowest = Trial { weights, baseline, groups, has_rounds, threshold }
   raised = match max_lines {
-    some(limit) =>
-      charging.fitting_threshold(weights, baseline, groups, has_rounds, threshold, limit)
+    some(limit) => charging.fitting_threshold(lowest, limit)
     none => threshold
   }
 
   proof if raised > threshold and max_lines is some(limit) {
-    charges_are_too_long(
-      rows, weights, baseline, threshold, groups, names, has_rounds, threshold, limit,
-    )
-    charges_are_too_long(
-      rows,
-      weights,
-      baseline,
-      threshold,
-      groups,
-      names,
-      has_rounds,
-      raised - 1,
-      limit,
-    )
+    charges_are_too_long(rows, names, threshold, lowest, limit)
+    charges_are_too_long(rows, names, threshold, Trial { ..lowest, threshold: raised - 1 }, limit)
   }
 
-  charges = charging.charge(weights, baseline, groups, has_rounds, raised)
+  trial = Trial { ..lowest, threshold: raised }
+  charges = charging.charge(trial)
   expected = charges.tally(baseline.expected)
   var spots = List<BaselineSpot<(List<First>, List<Second>)>>()
   for at, line in charges.lines {
@@ -128,18 +119,7 @@ internal fn search<Item, First: Key + Copy + Owned, Second: Key + Copy + Owned, 
   // The spots' own weights are the lines'.
   prove spots.map(spot => spot.own) == charges.lines.map(line => line.own)
   prove spots.map(spot => spot.expected_own) == expected.own
-  proof charges_are_right(
-    rows,
-    weights,
-    baseline,
-    threshold,
-    groups,
-    names,
-    has_rounds,
-    raised,
-    charges,
-    spots.map(spot => spot.place),
-  )
+  proof charges_are_right(rows, names, threshold, trial, charges, spots.map(spot => spot.place))
   BaselineReport {
     spots,
     remainder: charges.remainder,

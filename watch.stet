@@ -4,13 +4,12 @@
 
 part lemmas/watch
 
-import ./baseline { Baseline }
-import ./charging {
-  Group, are_groups_of, are_ids_right, is_first, leaves_a_rise, weight_if_charged, weight_left,
-}
+import ./charging { is_first, leaves_a_rise, weight_if_charged, weight_left }
+import ./groups { Group, are_groups_of }
 import ./items { are_different_items, are_weights, members_weigh_less, sum_of_members }
 import ./queue { Queue }
 import ./rules
+import ./trial { Trial }
 
 // Groups with the same `members_id` share their sums. One that weighs less than the threshold has
 // none.
@@ -27,18 +26,14 @@ data Sums { ids_of: List<List<Size>>, weight: List<Int>, expected: List<Int> }
 
 // A watch takes memory for each group that each item is in. So it's put off until there have been
 // as many rounds as the average item has groups, which few calls with deep paths ever reach.
-internal fn is_worth_watching(
-  groups: [Group],
-  item_count: Size,
-  threshold: Int,
-  rounds: Size,
-) -> Bool {
-  proved require are_ids_right(groups)
+internal fn is_worth_watching(trial: Trial, rounds: Size) -> Bool {
+  proved require trial.is_valid()
   claim never panics
 
-  var is_counted = List.filled(groups.size, false), room = i128(rounds) * i128(item_count)
-  for group in groups {
-    if group.total < threshold or is_counted[group.members_id] { continue }
+  var is_counted = List.filled(trial.groups.size, false)
+  var room = i128(rounds) * i128(trial.weights.size)
+  for group in trial.groups {
+    if group.total < trial.threshold or is_counted[group.members_id] { continue }
     is_counted[group.members_id] = true
     if group.members.size > room { return false }
     room -= group.members.size
@@ -47,93 +42,79 @@ internal fn is_worth_watching(
   true
 }
 
-internal fn Watch.new(
-  weights: [Int],
-  baseline: Baseline,
-  groups: [Group],
-  threshold: Int,
-  charged_to: [Size?],
-) -> Watch {
-  proved require are_groups_of(weights, groups) and are_ids_right(groups)
-  proved require baseline.is_for(weights) and charged_to.size == weights.size
+internal fn Watch.new(trial: Trial, charged_to: [Size?]) -> Watch {
+  proved require trial.is_valid() and charged_to.size == trial.weights.size
   claim never panics
-  claim result.is_right(weights, baseline, groups, threshold, charged_to)
+  claim result.is_right(trial, charged_to)
 
   var sums = Sums {
-    ids_of: List.filled(weights.size, List<Size>()),
-    weight: List.filled(groups.size, 0),
-    expected: List.filled(groups.size, 0),
+    ids_of: List.filled(trial.weights.size, List<Size>()),
+    weight: List.filled(trial.groups.size, 0),
+    expected: List.filled(trial.groups.size, 0),
   }
 
-  proof nothing_is_under(weights, sums.ids_of)
-  proof nothing_is_under(baseline.expected, sums.ids_of)
-  var positions_of = List.filled(groups.size, List<Size>()), due = Queue.new()
-  for position, group in groups {
-    invariant are_positions_of(positions_of, groups, threshold, position)
-    invariant are_due(due, sums, baseline, groups, threshold, position)
+  proof nothing_is_under(trial.weights, sums.ids_of)
+  proof nothing_is_under(trial.baseline.expected, sums.ids_of)
+  var positions_of = List.filled(trial.groups.size, List<Size>()), due = Queue.new()
+  for position, group in trial.groups {
+    invariant are_positions_of(positions_of, trial, position)
+    invariant are_due(due, sums, trial, position)
     invariant every id, positions in positions_of {
       if positions.size == 0 {
         every ids in sums.ids_of { not ids.has(id) }
       } else {
         positions[0] < position
-          and groups[positions[0]].members_id == id
-          and groups[positions[0]].total >= threshold
+          and trial.groups[positions[0]].members_id == id
+          and trial.groups[positions[0]].total >= trial.threshold
       }
     }
 
-    invariant every done in groups[..position] {
-      if done.total >= threshold { sums.follows(done, charged_to) }
+    invariant every done in trial.groups[..position] {
+      if done.total >= trial.threshold { sums.follows(done, charged_to) }
     }
 
-    if group.total < threshold { continue }
+    if group.total < trial.threshold { continue }
     id = group.members_id
-    if positions_of[id].is_empty() { sums.add_group(weights, baseline, group, charged_to) }
+    if positions_of[id].is_empty() { sums.add_group(trial, group, charged_to) }
     positions_of[id].push(position)
-    if sums.stands_out(baseline, id, threshold) { due.add(position) }
+    if sums.stands_out(trial, id) { due.add(position) }
   }
 
   Watch { sums, positions_of, due }
 }
 
 // Returns the first position from `start` whose group's uncharged items stand out. Only the proofs
-// read `_weights` and `_charged_to`.
+// read `_charged_to`.
 internal fn Watch.next_to_report(
   edit self,
-  _weights: [Int],
-  baseline: Baseline,
-  groups: [Group],
-  threshold: Int,
+  trial: Trial,
   _charged_to: [Size?],
   start: Size,
 ) -> Size? {
-  proved require are_groups_of(_weights, groups)
-    and are_ids_right(groups)
-    and baseline.is_for(_weights)
-  proved require @is_right(_weights, baseline, groups, threshold, _charged_to)
+  proved require trial.is_valid() and @is_right(trial, _charged_to)
   claim never panics
   claim terminates
-  claim @is_right(_weights, baseline, groups, threshold, _charged_to)
+  claim @is_right(trial, _charged_to)
   claim is_first(
     result,
     start,
-    groups.size,
-    position => leaves_a_rise(_weights, baseline, groups[position], threshold, _charged_to),
+    trial.groups.size,
+    position => leaves_a_rise(trial, trial.groups[position], _charged_to),
   )
 
-  prove every group in groups {
-    @sums.shows_a_rise(baseline, group, threshold)
-      == leaves_a_rise(_weights, baseline, group, threshold, _charged_to)
+  prove every group in trial.groups {
+    @sums.shows_a_rise(trial, group) == leaves_a_rise(trial, group, _charged_to)
   } by {
-    sums_are_left(@sums, _weights, baseline, group, threshold, _charged_to)
+    sums_are_left(@sums, trial, group, _charged_to)
   }
 
   loop {
-    invariant are_due(@due, @sums, baseline, groups, threshold, groups.size)
+    invariant are_due(@due, @sums, trial, trial.groups.size)
     decreases @due.size()
 
     position = @due.pop_from(start) else return none
-    group = groups[position]
-    if group.total >= threshold and @sums.stands_out(baseline, group.members_id, threshold) {
+    group = trial.groups[position]
+    if group.total >= trial.threshold and @sums.stands_out(trial, group.members_id) {
       @due.add(position)
       return position
     }
@@ -141,82 +122,61 @@ internal fn Watch.next_to_report(
 }
 
 // Takes the items that a line has been charged with out of the sums.
-internal fn Watch.remove_all(
-  edit self,
-  weights: [Int],
-  baseline: Baseline,
-  groups: [Group],
-  threshold: Int,
-  members: [Size],
-) {
-  proved require are_weights(weights)
-    and baseline.is_for(weights)
-    and every item in members { item < weights.size }
-  proved require @is_sound(weights, baseline, groups, threshold)
+internal fn Watch.remove_all(edit self, trial: Trial, members: [Size]) {
+  proved require trial.is_valid() and every item in members { item < trial.weights.size }
+  proved require @is_sound(trial)
   claim never panics
   claim terminates
-  claim @is_sound(weights, baseline, groups, threshold)
+  claim @is_sound(trial)
   claim @has_removed(old self, members)
 
-  for item in members { @remove(weights, baseline, groups, threshold, item) }
+  for item in members { @remove(trial, item) }
 }
 
 // Takes an item out of the sums of all its groups. Any that then stand out become due.
-fn Watch.remove(
-  edit self,
-  weights: [Int],
-  baseline: Baseline,
-  _groups: [Group],
-  threshold: Int,
-  item: Size,
-) {
-  proved require are_weights(weights) and baseline.is_for(weights) and item < weights.size
-  proved require @is_sound(weights, baseline, _groups, threshold)
+fn Watch.remove(edit self, trial: Trial, item: Size) {
+  proved require trial.is_valid() and item < trial.weights.size
+  proved require @is_sound(trial)
   claim never panics
   claim terminates
-  claim @is_sound(weights, baseline, _groups, threshold)
+  claim @is_sound(trial)
   claim @sums.ids_of[item].size == 0
   claim every other, ids in old @sums.ids_of { other == item or @sums.ids_of[other] == ids }
 
   while @sums.ids_of[item].last() is some(id) {
     // Only one id's sums change at a time, so only its positions can become due.
-    invariant @is_sound(weights, baseline, _groups, threshold)
+    invariant @is_sound(trial)
     decreases @sums.ids_of[item].size
 
-    was_due = @sums.stands_out(baseline, id, threshold)
-    @sums.remove_last(weights, baseline, item)
-    if not was_due and @sums.stands_out(baseline, id, threshold) { @due.add_all(@positions_of[id]) }
+    was_due = @sums.stands_out(trial, id)
+    @sums.remove_last(trial, item)
+    if not was_due and @sums.stands_out(trial, id) { @due.add_all(@positions_of[id]) }
   }
 }
 
-fn Sums.stands_out(self, baseline: Baseline, id: Size, threshold: Int) -> Bool {
+fn Sums.stands_out(self, trial: Trial, id: Size) -> Bool {
   proved require id < @weight.size
     and @expected.size == @weight.size
     and @weight[id] >= 0
     and @expected[id] >= 0
   claim never panics
-  claim result == rules.stands_out(@weight[id], @expected[id], threshold, baseline.least_rise)
+  claim result
+    == rules.stands_out(@weight[id], @expected[id], trial.threshold, trial.baseline.least_rise)
 
   excess = @weight[id] - @expected[id]
-  excess >= threshold and baseline.is_risen(excess, @expected[id])
+  excess >= trial.threshold and trial.baseline.is_risen(excess, @expected[id])
 }
 
 // Counts a group's uncharged items under its id, which has none yet.
-fn Sums.add_group(
-  edit self,
-  weights: [Int],
-  baseline: Baseline,
-  group: Group,
-  charged_to: [Size?],
-) {
+fn Sums.add_group(edit self, trial: Trial, group: Group, charged_to: [Size?]) {
   spec id = group.members_id
-  proved require are_groups_of(weights, [group])
-    and baseline.is_for(weights)
-    and charged_to.size == weights.size
-  proved require @is_right(weights, baseline) and group.members_id < @weight.size
+  proved require trial.is_valid()
+    and are_groups_of(trial.weights, [group])
+    and charged_to.size == trial.weights.size
+  proved require @is_right(trial) and group.members_id < @weight.size
   proved require every ids in @ids_of { not ids.has(id) }
   claim never panics
-  claim @is_right(weights, baseline) and @weight.size == old @weight.size
+  claim @is_right(trial) and @weight.size == old @weight.size
   claim @follows(group, charged_to) and @differs_only_at(old self, id)
 
   for _at, item in group.members {
@@ -224,72 +184,59 @@ fn Sums.add_group(
       ids.has(id) == (group.members[.._at].has(other) and charged_to[other] is none)
     }
 
-    if charged_to[item] is none { @add(weights, baseline, item, group.members_id) }
+    if charged_to[item] is none { @add(trial, item, group.members_id) }
   }
 }
 
-fn Sums.add(edit self, weights: [Int], baseline: Baseline, item: Size, id: Size) {
-  proved require are_weights(weights) and baseline.is_for(weights) and @is_right(weights, baseline)
-  proved require item < weights.size and id < @weight.size and not @ids_of[item].has(id)
+fn Sums.add(edit self, trial: Trial, item: Size, id: Size) {
+  proved require trial.is_valid() and @is_right(trial)
+  proved require item < trial.weights.size and id < @weight.size and not @ids_of[item].has(id)
   claim never panics
-  claim @is_right(weights, baseline) and @differs_only_at(old self, id)
+  claim @is_right(trial) and @differs_only_at(old self, id)
   claim every other, ids in old @ids_of { @ids_of[other].has(id) == (other == item or ids.has(id)) }
 
   spec before = @ids_of
   @ids_of[item].push(id)
-  proof one_id_moves(weights, before, @ids_of, item, id)
-  proof one_id_moves(baseline.expected, before, @ids_of, item, id)
-  @weight[id] += weights[item]
-  @expected[id] += baseline.expected[item]
+  proof one_id_moves(trial.weights, before, @ids_of, item, id)
+  proof one_id_moves(trial.baseline.expected, before, @ids_of, item, id)
+  @weight[id] += trial.weights[item]
+  @expected[id] += trial.baseline.expected[item]
 }
 
 // Stops counting an item under the last of its ids.
-fn Sums.remove_last(edit self, weights: [Int], baseline: Baseline, item: Size) {
-  proved require are_weights(weights) and baseline.is_for(weights) and @is_right(weights, baseline)
-  proved require item < weights.size and @ids_of[item].size > 0
+fn Sums.remove_last(edit self, trial: Trial, item: Size) {
+  proved require trial.is_valid() and @is_right(trial)
+  proved require item < trial.weights.size and @ids_of[item].size > 0
   claim never panics
-  claim @is_right(weights, baseline)
+  claim @is_right(trial)
   claim @differs_only_at(old self, (old @ids_of)[item][(old @ids_of)[item].size - 1])
   claim @ids_of[item].size < (old @ids_of)[item].size
   claim every other, ids in old @ids_of { other == item or @ids_of[other] == ids }
 
   spec before = @ids_of
   id = @ids_of[item].pop() else never
-  proof one_id_moves(weights, @ids_of, before, item, id)
-  proof one_id_moves(baseline.expected, @ids_of, before, item, id)
-  @weight[id] -= weights[item]
-  @expected[id] -= baseline.expected[item]
+  proof one_id_moves(trial.weights, @ids_of, before, item, id)
+  proof one_id_moves(trial.baseline.expected, @ids_of, before, item, id)
+  @weight[id] -= trial.weights[item]
+  @expected[id] -= trial.baseline.expected[item]
 }
 
 // The claims above are written in these terms.
 
 // The watch is sound, and its sums are over just the items that are uncharged.
-pub spec fn Watch.is_right(
-  self,
-  weights: [Int],
-  baseline: Baseline,
-  groups: [Group],
-  threshold: Int,
-  charged_to: [Size?],
-) -> Bool {
-  @is_sound(weights, baseline, groups, threshold) and every group in groups {
-    if group.total >= threshold { @sums.follows(group, charged_to) }
+pub spec fn Watch.is_right(self, trial: Trial, charged_to: [Size?]) -> Bool {
+  @is_sound(trial) and every group in trial.groups {
+    if group.total >= trial.threshold { @sums.follows(group, charged_to) }
   }
 }
 
 // The sums are right for the items that they're over, and each group that they show a rise in is
 // due.
-pub spec fn Watch.is_sound(
-  self,
-  weights: [Int],
-  baseline: Baseline,
-  groups: [Group],
-  threshold: Int,
-) -> Bool {
-  @sums.is_right(weights, baseline)
-    and @sums.weight.size == groups.size
-    and are_positions_of(@positions_of, groups, threshold, groups.size)
-    and are_due(@due, @sums, baseline, groups, threshold, groups.size)
+pub spec fn Watch.is_sound(self, trial: Trial) -> Bool {
+  @sums.is_right(trial)
+    and @sums.weight.size == trial.groups.size
+    and are_positions_of(@positions_of, trial, trial.groups.size)
+    and are_due(@due, @sums, trial, trial.groups.size)
 }
 
 pub spec fn Watch.has_removed(self, before: Watch, members: [Size]) -> Bool {
@@ -299,54 +246,43 @@ pub spec fn Watch.has_removed(self, before: Watch, members: [Size]) -> Bool {
 }
 
 // Of the first `count` positions, each that has sums is listed under its id.
-spec fn are_positions_of(
-  positions_of: [List<Size>],
-  groups: [Group],
-  threshold: Int,
-  count: Int,
-) -> Bool {
-  positions_of.size == groups.size
+spec fn are_positions_of(positions_of: [List<Size>], trial: Trial, count: Int) -> Bool {
+  positions_of.size == trial.groups.size
     and (every positions in positions_of {
-      every position in positions { position < groups.size }
+      every position in positions { position < trial.groups.size }
     })
-    and every position, group in groups {
-      group.members_id < groups.size
-        and if position < count and group.total >= threshold {
+    and every position, group in trial.groups {
+      group.members_id < trial.groups.size
+        and if position < count and group.total >= trial.threshold {
           positions_of[group.members_id].has(position)
         }
     }
 }
 
 // Of the first `count` positions, each whose sums show a rise is due.
-spec fn are_due(
-  due: Queue,
-  sums: Sums,
-  baseline: Baseline,
-  groups: [Group],
-  threshold: Int,
-  count: Int,
-) -> Bool {
+spec fn are_due(due: Queue, sums: Sums, trial: Trial, count: Int) -> Bool {
   (every position: Size {
-    if due.has(position) { position < groups.size }
+    if due.has(position) { position < trial.groups.size }
   })
-    and every position, group in groups {
-      if position < count and sums.shows_a_rise(baseline, group, threshold) { due.has(position) }
+    and every position, group in trial.groups {
+      if position < count and sums.shows_a_rise(trial, group) { due.has(position) }
     }
 }
 
-spec fn Sums.shows_a_rise(self, baseline: Baseline, group: Group, threshold: Int) -> Bool {
+spec fn Sums.shows_a_rise(self, trial: Trial, group: Group) -> Bool {
   (weight, expected) =
     (@weight.get(group.members_id) else 0, @expected.get(group.members_id) else 0)
-  group.total >= threshold and rules.stands_out(weight, expected, threshold, baseline.least_rise)
+  group.total >= trial.threshold
+    and rules.stands_out(weight, expected, trial.threshold, trial.baseline.least_rise)
 }
 
-spec fn Sums.is_right(self, weights: [Int], baseline: Baseline) -> Bool {
-  @ids_of.size == weights.size
+spec fn Sums.is_right(self, trial: Trial) -> Bool {
+  @ids_of.size == trial.weights.size
     and @expected.size == @weight.size
     and (every ids in @ids_of { are_different_items(ids, @weight.size) })
     and every id in 0..@weight.size {
-      @weight[id] == weight_under(weights, @ids_of, id)
-        and @expected[id] == weight_under(baseline.expected, @ids_of, id)
+      @weight[id] == weight_under(trial.weights, @ids_of, id)
+        and @expected[id] == weight_under(trial.baseline.expected, @ids_of, id)
         and @weight[id] >= 0
         and @expected[id] >= 0
     }

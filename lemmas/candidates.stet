@@ -6,16 +6,15 @@ import ../rules {
   are_the_rises_of_all_rounds, comes_before, contains, expected_at, goes_before, has_too_many_rises,
   have_one_path, own_expected, own_weight, stands_out_at, total_expected, total_weight, weight_at,
 }
-import ../baseline { Baseline }
-import ../charging {
-  Charges, Group, are_groups_of, are_ids_right, charge, weight_if_charged, weight_charged,
-}
+import ../charging { Charges, charge, weight_charged, weight_if_charged }
+import ../groups { Group, are_groups_of }
 import ./comparing { one_is_too_long, own_was_left, ties_are_apart }
 import ./one_round { is_one_round_enough, second_turn_fails }
 import ./one_path { lower_is_too_long }
 import ../items { are_different_items, sum_by_position, sum_of_members, weight_of, weight_where }
 import ../paths { Paths }
 import ../places { Place, has_heavy_places }
+import ../trial { Trial }
 
 // The groups have the items of the places in `names`, in the order of their turns. Each place that
 // weighs at least `lowest` has one that stands for it.
@@ -133,25 +132,40 @@ pub proof fn places_are_candidates<First: Key + Copy + Owned, Second: Key + Copy
   }
 }
 
+// The trial is of the rows' candidates, which were listed for a threshold of `lowest`, and it has
+// all the rounds that they need.
+pub spec fn is_trial_of<First: Key + Copy + Owned, Second: Key + Copy + Owned>(
+  rows: [Row<First, Second>],
+  names: [Pair<First, Second>],
+  lowest: Int,
+  trial: Trial,
+) -> Bool {
+  trial.is_valid()
+    and 1 <= lowest <= trial.threshold
+    and trial.weights == rows.map(row => row.weight)
+    and trial.baseline.expected == rows.map(row => row.expected)
+    and names.size == trial.groups.size
+    and are_candidates(rows, trial.weights, lowest, trial.groups, names)
+    and (trial.has_rounds or is_one_round_enough(rows))
+}
+
 // What `charge` claims, where `reported` has the names of the lines.
 pub spec fn is_charged<First: Key + Copy + Owned, Second: Key + Copy + Owned>(
-  weights: [Int],
-  baseline: Baseline,
-  groups: [Group],
   names: [Pair<First, Second>],
-  has_rounds: Bool,
-  threshold: Int,
+  trial: Trial,
   charges: Charges,
   reported: [Pair<First, Second>],
 ) -> Bool {
-  charges.is_balanced(weights)
-    and charges.keeps_to_members(groups)
-    and charges.takes_turns(groups)
-    and charges.keeps_to_rounds(weights, baseline, groups, has_rounds, threshold)
-    and charges.lines_stand_out(baseline, threshold)
+  charges.is_balanced(trial.weights)
+    and charges.keeps_to_members(trial.groups)
+    and charges.takes_turns(trial.groups)
+    and charges.keeps_to_rounds(trial)
+    and charges.lines_stand_out(trial)
     and reported.size == charges.lines.size
     and every at, line in charges.lines {
-      line.own >= threshold and line.position < names.size and reported[at] == names[line.position]
+      line.own >= trial.threshold
+        and line.position < names.size
+        and reported[at] == names[line.position]
     }
 }
 
@@ -170,47 +184,40 @@ spec fn are_turns_of_lines<First: Key + Copy + Owned, Second: Key + Copy + Owned
 
 pub proof fn charges_are_right<First: Key + Copy + Owned, Second: Key + Copy + Owned>(
   rows: [Row<First, Second>],
-  weights: [Int],
-  baseline: Baseline,
-  lowest: Int,
-  groups: [Group],
   names: [Pair<First, Second>],
-  has_rounds: Bool,
-  threshold: Int,
+  lowest: Int,
+  trial: Trial,
   charges: Charges,
   reported: [Pair<First, Second>],
 ) {
-  require 1 <= lowest <= threshold, are_candidates(rows, weights, lowest, groups, names)
-  require baseline.is_for(weights), baseline.expected == rows.map(row => row.expected)
-  require is_charged(weights, baseline, groups, names, has_rounds, threshold, charges, reported)
-  require has_rounds or is_one_round_enough(rows)
+  require is_trial_of(rows, names, lowest, trial)
+  require is_charged(names, trial, charges, reported)
 
-  spec expected = baseline.expected
-  claim are_the_rises_of_all_rounds(rows, threshold, baseline.least_rise, reported)
+  spec expected = trial.baseline.expected
+  claim are_the_rises_of_all_rounds(rows, trial.threshold, trial.baseline.least_rise, reported)
   claim are_charged_to_the_first(rows, reported, charges.charged_to)
   claim every at, line in charges.lines {
     line.own == own_weight(rows, reported, reported[at])
       and weight_charged(expected, charges.charged_to, at)
         == own_expected(rows, reported, reported[at])
-      and groups[line.position].total == total_weight(rows, reported[at])
-      and weight_of(expected, groups[line.position].members) == total_expected(rows, reported[at])
+      and trial.groups[line.position].total == total_weight(rows, reported[at])
+      and weight_of(expected, trial.groups[line.position].members)
+        == total_expected(rows, reported[at])
   }
 
   passed = charges.lines.map(line => (Int(line.round), names[line.position]))
-  lines_are_the_passed_turns(
-    rows, weights, baseline, lowest, groups, names, has_rounds, threshold, charges, reported,
-    passed,
-  )
+  lines_are_the_passed_turns(rows, names, lowest, trial, charges, reported, passed)
 
   // These are the turns that the rules say there have to be.
-  turns_give_the_rises(rows, threshold, baseline.least_rise, reported, passed)
-  items_go_to_the_first(rows, weights, groups, names, charges, reported)
-  own_is_charged(rows, weights, expected, charges, reported)
+  turns_give_the_rises(rows, trial.threshold, trial.baseline.least_rise, reported, passed)
+  items_go_to_the_first(rows, trial.weights, trial.groups, names, charges, reported)
+  own_is_charged(rows, trial.weights, expected, charges, reported)
   prove every at, line in charges.lines {
-    groups[line.position].total == total_weight(rows, reported[at])
-      and weight_of(expected, groups[line.position].members) == total_expected(rows, reported[at])
+    trial.groups[line.position].total == total_weight(rows, reported[at])
+      and weight_of(expected, trial.groups[line.position].members)
+        == total_expected(rows, reported[at])
   } by {
-    group_has_total(rows, weights, expected, groups[line.position], reported[at])
+    group_has_total(rows, trial.weights, expected, trial.groups[line.position], reported[at])
   }
 }
 
@@ -228,84 +235,64 @@ proof fn turns_give_the_rises<First: Key + Copy + Owned, Second: Key + Copy + Ow
 
 proof fn lines_are_the_passed_turns<First: Key + Copy + Owned, Second: Key + Copy + Owned>(
   rows: [Row<First, Second>],
-  weights: [Int],
-  baseline: Baseline,
-  lowest: Int,
-  groups: [Group],
   names: [Pair<First, Second>],
-  has_rounds: Bool,
-  threshold: Int,
+  lowest: Int,
+  trial: Trial,
   charges: Charges,
   reported: [Pair<First, Second>],
   passed: [Turn<First, Second>],
 ) {
-  require 1 <= lowest <= threshold, are_candidates(rows, weights, lowest, groups, names)
-  require baseline.is_for(weights), baseline.expected == rows.map(row => row.expected)
-  require is_charged(weights, baseline, groups, names, has_rounds, threshold, charges, reported)
-  require has_rounds or is_one_round_enough(rows), are_turns_of_lines(charges, names, passed)
+  require is_trial_of(rows, names, lowest, trial)
+  require is_charged(names, trial, charges, reported)
+  require are_turns_of_lines(charges, names, passed)
 
-  spec (expected, rise) = (baseline.expected, baseline.least_rise)
-  claim are_the_passed_turns(rows, threshold, rise, passed) and are_listed_by_turn(reported, passed)
+  spec (expected, rise) = (trial.baseline.expected, trial.baseline.least_rise)
+  claim are_the_passed_turns(rows, trial.threshold, rise, passed)
+    and are_listed_by_turn(reported, passed)
 
-  items_go_to_the_first(rows, weights, groups, names, charges, reported)
-  own_is_charged(rows, weights, expected, charges, reported)
+  items_go_to_the_first(rows, trial.weights, trial.groups, names, charges, reported)
+  own_is_charged(rows, trial.weights, expected, charges, reported)
   prove are_listed_by_turn(reported, passed)
-  prove every at, turn in passed { stands_out_at(rows, threshold, rise, passed, turn) } by {
+  prove every at, turn in passed { stands_out_at(rows, trial.threshold, rise, passed, turn) } by {
     own_was_left(rows, reported, passed, at)
   }
 
   prove every turn: Turn<First, Second> {
-    turn.0 < 0 or passed.has(turn) or not stands_out_at(rows, threshold, rise, passed, turn)
+    turn.0 < 0 or passed.has(turn) or not stands_out_at(rows, trial.threshold, rise, passed, turn)
   } by {
-    if turn.0 == 0 or (turn.0 > 0 and has_rounds) {
-      no_turn_is_missed(
-        rows, weights, baseline, lowest, groups, names, threshold, charges, reported, passed, turn,
-      )
+    if turn.0 == 0 or (turn.0 > 0 and trial.has_rounds) {
+      no_turn_is_missed(rows, names, lowest, trial, charges, reported, passed, turn)
     } else if turn.0 > 0 {
-      no_turn_is_missed(
-        rows,
-        weights,
-        baseline,
-        lowest,
-        groups,
-        names,
-        threshold,
-        charges,
-        reported,
-        passed,
-        (0, turn.1),
-      )
-      second_turn_fails(rows, threshold, rise, passed, turn)
+      no_turn_is_missed(rows, names, lowest, trial, charges, reported, passed, (0, turn.1))
+      second_turn_fails(rows, trial.threshold, rise, passed, turn)
     }
   }
 }
 
 proof fn no_turn_is_missed<First: Key + Copy + Owned, Second: Key + Copy + Owned>(
   rows: [Row<First, Second>],
-  weights: [Int],
-  baseline: Baseline,
-  lowest: Int,
-  groups: [Group],
   names: [Pair<First, Second>],
-  threshold: Int,
+  lowest: Int,
+  trial: Trial,
   charges: Charges,
   reported: [Pair<First, Second>],
   passed: [Turn<First, Second>],
   turn: Turn<First, Second>,
 ) {
-  require 1 <= lowest <= threshold, are_candidates(rows, weights, lowest, groups, names)
-  require baseline.is_for(weights), baseline.expected == rows.map(row => row.expected)
+  require is_trial_of(rows, names, lowest, trial)
   require are_charged_to_the_first(rows, reported, charges.charged_to)
   require are_turns_of_lines(charges, names, passed), are_listed_by_turn(reported, passed)
-  require every at, group in groups {
-    charges.misses_nothing(weights, baseline, group.members, turn.0, at, threshold)
+  require every at, group in trial.groups {
+    charges.misses_nothing(trial, group.members, turn.0, at)
   }
 
-  claim passed.has(turn) or not stands_out_at(rows, threshold, baseline.least_rise, passed, turn)
+  claim passed.has(turn)
+    or not stands_out_at(rows, trial.threshold, trial.baseline.least_rise, passed, turn)
 
   if not passed.has(turn) and names.find_where(name => stands_for(rows, name, turn.1)) is some(at) {
     left_was_left_by_group(
-      rows, weights, baseline.expected, groups, names, charges, reported, passed, turn, at,
+      rows, trial.weights, trial.baseline.expected, trial.groups, names, charges, reported, passed,
+      turn, at,
     )
   }
 }
@@ -486,37 +473,26 @@ proof fn left_after_by_item(
 // If charging the candidates gives too many lines, so would any right report.
 pub proof fn charges_are_too_long<First: Key + Copy + Owned, Second: Key + Copy + Owned>(
   rows: [Row<First, Second>],
-  weights: [Int],
-  baseline: Baseline,
-  lowest: Int,
-  groups: [Group],
   names: [Pair<First, Second>],
-  has_rounds: Bool,
-  threshold: Int,
+  lowest: Int,
+  trial: Trial,
   max_lines: Int,
 ) {
-  require 1 <= lowest <= threshold, are_candidates(rows, weights, lowest, groups, names)
-  require weights == rows.map(row => row.weight),
-    are_groups_of(weights, groups),
-    are_ids_right(groups),
-    names.size == groups.size
-  require baseline.is_for(weights), baseline.expected == rows.map(row => row.expected)
-  require has_rounds or is_one_round_enough(rows)
-  require charge(weights, baseline, groups, has_rounds, threshold).lines.size > max_lines
+  require is_trial_of(rows, names, lowest, trial)
+  require charge(trial).lines.size > max_lines
 
-  spec rise = baseline.least_rise
-  claim has_too_many_rises(rows, threshold, rise, max_lines)
+  spec rise = trial.baseline.least_rise
+  claim has_too_many_rises(rows, trial.threshold, rise, max_lines)
   claim if have_one_path(rows) and rise == 0 {
-    every lower in 1..threshold + 1 { has_too_many_rises(rows, lower, 0, max_lines) }
+    every lower in 1..trial.threshold + 1 { has_too_many_rises(rows, lower, 0, max_lines) }
   }
 
-  charges = charge(weights, baseline, groups, has_rounds, threshold)
+  charges = charge(trial)
   reported = charges.lines.map(line => names[line.position])
   passed = charges.lines.map(line => (Int(line.round), names[line.position]))
-  lines_are_the_passed_turns(
-    rows, weights, baseline, lowest, groups, names, has_rounds, threshold, charges, reported,
-    passed,
-  )
-  one_is_too_long(rows, threshold, rise, max_lines, passed)
-  if have_one_path(rows) and rise == 0 { lower_is_too_long(rows, threshold, max_lines, passed) }
+  lines_are_the_passed_turns(rows, names, lowest, trial, charges, reported, passed)
+  one_is_too_long(rows, trial.threshold, rise, max_lines, passed)
+  if have_one_path(rows) and rise == 0 {
+    lower_is_too_long(rows, trial.threshold, max_lines, passed)
+  }
 }

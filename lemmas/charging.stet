@@ -84,49 +84,36 @@ proof fn the_rest_is_left_after(
 }
 
 // Nothing was missed in the earlier rounds, or at this round's positions before `end`.
-spec fn Charges.missed_nothing_before(
-  self,
-  weights: [Int],
-  baseline: Baseline,
-  groups: [Group],
-  threshold: Int,
-  round: Int,
-  end: Int,
-) -> Bool {
+spec fn Charges.missed_nothing_before(self, trial: Trial, round: Int, end: Int) -> Bool {
   opaque
   every past in 0..round + 1 {
-    every position, group in groups {
-      if past < round or position < end {
-        @misses_nothing(weights, baseline, group.members, past, position, threshold)
-      }
+    every position, group in trial.groups {
+      if past < round or position < end { @misses_nothing(trial, group.members, past, position) }
     }
   }
 }
 
 proof fn failed_turns_miss_nothing(
   charges: Charges,
-  weights: [Int],
-  baseline: Baseline,
-  groups: [Group],
-  threshold: Int,
+  trial: Trial,
   round: Int,
   start: Int,
   end: Int,
 ) {
-  require charges.is_balanced(weights), baseline.expected.size == weights.size
-  require 0 <= start <= end <= groups.size,
+  require charges.is_balanced(trial.weights), trial.baseline.expected.size == trial.weights.size
+  require 0 <= start <= end <= trial.groups.size,
     every line in charges.lines { line.is_before(round, start) }
-  require charges.missed_nothing_before(weights, baseline, groups, threshold, round, start)
+  require charges.missed_nothing_before(trial, round, start)
   require every position in start..end {
-    not leaves_a_rise(weights, baseline, groups[position], threshold, charges.charged_to)
+    not leaves_a_rise(trial, trial.groups[position], charges.charged_to)
   }
 
-  claim charges.missed_nothing_before(weights, baseline, groups, threshold, round, end)
+  claim charges.missed_nothing_before(trial, round, end)
 
   prove every position in start..end {
-    charges.misses_nothing(weights, baseline, groups[position].members, round, position, threshold)
+    charges.misses_nothing(trial, trial.groups[position].members, round, position)
   } by {
-    the_rest_is_left_after(charges, weights, groups[position].members, round, position)
+    the_rest_is_left_after(charges, trial.weights, trial.groups[position].members, round, position)
   }
 }
 
@@ -134,39 +121,34 @@ proof fn failed_turns_miss_nothing(
 proof fn line_misses_nothing(
   before: Charges,
   after: Charges,
-  weights: [Int],
-  baseline: Baseline,
-  groups: [Group],
-  threshold: Int,
+  trial: Trial,
   round: Int,
   position: Int,
 ) {
-  require threshold >= 1, 0 <= position < groups.size, before.is_balanced(weights)
-  require before.missed_nothing_before(weights, baseline, groups, threshold, round, position)
+  require trial.threshold >= 1, 0 <= position < trial.groups.size, before.is_balanced(trial.weights)
+  require before.missed_nothing_before(trial, round, position)
   require every line in before.lines { line.is_before(round, position) }
   require after.lines.size == before.lines.size + 1,
     after.lines[..before.lines.size] == before.lines
   require after.lines[before.lines.size].round == round,
     after.lines[before.lines.size].position == position
-  require after.charged_to.size == weights.size,
-    every item in groups[position].members { item < weights.size }
+  require after.charged_to.size == trial.weights.size,
+    every item in trial.groups[position].members { item < trial.weights.size }
   require every item, line in before.charged_to {
     after.charged_to[item]
-      == if line is none and groups[position].members.has(item) {
+      == if line is none and trial.groups[position].members.has(item) {
         some(before.lines.size)
       } else {
         line
       }
   }
 
-  claim after.missed_nothing_before(weights, baseline, groups, threshold, round, position + 1)
+  claim after.missed_nothing_before(trial, round, position + 1)
 
-  prove every item in groups[position].members { after.is_charged_by(item, round, position) }
+  prove every item in trial.groups[position].members { after.is_charged_by(item, round, position) }
   prove every past in 0..round + 1 {
-    every at, group in groups {
-      if past < round or at < position {
-        after.misses_nothing(weights, baseline, group.members, past, at, threshold)
-      }
+    every at, group in trial.groups {
+      if past < round or at < position { after.misses_nothing(trial, group.members, past, at) }
     }
   } by {
     prove every item in group.members {
@@ -175,44 +157,31 @@ proof fn line_misses_nothing(
   }
 }
 
-proof fn round_is_over(
-  charges: Charges,
-  weights: [Int],
-  baseline: Baseline,
-  groups: [Group],
-  threshold: Int,
-  round: Int,
-) {
-  require charges.missed_nothing_before(weights, baseline, groups, threshold, round, groups.size)
-  claim charges.missed_nothing_before(weights, baseline, groups, threshold, round + 1, 0)
+proof fn round_is_over(charges: Charges, trial: Trial, round: Int) {
+  require charges.missed_nothing_before(trial, round, trial.groups.size)
+  claim charges.missed_nothing_before(trial, round + 1, 0)
 }
 
 // After a round that reports nothing, each later one would find just what that did.
-proof fn last_round_is_over(
-  charges: Charges,
-  weights: [Int],
-  baseline: Baseline,
-  groups: [Group],
-  has_rounds: Bool,
-  threshold: Int,
-  round: Int,
-) {
-  require charges.is_balanced(weights), baseline.expected.size == weights.size, round >= 0
-  require charges.missed_nothing_before(weights, baseline, groups, threshold, round, groups.size)
+proof fn last_round_is_over(charges: Charges, trial: Trial, round: Int) {
+  require charges.is_balanced(trial.weights),
+    trial.baseline.expected.size == trial.weights.size,
+    round >= 0
+  require charges.missed_nothing_before(trial, round, trial.groups.size)
   require every line in charges.lines {
-    if has_rounds { line.round < round } else { line.round == 0 }
+    if trial.has_rounds { line.round < round } else { line.round == 0 }
   }
 
-  claim charges.keeps_to_rounds(weights, baseline, groups, has_rounds, threshold)
+  claim charges.keeps_to_rounds(trial)
 
   prove every later: Int {
-    every position, group in groups {
-      if has_rounds and later > round {
-        charges.misses_nothing(weights, baseline, group.members, later, position, threshold)
+    every position, group in trial.groups {
+      if trial.has_rounds and later > round {
+        charges.misses_nothing(trial, group.members, later, position)
       }
     }
   } by {
-    prove charges.misses_nothing(weights, baseline, group.members, round, position, threshold)
-    the_rest_is_left_after(charges, weights, group.members, round, position)
+    prove charges.misses_nothing(trial, group.members, round, position)
+    the_rest_is_left_after(charges, trial.weights, group.members, round, position)
   }
 }

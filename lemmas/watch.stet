@@ -37,38 +37,32 @@ proof fn one_id_moves(
   claim 0 <= weight_under(weights, fewer, id) and weight_under(weights, more, id) <= weights.sum()
 }
 
-proof fn sums_are_left(
-  sums: Sums,
-  weights: [Int],
-  baseline: Baseline,
-  group: Group,
-  threshold: Int,
-  charged_to: [Size?],
-) {
-  require weights.size <= 1 << 56, are_groups_of(weights, [group]), baseline.is_for(weights)
-  require sums.is_right(weights, baseline), group.members_id < sums.weight.size
-  require group.total < threshold or sums.follows(group, charged_to)
-  claim sums.shows_a_rise(baseline, group, threshold)
-    == leaves_a_rise(weights, baseline, group, threshold, charged_to)
+proof fn sums_are_left(sums: Sums, trial: Trial, group: Group, charged_to: [Size?]) {
+  require trial.weights.size <= 1 << 56,
+    are_groups_of(trial.weights, [group]),
+    trial.baseline.is_for(trial.weights)
+  require sums.is_right(trial), group.members_id < sums.weight.size
+  require group.total < trial.threshold or sums.follows(group, charged_to)
+  claim sums.shows_a_rise(trial, group) == leaves_a_rise(trial, group, charged_to)
 
-  if group.total < threshold {
-    members_weigh_less(baseline.expected, group.members)
-    prove weight_left(weights, group.members, charged_to) <= group.total
-    prove weight_left(baseline.expected, group.members, charged_to) >= 0
+  if group.total < trial.threshold {
+    members_weigh_less(trial.baseline.expected, group.members)
+    prove weight_left(trial.weights, group.members, charged_to) <= group.total
+    prove weight_left(trial.baseline.expected, group.members, charged_to) >= 0
   } else {
     sum_of_members(
       group.members,
-      weights.size,
-      item => weight_if_charged(weights, charged_to, item, none),
+      trial.weights.size,
+      item => weight_if_charged(trial.weights, charged_to, item, none),
     )
     sum_of_members(
       group.members,
-      weights.size,
-      item => weight_if_charged(baseline.expected, charged_to, item, none),
+      trial.weights.size,
+      item => weight_if_charged(trial.baseline.expected, charged_to, item, none),
     )
-    prove weight_under(weights, sums.ids_of, group.members_id)
-      == weight_left(weights, group.members, charged_to)
-    prove weight_under(baseline.expected, sums.ids_of, group.members_id)
-      == weight_left(baseline.expected, group.members, charged_to)
+    prove weight_under(trial.weights, sums.ids_of, group.members_id)
+      == weight_left(trial.weights, group.members, charged_to)
+    prove weight_under(trial.baseline.expected, sums.ids_of, group.members_id)
+      == weight_left(trial.baseline.expected, group.members, charged_to)
   }
 }
