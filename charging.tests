@@ -1,3 +1,5 @@
+import ./charges { Line, Tally }
+
 fn charge_lists(weights: [Int], groups: [List<Size>], threshold: Int) -> Charges {
   charge_against(weights, List.filled(weights.size, 0), groups, threshold)
 }

@@ -6,7 +6,7 @@ pub module
 part against
 
 import ./baseline { Baseline }
-import ./charging { weight_charged }
+import ./charges { weight_charged }
 import ./items { total_limit }
 import ./lemmas/one_round { rises_are_spots, rises_come_in_one_round, too_many_rises_are_too_long }
 import ./lemmas/one_path { spots_have_one_path }

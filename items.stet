@@ -1,7 +1,26 @@
-// The limit on weights, and terms for claims about lists of item numbers.
+// The limit on weights, their total, and terms for claims about lists of item numbers.
 
 // Weights have to add up to less than this, so that some threshold is above their total.
 pub const total_limit = Int.max_value()
+
+// An importer that says `must not panic` can't always rule out an overflow inside `sum`.
+internal fn total_of(weights: [Int]) -> Int {
+  proved require are_weights(weights)
+  claim never panics
+  claim result == weights.sum()
+
+  proof running_totals_fit(weights)
+  var total = 0
+  for _at, weight in weights {
+    invariant total == weights[.._at].sum()
+
+    // The next total is in range too.
+    prove 0 <= weights[.._at + 1].sum() <= weights.sum()
+    total += weight
+  }
+
+  total
+}
 
 pub spec fn are_different_items(items: [Size], count: Int) -> Bool {
   items.all_distinct(item => item) and every item in items { item < count }
@@ -58,4 +77,9 @@ pub proof fn members_weigh_less(weights: [Int], members: [Size]) {
   claim 0 <= weight_of(weights, members) <= weights.sum()
 
   sum_of_members(members, weights.size, item => weights.get(item) else 0)
+}
+
+proof fn running_totals_fit(weights: [Int]) {
+  require are_weights(weights)
+  claim every count in 0..weights.size + 1 { 0 <= weights[..count].sum() <= weights.sum() }
 }

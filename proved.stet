@@ -16,7 +16,7 @@ import ./lemmas/one_round {
   rises_are_spots, rises_come_in_one_round, spots_are_unique, weights_agree,
 }
 import ./lemmas/one_path { spots_have_one_path }
-import ./charging { weight_charged, weight_if_charged }
+import ./charges { weight_charged, weight_if_charged }
 import ./items { sum_by_position }
 
 pub type Item = Row<Text, Text> where it.expected == 0

@@ -1,7 +1,8 @@
 // Runs the whole search, for a call that has been accepted.
 
 import ./baseline { Baseline }
-import ./charging
+import ./charging { charge }
+import ./fitting { fitting_threshold }
 import ./groups { Group, are_ids_right }
 import ./hotspots { BaselineReport, BaselineSpot }
 import ./items { are_weights, weight_of }
@@ -83,7 +84,7 @@ internal fn search<Item, First: Key + Copy + Owned, Second: Key + Copy + Owned, 
 
   lowest = Trial { weights, baseline, groups, has_rounds, threshold }
   raised = match max_lines {
-    some(limit) => charging.fitting_threshold(lowest, limit)
+    some(limit) => fitting_threshold(lowest, limit)
     none => threshold
   }
 
@@ -93,7 +94,7 @@ internal fn search<Item, First: Key + Copy + Owned, Second: Key + Copy + Owned, 
   }
 
   trial = Trial { ..lowest, threshold: raised }
-  charges = charging.charge(trial)
+  charges = charge(trial)
   expected = charges.tally(baseline.expected)
   var spots = List<BaselineSpot<(List<First>, List<Second>)>>()
   for at, line in charges.lines {

@@ -4,7 +4,7 @@
 
 part lemmas/watch
 
-import ./charging { is_first, leaves_a_rise, weight_if_charged, weight_left }
+import ./charges { weight_if_charged, weight_left }
 import ./groups { Group, are_groups_of }
 import ./items { are_different_items, are_weights, members_weigh_less, sum_of_members }
 import ./queue { Queue }
@@ -95,15 +95,10 @@ internal fn Watch.next_to_report(
   claim never panics
   claim terminates
   claim @is_right(trial, _charged_to)
-  claim is_first(
-    result,
-    start,
-    trial.groups.size,
-    position => leaves_a_rise(trial, trial.groups[position], _charged_to),
-  )
+  claim trial.is_next(result, start, _charged_to)
 
   prove every group in trial.groups {
-    @sums.shows_a_rise(trial, group) == leaves_a_rise(trial, group, _charged_to)
+    @sums.shows_a_rise(trial, group) == trial.leaves_a_rise(group, _charged_to)
   } by {
     sums_are_left(@sums, trial, group, _charged_to)
   }

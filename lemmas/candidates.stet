@@ -6,7 +6,8 @@ import ../rules {
   are_the_rises_of_all_rounds, comes_before, contains, expected_at, goes_before, has_too_many_rises,
   have_one_path, own_expected, own_weight, stands_out_at, total_expected, total_weight, weight_at,
 }
-import ../charging { Charges, charge, weight_charged, weight_if_charged }
+import ../charges { Charges, weight_charged, weight_if_charged }
+import ../charging { charge, keeps_to_rounds, lines_stand_out, misses_nothing }
 import ../groups { Group, are_groups_of }
 import ./comparing { one_is_too_long, own_was_left, ties_are_apart }
 import ./one_round { is_one_round_enough, second_turn_fails }
@@ -159,8 +160,8 @@ pub spec fn is_charged<First: Key + Copy + Owned, Second: Key + Copy + Owned>(
   charges.is_balanced(trial.weights)
     and charges.keeps_to_members(trial.groups)
     and charges.takes_turns(trial.groups)
-    and charges.keeps_to_rounds(trial)
-    and charges.lines_stand_out(trial)
+    and keeps_to_rounds(charges, trial)
+    and lines_stand_out(charges, trial)
     and reported.size == charges.lines.size
     and every at, line in charges.lines {
       line.own >= trial.threshold
@@ -283,7 +284,7 @@ proof fn no_turn_is_missed<First: Key + Copy + Owned, Second: Key + Copy + Owned
   require are_charged_to_the_first(rows, reported, charges.charged_to)
   require are_turns_of_lines(charges, names, passed), are_listed_by_turn(reported, passed)
   require every at, group in trial.groups {
-    charges.misses_nothing(trial, group.members, turn.0, at)
+    misses_nothing(charges, trial, group.members, turn.0, at)
   }
 
   claim passed.has(turn)

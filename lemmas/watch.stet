@@ -43,7 +43,7 @@ proof fn sums_are_left(sums: Sums, trial: Trial, group: Group, charged_to: [Size
     trial.baseline.is_for(trial.weights)
   require sums.is_right(trial), group.members_id < sums.weight.size
   require group.total < trial.threshold or sums.follows(group, charged_to)
-  claim sums.shows_a_rise(trial, group) == leaves_a_rise(trial, group, charged_to)
+  claim sums.shows_a_rise(trial, group) == trial.leaves_a_rise(group, charged_to)
 
   if group.total < trial.threshold {
     members_weigh_less(trial.baseline.expected, group.members)
