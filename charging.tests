@@ -1,4 +1,6 @@
+import ./baseline { Baseline }
 import ./charges { Line, Tally }
+import ./groups { Group }
 
 fn charge_lists(weights: [Int], groups: [List<Size>], threshold: Int) -> Charges {
   charge_against(weights, List.filled(weights.size, 0), groups, threshold)

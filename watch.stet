@@ -85,12 +85,7 @@ internal fn Watch.new(trial: Trial, charged_to: [Size?]) -> Watch {
 
 // Returns the first position from `start` whose group's uncharged items stand out. Only the proofs
 // read `_charged_to`.
-internal fn Watch.next_to_report(
-  edit self,
-  trial: Trial,
-  _charged_to: [Size?],
-  start: Size,
-) -> Size? {
+internal fn Watch.first_due(edit self, trial: Trial, _charged_to: [Size?], start: Size) -> Size? {
   proved require trial.is_valid() and @is_right(trial, _charged_to)
   claim never panics
   claim terminates
