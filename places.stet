@@ -6,6 +6,7 @@
 
 part lemmas/places
 
+import ./groups { Group, are_ids_right }
 import ./items {
   are_alike, are_different_items, are_weights, sum_of_members, weight_of, weight_where,
 }
@@ -16,15 +17,9 @@ import ./paths { Branch, Paths }
 // the list of the one before it.
 pub data Column { first_depth: Size, items: Frozen<List<Size>>, is_repeat: Bool }
 
-// `members` are the items that lie in the place. There's at least one. Places that differ only by
+// The group has the items that lie in the place. There's at least one. Places that differ only by
 // steps at which no paths fork have the same `members_id`.
-pub data Place {
-  first_depth: Size,
-  second_depth: Size,
-  total: Int,
-  members: [Size],
-  members_id: Size,
-}
+pub data Place { first_depth: Size, second_depth: Size, group: Group }
 
 // Returns a column for each branch of the first hierarchy that weighs at least `threshold`.
 internal fn heavy_columns<First: Key + Copy + Owned, Second: Key + Copy + Owned>(
@@ -113,7 +108,7 @@ internal fn heavy_places<First: Key + Copy + Owned, Second: Key + Copy + Owned>(
   claim every place in result { place.is_group(weights) and place.is_whole(_firsts, seconds) }
   claim has_heavy_places(result, _firsts, seconds, weights, labels, threshold)
   claim result.sorted((a, b) => a.goes_before(b))
-  claim have_right_ids(result)
+  claim are_ids_right(result.map(place => place.group))
 
   var places = List<Place>(), branches = List<Branch>()
   for _at, column in columns {
@@ -139,19 +134,18 @@ internal fn heavy_places<First: Key + Copy + Owned, Second: Key + Copy + Owned>(
       invariant every done in 0..next { places[before.size + done].is_cut(column, branches[done]) }
 
       members_id = if column.is_repeat {
-        places[places.size - branches.size].members_id
+        places[places.size - branches.size].group.members_id
       } else if is_repeat_at(branches, next) {
-        places[places.size - 1].members_id
+        places[places.size - 1].group.members_id
       } else {
         places.size
       }
 
+      members = column.items[branch.start..branch.end]
       place = Place {
         first_depth: column.first_depth,
         second_depth: branch.depth,
-        total: branch.total,
-        members: column.items[branch.start..branch.end],
-        members_id,
+        group: Group { members, total: branch.total, members_id },
       }
 
       proof place_is_whole(_firsts, seconds, column, branch, place)
@@ -185,12 +179,13 @@ internal fn Place.paths<First: Key + Copy + Owned, Second: Key + Copy + Owned>(
   firsts: Paths<First>,
   seconds: Paths<Second>,
 ) -> (List<First>, List<Second>) {
-  proved require @members.size > 0 and @members[0] < firsts.item_count() == seconds.item_count()
+  proved require @group.members.size > 0
+    and @group.members[0] < firsts.item_count() == seconds.item_count()
   proved require @is_whole(firsts, seconds)
   claim never panics
   claim result.0 == @first(firsts) and result.1 == @second(seconds)
 
-  (firsts.prefix(@members[0], @first_depth), seconds.prefix(@members[0], @second_depth))
+  (firsts.prefix(@group.members[0], @first_depth), seconds.prefix(@group.members[0], @second_depth))
 }
 
 // The claims above are written in these terms.
@@ -205,19 +200,10 @@ pub spec fn Column.is_sorted<Second: Key + Copy + Owned>(self, seconds: Paths<Se
   are_different_items(@items, seconds.item_count()) and seconds.is_sorted(@items)
 }
 
-pub spec fn have_right_ids(places: [Place]) -> Bool {
-  opaque
-  every a in places {
-    a.members_id < places.size and every b in places {
-      if a.members_id == b.members_id { a.members == b.members }
-    }
-  }
-}
-
 pub spec fn Place.is_group(self, weights: [Int]) -> Bool {
-  @members.size > 0
-    and are_different_items(@members, weights.size)
-    and @total == weight_of(weights, @members)
+  @group.members.size > 0
+    and are_different_items(@group.members, weights.size)
+    and @group.total == weight_of(weights, @group.members)
 }
 
 // The start of the first path that a column's items share.
@@ -262,11 +248,11 @@ pub spec fn has_heavy_columns<First: Key + Copy + Owned>(
 }
 
 pub spec fn Place.first<First: Key + Copy + Owned>(self, firsts: Paths<First>) -> [First] {
-  firsts.path(@members.first() else 0).first_items(@first_depth)
+  firsts.path(@group.members.first() else 0).first_items(@first_depth)
 }
 
 pub spec fn Place.second<Second: Key + Copy + Owned>(self, seconds: Paths<Second>) -> [Second] {
-  seconds.path(@members.first() else 0).first_items(@second_depth)
+  seconds.path(@group.members.first() else 0).first_items(@second_depth)
 }
 
 // The members are just the items that lie in both of the place's paths.
@@ -278,7 +264,7 @@ pub spec fn Place.is_whole<First: Key + Copy + Owned, Second: Key + Copy + Owned
   @first(firsts).size == @first_depth
     and @second(seconds).size == @second_depth
     and every item in 0..firsts.item_count() {
-      @members.has(item)
+      @group.members.has(item)
         == (firsts.lies_in(item, @first(firsts)) and seconds.lies_in(item, @second(seconds)))
     }
 }
@@ -295,9 +281,10 @@ pub spec fn Place.stands_for<First: Key + Copy + Owned, Second: Key + Copy + Own
 ) -> Bool {
   @first_depth >= first.size
     and @second_depth >= second.size
-    and ((@first_depth, @second_depth) == (first.size, second.size) or are_alike(labels, @members))
+    and ((@first_depth, @second_depth) == (first.size, second.size)
+      or are_alike(labels, @group.members))
     and every item in 0..firsts.item_count() {
-      if firsts.lies_in(item, first) and seconds.lies_in(item, second) { @members.has(item) }
+      if firsts.lies_in(item, first) and seconds.lies_in(item, second) { @group.members.has(item) }
     }
 }
 

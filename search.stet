@@ -3,7 +3,6 @@
 import ./baseline { Baseline }
 import ./charging { charge }
 import ./fitting { fitting_threshold }
-import ./groups { Group, are_ids_right }
 import ./hotspots { BaselineReport, BaselineSpot }
 import ./items { are_weights, weight_of }
 import ./lemmas/candidates { charges_are_right, charges_are_too_long, places_are_candidates }
@@ -66,13 +65,7 @@ internal fn search<Item, First: Key + Copy + Owned, Second: Key + Copy + Owned, 
   labels = if is_anything_expected { firsts.labels(seconds) } else { [] }
   columns = heavy_columns(firsts, seconds, weights, labels, threshold)
   places = heavy_places(columns, firsts, seconds, weights, labels, threshold)
-  groups = places.map(place => Group {
-    members: place.members,
-    total: place.total,
-    members_id: place.members_id,
-  })
-
-  prove are_ids_right(groups)
+  groups = places.map(place => place.group)
   spec names = places.map(place => (place.first(firsts), place.second(seconds)))
   proof places_are_candidates(
     rows, weights, labels, threshold, firsts, seconds, places, groups, names,
@@ -112,8 +105,8 @@ internal fn search<Item, First: Key + Copy + Owned, Second: Key + Copy + Owned, 
       place: place.paths(firsts, seconds),
       own: line.own,
       expected_own: expected.own[at],
-      total: place.total,
-      expected_total: baseline.expected_of(place.members),
+      total: place.group.total,
+      expected_total: baseline.expected_of(place.group.members),
     })
   }
 

@@ -107,7 +107,7 @@ pub proof fn places_are_candidates<First: Key + Copy + Owned, Second: Key + Copy
   require are_groups_of(weights, groups), groups.size == places.size, names.size == places.size
   require every position, place in places {
     place.is_whole(firsts, seconds)
-      and groups[position].members == place.members
+      and groups[position].members == place.group.members
       and names[position].0 == place.first(firsts)
       and names[position].1 == place.second(seconds)
   }

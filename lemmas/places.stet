@@ -58,7 +58,7 @@ spec fn Place.is_cut(self, column: Column, branch: Branch) -> Bool {
   branch.start < branch.end <= column.items.size
     and @first_depth == column.first_depth
     and @second_depth == branch.depth
-    and @members == column.items[branch.start..branch.end]
+    and @group.members == column.items[branch.start..branch.end]
 }
 
 spec fn are_cuts(places: [Place], column: Column, branches: [Branch]) -> Bool {
@@ -68,14 +68,15 @@ spec fn are_cuts(places: [Place], column: Column, branches: [Branch]) -> Bool {
 // Until the places are sorted, an id is the position of a place with the same members.
 spec fn are_ids_positions(places: [Place]) -> Bool {
   every place in places {
-    place.members_id < places.size and places[place.members_id].members == place.members
+    place.group.members_id < places.size
+      and places[place.group.members_id].group.members == place.group.members
   }
 }
 
 proof fn ids_stay_right(unsorted: [Place], places: [Place]) {
   require are_ids_positions(unsorted), places.size == unsorted.size
   require every place in places { unsorted.has(place) }
-  claim have_right_ids(places)
+  claim are_ids_right(places.map(place => place.group))
 }
 
 proof fn place_is_whole<First: Key + Copy + Owned, Second: Key + Copy + Owned>(
@@ -100,10 +101,10 @@ spec fn Place.covers<Second: Key + Copy + Owned>(
 ) -> Bool {
   @first_depth == column.first_depth
     and @second_depth >= second.size
-    and (@second_depth == second.size or are_alike(labels, @members))
-    and (every item in @members { column.items.has(item) })
+    and (@second_depth == second.size or are_alike(labels, @group.members))
+    and (every item in @group.members { column.items.has(item) })
     and every item in column.items {
-      if seconds.lies_in(item, second) { @members.has(item) }
+      if seconds.lies_in(item, second) { @group.members.has(item) }
     }
 }
 
