@@ -52,14 +52,14 @@ internal fn charge(trial: Trial) -> Charges {
     // The gate can work these out, but an importer's prover can't be relied on to.
     invariant is_right_until(charges, trial, round, 0)
     invariant finder.is_right(trial, charges.charged_to)
-    invariant round <= charges.lines.size and (trial.has_rounds or round == 0)
+    invariant round <= charges.lines.size and (trial.kind.has_rounds or round == 0)
 
     // Each round but the last takes some weight.
     decreases charges.remainder
 
     unexplained = charges.remainder
     take_round(edit charges, edit finder, trial, round)
-    if not trial.has_rounds or charges.remainder >= unexplained { break }
+    if not trial.kind.has_rounds or charges.remainder >= unexplained { break }
 
     proof round_is_over(charges, trial, round)
     round += 1
@@ -144,8 +144,8 @@ pub spec fn lines_stand_out(charges: Charges, trial: Trial) -> Bool {
 
 // Nothing was missed in any round, or else there was only one, and nothing was missed in that.
 pub spec fn keeps_to_rounds(charges: Charges, trial: Trial) -> Bool {
-  (trial.has_rounds or every line in charges.lines { line.round == 0 }) and every round: Int {
-    if round == 0 or (trial.has_rounds and round > 0) {
+  (trial.kind.has_rounds or every line in charges.lines { line.round == 0 }) and every round: Int {
+    if round == 0 or (trial.kind.has_rounds and round > 0) {
       every position, group in trial.groups {
         misses_nothing(charges, trial, group.members, round, position)
       }

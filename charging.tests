@@ -22,7 +22,7 @@ fn charge_against(
       total: groups[at].sum(item => weights[item]),
       members_id: at,
     }),
-    has_rounds: true,
+    kind: :two_paths_against,
     threshold,
   })
 }

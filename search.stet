@@ -5,6 +5,7 @@ import ./charging { charge }
 import ./fitting { fitting_threshold }
 import ./hotspots { BaselineReport, BaselineSpot }
 import ./items { are_weights, weight_of }
+import ./kind { kind_of }
 import ./lemmas/candidates { charges_are_right, charges_are_too_long, places_are_candidates }
 import ./lemmas/one_round { is_one_round_enough }
 import ./paths { Paths }
@@ -58,11 +59,8 @@ internal fn search<Item, First: Key + Copy + Owned, Second: Key + Copy + Owned, 
     seconds.push(second_path(item))
   }
 
-  // A place that has just the same items as a deeper one can only be reported if a spot in between
-  // took some of those items, and so raised the excess or the rise of the rest. That takes some
-  // expected weight, and items whose paths differ.
-  is_anything_expected = baseline.expected.any(expected => expected > 0)
-  labels = if is_anything_expected { firsts.labels(seconds) } else { [] }
+  kind = kind_of(baseline, firsts)
+  labels = if kind.has_labels { firsts.labels(seconds) } else { [] }
   columns = heavy_columns(firsts, seconds, weights, labels, threshold)
   places = heavy_places(columns, firsts, seconds, weights, labels, threshold)
   groups = places.map(place => place.group)
@@ -71,11 +69,9 @@ internal fn search<Item, First: Key + Copy + Owned, Second: Key + Copy + Owned, 
     rows, weights, labels, threshold, firsts, seconds, places, groups, names,
   )
 
-  // A spot can only uncover a rise by taking expected weight from a place that it doesn't contain.
-  has_rounds = is_anything_expected and not firsts.are_all_empty()
-  prove has_rounds or is_one_round_enough(rows)
+  prove kind.has_rounds or is_one_round_enough(rows)
 
-  lowest = Trial { weights, baseline, groups, has_rounds, threshold }
+  lowest = Trial { weights, baseline, groups, kind, threshold }
   raised = match max_lines {
     some(limit) => fitting_threshold(lowest, limit)
     none => threshold

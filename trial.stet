@@ -3,18 +3,12 @@
 import ./baseline { Baseline }
 import ./charges { weight_left }
 import ./groups { Group, are_groups_of, are_ids_right }
+import ./kind { Kind }
 import ./rules { stands_out }
 
 // The groups, in the order of their turns, and all that they're judged by. Fitting a report takes
-// one trial for each threshold. If it `has_rounds`, the groups take their turns again until none is
-// reported.
-pub data Trial {
-  weights: [Int],
-  baseline: Baseline,
-  groups: [Group],
-  has_rounds: Bool,
-  threshold: Int,
-}
+// one trial for each threshold.
+pub data Trial { weights: [Int], baseline: Baseline, groups: [Group], kind: Kind, threshold: Int }
 
 // Claims about a trial are written in these terms.
 

@@ -147,7 +147,7 @@ pub spec fn is_trial_of<First: Key + Copy + Owned, Second: Key + Copy + Owned>(
     and trial.baseline.expected == rows.map(row => row.expected)
     and names.size == trial.groups.size
     and are_candidates(rows, trial.weights, lowest, trial.groups, names)
-    and (trial.has_rounds or is_one_round_enough(rows))
+    and (trial.kind.has_rounds or is_one_round_enough(rows))
 }
 
 // What `charge` claims, where `reported` has the names of the lines.
@@ -261,7 +261,7 @@ proof fn lines_are_the_passed_turns<First: Key + Copy + Owned, Second: Key + Cop
   prove every turn: Turn<First, Second> {
     turn.0 < 0 or passed.has(turn) or not stands_out_at(rows, trial.threshold, rise, passed, turn)
   } by {
-    if turn.0 == 0 or (turn.0 > 0 and trial.has_rounds) {
+    if turn.0 == 0 or (turn.0 > 0 and trial.kind.has_rounds) {
       no_turn_is_missed(rows, names, lowest, trial, charges, reported, passed, turn)
     } else if turn.0 > 0 {
       no_turn_is_missed(rows, names, lowest, trial, charges, reported, passed, (0, turn.1))

@@ -90,14 +90,14 @@ proof fn last_round_is_over(charges: Charges, trial: Trial, round: Int) {
     round >= 0
   require missed_nothing_before(charges, trial, round, trial.groups.size)
   require every line in charges.lines {
-    if trial.has_rounds { line.round < round } else { line.round == 0 }
+    if trial.kind.has_rounds { line.round < round } else { line.round == 0 }
   }
 
   claim keeps_to_rounds(charges, trial)
 
   prove every later: Int {
     every position, group in trial.groups {
-      if trial.has_rounds and later > round {
+      if trial.kind.has_rounds and later > round {
         misses_nothing(charges, trial, group.members, later, position)
       }
     }
