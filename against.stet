@@ -195,14 +195,69 @@ pub fn find_crossed_against<Item, First: Key + Copy + Owned, Second: Key + Copy 
   lowest = lifted_to_share(threshold, least_share, base)
   excesses = List.filled_by(items.size, item => weights[item] - expected_weights[item])
   baseline = Baseline { expected: expected_weights, excesses, least_rise }
-  report = search(items, weights, baseline, first_path, second_path, lowest, max_lines)
+  found = search(items, weights, baseline, first_path, second_path, lowest, max_lines)
   prove rows == range_list(0, items.size).map(at => Row {
     weight: weights[at],
     place: (first_path(items[at]), second_path(items[at])),
     expected: baseline.expected[at],
   })
 
+  spec places = found.sites.map(site => site.place)
+  report = baseline_report_of(found, expected_weights)
+
+  // The report has the same places, so it keeps to the same rules.
+  prove report.spots.map(spot => spot.place) == places
   report
+}
+
+// Like `report_of`, but adds up the `expected` weights too.
+fn baseline_report_of<First: Owned, Second: Owned>(
+  take found: Findings<First, Second>,
+  expected: [Int],
+) -> BaselineReport<(List<First>, List<Second>)> {
+  proved require found.sites.size == found.charges.lines.size
+  proved require found.charges.charged_to.size == expected.size and are_weights(expected)
+  proved require every line in found.charges.charged_to {
+    if line is some(at) { at < found.charges.lines.size }
+  }
+
+  spec sites = old found.sites
+  spec charges = old found.charges
+  claim never panics
+  claim result.spots.size == sites.size and every at, site in sites {
+    identical(result.spots[at].place, site.place)
+      and result.spots[at].expected_own == weight_charged(expected, charges.charged_to, at)
+      and result.spots[at].total == site.total
+      and result.spots[at].expected_total == site.expected_total
+  }
+
+  claim result.spots.map(spot => spot.own) == charges.lines.map(line => line.own)
+  claim result.spots.sum(spot => spot.expected_own) + result.expected_remainder == expected.sum()
+  claim result.expected_remainder == weight_charged(expected, charges.charged_to, none)
+  claim result.remainder == charges.remainder and result.charged_to == charges.charged_to
+  claim result.threshold == old found.threshold and result.was_raised == old found.was_raised
+
+  tally = found.charges.tally(expected)
+  var spots = List<BaselineSpot<(List<First>, List<Second>)>>()
+  for at, site in take found.sites {
+    spots.push(BaselineSpot {
+      place: site.place,
+      own: found.charges.lines[at].own,
+      expected_own: tally.own[at],
+      total: site.total,
+      expected_total: site.expected_total,
+    })
+  }
+
+  prove spots.map(spot => spot.expected_own) == tally.own
+  BaselineReport {
+    spots,
+    remainder: found.charges.remainder,
+    expected_remainder: tally.remainder,
+    threshold: found.threshold,
+    charged_to: found.charges.charged_to,
+    was_raised: found.was_raised,
+  }
 }
 
 // A negative weight is looked for first, since the total may only be too large without it.

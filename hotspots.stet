@@ -7,7 +7,8 @@ part against
 
 import ./baseline { Baseline }
 import ./charges { weight_charged }
-import ./items { total_limit }
+import ./findings { Findings }
+import ./items { are_weights, total_limit }
 import ./lemmas/one_round { rises_are_spots, rises_come_in_one_round, too_many_rises_are_too_long }
 import ./lemmas/one_path { spots_have_one_path }
 import ./rules {
@@ -169,8 +170,9 @@ pub fn find_crossed<Item, First: Key + Copy + Owned, Second: Key + Copy + Owned,
   })
 
   // So its one round is the whole report.
-  proof rises_come_in_one_round(rows, found.threshold, 0, found.spots.map(spot => spot.place))
-  proof rises_are_spots(rows, found.threshold, 0, found.spots.map(spot => spot.place))
+  spec places = found.sites.map(site => site.place)
+  proof rises_come_in_one_round(rows, found.threshold, 0, places)
+  proof rises_are_spots(rows, found.threshold, 0, places)
   proof if max_lines is some(limit) { too_many_rises_are_too_long(rows, limit) }
 
   // An importer needs this spelled out.
@@ -178,35 +180,41 @@ pub fn find_crossed<Item, First: Key + Copy + Owned, Second: Key + Copy + Owned,
     is_too_long(rows, lowest, limit) and is_too_long(rows, found.threshold - 1, limit)
   }
 
-  spec places = found.spots.map(spot => spot.place)
-  report = without_baseline(found)
+  report = report_of(found)
 
   // The report has the same places, so it keeps to the same rules.
   prove report.spots.map(spot => spot.place) == places
   report
 }
 
-fn without_baseline<Place: Owned>(take report: BaselineReport<Place>) -> Report<Place> {
-  claim result.spots.size == old report.spots.size and every at, spot in old report.spots {
-    identical(result.spots[at].place, spot.place)
-      and result.spots[at].own == spot.own
-      and result.spots[at].total == spot.total
+// This is a loop so that it moves each spot's paths, which a `map` would copy.
+fn report_of<First: Owned, Second: Owned>(
+  take found: Findings<First, Second>,
+) -> Report<(List<First>, List<Second>)> {
+  proved require found.sites.size == found.charges.lines.size
+
+  spec sites = old found.sites
+  spec charges = old found.charges
+  claim never panics
+  claim result.spots.size == sites.size and every at, site in sites {
+    identical(result.spots[at].place, site.place) and result.spots[at].total == site.total
   }
 
-  claim result.remainder == old report.remainder and result.charged_to == old report.charged_to
-  claim result.threshold == old report.threshold and result.was_raised == old report.was_raised
+  claim result.spots.map(spot => spot.own) == charges.lines.map(line => line.own)
+  claim result.remainder == charges.remainder and result.charged_to == charges.charged_to
+  claim result.threshold == old found.threshold and result.was_raised == old found.was_raised
 
-  var spots = List<Spot<Place>>()
-  for spot in take report.spots {
-    spots.push(Spot { place: spot.place, own: spot.own, total: spot.total })
+  var spots = List<Spot<(List<First>, List<Second>)>>()
+  for at, site in take found.sites {
+    spots.push(Spot { place: site.place, own: found.charges.lines[at].own, total: site.total })
   }
 
   Report {
     spots,
-    remainder: report.remainder,
-    threshold: report.threshold,
-    charged_to: report.charged_to,
-    was_raised: report.was_raised,
+    remainder: found.charges.remainder,
+    threshold: found.threshold,
+    charged_to: found.charges.charged_to,
+    was_raised: found.was_raised,
   }
 }
 

@@ -1,18 +1,21 @@
 // Runs the whole search, for a call that has been accepted.
 
 import ./baseline { Baseline }
+import ./charges { Line }
 import ./charging { charge }
+import ./findings { Findings, Site }
 import ./fitting { fitting_threshold }
-import ./hotspots { BaselineReport, BaselineSpot }
 import ./items { are_weights, weight_of }
 import ./kind { kind_of }
 import ./lemmas/candidates { charges_are_right, charges_are_too_long, places_are_candidates }
 import ./lemmas/one_round { is_one_round_enough }
 import ./paths { Paths }
-import ./places { heavy_columns, heavy_places }
+import ./places { Place, heavy_columns, heavy_places }
 import ./rules { Row, has_too_many_rises, have_one_path }
 import ./trial { Trial }
 
+// Lists the places that could be reported, raises the threshold if it has to, and charges the
+// items.
 internal fn search<Item, First: Key + Copy + Owned, Second: Key + Copy + Owned, E>(
   items: [Item],
   weights: [Int],
@@ -21,7 +24,7 @@ internal fn search<Item, First: Key + Copy + Owned, Second: Key + Copy + Owned, 
   second_path: fn(Item) -> List<Second> fails E,
   threshold: Int,
   max_lines: Int?,
-) -> BaselineReport<(List<First>, List<Second>)> fails E {
+) -> Findings<First, Second> fails E {
   proved require weights.size == items.size and are_weights(weights) and baseline.is_for(weights)
   proved require threshold >= 1 and (max_lines else 0) >= 0
 
@@ -32,8 +35,8 @@ internal fn search<Item, First: Key + Copy + Owned, Second: Key + Copy + Owned, 
     expected: baseline.expected[at],
   })
 
-  claim if succeeds { result.accounts_for(weights, baseline.expected) }
-  claim if succeeds { result.keeps_to(threshold, max_lines, rise) }
+  claim if succeeds { result.accounts_for(weights) }
+  claim if succeeds { result.keeps_to(threshold, max_lines, baseline) }
   claim if succeeds and result.threshold > threshold and max_lines is some(limit) {
     has_too_many_rises(rows, threshold, rise, limit)
       and has_too_many_rises(rows, result.threshold - 1, rise, limit)
@@ -44,21 +47,10 @@ internal fn search<Item, First: Key + Copy + Owned, Second: Key + Copy + Owned, 
   }
 
   claim if succeeds {
-    result.is_right_for(rows, result.spots.map(spot => spot.place), rise)
+    result.is_right_for(rows, result.sites.map(site => site.place), baseline)
   }
 
-  var firsts = Paths<First>.new(), seconds = Paths<Second>.new()
-  for _at, item in items {
-    invariant firsts.item_count() == seconds.item_count() == _at
-    invariant every done in 0.._at {
-      firsts.path(done) == first_path(items[done])
-        and seconds.path(done) == second_path(items[done])
-    }
-
-    firsts.push(first_path(item))
-    seconds.push(second_path(item))
-  }
-
+  (firsts, seconds) = paths_of(items, first_path, second_path)
   kind = kind_of(baseline, firsts)
   labels = if kind.has_labels { firsts.labels(seconds) } else { [] }
   columns = heavy_columns(firsts, seconds, weights, labels, threshold)
@@ -84,38 +76,85 @@ internal fn search<Item, First: Key + Copy + Owned, Second: Key + Copy + Owned, 
 
   trial = Trial { ..lowest, threshold: raised }
   charges = charge(trial)
-  expected = charges.tally(baseline.expected)
-  var spots = List<BaselineSpot<(List<First>, List<Second>)>>()
-  for at, line in charges.lines {
-    invariant spots.size == at and every done, spot in spots {
-      position = charges.lines[done].position
-      spot.place == names[position]
-        and spot.own == charges.lines[done].own
-        and spot.expected_own == expected.own[done]
-        and spot.total == groups[position].total
-        and spot.expected_total == weight_of(baseline.expected, groups[position].members)
+  sites = sites_of(charges.lines, places, firsts, seconds, weights, baseline)
+  proof charges_are_right(rows, names, threshold, trial, charges, sites.map(site => site.place))
+  Findings { charges, sites, threshold: raised, was_raised: raised > threshold }
+}
+
+// Calls each of the caller's two functions once an item, and stores the paths that they give.
+fn paths_of<Item, First: Key + Copy + Owned, Second: Key + Copy + Owned, E>(
+  items: [Item],
+  first_path: fn(Item) -> List<First> fails E,
+  second_path: fn(Item) -> List<Second> fails E,
+) -> (Paths<First>, Paths<Second>) fails E {
+  claim if succeeds {
+    result.0.item_count() == result.1.item_count() == items.size and every at, item in items {
+      result.0.path(at) == first_path(item) and result.1.path(at) == second_path(item)
+    }
+  }
+
+  var firsts = Paths<First>.new(), seconds = Paths<Second>.new()
+  for _at, item in items {
+    invariant firsts.item_count() == seconds.item_count() == _at
+    invariant every done in 0.._at {
+      firsts.path(done) == first_path(items[done])
+        and seconds.path(done) == second_path(items[done])
+    }
+
+    firsts.push(first_path(item))
+    seconds.push(second_path(item))
+  }
+
+  (firsts, seconds)
+}
+
+// Only the proofs read `_weights`.
+fn sites_of<First: Key + Copy + Owned, Second: Key + Copy + Owned>(
+  lines: [Line],
+  places: [Place],
+  firsts: Paths<First>,
+  seconds: Paths<Second>,
+  _weights: [Int],
+  baseline: Baseline,
+) -> List<Site<First, Second>> {
+  proved require every line in lines { line.position < places.size }
+  proved require baseline.is_for(_weights)
+    and firsts.item_count() == seconds.item_count() == _weights.size
+  proved require every place in places {
+    place.is_group(_weights) and place.is_whole(firsts, seconds)
+  }
+
+  claim never panics
+  claim result.size == lines.size and every at, site in result {
+    is_site_of(site, places[lines[at].position], firsts, seconds, baseline)
+  }
+
+  var sites = List<Site<First, Second>>()
+  for _at, line in lines {
+    invariant sites.size == _at and every done, site in sites {
+      is_site_of(site, places[lines[done].position], firsts, seconds, baseline)
     }
 
     place = places[line.position]
-    spots.push(BaselineSpot {
+    sites.push(Site {
       place: place.paths(firsts, seconds),
-      own: line.own,
-      expected_own: expected.own[at],
       total: place.group.total,
       expected_total: baseline.expected_of(place.group.members),
     })
   }
 
-  // The spots' own weights are the lines'.
-  prove spots.map(spot => spot.own) == charges.lines.map(line => line.own)
-  prove spots.map(spot => spot.expected_own) == expected.own
-  proof charges_are_right(rows, names, threshold, trial, charges, spots.map(spot => spot.place))
-  BaselineReport {
-    spots,
-    remainder: charges.remainder,
-    expected_remainder: expected.remainder,
-    threshold: raised,
-    charged_to: charges.charged_to,
-    was_raised: raised > threshold,
-  }
+  sites
+}
+
+spec fn is_site_of<First: Key + Copy + Owned, Second: Key + Copy + Owned>(
+  site: Site<First, Second>,
+  place: Place,
+  firsts: Paths<First>,
+  seconds: Paths<Second>,
+  baseline: Baseline,
+) -> Bool {
+  site.place.0 == place.first(firsts)
+    and site.place.1 == place.second(seconds)
+    and site.total == place.group.total
+    and site.expected_total == weight_of(baseline.expected, place.group.members)
 }
