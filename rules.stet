@@ -1,7 +1,18 @@
 // Says what a right report is, in terms of the caller's own weights and paths. The claims in
 // hotspots.stet are written in these terms. Nothing here is compiled, or shared with the search.
+//
+// There's one promise for each kind of report, which says which places it has:
+// - `are_the_spots`, with no baseline.
+// - `are_the_rises_of_all_rounds`, against a baseline.
+//
+// The rest defines their words, or says what a spot is charged with and when a report is too long.
+// Programs import these names for their own claims, so none can be renamed or removed.
 
 pub module
+
+part lemmas/first_round
+
+// Both kinds of report use these terms.
 
 // A place in two hierarchies. With only one, the first path is always empty.
 pub type Pair<First, Second> = (List<First>, List<Second>)
@@ -37,6 +48,44 @@ pub spec fn total_weight<First: Owned, Second: Owned>(
   rows.sum(row => if contains(place, row.place) { row.weight } else { 0 })
 }
 
+// Each item is charged to the first listed place that it lies in. If there's no such place, it's in
+// the remainder.
+pub spec fn are_charged_to_the_first<First: Owned, Second: Owned>(
+  rows: [Row<First, Second>],
+  reported: [Pair<First, Second>],
+  charged_to: [Size?],
+) -> Bool {
+  charged_to.size == rows.size and every item, row in rows {
+    charged_to[item] == reported.find_where(place => contains(place, row.place))
+  }
+}
+
+pub spec fn have_one_path<First: Owned, Second: Owned>(rows: [Row<First, Second>]) -> Bool {
+  every row in rows { row.place.0.size == 0 }
+}
+
+// The caller's threshold, or their share of the whole, rounded up, if that's larger. The share is
+// in hundredths of a percent.
+pub spec fn starting_threshold(threshold: Int, least_share: Int, whole: Int) -> Int {
+  max(threshold, (least_share * whole + 9_999) / 10_000)
+}
+
+// These are for reports with no baseline.
+
+// The promise. Of all the places that there could be, `reported` has just those whose unexplained
+// weight reaches the threshold, once each.
+pub spec fn are_the_spots<First: Key + Owned, Second: Key + Owned>(
+  rows: [Row<First, Second>],
+  threshold: Int,
+  reported: [Pair<First, Second>],
+) -> Bool {
+  reported.all_distinct(place => place)
+    and (every place in reported { unexplained_weight(rows, reported, place) >= threshold })
+    and every place: Pair<First, Second> {
+      reported.has(place) or unexplained_weight(rows, reported, place) < threshold
+    }
+}
+
 // The item lies in `place`, and in none of the `reported` places that go before it.
 pub spec fn Row.is_unexplained(
   self,
@@ -55,33 +104,7 @@ pub spec fn unexplained_weight<First: Owned, Second: Owned>(
   rows.sum(row => if row.is_unexplained(reported, place) { row.weight } else { 0 })
 }
 
-// Of all the places that there could be, `reported` has just those whose unexplained weight reaches
-// the threshold, once each.
-pub spec fn are_the_spots<First: Key + Owned, Second: Key + Owned>(
-  rows: [Row<First, Second>],
-  threshold: Int,
-  reported: [Pair<First, Second>],
-) -> Bool {
-  reported.all_distinct(place => place)
-    and (every place in reported { unexplained_weight(rows, reported, place) >= threshold })
-    and every place: Pair<First, Second> {
-      reported.has(place) or unexplained_weight(rows, reported, place) < threshold
-    }
-}
-
-// Each item is charged to the first listed place that it lies in. If there's no such place, it's in
-// the remainder.
-pub spec fn are_charged_to_the_first<First: Owned, Second: Owned>(
-  rows: [Row<First, Second>],
-  reported: [Pair<First, Second>],
-  charged_to: [Size?],
-) -> Bool {
-  charged_to.size == rows.size and every item, row in rows {
-    charged_to[item] == reported.find_where(place => contains(place, row.place))
-  }
-}
-
-// The places are listed by their turns too.
+// The places are listed by their turns, and each item is charged to the first that it lies in.
 pub spec fn are_charged_in_turn<First: Owned, Second: Owned>(
   rows: [Row<First, Second>],
   reported: [Pair<First, Second>],
@@ -103,118 +126,29 @@ pub spec fn is_too_long<First: Key + Owned, Second: Key + Owned>(
   }
 }
 
-pub spec fn have_one_path<First: Owned, Second: Owned>(rows: [Row<First, Second>]) -> Bool {
-  every row in rows { row.place.0.size == 0 }
-}
-
-// The caller's threshold, or their share of the whole, rounded up, if that's larger. The share is
-// in hundredths of a percent.
-pub spec fn starting_threshold(threshold: Int, least_share: Int, whole: Int) -> Int {
-  max(threshold, (least_share * whole + 9_999) / 10_000)
-}
-
 // The rest is for reports against a baseline.
 
-// What a share is taken of. If nothing is expected, it's what it would be with no baseline.
-pub spec fn whole_against(weights: [Int], expected: [Int]) -> Int {
-  if expected.sum() == 0 { weights.sum() } else { expected.sum() }
-}
-
-pub spec fn total_expected<First: Owned, Second: Owned>(
-  rows: [Row<First, Second>],
-  place: Pair<First, Second>,
-) -> Int {
-  rows.sum(row => if contains(place, row.place) { row.expected } else { 0 })
-}
-
-pub spec fn unexplained_expected<First: Owned, Second: Owned>(
-  rows: [Row<First, Second>],
-  reported: [Pair<First, Second>],
-  place: Pair<First, Second>,
-) -> Int {
-  rows.sum(row => if row.is_unexplained(reported, place) { row.expected } else { 0 })
-}
-
-// The test that a place takes at its turn, on its unexplained items. If nothing is expected of
-// them, it's just that their weight reaches the threshold.
-pub spec fn stands_out(weight: Int, expected: Int, threshold: Int, least_rise: Int) -> Bool {
-  weight - expected >= threshold and 100 * (weight - expected) >= least_rise * expected
-}
-
-pub spec fn passes_its_turn<First: Owned, Second: Owned>(
-  rows: [Row<First, Second>],
-  threshold: Int,
-  least_rise: Int,
-  reported: [Pair<First, Second>],
-  place: Pair<First, Second>,
-) -> Bool {
-  weight = unexplained_weight(rows, reported, place)
-  stands_out(weight, unexplained_expected(rows, reported, place), threshold, least_rise)
-}
-
-// Of all the places that there could be, `reported` has just those that pass their turns in the
-// first round, once each. With one path, or with nothing expected, no later round reports any.
-pub spec fn are_the_rises<First: Key + Owned, Second: Key + Owned>(
+// The promise. `reported` has just the places that stand out in some round, in the order of those
+// turns.
+pub spec fn are_the_rises_of_all_rounds<First: Key + Owned, Second: Key + Owned>(
   rows: [Row<First, Second>],
   threshold: Int,
   least_rise: Int,
   reported: [Pair<First, Second>],
 ) -> Bool {
-  reported.all_distinct(place => place)
-    and (every place in reported {
-      passes_its_turn(rows, threshold, least_rise, reported, place)
-    })
-    and every place: Pair<First, Second> {
-      reported.has(place) or not passes_its_turn(rows, threshold, least_rise, reported, place)
-    }
+  opaque
+  any passed: List<Turn<First, Second>> {
+    are_the_passed_turns(rows, threshold, least_rise, passed)
+      and are_listed_by_turn(reported, passed)
+  }
 }
 
 // A place's turn in one of the rounds, which are numbered from 0.
 pub type Turn<First, Second> = (Int, Pair<First, Second>)
 
-pub spec fn comes_before<First: Exact, Second: Exact>(
-  a: Turn<First, Second>,
-  b: Turn<First, Second>,
-) -> Bool {
-  a.0 < b.0 or (a.0 == b.0 and goes_before(a.1, b.1))
-}
-
-// The item lies in the turn's place, and is still in the remainder when that turn comes. `passed`
-// has the turns at which places were reported.
-pub spec fn Row.is_left(self, passed: [Turn<First, Second>], turn: Turn<First, Second>) -> Bool {
-  contains(turn.1, @place) and every other in passed {
-    not (comes_before(other, turn) and contains(other.1, @place))
-  }
-}
-
-pub spec fn weight_at<First: Owned, Second: Owned>(
-  rows: [Row<First, Second>],
-  passed: [Turn<First, Second>],
-  turn: Turn<First, Second>,
-) -> Int {
-  rows.sum(row => if row.is_left(passed, turn) { row.weight } else { 0 })
-}
-
-pub spec fn expected_at<First: Owned, Second: Owned>(
-  rows: [Row<First, Second>],
-  passed: [Turn<First, Second>],
-  turn: Turn<First, Second>,
-) -> Int {
-  rows.sum(row => if row.is_left(passed, turn) { row.expected } else { 0 })
-}
-
-pub spec fn stands_out_at<First: Owned, Second: Owned>(
-  rows: [Row<First, Second>],
-  threshold: Int,
-  least_rise: Int,
-  passed: [Turn<First, Second>],
-  turn: Turn<First, Second>,
-) -> Bool {
-  stands_out(weight_at(rows, passed, turn), expected_at(rows, passed, turn), threshold, least_rise)
-}
-
-// Of all the turns in all rounds, `passed` has just those at which a place stands out, and no place
-// twice. Once a round reports nothing, so do all the rest.
+// A turn is passed if its place is reported there. Of all the turns in all rounds, `passed` has
+// just those at which a place stands out, and no place twice. Once a round reports nothing, so do
+// all the rest.
 pub spec fn are_the_passed_turns<First: Key + Owned, Second: Key + Owned>(
   rows: [Row<First, Second>],
   threshold: Int,
@@ -240,18 +174,50 @@ pub spec fn are_listed_by_turn<First: Key + Owned, Second: Key + Owned>(
     and every at, turn in passed { turn.0 <= at and turn.1 == reported[at] }
 }
 
-// `reported` has just the places that stand out in some round, in the order of those turns.
-pub spec fn are_the_rises_of_all_rounds<First: Key + Owned, Second: Key + Owned>(
+pub spec fn comes_before<First: Exact, Second: Exact>(
+  a: Turn<First, Second>,
+  b: Turn<First, Second>,
+) -> Bool {
+  a.0 < b.0 or (a.0 == b.0 and goes_before(a.1, b.1))
+}
+
+pub spec fn stands_out_at<First: Owned, Second: Owned>(
   rows: [Row<First, Second>],
   threshold: Int,
   least_rise: Int,
-  reported: [Pair<First, Second>],
+  passed: [Turn<First, Second>],
+  turn: Turn<First, Second>,
 ) -> Bool {
-  opaque
-  any passed: List<Turn<First, Second>> {
-    are_the_passed_turns(rows, threshold, least_rise, passed)
-      and are_listed_by_turn(reported, passed)
+  stands_out(weight_at(rows, passed, turn), expected_at(rows, passed, turn), threshold, least_rise)
+}
+
+// The test that a place takes at its turn, on its unexplained items. If nothing is expected of
+// them, it's just that their weight reaches the threshold.
+pub spec fn stands_out(weight: Int, expected: Int, threshold: Int, least_rise: Int) -> Bool {
+  weight - expected >= threshold and 100 * (weight - expected) >= least_rise * expected
+}
+
+// The item lies in the turn's place, and is still in the remainder when that turn comes.
+pub spec fn Row.is_left(self, passed: [Turn<First, Second>], turn: Turn<First, Second>) -> Bool {
+  contains(turn.1, @place) and every other in passed {
+    not (comes_before(other, turn) and contains(other.1, @place))
   }
+}
+
+pub spec fn weight_at<First: Owned, Second: Owned>(
+  rows: [Row<First, Second>],
+  passed: [Turn<First, Second>],
+  turn: Turn<First, Second>,
+) -> Int {
+  rows.sum(row => if row.is_left(passed, turn) { row.weight } else { 0 })
+}
+
+pub spec fn expected_at<First: Owned, Second: Owned>(
+  rows: [Row<First, Second>],
+  passed: [Turn<First, Second>],
+  turn: Turn<First, Second>,
+) -> Int {
+  rows.sum(row => if row.is_left(passed, turn) { row.expected } else { 0 })
 }
 
 // `place` is the first of the `reported` places that the item lies in.
@@ -277,6 +243,18 @@ pub spec fn own_expected<First: Key + Owned, Second: Key + Owned>(
   place: Pair<First, Second>,
 ) -> Int {
   rows.sum(row => if row.goes_to(reported, place) { row.expected } else { 0 })
+}
+
+pub spec fn total_expected<First: Owned, Second: Owned>(
+  rows: [Row<First, Second>],
+  place: Pair<First, Second>,
+) -> Int {
+  rows.sum(row => if contains(place, row.place) { row.expected } else { 0 })
+}
+
+// What a share is taken of. If nothing is expected, it's what it would be with no baseline.
+pub spec fn whole_against(weights: [Int], expected: [Int]) -> Int {
+  if expected.sum() == 0 { weights.sum() } else { expected.sum() }
 }
 
 // At this threshold, a right report has more than `max_lines` spots, in all its rounds together.

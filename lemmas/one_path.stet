@@ -6,8 +6,8 @@
 // threshold has at least as many spots, and each extra one explains at most `high` more excess.
 
 import ../rules {
-  Pair, Row, Turn, are_the_passed_turns, are_the_rises, contains, goes_before, has_too_many_rises,
-  have_one_path, unexplained_expected, unexplained_weight,
+  Pair, Row, Turn, are_the_passed_turns, are_the_first_round, contains, goes_before,
+  has_too_many_rises, have_one_path, unexplained_expected, unexplained_weight,
 }
 import ../items { sum_by_position }
 import ./one_round { passed_turns_are_first, spots_have_items }
@@ -18,7 +18,9 @@ pub proof fn spots_have_one_path<First: Key + Owned, Second: Key + Owned>(
   least_rise: Int,
   reported: [Pair<First, Second>],
 ) {
-  require have_one_path(rows), threshold >= 1, are_the_rises(rows, threshold, least_rise, reported)
+  require have_one_path(rows),
+    threshold >= 1,
+    are_the_first_round(rows, threshold, least_rise, reported)
   claim every place in reported { place.0.size == 0 }
 }
 
@@ -263,7 +265,7 @@ proof fn higher_is_shorter<First: Key + Owned, Second: Key + Owned>(
   at_high: [Pair<First, Second>],
 ) {
   require have_one_path(rows), 1 <= low <= high
-  require are_the_rises(rows, low, 0, at_low), are_the_rises(rows, high, 0, at_high)
+  require are_the_first_round(rows, low, 0, at_low), are_the_first_round(rows, high, 0, at_high)
   claim at_high.size <= at_low.size
 
   // Each threshold's rules apply to the other's places.

@@ -2,7 +2,7 @@
 // they're all about rules.stet.
 
 import ../rules {
-  Pair, Row, Turn, are_listed_by_turn, are_the_passed_turns, are_the_rises,
+  Pair, Row, Turn, are_listed_by_turn, are_the_passed_turns, are_the_first_round,
   are_the_rises_of_all_rounds, are_the_spots, comes_before, contains, expected_at, goes_before,
   has_too_many_rises, have_one_path, is_too_long, own_expected, own_weight, passes_its_turn,
   stands_out_at, unexplained_expected, unexplained_weight, weight_at,
@@ -81,7 +81,7 @@ pub proof fn passed_turns_are_first<First: Key + Owned, Second: Key + Owned>(
     are_the_passed_turns(rows, threshold, least_rise, passed)
   require passed.size == reported.size, every at, turn in passed { turn.1 == reported[at] }
   claim every turn in passed { turn.0 == 0 }
-  claim are_the_rises(rows, threshold, least_rise, reported)
+  claim are_the_first_round(rows, threshold, least_rise, reported)
 
   turns_have_items(rows, threshold, least_rise, passed)
   later = passed.filter(turn => turn.0 > 0)
@@ -111,7 +111,7 @@ proof fn first_turns_are_all<First: Key + Owned, Second: Key + Owned>(
   reported: [Pair<First, Second>],
 ) {
   require threshold >= 1, is_one_round_enough(rows), are_first_turns(passed, reported)
-  require are_the_rises(rows, threshold, least_rise, reported)
+  require are_the_first_round(rows, threshold, least_rise, reported)
   claim are_the_passed_turns(rows, threshold, least_rise, passed)
 
   prove every at, turn in passed { stands_out_at(rows, threshold, least_rise, passed, turn) } by {
@@ -161,7 +161,7 @@ pub spec fn is_one_round<First: Key + Owned, Second: Key + Owned>(
   least_rise: Int,
   reported: [Pair<First, Second>],
 ) -> Bool {
-  are_the_rises(rows, threshold, least_rise, reported)
+  are_the_first_round(rows, threshold, least_rise, reported)
     and reported.sorted((a, b) => goes_before(a, b))
     and every place in reported {
       own_weight(rows, reported, place) == unexplained_weight(rows, reported, place)
@@ -170,14 +170,14 @@ pub spec fn is_one_round<First: Key + Owned, Second: Key + Owned>(
 }
 
 // Each spot has an item. So its paths are no longer than a List can be, and it's one of the places
-// that `are_the_rises` ranges over. An importer's prover doesn't take that for granted.
+// that `are_the_first_round` ranges over. An importer's prover doesn't take that for granted.
 pub proof fn spots_have_items<First: Key + Owned, Second: Key + Owned>(
   rows: [Row<First, Second>],
   threshold: Int,
   least_rise: Int,
   reported: [Pair<First, Second>],
 ) {
-  require threshold >= 1, are_the_rises(rows, threshold, least_rise, reported)
+  require threshold >= 1, are_the_first_round(rows, threshold, least_rise, reported)
   claim every place in reported {
     any row in rows { contains(place, row.place) }
   }
@@ -196,8 +196,8 @@ pub proof fn spots_are_unique<First: Key + Owned, Second: Key + Owned>(
     is_permutation(rows, shuffled),
     is_one_round_enough(rows),
     is_one_round_enough(shuffled)
-  require are_the_rises(rows, threshold, least_rise, a),
-    are_the_rises(shuffled, threshold, least_rise, b)
+  require are_the_first_round(rows, threshold, least_rise, a),
+    are_the_first_round(shuffled, threshold, least_rise, b)
   claim (every place in a { b.has(place) }) and (every place in b { a.has(place) })
   claim a.size == b.size
 
@@ -240,7 +240,7 @@ pub proof fn rises_are_spots<First: Key + Owned, Second: Key + Owned>(
   reported: [Pair<First, Second>],
 ) {
   require threshold >= 1, every row in rows { row.expected == 0 }
-  claim are_the_rises(rows, threshold, least_rise, reported)
+  claim are_the_first_round(rows, threshold, least_rise, reported)
     == are_the_spots(rows, threshold, reported)
 }
 
