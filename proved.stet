@@ -19,11 +19,21 @@ import ./lemmas/one_path { spots_have_one_path }
 import ./charges { weight_charged, weight_if_charged }
 import ./items { sum_by_position }
 
-pub type Item = Row<Text, Text> where it.expected == 0
 pub type Place = Pair<Text, Text>
 
+// An item with two paths, a weight and an expected weight.
+pub type BaselineItem = Row<Text, Text>
+
+// One of which nothing is expected, as in a call with no baseline.
+pub type PlainItem = BaselineItem where it.expected == 0
+
+// An item with one path. A call with no baseline doesn't read `expected`.
+pub data OnePathItem { weight: Int, expected: Int, path: List<Text> }
+
+// The laws are about these four calls.
+
 pub fn report_on(
-  items: [Item],
+  items: [PlainItem],
   threshold: Int,
   max_lines: Int?,
   least_share: Int,
@@ -49,172 +59,8 @@ pub fn report_on(
   )
 }
 
-spec fn lies_in(inner: Place, outer: Place) -> Bool {
-  inner.0.starts_with(outer.0) and inner.1.starts_with(outer.1)
-}
-
-spec fn is_inside(inner: Place, outer: Place) -> Bool { lies_in(inner, outer) and inner != outer }
-
-// A spot is never blamed for an item that's somewhere else, or in a reported place inside it.
-pub proof fn no_spot_is_blamed_wrongly(
-  items: [Item],
-  threshold: Int,
-  max_lines: Int?,
-  least_share: Int,
-) {
-  claim if report_on(items, threshold, max_lines, least_share) returns report {
-    every at, item in items {
-      if report.charged_to[at] is some(line) {
-        lies_in(item.place, report.spots[line].place) and every child in report.spots {
-          not (is_inside(child.place, report.spots[line].place)
-            and lies_in(item.place, child.place))
-        }
-      }
-    }
-  }
-}
-
-// The weight in a place that's charged to the remainder, or to a vaguer spot around it.
-spec fn weight_overlooked(items: [Item], report: Report<Place>, place: Place) -> Int {
-  range_list(0, items.size)
-    .sum(at => if is_overlooked(items, report, place, at) { items[at].weight } else { 0 })
-}
-
-spec fn is_overlooked(items: [Item], report: Report<Place>, place: Place, at: Int) -> Bool {
-  items.get(at) is some(item)
-    and lies_in(item.place, place)
-    and not (report.charged_to.get(at) is some(some(line))
-      and report.spots.get(line) is some(spot)
-      and not is_inside(place, spot.place))
-}
-
-// No heavy place is hidden in the remainder, or blurred into a vaguer spot.
-pub proof fn no_place_is_overlooked(
-  items: [Item],
-  threshold: Int,
-  max_lines: Int?,
-  least_share: Int,
-  place: Place,
-) {
-  claim if report_on(items, threshold, max_lines, least_share) returns report {
-    weight_overlooked(items, report, place) < report.threshold
-  }
-
-  if report_on(items, threshold, max_lines, least_share) returns report {
-    places = report.spots.map(spot => spot.place)
-    prove every at, item in items {
-      if is_overlooked(items, report, place, at) {
-        item.is_unexplained(places, place) and not places.has(place)
-      }
-    }
-
-    if not places.has(place) {
-      prove weight_overlooked(items, report, place) <= unexplained_weight(items, places, place)
-    }
-  }
-}
-
-// At the same threshold, the items give the same spots in any order. So do a call that was raised
-// to a threshold and one that started there.
-pub proof fn order_is_ignored(
-  items: [Item],
-  shuffled: [Item],
-  thresholds: (Int, Int),
-  limits: (Int?, Int?),
-  shares: (Int, Int),
-) {
-  require is_permutation(items, shuffled)
-  claim if report_on(items, thresholds.0, limits.0, shares.0) returns a
-      and report_on(shuffled, thresholds.1, limits.1, shares.1) returns b
-      and a.threshold == b.threshold {
-    a.spots.size == b.spots.size and every spot in a.spots { b.spots.has(spot) }
-  }
-
-  if report_on(items, thresholds.0, limits.0, shares.0) returns a
-      and report_on(shuffled, thresholds.1, limits.1, shares.1) returns b
-      and a.threshold == b.threshold {
-    (in_a, in_b) = (a.spots.map(spot => spot.place), b.spots.map(spot => spot.place))
-    rises_are_spots(items, a.threshold, 0, in_a)
-    spots_are_unique(items, shuffled, a.threshold, 0, in_a, in_b)
-    prove every at, spot in a.spots { b.spots.has(spot) } by {
-      place = spot.place
-      weights_agree(items, shuffled, in_a, in_b, place)
-
-      prove in_a[at] == place and in_b.has(place)
-    }
-  }
-}
-
-// `max_lines` raises the threshold just when the report without it would be too long, and just then
-// does the report say so.
-pub proof fn raised_only_to_fit(items: [Item], threshold: Int, max_lines: Int, least_share: Int) {
-  spec start = starting_threshold(threshold, least_share, items.sum(item => item.weight))
-  claim if report_on(items, threshold, none, least_share) returns whole
-      and report_on(items, threshold, max_lines, least_share) returns fitted {
-    (fitted.threshold == start) == (whole.spots.size <= max_lines)
-      and fitted.was_raised == (whole.spots.size > max_lines)
-      and fitted.was_raised == (fitted.spots.size < whole.spots.size)
-      and not whole.was_raised
-  }
-
-  order_is_ignored(
-    items,
-    items,
-    (threshold, threshold),
-    (none, max_lines),
-    (least_share, least_share),
-  )
-}
-
-pub data Entry { weight: Int, expected: Int, path: List<Text> }
-
-pub fn one_path_report_on(
-  entries: [Entry],
-  threshold: Int,
-  max_lines: Int?,
-  least_share: Int,
-) -> Report<List<Text>> {
-  claim never panics
-  claim terminates
-  claim succeeds
-    == (is_acceptable(entries.map(entry => entry.weight), threshold, max_lines)
-      and is_acceptable_share(least_share))
-
-  find(entries, entry => entry.weight, entry => entry.path, threshold, max_lines, least_share)
-}
-
-// With one path, each threshold that was passed over really gives too long a report.
-pub proof fn lowest_fit_is_found(
-  entries: [Entry],
-  threshold: Int,
-  max_lines: Int,
-  least_share: Int,
-  lower: Int,
-) {
-  spec start = starting_threshold(threshold, least_share, entries.sum(entry => entry.weight))
-  claim if one_path_report_on(entries, threshold, max_lines, least_share) returns fitted
-      and start <= lower < fitted.threshold
-      and one_path_report_on(entries, lower, none, 0) returns whole {
-    whole.spots.size > max_lines
-  }
-
-  // The report at `lower` is a right one, and no right one fits.
-  if one_path_report_on(entries, threshold, max_lines, least_share) returns fitted
-      and start <= lower < fitted.threshold
-      and one_path_report_on(entries, lower, none, 0) returns whole {
-    rows = entries.map(entry => Row { weight: entry.weight, place: (List<()>(), entry.path) })
-    prove whole.threshold == lower
-    prove are_the_spots(rows, lower, whole.spots.map(spot => (List<()>(), spot.place)))
-    prove is_too_long(rows, lower, max_lines)
-  }
-}
-
-// The rest is about calls with a baseline.
-
-pub type Compared = Row<Text, Text>
-
 pub fn report_against(
-  items: [Compared],
+  items: [BaselineItem],
   threshold: Int,
   max_lines: Int?,
   rise: Int,
@@ -256,15 +102,456 @@ pub fn report_against(
   )
 }
 
+pub fn one_path_report_on(
+  items: [OnePathItem],
+  threshold: Int,
+  max_lines: Int?,
+  least_share: Int,
+) -> Report<List<Text>> {
+  claim never panics
+  claim terminates
+  claim succeeds
+    == (is_acceptable(items.map(item => item.weight), threshold, max_lines)
+      and is_acceptable_share(least_share))
+
+  find(items, item => item.weight, item => item.path, threshold, max_lines, least_share)
+}
+
+pub fn one_path_report_against(
+  items: [OnePathItem],
+  threshold: Int,
+  max_lines: Int?,
+  rise: Int,
+  least_share: Int,
+) -> BaselineReport<List<Text>> {
+  claim never panics
+  claim terminates
+  claim succeeds
+    == (is_acceptable(items.map(item => item.weight), threshold, max_lines)
+      and is_acceptable_share(least_share)
+      and is_acceptable_baseline(items.map(item => item.expected), rise))
+
+  find_against(
+    items,
+    item => item.weight,
+    item => item.expected,
+    item => item.path,
+    threshold,
+    max_lines,
+    rise,
+    least_share,
+  )
+}
+
+// These are the laws' own terms. They must stay apart from rules.stet's, however alike they look.
+
+spec fn lies_in(inner: Place, outer: Place) -> Bool {
+  inner.0.starts_with(outer.0) and inner.1.starts_with(outer.1)
+}
+
+spec fn is_inside(inner: Place, outer: Place) -> Bool { lies_in(inner, outer) and inner != outer }
+
+spec fn is_charged_to(report: BaselineReport<Place>, at: Int, line: Int) -> Bool {
+  report.charged_to.get(at) is some(some(found)) and found == line
+}
+
+spec fn is_in_remainder(
+  items: [BaselineItem],
+  report: BaselineReport<Place>,
+  place: Place,
+  at: Int,
+) -> Bool {
+  items.get(at) is some(item)
+    and lies_in(item.place, place)
+    and report.charged_to.get(at) is some(none)
+}
+
+// The item lies in `place`, and is charged to the remainder or to a vaguer spot around it. It takes
+// a report's parts, so that it serves both kinds.
+spec fn is_overlooked<Spot: Owned>(
+  items: [BaselineItem],
+  charged_to: [Size?],
+  spots: [Spot],
+  place_of: fn(Spot) -> Place,
+  place: Place,
+  at: Int,
+) -> Bool {
+  items.get(at) is some(item)
+    and lies_in(item.place, place)
+    and not (charged_to.get(at) is some(some(line))
+      and spots.get(line) is some(spot)
+      and not is_inside(place, place_of(spot)))
+}
+
 // The excess of the items that pass a test, which is given their positions.
-spec fn excess_where(items: [Compared], test: fn(Int) -> Bool) -> Int {
+spec fn excess_where(items: [BaselineItem], test: fn(Int) -> Bool) -> Int {
   range_list(0, items.size)
     .sum(at => if test(at) { items[at].weight - items[at].expected } else { 0 })
 }
 
+spec fn weight_overlooked(items: [PlainItem], report: Report<Place>, place: Place) -> Int {
+  range_list(0, items.size)
+    .sum(
+      at => if is_overlooked(
+        items,
+        report.charged_to,
+        report.spots,
+        spot => spot.place,
+        place,
+        at,
+      ) {
+        items[at].weight
+      } else {
+        0
+      }
+    )
+}
+
+spec fn excess_overlooked(
+  items: [BaselineItem],
+  report: BaselineReport<Place>,
+  place: Place,
+) -> Int {
+  excess_where(
+    items,
+    at => is_overlooked(items, report.charged_to, report.spots, spot => spot.place, place, at),
+  )
+}
+
+// `bar` is at least the caller's threshold, and at least their share of the whole, unrounded.
+spec fn is_high_enough(bar: Int, threshold: Int, least_share: Int, whole: Int) -> Bool {
+  bar >= threshold and 10_000 * bar >= least_share * whole
+}
+
+// These laws come in pairs. The second of each ends in `_against`, and is for a baseline.
+
+// A spot is never blamed for an item that's somewhere else, or in a reported place inside it.
+pub proof fn no_spot_is_blamed_wrongly(
+  items: [PlainItem],
+  threshold: Int,
+  max_lines: Int?,
+  least_share: Int,
+) {
+  claim if report_on(items, threshold, max_lines, least_share) returns report {
+    every at, item in items {
+      if report.charged_to[at] is some(line) {
+        lies_in(item.place, report.spots[line].place) and every child in report.spots {
+          not (is_inside(child.place, report.spots[line].place)
+            and lies_in(item.place, child.place))
+        }
+      }
+    }
+  }
+}
+
+pub proof fn no_spot_is_blamed_wrongly_against(
+  items: [BaselineItem],
+  threshold: Int,
+  max_lines: Int?,
+  rise: Int,
+  least_share: Int,
+) {
+  claim if report_against(items, threshold, max_lines, rise, least_share) returns report {
+    every at, item in items {
+      if report.charged_to[at] is some(line) {
+        lies_in(item.place, report.spots[line].place) and every child in report.spots {
+          not (is_inside(child.place, report.spots[line].place)
+            and lies_in(item.place, child.place))
+        }
+      }
+    }
+  }
+
+  if report_against(items, threshold, max_lines, rise, least_share) returns report {
+    inner_spots_come_first(items, report.threshold, rise, report.spots.map(spot => spot.place))
+  }
+}
+
+// No heavy place is hidden in the remainder, or blurred into a vaguer spot.
+pub proof fn no_place_is_overlooked(
+  items: [PlainItem],
+  threshold: Int,
+  max_lines: Int?,
+  least_share: Int,
+  place: Place,
+) {
+  claim if report_on(items, threshold, max_lines, least_share) returns report {
+    weight_overlooked(items, report, place) < report.threshold
+  }
+
+  if report_on(items, threshold, max_lines, least_share) returns report {
+    places = report.spots.map(spot => spot.place)
+    prove every at, item in items {
+      if is_overlooked(items, report.charged_to, report.spots, spot => spot.place, place, at) {
+        item.is_unexplained(places, place) and not places.has(place)
+      }
+    }
+
+    if not places.has(place) {
+      prove weight_overlooked(items, report, place) <= unexplained_weight(items, places, place)
+    }
+  }
+}
+
+// With one path and no least rise, no place's excess is hidden in the remainder, or blurred into a
+// vaguer spot. With two paths a vaguer spot can take it first, as README.md says.
+pub proof fn no_place_is_overlooked_against(
+  items: [BaselineItem],
+  threshold: Int,
+  max_lines: Int?,
+  least_share: Int,
+  place: Place,
+) {
+  require have_one_path(items)
+  claim if report_against(items, threshold, max_lines, 0, least_share) returns report {
+    excess_overlooked(items, report, place) < report.threshold
+  }
+
+  if report_against(items, threshold, max_lines, 0, least_share) returns report {
+    places = report.spots.map(spot => spot.place)
+    rises_come_in_one_round(items, report.threshold, 0, places)
+    spots_have_one_path(items, report.threshold, 0, places)
+    prove every at, item in items {
+      if is_overlooked(items, report.charged_to, report.spots, spot => spot.place, place, at) {
+        item.is_unexplained(places, place) and not places.has(place)
+      }
+    }
+
+    prove every at, item in items {
+      if item.is_unexplained(places, place) and not places.has(place) {
+        is_overlooked(items, report.charged_to, report.spots, spot => spot.place, place, at)
+      }
+    }
+
+    if places.has(place) {
+      prove excess_overlooked(items, report, place) == 0
+    } else {
+      sum_by_position(items, item => if item.is_unexplained(places, place) {
+        item.weight - item.expected
+      } else {
+        0
+      })
+
+      prove excess_overlooked(items, report, place)
+        == unexplained_weight(items, places, place) - unexplained_expected(items, places, place)
+    }
+  }
+}
+
+// At the same threshold, the items give the same spots in any order. So do a call that was raised
+// to a threshold and one that started there.
+pub proof fn order_is_ignored(
+  items: [PlainItem],
+  shuffled: [PlainItem],
+  thresholds: (Int, Int),
+  limits: (Int?, Int?),
+  shares: (Int, Int),
+) {
+  require is_permutation(items, shuffled)
+  claim if report_on(items, thresholds.0, limits.0, shares.0) returns a
+      and report_on(shuffled, thresholds.1, limits.1, shares.1) returns b
+      and a.threshold == b.threshold {
+    a.spots.size == b.spots.size and every spot in a.spots { b.spots.has(spot) }
+  }
+
+  if report_on(items, thresholds.0, limits.0, shares.0) returns a
+      and report_on(shuffled, thresholds.1, limits.1, shares.1) returns b
+      and a.threshold == b.threshold {
+    (in_a, in_b) = (a.spots.map(spot => spot.place), b.spots.map(spot => spot.place))
+    rises_are_spots(items, a.threshold, 0, in_a)
+    spots_are_unique(items, shuffled, a.threshold, 0, in_a, in_b)
+    prove every at, spot in a.spots { b.spots.has(spot) } by {
+      place = spot.place
+      weights_agree(items, shuffled, in_a, in_b, place)
+
+      prove in_a[at] == place and in_b.has(place)
+    }
+  }
+}
+
+pub proof fn order_is_ignored_against(
+  items: [BaselineItem],
+  shuffled: [BaselineItem],
+  thresholds: (Int, Int),
+  limits: (Int?, Int?),
+  rise: Int,
+  shares: (Int, Int),
+) {
+  require is_permutation(items, shuffled)
+  claim if report_against(items, thresholds.0, limits.0, rise, shares.0) returns a
+      and report_against(shuffled, thresholds.1, limits.1, rise, shares.1) returns b
+      and a.threshold == b.threshold {
+    a.spots.size == b.spots.size and every spot in a.spots { b.spots.has(spot) }
+  }
+
+  if report_against(items, thresholds.0, limits.0, rise, shares.0) returns a
+      and report_against(shuffled, thresholds.1, limits.1, rise, shares.1) returns b
+      and a.threshold == b.threshold {
+    (in_a, in_b) = (a.spots.map(spot => spot.place), b.spots.map(spot => spot.place))
+    rises_are_unique(items, shuffled, a.threshold, rise, in_a, in_b)
+    prove every at, spot in a.spots { b.spots.has(spot) } by {
+      place = spot.place
+      prove in_a[at] == place and in_b.has(place)
+    }
+  }
+}
+
+// `max_lines` raises the threshold just when the report without it would be too long, and just then
+// does the report say so.
+pub proof fn raised_only_to_fit(
+  items: [PlainItem],
+  threshold: Int,
+  max_lines: Int,
+  least_share: Int,
+) {
+  spec start = starting_threshold(threshold, least_share, items.sum(item => item.weight))
+  claim if report_on(items, threshold, none, least_share) returns whole
+      and report_on(items, threshold, max_lines, least_share) returns fitted {
+    (fitted.threshold == start) == (whole.spots.size <= max_lines)
+      and fitted.was_raised == (whole.spots.size > max_lines)
+      and fitted.was_raised == (fitted.spots.size < whole.spots.size)
+      and not whole.was_raised
+  }
+
+  order_is_ignored(
+    items,
+    items,
+    (threshold, threshold),
+    (none, max_lines),
+    (least_share, least_share),
+  )
+}
+
+// A report that leaves out spots in order to fit says so, and no other does. So an empty one can't
+// be mistaken for a sign that nothing rose.
+pub proof fn raised_only_to_fit_against(
+  items: [BaselineItem],
+  threshold: Int,
+  max_lines: Int,
+  rise: Int,
+  least_share: Int,
+) {
+  claim if report_against(items, threshold, none, rise, least_share) returns whole
+      and report_against(items, threshold, max_lines, rise, least_share) returns fitted {
+    fitted.was_raised == (fitted.spots.size < whole.spots.size) and not whole.was_raised
+  }
+
+  order_is_ignored_against(
+    items,
+    items,
+    (threshold, threshold),
+    (none, max_lines),
+    rise,
+    (least_share, least_share),
+  )
+}
+
+// With one path, each threshold that was passed over really gives too long a report.
+pub proof fn lowest_fit_is_found(
+  items: [OnePathItem],
+  threshold: Int,
+  max_lines: Int,
+  least_share: Int,
+  lower: Int,
+) {
+  spec start = starting_threshold(threshold, least_share, items.sum(item => item.weight))
+  claim if one_path_report_on(items, threshold, max_lines, least_share) returns fitted
+      and start <= lower < fitted.threshold
+      and one_path_report_on(items, lower, none, 0) returns whole {
+    whole.spots.size > max_lines
+  }
+
+  // The report at `lower` is a right one, and no right one fits.
+  if one_path_report_on(items, threshold, max_lines, least_share) returns fitted
+      and start <= lower < fitted.threshold
+      and one_path_report_on(items, lower, none, 0) returns whole {
+    rows = items.map(item => Row { weight: item.weight, place: (List<()>(), item.path) })
+    prove whole.threshold == lower
+    prove are_the_spots(rows, lower, whole.spots.map(spot => (List<()>(), spot.place)))
+    prove is_too_long(rows, lower, max_lines)
+  }
+}
+
+// With one path and no least rise, each threshold that was passed over really gives too long a
+// report.
+pub proof fn lowest_fit_is_found_against(
+  items: [OnePathItem],
+  threshold: Int,
+  max_lines: Int,
+  least_share: Int,
+  lower: Int,
+) {
+  spec base = whole_against(items.map(item => item.weight), items.map(item => item.expected))
+  spec start = starting_threshold(threshold, least_share, base)
+  claim if one_path_report_against(items, threshold, max_lines, 0, least_share) returns fitted
+      and start <= lower < fitted.threshold
+      and one_path_report_against(items, lower, none, 0, 0) returns whole {
+    whole.spots.size > max_lines
+  }
+}
+
+// The threshold that's used is high enough. With no limit on lines, 1 less wouldn't be.
+pub proof fn share_is_kept(items: [PlainItem], threshold: Int, max_lines: Int?, least_share: Int) {
+  spec whole = items.sum(item => item.weight)
+  claim if report_on(items, threshold, max_lines, least_share) returns report {
+    is_high_enough(report.threshold, threshold, least_share, whole)
+      and if max_lines is none {
+        not is_high_enough(report.threshold - 1, threshold, least_share, whole)
+      }
+  }
+}
+
+// If anything is expected, the weights don't move the bar.
+pub proof fn share_is_kept_against(
+  items: [BaselineItem],
+  threshold: Int,
+  max_lines: Int?,
+  rise: Int,
+  least_share: Int,
+) {
+  spec whole = items.sum(item => item.expected)
+  claim if report_against(items, threshold, max_lines, rise, least_share) returns report {
+    is_high_enough(report.threshold, threshold, least_share, whole)
+      and if max_lines is none and whole > 0 {
+        not is_high_enough(report.threshold - 1, threshold, least_share, whole)
+      }
+  }
+}
+
+// A share gives just the report that passing its starting threshold does.
+pub proof fn share_only_sets_the_start(
+  items: [PlainItem],
+  threshold: Int,
+  max_lines: Int?,
+  least_share: Int,
+) {
+  spec start = starting_threshold(threshold, least_share, items.sum(item => item.weight))
+  claim if report_on(items, threshold, max_lines, least_share) returns by_share
+      and report_on(items, start, max_lines, 0) returns by_hand {
+    by_share == by_hand
+  }
+}
+
+pub proof fn share_only_sets_the_start_against(
+  items: [BaselineItem],
+  threshold: Int,
+  max_lines: Int?,
+  rise: Int,
+  least_share: Int,
+) {
+  spec whole = whole_against(items.map(item => item.weight), items.map(item => item.expected))
+  spec start = starting_threshold(threshold, least_share, whole)
+  claim if report_against(items, threshold, max_lines, rise, least_share) returns by_share
+      and report_against(items, start, max_lines, rise, 0) returns by_hand {
+    by_share == by_hand
+  }
+}
+
+// The rest have no twin, since they're about the baseline itself.
+
 // A spot is never reported for weight that was expected there.
 pub proof fn no_spot_was_expected(
-  items: [Compared],
+  items: [BaselineItem],
   threshold: Int,
   max_lines: Int?,
   rise: Int,
@@ -291,106 +578,9 @@ pub proof fn no_spot_was_expected(
   }
 }
 
-spec fn is_charged_to(report: BaselineReport<Place>, at: Int, line: Int) -> Bool {
-  report.charged_to.get(at) is some(some(found)) and found == line
-}
-
-// Nor is it blamed for an item that's somewhere else, or in a reported place inside it.
-pub proof fn no_rise_is_blamed_wrongly(
-  items: [Compared],
-  threshold: Int,
-  max_lines: Int?,
-  rise: Int,
-  least_share: Int,
-) {
-  claim if report_against(items, threshold, max_lines, rise, least_share) returns report {
-    every at, item in items {
-      if report.charged_to[at] is some(line) {
-        lies_in(item.place, report.spots[line].place) and every child in report.spots {
-          not (is_inside(child.place, report.spots[line].place)
-            and lies_in(item.place, child.place))
-        }
-      }
-    }
-  }
-
-  if report_against(items, threshold, max_lines, rise, least_share) returns report {
-    inner_spots_come_first(items, report.threshold, rise, report.spots.map(spot => spot.place))
-  }
-}
-
-spec fn is_left_to_vaguer(
-  items: [Compared],
-  report: BaselineReport<Place>,
-  place: Place,
-  at: Int,
-) -> Bool {
-  items.get(at) is some(item)
-    and lies_in(item.place, place)
-    and not (report.charged_to.get(at) is some(some(line))
-      and report.spots.get(line) is some(spot)
-      and not is_inside(place, spot.place))
-}
-
-// With one path and no least rise, no place's excess is hidden in the remainder, or blurred into a
-// vaguer spot. With two paths a vaguer spot can take it first, as README.md says.
-pub proof fn no_rise_is_overlooked(
-  items: [Compared],
-  threshold: Int,
-  max_lines: Int?,
-  least_share: Int,
-  place: Place,
-) {
-  require have_one_path(items)
-  claim if report_against(items, threshold, max_lines, 0, least_share) returns report {
-    excess_where(items, at => is_left_to_vaguer(items, report, place, at)) < report.threshold
-  }
-
-  if report_against(items, threshold, max_lines, 0, least_share) returns report {
-    places = report.spots.map(spot => spot.place)
-    rises_come_in_one_round(items, report.threshold, 0, places)
-    spots_have_one_path(items, report.threshold, 0, places)
-    prove every at, item in items {
-      if is_left_to_vaguer(items, report, place, at) {
-        item.is_unexplained(places, place) and not places.has(place)
-      }
-    }
-
-    prove every at, item in items {
-      if item.is_unexplained(places, place) and not places.has(place) {
-        is_left_to_vaguer(items, report, place, at)
-      }
-    }
-
-    if places.has(place) {
-      prove excess_where(items, at => is_left_to_vaguer(items, report, place, at)) == 0
-    } else {
-      sum_by_position(items, item => if item.is_unexplained(places, place) {
-        item.weight - item.expected
-      } else {
-        0
-      })
-
-      prove excess_where(items, at => is_left_to_vaguer(items, report, place, at))
-        == unexplained_weight(items, places, place) - unexplained_expected(items, places, place)
-    }
-  }
-}
-
-spec fn is_in_remainder(
-  items: [Compared],
-  report: BaselineReport<Place>,
-  place: Place,
-  at: Int,
-) -> Bool {
-  items.get(at) is some(item)
-    and lies_in(item.place, place)
-    and report.charged_to.get(at) is some(none)
-}
-
 // No place's items in the remainder reach both the threshold, by their excess, and the least rise.
 pub proof fn no_rise_is_left_in_the_remainder(
-  items: [Compared],
+  items: [BaselineItem],
   threshold: Int,
   max_lines: Int?,
   rise: Int,
@@ -427,62 +617,10 @@ pub proof fn no_rise_is_left_in_the_remainder(
   }
 }
 
-// At the same threshold, the items give the same spots in any order.
-pub proof fn order_is_ignored_against(
-  items: [Compared],
-  shuffled: [Compared],
-  thresholds: (Int, Int),
-  limits: (Int?, Int?),
-  rise: Int,
-  shares: (Int, Int),
-) {
-  require is_permutation(items, shuffled)
-  claim if report_against(items, thresholds.0, limits.0, rise, shares.0) returns a
-      and report_against(shuffled, thresholds.1, limits.1, rise, shares.1) returns b
-      and a.threshold == b.threshold {
-    a.spots.size == b.spots.size and every spot in a.spots { b.spots.has(spot) }
-  }
-
-  if report_against(items, thresholds.0, limits.0, rise, shares.0) returns a
-      and report_against(shuffled, thresholds.1, limits.1, rise, shares.1) returns b
-      and a.threshold == b.threshold {
-    (in_a, in_b) = (a.spots.map(spot => spot.place), b.spots.map(spot => spot.place))
-    rises_are_unique(items, shuffled, a.threshold, rise, in_a, in_b)
-    prove every at, spot in a.spots { b.spots.has(spot) } by {
-      place = spot.place
-      prove in_a[at] == place and in_b.has(place)
-    }
-  }
-}
-
-// A report that leaves out spots in order to fit says so, and no other does. So an empty one can't
-// be mistaken for a sign that nothing rose.
-pub proof fn no_cut_is_silent(
-  items: [Compared],
-  threshold: Int,
-  max_lines: Int,
-  rise: Int,
-  least_share: Int,
-) {
-  claim if report_against(items, threshold, none, rise, least_share) returns whole
-      and report_against(items, threshold, max_lines, rise, least_share) returns fitted {
-    fitted.was_raised == (fitted.spots.size < whole.spots.size) and not whole.was_raised
-  }
-
-  order_is_ignored_against(
-    items,
-    items,
-    (threshold, threshold),
-    (none, max_lines),
-    rise,
-    (least_share, least_share),
-  )
-}
-
 // If nothing is expected, a threshold gives the spots that it gives with no baseline, whatever the
 // least rise.
 pub proof fn zero_baseline_is_ignored(
-  items: [Item],
+  items: [PlainItem],
   threshold: Int,
   max_lines: Int?,
   rise: Int,
@@ -521,89 +659,9 @@ pub proof fn zero_baseline_is_ignored(
   }
 }
 
-pub fn one_path_report_against(
-  entries: [Entry],
-  threshold: Int,
-  max_lines: Int?,
-  rise: Int,
-  least_share: Int,
-) -> BaselineReport<List<Text>> {
-  claim never panics
-  claim terminates
-  claim succeeds
-    == (is_acceptable(entries.map(entry => entry.weight), threshold, max_lines)
-      and is_acceptable_share(least_share)
-      and is_acceptable_baseline(entries.map(entry => entry.expected), rise))
-
-  find_against(
-    entries,
-    entry => entry.weight,
-    entry => entry.expected,
-    entry => entry.path,
-    threshold,
-    max_lines,
-    rise,
-    least_share,
-  )
-}
-
-// With one path and no least rise, each threshold that was passed over really gives too long a
-// report.
-pub proof fn lowest_fit_is_found_against(
-  entries: [Entry],
-  threshold: Int,
-  max_lines: Int,
-  least_share: Int,
-  lower: Int,
-) {
-  spec base =
-    whole_against(entries.map(entry => entry.weight), entries.map(entry => entry.expected))
-  spec start = starting_threshold(threshold, least_share, base)
-  claim if one_path_report_against(entries, threshold, max_lines, 0, least_share) returns fitted
-      and start <= lower < fitted.threshold
-      and one_path_report_against(entries, lower, none, 0, 0) returns whole {
-    whole.spots.size > max_lines
-  }
-}
-
-// The rest is about shares.
-
-// `bar` is at least the caller's threshold, and at least their share of the whole, unrounded.
-spec fn is_high_enough(bar: Int, threshold: Int, least_share: Int, whole: Int) -> Bool {
-  bar >= threshold and 10_000 * bar >= least_share * whole
-}
-
-// The threshold that's used is high enough. With no limit on lines, 1 less wouldn't be.
-pub proof fn share_is_kept(items: [Item], threshold: Int, max_lines: Int?, least_share: Int) {
-  spec whole = items.sum(item => item.weight)
-  claim if report_on(items, threshold, max_lines, least_share) returns report {
-    is_high_enough(report.threshold, threshold, least_share, whole)
-      and if max_lines is none {
-        not is_high_enough(report.threshold - 1, threshold, least_share, whole)
-      }
-  }
-}
-
-// So it is against a baseline. If anything is expected, the weights don't move the bar.
-pub proof fn share_is_kept_against(
-  items: [Compared],
-  threshold: Int,
-  max_lines: Int?,
-  rise: Int,
-  least_share: Int,
-) {
-  spec whole = items.sum(item => item.expected)
-  claim if report_against(items, threshold, max_lines, rise, least_share) returns report {
-    is_high_enough(report.threshold, threshold, least_share, whole)
-      and if max_lines is none and whole > 0 {
-        not is_high_enough(report.threshold - 1, threshold, least_share, whole)
-      }
-  }
-}
-
 // If nothing is expected, a share starts from the threshold that it does with no baseline.
 pub proof fn zero_baseline_keeps_the_share(
-  items: [Item],
+  items: [PlainItem],
   threshold: Int,
   rise: Int,
   least_share: Int,
@@ -611,34 +669,5 @@ pub proof fn zero_baseline_keeps_the_share(
   claim if report_on(items, threshold, none, least_share) returns plain
       and report_against(items, threshold, none, rise, least_share) returns against {
     plain.threshold == against.threshold
-  }
-}
-
-// A share gives just the report that passing its starting threshold does.
-pub proof fn share_only_sets_the_start(
-  items: [Item],
-  threshold: Int,
-  max_lines: Int?,
-  least_share: Int,
-) {
-  spec start = starting_threshold(threshold, least_share, items.sum(item => item.weight))
-  claim if report_on(items, threshold, max_lines, least_share) returns by_share
-      and report_on(items, start, max_lines, 0) returns by_hand {
-    by_share == by_hand
-  }
-}
-
-pub proof fn share_only_sets_the_start_against(
-  items: [Compared],
-  threshold: Int,
-  max_lines: Int?,
-  rise: Int,
-  least_share: Int,
-) {
-  spec whole = whole_against(items.map(item => item.weight), items.map(item => item.expected))
-  spec start = starting_threshold(threshold, least_share, whole)
-  claim if report_against(items, threshold, max_lines, rise, least_share) returns by_share
-      and report_against(items, start, max_lines, rise, 0) returns by_hand {
-    by_share == by_hand
   }
 }
