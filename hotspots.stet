@@ -9,8 +9,9 @@ import ./baseline { Baseline }
 import ./charges { weight_charged }
 import ./findings { Findings }
 import ./items { are_weights, total_limit }
-import ./lemmas/one_round { rises_are_spots, rises_come_in_one_round, too_many_rises_are_too_long }
+import ./lemmas/no_baseline { rises_are_spots, too_many_rises_are_too_long }
 import ./lemmas/one_path { spots_have_one_path }
+import ./lemmas/one_round { rises_come_in_one_round }
 import ./rules {
   Pair, Row, are_charged_in_turn, are_charged_to_the_first, are_the_rises_of_all_rounds,
   own_expected, own_weight, are_the_spots, has_too_many_rises, have_one_path, is_too_long,

@@ -12,10 +12,9 @@ import ./rules {
 import ./lemmas/comparing {
   inner_spots_come_first, remainder_has_no_rise, remains_in, rises_are_unique,
 }
-import ./lemmas/one_round {
-  rises_are_spots, rises_come_in_one_round, spots_are_unique, weights_agree,
-}
+import ./lemmas/no_baseline { rises_are_spots, spots_are_unique, weights_agree }
 import ./lemmas/one_path { spots_have_one_path }
+import ./lemmas/one_round { rises_come_in_one_round }
 import ./charges { weight_charged, weight_if_charged }
 import ./items { sum_by_position }
 

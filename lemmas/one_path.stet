@@ -10,7 +10,7 @@ import ../rules {
   has_too_many_rises, have_one_path, unexplained_expected, unexplained_weight,
 }
 import ../items { sum_by_position }
-import ./one_round { passed_turns_are_first, spots_have_items }
+import ./one_round { passed_turns_are_first }
 
 pub proof fn spots_have_one_path<First: Key + Owned, Second: Key + Owned>(
   rows: [Row<First, Second>],
@@ -255,6 +255,20 @@ proof fn excess_is_difference<First: Key + Owned, Second: Key + Owned>(
 ) {
   claim unexplained_excess(rows.map(row => (row.place, row.weight - row.expected)), reported, place)
     == unexplained_weight(rows, reported, place) - unexplained_expected(rows, reported, place)
+}
+
+// Each spot has an item. So its paths are no longer than a List can be, and it's one of the places
+// that `are_the_first_round` ranges over. An importer's prover doesn't take that for granted.
+proof fn spots_have_items<First: Key + Owned, Second: Key + Owned>(
+  rows: [Row<First, Second>],
+  threshold: Int,
+  least_rise: Int,
+  reported: [Pair<First, Second>],
+) {
+  require threshold >= 1, are_the_first_round(rows, threshold, least_rise, reported)
+  claim every place in reported {
+    any row in rows { contains(place, row.place) }
+  }
 }
 
 proof fn higher_is_shorter<First: Key + Owned, Second: Key + Owned>(

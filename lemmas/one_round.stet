@@ -3,11 +3,11 @@
 
 import ../rules {
   Pair, Row, Turn, are_listed_by_turn, are_the_passed_turns, are_the_first_round,
-  are_the_rises_of_all_rounds, are_the_spots, comes_before, contains, expected_at, goes_before,
-  has_too_many_rises, have_one_path, is_too_long, own_expected, own_weight, passes_its_turn,
-  stands_out_at, unexplained_expected, unexplained_weight, weight_at,
+  are_the_rises_of_all_rounds, comes_before, contains, expected_at, goes_before, have_one_path,
+  own_expected, own_weight, passes_its_turn, stands_out_at, unexplained_expected,
+  unexplained_weight, weight_at,
 }
-import ./comparing { earliest, own_was_left, turns_are_unique, turns_have_items }
+import ./comparing { earliest, own_was_left, turns_have_items }
 
 pub spec fn is_one_round_enough<First: Owned, Second: Owned>(rows: [Row<First, Second>]) -> Bool {
   have_one_path(rows) or every row in rows { row.expected == 0 and row.weight >= 0 }
@@ -48,7 +48,7 @@ pub proof fn second_turn_fails<First: Key + Owned, Second: Key + Owned>(
   }
 }
 
-spec fn are_first_turns<First: Key + Owned, Second: Key + Owned>(
+pub spec fn are_first_turns<First: Key + Owned, Second: Key + Owned>(
   passed: [Turn<First, Second>],
   reported: [Pair<First, Second>],
 ) -> Bool {
@@ -103,7 +103,7 @@ pub proof fn passed_turns_are_first<First: Key + Owned, Second: Key + Owned>(
   }
 }
 
-proof fn first_turns_are_all<First: Key + Owned, Second: Key + Owned>(
+pub proof fn first_turns_are_all<First: Key + Owned, Second: Key + Owned>(
   rows: [Row<First, Second>],
   threshold: Int,
   least_rise: Int,
@@ -167,98 +167,4 @@ pub spec fn is_one_round<First: Key + Owned, Second: Key + Owned>(
       own_weight(rows, reported, place) == unexplained_weight(rows, reported, place)
         and own_expected(rows, reported, place) == unexplained_expected(rows, reported, place)
     }
-}
-
-// Each spot has an item. So its paths are no longer than a List can be, and it's one of the places
-// that `are_the_first_round` ranges over. An importer's prover doesn't take that for granted.
-pub proof fn spots_have_items<First: Key + Owned, Second: Key + Owned>(
-  rows: [Row<First, Second>],
-  threshold: Int,
-  least_rise: Int,
-  reported: [Pair<First, Second>],
-) {
-  require threshold >= 1, are_the_first_round(rows, threshold, least_rise, reported)
-  claim every place in reported {
-    any row in rows { contains(place, row.place) }
-  }
-}
-
-// The rules allow only one set of places, whatever order the items are in.
-pub proof fn spots_are_unique<First: Key + Owned, Second: Key + Owned>(
-  rows: [Row<First, Second>],
-  shuffled: [Row<First, Second>],
-  threshold: Int,
-  least_rise: Int,
-  a: [Pair<First, Second>],
-  b: [Pair<First, Second>],
-) {
-  require threshold >= 1,
-    is_permutation(rows, shuffled),
-    is_one_round_enough(rows),
-    is_one_round_enough(shuffled)
-  require are_the_first_round(rows, threshold, least_rise, a),
-    are_the_first_round(shuffled, threshold, least_rise, b)
-  claim (every place in a { b.has(place) }) and (every place in b { a.has(place) })
-  claim a.size == b.size
-
-  (in_a, in_b) = (a.map(place => (0, place)), b.map(place => (0, place)))
-  first_turns_are_all(rows, threshold, least_rise, in_a, a)
-  first_turns_are_all(shuffled, threshold, least_rise, in_b, b)
-  turns_are_unique(rows, shuffled, threshold, least_rise, in_a, in_b)
-  prove every at, place in a { b.has(place) } by { prove in_b.has(in_a[at]) }
-  prove every at, place in b { a.has(place) } by { prove in_a.has(in_b[at]) }
-}
-
-// A place's unexplained weights depend only on the reported places that go before it.
-pub proof fn weights_agree<First: Key + Owned, Second: Key + Owned>(
-  rows: [Row<First, Second>],
-  shuffled: [Row<First, Second>],
-  a: [Pair<First, Second>],
-  b: [Pair<First, Second>],
-  place: Pair<First, Second>,
-) {
-  require is_permutation(rows, shuffled)
-  require every other in a {
-    if goes_before(other, place) { b.has(other) }
-  }
-
-  require every other in b {
-    if goes_before(other, place) { a.has(other) }
-  }
-
-  claim unexplained_weight(rows, a, place) == unexplained_weight(shuffled, b, place)
-  claim unexplained_expected(rows, a, place) == unexplained_expected(shuffled, b, place)
-
-  prove every row in rows { row.is_unexplained(a, place) == row.is_unexplained(b, place) }
-}
-
-// With nothing expected, the rules for a baseline are the rules for none, whatever the least rise.
-pub proof fn rises_are_spots<First: Key + Owned, Second: Key + Owned>(
-  rows: [Row<First, Second>],
-  threshold: Int,
-  least_rise: Int,
-  reported: [Pair<First, Second>],
-) {
-  require threshold >= 1, every row in rows { row.expected == 0 }
-  claim are_the_first_round(rows, threshold, least_rise, reported)
-    == are_the_spots(rows, threshold, reported)
-}
-
-pub proof fn too_many_rises_are_too_long<First: Key + Owned, Second: Key + Owned>(
-  rows: [Row<First, Second>],
-  max_lines: Int,
-) {
-  require every row in rows { row.expected == 0 and row.weight >= 0 }
-  claim every threshold: Int {
-    if threshold >= 1 and has_too_many_rises(rows, threshold, 0, max_lines) {
-      is_too_long(rows, threshold, max_lines)
-    }
-  } by {
-    prove every reported: List<Pair<First, Second>> {
-      if are_the_spots(rows, threshold, reported) { reported.size > max_lines }
-    } by {
-      passed = reported.map(place => (0, place))
-      first_turns_are_all(rows, threshold, 0, passed, reported)
-    }
-  }
 }
