@@ -276,7 +276,7 @@ fn checked_expected_total(expected: [Int]) -> Int fails BaselineProblem {
 
 // What a baseline needs in order to be accepted.
 pub spec fn is_acceptable_baseline(expected: [Int], least_rise: Int) -> Bool {
-  (every weight in expected { weight >= 0 }) and expected.sum() < (1 << 63) - 1 and least_rise >= 0
+  are_acceptable_weights(expected) and least_rise >= 0
 }
 
 // Each item's two weights are charged together, to one spot or to the remainder, and both kinds add

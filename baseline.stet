@@ -14,6 +14,7 @@ internal fn Baseline.is_risen(self, excess: Int, expected: Int) -> Bool {
   100 * i128(excess) >= i128(@least_rise) * i128(expected)
 }
 
+// This is a loop, since an importer that says `must not panic` can't rule out a guard inside `sum`.
 internal fn Baseline.expected_of(self, members: [Size]) -> Int {
   proved require are_weights(@expected) and are_different_items(members, @expected.size)
   claim never panics

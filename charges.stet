@@ -4,7 +4,9 @@
 part lemmas/charges
 
 import ./groups { Group }
-import ./items { are_different_items, are_weights, members_weigh_less, sum_of_members, weight_of }
+import ./items {
+  are_different_items, are_weights, max_list_size, members_weigh_less, sum_of_members, weight_of,
+}
 
 // A group that's reported, by its round and its position among the groups, and the weight that was
 // charged to it.

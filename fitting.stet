@@ -8,8 +8,7 @@ import ./trial { Trial }
 // one that does, where 1 less doesn't.
 //
 // Where groups overlap or there's a least rise, a higher threshold can give more lines, so one
-// below the result may fit too. Ruling that out took minutes on deep paths, where this binary
-// search makes at most 64 passes.
+// below the result may fit too. This is a binary search, which charges the items at most 64 times.
 internal fn fitting_threshold(trial: Trial, max_lines: Int) -> Int {
   proved require trial.is_valid() and max_lines >= 0
   claim never panics
@@ -19,6 +18,7 @@ internal fn fitting_threshold(trial: Trial, max_lines: Int) -> Int {
     charges.lines.size <= max_lines
   }
 
+  // A proof learns nothing from a call of `charge` unless it knows that the call returns.
   claim charge(trial) returns _
   claim (result == trial.threshold) == (charge(trial).lines.size <= max_lines)
   claim if result > trial.threshold {

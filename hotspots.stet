@@ -159,6 +159,8 @@ pub fn find_crossed<Item, First: Key + Copy + Owned, Second: Key + Copy + Owned,
   weights = items.map(weight)
   total = checked_total(weights)
   lowest = lifted_to_share(threshold, least_share, total)
+
+  // No baseline is a baseline of zeros, so one search and one set of proofs serve all four calls.
   zeros = List.filled(items.size, 0)
   baseline = Baseline { expected: zeros, excesses: weights, least_rise: 0 }
   found = search(items, weights, baseline, first_path, second_path, lowest, max_lines)
@@ -252,10 +254,13 @@ fn lifted_to_share(threshold: Int, least_share: Int, whole: Int) -> Int {
 
 // What a call needs in order to succeed, unless one of the caller's functions fails.
 pub spec fn is_acceptable(weights: [Int], threshold: Int, max_lines: Int?) -> Bool {
-  (every weight in weights { weight >= 0 })
-    and weights.sum() < (1 << 63) - 1
-    and threshold >= 1
-    and (max_lines else 0) >= 0
+  are_acceptable_weights(weights) and threshold >= 1 and (max_lines else 0) >= 0
+}
+
+// The limits here and in the next term are written out, and aren't `total_limit` or `whole_share`.
+// Otherwise a slip in one of those would change the promise along with the code.
+spec fn are_acceptable_weights(weights: [Int]) -> Bool {
+  (every weight in weights { weight >= 0 }) and weights.sum() < (1 << 63) - 1
 }
 
 pub spec fn is_acceptable_share(least_share: Int) -> Bool { 0 <= least_share <= 10_000 }

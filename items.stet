@@ -1,9 +1,15 @@
-// The limit on weights, their total, and terms for claims about lists of item numbers.
+// The limits on weights and lists, the total of the weights, and terms for claims about lists of
+// item numbers.
 
 // Weights have to add up to less than this, so that some threshold is above their total.
 pub const total_limit = Int.max_value()
 
-// An importer that says `must not panic` can't always rule out an overflow inside `sum`.
+// No List is longer than this. An importer's prover doesn't take that for granted in a lemma, so a
+// lemma that needs it has to require it.
+pub const max_list_size = 1 << 56
+
+// This is a loop, since an importer that says `must not panic` can't always rule out an overflow
+// inside `sum`.
 internal fn total_of(weights: [Int]) -> Int {
   proved require are_weights(weights)
   claim never panics
@@ -71,8 +77,7 @@ pub spec fn are_weights(weights: [Int]) -> Bool {
 }
 
 pub proof fn members_weigh_less(weights: [Int], members: [Size]) {
-  // No List is longer than this, but an importer's prover doesn't take that for granted in a lemma.
-  require weights.size <= 1 << 56
+  require weights.size <= max_list_size
   require are_weights(weights), are_different_items(members, weights.size)
   claim 0 <= weight_of(weights, members) <= weights.sum()
 

@@ -29,7 +29,9 @@ pub data Branch { depth: Size, start: Size, end: Size, total: Int }
 // Where a branch that hasn't ended yet began.
 data Opening { start: Size, weight_before: Int }
 
-// An item with its path's codes, to be sorted by them.
+// An item with its path's codes, to be sorted by them. Sorting bare items would put the lookup of
+// their codes in the closure of `sort_with`, where an importer that says `must not panic` can't
+// rule out its guards.
 data Keyed { item: Size, codes: [Size] }
 
 internal fn Paths.new() -> Paths<Step> {

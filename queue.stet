@@ -1,7 +1,15 @@
 // Holds positions, and gives them back in order from some position on. It's quickest if that
 // position only moves forward until the round ends.
 
-pub type Queue { ahead: Heap<Size>, behind: List<Size>, start: Size }
+pub type Queue {
+  // The positions that haven't been skipped, least first. Each new one goes here.
+  ahead: Heap<Size>,
+  // Those that were skipped for being before `start`. They go back into `ahead` when a new round
+  // starts from earlier.
+  behind: List<Size>,
+  // Where the last `pop_from` started.
+  start: Size,
+}
   claim is_heap(@ahead.items(), (a, b) => a < b)
   claim every position in @behind { position < @start }
 

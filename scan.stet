@@ -73,6 +73,7 @@ fn Scan.stands_out(self, trial: Trial, charged_to: [Size?], group: Group) -> Boo
     )
 }
 
+// This is a loop, since an importer that says `must not panic` can't rule out a guard inside `sum`.
 fn uncharged_weight(weights: [Int], members: [Size], charged_to: [Size?]) -> Int {
   proved require charged_to.size == weights.size and are_different_items(members, weights.size)
   proved require are_weights(weights)

@@ -108,7 +108,8 @@ fn paths_of<Item, First: Key + Copy + Owned, Second: Key + Copy + Owned, E>(
   (firsts, seconds)
 }
 
-// Only the proofs read `_weights`.
+// Returns the site of each line. It's a loop, since an importer's proofs are unsteady with a
+// closure here. Only the proofs read `_weights`.
 fn sites_of<First: Key + Copy + Owned, Second: Key + Copy + Owned>(
   lines: [Line],
   places: [Place],

@@ -6,7 +6,9 @@ part lemmas/watch
 
 import ./charges { weight_if_charged, weight_left }
 import ./groups { Group, are_groups_of }
-import ./items { are_different_items, are_weights, members_weigh_less, sum_of_members }
+import ./items {
+  are_different_items, are_weights, max_list_size, members_weigh_less, sum_of_members,
+}
 import ./queue { Queue }
 import ./rules
 import ./trial { Trial }

@@ -12,7 +12,9 @@ import ../groups { Group, are_groups_of }
 import ./comparing { one_is_too_long, own_was_left, ties_are_apart }
 import ./one_round { is_one_round_enough, second_turn_fails }
 import ./one_path { lower_is_too_long }
-import ../items { are_different_items, sum_by_position, sum_of_members, weight_of, weight_where }
+import ../items {
+  are_different_items, max_list_size, sum_by_position, sum_of_members, weight_of, weight_where,
+}
 import ../paths { Paths }
 import ../places { Place, has_heavy_places }
 import ../trial { Trial }
@@ -455,7 +457,7 @@ proof fn left_after_by_item(
   round: Int,
   position: Int,
 ) {
-  require weights.size <= 1 << 56, are_different_items(members, weights.size)
+  require weights.size <= max_list_size, are_different_items(members, weights.size)
   claim charges.weight_left_after(weights, members, round, position)
     == range_list(0, weights.size)
       .sum(item => if is_left_after(charges, members, round, position, item) {

@@ -27,7 +27,9 @@ pub proof fn charges_are_not_negative(weights: [Int], charged_to: [Size?]) {
 }
 
 pub proof fn weight_left_is_bounded(weights: [Int], members: [Size], charged_to: [Size?]) {
-  require weights.size <= 1 << 56, are_weights(weights), are_different_items(members, weights.size)
+  require weights.size <= max_list_size,
+    are_weights(weights),
+    are_different_items(members, weights.size)
   claim 0
     <= weight_left(weights, members, charged_to)
     <= weight_of(weights, members)
@@ -45,7 +47,7 @@ pub proof fn line_takes_what_is_left(
   after: [Size?],
   line: Size,
 ) {
-  require weights.size <= 1 << 56, are_different_items(members, weights.size)
+  require weights.size <= max_list_size, are_different_items(members, weights.size)
   require before.size == weights.size, after.size == weights.size
   require every item, was in before {
     was != some(line)

@@ -1,5 +1,6 @@
 // How two right reports compare. This module has only proofs, and they're all about rules.stet.
 
+import ../items { max_list_size }
 import ../rules {
   Pair, Row, Turn, are_listed_by_turn, are_the_passed_turns, are_the_rises_of_all_rounds,
   comes_before, contains, expected_at, goes_before, has_too_many_rises, own_expected, own_weight,
@@ -241,7 +242,7 @@ pub proof fn remainder_has_no_rise<First: Key + Owned, Second: Key + Owned>(
   place: Pair<First, Second>,
 ) {
   require threshold >= 1,
-    reported.size <= 1 << 56,
+    reported.size <= max_list_size,
     are_the_rises_of_all_rounds(rows, threshold, least_rise, reported)
 
   spec weight = rows.sum(row => if remains_in(row, reported, place) { row.weight } else { 0 })

@@ -38,7 +38,7 @@ proof fn one_id_moves(
 }
 
 proof fn sums_are_left(sums: Sums, trial: Trial, group: Group, charged_to: [Size?]) {
-  require trial.weights.size <= 1 << 56,
+  require trial.weights.size <= max_list_size,
     are_groups_of(trial.weights, [group]),
     trial.baseline.is_for(trial.weights)
   require sums.is_right(trial), group.members_id < sums.weight.size
