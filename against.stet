@@ -249,7 +249,6 @@ fn baseline_report_of<First: Owned, Second: Owned>(
     })
   }
 
-  prove spots.map(spot => spot.expected_own) == tally.own
   BaselineReport {
     spots,
     remainder: found.charges.remainder,

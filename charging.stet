@@ -51,6 +51,8 @@ internal fn charge(trial: Trial) -> Charges {
   loop {
     // The gate can work these out, but an importer's prover can't be relied on to.
     invariant is_right_until(charges, trial, round, 0)
+
+    // The finder keeps up with the charges.
     invariant finder.is_right(trial, charges.charged_to)
     invariant round <= charges.lines.size and (trial.kind.has_rounds or round == 0)
 
@@ -67,6 +69,8 @@ internal fn charge(trial: Trial) -> Charges {
   }
 
   proof last_round_is_over(charges, trial, round)
+
+  // Each line takes at least the threshold out of the total, which limits how many there are.
   proof charges_are_not_negative(trial.weights, charges.charged_to)
   proof sum_le(charges.lines, _ => trial.threshold, line => line.own)
   charges
@@ -92,6 +96,8 @@ fn take_round(edit charges: Charges, edit finder: Finder, trial: Trial, round: S
   var start: Size = 0
   loop {
     invariant start <= trial.groups.size and is_right_until(charges, trial, round, start)
+
+    // The finder keeps up with the charges.
     invariant finder.is_right(trial, charges.charged_to)
 
     // The round has had a line just if `start` has moved.

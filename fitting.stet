@@ -31,7 +31,6 @@ internal fn fitting_threshold(trial: Trial, max_lines: Int) -> Int {
   var too_low = trial.threshold, fitting = total_of(trial.weights) + 1
   while fitting - too_low > 1 {
     invariant trial.threshold <= too_low < fitting
-    invariant charge(Trial { ..trial, threshold: too_low }) returns _
 
     // The search starts above the total weight, where nothing is reported.
     invariant fitting > trial.weights.sum()

@@ -15,9 +15,11 @@ internal fn total_of(weights: [Int]) -> Int {
   claim never panics
   claim result == weights.sum()
 
+  // No running total can overflow.
   proof running_totals_fit(weights)
   var total = 0
   for _at, weight in weights {
+    // The gate can work this out, but an importer's prover can't be relied on to.
     invariant total == weights[.._at].sum()
 
     // The next total is in range too.

@@ -412,6 +412,7 @@ pub proof fn raised_only_to_fit(
       and not whole.was_raised
   }
 
+  // At the same threshold, both calls have the same number of spots.
   order_is_ignored(
     items,
     items,
@@ -609,6 +610,8 @@ pub proof fn no_rise_is_left_in_the_remainder(
     })
 
     sum_by_position(items, item => if remains_in(item, places, place) { item.expected } else { 0 })
+
+    // So the law's sums are the lemma's.
     prove excess_where(items, at => is_in_remainder(items, report, place, at)) == weight - expected
     prove range_list(0, items.size)
         .sum(at => if is_in_remainder(items, report, place, at) { items[at].expected } else { 0 })
@@ -653,6 +656,7 @@ pub proof fn zero_baseline_is_ignored(
       place = spot.place
       weights_agree(items, items, in_plain, in_against, place)
 
+      // The other report has this place too.
       prove in_plain[at] == place and in_against.has(place)
     }
   }

@@ -96,6 +96,8 @@ fn paths_of<Item, First: Key + Copy + Owned, Second: Key + Copy + Owned, E>(
   var firsts = Paths<First>.new(), seconds = Paths<Second>.new()
   for _at, item in items {
     invariant firsts.item_count() == seconds.item_count() == _at
+
+    // Each stored path is the one that the caller gave.
     invariant every done in 0.._at {
       firsts.path(done) == first_path(items[done])
         and seconds.path(done) == second_path(items[done])
@@ -131,11 +133,7 @@ fn sites_of<First: Key + Copy + Owned, Second: Key + Copy + Owned>(
   }
 
   var sites = List<Site<First, Second>>()
-  for _at, line in lines {
-    invariant sites.size == _at and every done, site in sites {
-      is_site_of(site, places[lines[done].position], firsts, seconds, baseline)
-    }
-
+  for line in lines {
     place = places[line.position]
     sites.push(Site {
       place: place.paths(firsts, seconds),
